@@ -1,0 +1,93 @@
+// Customers, and what their habits say about when an invoice will be paid.
+import ./days { BookDay, Day }
+import ./money { Amount }
+
+// How late a customer is taken to be until they've paid something.
+pub const assumed_days_late = 30
+
+// The books span a century, so no payment can be later than that.
+pub type DaysLate = Int where 0 <= it <= 36_524
+
+pub data Invoice { key id: Int, job: Text, amount: Amount, due: BookDay }
+
+// `history` says how late each past invoice was paid, and `invoices` are those still unpaid.
+pub data Customer {
+  key id: Int,
+  name: Text,
+  phone: Text = "",
+  history: List<DaysLate> = [],
+  invoices: List<Invoice> = [],
+}
+
+// An unpaid invoice, with the last day on which it should arrive. That's none once it's later than
+// its customer has ever been, since their habits then say nothing about it.
+pub data Expected { invoice: Invoice, customer: Text, phone: Text, usual: Day, latest: Day? }
+
+pub fn Customer.slowest_on_record(self) -> Int {
+  claim every late in @history { late <= result }
+  claim if @history.is_empty() {
+    result == 30
+  } else {
+    any late in @history { late == result }
+  }
+
+  @history.max() else assumed_days_late
+}
+
+// An invoice that's overdue now is evidence too, so it stretches the customer's other invoices.
+pub fn Customer.slowest(self, today: Day) -> Int {
+  claim result >= @slowest_on_record()
+  claim every invoice in @invoices { today - invoice.due <= result }
+  claim result == @slowest_on_record() or any invoice in @invoices { result == today - invoice.due }
+
+  oldest = @invoices.min_by(invoice => invoice.due) else return @slowest_on_record()
+  max(@slowest_on_record(), today - oldest.due)
+}
+
+// The middle of their history, or the later of the two in the middle.
+pub fn Customer.usual(self) -> Int {
+  if @history.is_empty() { assumed_days_late } else { @history.sorted()[@history.size / 2] }
+}
+
+pub fn Customer.expected(self, today: Day) -> List<Expected> {
+  claim result.size == @invoices.size
+  claim every i, invoice in @invoices { result[i].invoice == invoice }
+
+  // No invoice is expected sooner than any past payment suggests, or on a day that has gone.
+  claim every expected in result {
+    if expected.latest is some(latest) {
+      latest >= today and every late in @history { expected.invoice.due + late <= latest }
+    }
+  }
+
+  claim every expected in result {
+    (expected.latest is none) == (today - expected.invoice.due > @slowest_on_record())
+  }
+
+  (on_record, slowest, usual) = (@slowest_on_record(), @slowest(today), @usual())
+  @invoices.map(invoice => Expected {
+    invoice,
+    customer: @name,
+    phone: @phone,
+    usual: invoice.due + usual,
+    latest: if invoice.due + on_record < today { none } else { invoice.due + slowest },
+  })
+}
+
+// Money can arrive at any hour, so it only pays for bills from the next day on.
+pub fn Expected.is_sure_before(self, day: Day) -> Bool { @latest is some(latest) and latest < day }
+
+// Whether it falls due in time for a bill on this day, but may not have arrived.
+pub fn Expected.is_in_doubt_for(self, day: Day) -> Bool {
+  @invoice.due < day and not @is_sure_before(day)
+}
+
+// Reads a history such as "6, 12, 9". A payment that came early counts as on time.
+pub fn parse_history(typed: Str) -> List<DaysLate>? {
+  var history = List<DaysLate>()
+  for word in typed.replace(",", " ").words() {
+    history.push(try DaysLate.of(max(try word.to_int(), 0)))
+  }
+
+  history
+}
