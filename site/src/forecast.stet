@@ -1,0 +1,72 @@
+// Which bills are safe, with every customer at their slowest.
+import ./bills { Bill }
+import ./cash { Cash }
+import ./customers { Expected }
+import ./days { Day, last_planned }
+import ./money { Pence }
+
+pub data Forecast { today: Day, cash: Cash, bills: List<Bill>, expected: List<Expected> }
+
+// The bills that fall in the planned weeks, in the order that they're paid.
+pub fn Forecast.planned_bills(self) -> List<Bill> {
+  @bills
+    .filter(bill => bill.day(@today) <= last_planned(@today))
+    .sorted_by(bill => bill.day(@today))
+}
+
+fn Forecast.tax_through(self, day: Day) -> Pence {
+  @bills.sum(bill => if bill.kind == :tax and bill.day(@today) <= day { bill.amount } else { 0 })
+}
+
+fn Forecast.others_through(self, day: Day) -> Pence {
+  @bills.sum(bill => if bill.kind != :tax and bill.day(@today) <= day { bill.amount } else { 0 })
+}
+
+fn Forecast.sure_before(self, day: Day) -> Pence {
+  @expected.sum(one => if one.is_sure_before(day) { one.invoice.amount } else { 0 })
+}
+
+// How much of the tax up to the end of this day has to come out of the spending money.
+pub fn Forecast.tax_beyond_pot(self, day: Day) -> Pence {
+  max(@tax_through(day) - @cash.tax_pot, 0)
+}
+
+// The spending money that's left after this day's bills, with every customer at their slowest.
+pub fn Forecast.spare(self, day: Day) -> Pence {
+  @cash.spending + @sure_before(day) - @others_through(day) - @tax_beyond_pot(day)
+}
+
+// What's due before this day, but may not have arrived.
+pub fn Forecast.in_doubt(self, day: Day) -> List<Expected> {
+  @expected.filter(one => one.is_in_doubt_for(day))
+}
+
+pub fn Forecast.is_paid_from_pot(self, bill: Bill) -> Bool {
+  bill.kind == :tax and @tax_beyond_pot(bill.day(@today)) == 0
+}
+
+// Whether the money is there on the bill's own day. A bank takes one day's payments in no set
+// order, so there has to be enough for them all.
+pub fn Forecast.is_covered(self, bill: Bill) -> Bool {
+  @is_paid_from_pot(bill) or @spare(bill.day(@today)) >= 0
+}
+
+// The first day that has a bill which isn't covered.
+pub fn Forecast.first_trouble(self) -> Day? {
+  // The safe bills are exactly those before it.
+  claim every bill in @bills {
+    @is_safe(bill) == not (result is some(day) and day <= bill.day(@today))
+  }
+
+  claim if result is some(day) {
+    any bill in @bills { bill.day(@today) == day and not @is_covered(bill) }
+  }
+
+  first = try @bills.filter(bill => not @is_covered(bill)).min_by(bill => bill.day(@today))
+  first.day(@today)
+}
+
+pub fn Forecast.is_safe(self, bill: Bill) -> Bool {
+  @is_covered(bill)
+    and @bills.all(other => other.day(@today) > bill.day(@today) or @is_covered(other))
+}

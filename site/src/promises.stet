@@ -1,0 +1,51 @@
+// What "safe" promises the owner, in her terms. The sums here are written afresh and not shared
+// with the forecast, so that a slip there can't hide by being made twice.
+import ./bills { Bill }
+import ./customers { Expected }
+import ./forecast { Forecast }
+
+// Let each invoice arrive on any day up to its latest, or whenever it likes if it has none. Then a
+// safe bill doesn't bounce, nor does any before it, and only tax is ever met from the tax pot.
+pub proof fn nothing_bounces_up_to_a_safe_bill(
+  plan: Forecast,
+  safe: Bill,
+  earlier: Bill,
+  arrival: fn(Expected) -> Int,
+) {
+  require plan.is_safe(safe)
+  require plan.bills.has(earlier) and earlier.day(plan.today) <= safe.day(plan.today)
+  require every one in plan.expected {
+    if one.latest is some(latest) { arrival(one) <= latest }
+  }
+
+  spec day = earlier.day(plan.today)
+  spec arrived = plan.expected.sum(one => if arrival(one) < day { one.invoice.amount } else { 0 })
+  spec tax =
+    plan.bills.sum(b => if b.kind == :tax and b.day(plan.today) <= day { b.amount } else { 0 })
+  spec rest =
+    plan.bills.sum(b => if b.kind != :tax and b.day(plan.today) <= day { b.amount } else { 0 })
+
+  claim if earlier.kind != :tax or tax > plan.cash.tax_pot {
+    rest <= plan.cash.spending + arrived
+      and rest + tax <= plan.cash.spending + arrived + plan.cash.tax_pot
+  }
+
+  sum_le(
+    plan.expected,
+    one => if one.is_sure_before(day) { one.invoice.amount } else { 0 },
+    one => if arrival(one) < day { one.invoice.amount } else { 0 },
+  )
+}
+
+// However much is in the tax pot, it can't make up for spending money that isn't there.
+pub proof fn the_pot_never_rescues_another_bill(plan: Forecast, bill: Bill) {
+  require plan.bills.has(bill) and bill.kind != :tax
+  require bill.amount > plan.cash.spending + plan.expected.sum(one => one.invoice.amount)
+  claim not plan.is_safe(bill)
+}
+
+// The page doesn't cry wolf: if the money in hand would pay every bill, they're all safe.
+pub proof fn enough_in_hand_is_safe(plan: Forecast, bill: Bill) {
+  require plan.cash.spending >= plan.bills.sum(one => one.amount)
+  claim plan.is_safe(bill)
+}
