@@ -1,0 +1,80 @@
+// Why a bill isn't safe, and whom to ring about it.
+import ./bills { Bill }
+import ./customers { Expected }
+import ./forecast { Forecast }
+import ./money { Pence }
+
+// The bill's day is `gap` short unless all of `needed` are paid before it. Any one of `instead`
+// would do as well.
+pub data Clash { gap: Pence, needed: List<Expected>, instead: List<Expected> }
+
+pub type Verdict =
+  | safe
+  | waiting  // Its own day is covered, but an earlier bill's isn't.
+  | clash(Clash)
+  | short(Pence)  // This much is missing even if every invoice is paid on its due date.
+
+pub fn verdict(plan: Forecast, bill: Bill) -> Verdict {
+  spec day_paid = bill.day(plan.today)
+  claim (result is :safe) == plan.is_safe(bill)
+  claim (result is :safe | :waiting) == plan.is_covered(bill)
+
+  // Nobody is rung in vain: what a clash asks for is due by then, not yet counted, and enough.
+  claim if result is :clash(clash) {
+    clash.gap == -plan.spare(day_paid)
+      and worth(clash.needed) >= clash.gap
+      and every one in clash.needed { one.is_in_doubt_for(day_paid) }
+  }
+
+  if plan.is_safe(bill) { return :safe }
+  if plan.is_covered(bill) { return :waiting }
+
+  day = bill.day(plan.today)
+  (gap, in_doubt) = (-plan.spare(day), plan.in_doubt(day))
+  if total(in_doubt) < gap { return :short(gap - total(in_doubt)) }
+  :clash(close_gap(gap, in_doubt))
+}
+
+fn total(expected: [Expected]) -> Pence { expected.sum(one => one.invoice.amount) }
+
+// The same sum for claims, where it can't overflow.
+spec fn worth(expected: [Expected]) -> Int { expected.sum(one => one.invoice.amount) }
+
+// If one invoice is enough, it's fairest to ask for the one that has been due longest.
+fn close_gap(gap: Pence, in_doubt: [Expected]) -> Clash {
+  enough = in_doubt.filter(one => one.invoice.amount >= gap).sorted_by(one => one.invoice.due)
+  if enough.is_empty() {
+    return Clash { gap, needed: fewest(gap, in_doubt), instead: [] }
+  }
+
+  Clash { gap, needed: [enough[0]], instead: enough[1..] }
+}
+
+// Taking the largest first makes for the fewest calls.
+fn fewest(gap: Pence, in_doubt: [Expected]) -> List<Expected> {
+  claim if worth(in_doubt) >= gap { worth(result) >= gap }
+  claim every one in result { in_doubt.has(one) }
+
+  largest = in_doubt.sorted_by(one => -one.invoice.amount)
+  for count in 1..largest.size {
+    if total(largest[..count]) >= gap { return largest[..count] }
+  }
+
+  largest
+}
+
+// An invoice to chase, and the first bill that needs it.
+pub data Call { expected: Expected, bill: Bill }
+
+// The calls that would settle every clash in the planned weeks, most urgent first.
+pub fn calls(plan: Forecast) -> List<Call> {
+  var found = List<Call>()
+  for bill in plan.planned_bills() {
+    :clash(clash) = verdict(plan, bill) else continue
+    for expected in clash.needed {
+      if not found.any(call => call.expected == expected) { found.push(Call { expected, bill }) }
+    }
+  }
+
+  found
+}
