@@ -1,0 +1,42 @@
+import ./fixtures { Few, Sketch, bill, owed, plan_of, today }
+
+const paving = bill("paving", :supplier, 800, 1)
+const wages = bill("wages", :wages, 500, 4)
+
+test "a day isn't safe for the paving if it takes the wages' money" {
+  found = choices(plan_of(1000, [paving, wages], expected: [owed("orchard", 900, 0, 6)]), 0)
+  expect found.on(today + 3) == :squeezes(today + 4)
+  expect found.on(today + 4) == :unsafe and found.on(today + 6) == :unsafe
+  expect found.first_safe_day() == today + 7
+}
+
+test "a later clash that would come anyway doesn't hold a bill back" {
+  expect choices(plan_of(900, [paving, bill("wages", :wages, 5000, 4)]), 0).first_safe_day()
+    == today
+}
+
+test "only the planned weeks are looked after" {
+  expect outlook(plan_of(900, [paving, bill("van", :supplier, 500, 62)]), 0, today) is :squeezes(_)
+  expect outlook(plan_of(900, [paving, bill("van", :supplier, 500, 63)]), 0, today) is :safe
+}
+
+test "if every day squeezes something, the least risky gets past the nearer trouble" {
+  bills = [paving, wages, bill("wages", :wages, 1000, 62)]
+  found = choices(plan_of(1000, bills, expected: [owed("orchard", 900, 0, 6)]), 0)
+  expect found.first_safe_day() is none
+  expect found.least_risky_day() == today + 7
+}
+
+test "no day is offered for a bill that can never be covered" {
+  found = choices(plan_of(10, [paving]), 0)
+  expect found.first_safe_day() is none and found.least_risky_day() is none
+}
+
+test "a day is safe just when the bill is, and no other loses by it" (sketch: Sketch, ahead: Few) {
+  var plan = sketch.plan()
+  before = plan.bills.count(one => plan.is_safe(one))
+  plan.bills.push(Bill { ..paving, id: -1, amount: 300 })
+  moved = after_move(plan, -1, today + ahead)
+  after = moved.bills.count(one => moved.is_safe(one))
+  expect (outlook(plan, -1, today + ahead) is :safe) == (after == before + 1)
+}
