@@ -1,0 +1,130 @@
+// The books, and every change that can be made to them. Other files can't write their fields, so no
+// part of the page can get round the rules here. A change to something that has gone, as it may
+// have in another tab, does nothing.
+import json { Json }
+import unicode
+import ./bills { Bill, Kind, with_move }
+import ./cash { Cash }
+import ./customers { Customer, DaysLate, Invoice }
+import ./days { BookDay, Day }
+import ./forecast { Forecast }
+import ./money { Amount }
+
+pub type Books {
+  pub readonly cash: Cash = Cash {},
+  pub readonly bills: List<Bill> = [],
+  pub readonly customers: List<Customer> = [],
+  next_id: Int = 1,
+}
+
+pub Books is Json
+
+// What the owner types for a bill or an invoice.
+pub data Entry { name: Text, amount: Amount, due: BookDay }
+
+pub fn Books.new() -> Books { Books {} }
+
+pub fn Books.forecast(self, today: Day) -> Forecast {
+  expected = @customers.flat_map(customer => customer.expected(today))
+  Forecast { today, cash: @cash, bills: @bills, expected }
+}
+
+fn Books.new_id(edit self) -> Int {
+  @next_id += 1
+  @next_id - 1
+}
+
+pub fn Books.set_cash(edit self, cash: Cash) { @cash = cash }
+
+pub fn Books.add_bill(edit self, kind: Kind, entry: Entry) {
+  id = @new_id()
+  @bills.push(Bill { id, name: entry.name, kind, amount: entry.amount, due: entry.due })
+}
+
+pub fn Books.move_bill(edit self, id: Int, day: BookDay) {
+  claim identical(self, Books { ..old self, bills: with_move(old @bills, id, day) })
+
+  @bills = with_move(@bills, id, day)
+}
+
+// A new due date takes the place of any move. Wages keep their day here too.
+pub fn Books.revise_bill(edit self, id: Int, entry: Entry) {
+  claim every i, bill in old @bills {
+    if bill.kind == :wages { @bills[i].kind == :wages and @bills[i].due == bill.due }
+  }
+
+  at = @bills.find_where(bill => bill.id == id) else return
+  edit bill = @bills[at]
+  (bill.name, bill.amount) = (entry.name, entry.amount)
+  if bill.can_move() and entry.due != bill.due { (bill.due, bill.moved_to) = (entry.due, none) }
+}
+
+pub fn Books.pay_bill(edit self, id: Int) {
+  claim @cash.tax_pot == old @cash.tax_pot
+    or any bill in old @bills { bill.id == id and bill.kind == :tax }
+
+  at = @bills.find_where(bill => bill.id == id) else return
+  @cash = @cash.after_paying(@bills.remove(at))
+}
+
+pub fn Books.remove_bill(edit self, id: Int) { @bills.retain(bill => bill.id != id) }
+
+// Returns the id of the customer who has this name, however it's capitalised.
+pub fn Books.customer_named(self, name: Str) -> Int? {
+  @customers.first_where(customer => unicode.name_key(customer.name) == unicode.name_key(name))?.id
+}
+
+pub fn Books.add_customer(edit self, name: Str, phone: Str, history: [DaysLate]) -> ignorable Int {
+  id = @new_id()
+  @customers.push(Customer { id, name, phone, history })
+  id
+}
+
+pub fn Books.revise_customer(edit self, id: Int, name: Str, phone: Str, history: [DaysLate]) {
+  at = @customers.find_where(customer => customer.id == id) else return
+  edit customer = @customers[at]
+  (customer.name, customer.phone, customer.history) = (name, phone, history)
+}
+
+// Their unpaid invoices go with them.
+pub fn Books.remove_customer(edit self, id: Int) {
+  @customers.retain(customer => customer.id != id)
+}
+
+// A name that isn't in the books makes a new customer.
+pub fn Books.add_invoice(edit self, customer_name: Str, entry: Entry) {
+  payer = @customer_named(customer_name) else @add_customer(customer_name, "", [])
+  invoice = Invoice { id: @new_id(), job: entry.name, amount: entry.amount, due: entry.due }
+  for edit customer in @customers {
+    if customer.id == payer { customer.invoices.push(invoice) }
+  }
+}
+
+// Returns the positions of an invoice's customer, and of the invoice among theirs.
+fn Books.find_invoice(self, id: Int) -> (Size, Size)? {
+  for payer, customer in @customers {
+    if customer.invoices.find_where(invoice => invoice.id == id) is some(at) { return (payer, at) }
+  }
+
+  none
+}
+
+pub fn Books.remove_invoice(edit self, id: Int) {
+  (payer, at) = @find_invoice(id) else return
+  @customers[payer].invoices.remove(at)
+}
+
+// The invoice is entered afresh, since it may now be another customer's.
+pub fn Books.revise_invoice(edit self, id: Int, customer_name: Str, entry: Entry) {
+  if @find_invoice(id) is none { return }
+  @remove_invoice(id)
+  @add_invoice(customer_name, entry)
+}
+
+// The money can be spent at once, and how late it was joins the customer's history.
+pub fn Books.receive_invoice(edit self, id: Int, today: BookDay) {
+  (payer, at) = @find_invoice(id) else return
+  invoice = @customers[payer].invoices.remove(at)
+  @customers[payer].history.push(max(today - invoice.due, 0))
+  @cash.spending += invoice.amount
+}

@@ -1,0 +1,73 @@
+import ./fixtures { today }
+
+fn entry(name: Str, amount: Amount, ahead: Int) -> Entry {
+  Entry { name, amount, due: today + ahead }
+}
+
+// The bills have ids 1 to 3, Ann has 4 and her invoice 5.
+fn small_books() -> Books {
+  var books = Books()
+  books.set_cash(Cash { spending: 1000, tax_pot: 300 })
+  books.add_bill(:wages, entry("wages", 1200, 4))
+  books.add_bill(:supplier, entry("paving", 800, 2))
+  books.add_bill(:tax, entry("VAT", 450, 9))
+  books.add_customer("Ann", "", [3])
+  books.add_invoice("ann", entry("orchard", 900, -7))
+  books
+}
+
+test "editing wages changes their amount, but never their day" {
+  var books = small_books()
+  books.revise_bill(1, entry("pay", 1300, 8))
+  expect books.bills[0] == Bill { id: 1, name: "pay", kind: :wages, amount: 1300, due: today + 4 }
+}
+
+test "a move outlasts a new amount, but not a new due date" {
+  var books = small_books()
+  books.move_bill(2, today + 20)
+  books.revise_bill(2, entry("paving", 850, 2))
+  expect books.bills[1].day(today) == today + 20
+  books.revise_bill(2, entry("paving", 850, 5))
+  expect books.bills[1].day(today) == today + 5
+}
+
+test "wages overdraw the account before they touch the pot, and are paid only once" {
+  var books = small_books()
+  books.pay_bill(1)
+  books.pay_bill(1)
+  expect books.cash == Cash { spending: -200, tax_pot: 300 }
+}
+
+test "tax empties the pot before it takes spending money" {
+  var books = small_books()
+  books.pay_bill(3)
+  expect books.cash == Cash { spending: 850, tax_pot: 0 }
+}
+
+test "a payment is banked once, and its lateness is remembered" {
+  var books = small_books()
+  books.receive_invoice(5, today)
+  books.receive_invoice(5, today)
+  expect books.cash == Cash { spending: 1900, tax_pot: 300 }
+  expect books.customers == [Customer { id: 4, name: "Ann", history: [3, 7] }]
+}
+
+test "an invoice can be given to a customer who's new" {
+  var books = small_books()
+  books.revise_invoice(5, "Bo", entry("pond", 50, 0))
+  expect books.customers.map(one => "{one.name} {one.invoices.size}") == ["Ann 0", "Bo 1"]
+}
+
+test "editing an invoice that has been paid doesn't bring it back" {
+  var books = small_books()
+  books.receive_invoice(5, today)
+  books.revise_invoice(5, "Ann", entry("orchard", 900, 0))
+  expect books.forecast(today).expected.is_empty()
+}
+
+test "saved books read back, unless their wages have been moved" {
+  saved = json.encode(small_books())
+  expect json.try_decode<Books>(saved) == small_books()
+  tampered = saved.replace(`"kind":"wages"`, `"kind":"wages","moved_to":20900`)
+  expect json.try_decode<Books>(tampered) is none
+}
