@@ -22,6 +22,10 @@ pub data Bill {
 
 pub fn Bill.can_move(self) -> Bool { @kind != :wages }
 
+pub fn Bill.follows(self, other: Bill) -> Bool {
+  @series is not none and @series == other.series and @due > other.due
+}
+
 // The day that the money leaves. A bill that's still unpaid after its day has to be met today.
 pub fn Bill.day(self, today: Day) -> Day {
   claim result >= today

@@ -6,14 +6,17 @@ import unicode
 import ./bills { Bill, Kind, with_move }
 import ./cash { Cash }
 import ./customers { Customer, DaysLate, Invoice }
-import ./days { BookDay, Day }
+import ./days { BookDay, Day, last_planned }
 import ./forecast { Forecast }
 import ./money { Amount }
+import ./regulars { Interval, Regular }
 
 pub type Books {
   pub readonly cash: Cash = Cash {},
   pub readonly bills: List<Bill> = [],
   pub readonly customers: List<Customer> = [],
+  pub readonly is_example: Bool = false,
+  regulars: List<Regular> = [],
   next_id: Int = 1,
 }
 
@@ -22,7 +25,7 @@ pub Books is Json
 // What the owner types for a bill or an invoice.
 pub data Entry { name: Text, amount: Amount, due: BookDay }
 
-pub fn Books.new() -> Books { Books {} }
+pub fn Books.new(is_example: Bool = false) -> Books { Books { is_example } }
 
 pub fn Books.forecast(self, today: Day) -> Forecast {
   expected = @customers.flat_map(customer => customer.expected(today))
@@ -36,9 +39,25 @@ fn Books.new_id(edit self) -> Int {
 
 pub fn Books.set_cash(edit self, cash: Cash) { @cash = cash }
 
-pub fn Books.add_bill(edit self, kind: Kind, entry: Entry) {
+pub fn Books.add_bill(edit self, kind: Kind, entry: Entry, repeats: Interval? = none) {
   id = @new_id()
-  @bills.push(Bill { id, name: entry.name, kind, amount: entry.amount, due: entry.due })
+  series = repeats.map(_ => id)
+  bill = Bill { id, name: entry.name, kind, amount: entry.amount, due: entry.due, series }
+  if repeats is some(interval) { @regulars.push(Regular { pattern: bill, interval }) }
+  @bills.push(bill)
+}
+
+// Returns the books with every regular payment entered up to the end of the planned weeks.
+pub fn Books.topped_up(take self, today: Day) -> Books {
+  for edit regular in @regulars {
+    while regular.next_due() is some(due) and due <= last_planned(today) {
+      @bills.push(Bill { ..regular.pattern, id: @next_id, due })
+      @next_id += 1
+      regular.made += 1
+    }
+  }
+
+  self
 }
 
 pub fn Books.move_bill(edit self, id: Int, day: BookDay) {
@@ -68,6 +87,25 @@ pub fn Books.pay_bill(edit self, id: Int) {
 }
 
 pub fn Books.remove_bill(edit self, id: Int) { @bills.retain(bill => bill.id != id) }
+
+// Gives a regular bill's name and amount to all that follow it.
+pub fn Books.carry_forward(edit self, id: Int) {
+  model = copy (@bills.first_where(bill => bill.id == id) else return)
+  for edit bill in @bills {
+    if bill.follows(model) { (bill.name, bill.amount) = (model.name, model.amount) }
+  }
+
+  at = @regulars.find_where(regular => regular.pattern.series == model.series) else return
+  edit pattern = @regulars[at].pattern
+  (pattern.name, pattern.amount) = (model.name, model.amount)
+}
+
+// Makes this bill the last of its series.
+pub fn Books.end_series(edit self, id: Int) {
+  last = copy (@bills.first_where(bill => bill.id == id) else return)
+  @bills.retain(bill => not bill.follows(last))
+  @regulars.retain(regular => regular.pattern.series != last.series)
+}
 
 // Returns the id of the customer who has this name, however it's capitalised.
 pub fn Books.customer_named(self, name: Str) -> Int? {

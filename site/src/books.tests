@@ -71,3 +71,44 @@ test "saved books read back, unless their wages have been moved" {
   tampered = saved.replace(`"kind":"wages"`, `"kind":"wages","moved_to":20900`)
   expect json.try_decode<Books>(tampered) is none
 }
+
+fn weekly_wages() -> Books {
+  var books = Books()
+  books.add_bill(:wages, entry("wages", 100, 6), repeats: :weekly)
+  books.topped_up(today)
+}
+
+test "wages fill the planned weeks, and keep coming as the days pass" {
+  books = weekly_wages()
+  expect books.bills.map(bill => bill.due - today) == [6, 13, 20, 27, 34, 41, 48, 55, 62]
+  expect books.topped_up(today + 6) == books
+  expect books.topped_up(today + 7).bills.size == 10
+}
+
+test "a monthly bill on the 31st goes back to the 31st after a short month" {
+  var books = Books()
+  books.add_bill(:supplier, entry("van", 100, 30), repeats: :monthly)
+  expect books.topped_up(today + 40).bills.map(bill => days.short_date(bill.due))
+    == ["31 Mar", "30 Apr", "31 May"]
+}
+
+test "moving one regular bill doesn't shift those that follow" {
+  var books = Books()
+  books.add_bill(:supplier, entry("fuel", 100, 1), repeats: :fortnightly)
+  books.move_bill(1, today + 5)
+  expect books.topped_up(today).bills.map(bill => bill.day(today) - today) == [5, 15, 29, 43, 57]
+}
+
+test "a pay rise reaches later wages, even those that aren't entered yet" {
+  var books = weekly_wages()
+  books.revise_bill(8, entry("wages", 120, 55))
+  books.carry_forward(8)
+  expect books.topped_up(today + 7).bills[6..].map(bill => bill.amount) == [100, 120, 120, 120]
+}
+
+test "a series that has ended doesn't come back, and takes no other bill with it" {
+  var books = weekly_wages()
+  books.add_bill(:supplier, entry("paving", 800, 40))
+  books.end_series(2)
+  expect books.topped_up(today + 99).bills.map(bill => bill.due - today) == [6, 13, 40]
+}
