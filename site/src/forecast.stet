@@ -7,11 +7,11 @@ import ./money { Pence }
 
 pub data Forecast { today: Day, cash: Cash, bills: List<Bill>, expected: List<Expected> }
 
-// The bills that fall in the planned weeks, in the order that they're paid.
+// The bills that fall in the planned weeks, by day, and with each day's wages first.
 pub fn Forecast.planned_bills(self) -> List<Bill> {
   @bills
     .filter(bill => bill.day(@today) <= last_planned(@today))
-    .sorted_by(bill => bill.day(@today))
+    .sorted_by(bill => (bill.day(@today), Int(bill.kind)))
 }
 
 fn Forecast.tax_through(self, day: Day) -> Pence {
@@ -51,6 +51,11 @@ pub fn Forecast.is_covered(self, bill: Bill) -> Bool {
   @is_paid_from_pot(bill) or @spare(bill.day(@today)) >= 0
 }
 
+// Of several on one day, it's the wages that are named.
+pub fn Forecast.first_uncovered(self) -> Bill? {
+  @bills.filter(bill => not @is_covered(bill)).min_by(bill => (bill.day(@today), Int(bill.kind)))
+}
+
 // The first day that has a bill which isn't covered.
 pub fn Forecast.first_trouble(self) -> Day? {
   // The safe bills are exactly those before it.
@@ -62,8 +67,7 @@ pub fn Forecast.first_trouble(self) -> Day? {
     any bill in @bills { bill.day(@today) == day and not @is_covered(bill) }
   }
 
-  first = try @bills.filter(bill => not @is_covered(bill)).min_by(bill => bill.day(@today))
-  first.day(@today)
+  @first_uncovered().map(bill => bill.day(@today))
 }
 
 pub fn Forecast.is_safe(self, bill: Bill) -> Bool {

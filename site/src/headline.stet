@@ -1,0 +1,37 @@
+// The one thing to know, in large type: the first bill in trouble, or that there's none.
+import icons { Icon }
+import ./bills { Bill }
+import ./clashes { verdict }
+import ./days { last_planned, spoken }
+import ./money { pounds }
+import ./state
+import ./wording { clash_detail, verdict_sentence }
+
+pub view Headline() {
+  live bills = state.plan.planned_bills()
+  live trouble = @bills.first_where(bill => not state.plan.is_covered(bill))
+
+  <section class="headline" class.trouble={@trouble is not none} role="status">
+    <Icon name={if @trouble is none { icons.circle_check } else { icons.triangle_alert }}/>
+    <div>
+      if @trouble is some(bill) {
+        <Trouble bill={bill}/>
+      } else if @bills.is_empty() {
+        <h2>"There are no bills in the next two months."</h2>
+        <p>"Add your wages, suppliers and tax to see which are safe."</p>
+      } else {
+        least = @bills.map(bill => state.plan.spare(bill.day(state.today))).min() else never
+        <h2>"Every bill is safe up to {spoken(last_planned(state.today), state.today)}."</h2>
+        <p>"With every customer at their slowest, you get no lower than {pounds(least)}."</p>
+      }
+    </div>
+  </section>
+}
+
+view Trouble(bill: Bill) {
+  <h2>{verdict_sentence(state.plan, bill)}</h2>
+  match verdict(state.plan, bill) {
+    :clash(clash) => <p>{clash_detail(clash)}</p>
+    else => <p>"Ringing round won’t be enough. Move a bill, or find more money."</p>
+  }
+}

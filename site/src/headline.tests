@@ -1,0 +1,34 @@
+import test_tabs { css, open_tab, wait }
+import ./books { Books }
+import ./cash { Cash }
+import ./example { example_books }
+import ./fixtures { today }
+import ./pages { all_safe_headline, headline, open_with, opening_headline }
+
+with test_tabs
+
+test "a first visit opens on the clash" {
+  tab = open_tab("/")
+  expect headline(tab) == opening_headline
+
+  // £3,900 in hand, less £3,450 of paving and £1,860 of wages.
+  expect tab.is_visible("Otherwise you could be £1,410 short.")
+}
+
+test "with enough money, it gives the lowest point" {
+  var books = example_books(today)
+  books.set_cash(Cash { spending: 5400_00, tax_pot: 3600_00 })
+  tab = open_with(books)
+  expect headline(tab) == all_safe_headline
+  expect tab.is_visible("With every customer at their slowest, you get no lower than £90.")
+}
+
+test "empty books say what to do" {
+  expect headline(open_with(Books())) == "There are no bills in the next two months."
+}
+
+test "a page that's left open keeps up with the date" {
+  tab = open_with(example_books(today))
+  wait(48h)
+  expect headline(tab) == "Friday’s wages need the orchard job paid by tomorrow."
+}

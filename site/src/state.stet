@@ -1,0 +1,32 @@
+// What the page knows: today's date, and the books, which are saved in the browser.
+import locale
+import storage
+import ./days { BookDay }
+import ./example { example_books }
+
+pub var today = read_today()
+
+live saved = storage.slot("books", example_books(@today))
+
+pub live books = @saved.value.topped_up(@today)
+pub live plan = @books.forecast(@today)
+
+fn read_today() -> BookDay {
+  date = locale.local_date(Clock.now()) else panic("a browser knows its own time zone")
+  date.day_number()
+}
+
+task follow_the_clock {
+  loop {
+    await sleep(1m)
+    @today = read_today()
+  }
+}
+
+// A phone stops a page's timers while it's in a pocket.
+task catch_up_on_waking {
+  loop {
+    await Window.wait_for(["visibilitychange", "focus"])
+    @today = read_today()
+  }
+}

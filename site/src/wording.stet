@@ -1,0 +1,67 @@
+// The sentences in which the page says what it has found.
+import unicode
+import ./bills { Bill }
+import ./clashes { Clash, verdict }
+import ./customers { Expected }
+import ./days { Day, near_name, spoken }
+import ./forecast { Forecast }
+import ./money { pounds }
+
+pub fn capitalised(text: Str) -> Text {
+  for first in text.chars { return unicode.upper("{first}") + text["{first}".size..] }
+  ""
+}
+
+fn the(name: Str) -> Text {
+  if name.lower_ascii().starts_with("the ") { "the {name[4..]}" } else { "the {name}" }
+}
+
+// Picks the verb that agrees with a bill's name, as in "wages need" but "grass needs".
+fn agreeing(bill: Bill, singular: Str, plural: Str) -> Text {
+  if bill.name.ends_with("s") and not bill.name.ends_with("ss") { plural } else { singular }
+}
+
+fn jobs(expected: [Expected], conjunction: Str) -> Text {
+  var names = expected.map(one => the(one.invoice.job))
+  last = names.pop() else return ""
+  if names.is_empty() { last } else { "{names.join(", ")} {conjunction} {last}" }
+}
+
+// Such as "Friday's wages" or "the wages on Friday 19 March".
+pub fn bill_phrase(bill: Bill, today: Day) -> Text {
+  day = bill.day(today)
+  near = near_name(day, today) else return "{the(bill.name)} on {spoken(day, today)}"
+  "{near}’s {bill.name}"
+}
+
+// When money has to arrive if it's to pay this bill.
+pub fn deadline(bill: Bill, today: Day) -> Text {
+  match bill.day(today) - today {
+    0 => "right away"
+    1 => "today"
+    else => "by {spoken(bill.day(today) - 1, today)}"
+  }
+}
+
+pub fn verdict_sentence(plan: Forecast, bill: Bill) -> Text {
+  subject = capitalised(bill_phrase(bill, plan.today))
+  match verdict(plan, bill) {
+    :safe => "{subject} {agreeing(bill, "is", "are")} safe, with every customer at their slowest."
+    :waiting => {
+      cause = plan.first_uncovered() else panic("a bill only waits on one that isn't covered")
+      until = "{bill_phrase(cause, plan.today)} {agreeing(cause, "is", "are")} covered"
+      "{subject} can’t be safe until {until}."
+    }
+    :clash(clash) => {
+      need = agreeing(bill, "needs", "need")
+      "{subject} {need} {jobs(clash.needed, "and")} paid {deadline(bill, plan.today)}."
+    }
+    :short(gap) => "{subject} would leave you {pounds(gap)} short, even if everyone paid on time."
+  }
+}
+
+pub fn clash_detail(clash: Clash) -> Text {
+  risk = "Otherwise you could be {pounds(clash.gap)} short."
+  if clash.instead.is_empty() { return risk }
+  "{risk} {capitalised(jobs(clash.instead, "or"))} would do instead."
+}

@@ -1,0 +1,29 @@
+import ./fixtures { bill, owed, plan_of, today }
+
+fn sentence(name: Str, amount: Int, day: Int) -> Text {
+  expected = [
+    owed("orchard job", 600, -1, 30),
+    owed("The Swan", 300, -1, 30),
+    owed("pond", 100, -1, 30),
+  ]
+  plan = plan_of(50, [bill(name, :supplier, amount, day)], expected: expected)
+  verdict_sentence(plan, plan.bills[0])
+}
+
+expect sentence("wages", 500, 4) == "Friday’s wages need the orchard job paid by Thursday."
+expect sentence("grass", 500, -3) == "Today’s grass needs the orchard job paid right away."
+expect sentence("VAT", 500, 1) == "Tomorrow’s VAT needs the orchard job paid today."
+
+expect sentence("VAT", 1050, 2)
+  == "Wednesday’s VAT needs the orchard job, the Swan and the pond paid by tomorrow."
+
+expect sentence("wages", 500, 18)
+  == "The wages on Friday 19 March need the orchard job paid by Thursday 18 March."
+
+expect sentence("wages", 1200, 4)
+  == "Friday’s wages would leave you £150 short, even if everyone paid on time."
+
+expect sentence("fuel", 50, 8)
+  == "Next Tuesday’s fuel is safe, with every customer at their slowest."
+
+expect capitalised("élagage") == "Élagage" and capitalised("") == ""
