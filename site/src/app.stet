@@ -1,9 +1,10 @@
 // A cash planner that shows which bills clash when customers pay as late as they're known to.
+import ./chart { Chart }
 import ./headline { Headline }
 
 view Page() {
   <div class="page light">
     <header class="masthead"><h1>"Bills Against Late Payers"</h1></header>
-    <main><Headline/></main>
+    <main><Headline/><Chart/></main>
   </div>
 }

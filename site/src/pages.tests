@@ -14,3 +14,20 @@ pub fn headline(tab: BrowserTab) -> Text { tab.texts(css(".headline h2")).join("
 
 pub const opening_headline = "Friday’s wages need the orchard job paid by Thursday."
 pub const all_safe_headline = "Every bill is safe up to Sunday 2 May."
+
+// How many days from today a point is, given its distance from the window's left edge.
+pub fn days_across(tab: BrowserTab, x: F64) -> Int {
+  scale = tab.bounding_box(css(".scale"))
+  ((x - scale.x) / scale.width * 63.0).floor().to_int() else never
+}
+
+// The first and last day that each match covers, as it's really laid out.
+pub fn days_covered(tab: BrowserTab, selector: Str) -> List<(Int, Int)> {
+  tab.bounding_boxes(css(selector))
+    .map(box => (days_across(tab, box.x + 1.0), days_across(tab, box.x + box.width - 1.0)))
+}
+
+// The day that the middle of each match is on.
+pub fn days_marked(tab: BrowserTab, selector: Str) -> List<Int> {
+  tab.bounding_boxes(css(selector)).map(box => days_across(tab, box.x + box.width / 2.0))
+}

@@ -1,7 +1,7 @@
 // What the page knows: today's date, and the books, which are saved in the browser.
 import locale
 import storage
-import ./days { BookDay }
+import ./days { BookDay, days_planned }
 import ./example { example_books }
 
 pub var today = read_today()
@@ -10,6 +10,7 @@ live saved = storage.slot("books", example_books(@today))
 
 pub live books = @saved.value.topped_up(@today)
 pub live plan = @books.forecast(@today)
+pub live spare_each_day = List.filled_by(days_planned, ahead => @plan.spare(@today + ahead))
 
 fn read_today() -> BookDay {
   date = locale.local_date(Clock.now()) else panic("a browser knows its own time zone")

@@ -3,7 +3,7 @@ import unicode
 import ./bills { Bill }
 import ./clashes { Clash, verdict }
 import ./customers { Expected }
-import ./days { Day, near_name, spoken }
+import ./days { Day, clear_date, near_name, spoken }
 import ./forecast { Forecast }
 import ./money { pounds }
 
@@ -64,4 +64,12 @@ pub fn clash_detail(clash: Clash) -> Text {
   risk = "Otherwise you could be {pounds(clash.gap)} short."
   if clash.instead.is_empty() { return risk }
   "{risk} {capitalised(jobs(clash.instead, "or"))} would do instead."
+}
+
+// A bill's day, and how that stands to its due date.
+pub fn timing(bill: Bill, today: Day) -> Text {
+  day = bill.day(today)
+  date = clear_date(day, today)
+  if day == bill.due { return date }
+  "{date}, {(day - bill.due).abs().with_noun("day", "days")} {if day > bill.due { "late" } else { "early" }}"
 }

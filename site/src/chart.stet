@@ -1,0 +1,58 @@
+// The next two months, as bands on one scale of days.
+import ./band { Stretch }
+import ./bill_band { BillBand }
+import ./days { date_of, days_planned, last_planned, month_name, weekday_date }
+import ./layout { bands, runs, start_of }
+import ./state
+
+pub view Chart() {
+  <section class="chart" aria-label="The next two months">
+    <Axis/>
+    <div class="plot">
+      <Backdrop/>
+      <Group title="Going out">
+        for bills in bands(state.plan.planned_bills(), state.today) key bills[0].id {
+          <BillBand bills={bills}/>
+        }
+      </Group>
+    </div>
+  </section>
+}
+
+live mondays = List
+  .filled_by(days_planned, ahead => state.today + ahead)
+  .filter(day => date_of(day).weekday() == 1)
+
+view Axis() {
+  <div class="axis">
+    <strong class="wide-only">"From today, {weekday_date(state.today)}"</strong>
+    <div class="scale">
+      for monday in @mondays {
+        <span class="tick" style.left="{start_of(monday, state.today)}%">
+          <b>"{date_of(monday).day}"</b> " {month_name(monday)}"
+        </span>
+      }
+    </div>
+  </div>
+}
+
+// A line for each Monday, and a wash over the days on which the money may have run out.
+view Backdrop() {
+  live is_short = state.spare_each_day.map(spare => spare < 0)
+
+  <div class="backdrop" aria-hidden="true">
+    for run in runs(@is_short, state.today) {
+      if run.value {
+        <Stretch class="short-days" first={run.first} last={run.last}/>
+      }
+    }
+    for monday in @mondays {
+      <div class="monday" style.left="{start_of(monday, state.today)}%"></div>
+    }
+  </div>
+}
+
+view Group(title: Str, children: view()) {
+  <header><h3>{title}</h3></header>
+  <ul aria-label={title}>children()</ul>
+}

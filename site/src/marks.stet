@@ -1,0 +1,32 @@
+// How each verdict looks. They differ in shape as well as colour, since glare washes colour out.
+import icons { Icon }
+import ./clashes { Verdict }
+
+pub table Status | label: Str {
+  safe           | "Safe"
+  waiting        | "Not safe yet"
+  clash          | "Clash"
+  short          | "Short"
+}
+
+pub table status_of(verdict: Verdict) -> Status {
+  :safe     => :safe
+  :waiting  => :waiting
+  :clash(_) => :clash
+  :short(_) => :short
+}
+
+pub view Mark(status: Status) {
+  icon = match status {
+    :safe => icons.check
+    :waiting => icons.ellipsis
+    :clash => icons.phone
+    :short => icons.x
+  }
+
+  <span class="mark" data-status={status}><Icon name={icon}/></span>
+}
+
+pub view StatusLabel(status: Status) {
+  <span class="status-label"><Mark status={status}/>{status.label}</span>
+}
