@@ -2,7 +2,10 @@
 import ./band { Stretch }
 import ./bill_band { BillBand }
 import ./days { date_of, days_planned, last_planned, month_name, weekday_date }
+import ./invoice_band { InvoiceBand }
 import ./layout { bands, runs, start_of }
+import ./legend { Legend }
+import ./spare_band { SpareBand }
 import ./state
 
 pub view Chart() {
@@ -10,12 +13,19 @@ pub view Chart() {
     <Axis/>
     <div class="plot">
       <Backdrop/>
+      <Group title="Left to spend, if everyone is slow"><SpareBand/></Group>
       <Group title="Going out">
         for bills in bands(state.plan.planned_bills(), state.today) key bills[0].id {
           <BillBand bills={bills}/>
         }
       </Group>
+      <Group title="Coming in">
+        for expected in state.plan.planned_invoices() key expected.invoice.id {
+          <InvoiceBand expected={expected}/>
+        }
+      </Group>
     </div>
+    <Legend/>
   </section>
 }
 

@@ -25,3 +25,31 @@ test "bills sit on their days, and none after the first clash is marked safe" {
     == [11, 18, 25, 32, 39, 46, 53, 60, 14, 28, 37, 45]
   expect days_covered(tab, ".short-days") == [(4, 9), (22, 22)]
 }
+
+test "each invoice stretches from its due date to its customer's slowest" {
+  tab = open_tab("/")
+  expect tab.texts(css(".invoice-band .caption")) == [
+    "Pond repair £780 21 days overdue",
+    "Orchard job £4,200 Due 24 Feb, latest 10 Mar",
+    "School courtyard £5,600 Due 5 Mar, latest 23 Mar",
+    "Rectory hedge £1,450 Due 8 Mar, latest 13 Mar",
+    "Hotel terrace £6,900 Due 19 Mar, latest 8 Apr",
+    "Roof garden £3,300 Due 22 Mar, latest 21 Apr",
+  ]
+  expect days_covered(tab, ".slowest") == [(0, 9), (4, 22), (7, 12), (18, 38), (21, 51)]
+  expect days_covered(tab, ".usual") == [(0, 3), (4, 18), (7, 9), (18, 31)]
+  expect days_covered(tab, ".uncounted") == [(0, 62)]
+  expect days_marked(tab, ".deadline") == [4, 22]
+  expect tab.texts(css(".deadline")) == ["Needed by 4 Mar", "Needed by 22 Mar"]
+}
+
+test "the money that's left is drawn to scale, either side of zero" {
+  tab = open_tab("/")
+  expect tab.texts(css(".spare-band .caption")) == ["Lowest −£1,410 5 Mar. Highest is £6,500"]
+  expect days_covered(tab, ".below") == [(4, 9), (22, 22)]
+
+  zero = tab.bounding_box(css(".zero")).y
+  (opening, dip) = (tab.bounding_boxes(css(".above"))[0], tab.bounding_boxes(css(".below"))[0])
+  expect (opening.y + opening.height - zero).abs() < 1.5 and (dip.y - zero).abs() < 1.5
+  expect (opening.height / dip.height - 3900.0 / 1410.0).abs() < 0.02
+}

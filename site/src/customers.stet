@@ -21,7 +21,7 @@ pub data Customer {
 
 // An unpaid invoice, with the last day on which it should arrive. That's none once it's later than
 // its customer has ever been, since their habits then say nothing about it.
-pub data Expected { invoice: Invoice, customer: Text, phone: Text, usual: Day, latest: Day? }
+pub data Expected { invoice: Invoice, customer: Text, phone: Text, usual: Day?, latest: Day? }
 
 pub fn Customer.slowest_on_record(self) -> Int {
   claim every late in @history { late <= result }
@@ -45,9 +45,7 @@ pub fn Customer.slowest(self, today: Day) -> Int {
 }
 
 // The middle of their history, or the later of the two in the middle.
-pub fn Customer.usual(self) -> Int {
-  if @history.is_empty() { assumed_days_late } else { @history.sorted()[@history.size / 2] }
-}
+pub fn Customer.usual(self) -> Int? { @history.sorted().get(@history.size / 2) }
 
 pub fn Customer.expected(self, today: Day) -> List<Expected> {
   claim result.size == @invoices.size
@@ -69,7 +67,7 @@ pub fn Customer.expected(self, today: Day) -> List<Expected> {
     invoice,
     customer: @name,
     phone: @phone,
-    usual: invoice.due + usual,
+    usual: usual.map(late => invoice.due + late),
     latest: if invoice.due + on_record < today { none } else { invoice.due + slowest },
   })
 }

@@ -14,6 +14,11 @@ pub fn Forecast.planned_bills(self) -> List<Bill> {
     .sorted_by(bill => (bill.day(@today), Int(bill.kind)))
 }
 
+// The invoices that are due by the end of the planned weeks, oldest first.
+pub fn Forecast.planned_invoices(self) -> List<Expected> {
+  @expected.filter(one => one.invoice.due <= last_planned(@today)).sorted_by(one => one.invoice.due)
+}
+
 fn Forecast.tax_through(self, day: Day) -> Pence {
   @bills.sum(bill => if bill.kind == :tax and bill.day(@today) <= day { bill.amount } else { 0 })
 }

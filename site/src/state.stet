@@ -1,6 +1,7 @@
 // What the page knows: today's date, and the books, which are saved in the browser.
 import locale
 import storage
+import ./clashes
 import ./days { BookDay, days_planned }
 import ./example { example_books }
 
@@ -10,6 +11,7 @@ live saved = storage.slot("books", example_books(@today))
 
 pub live books = @saved.value.topped_up(@today)
 pub live plan = @books.forecast(@today)
+pub live calls = clashes.calls(@plan)
 pub live spare_each_day = List.filled_by(days_planned, ahead => @plan.spare(@today + ahead))
 
 fn read_today() -> BookDay {

@@ -3,7 +3,7 @@ import unicode
 import ./bills { Bill }
 import ./clashes { Clash, verdict }
 import ./customers { Expected }
-import ./days { Day, clear_date, near_name, spoken }
+import ./days { Day, clear_date, near_name, short_date, spoken }
 import ./forecast { Forecast }
 import ./money { pounds }
 
@@ -72,4 +72,11 @@ pub fn timing(bill: Bill, today: Day) -> Text {
   date = clear_date(day, today)
   if day == bill.due { return date }
   "{date}, {(day - bill.due).abs().with_noun("day", "days")} {if day > bill.due { "late" } else { "early" }}"
+}
+
+// The days between which an invoice should be paid.
+pub fn arrival(expected: Expected, today: Day) -> Text {
+  due = expected.invoice.due
+  latest = expected.latest else return "{(today - due).with_noun("day", "days")} overdue"
+  "Due {short_date(due)}, latest {short_date(latest)}"
 }

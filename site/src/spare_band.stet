@@ -1,0 +1,41 @@
+// The spending money that's left each day, with every customer at their slowest.
+import ./band { Band, Caption, Stretch }
+import ./days { short_date }
+import ./layout { runs }
+import ./money { Pence, pounds }
+import ./state
+
+pub view SpareBand() {
+  live steps = runs(state.spare_each_day, state.today)
+  live lowest = @steps.min_by(step => step.value) else panic("there's a step for today")
+  live highest = @steps.max_by(step => step.value) else panic("there's a step for today")
+
+  // The scale always takes in zero, which is where the steps rise and fall from.
+  live bottom = min(@lowest.value, 0)
+  live top = max(@highest.value, 1)
+
+  fn height(pence: Pence) -> F64 { F64(pence) * 100.0 / F64(@top - @bottom) }
+
+  <Band class="spare-band">
+    view label() {
+      <Caption
+        title="Lowest"
+        figure={pounds(@lowest.value)}
+        note="{short_date(@lowest.first)}. Highest is {pounds(@highest.value)}"
+      />
+    }
+    <div class="steps">
+      for step in @steps {
+        <Stretch
+          class={if step.value < 0 { "below" } else { "above" }}
+          first={step.first}
+          last={step.last}
+          data-tip="{pounds(step.value)} from {short_date(step.first)}"
+          style.bottom="{height(min(step.value, 0) - @bottom)}%"
+          style.height="{height(step.value.abs())}%"
+        />
+      }
+      <div class="zero" style.bottom="{height(-@bottom)}%"></div>
+    </div>
+  </Band>
+}
