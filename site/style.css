@@ -20,9 +20,14 @@
   --clash: #b3300c;
   --clash-wash: #fce3d6;
   --caution: #6d4a00;
-  --caution-tint: #f3cf78;
+  --caution-wash: #fdf0cd;
   --owed: #24527d;
   --owed-tint: #b9d2e8;
+
+  /* Solid, striped and a thin line, so that they can be told apart without their colours. */
+  --rail-safe: #6dba82;
+  --rail-squeezes: repeating-linear-gradient(120deg, #dfa528 0 4px, var(--caution-wash) 4px 9px);
+  --rail-unsafe: linear-gradient(var(--clash) 0 0) center / 100% 3px no-repeat;
 }
 
 body { background: var(--paper); color: var(--ink); font-variant-numeric: tabular-nums; }

@@ -14,6 +14,10 @@ pub fn Forecast.planned_bills(self) -> List<Bill> {
     .sorted_by(bill => (bill.day(@today), Int(bill.kind)))
 }
 
+pub fn Forecast.largest_order(self) -> Bill? {
+  @planned_bills().filter(bill => bill.kind == :supplier).max_by(bill => bill.amount)
+}
+
 // The invoices that are due by the end of the planned weeks, oldest first.
 pub fn Forecast.planned_invoices(self) -> List<Expected> {
   @expected.filter(one => one.invoice.due <= last_planned(@today)).sorted_by(one => one.invoice.due)

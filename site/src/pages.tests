@@ -31,3 +31,7 @@ pub fn days_covered(tab: BrowserTab, selector: Str) -> List<(Int, Int)> {
 pub fn days_marked(tab: BrowserTab, selector: Str) -> List<Int> {
   tab.bounding_boxes(css(selector)).map(box => days_across(tab, box.x + box.width / 2.0))
 }
+
+pub const paving = "Day to pay paving order"
+
+pub fn paving_day(tab: BrowserTab) -> Text? { tab.attribute(paving, "aria-valuetext") }

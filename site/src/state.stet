@@ -1,18 +1,75 @@
-// What the page knows: today's date, and the books, which are saved in the browser.
+// What the page knows: today's date, the books, which are saved in the browser, and the bill in
+// hand.
 import locale
 import storage
+import ./bills { Bill }
+import ./books { Books }
 import ./clashes
 import ./days { BookDay, days_planned }
 import ./example { example_books }
+import ./moving { after_move }
+import ./sliding { Slide }
 
 pub var today = read_today()
 
-live saved = storage.slot("books", example_books(@today))
+live saved = storage.slot("books", example_books(@today), on.outside_change: cancel_slide())
 
 pub live books = @saved.value.topped_up(@today)
-pub live plan = @books.forecast(@today)
+live saved_plan = @books.forecast(@today)
+
+// The page opens on the largest order, which is the likeliest to be on her mind.
+pub var picked_id = @saved_plan.largest_order()?.id
+var slide: Slide? = none
+
+// While a bill slides, the whole page shows what would happen if it were let go.
+pub live plan = if @slide is some(held) and held.day != held.from_day {
+  after_move(@saved_plan, held.bill, held.day)
+} else {
+  @saved_plan
+}
+
+pub live picked = @plan.planned_bills().first_where(bill => bill.id == @picked_id)
+
+// These don't depend on where the bill is, so they aren't worked out again as it slides.
+pub live choices = @picked_id.map(id => moving.choices(@saved_plan, id))
+
 pub live calls = clashes.calls(@plan)
 pub live spare_each_day = List.filled_by(days_planned, ahead => @plan.spare(@today + ahead))
+
+pub fn change(make_change: pure fn(edit Books)) {
+  now = @today
+  @slide = none
+  @saved.change(newest => {
+    newest = newest.topped_up(now)
+    make_change(edit newest)
+  })
+}
+
+pub fn pick(id: Int?) { @picked_id = id }
+
+pub fn move_bill(id: Int, day: BookDay) { change(it => it.move_bill(id, day)) }
+
+pub fn begin_slide(bill: Bill, pointer: Int, x: F64) {
+  if @slide is some(held) and held.pointer != pointer { return }
+
+  day = bill.day(@today)
+  @picked_id = bill.id
+  @slide = Slide { bill: bill.id, pointer, from_x: x, from_day: day, day }
+}
+
+pub fn continue_slide(pointer: Int, x: F64, day_width: F64) {
+  if edit @slide is some(held) and held.pointer == pointer { held.follow(x, day_width, @today) }
+}
+
+pub fn finish_slide(pointer: Int) {
+  held = @slide else return
+  if held.pointer != pointer { return }
+
+  @slide = none
+  if held.day != held.from_day { move_bill(held.bill, held.day) }
+}
+
+pub fn cancel_slide() { @slide = none }
 
 fn read_today() -> BookDay {
   date = locale.local_date(Clock.now()) else panic("a browser knows its own time zone")
