@@ -39,11 +39,28 @@ small { color: var(--quiet-ink); }
   min-height: 2.75rem;
 }
 
+button.icon:not(table *) { flex: none; width: 2.75rem; }
+button svg, .button svg { width: 1.2rem; height: 1.2rem; }
+
 .page { max-width: 88rem; min-height: 100dvh; margin: 0 auto; padding: 0 1.5rem 2rem; background: none; }
-main { display: grid; grid-template-columns: minmax(0, 1fr); gap: 1rem; }
 
 .masthead { display: flex; flex-wrap: wrap; align-items: center; gap: 0.25rem 1.5rem; padding: 0.75rem 0; }
 .masthead h1 { margin: 0; font-size: 1.4rem; color: var(--safe); }
+.undo-buttons { display: flex; margin-left: auto; }
+
+.panel {
+  display: grid;
+  grid-template-columns: minmax(0, 1fr);
+  gap: 0.75rem;
+  padding: 0.9rem 1rem;
+  border: 1px solid var(--rule);
+  border-radius: var(--radius-large);
+  background: white;
+  overflow-wrap: break-word;
+}
+
+.panel :is(h2, h3) { margin: 0; font-size: 1.2rem; line-height: 1.25; }
+.panel p { margin: 0; }
 
 @media (width < 44rem) {
   .page { padding: 0 0.5rem 1rem; }

@@ -36,8 +36,8 @@ test "each invoice stretches from its due date to its customer's slowest" {
     "Hotel terrace £6,900 Due 19 Mar, latest 8 Apr",
     "Roof garden £3,300 Due 22 Mar, latest 21 Apr",
   ]
-  expect days_covered(tab, ".slowest") == [(0, 9), (4, 22), (7, 12), (18, 38), (21, 51)]
-  expect days_covered(tab, ".usual") == [(0, 3), (4, 18), (7, 9), (18, 31)]
+  expect days_covered(tab, ".bar.slowest") == [(0, 9), (4, 22), (7, 12), (18, 38), (21, 51)]
+  expect days_covered(tab, ".bar.usual") == [(0, 3), (4, 18), (7, 9), (18, 31)]
   expect days_covered(tab, ".uncounted") == [(0, 62)]
   expect days_marked(tab, ".deadline") == [4, 22]
   expect tab.texts(css(".deadline")) == ["Needed by 4 Mar", "Needed by 22 Mar"]

@@ -9,5 +9,10 @@
 }
 
 li { display: flex; align-items: center; gap: 0.5rem; margin: 0; }
-.swatch { flex: none; width: 1.5rem; height: 1.1rem; border: 2px solid var(--owed); border-radius: 0.25rem; background: var(--owed-tint); }
-.dark-blue { background: var(--owed); }
+.swatch { flex: none; width: 1.5rem; height: 1.1rem; border-radius: 0.25rem; }
+.usual { background: var(--owed); }
+.slowest { border: 2px solid var(--owed); background: var(--owed-tint); }
+.safe { background: var(--rail-safe); }
+.squeezes { background: var(--rail-squeezes); }
+.unsafe { background: var(--rail-unsafe); }
+.run-out { background: var(--clash-wash); }

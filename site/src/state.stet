@@ -2,6 +2,7 @@
 // hand.
 import locale
 import storage
+import extra/undo
 import ./bills { Bill }
 import ./books { Books }
 import ./clashes
@@ -12,7 +13,11 @@ import ./sliding { Slide }
 
 pub var today = read_today()
 
-live saved = storage.slot("books", example_books(@today), on.outside_change: cancel_slide())
+live saved = storage.slot("books", example_books(@today), on.outside_change: forget_own_changes())
+var history = undo.History<Books>.new(max_steps: 200)
+
+pub live can_undo = @history.can_undo()
+pub live can_redo = @history.can_redo()
 
 pub live books = @saved.value.topped_up(@today)
 live saved_plan = @books.forecast(@today)
@@ -36,13 +41,34 @@ pub live choices = @picked_id.map(id => moving.choices(@saved_plan, id))
 pub live calls = clashes.calls(@plan)
 pub live spare_each_day = List.filled_by(days_planned, ahead => @plan.spare(@today + ahead))
 
+// Saves a change, as one step for Undo.
 pub fn change(make_change: pure fn(edit Books)) {
-  now = @today
-  @slide = none
+  (before, now) = (copy @books, @today)
+  cancel_slide()
   @saved.change(newest => {
     newest = newest.topped_up(now)
     make_change(edit newest)
   })
+
+  if @books != before { @history.record(before) }
+}
+
+pub fn undo_change() {
+  var restored = copy @books
+  cancel_slide()
+  if @history.undo(edit restored) { @saved.set(restored) }
+}
+
+pub fn redo_change() {
+  var restored = copy @books
+  cancel_slide()
+  if @history.redo(edit restored) { @saved.set(restored) }
+}
+
+// Once another tab has saved, Undo would erase its work.
+fn forget_own_changes() {
+  cancel_slide()
+  @history.clear()
 }
 
 pub fn pick(id: Int?) { @picked_id = id }
