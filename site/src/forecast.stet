@@ -23,15 +23,15 @@ pub fn Forecast.planned_invoices(self) -> List<Expected> {
   @expected.filter(one => one.invoice.due <= last_planned(@today)).sorted_by(one => one.invoice.due)
 }
 
-fn Forecast.tax_through(self, day: Day) -> Pence {
+pub fn Forecast.tax_through(self, day: Day) -> Pence {
   @bills.sum(bill => if bill.kind == :tax and bill.day(@today) <= day { bill.amount } else { 0 })
 }
 
-fn Forecast.others_through(self, day: Day) -> Pence {
+pub fn Forecast.others_through(self, day: Day) -> Pence {
   @bills.sum(bill => if bill.kind != :tax and bill.day(@today) <= day { bill.amount } else { 0 })
 }
 
-fn Forecast.sure_before(self, day: Day) -> Pence {
+pub fn Forecast.sure_before(self, day: Day) -> Pence {
   @expected.sum(one => if one.is_sure_before(day) { one.invoice.amount } else { 0 })
 }
 

@@ -1,8 +1,10 @@
 // The main screen: the headline and the chart, with what to do about them alongside.
 import ./bill_panel { BillPanel }
+import ./calls_panel { CallsPanel }
 import ./chart { Chart }
 import ./headline { Headline }
 import ./state
+import ./sums_panel { SumsPanel }
 
 pub view Plan() {
   <div class="plan">
@@ -14,6 +16,8 @@ pub view Plan() {
       if state.picked is some(bill) and state.choices is some(choices) {
         <BillPanel bill={bill} choices={choices}/>
       }
+      <CallsPanel/>
+      if state.picked is some(bill) { <SumsPanel bill={bill}/> }
     </div>
   </div>
 }

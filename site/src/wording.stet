@@ -2,7 +2,7 @@
 import unicode
 import ./bills { Bill }
 import ./clashes { Clash, verdict }
-import ./customers { Expected }
+import ./customers { Expected, Invoice }
 import ./days { Day, clear_date, near_name, short_date, spoken }
 import ./forecast { Forecast }
 import ./money { pounds }
@@ -79,4 +79,11 @@ pub fn arrival(expected: Expected, today: Day) -> Text {
   due = expected.invoice.due
   latest = expected.latest else return "{(today - due).with_noun("day", "days")} overdue"
   "Due {short_date(due)}, latest {short_date(latest)}"
+}
+
+// Whether she's chasing a debt or only asking for a prompt payment.
+pub fn standing(invoice: Invoice, today: Day) -> Text {
+  job = capitalised(the(invoice.job))
+  if invoice.due >= today { return "{job} is due {spoken(invoice.due, today)}." }
+  "{job} is {(today - invoice.due).with_noun("day", "days")} overdue."
 }
