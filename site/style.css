@@ -35,7 +35,7 @@ h1, h2, h3 { font-family: var(--font-heading); font-weight: 700; }
 small { color: var(--quiet-ink); }
 
 /* Large enough for a thumb in a glove. */
-:is(button, .button):not(.plain, table *, .toast *), input:not([type="checkbox"]), select {
+:is(button, .button):not(.plain, .link, table *, .toast *), input:not([type="checkbox"]), select {
   min-height: 2.75rem;
 }
 

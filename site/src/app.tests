@@ -7,11 +7,11 @@ test "a move can be undone and redone, by button or keys" {
   tab = open_tab("/")
   tab.click("A day later")
   tab.click("Undo")
-  expect paving_day(tab) == "Wed 3 Mar: Safe" and tab.is_disabled("Undo")
+  expect paving_day(tab) == "Wed 3 Mar: Risky" and tab.is_disabled("Undo")
   tab.click("Redo")
-  expect paving_day(tab) == "Thu 4 Mar: Safe"
+  expect paving_day(tab) == "Thu 4 Mar: Risky"
   tab.press_in(paving, "ctrl+z")
-  expect paving_day(tab) == "Wed 3 Mar: Safe"
+  expect paving_day(tab) == "Wed 3 Mar: Risky"
 }
 
 test "two tabs share the books, and neither can undo the other's work" {

@@ -61,7 +61,12 @@ view Rail(id: Int, choices: Choices) {
   </div>
 }
 
-fn status(bill: Bill) -> Status { status_of(verdict(state.plan, bill)) }
+// A tick on the bill that she's deciding about would read as "go ahead", whatever it did to the
+// wages.
+fn status(bill: Bill) -> Status {
+  if bill.id == state.picked_id and state.squeezed is not none { return :risky }
+  status_of(verdict(state.plan, bill))
+}
 
 view Slider(bill: Bill) {
   live day = bill.day(state.today)

@@ -48,7 +48,7 @@ test "Escape puts a sliding bill back" {
   tab.press("escape")
   tab.point_at(rail, x_of(tab, 31), 10.0)
   tab.pointer_up()
-  expect paving_day(tab) == "Wed 3 Mar: Safe"
+  expect paving_day(tab) == "Wed 3 Mar: Risky"
 }
 
 test "on a phone, a shaky tap or an interrupted slide moves nothing, and a whole one does" {
@@ -57,7 +57,7 @@ test "on a phone, a shaky tap or an interrupted slide moves nothing, and a whole
   tab.finger_down(paving, 30.0, 20.0)
   tab.finger_move(paving, 35.0, 20.0)
   tab.finger_up()
-  expect paving_day(tab) == "Wed 3 Mar: Safe"
+  expect paving_day(tab) == "Wed 3 Mar: Risky"
 
   tab.finger_down(paving, 30.0, 20.0)
   tab.finger_move(rail, x_of(tab, 30), 10.0)
@@ -69,6 +69,15 @@ test "on a phone, a shaky tap or an interrupted slide moves nothing, and a whole
   tab.finger_move(rail, x_of(tab, 30), 10.0)
   tab.finger_up()
   expect paving_day(tab) == "Wed 31 Mar: Safe"
+}
+
+test "on a phone, the chart stays still while the headline changes under a slide" {
+  tab = open_tab("/")
+  tab.resize(390, 1200)
+  top = tab.bounding_box(rail).y
+  hold_paving_over(tab, 15)
+  expect headline(tab).starts_with("The plant order on Tuesday 23 March needs")
+  expect tab.bounding_box(rail).y == top
 }
 
 test "the keys move a bill, and stop at the ends of the chart" {

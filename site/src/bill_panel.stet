@@ -9,7 +9,6 @@ import ./wording { bill_phrase, capitalised, timing, verdict_sentence }
 
 pub view BillPanel(bill: Bill, choices: Choices) {
   live day = bill.day(state.today)
-  live is_squeezing = bill.can_move() and choices.on(@day) is some(:squeezes(_))
 
   <section class="panel bill-panel" aria-label="The chosen bill" tabindex="-1">
     <header>
@@ -21,7 +20,7 @@ pub view BillPanel(bill: Bill, choices: Choices) {
         <Icon name={icons.x}/>
       </button>
     </header>
-    if @is_squeezing and state.plan.first_uncovered() is some(squeezed) {
+    if state.squeezed is some(squeezed) {
       <p class="caution">
         "The money is there, but spending it puts {bill_phrase(squeezed, state.today)} at risk."
       </p>

@@ -6,7 +6,7 @@ import ./state
 import ./wording { bill_phrase, deadline, standing }
 
 pub view CallsPanel() {
-  <section class="panel">
+  <section class="panel" id="calls">
     <h3>"Whom to ring"</h3>
     for call in state.calls key call.expected.invoice.id { <CallCard call={call}/> }
     if state.calls.is_empty() {

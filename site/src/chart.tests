@@ -19,11 +19,15 @@ test "bills sit on their days, and none after the first clash is marked safe" {
   tab = open_tab("/")
   expect tab.texts(css(".tick"))[3..6] == ["22 Mar", "29 Mar", "5 Apr"]
   expect days_marked(tab, ".monday") == [0, 7, 14, 21, 28, 35, 42, 49, 56]
-  expect days_marked(tab, ".track [data-status=safe]") == [2]
+  expect days_marked(tab, ".track [data-status=risky]") == [2]
   expect days_marked(tab, ".track [data-status=clash]") == [4, 22]
   expect days_marked(tab, ".track [data-status=waiting]")
     == [11, 18, 25, 32, 39, 46, 53, 60, 14, 28, 37, 45]
   expect days_covered(tab, ".short-days") == [(4, 9), (22, 22)]
+
+  // Only the chosen bill is judged by what it does to later ones.
+  tab.click("Close")
+  expect days_marked(tab, ".track [data-status=safe]") == [2]
 }
 
 test "each invoice stretches from its due date to its customer's slowest" {

@@ -1,5 +1,6 @@
 // The one thing to know, in large type: the first bill in trouble, or that there's none.
 import icons { Icon }
+import page
 import ./bills { Bill }
 import ./clashes { verdict }
 import ./days { last_planned, spoken }
@@ -11,7 +12,22 @@ pub view Headline() {
   live bills = state.plan.planned_bills()
   live trouble = @bills.first_where(bill => not state.plan.is_covered(bill))
 
-  <section class="headline" class.trouble={@trouble is not none} role="status">
+  // The sentence changes as a bill slides, and mustn't push the chart out from under the finger.
+  var held_height = 0.0
+
+  task hold_height {
+    restart on state.is_sliding
+
+    @held_height = if state.is_sliding { page.rect(".headline")?.height else 0.0 } else { 0.0 }
+  }
+
+  <section
+    class="headline"
+    class.trouble={@trouble is not none}
+    class.held={@held_height > 0.0}
+    style.--held-height="{@held_height}px"
+    role="status"
+  >
     <Icon name={if @trouble is none { icons.circle_check } else { icons.triangle_alert }}/>
     <div>
       if @trouble is some(bill) {
@@ -31,7 +47,12 @@ pub view Headline() {
 view Trouble(bill: Bill) {
   <h2>{verdict_sentence(state.plan, bill)}</h2>
   match verdict(state.plan, bill) {
-    :clash(clash) => <p>{clash_detail(clash)}</p>
+    :clash(clash) => {
+      <p>
+        <span>{clash_detail(clash)}</span> " "
+        <button class="link" on.click={Window.scroll_to("calls")}>"See whom to ring"</button>
+      </p>
+    }
     else => <p>"Ringing round won’t be enough. Move a bill, or find more money."</p>
   }
 }

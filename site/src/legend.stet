@@ -3,6 +3,7 @@ import ./marks { Mark, Status }
 
 table meaning(status: Status) -> Str {
   :safe    => "it and everything before it are covered"
+  :risky   => "the chosen bill takes a later one’s money"
   :waiting => "an earlier bill isn’t covered"
   :clash   => "it needs money that may be late"
   :short   => "even prompt payers wouldn’t cover it"

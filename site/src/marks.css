@@ -12,6 +12,7 @@
 .mark :global(svg) { width: 62%; height: 62%; stroke-width: 3; }
 
 .mark[data-status="safe"] { background: var(--safe); }
+.mark[data-status="risky"] { background: #f5c144; color: var(--ink); }
 .mark[data-status="waiting"] { border: 2px solid var(--quiet-ink); background: white; color: var(--ink); }
 .mark[data-status="clash"] { border-radius: 22%; background: var(--clash); }
 .mark[data-status="clash"] :global(svg) { fill: white; stroke-width: 0; }

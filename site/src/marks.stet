@@ -4,6 +4,7 @@ import ./clashes { Verdict }
 
 pub table Status | label: Str {
   safe           | "Safe"
+  risky          | "Risky"
   waiting        | "Not safe yet"
   clash          | "Clash"
   short          | "Short"
@@ -19,6 +20,7 @@ pub table status_of(verdict: Verdict) -> Status {
 pub view Mark(status: Status) {
   icon = match status {
     :safe => icons.check
+    :risky => icons.triangle_alert
     :waiting => icons.ellipsis
     :clash => icons.phone
     :short => icons.x

@@ -25,6 +25,7 @@ live saved_plan = @books.forecast(@today)
 // The page opens on the largest order, which is the likeliest to be on her mind.
 pub var picked_id = @saved_plan.largest_order()?.id
 var slide: Slide? = none
+pub live is_sliding = @slide is not none
 
 // While a bill slides, the whole page shows what would happen if it were let go.
 pub live plan = if @slide is some(held) and held.day != held.from_day {
@@ -37,6 +38,15 @@ pub live picked = @plan.planned_bills().first_where(bill => bill.id == @picked_i
 
 // These don't depend on where the bill is, so they aren't worked out again as it slides.
 pub live choices = @picked_id.map(id => moving.choices(@saved_plan, id))
+
+// The later bill that the picked one puts at risk, where it is now.
+pub live squeezed: Bill? = if @picked is some(bill)
+    and bill.can_move()
+    and @choices?.on(bill.day(@today)) is some(:squeezes(_)) {
+  @plan.first_uncovered()
+} else {
+  none
+}
 
 pub live calls = clashes.calls(@plan)
 pub live spare_each_day = List.filled_by(days_planned, ahead => @plan.spare(@today + ahead))
