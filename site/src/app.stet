@@ -1,7 +1,10 @@
 // A cash planner that shows which bills clash when customers pay as late as they're known to.
 import icons { Icon }
 import widgets/shortcuts { Command }
+import widgets/toasts
 import widgets/tooltips
+import ./cash_form { CashButton }
+import ./editor { Editor }
 import ./plan { Plan }
 import ./state
 
@@ -25,9 +28,12 @@ view Page() {
   <div class="page light" on.keydown={press(event)}>
     <header class="masthead">
       <h1>"Bills Against Late Payers"</h1>
+      <CashButton/>
       <UndoButtons/>
     </header>
     <main><Plan/></main>
+    <Editor/>
+    <toasts.ToastList/>
     <tooltips.Tooltips/>
   </div>
 }

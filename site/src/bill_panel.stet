@@ -2,6 +2,7 @@
 import icons { Icon }
 import ./bills { Bill }
 import ./days { Day, last_planned, weekday_date }
+import ./editor
 import ./money { pounds }
 import ./moving { Choices }
 import ./state
@@ -16,6 +17,14 @@ pub view BillPanel(bill: Bill, choices: Choices) {
         <h3>"{capitalised(bill.name)}, {pounds(bill.amount)}"</h3>
         <small>{timing(bill, state.today)}</small>
       </div>
+      <button
+        class="ghost icon"
+        aria-label="Edit this bill"
+        data-tip="Edit"
+        on.click={editor.open(:bill(bill))}
+      >
+        <Icon name={icons.pencil}/>
+      </button>
       <button class="ghost icon" aria-label="Close" on.click={state.pick(none)}>
         <Icon name={icons.x}/>
       </button>

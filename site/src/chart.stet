@@ -2,6 +2,7 @@
 import ./band { Stretch }
 import ./bill_band { BillBand }
 import ./days { date_of, days_planned, last_planned, month_name, weekday_date }
+import ./editor { AddButton }
 import ./invoice_band { InvoiceBand }
 import ./layout { bands, runs, start_of }
 import ./legend { Legend }
@@ -15,6 +16,7 @@ pub view Chart() {
       <Backdrop/>
       <Group title="Left to spend, if everyone is slow"><SpareBand/></Group>
       <Group title="Going out">
+        view button() { <AddButton label="Add a bill" form={:new_bill}/> }
         for bills in bands(state.plan.planned_bills(), state.today) key bills[0].id {
           <BillBand bills={bills}/>
         }
@@ -62,7 +64,7 @@ view Backdrop() {
   </div>
 }
 
-view Group(title: Str, children: view()) {
-  <header><h3>{title}</h3></header>
+view Group(title: Str, button: view(), children: view()) {
+  <header><h3>{title}</h3>button()</header>
   <ul aria-label={title}>children()</ul>
 }

@@ -35,3 +35,17 @@ pub fn days_marked(tab: BrowserTab, selector: Str) -> List<Int> {
 pub const paving = "Day to pay paving order"
 
 pub fn paving_day(tab: BrowserTab) -> Text? { tab.attribute(paving, "aria-valuetext") }
+
+pub fn fill_entry(tab: BrowserTab, name: Str, amount: Str, due: Str) {
+  tab.type("What it’s for", name)
+  tab.type("Amount in £", amount)
+  tab.type("Due date", due)
+}
+
+// Saves the open form, and returns what it has to say against that.
+pub fn refusal(tab: BrowserTab) -> Text {
+  tab.click("Save")
+  tab.texts(css("form [role=alert]")).join("")
+}
+
+pub fn money_in_hand(tab: BrowserTab) -> List<Text> { tab.texts(css(".cash b")) }

@@ -3,12 +3,13 @@
 import locale
 import storage
 import extra/undo
-import ./bills { Bill }
-import ./books { Books }
+import ./bills { Bill, Kind }
+import ./books { Books, Entry }
 import ./clashes
 import ./days { BookDay, days_planned }
 import ./example { example_books }
 import ./moving { after_move }
+import ./regulars { Interval }
 import ./sliding { Slide }
 
 pub var today = read_today()
@@ -82,6 +83,12 @@ fn forget_own_changes() {
 }
 
 pub fn pick(id: Int?) { @picked_id = id }
+
+// A new bill is picked, so that its safe days show at once.
+pub fn add_bill(kind: Kind, entry: Entry, repeats: Interval?) {
+  change(it => it.add_bill(kind, entry, repeats: repeats))
+  pick(@saved.value.bills.last()?.id)
+}
 
 pub fn move_bill(id: Int, day: BookDay) { change(it => it.move_bill(id, day)) }
 

@@ -1,0 +1,62 @@
+import test_tabs { css, open_tab }
+import ./pages { fill_entry, headline, refusal }
+
+with test_tabs
+
+test "a new bill is picked, and counts at once" {
+  tab = open_tab("/")
+  tab.click("Add a bill")
+  fill_entry(tab, " topsoil ", "£450.01", "2027-03-04")
+  tab.click("Save")
+  expect tab.texts(css(".bill-panel h3")) == ["Topsoil, £450.01"]
+  expect headline(tab) == "Thursday’s topsoil needs the pond repair paid by Wednesday."
+  expect tab.is_visible("Otherwise you could be £0.01 short. The orchard job would do instead.")
+}
+
+test "each mistake is explained, and a form that's given up leaves no trace" {
+  tab = open_tab("/")
+  tab.click("Add a bill")
+  expect refusal(tab) == "Say what it’s for."
+  fill_entry(tab, "fuel", "0", "2027-03-04")
+  expect refusal(tab) == "Give an amount above zero, such as 1,250 or 99.50."
+
+  // The field itself stops a year that's half typed.
+  fill_entry(tab, "fuel", "60", "0027-03-04")
+  tab.click("Save")
+  expect tab.count(css("input:invalid")) == 1
+  tab.type("Due date", "1927-03-04")
+  expect refusal(tab) == "Give a due date, in a year from 2000 to 2099."
+  tab.type("Due date", "2027-02-28")
+  tab.type("Repeats", "weekly")
+  expect refusal(tab) == "For a bill that repeats, give the next date that it’s due."
+
+  tab.press("escape")
+  tab.click("Add a bill")
+  expect tab.value("What it’s for") == "" and tab.count(css("form [role=alert]")) == 0
+  expect tab.stored(:local, "books") is none
+}
+
+test "wages can be raised from a given week on, but their date can't be edited" {
+  tab = open_tab("/")
+  tab.click("Wages, Fri 23 Apr: Not safe yet")
+  tab.click("Edit this bill")
+  expect tab.is_disabled("Due date")
+  tab.type("Amount in £", "1900")
+  tab.click(css("[type=checkbox]"))
+  tab.click("Save")
+
+  tab.click("Wages, Fri 30 Apr: Not safe yet")
+  expect tab.is_visible("Wages, £1,900")
+  tab.click("Wages, Fri 16 Apr: Not safe yet")
+  expect tab.is_visible("Wages, £1,860")
+}
+
+test "a regular bill can be deleted once, or for good" {
+  is_for_good = each(false, true)
+  tab = open_tab("/")
+  tab.click("Van lease £415 Mon 15 Mar")
+  tab.click("Edit this bill")
+  if is_for_good { tab.click(css("[type=checkbox]")) }
+  tab.click("Delete")
+  expect tab.count("Day to pay van lease") == if is_for_good { 0 } else { 1 }
+}

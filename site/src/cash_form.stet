@@ -1,0 +1,45 @@
+// The money in hand, and the form that corrects it.
+import icons { Icon }
+import ./editor { FormDialog }
+import ./money { figures, pounds }
+import ./state
+import ./typed { read_cash }
+
+pub view CashButton() {
+  <button class="plain cash" on.click={editor.open(:cash)}>
+    <span><b>{pounds(state.books.cash.spending)}</b> " to spend"</span> " "
+    <span><b>{pounds(state.books.cash.tax_pot)}</b> " in the tax pot"</span>
+    <Icon name={icons.pencil}/>
+  </button>
+}
+
+pub view CashForm() {
+  var spending = figures(state.books.cash.spending)
+  var tax_pot = figures(state.books.cash.tax_pot)
+
+  fn save() {
+    cash = read_cash(@spending, @tax_pot) catch problem { return editor.refuse(problem.message) }
+    state.change(books => books.set_cash(cash))
+    editor.close()
+  }
+
+  <FormDialog title="Money today" on.save={save()}>
+    <label>
+      "Money to spend"
+      <input aria-label="Money to spend" aria-describedby="spending-hint" value={edit @spending}/>
+      <small id="spending-hint">
+        "Leave out the tax pot. If you’re overdrawn, begin with a minus."
+      </small>
+    </label>
+    <label>
+      "Tax pot"
+      <input
+        aria-label="Tax pot"
+        aria-describedby="pot-hint"
+        inputmode="decimal"
+        value={edit @tax_pot}
+      />
+      <small id="pot-hint">"What you’ve set aside for tax. It never pays anything else."</small>
+    </label>
+  </FormDialog>
+}

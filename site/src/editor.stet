@@ -1,0 +1,63 @@
+// Which form is open, and the parts that the forms share.
+import icons { Icon }
+import widgets/dialog
+import ./bill_form { BillForm, NewBillForm }
+import ./bills { Bill }
+import ./cash_form { CashForm }
+import ./typed { TypedEntry }
+
+pub type Form = cash | new_bill | bill(Bill)
+
+var current: Form? = none
+var problem: Text? = none
+
+pub fn open(form: Form) { (@current, @problem) = (form, none) }
+
+pub fn close() { @current = none }
+
+pub fn refuse(message: Str) { @problem = message }
+
+pub view Editor() {
+  form = @current else return
+
+  match form {
+    :cash => <CashForm/>
+    :new_bill => <NewBillForm/>
+    :bill(bill) => <BillForm key={bill.id} bill={bill}/>
+  }
+}
+
+// A stray tap outside doesn't close it, since that would lose what's been typed.
+pub view FormDialog(title: Str, can_delete: Bool = false, on.save, on.delete, children: view()) {
+  <dialog.AlertDialog aria-label={title} on.close={close()}>
+    <form on.submit={on.save()}>
+      <h2>{title}</h2>
+      children()
+      if @problem is some(message) { <p class="alert danger" role="alert">{message}</p> }
+      <footer>
+        if can_delete {
+          <button type="button" class="ghost delete" on.click={on.delete()}>
+            <Icon name={icons.trash_2}/>"Delete"
+          </button>
+        }
+        <button type="button" on.click={close()}>"Cancel"</button>
+        <button class="primary">"Save"</button>
+      </footer>
+    </form>
+  </dialog.AlertDialog>
+}
+
+pub view EntryFields(edit entry: TypedEntry, example: Str, is_date_fixed: Bool = false) {
+  <label>
+    "What it’s for"
+    <input value={edit @entry.name} placeholder={example} maxlength="60" autocapitalize="none"/>
+  </label>
+  <div class="pair">
+    <label>"Amount in £" <input inputmode="decimal" value={edit @entry.amount}/></label>
+    <label>"Due date" <input type="date" disabled={is_date_fixed} value={edit @entry.due}/></label>
+  </div>
+}
+
+pub view AddButton(label: Str, form: Form) {
+  <button class="ghost add" on.click={open(form)}><Icon name={icons.plus}/>{label}</button>
+}
