@@ -107,9 +107,9 @@ pub fn Books.end_series(edit self, id: Int) {
   @regulars.retain(regular => regular.pattern.series != last.series)
 }
 
-// Returns the id of the customer who has this name, however it's capitalised.
-pub fn Books.customer_named(self, name: Str) -> Int? {
-  @customers.first_where(customer => unicode.name_key(customer.name) == unicode.name_key(name))?.id
+// Returns the customer who has this name, however it's capitalised.
+pub fn Books.customer_named(self, name: Str) -> Customer? {
+  @customers.first_where(customer => unicode.name_key(customer.name) == unicode.name_key(name))
 }
 
 pub fn Books.add_customer(edit self, name: Str, phone: Str, history: [DaysLate]) -> ignorable Int {
@@ -131,7 +131,7 @@ pub fn Books.remove_customer(edit self, id: Int) {
 
 // A name that isn't in the books makes a new customer.
 pub fn Books.add_invoice(edit self, customer_name: Str, entry: Entry) {
-  payer = @customer_named(customer_name) else @add_customer(customer_name, "", [])
+  payer = @customer_named(customer_name)?.id else @add_customer(customer_name, "", [])
   invoice = Invoice { id: @new_id(), job: entry.name, amount: entry.amount, due: entry.due }
   for edit customer in @customers {
     if customer.id == payer { customer.invoices.push(invoice) }

@@ -1,6 +1,7 @@
 // Whom to ring, and what to ask for.
 import icons { Icon }
 import ./clashes { Call }
+import ./editor { AddButton }
 import ./money { pounds }
 import ./state
 import ./wording { bill_phrase, deadline, standing }
@@ -19,6 +20,12 @@ pub view CallsPanel() {
   </section>
 }
 
+// The plus is written out here, since one that's filled in would be escaped.
+fn dial(phone: Str) -> Href {
+  digits = phone.replace("(0)", "").bytes.filter(byte => byte.is_digit()).utf8_lossy()
+  if phone.starts_with("+") { "tel:+{digits}" } else { "tel:{digits}" }
+}
+
 view CallCard(call: Call) {
   (expected, amount) = (call.expected, pounds(call.expected.invoice.amount))
 
@@ -31,11 +38,16 @@ view CallCard(call: Call) {
     if not expected.phone.is_empty() {
       <a
         class="button"
-        href="tel:{expected.phone.replace(" ", "")}"
+        href={dial(expected.phone)}
         aria-label="Ring {expected.customer} on {expected.phone}"
       >
         <Icon name={icons.phone}/>{expected.phone}
       </a>
+    } else {
+      <AddButton
+        label="Add their number"
+        form={:customer(state.books.customer_named(expected.customer))}
+      />
     }
   </article>
 }

@@ -22,6 +22,7 @@ pub view Chart() {
         }
       </Group>
       <Group title="Coming in">
+        view button() { <AddButton label="Add an invoice" form={:invoice(none)}/> }
         for expected in state.plan.planned_invoices() key expected.invoice.id {
           <InvoiceBand expected={expected}/>
         }

@@ -4,9 +4,12 @@ import widgets/dialog
 import ./bill_form { BillForm, NewBillForm }
 import ./bills { Bill }
 import ./cash_form { CashForm }
+import ./customer_form { CustomerForm }
+import ./customers { Customer, Expected }
+import ./invoice_form { InvoiceForm }
 import ./typed { TypedEntry }
 
-pub type Form = cash | new_bill | bill(Bill)
+pub type Form = cash | new_bill | bill(Bill) | invoice(Expected?) | customer(Customer?)
 
 var current: Form? = none
 var problem: Text? = none
@@ -24,6 +27,8 @@ pub view Editor() {
     :cash => <CashForm/>
     :new_bill => <NewBillForm/>
     :bill(bill) => <BillForm key={bill.id} bill={bill}/>
+    :invoice(existing) => <InvoiceForm key={existing?.invoice.id} existing={existing}/>
+    :customer(existing) => <CustomerForm key={existing?.id} existing={existing}/>
   }
 }
 

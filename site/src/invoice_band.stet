@@ -3,6 +3,7 @@ import ./band { Band, Caption, Stretch }
 import ./bills { Bill }
 import ./customers { Expected }
 import ./days { last_planned, short_date }
+import ./editor
 import ./layout { start_of }
 import ./money { pounds }
 import ./state
@@ -13,11 +14,13 @@ pub view InvoiceBand(expected: Expected) {
 
   <Band class="invoice-band">
     view label() {
-      <Caption
-        title={capitalised(@invoice.job)}
-        figure={pounds(@invoice.amount)}
-        note={arrival(expected, state.today)}
-      />
+      <button class="plain" on.click={editor.open(:invoice(expected))}>
+        <Caption
+          title={capitalised(@invoice.job)}
+          figure={pounds(@invoice.amount)}
+          note={arrival(expected, state.today)}
+        />
+      </button>
     }
     if expected.latest is some(latest) {
       <Stretch class="bar slowest" first={@invoice.due} last={latest}/>

@@ -2,7 +2,7 @@
 import unicode
 import ./bills { Bill }
 import ./clashes { Clash, verdict }
-import ./customers { Expected, Invoice }
+import ./customers { Customer, Expected, Invoice, assumed_days_late }
 import ./days { Day, clear_date, near_name, short_date, spoken }
 import ./forecast { Forecast }
 import ./money { pounds }
@@ -86,4 +86,21 @@ pub fn standing(invoice: Invoice, today: Day) -> Text {
   job = capitalised(the(invoice.job))
   if invoice.due >= today { return "{job} is due {spoken(invoice.due, today)}." }
   "{job} is {(today - invoice.due).with_noun("day", "days")} overdue."
+}
+
+pub const no_habit = "No payments yet, so taken to be up to {assumed_days_late} days late."
+
+pub fn habit(customer: Customer, today: Day) -> Text {
+  slowest = customer.slowest(today)
+  if slowest > customer.slowest_on_record() {
+    return "Now {lateness(slowest)}, and later than ever."
+  }
+
+  usual = customer.usual() else return no_habit
+  if slowest == 0 { return "Always on time." }
+  "Usually {lateness(usual)}, and {lateness(slowest)} at worst."
+}
+
+fn lateness(late: Int) -> Text {
+  if late == 0 { "on time" } else { "{late.with_noun("day", "days")} late" }
 }

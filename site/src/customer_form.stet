@@ -1,0 +1,60 @@
+// The form for a customer, and how late they've paid.
+import widgets/toasts
+import ./customers { Customer, parse_history }
+import ./editor { FormDialog }
+import ./state
+import ./typed { Problem, read_name }
+
+pub view CustomerForm(existing: Customer?) {
+  var typed_name = existing?.name else ""
+  var typed_phone = existing?.phone else ""
+  var typed_history = (existing?.history else []).map(late => "{late}").join(", ")
+
+  fn save(id: Int?) {
+    name = read_name(@typed_name, "Give the customer a name.")
+    if state.books.customer_named(name) is some(namesake) and namesake.id != id {
+      fail Problem { message: "You already have a customer called {name}." }
+    }
+
+    phone: Text = @typed_phone.trim()
+    history = parse_history(@typed_history)
+      else fail Problem { message: "Give whole numbers of days, such as 0, 6, 14." }
+    state.change(books => match id {
+      some(known) => books.revise_customer(known, name, phone, history)
+      none => _ = books.add_customer(name, phone, history)
+    })
+
+    editor.close()
+  }
+
+  fn delete() {
+    customer = existing else return
+    state.change(books => books.remove_customer(customer.id))
+    toasts.show(
+      "Deleted {customer.name}, with {customer.invoices.size.with_noun("unpaid invoice", "unpaid invoices")}."
+    )
+    editor.close()
+  }
+
+  <FormDialog
+    title={if existing is none { "New customer" } else { "Edit customer" }}
+    can_delete={existing is not none}
+    on.save={save(existing?.id) catch problem { editor.refuse(problem.message) }}
+    on.delete={delete()}
+  >
+    <label>"Name" <input maxlength="60" value={edit @typed_name}/></label>
+    <label>"Phone" <input type="tel" maxlength="30" value={edit @typed_phone}/></label>
+    <label>
+      "Days late"
+      <input
+        aria-label="Days late"
+        aria-describedby="history-hint"
+        placeholder="0, 6, 14"
+        value={edit @typed_history}
+      />
+      <small id="history-hint">
+        "A number for each invoice that they’ve paid, with 0 for on time."
+      </small>
+    </label>
+  </FormDialog>
+}

@@ -1,0 +1,25 @@
+import test_tabs { open_tab }
+import ./pages { fill_entry, refusal }
+
+with test_tabs
+
+test "a new customer who has to be rung can be given a number and a history" {
+  tab = open_tab("/")
+  tab.click("Add an invoice")
+  tab.type("Customer", "Zed")
+  fill_entry(tab, "gate", "1500", "2027-02-20")
+  tab.click("Save")
+
+  tab.click("Add their number")
+  tab.type("Name", "tom VARLEY")
+  expect refusal(tab) == "You already have a customer called tom VARLEY."
+  tab.type("Name", "Zed")
+  tab.type("Days late", "a fortnight")
+  expect refusal(tab) == "Give whole numbers of days, such as 0, 6, 14."
+  tab.type("Days late", "20, 3")
+  tab.type("Phone", "+44 7700 900001")
+  tab.click("Save")
+
+  expect tab.is_visible("Gate £1,500 Due 20 Feb, latest 12 Mar")
+  expect tab.attribute("Ring Zed on +44 7700 900001", "href") == "tel:+447700900001"
+}

@@ -1,0 +1,81 @@
+// The form that adds an invoice, or edits one.
+import text_search
+import widgets/combobox
+import widgets/toasts
+import ./customers { Expected }
+import ./days { date_of }
+import ./editor { EntryFields, FormDialog }
+import ./money { figures }
+import ./state
+import ./typed { TypedEntry, read_name }
+import ./wording { habit, no_habit }
+
+const usual_terms_in_days = 14
+
+fn first_draft(existing: Expected?) -> TypedEntry {
+  invoice = existing?.invoice
+    else return TypedEntry { due: date_of(state.today + usual_terms_in_days) }
+  TypedEntry { name: invoice.job, amount: figures(invoice.amount), due: date_of(invoice.due) }
+}
+
+pub view InvoiceForm(existing: Expected?) {
+  var customer = existing?.customer else ""
+  var draft = first_draft(existing)
+
+  fn save(id: Int?) {
+    name = read_name(@customer, "Say who owes it.")
+    entry = @draft.to_entry()
+    state.change(books => match id {
+      some(known) => books.revise_invoice(known, name, entry)
+      none => books.add_invoice(name, entry)
+    })
+
+    editor.close()
+  }
+
+  fn delete() {
+    invoice = existing?.invoice else return
+    state.change(books => books.remove_invoice(invoice.id))
+    toasts.show("Deleted “{invoice.job}”.")
+    editor.close()
+  }
+
+  <FormDialog
+    title={if existing is none { "New invoice" } else { "Edit invoice" }}
+    can_delete={existing is not none}
+    on.save={save(existing?.invoice.id) catch problem { editor.refuse(problem.message) }}
+    on.delete={delete()}
+  >
+    <CustomerField name={edit @customer}/>
+    <EntryFields entry={edit @draft} example="orchard job"/>
+  </FormDialog>
+}
+
+view CustomerField(edit name: Text) {
+  live names = state.books.customers.map(customer => customer.name)
+
+  <div class="stack" style.--gap="0.35rem">
+    <label for="customer">"Customer"</label>
+    <combobox.Combobox
+      id="customer"
+      aria-describedby="habit"
+      maxlength="60"
+      text={@name}
+      options={@names.filter(one => text_search.contains(one, @name))}
+      no_options=""
+      on.input={@name = value}
+      on.pick={@name = value}
+    >
+      view row(one) { {one} }
+    </combobox.Combobox>
+    <small id="habit">
+      if state.books.customer_named(@name.trim()) is some(customer) {
+        {habit(customer, state.today)}
+      } else if @name.is_blank() {
+        "Pick a customer, or type a new name."
+      } else {
+        {no_habit}
+      }
+    </small>
+  </div>
+}
