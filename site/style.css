@@ -12,6 +12,7 @@
   --paper: #f6f4ec;
   --ink: #17201a;
   --quiet-ink: #434c45;
+  --muted-foreground: var(--quiet-ink);
   --rule: #d9d6c8;
 
   --safe: #1f5c3a;
@@ -46,7 +47,10 @@ button svg, .button svg { width: 1.2rem; height: 1.2rem; }
 
 .masthead { display: flex; flex-wrap: wrap; align-items: center; gap: 0.25rem 1.5rem; padding: 0.75rem 0; }
 .masthead h1 { margin: 0; font-size: 1.4rem; color: var(--safe); }
+.masthead [role="tablist"] { flex: 1 0 auto; margin: 0; border: 0; box-shadow: none; }
+.masthead [role="tab"] { color: var(--ink); font-size: 1rem; }
 .undo-buttons { display: flex; margin-left: auto; }
+[role="tabpanel"] { margin: 0; padding: 0; }
 
 .panel {
   display: grid;
@@ -66,4 +70,6 @@ button svg, .button svg { width: 1.2rem; height: 1.2rem; }
   .page { padding: 0 0.5rem 1rem; }
   .masthead { gap: 0 0.5rem; padding: 0.25rem 0.25rem 0.5rem; }
   .masthead h1 { font-size: 1.2rem; }
+  .masthead .cash { order: 1; width: 100%; }
+  .masthead [role="tablist"] { order: 2; justify-content: space-around; width: 100%; }
 }

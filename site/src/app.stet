@@ -1,12 +1,23 @@
 // A cash planner that shows which bills clash when customers pay as late as they're known to.
 import icons { Icon }
 import widgets/shortcuts { Command }
+import widgets/tabs
 import widgets/toasts
 import widgets/tooltips
+import ./bills_table { BillsTable }
+import ./customers_table { CustomersTable }
+import ./invoices_table { InvoicesTable }
 import ./cash_form { CashButton }
 import ./editor { Editor }
 import ./plan { Plan }
 import ./state
+
+table Screen | label: Str {
+  plan       | "Plan"
+  bills      | "Bills"
+  invoices   | "Invoices"
+  customers  | "Customers"
+}
 
 type Shortcut = undo | redo
 
@@ -16,6 +27,7 @@ const commands = [
 ]
 
 view Page() {
+  var screen = Screen.plan
   var listener = shortcuts.Listener()
 
   fn press(event: KeyEvent) {
@@ -28,10 +40,28 @@ view Page() {
   <div class="page light" on.keydown={press(event)}>
     <header class="masthead">
       <h1>"Bills Against Late Payers"</h1>
+      <tabs.Tabs
+        id="screens"
+        aria-label="Screens"
+        items={Screen.all}
+        selected={@screen}
+        on.select={@screen = value}
+      >
+        view label(choice) { {choice.label} }
+      </tabs.Tabs>
       <CashButton/>
       <UndoButtons/>
     </header>
-    <main><Plan/></main>
+    <main>
+      <tabs.Panel id="screens">
+        match @screen {
+          :plan => <Plan/>
+          :bills => <BillsTable/>
+          :invoices => <InvoicesTable/>
+          :customers => <CustomersTable/>
+        }
+      </tabs.Panel>
+    </main>
     <Editor/>
     <toasts.ToastList/>
     <tooltips.Tooltips/>

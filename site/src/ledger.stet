@@ -1,0 +1,48 @@
+// The parts that the lists of bills, invoices and customers share.
+import icons { Icon }
+import widgets/toasts
+import ./bills { Bill }
+import ./customers { Expected }
+import ./editor { AddButton, Form }
+import ./money { pounds }
+import ./state
+
+pub view Ledger(summary: Str, add_label: Str, form: Form, children: view()) {
+  <section class="panel ledger">
+    <header>
+      <h2>{summary}</h2>
+      <AddButton label={add_label} form={form}/>
+    </header>
+    children()
+  </section>
+}
+
+pub view RowButtons(name: Str, form: Form, children: view()) {
+  <div class="row-buttons">
+    children()
+    <button class="ghost icon" aria-label="Edit {name}" on.click={editor.open(form)}>
+      <Icon name={icons.pencil}/>
+    </button>
+  </div>
+}
+
+pub view PaidButton(name: Str, on.paid) {
+  <button aria-label="Mark paid: {name}" on.click={on.paid()}>"Mark paid"</button>
+}
+
+pub fn pay(bill: Bill) {
+  before = copy state.books.cash
+  state.change(books => books.pay_bill(bill.id))
+  from_pot = before.tax_pot - state.books.cash.tax_pot
+  source: Text = if from_pot == 0 { "" } else { ", with {pounds(from_pot)} from the tax pot" }
+  toasts.show("Paid {pounds(bill.amount)}{source}.", kind: :success)
+}
+
+pub fn receive(expected: Expected) {
+  today = state.today
+  state.change(books => books.receive_invoice(expected.invoice.id, today))
+  toasts.show(
+    "Added {pounds(expected.invoice.amount)} from {expected.customer} to your money.",
+    kind: :success,
+  )
+}
