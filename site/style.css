@@ -47,6 +47,8 @@ button svg, .button svg { width: 1.2rem; height: 1.2rem; }
 
 .masthead { display: flex; flex-wrap: wrap; align-items: center; gap: 0.25rem 1.5rem; padding: 0.75rem 0; }
 .masthead h1 { margin: 0; font-size: 1.4rem; color: var(--safe); }
+.title { line-height: 1.2; }
+.title small { font-size: 0.8rem; }
 .masthead [role="tablist"] { flex: 1 0 auto; margin: 0; border: 0; box-shadow: none; }
 .masthead [role="tab"] { color: var(--ink); font-size: 1rem; }
 .undo-buttons { display: flex; margin-left: auto; }

@@ -1,5 +1,6 @@
 // A cash planner that shows which bills clash when customers pay as late as they're known to.
 import icons { Icon }
+import widgets/dialog
 import widgets/shortcuts { Command }
 import widgets/tabs
 import widgets/toasts
@@ -9,8 +10,12 @@ import ./customers_table { CustomersTable }
 import ./invoices_table { InvoicesTable }
 import ./cash_form { CashButton }
 import ./editor { Editor }
+import ./keeping { ExampleNote, Keeping, UnreadableWarning }
 import ./plan { Plan }
 import ./state
+
+// The books are never thrown away without asking.
+claim before state.replace_books(_) { dialog.confirm returned true }
 
 table Screen | label: Str {
   plan       | "Plan"
@@ -39,7 +44,7 @@ view Page() {
 
   <div class="page light" on.keydown={press(event)}>
     <header class="masthead">
-      <h1>"Bills Against Late Payers"</h1>
+      <div class="title"><h1>"Bills Against Late Payers"</h1><ExampleNote/></div>
       <tabs.Tabs
         id="screens"
         aria-label="Screens"
@@ -53,6 +58,7 @@ view Page() {
       <UndoButtons/>
     </header>
     <main>
+      <UnreadableWarning/>
       <tabs.Panel id="screens">
         match @screen {
           :plan => <Plan/>
@@ -62,7 +68,9 @@ view Page() {
         }
       </tabs.Panel>
     </main>
+    <Keeping/>
     <Editor/>
+    <dialog.ConfirmDialog/>
     <toasts.ToastList/>
     <tooltips.Tooltips/>
   </div>

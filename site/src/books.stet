@@ -11,10 +11,11 @@ import ./forecast { Forecast }
 import ./money { Amount }
 import ./regulars { Interval, Regular }
 
+// The first fields have no defaults, so that just any JSON object isn't read as empty books.
 pub type Books {
-  pub readonly cash: Cash = Cash {},
-  pub readonly bills: List<Bill> = [],
-  pub readonly customers: List<Customer> = [],
+  pub readonly cash: Cash,
+  pub readonly bills: List<Bill>,
+  pub readonly customers: List<Customer>,
   pub readonly is_example: Bool = false,
   regulars: List<Regular> = [],
   next_id: Int = 1,
@@ -25,7 +26,9 @@ pub Books is Json
 // What the owner types for a bill or an invoice.
 pub data Entry { name: Text, amount: Amount, due: BookDay }
 
-pub fn Books.new(is_example: Bool = false) -> Books { Books { is_example } }
+pub fn Books.new(is_example: Bool = false) -> Books {
+  Books { cash: Cash {}, bills: [], customers: [], is_example }
+}
 
 pub fn Books.forecast(self, today: Day) -> Forecast {
   expected = @customers.flat_map(customer => customer.expected(today))

@@ -33,6 +33,7 @@
 .short-days { height: 100%; background: var(--clash-wash); }
 
 ul { margin: 0; padding: 0; list-style: none; }
+.nothing { padding: 1rem; border-top: 1px solid var(--rule); }
 
 header {
   display: flex;

@@ -20,11 +20,17 @@ pub view Chart() {
         for bills in bands(state.plan.planned_bills(), state.today) key bills[0].id {
           <BillBand bills={bills}/>
         }
+        if state.plan.planned_bills().is_empty() {
+          <li class="nothing">"No bills fall in these weeks."</li>
+        }
       </Group>
       <Group title="Coming in">
         view button() { <AddButton label="Add an invoice" form={:invoice(none)}/> }
         for expected in state.plan.planned_invoices() key expected.invoice.id {
           <InvoiceBand expected={expected}/>
+        }
+        if state.plan.planned_invoices().is_empty() {
+          <li class="nothing">"No invoices fall due in these weeks."</li>
         }
       </Group>
     </div>

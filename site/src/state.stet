@@ -17,6 +17,7 @@ pub var today = read_today()
 live saved = storage.slot("books", example_books(@today), on.outside_change: forget_own_changes())
 var history = undo.History<Books>.new(max_steps: 200)
 
+pub live is_unreadable = @saved.is_unreadable
 pub live can_undo = @history.can_undo()
 pub live can_redo = @history.can_redo()
 
@@ -62,6 +63,11 @@ pub fn change(make_change: pure fn(edit Books)) {
   })
 
   if @books != before { @history.record(before) }
+}
+
+pub fn replace_books(replacement: Books) {
+  change(it => it = copy replacement)
+  pick(@saved_plan.largest_order()?.id)
 }
 
 pub fn undo_change() {

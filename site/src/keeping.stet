@@ -1,0 +1,84 @@
+// The books as a whole: starting afresh, and keeping a copy outside the browser.
+import browser
+import json
+import widgets/dialog
+import widgets/toasts
+import ./books { Books }
+import ./days { date_of }
+import ./editor
+import ./example { example_books }
+import ./state
+
+pub view ExampleNote() {
+  if state.books.is_example {
+    <small>
+      "Fern & Flint, an example. "
+      <button class="link" on.click={start_empty()}>"Start your own"</button>
+    </small>
+  }
+}
+
+pub view UnreadableWarning() {
+  if state.is_unreadable {
+    <p class="alert danger" role="alert">
+      "Your saved books couldn’t be read, so this is the example."
+    </p>
+  }
+}
+
+pub view Keeping() {
+  // A new key replaces the field, so that the same file can be chosen again.
+  var files_opened = 0
+
+  action open_copy(file: File) {
+    queue if running
+
+    text = await Files.read_text(file)
+    @files_opened += 1
+    opened = json.try_decode<Books>(text else "")
+      else return toasts.show("That file isn’t a copy of your books.", kind: :error)
+
+    if await may_replace("Open this copy?") { state.replace_books(opened) }
+  }
+
+  <footer class="keeping">
+    <small>"Your books are saved in this browser, and sent nowhere."</small>
+    <button on.click={download_copy()}>"Download a copy"</button>
+    <label class="button">
+      "Open a copy"
+      <input
+        class="sr-only"
+        type="file"
+        accept=".json"
+        key={@files_opened}
+        on.change={for file in event.files { open_copy(file) }}
+      />
+    </label>
+    <button on.click={start_empty()}>"Start empty"</button>
+    <button on.click={load_example()}>"Load the example"</button>
+  </footer>
+}
+
+fn download_copy() {
+  Files.download(File([json.encode(state.books)], "books-{date_of(state.today)}.json"))
+}
+
+fn may_replace(question: Str) -> Bool {
+  detail = "This takes the place of every bill, invoice and customer that’s here now."
+  await dialog.confirm(question, detail: detail, accept: "Replace", is_destructive: true)
+}
+
+action start_empty() {
+  skip if running
+
+  if await may_replace("Start with empty books?") {
+    state.replace_books(Books())
+    editor.open(:cash)
+  }
+}
+
+action load_example() {
+  skip if running
+
+  if await may_replace("Load the example?") { state.replace_books(example_books(state.today)) }
+}

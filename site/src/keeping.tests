@@ -1,0 +1,50 @@
+import test_tabs { css, open_blank_tab, open_tab }
+import ./pages { all_safe_headline, fill_entry, headline, opening_headline }
+
+with test_tabs
+
+test "she can leave the example and set up her own wages" {
+  tab = open_tab("/")
+  tab.click("Start your own")
+  tab.click("Cancel")
+  expect headline(tab) == opening_headline
+
+  tab.click("Start your own")
+  tab.click("Replace")
+  tab.type("Money to spend", "1000")
+  tab.click("Save")
+  expect tab.is_visible("No bills fall in these weeks.") and not tab.is_visible("Start your own")
+
+  tab.click("Add a bill")
+  fill_entry(tab, "wages", "400", "2027-03-05")
+  tab.type("Kind", "wages")
+  tab.type("Repeats", "fortnightly")
+  tab.click("Save")
+  tab.reload()
+  expect tab.count(css(".marker")) == 5
+  expect headline(tab)
+    == "The wages on Friday 2 April would leave you £200 short, even if everyone paid on time."
+}
+
+test "a copy opens in another browser, and any other file is refused" {
+  tab = open_tab("/")
+  tab.click("Move to first safe day Wed 24 Mar")
+  tab.click("Download a copy")
+
+  phone = open_tab("/", browser: "phone")
+  phone.add_file("other.json", "application/json", `{"name":"x"}`.bytes)
+  phone.type("Open a copy", "other.json")
+  expect phone.is_visible("That file isn’t a copy of your books.")
+
+  phone.add_file("books.json", "application/json", tab.downloads()[0].body)
+  phone.type("Open a copy", "books.json")
+  phone.click("Replace")
+  expect headline(phone) == all_safe_headline
+}
+
+test "damaged books aren't passed off as hers" {
+  tab = open_blank_tab()
+  tab.store(:local, "books", "[1")
+  tab.visit("/")
+  expect tab.is_visible("Your saved books couldn’t be read, so this is the example.")
+}
