@@ -35,6 +35,12 @@ view Page() {
   var screen = Screen.plan
   var listener = shortcuts.Listener()
 
+  // A slide would never hear its finger lift once the chart had gone.
+  fn show(chosen: Screen) {
+    state.cancel_slide()
+    @screen = chosen
+  }
+
   fn press(event: KeyEvent) {
     match @listener.press(event, commands) else return {
       :undo => state.undo_change()
@@ -50,7 +56,7 @@ view Page() {
         aria-label="Screens"
         items={Screen.all}
         selected={@screen}
-        on.select={@screen = value}
+        on.select={show(value)}
       >
         view label(choice) { {choice.label} }
       </tabs.Tabs>

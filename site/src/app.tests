@@ -1,4 +1,4 @@
-import test_tabs { open_tab }
+import test_tabs { css, open_tab, role }
 import ./pages { paving, paving_day }
 
 with test_tabs
@@ -21,4 +21,18 @@ test "two tabs share the books, and neither can undo the other's work" {
   expect paving_day(second) == "Thu 4 Mar: Safe"
   expect first.attribute("Day to pay VAT", "aria-valuenow") == "36"
   expect first.is_disabled("Undo")
+}
+
+test "every screen fits a small phone, and a tablet" {
+  tab = open_tab("/")
+  tab.resize(each(320, 760), 800)
+  for screen in Screen.all {
+    tab.click(role(:tab, screen.label))
+    expect not tab.overflows_horizontally(css("html"))
+  }
+}
+
+test "the page survives being used at random" {
+  set_time_limit(2m)
+  open_tab("/").run_random_steps(120)
 }

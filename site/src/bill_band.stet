@@ -54,7 +54,7 @@ view Rail(id: Int, choices: Choices) {
     state.move_bill(id, state.today + ahead)
   }
 
-  <div class="rail" aria-hidden="true" on.click={move_to(event.x / event.width)}>
+  <div class="rail" role="presentation" on.click={move_to(event.x / event.width)}>
     for run in runs(choices.outlooks.map(rail_class), state.today) {
       <Stretch class={run.value} first={run.first} last={run.last}/>
     }

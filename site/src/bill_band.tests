@@ -95,3 +95,12 @@ test "wages move for neither the pointer nor the keys" {
   tab.press_in(wages, "right")
   expect tab.is_visible(wages) and tab.stored(:local, "books") is none
 }
+
+test "leaving the chart in the middle of a slide drops it" {
+  tab = open_tab("/")
+  hold_paving_over(tab, 30)
+  tab.press_in("Plan", "right")
+  tab.pointer_up()
+  tab.click("Plan")
+  expect headline(tab) == opening_headline
+}

@@ -3,6 +3,7 @@ import icons { Icon }
 import ./bills { Bill }
 import ./days { Day, last_planned, weekday_date }
 import ./editor
+import ./ledger { PaidButton }
 import ./money { pounds }
 import ./moving { Choices }
 import ./state
@@ -40,6 +41,9 @@ pub view BillPanel(bill: Bill, choices: Choices) {
       <Stepper id={bill.id} day={@day} choices={choices}/>
     } else {
       <div class="remark"><Icon name={icons.lock}/>"Wages can’t be moved"</div>
+    }
+    if @day == state.today {
+      <PaidButton name={bill.name} on.paid={ledger.pay(bill)}/>
     }
     if bill.kind == :tax and @day > bill.due {
       <small class="penalty">"Late tax can bring interest and a penalty."</small>

@@ -58,3 +58,11 @@ test "when no day is safe, none is called safe" {
     == "The money is there, but spending it puts the wages on Friday 30 April at risk."
   expect tab.is_visible("No day is safe yet")
 }
+
+test "wages whose day has gone are still counted, until they're marked paid" {
+  tab = open_with(example_books(today - 7))
+  tab.click("Wages £1,860 Mon 1 Mar, 3 days late")
+  expect says(tab) == "Today’s wages need the orchard job paid right away."
+  tab.click("Mark paid: wages")
+  expect pages.money_in_hand(tab) == ["£2,040", "£3,600"] and tab.count(css(".bill-panel")) == 0
+}

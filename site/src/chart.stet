@@ -46,7 +46,8 @@ view Axis() {
   <div class="axis">
     <strong class="wide-only">"From today, {weekday_date(state.today)}"</strong>
     <div class="scale">
-      for monday in @mondays {
+      // A date any nearer the end would be cut off.
+      for monday in @mondays.filter(day => day + 3 <= last_planned(state.today)) {
         <span class="tick" style.left="{start_of(monday, state.today)}%">
           <b>"{date_of(monday).day}"</b> " {month_name(monday)}"
         </span>

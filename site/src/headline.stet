@@ -36,7 +36,7 @@ pub view Headline() {
         <h2>"There are no bills in the next two months."</h2>
         <p>"Add your wages, suppliers and tax to see which are safe."</p>
       } else {
-        least = @bills.map(bill => state.plan.spare(bill.day(state.today))).min() else never
+        least = state.spare_each_day.min() else panic("there's a figure for today")
         <h2>"Every bill is safe up to {spoken(last_planned(state.today), state.today)}."</h2>
         <p>"With every customer at their slowest, you get no lower than {pounds(least)}."</p>
       }

@@ -1,5 +1,5 @@
 import test_tabs { css, open_tab, wait }
-import ./books { Books }
+import ./books { Books, Entry }
 import ./cash { Cash }
 import ./example { example_books }
 import ./fixtures { today }
@@ -21,6 +21,14 @@ test "with enough money, it gives the lowest point" {
   tab = open_with(books)
   expect headline(tab) == all_safe_headline
   expect tab.is_visible("With every customer at their slowest, you get no lower than £90.")
+}
+
+test "the lowest point may be today, before any bill" {
+  var books = Books()
+  books.add_invoice("Ann", Entry { name: "hedge", amount: 900_00, due: today })
+  books.add_bill(:supplier, Entry { name: "fuel", amount: 50_00, due: today + 40 })
+  expect open_with(books)
+    .is_visible("With every customer at their slowest, you get no lower than £0.")
 }
 
 test "empty books say what to do" {

@@ -15,6 +15,8 @@ pub view Plan() {
     <div class="advice">
       if state.picked is some(bill) and state.choices is some(choices) {
         <BillPanel bill={bill} choices={choices}/>
+      } else if not state.plan.planned_bills().is_empty() {
+        <div class="panel">"Choose a bill to see how it stands, or slide one along its band."</div>
       }
       <CallsPanel/>
       if state.picked is some(bill) { <SumsPanel bill={bill}/> }

@@ -98,9 +98,8 @@ pub fn add_bill(kind: Kind, entry: Entry, repeats: Interval?) {
 
 pub fn move_bill(id: Int, day: BookDay) { change(it => it.move_bill(id, day)) }
 
+// A second finger takes over, and the first one's slide is dropped.
 pub fn begin_slide(bill: Bill, pointer: Int, x: F64) {
-  if @slide is some(held) and held.pointer != pointer { return }
-
   day = bill.day(@today)
   @picked_id = bill.id
   @slide = Slide { bill: bill.id, pointer, from_x: x, from_day: day, day }
