@@ -72,6 +72,6 @@ button svg, .button svg { width: 1.2rem; height: 1.2rem; }
   .page { padding: 0 0.5rem 1rem; }
   .masthead { gap: 0 0.5rem; padding: 0.25rem 0.25rem 0.5rem; }
   .masthead h1 { font-size: 1.2rem; }
-  .masthead .cash { order: 1; width: 100%; }
+  .masthead .cash { order: 1; width: 100%; margin-top: 0.35rem; }
   .masthead [role="tablist"] { order: 2; justify-content: space-around; width: 100%; }
 }

@@ -1,5 +1,8 @@
 import test_tabs { css, open_tab, role }
-import ./pages { paving, paving_day }
+import ./books { Entry }
+import ./example { example_books }
+import ./fixtures { today }
+import ./pages { open_with, paving, paving_day }
 
 with test_tabs
 
@@ -25,7 +28,7 @@ test "two tabs share the books, and neither can undo the other's work" {
 
 test "every screen fits a small phone, and a tablet" {
   tab = open_tab("/")
-  tab.resize(each(320, 760), 800)
+  tab.resize(each(320, 760, 820), 800)
   for screen in Screen.all {
     tab.click(role(:tab, screen.label))
     expect not tab.overflows_horizontally(css("html"))
@@ -35,4 +38,21 @@ test "every screen fits a small phone, and a tablet" {
 test "the page survives being used at random" {
   set_time_limit(2m)
   open_tab("/").run_random_steps(120)
+}
+
+test "a busy firm with long names and huge sums still fits, and can be planned" {
+  set_time_limit(2m)
+  var books = example_books(today)
+  for n in 0..120 {
+    name = "Llanfairpwllgwyngyllgogerychwyrndrobwllllantysiliogo {n}"
+    entry = Entry { name, amount: 9_999_999_99, due: today + n % 63 }
+    books.add_bill(:supplier, entry)
+    if n % 2 == 0 { books.add_invoice(name, entry) }
+  }
+
+  tab = open_with(books)
+  tab.click("A day later")
+  expect tab.count(css(".bill-band")) == 127 and tab.count(css(".invoice-band")) == 66
+  tab.resize(360, 800)
+  expect not tab.overflows_horizontally(css("html"))
 }

@@ -24,9 +24,9 @@
 
 .caption small { grid-column: 1 / -1; font-size: 0.82rem; }
 
-@media (width < 44rem) {
+@media (width < 50rem) {
   .band { display: block; }
   .track { min-height: var(--track-height, 2.75rem); }
-  .caption { display: flex; flex-wrap: wrap; padding: 0.45rem 0.75rem 0; }
-  .caption small { margin-left: auto; }
+  .caption { display: flex; flex-wrap: wrap; gap: 0 0.4rem; padding: 0.45rem 0.6rem 0 0.75rem; font-size: 0.94rem; }
+  .caption small { margin-left: auto; font-size: 0.8rem; }
 }

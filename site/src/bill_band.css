@@ -43,6 +43,6 @@
   pointer-events: none;
 }
 
-@media (width < 44rem) {
+@media (width < 50rem) {
   .marker { --mark-size: 1.7rem; }
 }

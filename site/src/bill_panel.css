@@ -25,15 +25,21 @@ p { min-height: 3lh; }
 
 .arrived { background: var(--safe-wash); color: var(--safe); }
 
+/* The shadow is a margin of paper, which the panels below slip under. */
+@media (width >= 70rem) {
+  .bill-panel { position: sticky; top: 0.5rem; z-index: 1; box-shadow: 0 0 0 0.7rem var(--paper); }
+}
+
 /* With no room beside the chart, the panel stays at the bottom of the screen, under the thumb. */
 @media (width < 70rem) {
   .bill-panel {
     position: sticky;
-    bottom: 0.5rem;
+    bottom: 0;
     z-index: 1;
     order: 1;
     gap: 0.35rem;
     padding: 0.6rem 0.75rem;
+    border-radius: var(--radius-large) var(--radius-large) 0 0;
     box-shadow: 0 0 1.5rem rgb(0 0 0 / 0.25);
   }
 

@@ -28,7 +28,8 @@
 
 .tick { position: absolute; height: 100%; padding-left: 0.3rem; border-left: 1px solid #7d877f; white-space: nowrap; }
 
-.plot, header, ul { position: relative; }
+.plot { position: relative; display: flex; flex-direction: column; }
+.backdrop { z-index: -1; }
 .monday { position: absolute; height: 100%; border-left: 1px solid #e9e7dc; }
 .short-days { height: 100%; background: var(--clash-wash); }
 
@@ -47,8 +48,9 @@ header {
 
 h3 { margin: 0; font-size: 1.1rem; }
 
-@media (width < 44rem) {
+@media (width < 50rem) {
   .chart { --label-width: 0rem; }
+  .first-on-phone { order: -1; }
   .tick { padding: 0.2rem 0 0 0.2rem; font-size: 0.75rem; line-height: 1.2; }
   .tick b { display: block; font-size: 0.85rem; }
   header { padding-left: 0.75rem; }

@@ -15,7 +15,7 @@ pub view Chart() {
     <div class="plot">
       <Backdrop/>
       <Group title="Left to spend, if everyone is slow"><SpareBand/></Group>
-      <Group title="Going out">
+      <Group title="Going out" class="first-on-phone">
         view button() { <AddButton label="Add a bill" form={:new_bill}/> }
         for bills in bands(state.plan.planned_bills(), state.today) key bills[0].id {
           <BillBand bills={bills}/>
@@ -72,7 +72,9 @@ view Backdrop() {
   </div>
 }
 
-view Group(title: Str, button: view(), children: view()) {
-  <header><h3>{title}</h3>button()</header>
-  <ul aria-label={title}>children()</ul>
+view Group(title: Str, button: view(), children: view(), ...div) {
+  <div ...>
+    <header><h3>{title}</h3>button()</header>
+    <ul aria-label={title}>children()</ul>
+  </div>
 }

@@ -49,7 +49,7 @@ test "each invoice stretches from its due date to its customer's slowest" {
 
 test "the money that's left is drawn to scale, either side of zero" {
   tab = open_tab("/")
-  expect tab.texts(css(".spare-band .caption")) == ["Lowest −£1,410 5 Mar. Highest is £6,500"]
+  expect tab.texts(css(".spare-band .caption")) == ["Lowest −£1,410 On 5 Mar. Highest £6,500"]
   expect days_covered(tab, ".below") == [(4, 9), (22, 22)]
 
   zero = tab.bounding_box(css(".zero")).y

@@ -6,6 +6,7 @@
   padding: 1rem 1.5rem;
   border-radius: var(--radius-large);
   background: var(--safe-wash);
+  overflow-wrap: anywhere;
   transition: background-color 0.2s;
 }
 

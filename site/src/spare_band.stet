@@ -21,7 +21,7 @@ pub view SpareBand() {
       <Caption
         title="Lowest"
         figure={pounds(@lowest.value)}
-        note="{short_date(@lowest.first)}. Highest is {pounds(@highest.value)}"
+        note="On {short_date(@lowest.first)}. Highest {pounds(@highest.value)}"
       />
     }
     <div class="steps">
