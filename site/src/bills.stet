@@ -54,6 +54,7 @@ pub fn with_move(bills: [Bill], id: Int, day: BookDay) -> List<Bill> {
       identical(result[i], bill)
     } else {
       (result[i].moved_to else bill.due) == day
+        and identical(result[i], Bill { ..bill, moved_to: result[i].moved_to })
     }
   }
 

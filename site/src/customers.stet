@@ -62,6 +62,10 @@ pub fn Customer.expected(self, today: Day) -> List<Expected> {
     (expected.latest is none) == (today - expected.invoice.due > @slowest_on_record())
   }
 
+  claim every expected in result {
+    if expected.latest is some(latest) { latest == expected.invoice.due + @slowest(today) }
+  }
+
   (on_record, slowest, usual) = (@slowest_on_record(), @slowest(today), @usual())
   @invoices.map(invoice => Expected {
     invoice,
