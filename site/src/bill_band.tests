@@ -39,6 +39,7 @@ test "the page follows a slide, and saves it when it's let go, with nothing else
   after = tab.texts(css(".bill-band .caption"))
   expect after[0] == "Paving order £3,450 Wed 24 Mar, 21 days late"
   expect after[1..] == before[1..]
+  expect days_marked(tab, ".slider") == [23, 14, 22, 28, 37, 45]
   expect days_marked(tab, ".due") == [2]
 }
 

@@ -60,3 +60,12 @@ test "a regular bill can be deleted once, or for good" {
   tab.click("Delete")
   expect tab.count("Day to pay van lease") == if is_for_good { 0 } else { 1 }
 }
+
+test "a moved bill keeps its move and its due date when its amount is edited" {
+  tab = open_tab("/")
+  tab.click("Move to first safe day Wed 24 Mar")
+  tab.click("Edit this bill")
+  tab.type("Amount in £", "3500")
+  tab.click("Save")
+  expect tab.is_visible("Paving order £3,500 Wed 24 Mar, 21 days late")
+}
