@@ -61,7 +61,7 @@ Nobody has yet tried it in real sunlight, or with a screen reader.
 
 ## Stet's parts
 
-The page uses the starter's look, data_table, undo, icons, and the dialog, toasts, tabs, tooltips, shortcuts and combobox widgets. It leaves these:
+The page uses the starter's look, data_table, undo, uploads, icons, and the dialog, toasts, tabs, tooltips, shortcuts and combobox widgets. It leaves these:
 
 - sortable and range_slider, since a bill slides to one day, and not to a place in a list or over a range.
 - zoomable and panes, since the nine weeks are meant to be seen whole, and a drag there moves a bill.

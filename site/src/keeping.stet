@@ -1,6 +1,7 @@
 // The books as a whole: starting afresh, and keeping a copy outside the browser.
 import browser
 import json
+import uploads
 import widgets/dialog
 import widgets/toasts
 import ./books { Books }
@@ -27,33 +28,17 @@ pub view UnreadableWarning() {
 }
 
 pub view Keeping() {
-  // A new key replaces the field, so that the same file can be chosen again.
-  var files_opened = 0
-
-  action open_copy(file: File) {
-    queue if running
-
-    text = await Files.read_text(file)
-    @files_opened += 1
-    opened = json.try_decode<Books>(text else "")
-      else return toasts.show("That file isn’t a copy of your books.", kind: :error)
-
-    if await may_replace("Open this copy?") { state.replace_books(opened) }
-  }
-
   <footer class="keeping">
     <small>"Your books are saved in this browser, and sent nowhere."</small>
     <button on.click={download_copy()}>"Download a copy"</button>
-    <label class="button">
+    <uploads.FileButton
+      class="open-copy"
+      accept=".json"
+      multiple={false}
+      on.files={if value.first() is some(file) { open_copy(file) }}
+    >
       "Open a copy"
-      <input
-        class="sr-only"
-        type="file"
-        accept=".json"
-        key={@files_opened}
-        on.change={for file in event.files { open_copy(file) }}
-      />
-    </label>
+    </uploads.FileButton>
     <button on.click={start_empty()}>"Start empty"</button>
     <button on.click={load_example()}>"Load the example"</button>
   </footer>
@@ -81,4 +66,14 @@ action load_example() {
   skip if running
 
   if await may_replace("Load the example?") { state.replace_books(example_books(state.today)) }
+}
+
+action open_copy(file: File) {
+  queue if running
+
+  text = await Files.read_text(file)
+  opened = json.try_decode<Books>(text else "")
+    else return toasts.show("That file isn’t a copy of your books.", kind: :error)
+
+  if await may_replace("Open this copy?") { state.replace_books(opened) }
 }
