@@ -1,12 +1,10 @@
-import test_tabs { BrowserTab, css, open_tab }
+import test_tabs { css, open_tab }
 import ./cash { Cash }
 import ./example { example_books }
 import ./fixtures { today }
-import ./pages { all_safe_headline, headline, open_with, paving, paving_day }
+import ./pages { all_safe_headline, headline, open_with, paving, paving_day, says }
 
 with test_tabs
-
-fn says(tab: BrowserTab) -> Text { tab.texts(css(".bill-panel p")).join("") }
 
 test "the paving is offered its first safe day, and the day before that isn't safe" {
   tab = open_tab("/")

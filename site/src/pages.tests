@@ -36,6 +36,9 @@ pub const paving = "Day to pay paving order"
 
 pub fn paving_day(tab: BrowserTab) -> Text? { tab.attribute(paving, "aria-valuetext") }
 
+// The chosen bill's sentence.
+pub fn says(tab: BrowserTab) -> Text { tab.texts(css(".bill-panel p")).join("") }
+
 pub fn fill_entry(tab: BrowserTab, name: Str, amount: Str, due: Str) {
   tab.type("What it’s for", name)
   tab.type("Amount in £", amount)
