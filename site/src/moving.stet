@@ -2,6 +2,7 @@
 import ./bills { Bill, with_move }
 import ./days { BookDay, Day, days_planned, last_planned }
 import ./forecast { Forecast }
+import ./shortfalls { none_short_by, none_shorter }
 
 pub type Outlook =
   | safe
@@ -26,6 +27,10 @@ pub fn outlook(plan: Forecast, id: Int, day: BookDay) -> Outlook {
   claim every bill in moved.bills {
     if bill.id == id and bill.can_move() { moved.is_safe(bill) == (result is not :unsafe) }
   }
+
+  // A day is safe just when the bill is safe there, and leaves no planned bill shorter than it
+  // would be without it, not even one that's short anyway.
+  claim (result is :safe) == (none_short_by(moved, day) and none_shorter(moved, rest))
 
   // A safe day never costs another planned bill its safety.
   claim every bill in moved.bills {

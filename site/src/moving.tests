@@ -1,3 +1,4 @@
+import ./bills { Kind }
 import ./fixtures { Few, Sketch, bill, owed, plan_of, today }
 
 const paving = bill("paving", :supplier, 800, 1)
@@ -39,4 +40,55 @@ test "a day is safe just when the bill is, and no other loses by it" (sketch: Sk
   moved = after_move(plan, -1, today + ahead)
   after = moved.bills.count(one => moved.is_safe(one))
   expect (outlook(plan, -1, today + ahead) is :safe) == (after == before + 1)
+}
+
+// Lives through the days up to a bill's, and returns how far overdrawn that leaves her. Tax that
+// the pot pays is never short.
+fn lived_shortfall(plan: Forecast, asked: Bill) -> Int {
+  var cash = copy plan.cash, has_pot_run_out = false
+  for day in today..=asked.day(today) {
+    cash.spending += plan.expected
+      .filter(one => one.latest == day - 1)
+      .sum(one => one.invoice.amount)
+    for one in plan.bills.filter(one => one.day(today) == day) {
+      if one.kind == :tax and one.amount > cash.tax_pot { has_pot_run_out = true }
+      cash = cash.after_paying(one)
+    }
+  }
+
+  if asked.kind == :tax and not has_pot_run_out { 0 } else { max(-cash.spending, 0) }
+}
+
+const chosen = -1
+
+// The bills besides the chosen one that are shorter after than before.
+fn left_shorter(before: Forecast, after: Forecast) -> List<Bill> {
+  before.bills.filter(
+    one => one.id != chosen and lived_shortfall(after, one) > lived_shortfall(before, one)
+  )
+}
+
+fn with_chosen(take plan: Forecast, is_tax: Bool, pounds: Few, day: Int) -> Forecast {
+  kind: Kind = if is_tax { :tax } else { :supplier }
+  plan.bills.push(Bill { ..bill("chosen", kind, pounds + 1, day), id: chosen })
+  plan
+}
+
+test "a day is safe just when the bill is, and leaves no other shorter" (
+  sketch: Sketch,
+  is_tax: Bool,
+  pounds: Few,
+) {
+  plan = with_chosen(sketch.plan(), is_tax, pounds, 1)
+  for day in today..today + 10 {
+    moved = after_move(plan, chosen, day)
+    found = outlook(plan, chosen, day)
+    if moved.bills.any(one => one.day(today) <= day and lived_shortfall(moved, one) > 0) {
+      expect found is :unsafe
+    } else if left_shorter(sketch.plan(), moved).is_empty() {
+      expect found is :safe
+    } else {
+      expect found is :squeezes(_)
+    }
+  }
 }

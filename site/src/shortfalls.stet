@@ -1,0 +1,43 @@
+// What the claims about moving a bill mean by "short", and the facts that their proofs share. The
+// sums are written afresh, so that a slip in the forecast's can't hide by being made twice.
+import ./bills { Bill }
+import ./days { days_planned }
+import ./forecast { Forecast }
+
+pub spec fn tax_by(plan: Forecast, day: Int) -> Int {
+  plan.bills.sum(b => if b.kind == :tax and b.day(plan.today) <= day { b.amount } else { 0 })
+}
+
+pub spec fn others_by(plan: Forecast, day: Int) -> Int {
+  plan.bills.sum(b => if b.kind != :tax and b.day(plan.today) <= day { b.amount } else { 0 })
+}
+
+spec fn arrived_before(plan: Forecast, day: Int) -> Int {
+  plan.expected.sum(one => if one.latest is some(latest) and latest < day {
+    one.invoice.amount
+  } else {
+    0
+  })
+}
+
+spec fn spent_by(plan: Forecast, day: Int) -> Int {
+  others_by(plan, day) + max(tax_by(plan, day) - plan.cash.tax_pot, 0)
+}
+
+// How far short a bill's day is, with every customer at their slowest.
+pub spec fn missing(plan: Forecast, bill: Bill) -> Int {
+  day = bill.day(plan.today)
+  if bill.kind == :tax and tax_by(plan, day) <= plan.cash.tax_pot { return 0 }
+  max(spent_by(plan, day) - plan.cash.spending - arrived_before(plan, day), 0)
+}
+
+pub spec fn none_short_by(plan: Forecast, day: Int) -> Bool {
+  every bill in plan.bills { bill.day(plan.today) > day or missing(plan, bill) == 0 }
+}
+
+// Whether no bill in the planned weeks is shorter than it would be in the other plan.
+pub spec fn none_shorter(plan: Forecast, other: Forecast) -> Bool {
+  every bill in plan.bills {
+    bill.day(plan.today) >= plan.today + days_planned or missing(plan, bill) <= missing(other, bill)
+  }
+}
