@@ -15,24 +15,23 @@ The page is written in Stet, whose pages are experimental. It has only been trie
     stet prove          # proves the claims
     stet release        # writes the site to site/dist
 
-## Questions for the owner
-
-The brief leaves these open, and the page takes the cautious answer to each.
-
-1. **Is a day safe for the paving if it takes the wages' money?** Here it isn't. The first safe day is the first on which the bill is safe and costs no other bill in the nine weeks its safety. On a day that fails only the second part, the chosen bill is marked Risky. When it isn't chosen it shows as Safe, by the brief's rule. If no day is safe, the page offers the least risky, and calls it that.
-2. **When will an invoice come that's already later than its customer has ever been?** It isn't counted until it's paid, and their other invoices are stretched as far.
-3. **How slow is a customer with no history?** Up to 30 days late.
-4. **Can tax be moved?** Yes, since only wages can't. The page warns when that makes it late.
-
 ## The rules that it keeps
 
 1. A bill shows as safe only if it and everything before it are covered with every customer at their slowest.
 2. Money set aside for tax pays only tax. Tax beyond the pot comes out of the spending money.
 3. Moving a payment never changes its amount or the other dates.
 4. Wages can't be moved, by sliding or by editing. Wages entered on the wrong day have to be deleted and entered again.
+5. A day is safe for the chosen bill only if the bill is safe there, and leaves no other bill in the nine weeks shorter than it would be without it. That includes a bill that's already short.
+6. Having less money, to spend or in the pot, never turns a day safe.
+7. An invoice that's already later than its customer has ever been isn't counted until it's paid, and their other invoices are stretched as far.
+8. A customer with no history is taken to be up to 30 days late.
+9. Tax can be moved. The page warns when that makes it late.
 
 And in the details:
 
+- A bill is as short as the spending money is overdrawn at the end of its day, with every customer at their slowest. Tax that the pot pays in full is never short.
+- A day on which the chosen bill is safe but leaves another shorter is striped. The bill is Risky there, and its sentence names the first bill that it leaves shorter, wages first within a day. When it isn't chosen it shows as Safe, by rule 1.
+- If no day is safe, the page offers the least risky, and calls it that.
 - Money pays for bills from the day after it's expected. Once it's marked paid, it counts at once, and its lateness is measured to that day.
 - Bills that draw on the spending money on one day are covered together or not at all.
 - A bill whose day has passed counts as due today, until it's marked paid.
@@ -47,7 +46,8 @@ These hold for every input on which the functions return. The files are in site/
 - An invoice's latest day is its due date plus its customer's slowest, which no past payment exceeds. It's left uncounted just when it's later than their record (customers.stet).
 - Paying a bill takes exactly its amount, and only a tax bill takes from the pot (cash.stet, books.stet).
 - A move puts that bill on the day asked for, and changes nothing else in the books. Neither moving nor editing a bill changes the day of wages (bills.stet, books.stet).
-- On a day that's judged safe for a bill, it is safe, and so is every bill in the nine weeks that would be safe without it (moving.stet).
+- A day is judged safe for a bill just when the bill is safe there, and no bill in the nine weeks is shorter than it would be without it. So none of them loses its safety either. The bill that's found to be left shorter is the first such, wages first within a day (moving.stet).
+- Having less money, to spend or in the pot, never turns a day safe (move_promises.stet).
 - The invoices that a clash names are due before the bill, aren't counted on yet, and add up to at least what's missing (clashes.stet).
 - Starting empty, loading the example and opening a copy happen only after a yes (app.stet). This proof rests on Stet's experimental model of a page.
 

@@ -4,6 +4,7 @@ import ./cash { Cash }
 import ./customers { Expected }
 import ./days { Day, last_planned }
 import ./money { Pence }
+import ./shortfalls { missing }
 
 pub data Forecast { today: Day, cash: Cash, bills: List<Bill>, expected: List<Expected> }
 
@@ -57,7 +58,16 @@ pub fn Forecast.is_paid_from_pot(self, bill: Bill) -> Bool {
 // Whether the money is there on the bill's own day. A bank takes one day's payments in no set
 // order, so there has to be enough for them all.
 pub fn Forecast.is_covered(self, bill: Bill) -> Bool {
+  claim result == (missing(self, bill) == 0)
+
   @is_paid_from_pot(bill) or @spare(bill.day(@today)) >= 0
+}
+
+// How much is missing on a bill's day, or 0 if the bill is covered.
+pub fn Forecast.shortfall(self, bill: Bill) -> Pence {
+  claim result == missing(self, bill)
+
+  if @is_paid_from_pot(bill) { 0 } else { max(-@spare(bill.day(@today)), 0) }
 }
 
 // Of several on one day, it's the wages that are named.

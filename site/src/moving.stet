@@ -2,19 +2,45 @@
 import ./bills { Bill, with_move }
 import ./days { BookDay, Day, days_planned, last_planned }
 import ./forecast { Forecast }
-import ./shortfalls { none_short_by, none_shorter }
+import ./shortfalls {
+  a_move_leaves_the_rest, a_short_bill_leaves_itself_shorter, missing, none_short_by, none_shorter,
+}
 
 pub type Outlook =
   | safe
-  | squeezes(Day)  // The bill is safe, but takes money that a bill on this later day needs.
+  | squeezes(Day)  // It's safe, but leaves another bill shorter. The first trouble is on this day.
   | unsafe
 
 pub fn after_move(plan: Forecast, id: Int, day: BookDay) -> Forecast {
   Forecast { ..plan, bills: with_move(plan.bills, id, day) }
 }
 
-fn without(plan: Forecast, id: Int) -> Forecast {
+pub fn without(plan: Forecast, id: Int) -> Forecast {
   Forecast { ..plan, bills: plan.bills.filter(bill => bill.id != id) }
+}
+
+// The first planned bill that's shorter than it would be without this one. That needn't be the
+// first uncovered bill, since tax that the pot pays takes nothing from the wages.
+pub fn first_left_shorter(plan: Forecast, id: Int) -> Bill? {
+  spec others = without(plan, id)
+  claim if result is some(first) {
+    plan.bills.has(first)
+      and first.day(plan.today) <= last_planned(plan.today)
+      and missing(plan, first) > missing(others, first)
+  }
+
+  // None is passed over, and within a day the wages come first.
+  claim every bill in plan.bills {
+    if bill.day(plan.today) <= last_planned(plan.today)
+        and missing(plan, bill) > missing(others, bill) {
+      result is some(first)
+        and (first.day(plan.today), first.kind != :wages)
+          <= (bill.day(plan.today), bill.kind != :wages)
+    }
+  }
+
+  rest = without(plan, id)
+  plan.planned_bills().first_where(bill => plan.shortfall(bill) > rest.shortfall(bill))
 }
 
 pub fn outlook(plan: Forecast, id: Int, day: BookDay) -> Outlook {
@@ -41,10 +67,12 @@ pub fn outlook(plan: Forecast, id: Int, day: BookDay) -> Outlook {
     }
   }
 
-  trouble_anyway = without(plan, id).first_trouble()
-  trouble = after_move(plan, id, day).first_trouble() else return :safe
+  tried = after_move(plan, id, day)
+  trouble = tried.first_trouble() else return :safe
   if trouble <= day { return :unsafe }
-  if trouble > last_planned(plan.today) or trouble_anyway == trouble { return :safe }
+  proof a_move_leaves_the_rest(plan, id, day)
+  proof a_short_bill_leaves_itself_shorter(tried, id)
+  if first_left_shorter(tried, id) is none { return :safe }
   :squeezes(trouble)
 }
 

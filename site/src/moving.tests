@@ -11,9 +11,16 @@ test "a day isn't safe for the paving if it takes the wages' money" {
   expect found.first_safe_day() == today + 7
 }
 
-test "a later clash that would come anyway doesn't hold a bill back" {
-  expect choices(plan_of(900, [paving, bill("wages", :wages, 5000, 4)]), 0).first_safe_day()
-    == today
+test "a later bill that's short anyway still holds a bill back, within the planned weeks" {
+  expect outlook(plan_of(900, [paving, bill("wages", :wages, 5000, 4)]), 0, today)
+    == :squeezes(today + 4)
+  expect outlook(plan_of(900, [paving, bill("van", :supplier, 5000, 62)]), 0, today) is :squeezes(_)
+  expect outlook(plan_of(900, [paving, bill("van", :supplier, 5000, 63)]), 0, today) is :safe
+}
+
+test "of the bills that are left shorter, the earliest is named, and wages first within a day" {
+  bills = [paving, bill("late wages", :wages, 9, 5), bill("skip", :supplier, 9, 4), wages]
+  expect first_left_shorter(plan_of(900, bills), 0)?.name == "wages"
 }
 
 test "only the planned weeks are looked after" {
@@ -33,13 +40,13 @@ test "no day is offered for a bill that can never be covered" {
   expect found.first_safe_day() is none and found.least_risky_day() is none
 }
 
-test "a day is safe just when the bill is, and no other loses by it" (sketch: Sketch, ahead: Few) {
+test "on a safe day the bill is safe, and no other loses its safety" (sketch: Sketch, ahead: Few) {
   var plan = sketch.plan()
   before = plan.bills.count(one => plan.is_safe(one))
   plan.bills.push(Bill { ..paving, id: -1, amount: 300 })
   moved = after_move(plan, -1, today + ahead)
   after = moved.bills.count(one => moved.is_safe(one))
-  expect (outlook(plan, -1, today + ahead) is :safe) == (after == before + 1)
+  if outlook(plan, -1, today + ahead) is :safe { expect after == before + 1 }
 }
 
 // Lives through the days up to a bill's, and returns how far overdrawn that leaves her. Tax that

@@ -27,12 +27,65 @@ fn paving_on(day: Int) -> (Kind, Entry) { (:supplier, entry("paving order", 1700
 
 fn puts_at_risk(bill: Str) -> Text { "The money is there, but spending it puts {bill} at risk." }
 
+// The move that the panel offers, or what it says in place of one.
+fn offer(tab: BrowserTab) -> Text { tab.texts(css(".stepper .jump, .stepper .remark")).join("") }
+
 test "the paving is risky if it takes money from wages that are already short" {
   tab = open_week(1800, [paving_on(1)])
   expect paving_day(tab) == "Tue 2 Mar: Risky"
   expect says(tab) == puts_at_risk("Friday’s wages")
   expect days_covered(tab, ".rail .squeezes") == [(0, 3)]
   expect tab.count(css(".rail .safe")) == 0
+}
+
+test "with just enough for the wages, the paving is safe once Ann has paid" {
+  tab = open_week(1860, [paving_on(1)])
+  expect paving_day(tab) == "Tue 2 Mar: Risky"
+  tab.click("Move to first safe day Thu 11 Mar")
+  expect paving_day(tab) == "Thu 11 Mar: Safe"
+}
+
+const digger = (Kind.supplier, entry("digger", 5000, 60))
+
+test "a far-off bill that's short anyway leaves the paving only a least risky day" {
+  tab = open_week(1860, [paving_on(1), digger])
+  tab.click("Paving order £1,700 Tue 2 Mar")
+  expect tab.count(css(".rail .safe")) == 0
+  expect days_covered(tab, ".rail .squeezes") == [(0, 3), (10, 59)]
+
+  tab.click("No safe day. Least risky: Thu 11 Mar")
+  expect paving_day(tab) == "Thu 11 Mar: Risky"
+  expect says(tab) == puts_at_risk("the digger on Friday 30 April")
+  expect offer(tab) == "No day is safe yet"
+}
+
+const vat = (Kind.tax, entry("VAT", 900, 1))
+
+fn vat_day(tab: BrowserTab) -> Text? { tab.attribute("Day to pay VAT", "aria-valuetext") }
+
+test "tax that the pot pays takes nothing from the wages" {
+  tab = open_week(1800, [vat], tax_pot: 900)
+  tab.click("VAT £900 Tue 2 Mar")
+  expect vat_day(tab) == "Tue 2 Mar: Safe"
+  expect days_covered(tab, ".rail .safe") == [(0, 3)]
+}
+
+test "tax that takes a pound from the wages is risky, but only while it's chosen" {
+  tab = open_week(1800, [vat], tax_pot: 899)
+  expect vat_day(tab) == "Tue 2 Mar: Safe"
+  tab.click("VAT £900 Tue 2 Mar")
+  expect vat_day(tab) == "Tue 2 Mar: Risky" and says(tab) == puts_at_risk("Friday’s wages")
+  expect tab.is_visible("Otherwise you could be £61 short.")
+  expect tab.count(css(".rail .safe")) == 0
+}
+
+test "tax that empties the pot names the later tax, and not the wages that are short anyway" {
+  tab = open_week(1800, [vat, (:tax, entry("PAYE", 4500, 21))], tax_pot: 900)
+  tab.click("VAT £900 Tue 2 Mar")
+  expect vat_day(tab) == "Tue 2 Mar: Risky"
+  expect says(tab) == puts_at_risk("the PAYE on Monday 22 March")
+  tab.click("PAYE £4,500 Mon 22 Mar")
+  expect tab.texts(css(".sums dd")).last() == "−£360"
 }
 
 test "the example's first van lease has no safe day" {

@@ -1,8 +1,10 @@
 // What the claims about moving a bill mean by "short", and the facts that their proofs share. The
 // sums are written afresh, so that a slip in the forecast's can't hide by being made twice.
 import ./bills { Bill }
-import ./days { days_planned }
+import ./cash { Cash }
+import ./days { BookDay, days_planned }
 import ./forecast { Forecast }
+import ./moving { after_move, without }
 
 pub spec fn tax_by(plan: Forecast, day: Int) -> Int {
   plan.bills.sum(b => if b.kind == :tax and b.day(plan.today) <= day { b.amount } else { 0 })
@@ -39,5 +41,41 @@ pub spec fn none_short_by(plan: Forecast, day: Int) -> Bool {
 pub spec fn none_shorter(plan: Forecast, other: Forecast) -> Bool {
   every bill in plan.bills {
     bill.day(plan.today) >= plan.today + days_planned or missing(plan, bill) <= missing(other, bill)
+  }
+}
+
+pub proof fn a_move_leaves_the_rest(plan: Forecast, id: Int, day: BookDay) {
+  claim identical(without(after_move(plan, id, day), id), without(plan, id))
+}
+
+pub proof fn a_short_bill_leaves_itself_shorter(plan: Forecast, id: Int) {
+  claim every bill in plan.bills {
+    if bill.id == id and missing(plan, bill) > 0 {
+      missing(plan, bill) > missing(without(plan, id), bill)
+    }
+  }
+}
+
+pub proof fn fewer_bills_cost_less(plan: Forecast, id: Int, day: Int) {
+  claim tax_by(without(plan, id), day) <= tax_by(plan, day)
+  claim others_by(without(plan, id), day) <= others_by(plan, day)
+}
+
+pub proof fn less_money_hides_no_harm(plan: Forecast, less: Cash, id: Int) {
+  require less.spending <= plan.cash.spending and less.tax_pot <= plan.cash.tax_pot
+
+  spec poorer = Forecast { ..plan, cash: less }
+  claim every day: Int {
+    if none_short_by(poorer, day) { none_short_by(plan, day) }
+  }
+
+  claim if none_shorter(poorer, without(poorer, id)) { none_shorter(plan, without(plan, id)) }
+
+  prove every bill in plan.bills {
+    if missing(plan, bill) > missing(without(plan, id), bill) {
+      missing(poorer, bill) > missing(without(poorer, id), bill)
+    }
+  } by {
+    fewer_bills_cost_less(plan, id, bill.day(plan.today))
   }
 }

@@ -8,7 +8,7 @@ import ./books { Books, Entry }
 import ./clashes
 import ./days { BookDay, days_planned }
 import ./example { example_books }
-import ./moving { after_move }
+import ./moving { after_move, first_left_shorter }
 import ./regulars { Interval }
 import ./sliding { Slide }
 
@@ -45,7 +45,7 @@ pub live choices = @picked_id.map(id => moving.choices(@saved_plan, id))
 pub live squeezed: Bill? = if @picked is some(bill)
     and bill.can_move()
     and @choices?.on(bill.day(@today)) is some(:squeezes(_)) {
-  @plan.first_uncovered()
+  first_left_shorter(@plan, bill.id)
 } else {
   none
 }
