@@ -36,6 +36,7 @@ test "the paving is risky if it takes money from wages that are already short" {
   expect says(tab) == puts_at_risk("Friday’s wages")
   expect days_covered(tab, ".rail .squeezes") == [(0, 3)]
   expect tab.count(css(".rail .safe")) == 0
+  expect offer(tab) == "No day is safe yet"
 }
 
 test "with just enough for the wages, the paving is safe once Ann has paid" {
@@ -43,6 +44,17 @@ test "with just enough for the wages, the paving is safe once Ann has paid" {
   expect paving_day(tab) == "Tue 2 Mar: Risky"
   tab.click("Move to first safe day Thu 11 Mar")
   expect paving_day(tab) == "Thu 11 Mar: Safe"
+}
+
+test "paving that comes after short wages isn't offered a move to before them" {
+  tab = open_week(1800, [paving_on(10)])
+  expect paving_day(tab) == "Thu 11 Mar: Not safe yet"
+  expect tab.is_visible("Otherwise you could be £60 short.")
+  expect offer(tab) == "No day is safe yet"
+
+  // She can still put it there herself.
+  tab.press_in(pages.paving, "home")
+  expect paving_day(tab) == "Mon 1 Mar: Risky"
 }
 
 const digger = (Kind.supplier, entry("digger", 5000, 60))
@@ -88,9 +100,13 @@ test "tax that empties the pot names the later tax, and not the wages that are s
   expect tab.texts(css(".sums dd")).last() == "−£360"
 }
 
-test "the example's first van lease has no safe day" {
+test "the example's first van lease has no safe day, though its paving has" {
   tab = open_tab("/")
   tab.click("Van lease £415 Mon 15 Mar")
   expect tab.count(css(".rail .safe")) == 0
   expect days_covered(tab, ".rail .squeezes") == [(0, 3)]
+  expect offer(tab) == "No day is safe yet"
+
+  tab.click("Paving order £3,450 Wed 3 Mar")
+  expect offer(tab) == "Move to first safe day Wed 24 Mar"
 }
