@@ -1,9 +1,10 @@
 // What the advice about moving a bill promises the owner.
+import ./bills { Bill }
 import ./cash { Cash }
 import ./days { BookDay }
 import ./forecast { Forecast }
-import ./moving { after_move, outlook }
-import ./shortfalls { a_move_leaves_the_rest, less_money_hides_no_harm }
+import ./moving { after_move, choices, outlook }
+import ./shortfalls { a_move_leaves_the_rest, less_money_hides_no_harm, none_shorter }
 
 pub proof fn less_money_never_turns_a_day_safe(plan: Forecast, less: Cash, id: Int, day: BookDay) {
   require less.spending <= plan.cash.spending and less.tax_pot <= plan.cash.tax_pot
@@ -12,4 +13,14 @@ pub proof fn less_money_never_turns_a_day_safe(plan: Forecast, less: Cash, id: I
 
   less_money_hides_no_harm(after_move(plan, id, day), less, id)
   a_move_leaves_the_rest(plan, id, day)
+}
+
+// The books give each bill an id of its own.
+pub proof fn an_offered_move_leaves_no_bill_shorter(plan: Forecast, bill: Bill, day: BookDay) {
+  spec found = choices(plan, bill.id)
+
+  require bill.can_move() and every other in plan.bills { other.id != bill.id or other == bill }
+  require found.first_safe_day() == day or found.least_risky_day() == day
+
+  claim none_shorter(after_move(plan, bill.id, day), plan)
 }

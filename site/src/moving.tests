@@ -99,3 +99,15 @@ test "a day is safe just when the bill is, and leaves no other shorter" (
     }
   }
 }
+
+test "no move that's offered leaves another bill shorter than it was" (
+  sketch: Sketch,
+  is_tax: Bool,
+  pounds: Few,
+  ahead: Few,
+) {
+  plan = with_chosen(sketch.plan(), is_tax, pounds, ahead)
+  found = choices(plan, chosen)
+  day = found.first_safe_day() else (found.least_risky_day() else return)
+  expect left_shorter(plan, after_move(plan, chosen, day)) == []
+}
