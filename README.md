@@ -23,15 +23,16 @@ The page is written in Stet, whose pages are experimental. It has only been trie
 4. Wages can't be moved, by sliding or by editing. Wages entered on the wrong day have to be deleted and entered again.
 5. A day is safe for the chosen bill only if the bill is safe there, and leaves no other bill in the nine weeks shorter than it would be without it. That includes a bill that's already short.
 6. Having less money, to spend or in the pot, never turns a day safe.
-7. An invoice that's already later than its customer has ever been isn't counted until it's paid, and their other invoices are stretched as far.
-8. A customer with no history is taken to be up to 30 days late.
-9. Tax can be moved. The page warns when that makes it late.
+7. A move that the page offers never leaves another bill in the nine weeks shorter than it was. She can still slide a bill to any day.
+8. An invoice that's already later than its customer has ever been isn't counted until it's paid, and their other invoices are stretched as far.
+9. A customer with no history is taken to be up to 30 days late.
+10. Tax can be moved. The page warns when that makes it late.
 
 And in the details:
 
 - A bill is as short as the spending money is overdrawn at the end of its day, with every customer at their slowest. Tax that the pot pays in full is never short.
 - A day on which the chosen bill is safe but leaves another shorter is striped. The bill is Risky there, and its sentence names the first bill that it leaves shorter, wages first within a day. When it isn't chosen it shows as Safe, by rule 1.
-- If no day is safe, the page offers the least risky, and calls it that.
+- If no day is safe, the least risky is the earliest striped day that puts the first uncovered bill off longest. It's offered only if the first uncovered bill then falls later than it does now. Otherwise the page says “No day is safe yet”.
 - Money pays for bills from the day after it's expected. Once it's marked paid, it counts at once, and its lateness is measured to that day.
 - Bills that draw on the spending money on one day are covered together or not at all.
 - A bill whose day has passed counts as due today, until it's marked paid.
@@ -48,13 +49,14 @@ These hold for every input on which the functions return. The files are in site/
 - A move puts that bill on the day asked for, and changes nothing else in the books. Neither moving nor editing a bill changes the day of wages (bills.stet, books.stet).
 - A day is judged safe for a bill just when the bill is safe there, and no bill in the nine weeks is shorter than it would be without it. So none of them loses its safety either. The bill that's found to be left shorter is the first such, wages first within a day (moving.stet).
 - Having less money, to spend or in the pot, never turns a day safe (move_promises.stet).
+- Moving a bill to its first safe day, or to a least risky day that's offered, leaves no bill in the nine weeks shorter than it was (move_promises.stet). This takes it that no two bills share an id, which isn't proved.
 - The invoices that a clash names are due before the bill, aren't counted on yet, and add up to at least what's missing (clashes.stet).
 - Starting empty, loading the example and opening a copy happen only after a yes (app.stet). This proof rests on Stet's experimental model of a page.
 
 ## What's only tested
 
-- On generated plans: that the forecast agrees with living through the days one at a time, that no safe day is passed over, and that the calls settle every clash if they're answered.
-- By examples: gathering the books into a forecast, repeating bills, the other edits, the least risky day, which invoice is asked for first, reading what's typed, and the wording.
+- On generated plans: that the forecast agrees with living through the days one at a time, that each day is rightly striped or not, and that the calls settle every clash if they're answered.
+- By examples: gathering the books into a forecast, repeating bills, the other edits, which day is the least risky, which invoice is asked for first, reading what's typed, and the wording.
 - By page tests: all that the page draws and does. They read back its figures and lists, measure the marks and bars in Chromium, and try interrupted slides, mistakes in forms, Undo, two tabs, copies and small screens.
 
 Nobody has yet tried it in real sunlight, or with a screen reader.

@@ -64,7 +64,7 @@ view Stepper(id: Int, day: Day, choices: Choices) {
       <div class="remark arrived"><Icon name={icons.check}/>"Its first safe day"</div>
     } else if choices.first_safe_day() is some(safe) {
       <Jump id={id} day={safe} label="Move to first safe day"/>
-    } else if choices.least_risky_day() is some(best) and best != day {
+    } else if choices.least_risky_day(state.plan.first_trouble()) is some(best) {
       <Jump id={id} day={best} label="No safe day. Least risky:"/>
     } else {
       <div class="remark">"No day is safe yet"</div>

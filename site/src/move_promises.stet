@@ -3,8 +3,11 @@ import ./bills { Bill }
 import ./cash { Cash }
 import ./days { BookDay }
 import ./forecast { Forecast }
-import ./moving { after_move, choices, outlook }
-import ./shortfalls { a_move_leaves_the_rest, less_money_hides_no_harm, none_shorter }
+import ./moving { after_move, choices, outlook, without }
+import ./shortfalls {
+  a_move_leaves_the_rest, fewer_bills_cost_less, less_money_hides_no_harm, missing, none_shorter,
+  putting_trouble_off_harms_none,
+}
 
 pub proof fn less_money_never_turns_a_day_safe(plan: Forecast, less: Cash, id: Int, day: BookDay) {
   require less.spending <= plan.cash.spending and less.tax_pot <= plan.cash.tax_pot
@@ -20,7 +23,18 @@ pub proof fn an_offered_move_leaves_no_bill_shorter(plan: Forecast, bill: Bill, 
   spec found = choices(plan, bill.id)
 
   require bill.can_move() and every other in plan.bills { other.id != bill.id or other == bill }
-  require found.first_safe_day() == day or found.least_risky_day() == day
+  require found.first_safe_day() == day or found.least_risky_day(plan.first_trouble()) == day
 
   claim none_shorter(after_move(plan, bill.id, day), plan)
+
+  if found.first_safe_day() == day {
+    prove none_shorter(after_move(plan, bill.id, day), without(plan, bill.id))
+    prove every other: Bill {
+      missing(without(plan, bill.id), other) <= missing(plan, other)
+    } by {
+      fewer_bills_cost_less(plan, bill.id, other.day(plan.today))
+    }
+  } else if plan.first_trouble() is some(trouble) {
+    putting_trouble_off_harms_none(plan, bill, day, trouble)
+  }
 }

@@ -58,6 +58,10 @@ pub fn outlook(plan: Forecast, id: Int, day: BookDay) -> Outlook {
   // would be without it, not even one that's short anyway.
   claim (result is :safe) == (none_short_by(moved, day) and none_shorter(moved, rest))
 
+  claim if result is :squeezes(first) {
+    none_short_by(moved, first - 1) and not none_short_by(moved, first)
+  }
+
   // A safe day never costs another planned bill its safety.
   claim every bill in moved.bills {
     if result is :safe
@@ -96,8 +100,14 @@ pub fn Choices.first_safe_day(self) -> Day? {
 }
 
 // For when no day is safe: the first on which the bill is covered and trouble is put off longest.
-pub fn Choices.least_risky_day(self) -> Day? {
+// There's none unless that's later than the first trouble falls now.
+pub fn Choices.least_risky_day(self, trouble_now: Day?) -> Day? {
+  claim if result is some(day) {
+    @outlooks[day - @today] is :squeezes(trouble) and trouble_now is some(now) and now < trouble
+  }
+
   furthest =
     try @outlooks.filter_map(one => if one is :squeezes(day) { some(day) } else { none }).max()
+  if furthest <= try trouble_now { return none }
   @today + try @outlooks.find(:squeezes(furthest))
 }

@@ -32,12 +32,16 @@ test "if every day squeezes something, the least risky gets past the nearer trou
   bills = [paving, wages, bill("wages", :wages, 1000, 62)]
   found = choices(plan_of(1000, bills, expected: [owed("orchard", 900, 0, 6)]), 0)
   expect found.first_safe_day() is none
-  expect found.least_risky_day() == today + 7
+  expect found.least_risky_day(today + 4) == today + 7
+
+  // It has to be later than the trouble that there is now.
+  expect found.least_risky_day(today + 61) == today + 7
+  expect found.least_risky_day(today + 62) is none
 }
 
 test "no day is offered for a bill that can never be covered" {
   found = choices(plan_of(10, [paving]), 0)
-  expect found.first_safe_day() is none and found.least_risky_day() is none
+  expect found.first_safe_day() is none and found.least_risky_day(today + 1) is none
 }
 
 test "on a safe day the bill is safe, and no other loses its safety" (sketch: Sketch, ahead: Few) {
@@ -108,6 +112,6 @@ test "no move that's offered leaves another bill shorter than it was" (
 ) {
   plan = with_chosen(sketch.plan(), is_tax, pounds, ahead)
   found = choices(plan, chosen)
-  day = found.first_safe_day() else (found.least_risky_day() else return)
+  day = found.first_safe_day() else (found.least_risky_day(plan.first_trouble()) else return)
   expect left_shorter(plan, after_move(plan, chosen, day)) == []
 }

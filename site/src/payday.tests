@@ -71,6 +71,20 @@ test "a far-off bill that's short anyway leaves the paving only a least risky da
   expect offer(tab) == "No day is safe yet"
 }
 
+test "the offer follows a slide, and choosing another bill drops the slide" {
+  tab = open_week(1860, [paving_on(1), digger])
+  tab.hover(pages.paving)
+  tab.pointer_down()
+  expect offer(tab) == "No safe day. Least risky: Thu 11 Mar"
+
+  // From after the digger, a move to that day would leave the digger shorter.
+  tab.point_at(css(".rail"), tab.bounding_box(css(".rail")).width - 1.0, 10.0)
+  expect paving_day(tab) == "Sun 2 May: Short" and offer(tab) == "No day is safe yet"
+
+  tab.press_in("Digger £5,000 Fri 30 Apr", "enter")
+  expect paving_day(tab) == "Tue 2 Mar: Safe"
+}
+
 const vat = (Kind.tax, entry("VAT", 900, 1))
 
 fn vat_day(tab: BrowserTab) -> Text? { tab.attribute("Day to pay VAT", "aria-valuetext") }

@@ -79,3 +79,60 @@ pub proof fn less_money_hides_no_harm(plan: Forecast, less: Cash, id: Int) {
     fewer_bills_cost_less(plan, id, bill.day(plan.today))
   }
 }
+
+// Only a move to a later day can put trouble off, and paying later takes nothing from another bill.
+pub proof fn putting_trouble_off_harms_none(
+  plan: Forecast,
+  bill: Bill,
+  day: BookDay,
+  trouble: Int,
+) {
+  spec moved = after_move(plan, bill.id, day)
+
+  require bill.can_move() and every other in plan.bills { other.id != bill.id or other == bill }
+  require none_short_by(moved, trouble) and not none_short_by(plan, trouble)
+
+  claim none_shorter(moved, plan)
+
+  if day < bill.day(plan.today) {
+    paying_sooner_costs_more_by_then(plan, bill, day, trouble)
+    prove every other in plan.bills {
+      other.day(plan.today) > trouble or missing(plan, other) == 0
+    } by {
+      paying_sooner_costs_more_by_then(plan, bill, day, other.day(plan.today))
+      covered_bills_overdraw_nothing(moved, other.day(plan.today))
+    }
+  } else {
+    prove every other in moved.bills { missing(moved, other) <= missing(plan, other) } by {
+      paying_sooner_costs_more_by_then(plan, bill, day, other.day(plan.today))
+    }
+  }
+}
+
+proof fn paying_sooner_costs_more_by_then(plan: Forecast, bill: Bill, day: BookDay, then: Int) {
+  spec moved = after_move(plan, bill.id, day)
+
+  require every other in plan.bills { other.id != bill.id or other == bill }
+
+  claim if day < bill.day(plan.today) {
+    tax_by(moved, then) >= tax_by(plan, then) and others_by(moved, then) >= others_by(plan, then)
+  } else {
+    tax_by(moved, then) <= tax_by(plan, then) and others_by(moved, then) <= others_by(plan, then)
+  }
+}
+
+proof fn covered_bills_overdraw_nothing(plan: Forecast, day: Int) {
+  decreases max(day - plan.today + 1, 0)
+  claim if none_short_by(plan, day) {
+    spent_by(plan, day) <= max(plan.cash.spending + arrived_before(plan, day), 0)
+  }
+
+  if day >= plan.today {
+    covered_bills_overdraw_nothing(plan, day - 1)
+    prove arrived_before(plan, day - 1) <= arrived_before(plan, day)
+    prove tax_by(plan, day) == tax_by(plan, day - 1)
+      or any bill in plan.bills { bill.kind == :tax and bill.day(plan.today) == day }
+    prove others_by(plan, day) == others_by(plan, day - 1)
+      or any bill in plan.bills { bill.kind != :tax and bill.day(plan.today) == day }
+  }
+}

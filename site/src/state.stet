@@ -88,7 +88,11 @@ fn forget_own_changes() {
   @history.clear()
 }
 
-pub fn pick(id: Int?) { @picked_id = id }
+// Another bill's slide is dropped, since the picked bill's days are judged on the saved books.
+pub fn pick(id: Int?) {
+  if id != @picked_id { cancel_slide() }
+  @picked_id = id
+}
 
 // A new bill is picked, so that its safe days show at once.
 pub fn add_bill(kind: Kind, entry: Entry, repeats: Interval?) {
