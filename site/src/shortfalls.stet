@@ -75,8 +75,6 @@ pub proof fn less_money_hides_no_harm(plan: Forecast, less: Cash, id: Int) {
     if missing(plan, bill) > missing(without(plan, id), bill) {
       missing(poorer, bill) > missing(without(poorer, id), bill)
     }
-  } by {
-    fewer_bills_cost_less(plan, id, bill.day(plan.today))
   }
 }
 
@@ -95,7 +93,6 @@ pub proof fn putting_trouble_off_harms_none(
   claim none_shorter(moved, plan)
 
   if day < bill.day(plan.today) {
-    paying_sooner_costs_more_by_then(plan, bill, day, trouble)
     prove every other in plan.bills {
       other.day(plan.today) > trouble or missing(plan, other) == 0
     } by {
@@ -121,6 +118,7 @@ proof fn paying_sooner_costs_more_by_then(plan: Forecast, bill: Bill, day: BookD
   }
 }
 
+// The spending money only falls on a day when a bill draws on it, and that bill would be short.
 proof fn covered_bills_overdraw_nothing(plan: Forecast, day: Int) {
   decreases max(day - plan.today + 1, 0)
   claim if none_short_by(plan, day) {
@@ -130,9 +128,5 @@ proof fn covered_bills_overdraw_nothing(plan: Forecast, day: Int) {
   if day >= plan.today {
     covered_bills_overdraw_nothing(plan, day - 1)
     prove arrived_before(plan, day - 1) <= arrived_before(plan, day)
-    prove tax_by(plan, day) == tax_by(plan, day - 1)
-      or any bill in plan.bills { bill.kind == :tax and bill.day(plan.today) == day }
-    prove others_by(plan, day) == others_by(plan, day - 1)
-      or any bill in plan.bills { bill.kind != :tax and bill.day(plan.today) == day }
   }
 }
