@@ -40,7 +40,11 @@ pub fn first_left_shorter(plan: Forecast, id: Int) -> Bill? {
   }
 
   rest = without(plan, id)
-  plan.planned_bills().first_where(bill => plan.shortfall(bill) > rest.shortfall(bill))
+  plan.planned_bills().first_where(bill => {
+    // Most bills are covered, and needn't be added up a second time.
+    gap = plan.shortfall(bill)
+    gap > 0 and gap > rest.shortfall(bill)
+  })
 }
 
 pub fn outlook(plan: Forecast, id: Int, day: BookDay) -> Outlook {
