@@ -31,6 +31,12 @@ pub fn Bill.day(self, today: Day) -> Day {
   claim result >= today
   claim if @kind == :wages and @due >= today { result == @due }
 
+  // The claims about what's safe share this function with the code, so it's pinned down here.
+  claim match @moved_to {
+    some(chosen) => result == if chosen < today { today } else { chosen }
+    none => result == if @due < today { today } else { @due }
+  }
+
   max(@moved_to else @due, today)
 }
 

@@ -6,7 +6,26 @@ import ./forecast { Forecast }
 import ./moving { after_move, choices, outlook, without }
 import ./shortfalls {
   a_move_leaves_the_rest, fewer_bills_cost_less, less_money_hides_no_harm, missing, none_shorter,
-  putting_trouble_off_harms_none,
+  others_by, putting_trouble_off_harms_none, tax_by,
+}
+
+// A moved bill is in the sums from the day that it was moved to, in full, and not before.
+pub proof fn a_moved_bill_counts_from_its_new_day(
+  plan: Forecast,
+  bill: Bill,
+  day: BookDay,
+  then: Int,
+) {
+  spec moved = after_move(plan, bill.id, day)
+  spec rest = without(plan, bill.id)
+  spec counted = if day <= then { bill.amount } else { 0 }
+
+  require plan.bills.has(bill) and plan.bills.all_distinct(one => one.id)
+  require bill.kind != :wages and day >= plan.today
+
+  claim tax_by(moved, then) == tax_by(rest, then) + if bill.kind == :tax { counted } else { 0 }
+  claim others_by(moved, then)
+    == others_by(rest, then) + if bill.kind == :tax { 0 } else { counted }
 }
 
 pub proof fn less_money_never_turns_a_day_safe(plan: Forecast, less: Cash, id: Int, day: BookDay) {
