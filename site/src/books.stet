@@ -8,6 +8,9 @@ import ./cash { Cash }
 import ./customers { Customer, DaysLate, Invoice }
 import ./days { BookDay, Day, last_planned }
 import ./forecast { Forecast }
+import ./ids {
+  bills_are_numbered, customers_are_numbered, invoices_are_numbered, regulars_are_numbered,
+}
 import ./money { Amount }
 import ./regulars { Interval, Regular }
 
@@ -20,6 +23,15 @@ pub type Books {
   regulars: List<Regular> = [],
   next_id: Int = 1,
 }
+  // Every change goes by id, so no two things of a kind share one, and the next is never in use.
+  // Saved books and copies aren't read unless they keep to this.
+  // allow(slow-guard): one firm's books are small, and a forecast compares every two bills anyway.
+  claim bills_are_numbered(@bills, @next_id)
+    and customers_are_numbered(@customers, @next_id)
+    and invoices_are_numbered(@customers, @next_id)
+    and regulars_are_numbered(@regulars, @next_id)
+  // A moved pattern would put its whole series on one day.
+  claim every regular in @regulars { regular.pattern.moved_to is none }
 
 pub Books is Json
 

@@ -112,3 +112,37 @@ test "a series that has ended doesn't come back, and takes no other bill with it
   books.end_series(2)
   expect books.topped_up(today + 99).bills.map(bill => bill.due - today) == [6, 13, 40]
 }
+
+// On top of those ids, Bo has 6 and his invoice 7, and two regular bills have 8 and 9.
+fn fuller_books() -> Books {
+  var books = small_books()
+  books.add_invoice("Bo", entry("pond", 50, 0))
+  books.add_bill(:supplier, entry("van", 100, 3), repeats: :monthly)
+  books.add_bill(:wages, entry("pay", 100, 3), repeats: :weekly)
+  books
+}
+
+test "saved books aren't read if two things of a kind share an id, or soon would" {
+  saved = json.encode(fuller_books())
+  expect json.try_decode<Books>(saved) == fuller_books()
+
+  (sound, damaged) = each(
+    (`"id":3`, `"id":2`),  // Two bills.
+    (`"id":6`, `"id":4`),  // Two customers.
+    (`"id":7`, `"id":5`),  // Two customers' invoices.
+    (`"id":3`, `"id":10`),
+    (`"id":6`, `"id":10`),
+    (`"id":7`, `"id":10`),
+    (`"series":9`, `"series":8`),  // Two regular payments.
+    (`"name":"paving"`, `"name":"paving","series":10`),
+    (`"next_id":10`, `"next_id":9`),
+    (`,"next_id":10`, ""),
+  )
+  expect json.try_decode<Books>(saved.replace(sound, damaged)) is none
+}
+
+test "saved books aren't read if a whole series would be entered on one day" {
+  moved =
+    json.encode(fuller_books()).replace(`"pattern":{"id":8`, `"pattern":{"moved_to":30000,"id":8`)
+  expect json.try_decode<Books>(moved) is none
+}

@@ -1,5 +1,5 @@
 import test_tabs { css, open_blank_tab, open_tab }
-import ./pages { all_safe_headline, fill_entry, headline, opening_headline }
+import ./pages { all_safe_headline, fill_entry, headline, opening_headline, paving_day }
 
 with test_tabs
 
@@ -47,4 +47,37 @@ test "damaged books aren't passed off as hers" {
   tab.store(:local, "books", "[1")
   tab.visit("/")
   expect tab.is_visible("Your saved books couldn’t be read, so this is the example.")
+}
+
+// Two suppliers' bills, as an earlier release saved them. The paving has id 1.
+fn saved_text(gravel_id: Int, next_id: Int) -> Text {
+  paving = `{"id":1,"name":"paving order","kind":"supplier","amount":100,"due":20880}`
+  gravel =
+    json.fill(`{"id":?,"name":"gravel","kind":"supplier","amount":90,"due":20880}`, gravel_id)
+  json.fill(`{"cash":{"spending":500},"bills":["both"],"customers":[],"next_id":?}`, next_id)
+    .replace(`"both"`, "{paving},{gravel}")
+}
+
+test "in saved books whose ids are sound, moving one bill leaves the other" {
+  tab = open_blank_tab()
+  tab.store(:local, "books", saved_text(2, 3))
+  tab.visit("/")
+  tab.press_in("Day to pay gravel", "right")
+  expect tab.attribute("Day to pay gravel", "aria-valuetext") == "Thu 4 Mar: Safe"
+  expect paving_day(tab) == "Wed 3 Mar: Safe"
+}
+
+test "saved books aren't used if two bills share an id, or the next one would" {
+  tab = open_blank_tab()
+  tab.store(:local, "books", each(saved_text(1, 3), saved_text(2, 2)))
+  tab.visit("/")
+  expect tab.is_visible("Your saved books couldn’t be read, so this is the example.")
+}
+
+test "a copy isn't opened if two bills share an id, or the next one would" {
+  tab = open_tab("/")
+  tab.add_file("books.json", "application/json", each(saved_text(1, 3), saved_text(2, 2)).bytes)
+  tab.type("Open a copy", "books.json")
+  expect tab.is_visible("That file isn’t a copy of your books.") and not tab.is_visible("Replace")
+  expect headline(tab) == opening_headline
 }

@@ -1,5 +1,6 @@
 // What the advice about moving a bill promises the owner.
 import ./bills { Bill }
+import ./books { Books }
 import ./cash { Cash }
 import ./days { BookDay }
 import ./forecast { Forecast }
@@ -11,6 +12,7 @@ import ./shortfalls {
 
 // A moved bill is in the sums from the day that it was moved to, in full, and not before.
 pub proof fn a_moved_bill_counts_from_its_new_day(
+  books: Books,
   plan: Forecast,
   bill: Bill,
   day: BookDay,
@@ -20,12 +22,15 @@ pub proof fn a_moved_bill_counts_from_its_new_day(
   spec rest = without(plan, bill.id)
   spec counted = if day <= then { bill.amount } else { 0 }
 
-  require plan.bills.has(bill) and plan.bills.all_distinct(one => one.id)
+  require plan.bills == books.bills and plan.bills.has(bill)
   require bill.kind != :wages and day >= plan.today
 
   claim tax_by(moved, then) == tax_by(rest, then) + if bill.kind == :tax { counted } else { 0 }
   claim others_by(moved, then)
     == others_by(rest, then) + if bill.kind == :tax { 0 } else { counted }
+
+  // It's the only bill with its id, so nothing else moves with it.
+  prove plan.bills.all_distinct(one => one.id)
 }
 
 pub proof fn less_money_never_turns_a_day_safe(plan: Forecast, less: Cash, id: Int, day: BookDay) {
@@ -37,11 +42,16 @@ pub proof fn less_money_never_turns_a_day_safe(plan: Forecast, less: Cash, id: I
   a_move_leaves_the_rest(plan, id, day)
 }
 
-// The books give each bill an id of its own.
-pub proof fn an_offered_move_leaves_no_bill_shorter(plan: Forecast, bill: Bill, day: BookDay) {
+// This is about bills from the books, since it's the books that give each an id of its own.
+pub proof fn an_offered_move_leaves_no_bill_shorter(
+  books: Books,
+  plan: Forecast,
+  bill: Bill,
+  day: BookDay,
+) {
   spec found = choices(plan, bill.id)
 
-  require bill.can_move() and every other in plan.bills { other.id != bill.id or other == bill }
+  require plan.bills == books.bills and plan.bills.has(bill) and bill.can_move()
   require found.first_safe_day() == day or found.least_risky_day(plan.first_trouble()) == day
 
   claim none_shorter(after_move(plan, bill.id, day), plan)

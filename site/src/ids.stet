@@ -1,0 +1,41 @@
+// What it means for things to be numbered: each has an id of its own, which is below the next id to
+// be given out.
+import ./bills { Bill }
+import ./customers { Customer }
+import ./regulars { Regular }
+
+pub fn bills_are_numbered(bills: [Bill], next_id: Int) -> Bool {
+  every i, bill in bills {
+    bill.id < next_id
+      and (bill.series else bill.id) < next_id
+      and every j in 0..i { bills[j].id != bill.id }
+  }
+}
+
+pub fn customers_are_numbered(customers: [Customer], next_id: Int) -> Bool {
+  every i, customer in customers {
+    customer.id < next_id and every j in 0..i { customers[j].id != customer.id }
+  }
+}
+
+// That's among every customer's invoices, and not just their own.
+pub fn invoices_are_numbered(customers: [Customer], next_id: Int) -> Bool {
+  every payer, customer in customers {
+    every at, invoice in customer.invoices {
+      invoice.id < next_id and every other_payer, other in customers {
+        every other_at, theirs in other.invoices {
+          theirs.id != invoice.id or (other_payer == payer and other_at == at)
+        }
+      }
+    }
+  }
+}
+
+// A series goes by the id of its first bill.
+pub fn regulars_are_numbered(regulars: [Regular], next_id: Int) -> Bool {
+  every i, regular in regulars {
+    regular.pattern.id < next_id
+      and regular.pattern.series == regular.pattern.id
+      and every j in 0..i { regulars[j].pattern.id != regular.pattern.id }
+  }
+}
