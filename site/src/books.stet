@@ -32,8 +32,32 @@ pub type Books {
     and regulars_are_numbered(@regulars, @next_id)
   // A moved pattern would put its whole series on one day.
   claim every regular in @regulars { regular.pattern.moved_to is none }
+  // These cover every change, including one that's added later. Money only changes when she
+  // corrects it or marks something paid, and an invoice never goes into the pot or takes from it.
+  claim every method except [set_cash, pay_bill] { @cash.tax_pot == old @cash.tax_pot }
+  claim every method except [set_cash, pay_bill, receive_invoice] { @cash == old @cash }
+  // No bill changes its kind, which would get round both rules, and wages never change their day.
+  claim every method { keeps_kinds_and_paydays(old @bills, @bills) }
+  // Nor can wages be moved by dropping them and entering them afresh.
+  claim every method except [pay_bill, remove_bill, end_series] {
+    loses_no_bill(old @bills, @bills)
+  }
 
 pub Books is Json
+
+spec fn keeps_kinds_and_paydays(before: [Bill], after: [Bill]) -> Bool {
+  every was in before {
+    every now in after {
+      if now.id == was.id {
+        now.kind == was.kind and (was.kind != :wages or now.due == was.due)
+      }
+    }
+  }
+}
+
+spec fn loses_no_bill(before: [Bill], after: [Bill]) -> Bool {
+  before.size <= after.size and every i, was in before { after[i].id == was.id }
+}
 
 // What the owner types for a bill or an invoice.
 pub data Entry { name: Text, amount: Amount, due: BookDay }
@@ -52,7 +76,11 @@ fn Books.new_id(edit self) -> Int {
   @next_id - 1
 }
 
-pub fn Books.set_cash(edit self, cash: Cash) { @cash = cash }
+pub fn Books.set_cash(edit self, cash: Cash) {
+  claim identical(self, Books { ..old self, cash })
+
+  @cash = cash
+}
 
 pub fn Books.add_bill(edit self, kind: Kind, entry: Entry, repeats: Interval? = none) {
   id = @new_id()
@@ -64,6 +92,10 @@ pub fn Books.add_bill(edit self, kind: Kind, entry: Entry, repeats: Interval? = 
 
 // Returns the books with every regular payment entered up to the end of the planned weeks.
 pub fn Books.topped_up(take self, today: Day) -> Books {
+  claim result.cash == old @cash and result.customers == old @customers
+  claim result.bills.size >= old @bills.size
+    and every i, bill in old @bills { result.bills[i] == bill }
+
   for edit regular in @regulars {
     while regular.next_due() is some(due) and due <= last_planned(today) {
       @bills.push(Bill { ..regular.pattern, id: @next_id, due })
@@ -97,14 +129,31 @@ pub fn Books.pay_bill(edit self, id: Int) {
   claim @cash.tax_pot == old @cash.tax_pot
     or any bill in old @bills { bill.id == id and bill.kind == :tax }
 
+  // Just that bill goes, and it's paid for once.
+  claim @bills == (old @bills).filter(bill => bill.id != id)
+  claim every bill in old @bills {
+    if bill.id == id { @cash == (old @cash).after_paying(bill) }
+  }
+
+  claim @cash == old @cash or any bill in old @bills { bill.id == id }
+
   at = @bills.find_where(bill => bill.id == id) else return
   @cash = @cash.after_paying(@bills.remove(at))
 }
 
-pub fn Books.remove_bill(edit self, id: Int) { @bills.retain(bill => bill.id != id) }
+pub fn Books.remove_bill(edit self, id: Int) {
+  claim @bills == (old @bills).filter(bill => bill.id != id)
+
+  @bills.retain(bill => bill.id != id)
+}
 
 // Gives a regular bill's name and amount to all that follow it.
 pub fn Books.carry_forward(edit self, id: Int) {
+  claim @bills.size == old @bills.size
+  claim every i, bill in old @bills {
+    @bills[i].due == bill.due and @bills[i].moved_to == bill.moved_to
+  }
+
   model = copy (@bills.first_where(bill => bill.id == id) else return)
   for edit bill in @bills {
     if bill.follows(model) { (bill.name, bill.amount) = (model.name, model.amount) }
@@ -117,6 +166,16 @@ pub fn Books.carry_forward(edit self, id: Int) {
 
 // Makes this bill the last of its series.
 pub fn Books.end_series(edit self, id: Int) {
+  claim every bill in @bills { (old @bills).has(bill) }
+  claim every bill in old @bills {
+    @bills.has(bill) == not any chosen in old @bills {
+      chosen.id == id
+        and bill.series is not none
+        and bill.series == chosen.series
+        and bill.due > chosen.due
+    }
+  }
+
   last = copy (@bills.first_where(bill => bill.id == id) else return)
   @bills.retain(bill => not bill.follows(last))
   @regulars.retain(regular => regular.pattern.series != last.series)
@@ -176,8 +235,24 @@ pub fn Books.revise_invoice(edit self, id: Int, customer_name: Str, entry: Entry
 
 // The money can be spent at once, and how late it was joins the customer's history.
 pub fn Books.receive_invoice(edit self, id: Int, today: BookDay) {
+  // It's counted once: what she has gained is just what she's no longer owed.
+  claim @cash.spending + owed(@customers) == old @cash.spending + owed(old @customers)
+  claim every customer in @customers {
+    every invoice in customer.invoices { invoice.id != id }
+  }
+
+  claim every customer in old @customers {
+    every invoice in customer.invoices {
+      if invoice.id == id { @cash.spending == old @cash.spending + invoice.amount }
+    }
+  }
+
   (payer, at) = @find_invoice(id) else return
   invoice = @customers[payer].invoices.remove(at)
   @customers[payer].history.push(max(today - invoice.due, 0))
   @cash.spending += invoice.amount
+}
+
+spec fn owed(customers: [Customer]) -> Int {
+  customers.sum(customer => customer.invoices.sum(invoice => invoice.amount))
 }
