@@ -23,6 +23,8 @@ pub data Bill {
 pub fn Bill.can_move(self) -> Bool { @kind != :wages }
 
 pub fn Bill.follows(self, other: Bill) -> Bool {
+  claim result == (@series is some(series) and other.series == series and other.due < @due)
+
   @series is not none and @series == other.series and @due > other.due
 }
 

@@ -12,7 +12,7 @@ import ./ids {
   bills_are_numbered, customers_are_numbered, invoices_are_numbered, regulars_are_numbered,
 }
 import ./money { Amount }
-import ./regulars { Interval, Regular }
+import ./regulars { Interval, Regular, falls_on, invents_none, misses_none }
 
 // The first fields have no defaults, so that just any JSON object isn't read as empty books.
 pub type Books {
@@ -42,6 +42,8 @@ pub type Books {
   claim every method except [pay_bill, remove_bill, end_series] {
     loses_no_bill(old @bills, @bills)
   }
+  // Only these touch the regular payments, and each says how.
+  claim every method except [add_bill, carry_forward, end_series] { @regulars == old @regulars }
 
 pub Books is Json
 
@@ -83,6 +85,27 @@ pub fn Books.set_cash(edit self, cash: Cash) {
 }
 
 pub fn Books.add_bill(edit self, kind: Kind, entry: Entry, repeats: Interval? = none) {
+  spec added = Bill {
+    id: old @next_id,
+    name: entry.name,
+    kind,
+    amount: entry.amount,
+    due: entry.due,
+    series: if repeats is none { none } else { old @next_id },
+  }
+
+  claim @bills == old @bills + [added]
+
+  // A bill that repeats is awaited on each of its days but the first, which is the one added here.
+  claim if repeats is some(interval) {
+    regular = @regulars[@regulars.size - 1]
+    @regulars == old @regulars + [regular] and regular.pattern == added and every day: BookDay {
+      regular.awaits(day) == (falls_on(entry.due, interval, 0, day) and day != entry.due)
+    }
+  } else {
+    @regulars == old @regulars and added.series is none
+  }
+
   id = @new_id()
   series = repeats.map(_ => id)
   bill = Bill { id, name: entry.name, kind, amount: entry.amount, due: entry.due, series }
@@ -92,16 +115,28 @@ pub fn Books.add_bill(edit self, kind: Kind, entry: Entry, repeats: Interval? = 
 
 // Returns the books with every regular payment entered up to the end of the planned weeks.
 pub fn Books.topped_up(take self, today: Day) -> Books {
-  claim result.cash == old @cash and result.customers == old @customers
-  claim result.bills.size >= old @bills.size
-    and every i, bill in old @bills { result.bills[i] == bill }
+  spec last = today + 9 * 7 - 1
+  spec kept = old @bills.size
 
-  for edit regular in @regulars {
-    while regular.next_due() is some(due) and due <= last_planned(today) {
-      @bills.push(Bill { ..regular.pattern, id: @next_id, due })
-      @next_id += 1
-      regular.made += 1
-    }
+  claim result.cash == old @cash and result.customers == old @customers
+  claim result.bills.size >= kept and every i, bill in old @bills { result.bills[i] == bill }
+
+  // No payday is missed, made up or entered twice, and the later ones are still to come.
+  claim misses_none(old @regulars, result.bills, last)
+  claim invents_none(old @regulars, result.bills[kept..], last)
+  claim result.bills[kept..].all_distinct(bill => (bill.series, bill.due))
+  claim result.regulars.size == old @regulars.size
+  claim every i, regular in old @regulars { result.regulars[i].resumes_after(regular, last) }
+
+  for at, edit regular in @regulars {
+    invariant misses_none((old @regulars)[..at], @bills, last)
+    invariant invents_none((old @regulars)[..at], @bills[kept..], last)
+    invariant @bills[kept..].all_distinct(bill => (bill.series, bill.due))
+    invariant every i in 0..at { @regulars[i].resumes_after((old @regulars)[i], last) }
+
+    entered = regular.enter_through(last_planned(today), @next_id)
+    @next_id += entered.size
+    @bills.append(entered)
   }
 
   self
@@ -154,6 +189,33 @@ pub fn Books.carry_forward(edit self, id: Int) {
     @bills[i].due == bill.due and @bills[i].moved_to == bill.moved_to
   }
 
+  // Those that aren't entered yet keep their days too.
+  claim @regulars.size == old @regulars.size
+  claim every i, regular in old @regulars {
+    now = @regulars[i].pattern
+    @regulars[i] == Regular {
+      ..regular,
+      pattern: Bill { ..regular.pattern, name: now.name, amount: now.amount },
+    }
+  }
+
+  // The amount reaches every later bill of the series, and no other.
+  claim every chosen in old @bills {
+    if chosen.id == id {
+      (every i, bill in old @bills {
+        @bills[i].amount == if bill.follows(chosen) { chosen.amount } else { bill.amount }
+      })
+        and every i, regular in old @regulars {
+          @regulars[i].pattern.amount
+            == if regular.pattern.series == chosen.series {
+              chosen.amount
+            } else {
+              regular.pattern.amount
+            }
+        }
+    }
+  }
+
   model = copy (@bills.first_where(bill => bill.id == id) else return)
   for edit bill in @bills {
     if bill.follows(model) { (bill.name, bill.amount) = (model.name, model.amount) }
@@ -168,11 +230,14 @@ pub fn Books.carry_forward(edit self, id: Int) {
 pub fn Books.end_series(edit self, id: Int) {
   claim every bill in @bills { (old @bills).has(bill) }
   claim every bill in old @bills {
-    @bills.has(bill) == not any chosen in old @bills {
-      chosen.id == id
-        and bill.series is not none
-        and bill.series == chosen.series
-        and bill.due > chosen.due
+    @bills.has(bill) == not any chosen in old @bills { chosen.id == id and bill.follows(chosen) }
+  }
+
+  // Every other regular payment goes on.
+  claim every regular in @regulars { (old @regulars).has(regular) }
+  claim every regular in old @regulars {
+    @regulars.has(regular) == not any chosen in old @bills {
+      chosen.id == id and chosen.series == regular.pattern.series
     }
   }
 

@@ -146,3 +146,23 @@ test "saved books aren't read if a whole series would be entered on one day" {
     json.encode(fuller_books()).replace(`"pattern":{"id":8`, `"pattern":{"moved_to":30000,"id":8`)
   expect json.try_decode<Books>(moved) is none
 }
+
+test "a pay rise, or the end of a series, leaves other series and single bills alone" {
+  var books = fuller_books().topped_up(today)
+  others = books.topped_up(today + 40).bills
+    .filter(bill => bill.series != 9)
+    .map(bill => (bill.due, bill.amount))
+  books.revise_bill(9, entry("pay", 120, 3))
+  chosen = each(2, 9)
+  if each(true, false) { books.carry_forward(chosen) } else { books.end_series(chosen) }
+  expect books.topped_up(today + 40).bills
+      .filter(bill => bill.series != 9)
+      .map(bill => (bill.due, bill.amount))
+    == others
+}
+
+test "every payday is owed that passed while the page was shut" {
+  books = weekly_wages().topped_up(today + 100)
+  expect books.bills.map(bill => bill.due - today) == List.filled_by(23, week => 6 + 7 * week)
+  expect books.forecast(today + 100).spare(today + 100) == -14 * 100
+}

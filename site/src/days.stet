@@ -10,7 +10,11 @@ pub type BookDay = Day where 10_957 <= it <= 47_481
 // Nine whole weeks, which take in any two months.
 pub const days_planned = 63
 
-pub fn last_planned(today: Day) -> Day { today + days_planned - 1 }
+pub fn last_planned(today: Day) -> Day {
+  claim result == today + 9 * 7 - 1
+
+  today + days_planned - 1
+}
 
 pub fn date_of(day: Day) -> time.Date { time.Date.from_day_number(day) }
 

@@ -1,7 +1,8 @@
 // Payments that come round again, such as wages. Each time is a bill of its own, so that one can be
 // paid or moved without the others.
+import time
 import ./bills { Bill }
-import ./days { BookDay, date_of }
+import ./days { BookDay, Day, date_of }
 
 pub table Interval | label: Str {
   weekly           | "Every week"
@@ -12,12 +13,98 @@ pub table Interval | label: Str {
 // `pattern` is its first bill, and `made` counts those that have been put in the books.
 pub data Regular { pattern: Bill, interval: Interval, made: Size = 1 }
 
+// Whether a payment falls on this day, leaving out its first `skipped` times. This goes from the
+// day to the count and the code goes the other way, so that they can't share a slip.
+pub spec fn falls_on(first: BookDay, interval: Interval, skipped: Int, day: BookDay) -> Bool {
+  opaque
+
+  (start, date) = (time.date_of_epoch_day(first), time.date_of_epoch_day(day))
+  match interval {
+    :weekly => (day - first) % 7 == 0 and (day - first) / 7 >= skipped
+    :fortnightly => (day - first) % 14 == 0 and (day - first) / 14 >= skipped
+    :monthly => date.day == min(start.day, time.month_length(date.year, date.month))
+      and (date.year - start.year) * 12 + date.month - start.month >= skipped
+  }
+}
+
+// Whether it falls on this day, and that bill has yet to be put in the books.
+pub spec fn Regular.awaits(self, day: BookDay) -> Bool {
+  falls_on(@pattern.due, @interval, @made, day)
+}
+
+pub spec fn Regular.has_bill(self, bill: Bill, day: BookDay) -> Bool {
+  bill == Bill { ..@pattern, id: bill.id, due: day }
+}
+
 // Months are counted from the first date, so that the 31st comes back after a short month.
 pub fn Regular.next_due(self) -> BookDay? {
+  // It's the first day that's awaited, and counting it as made strikes off no other.
+  claim if result is some(due) { @awaits(due) }
+  claim every day: BookDay {
+    if @awaits(day) { result is some(due) and due <= day }
+  }
+
+  claim every day: BookDay {
+    falls_on(@pattern.due, @interval, @made + 1, day) == (@awaits(day) and result != day)
+  }
+
   first = @pattern.due
   BookDay.of(match @interval {
     :weekly => first + 7 * @made
     :fortnightly => first + 14 * @made
     :monthly => (try date_of(first).plus_months(@made)).day_number()
   })
+}
+
+// Whether this is the same payment as `before`, with just the days up to `last` struck off.
+pub spec fn Regular.resumes_after(self, before: Regular, last: Int) -> Bool {
+  @pattern == before.pattern
+    and @interval == before.interval
+    and every day: BookDay { @awaits(day) == (before.awaits(day) and day > last) }
+}
+
+// Whether there's a bill for each day up to `last` that one of the payments awaits.
+pub spec fn misses_none(regulars: [Regular], bills: [Bill], last: Int) -> Bool {
+  every regular in regulars {
+    every day: BookDay {
+      if regular.awaits(day) and day <= last {
+        any bill in bills { regular.has_bill(bill, day) }
+      }
+    }
+  }
+}
+
+// Whether each of the bills is for such a day.
+pub spec fn invents_none(regulars: [Regular], bills: [Bill], last: Int) -> Bool {
+  every bill in bills {
+    bill.due <= last and any regular in regulars {
+      regular.awaits(bill.due) and regular.has_bill(bill, bill.due)
+    }
+  }
+}
+
+// Returns its bills up to `last` that haven't been made yet, with ids that count from `first_id`.
+pub fn Regular.enter_through(edit self, last: Day, first_id: Int) -> List<Bill> {
+  claim misses_none([old self], result, last) and invents_none([old self], result, last)
+  claim result.all_distinct(bill => bill.due)
+  claim every i, bill in result { bill.id == first_id + i }
+  claim @resumes_after(old self, last)
+
+  var entered = List<Bill>()
+  while @next_due() is some(due) and due <= last {
+    invariant every i, bill in entered { bill.id == first_id + i }
+    invariant every bill in entered {
+      bill.due <= last and (old self).awaits(bill.due) and (old self).has_bill(bill, bill.due)
+    }
+
+    invariant entered.all_distinct(bill => bill.due)
+    invariant every day: BookDay {
+      @awaits(day) == ((old self).awaits(day) and every bill in entered { bill.due != day })
+    }
+
+    entered.push(Bill { ..@pattern, id: first_id + entered.size, due })
+    @made += 1
+  }
+
+  entered
 }
