@@ -68,7 +68,28 @@ pub fn Books.new(is_example: Bool = false) -> Books {
   Books { cash: Cash {}, bills: [], customers: [], is_example }
 }
 
+// Whether no regular payment has a day in the nine weeks, or before them, that's yet to be entered.
+pub spec fn Books.is_topped_up(self, today: Day) -> Bool {
+  every regular in @regulars {
+    every day: BookDay {
+      if regular.awaits(day) { day >= today + 9 * 7 }
+    }
+  }
+}
+
 pub fn Books.forecast(self, today: Day) -> Forecast {
+  // A payday that wasn't entered would make the bills after it look safe.
+  proved require @is_topped_up(today)
+
+  claim result.today == today and result.cash == @cash and result.bills == @bills
+
+  // Each invoice is there just once, and is expected by the habits of the customer who owes it.
+  claim result.expected.map(one => one.invoice)
+    == @customers.flat_map(customer => customer.invoices)
+  claim every one in result.expected {
+    any customer in @customers { customer.accounts_for(one, today) }
+  }
+
   expected = @customers.flat_map(customer => customer.expected(today))
   Forecast { today, cash: @cash, bills: @bills, expected }
 }
@@ -125,6 +146,7 @@ pub fn Books.topped_up(take self, today: Day) -> Books {
   claim misses_none(old @regulars, result.bills, last)
   claim invents_none(old @regulars, result.bills[kept..], last)
   claim result.bills[kept..].all_distinct(bill => (bill.series, bill.due))
+  claim result.is_topped_up(today)
   claim result.regulars.size == old @regulars.size
   claim every i, regular in old @regulars { result.regulars[i].resumes_after(regular, last) }
 

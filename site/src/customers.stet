@@ -47,6 +47,19 @@ pub fn Customer.slowest(self, today: Day) -> Int {
 // The middle of their history, or the later of the two in the middle.
 pub fn Customer.usual(self) -> Int? { @history.sorted().get(@history.size / 2) }
 
+// Whether this is one of their invoices, with their name and phone, and the day that their habits
+// give.
+pub spec fn Customer.accounts_for(self, one: Expected, today: Day) -> Bool {
+  @invoices.has(one.invoice)
+    and one.customer == @name
+    and one.phone == @phone
+    and match one.latest {
+      some(latest) => today - one.invoice.due <= @slowest_on_record()
+        and latest == one.invoice.due + @slowest(today)
+      none => today - one.invoice.due > @slowest_on_record()
+    }
+}
+
 pub fn Customer.expected(self, today: Day) -> List<Expected> {
   claim result.size == @invoices.size
   claim every i, invoice in @invoices { result[i].invoice == invoice }

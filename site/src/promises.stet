@@ -1,7 +1,9 @@
 // What "safe" promises the owner, in her terms. The sums here are written afresh and not shared
 // with the forecast, so that a slip there can't hide by being made twice.
 import ./bills { Bill }
-import ./customers { Expected }
+import ./books { Books }
+import ./customers { Expected, Invoice }
+import ./days { BookDay }
 import ./forecast { Forecast }
 
 // Let each invoice arrive on any day up to its latest, or whenever it likes if it has none. Then a
@@ -34,6 +36,45 @@ pub proof fn nothing_bounces_up_to_a_safe_bill(
     plan.expected,
     one => if one.is_sure_before(day) { one.invoice.amount } else { 0 },
     one => if arrival(one) < day { one.invoice.amount } else { 0 },
+  )
+}
+
+// The same promise, all the way from the books. Let each customer pay no later than their slowest,
+// or never pay an invoice that's already later than their record.
+pub proof fn the_books_can_meet_a_safe_bill(
+  books: Books,
+  today: BookDay,
+  safe: Bill,
+  earlier: Bill,
+  arrival: fn(Invoice) -> Int,
+) {
+  require books.is_topped_up(today) and books.forecast(today).is_safe(safe)
+  require books.bills.has(earlier) and earlier.day(today) <= safe.day(today)
+  require every customer in books.customers {
+    every invoice in customer.invoices {
+      today - invoice.due > customer.slowest_on_record()
+        or arrival(invoice) <= invoice.due + customer.slowest(today)
+    }
+  }
+
+  spec day = earlier.day(today)
+  spec arrived = books.customers
+    .flat_map(customer => customer.invoices)
+    .sum(invoice => if arrival(invoice) < day { invoice.amount } else { 0 })
+  spec tax = books.bills.sum(b => if b.kind == :tax and b.day(today) <= day { b.amount } else { 0 })
+  spec rest =
+    books.bills.sum(b => if b.kind != :tax and b.day(today) <= day { b.amount } else { 0 })
+
+  claim if earlier.kind != :tax or tax > books.cash.tax_pot {
+    rest <= books.cash.spending + arrived
+      and rest + tax <= books.cash.spending + arrived + books.cash.tax_pot
+  }
+
+  nothing_bounces_up_to_a_safe_bill(
+    books.forecast(today),
+    safe,
+    earlier,
+    one => arrival(one.invoice),
   )
 }
 
