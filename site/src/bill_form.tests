@@ -1,5 +1,7 @@
-import test_tabs { css, open_tab }
-import ./pages { fill_entry, headline, refusal }
+import test_tabs { css, open_tab, role, wait }
+import ./books { Books, Entry }
+import ./fixtures { today }
+import ./pages { fill_entry, headline, open_with, refusal }
 
 with test_tabs
 
@@ -68,4 +70,19 @@ test "a moved bill keeps its move and its due date when its amount is edited" {
   tab.type("Amount in £", "3500")
   tab.click("Save")
   expect tab.is_visible("Paving order £3,500 Wed 24 Mar, 21 days late")
+}
+
+test "a form that's open overnight still edits its own bill, when a new payday is entered" {
+  var books = Books()
+  books.add_bill(:wages, Entry { name: "wages", amount: 1000_00, due: today + 7 }, repeats: :weekly)
+  books.add_bill(:supplier, Entry { name: "van", amount: 50_00, due: today + 3 }, repeats: :monthly)
+  tab = open_with(books)
+  tab.click(role(:tab, "Bills"))
+  tab.click("Edit van, 4 Apr")
+  wait(24h)
+  tab.type("Amount in £", "60")
+  tab.click("Save")
+
+  // Nine weeks' wages, and the van at £50 and £60.
+  expect tab.texts(css(".ledger h2")) == ["£9,110 to pay"]
 }

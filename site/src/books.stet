@@ -12,7 +12,7 @@ import ./ids {
   bills_are_numbered, customers_are_numbered, invoices_are_numbered, regulars_are_numbered,
 }
 import ./money { Amount }
-import ./regulars { Interval, Regular, falls_on, invents_none, misses_none }
+import ./regulars { Interval, Regular, falls_on, invents_none, misses_none, soonest }
 
 // The first fields have no defaults, so that just any JSON object isn't read as empty books.
 pub type Books {
@@ -134,7 +134,9 @@ pub fn Books.add_bill(edit self, kind: Kind, entry: Entry, repeats: Interval? = 
   @bills.push(bill)
 }
 
-// Returns the books with every regular payment entered up to the end of the planned weeks.
+// Returns the books with every regular payment entered up to the end of the planned weeks. The
+// page does this afresh each day without saving it, so the bills are entered in order of day, which
+// gives each the same id as yesterday.
 pub fn Books.topped_up(take self, today: Day) -> Books {
   spec last = today + 9 * 7 - 1
   spec kept = old @bills.size
@@ -150,15 +152,17 @@ pub fn Books.topped_up(take self, today: Day) -> Books {
   claim result.regulars.size == old @regulars.size
   claim every i, regular in old @regulars { result.regulars[i].resumes_after(regular, last) }
 
-  for at, edit regular in @regulars {
-    invariant misses_none((old @regulars)[..at], @bills, last)
-    invariant invents_none((old @regulars)[..at], @bills[kept..], last)
+  while soonest(@regulars) is some((at, due)) and due <= last_planned(today) {
+    invariant @bills.size >= kept and @regulars.size == old @regulars.size
+    invariant invents_none(old @regulars, @bills[kept..], last)
     invariant @bills[kept..].all_distinct(bill => (bill.series, bill.due))
-    invariant every i in 0..at { @regulars[i].resumes_after((old @regulars)[i], last) }
+    invariant every i, regular in old @regulars {
+      @regulars[i].has_entered(regular, @bills[kept..])
+    }
 
-    entered = regular.enter_through(last_planned(today), @next_id)
-    @next_id += entered.size
-    @bills.append(entered)
+    @bills.push(Bill { ..@regulars[at].pattern, id: @next_id, due })
+    @next_id += 1
+    @regulars[at].made += 1
   }
 
   self

@@ -166,3 +166,10 @@ test "every payday is owed that passed while the page was shut" {
   expect books.bills.map(bill => bill.due - today) == List.filled_by(23, week => 6 + 7 * week)
   expect books.forecast(today + 100).spare(today + 100) == -14 * 100
 }
+
+// The page tops up the saved books afresh each day, and doesn't save that until she changes
+// something.
+test "a bill keeps its id as the days pass" (sooner: u8, further: u8) {
+  (books, later) = (fuller_books(), today + Int(sooner) + Int(further))
+  expect books.topped_up(later) == books.topped_up(today + Int(sooner)).topped_up(later)
+}

@@ -56,6 +56,25 @@ pub fn Regular.next_due(self) -> BookDay? {
   })
 }
 
+// Returns the position of the payment that's due next, and its day. The first wins a tie.
+pub fn soonest(regulars: [Regular]) -> (Size, BookDay)? {
+  claim if result is some((at, due)) { at < regulars.size and regulars[at].next_due() == due }
+  claim every regular in regulars {
+    every day: BookDay {
+      if regular.awaits(day) { result is some((_, due)) and due <= day }
+    }
+  }
+
+  var found: (Size, BookDay)? = none
+  for at, regular in regulars {
+    due = regular.next_due() else continue
+    if found is some((_, earlier)) and earlier <= due { continue }
+    found = (at, due)
+  }
+
+  found
+}
+
 // Whether this is the same payment as `before`, with just the days up to `last` struck off.
 pub spec fn Regular.resumes_after(self, before: Regular, last: Int) -> Bool {
   @pattern == before.pattern
@@ -83,28 +102,11 @@ pub spec fn invents_none(regulars: [Regular], bills: [Bill], last: Int) -> Bool 
   }
 }
 
-// Returns its bills up to `last` that haven't been made yet, with ids that count from `first_id`.
-pub fn Regular.enter_through(edit self, last: Day, first_id: Int) -> List<Bill> {
-  claim misses_none([old self], result, last) and invents_none([old self], result, last)
-  claim result.all_distinct(bill => bill.due)
-  claim every i, bill in result { bill.id == first_id + i }
-  claim @resumes_after(old self, last)
-
-  var entered = List<Bill>()
-  while @next_due() is some(due) and due <= last {
-    invariant every i, bill in entered { bill.id == first_id + i }
-    invariant every bill in entered {
-      bill.due <= last and (old self).awaits(bill.due) and (old self).has_bill(bill, bill.due)
-    }
-
-    invariant entered.all_distinct(bill => bill.due)
-    invariant every day: BookDay {
-      @awaits(day) == ((old self).awaits(day) and every bill in entered { bill.due != day })
-    }
-
-    entered.push(Bill { ..@pattern, id: first_id + entered.size, due })
-    @made += 1
+// Whether this is the same payment as `before`, with just the days of its bills struck off.
+pub spec fn Regular.has_entered(self, before: Regular, bills: [Bill]) -> Bool {
+  @pattern == before.pattern and @interval == before.interval and every day: BookDay {
+    @awaits(day)
+      == (before.awaits(day)
+        and every bill in bills { bill.series != @pattern.series or bill.due != day })
   }
-
-  entered
 }
