@@ -7,6 +7,7 @@ import ./cash_form { CashForm }
 import ./customer_form { CustomerForm }
 import ./customers { Customer, Expected }
 import ./invoice_form { InvoiceForm }
+import ./state
 import ./typed { TypedEntry }
 
 pub type Form = cash | new_bill | bill(Bill) | invoice(Expected?) | customer(Customer?)
@@ -19,6 +20,25 @@ pub fn open(form: Form) { (@current, @problem) = (form, none) }
 pub fn close() { @current = none }
 
 pub fn refuse(message: Str) { @problem = message }
+
+// Another tab may have changed what the form was opened on. After Undo there, or a copy, its id
+// may even be something else's.
+live is_out_of_date = match @current {
+  some(:bill(bill)) => not state.books.bills.has(bill)
+  some(:customer(some(customer))) => not state.books.customers.has(customer)
+  some(:invoice(some(owed))) => not state.books.customers.any(
+    one => one.name == owed.customer and one.invoices.has(owed.invoice)
+  )
+  else => false
+}
+
+fn may_go_ahead() -> Bool {
+  if @is_out_of_date {
+    refuse("This has changed since you opened it. Cancel, and open it again.")
+  }
+
+  not @is_out_of_date
+}
 
 pub view Editor() {
   form = @current else return
@@ -35,13 +55,13 @@ pub view Editor() {
 // A stray tap outside doesn't close it, since that would lose what's been typed.
 pub view FormDialog(title: Str, can_delete: Bool = false, on.save, on.delete, children: view()) {
   <dialog.AlertDialog aria-label={title} on.close={close()}>
-    <form on.submit={on.save()}>
+    <form on.submit={if may_go_ahead() { on.save() }}>
       <h2>{title}</h2>
       children()
       if @problem is some(message) { <p class="alert danger" role="alert">{message}</p> }
       <footer>
         if can_delete {
-          <button type="button" class="ghost delete" on.click={on.delete()}>
+          <button type="button" class="ghost delete" on.click={if may_go_ahead() { on.delete() }}>
             <Icon name={icons.trash_2}/>"Delete"
           </button>
         }
