@@ -47,6 +47,16 @@ pub type Books {
 
 pub Books is Json
 
+// No real books get near this, and it leaves room to give out more ids without overflowing.
+const max_next_id = 1_000_000_000_000_000
+
+// Reads saved books, or a copy of them.
+pub fn read_books(text: Str) -> Books? {
+  books = try json.try_decode<Books>(text)
+  if books.next_id > max_next_id { return none }
+  books
+}
+
 spec fn keeps_kinds_and_paydays(before: [Bill], after: [Bill]) -> Bool {
   every was in before {
     every now in after {

@@ -4,7 +4,7 @@ import json
 import uploads
 import widgets/dialog
 import widgets/toasts
-import ./books { Books }
+import ./books { Books, read_books }
 import ./days { date_of }
 import ./editor
 import ./example { example_books }
@@ -72,7 +72,7 @@ action open_copy(file: File) {
   queue if running
 
   text = await Files.read_text(file)
-  opened = json.try_decode<Books>(text else "")
+  opened = read_books(text else "")
     else return toasts.show("That file isn’t a copy of your books.", kind: :error)
 
   if await may_replace("Open this copy?") { state.replace_books(opened) }

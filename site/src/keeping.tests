@@ -58,6 +58,10 @@ fn saved_text(gravel_id: Int, next_id: Int) -> Text {
     .replace(`"both"`, "{paving},{gravel}")
 }
 
+fn misnumbered_text() -> Text {
+  each(saved_text(1, 3), saved_text(2, 2), saved_text(2, Int.max_value()))
+}
+
 test "in saved books whose ids are sound, moving one bill leaves the other" {
   tab = open_blank_tab()
   tab.store(:local, "books", saved_text(2, 3))
@@ -67,16 +71,21 @@ test "in saved books whose ids are sound, moving one bill leaves the other" {
   expect paving_day(tab) == "Wed 3 Mar: Safe"
 }
 
-test "saved books aren't used if two bills share an id, or the next one would" {
+test "saved books aren't used if two bills share an id, or the next id is no good" {
   tab = open_blank_tab()
-  tab.store(:local, "books", each(saved_text(1, 3), saved_text(2, 2)))
+  text = misnumbered_text()
+  tab.store(:local, "books", text)
   tab.visit("/")
   expect tab.is_visible("Your saved books couldn’t be read, so this is the example.")
+
+  // The next save doesn't destroy them.
+  tab.click("A day later")
+  expect tab.stored(:local, "books.unread") == text
 }
 
-test "a copy isn't opened if two bills share an id, or the next one would" {
+test "a copy isn't opened if two bills share an id, or the next id is no good" {
   tab = open_tab("/")
-  tab.add_file("books.json", "application/json", each(saved_text(1, 3), saved_text(2, 2)).bytes)
+  tab.add_file("books.json", "application/json", misnumbered_text().bytes)
   tab.type("Open a copy", "books.json")
   expect tab.is_visible("That file isn’t a copy of your books.") and not tab.is_visible("Replace")
   expect headline(tab) == opening_headline

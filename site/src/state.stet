@@ -4,7 +4,7 @@ import locale
 import storage
 import extra/undo
 import ./bills { Bill, Kind }
-import ./books { Books, Entry }
+import ./books { Books, Entry, read_books }
 import ./clashes
 import ./days { BookDay, days_planned }
 import ./example { example_books }
@@ -14,7 +14,7 @@ import ./sliding { Slide }
 
 pub var today = read_today()
 
-live saved = storage.slot("books", example_books(@today), on.outside_change: forget_own_changes())
+live saved = storage.slot("books", example_books(@today), from_text: read_books, on.outside_change: forget_own_changes())
 var history = undo.History<Books>.new(max_steps: 200)
 
 pub live is_unreadable = @saved.is_unreadable
