@@ -42,6 +42,16 @@ pub type Books {
   claim every method except [pay_bill, remove_bill, end_series] {
     loses_no_bill(old @bills, @bills)
   }
+  // Only these change what she's owed, or by whom.
+  claim every method except [
+    add_customer,
+    revise_customer,
+    remove_customer,
+    add_invoice,
+    revise_invoice,
+    remove_invoice,
+    receive_invoice,
+  ] { @customers == old @customers }
   // Only these touch the regular payments, and each says how.
   claim every method except [add_bill, carry_forward, end_series] { @regulars == old @regulars }
 
@@ -69,6 +79,16 @@ spec fn keeps_kinds_and_paydays(before: [Bill], after: [Bill]) -> Bool {
 
 spec fn loses_no_bill(before: [Bill], after: [Bill]) -> Bool {
   before.size <= after.size and every i, was in before { after[i].id == was.id }
+}
+
+spec fn owed(customers: [Customer]) -> Int {
+  customers.sum(customer => customer.invoices.sum(invoice => invoice.amount))
+}
+
+spec fn has_invoice(customers: [Customer], id: Int) -> Bool {
+  any customer in customers {
+    any invoice in customer.invoices { invoice.id == id }
+  }
 }
 
 // What the owner types for a bill or an invoice.
@@ -190,6 +210,19 @@ pub fn Books.revise_bill(edit self, id: Int, entry: Entry) {
     if bill.kind == :wages { @bills[i].kind == :wages and @bills[i].due == bill.due }
   }
 
+  claim @bills.size == old @bills.size
+  claim every i, bill in old @bills {
+    renamed = Bill { ..bill, name: entry.name, amount: entry.amount }
+    @bills[i]
+      == if bill.id != id {
+        bill
+      } else if bill.kind == :wages or entry.due == bill.due {
+        renamed
+      } else {
+        Bill { ..renamed, due: entry.due, moved_to: none }
+      }
+  }
+
   at = @bills.find_where(bill => bill.id == id) else return
   edit bill = @bills[at]
   (bill.name, bill.amount) = (entry.name, entry.amount)
@@ -288,12 +321,19 @@ pub fn Books.customer_named(self, name: Str) -> Customer? {
 }
 
 pub fn Books.add_customer(edit self, name: Str, phone: Str, history: [DaysLate]) -> ignorable Int {
+  claim @customers == old @customers + [Customer { id: result, name, phone, history }]
+
   id = @new_id()
   @customers.push(Customer { id, name, phone, history })
   id
 }
 
 pub fn Books.revise_customer(edit self, id: Int, name: Str, phone: Str, history: [DaysLate]) {
+  claim @customers.size == old @customers.size
+  claim every i, was in old @customers {
+    @customers[i] == if was.id == id { Customer { ..was, name, phone, history } } else { was }
+  }
+
   at = @customers.find_where(customer => customer.id == id) else return
   edit customer = @customers[at]
   (customer.name, customer.phone, customer.history) = (name, phone, history)
@@ -301,16 +341,28 @@ pub fn Books.revise_customer(edit self, id: Int, name: Str, phone: Str, history:
 
 // Their unpaid invoices go with them.
 pub fn Books.remove_customer(edit self, id: Int) {
+  claim @customers == (old @customers).filter(customer => customer.id != id)
+
   @customers.retain(customer => customer.id != id)
 }
 
 // A name that isn't in the books makes a new customer.
 pub fn Books.add_invoice(edit self, customer_name: Str, entry: Entry) {
-  payer = @customer_named(customer_name)?.id else @add_customer(customer_name, "", [])
-  invoice = Invoice { id: @new_id(), job: entry.name, amount: entry.amount, due: entry.due }
-  for edit customer in @customers {
-    if customer.id == payer { customer.invoices.push(invoice) }
+  // It's owed once, by the customer who's named.
+  claim owed(@customers) == owed(old @customers) + entry.amount
+  claim any customer in @customers {
+    (customer.name == customer_name or (old self).customer_named(customer_name)?.id == customer.id)
+      and customer.invoices.last() is some(added)
+      and added == Invoice { id: added.id, job: entry.name, amount: entry.amount, due: entry.due }
   }
+
+  payer = @customer_named(customer_name)?.id else @add_customer(customer_name, "", [])
+  at = @customers.find_where(customer => customer.id == payer) else panic("they're in the books")
+  invoice = Invoice { id: @new_id(), job: entry.name, amount: entry.amount, due: entry.due }
+  spec before = @customers
+  spec entered = invoice
+  @customers[at].invoices.push(invoice)
+  proof ids.a_new_invoice_keeps_them_numbered(before, @customers, at, entered, @next_id)
 }
 
 // Returns the positions of an invoice's customer, and of the invoice among theirs.
@@ -323,12 +375,30 @@ fn Books.find_invoice(self, id: Int) -> (Size, Size)? {
 }
 
 pub fn Books.remove_invoice(edit self, id: Int) {
+  claim not has_invoice(@customers, id)
+  claim has_invoice(old @customers, id) or identical(self, old self)
+  claim every customer in old @customers {
+    every invoice in customer.invoices {
+      if invoice.id == id { owed(@customers) == owed(old @customers) - invoice.amount }
+    }
+  }
+
   (payer, at) = @find_invoice(id) else return
   @customers[payer].invoices.remove(at)
 }
 
 // The invoice is entered afresh, since it may now be another customer's.
 pub fn Books.revise_invoice(edit self, id: Int, customer_name: Str, entry: Entry) {
+  // The old one isn't counted beside the new, and one that has been paid doesn't come back.
+  claim has_invoice(old @customers, id) or identical(self, old self)
+  claim every customer in old @customers {
+    every invoice in customer.invoices {
+      if invoice.id == id {
+        owed(@customers) == owed(old @customers) - invoice.amount + entry.amount
+      }
+    }
+  }
+
   if @find_invoice(id) is none { return }
   @remove_invoice(id)
   @add_invoice(customer_name, entry)
@@ -338,13 +408,19 @@ pub fn Books.revise_invoice(edit self, id: Int, customer_name: Str, entry: Entry
 pub fn Books.receive_invoice(edit self, id: Int, today: BookDay) {
   // It's counted once: what she has gained is just what she's no longer owed.
   claim @cash.spending + owed(@customers) == old @cash.spending + owed(old @customers)
-  claim every customer in @customers {
-    every invoice in customer.invoices { invoice.id != id }
-  }
-
+  claim not has_invoice(@customers, id)
+  claim has_invoice(old @customers, id) or identical(self, old self)
   claim every customer in old @customers {
     every invoice in customer.invoices {
       if invoice.id == id { @cash.spending == old @cash.spending + invoice.amount }
+    }
+  }
+
+  claim every i, customer in old @customers {
+    every invoice in customer.invoices {
+      if invoice.id == id {
+        @customers[i].history == customer.history + [max(today - invoice.due, 0)]
+      }
     }
   }
 
@@ -352,8 +428,4 @@ pub fn Books.receive_invoice(edit self, id: Int, today: BookDay) {
   invoice = @customers[payer].invoices.remove(at)
   @customers[payer].history.push(max(today - invoice.due, 0))
   @cash.spending += invoice.amount
-}
-
-spec fn owed(customers: [Customer]) -> Int {
-  customers.sum(customer => customer.invoices.sum(invoice => invoice.amount))
 }

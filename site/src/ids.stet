@@ -1,7 +1,7 @@
 // What it means for things to be numbered: each has an id of its own, which is below the next id to
 // be given out.
 import ./bills { Bill }
-import ./customers { Customer }
+import ./customers { Customer, Invoice }
 import ./regulars { Regular }
 
 pub fn bills_are_numbered(bills: [Bill], next_id: Int) -> Bool {
@@ -38,4 +38,21 @@ pub fn regulars_are_numbered(regulars: [Regular], next_id: Int) -> Bool {
       and regular.pattern.series == regular.pattern.id
       and every j in 0..i { regulars[j].pattern.id != regular.pattern.id }
   }
+}
+
+pub proof fn a_new_invoice_keeps_them_numbered(
+  before: [Customer],
+  after: [Customer],
+  payer: Int,
+  added: Invoice,
+  next_id: Int,
+) {
+  require invoices_are_numbered(before, added.id)
+    and added.id < next_id
+    and after.size == before.size
+  require every i, was in before {
+    after[i].invoices == if i == payer { was.invoices + [added] } else { was.invoices }
+  }
+
+  claim invoices_are_numbered(after, next_id)
 }

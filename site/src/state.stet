@@ -14,7 +14,13 @@ import ./sliding { Slide }
 
 pub var today = read_today()
 
-live saved = storage.slot("books", example_books(@today), from_text: read_books, on.outside_change: forget_own_changes())
+live saved = storage.slot(
+  "books",
+  example_books(@today),
+  from_text: read_books,
+  on.outside_change: forget_own_changes(),
+)
+
 var history = undo.History<Books>.new(max_steps: 200)
 
 pub live is_unreadable = @saved.is_unreadable
