@@ -26,6 +26,20 @@ pub fn verdict(plan: Forecast, bill: Bill) -> Verdict {
       and every one in clash.needed { one.is_in_doubt_for(day_paid) }
   }
 
+  // They're invoices that she has, and none is asked for twice to make up the sum.
+  claim if result is :clash(clash) {
+    every one in clash.needed {
+      clash.needed.count(other => other == one) <= plan.expected.count(other => other == one)
+    }
+  }
+
+  // She's only told that ringing round won't do when it won't, and by how much.
+  claim if result is :short(lacking) {
+    lacking > 0
+      and lacking
+        == -plan.spare(day_paid) - worth(plan.expected.filter(one => one.is_in_doubt_for(day_paid)))
+  }
+
   if plan.is_safe(bill) { return :safe }
   if plan.is_covered(bill) { return :waiting }
 
@@ -54,6 +68,9 @@ fn close_gap(gap: Pence, in_doubt: [Expected]) -> Clash {
 fn fewest(gap: Pence, in_doubt: [Expected]) -> List<Expected> {
   claim if worth(in_doubt) >= gap { worth(result) >= gap }
   claim every one in result { in_doubt.has(one) }
+  claim every one in result {
+    result.count(other => other == one) <= in_doubt.count(other => other == one)
+  }
 
   largest = in_doubt.sorted_by(one => -one.invoice.amount)
   for count in 1..largest.size {

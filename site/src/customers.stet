@@ -94,6 +94,8 @@ pub fn Expected.is_sure_before(self, day: Day) -> Bool { @latest is some(latest)
 
 // Whether it falls due in time for a bill on this day, but may not have arrived.
 pub fn Expected.is_in_doubt_for(self, day: Day) -> Bool {
+  claim result == (@invoice.due < day and day <= (@latest else day))
+
   @invoice.due < day and not @is_sure_before(day)
 }
 

@@ -10,6 +10,14 @@ pub data Forecast { today: Day, cash: Cash, bills: List<Bill>, expected: List<Ex
 
 // The bills that fall in the planned weeks, by day, and with each day's wages first.
 pub fn Forecast.planned_bills(self) -> List<Bill> {
+  // The headline says that every bill is safe if these are, so none may be left out.
+  claim is_permutation(result, @bills.filter(bill => bill.day(@today) < @today + 9 * 7))
+  claim every i, bill in result {
+    every j in 0..i {
+      (result[j].day(@today), result[j].kind != :wages) <= (bill.day(@today), bill.kind != :wages)
+    }
+  }
+
   @bills
     .filter(bill => bill.day(@today) <= last_planned(@today))
     .sorted_by(bill => (bill.day(@today), Int(bill.kind)))

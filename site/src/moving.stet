@@ -88,6 +88,11 @@ pub fn outlook(plan: Forecast, id: Int, day: BookDay) -> Outlook {
 pub data Choices { today: Day, outlooks: List<Outlook> }
 
 pub fn choices(plan: Forecast, id: Int) -> Choices {
+  claim result.today == plan.today and result.outlooks.size == 9 * 7
+  claim every day: BookDay {
+    if plan.today <= day < plan.today + 9 * 7 { result.on(day) == outlook(plan, id, day) }
+  }
+
   outlooks = List.filled_by(days_planned, ahead => outlook(plan, id, plan.today + ahead))
   Choices { today: plan.today, outlooks }
 }
@@ -108,6 +113,15 @@ pub fn Choices.first_safe_day(self) -> Day? {
 pub fn Choices.least_risky_day(self, trouble_now: Day?) -> Day? {
   claim if result is some(day) {
     @outlooks[day - @today] is :squeezes(trouble) and trouble_now is some(now) and now < trouble
+  }
+
+  // No day puts trouble off longer, and no earlier day does as well.
+  claim every ahead, one in @outlooks {
+    if one is :squeezes(other) and trouble_now is some(now) and now < other {
+      result is some(day)
+        and @outlooks[day - @today] is :squeezes(trouble)
+        and (other < trouble or (other == trouble and day <= @today + ahead))
+    }
   }
 
   furthest =
