@@ -42,6 +42,16 @@ pub type Books {
   claim every method except [pay_bill, remove_bill, end_series] {
     loses_no_bill(old @bills, @bills)
   }
+  // Only these change the bills, and each says how.
+  claim every method except [
+    add_bill,
+    move_bill,
+    revise_bill,
+    pay_bill,
+    remove_bill,
+    carry_forward,
+    end_series,
+  ] { @bills == old @bills }
   // Only these change what she's owed, or by whom.
   claim every method except [
     add_customer,
@@ -52,6 +62,13 @@ pub type Books {
     remove_invoice,
     receive_invoice,
   ] { @customers == old @customers }
+  // No money is expected sooner as a side effect. An edited invoice gets a new id.
+  claim every method except [revise_customer, remove_customer, receive_invoice] {
+    keeps_histories(old @customers, @customers)
+  }
+  claim every method except [remove_customer] {
+    alters_no_invoice(old @customers, @customers, old @next_id)
+  }
   // Only these touch the regular payments, and each says how.
   claim every method except [add_bill, carry_forward, end_series] { @regulars == old @regulars }
 
@@ -79,6 +96,18 @@ spec fn keeps_kinds_and_paydays(before: [Bill], after: [Bill]) -> Bool {
 
 spec fn loses_no_bill(before: [Bill], after: [Bill]) -> Bool {
   before.size <= after.size and every i, was in before { after[i].id == was.id }
+}
+
+spec fn keeps_histories(before: [Customer], after: [Customer]) -> Bool {
+  before.size <= after.size and every i, was in before { after[i].history == was.history }
+}
+
+spec fn alters_no_invoice(before: [Customer], after: [Customer], first_new_id: Int) -> Bool {
+  every i, now in after {
+    every invoice in now.invoices {
+      invoice.id >= first_new_id or (i < before.size and before[i].invoices.has(invoice))
+    }
+  }
 }
 
 spec fn owed(customers: [Customer]) -> Int {
@@ -422,6 +451,10 @@ pub fn Books.receive_invoice(edit self, id: Int, today: BookDay) {
         @customers[i].history == customer.history + [max(today - invoice.due, 0)]
       }
     }
+  }
+
+  claim every i, customer in old @customers {
+    @customers[i] == customer or any invoice in customer.invoices { invoice.id == id }
   }
 
   (payer, at) = @find_invoice(id) else return
