@@ -340,6 +340,12 @@ pub fn Books.end_series(edit self, id: Int) {
   }
 
   last = copy (@bills.first_where(bill => bill.id == id) else return)
+  proof ids.fewer_bills_stay_numbered(@bills, @next_id, bill => not bill.follows(last))
+  proof ids.fewer_regulars_stay_numbered(
+    @regulars,
+    @next_id,
+    one => one.pattern.series != last.series,
+  )
   @bills.retain(bill => not bill.follows(last))
   @regulars.retain(regular => regular.pattern.series != last.series)
 }

@@ -56,3 +56,17 @@ pub proof fn a_new_invoice_keeps_them_numbered(
 
   claim invoices_are_numbered(after, next_id)
 }
+
+pub proof fn fewer_bills_stay_numbered(bills: [Bill], next_id: Int, is_kept: fn(Bill) -> Bool) {
+  require bills_are_numbered(bills, next_id)
+  claim bills_are_numbered(bills.filter(is_kept), next_id)
+}
+
+pub proof fn fewer_regulars_stay_numbered(
+  regulars: [Regular],
+  next_id: Int,
+  is_kept: fn(Regular) -> Bool,
+) {
+  require regulars_are_numbered(regulars, next_id)
+  claim regulars_are_numbered(regulars.filter(is_kept), next_id)
+}
