@@ -101,6 +101,7 @@ pub proof fn putting_trouble_off_harms_none(
     }
   } else {
     prove every other in moved.bills { missing(moved, other) <= missing(plan, other) } by {
+      // No more has been spent by any day than before the move.
       paying_sooner_costs_more_by_then(plan, bill, day, other.day(plan.today))
     }
   }
@@ -127,6 +128,7 @@ proof fn covered_bills_overdraw_nothing(plan: Forecast, day: Int) {
 
   if day >= plan.today {
     covered_bills_overdraw_nothing(plan, day - 1)
+    // Money that had arrived by yesterday is still there.
     prove arrived_before(plan, day - 1) <= arrived_before(plan, day)
   }
 }
