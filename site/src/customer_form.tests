@@ -1,4 +1,4 @@
-import test_tabs { open_tab }
+import test_tabs { open_tab, role }
 import ./pages { fill_entry, refusal }
 
 with test_tabs
@@ -22,4 +22,20 @@ test "a new customer who has to be rung can be given a number and a history" {
 
   expect tab.is_visible("Gate £1,500 Due 20 Feb, latest 12 Mar")
   expect tab.attribute("Ring Zed on +44 7700 900001", "href") == "tel:+447700900001"
+}
+
+test "the history that a customer is added with stretches their first invoice" {
+  tab = open_tab("/")
+  tab.click(role(:tab, "Customers"))
+  tab.click("Add a customer")
+  tab.type("Name", "Zed")
+  tab.type("Days late", "3, 40")
+  tab.click("Save")
+
+  tab.click(role(:tab, "Plan"))
+  tab.click("Add an invoice")
+  tab.type("Customer", "zed")
+  fill_entry(tab, "gate", "1500", "2027-03-01")
+  tab.click("Save")
+  expect tab.is_visible("Gate £1,500 Due 1 Mar, latest 10 Apr")
 }
