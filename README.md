@@ -37,27 +37,60 @@ And in the details:
 - Bills that draw on the spending money on one day are covered together or not at all.
 - A bill whose day has passed counts as due today, until it's marked paid.
 - A bill that repeats is entered for the nine weeks, and keeps coming as the days pass. Bills beyond those weeks get no verdict.
+- If a bill, invoice or customer changes while its form is open, as it may in another tab, that form won't save or delete it. She has to open it again.
 - An overdraft is never counted on. Sums are in pounds, up to £9,999,999.99 each, and dates run from 2000 to 2099.
 
 ## What's proved
 
 These hold for every input on which the functions return. The files are in site/src.
 
-- If each invoice arrives on any day up to its latest, there's enough for a safe bill and for every bill before it, and wages and suppliers need nothing from the tax pot. If the spending money would pay every bill, they're all safe (promises.stet).
+**What's safe**
+
+- If each invoice in the books arrives on any day up to its latest, there's enough for a safe bill and for every bill before it, and wages and suppliers need nothing from the tax pot. If the spending money would pay every bill, they're all safe (promises.stet).
+- The forecast has the books' money, every bill and each invoice just once, and each invoice is stretched by its own customer's habits (books.stet). The list of planned bills leaves out none in the nine weeks (forecast.stet).
 - An invoice's latest day is its due date plus its customer's slowest, which no past payment exceeds. It's left uncounted just when it's later than their record (customers.stet).
-- Paying a bill takes exactly its amount, and only a tax bill takes from the pot (cash.stet, books.stet).
-- A move puts that bill on the day asked for, and changes nothing else in the books. Neither moving nor editing a bill changes the day of wages (bills.stet, books.stet).
+- A bill that repeats is entered once for each of its days up to the end of the nine weeks, and for no other day. One that's been entered doesn't come again (regulars.stet, books.stet). The page never makes a forecast before they're all entered, and that part rests on Stet's experimental model of a page.
+
+**Every edit of the books,** including one that's added to `Books` later as an `edit self` method (books.stet)
+
+- No two bills share an id, nor two customers, two invoices or two repeating payments, and the next id isn't in use (ids.stet).
+- The pot changes only when she corrects it or pays a tax bill. The spending money changes only when she corrects it or marks something paid.
+- Wages keep their day, and no bill changes its kind. A bill leaves the books only by being paid or deleted.
+
+Entering the repeating bills keeps these rules too.
+
+**Particular edits** (books.stet, bills.stet, cash.stet)
+
+- Paying a bill takes exactly its amount, and removes just that bill.
+- Receiving an invoice adds exactly its amount, once, and its lateness joins that customer's history. Adding, editing or deleting one changes the total that she's owed by just that invoice's amounts.
+- A move puts that bill on the day asked for, unless it's wages, and changes nothing else in the books. The bill is then counted in full from that day, and not before (move_promises.stet).
+- “Do the same to the later ones” gives the amount to, or deletes, just the bills of that series that are due later or aren't entered yet. It changes no date.
+
+**The advice**
+
 - A day is judged safe for a bill just when the bill is safe there, and no bill in the nine weeks is shorter than it would be without it. So none of them loses its safety either. The bill that's found to be left shorter is the first such, wages first within a day (moving.stet).
+- The first safe day and the least risky day are the ones that the rules above describe (moving.stet). Moving a bill to either leaves no bill in the nine weeks shorter than it was (move_promises.stet).
 - Having less money, to spend or in the pot, never turns a day safe (move_promises.stet).
-- Moving a bill to its first safe day, or to a least risky day that's offered, leaves no bill in the nine weeks shorter than it was (move_promises.stet). This takes it that no two bills share an id, which isn't proved.
-- The invoices that a clash names are due before the bill, aren't counted on yet, and add up to at least what's missing (clashes.stet).
-- Starting empty, loading the example and opening a copy happen only after a yes (app.stet). This proof rests on Stet's experimental model of a page.
+- The invoices that a clash names are in the forecast, are due before the bill and aren't counted on yet. They add up to at least what's missing, with none named twice. A bill is called short only if all such invoices wouldn't cover it (clashes.stet).
+- Starting empty, loading the example and opening a copy happen only after a yes (app.stet). This proof rests on the model of a page too.
+
+**Where the proofs stop**
+
+- They don't say that a button makes the right edit, or that a view draws the right answer.
+- Undo, Redo, a copy, the example, starting empty and another tab replace the books whole. The ids are still unique then, but the rules about edits don't apply.
+- Saved books say how many bills of each series have been entered, and that's believed. A payday that's struck from the file by hand looks like one that was paid.
+
+## What's checked as it runs
+
+- Each time that saved books or a copy are read, their ids, next id, amounts and dates are checked, and that no wages have been moved. Books that fail aren't used or repaired. A copy is refused. For saved books the page says so and shows the example, and its next save keeps their text under `books.unread`.
+- A sum that overflows, or a date that leaves its range, stops that action and doesn't give a wrong figure.
 
 ## What's only tested
 
-- On generated plans: that the forecast agrees with living through the days one at a time, that each day is rightly striped or not, and that the calls settle every clash if they're answered.
-- By examples: gathering the books into a forecast, repeating bills, the other edits, which day is the least risky, which invoice is asked for first, reading what's typed, and the wording.
-- By page tests: all that the page draws and does. They read back its figures and lists, measure the marks and bars in Chromium, and try interrupted slides, mistakes in forms, Undo, two tabs, copies and small screens.
+- On generated plans: that the forecast agrees with living through the days one at a time, that each day is rightly striped or not by that reckoning, and that the calls settle every clash if they're answered.
+- On generated bookkeeping: that the books agree with a plain list over months, and read back after each save (months.tests). Also that a repeating bill keeps its id as the days pass.
+- By examples: matching a customer's name, which invoices are drawn and which is asked for first, reading what's typed, and the wording.
+- By page tests: what the page draws and does. They read back its figures and lists, measure the marks and bars in Chromium, and try interrupted slides, mistakes in forms, forms left open, Undo, two tabs, copies and small screens.
 
 Nobody has yet tried it in real sunlight, or with a screen reader.
 
