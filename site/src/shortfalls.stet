@@ -128,6 +128,7 @@ proof fn covered_bills_overdraw_nothing(plan: Forecast, day: Int) {
 
   if day >= plan.today {
     covered_bills_overdraw_nothing(plan, day - 1)
+
     // Money that had arrived by yesterday is still there.
     prove arrived_before(plan, day - 1) <= arrived_before(plan, day)
   }
