@@ -1,4 +1,4 @@
-import test_tabs { css, open_tab }
+import test_tabs { css, open_tab, role }
 import ./pages { headline, money_in_hand, opening_headline, refusal }
 
 with test_tabs
@@ -24,4 +24,22 @@ test "an overdraft that no call could cover is said to be short" {
   expect headline(tab)
     == "Wednesday’s paving order would leave you £28,470 short, even if everyone paid on time."
   expect tab.is_visible("No call would be enough, since too little falls due in time.")
+}
+
+test "the form doesn't put back money that another tab has paid out" {
+  (first, second) = (open_tab("/"), open_tab("/"))
+  first.click(css(".cash"))
+  second.click(role(:tab, "Bills"))
+  second.click("Mark paid: paving order, 3 Mar")
+
+  first.type("Tax pot", "3700")
+  said = refusal(first)
+  expect money_in_hand(second) == ["£450", "£3,600"]
+  expect said == "This has changed since you opened it. Cancel, and open it again."
+
+  first.click("Cancel")
+  first.click(css(".cash"))
+  first.type("Tax pot", "3700")
+  first.click("Save")
+  expect money_in_hand(second) == ["£450", "£3,700"]
 }
