@@ -1,5 +1,5 @@
 import test_tabs { BrowserTab, css, open_tab, role }
-import ./pages { fill_entry, refusal }
+import ./pages { fill_entry, money_in_hand, refusal }
 
 with test_tabs
 
@@ -46,4 +46,65 @@ test "a form is still saved if another tab has only changed something else" {
   second.click("Save")
   expect first.is_visible("Paving order £3,500 Wed 3 Mar")
     and first.is_visible("Fuel £60 Thu 4 Mar")
+}
+
+// What the books say, leaving out the ids, since an invoice gets a new one whenever it's saved.
+fn contents(tab: BrowserTab) -> List<Text> {
+  var seen = money_in_hand(tab)
+  for screen in ["Bills", "Invoices", "Customers"] {
+    tab.click(role(:tab, screen))
+    seen += tab.texts(css("tbody tr"))
+  }
+
+  seen
+}
+
+type Subject = cash | bill | invoice | customer
+
+// Opens a form on something that's in the books, and returns the label of a field for a number.
+fn open_form(tab: BrowserTab, subject: Subject) -> Text {
+  (screen, button, field): (Text, Text, Text) = match subject {
+    :cash => ("Plan", css(".cash"), "Tax pot")
+    :bill => ("Bills", "Edit VAT, 7 Apr", "Amount in £")
+    :invoice => ("Invoices", "Edit pond repair", "Amount in £")
+    :customer => ("Customers", "Edit Tom Varley", "Days late")
+  }
+
+  tab.click(role(:tab, screen))
+  tab.click(button)
+  field
+}
+
+type Meanwhile = revise(Subject) | pay | receive | undo
+
+fn do_meanwhile(tab: BrowserTab, step: Meanwhile) {
+  match step {
+    :revise(subject) => {
+      tab.type(open_form(tab, subject), "77")
+      tab.click("Save")
+    }
+    :pay => {
+      tab.click(role(:tab, "Bills"))
+      tab.click("Mark paid: VAT, 7 Apr")
+    }
+    :receive => {
+      tab.click(role(:tab, "Invoices"))
+      tab.click("Mark paid: pond repair")
+    }
+    :undo => tab.click("Undo")
+  }
+}
+
+test "no form that's saved as it was opened takes back another tab's work" {
+  subject = each(Subject.all)
+  step = each(Subject.all.map(one => Meanwhile.revise(one)) + [:pay, :receive, :undo])
+  (first, second) = (open_tab("/"), open_tab("/"))
+  second.type(open_form(second, subject), "55")
+  second.click("Save")
+
+  _ = open_form(first, subject)
+  do_meanwhile(second, step)
+  before = contents(second)
+  first.click("Save")
+  expect contents(second) == before
 }
