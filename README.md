@@ -37,7 +37,7 @@ And in the details:
 - Bills that draw on the spending money on one day are covered together or not at all.
 - A bill whose day has passed counts as due today, until it's marked paid.
 - A bill that repeats is entered for the nine weeks, and keeps coming as the days pass. Bills beyond those weeks get no verdict.
-- If a bill, invoice or customer changes while its form is open, as it may in another tab, that form won't save or delete it. She has to open it again.
+- If the money, a bill, an invoice or a customer changes while its form is open, as it may in another tab, that form won't save or delete it. She has to open it again.
 - An overdraft is never counted on. Sums are in pounds, up to £9,999,999.99 each, and dates run from 2000 to 2099.
 
 ## What's proved

@@ -1,21 +1,22 @@
 // The money in hand, and the form that corrects it.
 import icons { Icon }
+import ./cash { Cash }
 import ./editor { FormDialog }
 import ./money { figures, pounds }
 import ./state
 import ./typed { read_cash }
 
 pub view CashButton() {
-  <button class="plain cash" on.click={editor.open(:cash)}>
+  <button class="plain cash" on.click={editor.open(:cash(state.books.cash))}>
     <span><b>{pounds(state.books.cash.spending)}</b> " to spend"</span> " "
     <span><b>{pounds(state.books.cash.tax_pot)}</b> " in the tax pot"</span>
     <Icon name={icons.pencil}/>
   </button>
 }
 
-pub view CashForm() {
-  var spending = figures(state.books.cash.spending)
-  var tax_pot = figures(state.books.cash.tax_pot)
+pub view CashForm(existing: Cash) {
+  var spending = figures(existing.spending)
+  var tax_pot = figures(existing.tax_pot)
 
   fn save() {
     cash = read_cash(@spending, @tax_pot) catch problem { return editor.refuse(problem.message) }

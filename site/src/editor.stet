@@ -3,6 +3,7 @@ import icons { Icon }
 import widgets/dialog
 import ./bill_form { BillForm, NewBillForm }
 import ./bills { Bill }
+import ./cash { Cash }
 import ./cash_form { CashForm }
 import ./customer_form { CustomerForm }
 import ./customers { Customer, Expected }
@@ -10,7 +11,8 @@ import ./invoice_form { InvoiceForm }
 import ./state
 import ./typed { TypedEntry }
 
-pub type Form = cash | new_bill | bill(Bill) | invoice(Expected?) | customer(Customer?)
+// A form that edits something holds it as it was when the form was opened.
+pub type Form = cash(Cash) | new_bill | bill(Bill) | invoice(Expected?) | customer(Customer?)
 
 var current: Form? = none
 var problem: Text? = none
@@ -24,12 +26,13 @@ pub fn refuse(message: Str) { @problem = message }
 // Another tab may have changed what the form was opened on. After Undo there, or a copy, its id
 // may even be something else's.
 live is_out_of_date = match @current {
+  some(:cash(cash)) => state.books.cash != cash
   some(:bill(bill)) => not state.books.bills.has(bill)
   some(:customer(some(customer))) => not state.books.customers.has(customer)
   some(:invoice(some(owed))) => not state.books.customers.any(
     one => one.name == owed.customer and one.invoices.has(owed.invoice)
   )
-  else => false
+  none | some(:new_bill | :invoice(none) | :customer(none)) => false
 }
 
 fn may_go_ahead() -> Bool {
@@ -44,7 +47,7 @@ pub view Editor() {
   form = @current else return
 
   match form {
-    :cash => <CashForm/>
+    :cash(existing) => <CashForm existing={existing}/>
     :new_bill => <NewBillForm/>
     :bill(bill) => <BillForm key={bill.id} bill={bill}/>
     :invoice(existing) => <InvoiceForm key={existing?.invoice.id} existing={existing}/>

@@ -58,7 +58,7 @@ action start_empty() {
 
   if await may_replace("Start with empty books?") {
     state.replace_books(Books())
-    editor.open(:cash)
+    editor.open(:cash(state.books.cash))
   }
 }
 
