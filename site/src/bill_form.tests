@@ -1,4 +1,4 @@
-import test_tabs { css, open_tab, role, wait }
+import test_tabs { BrowserTab, css, open_tab, role, wait }
 import ./books { Books, Entry }
 import ./fixtures { today }
 import ./pages { fill_entry, headline, open_with, refusal }
@@ -85,4 +85,29 @@ test "a form that's open overnight still edits its own bill, when a new payday i
 
   // Nine weeks' wages, and the van at £50 and £60.
   expect tab.texts(css(".ledger h2")) == ["£9,110 to pay"]
+}
+
+// The van's bills as they're listed on 20 April, when May's and June's have been entered.
+fn vans_in_april(tab: BrowserTab) -> List<Text> {
+  tab.close()
+  wait(24h * 50)
+  open_tab("/").texts(css(".caption")).filter(caption => caption.starts_with("Van"))
+}
+
+test "the later ones don't include earlier bills that aren't listed yet" {
+  tab = open_tab("/")
+  tab.click(role(:tab, "Bills"))
+  tab.click("Edit van lease, 15 Mar")
+  tab.type("Due date", "2027-06-20")
+  tab.click("Save")
+
+  tab.click("Edit van lease, 20 Jun")
+  tab.type("Amount in £", "5")
+  tab.click(css("[type=checkbox]"))
+  tab.click(each("Delete", "Save"))
+  expect vans_in_april(tab).filter(caption => not caption.ends_with("20 Jun")) == [
+    "Van lease £415 Tue 20 Apr, 5 days late",
+    "Van lease £415 Sat 15 May",
+    "Van lease £415 Tue 15 Jun",
+  ]
 }
