@@ -12,7 +12,9 @@ import ./ids {
   bills_are_numbered, customers_are_numbered, invoices_are_numbered, regulars_are_numbered,
 }
 import ./money { Amount }
-import ./regulars { Interval, Regular, falls_on, invents_none, misses_none, soonest }
+import ./regulars {
+  Interval, Regular, falls_on, invents_none, keeps_those_due_by, misses_none, soonest,
+}
 
 // The first fields have no defaults, so that just any JSON object isn't read as empty books.
 pub type Books {
@@ -282,6 +284,10 @@ pub fn Books.remove_bill(edit self, id: Int) {
 
 // Gives a regular bill's name and amount to all that follow it.
 pub fn Books.carry_forward(edit self, id: Int) {
+  claim every chosen in old @bills {
+    if chosen.id == id { keeps_those_due_by(old @regulars, @regulars, chosen.due) }
+  }
+
   claim @bills.size == old @bills.size
   claim every i, bill in old @bills {
     @bills[i].due == bill.due and @bills[i].moved_to == bill.moved_to
@@ -326,6 +332,10 @@ pub fn Books.carry_forward(edit self, id: Int) {
 
 // Makes this bill the last of its series.
 pub fn Books.end_series(edit self, id: Int) {
+  claim every chosen in old @bills {
+    if chosen.id == id { keeps_those_due_by(old @regulars, @regulars, chosen.due) }
+  }
+
   claim every bill in @bills { (old @bills).has(bill) }
   claim every bill in old @bills {
     @bills.has(bill) == not any chosen in old @bills { chosen.id == id and bill.follows(chosen) }

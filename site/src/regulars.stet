@@ -110,3 +110,12 @@ pub spec fn Regular.has_entered(self, before: Regular, bills: [Bill]) -> Bool {
         and every bill in bills { bill.series != @pattern.series or bill.due != day })
   }
 }
+
+// Whether each payment that has yet to enter a bill for a day up to `last` is still as it was.
+pub spec fn keeps_those_due_by(before: [Regular], after: [Regular], last: Int) -> Bool {
+  every regular in before {
+    every day: BookDay {
+      if regular.awaits(day) and day <= last { after.has(regular) }
+    }
+  }
+}
