@@ -37,6 +37,7 @@ And in the details:
 - Bills that draw on the spending money on one day are covered together or not at all.
 - A bill whose day has passed counts as due today, until it's marked paid.
 - A bill that repeats is entered for the nine weeks, and keeps coming as the days pass. Bills beyond those weeks get no verdict.
+- “The later ones” go by due date, and not by where a bill has been moved. They can't be changed from a bill that's been re-dated beyond one that isn't entered yet.
 - If the money, a bill, an invoice or a customer changes while its form is open, as it may in another tab, that form won't save or delete it. She has to open it again.
 - An overdraft is never counted on. Sums are in pounds, up to £9,999,999.99 each, and dates run from 2000 to 2099.
 
@@ -64,7 +65,7 @@ Entering the repeating bills keeps these rules too.
 - Paying a bill takes exactly its amount, and removes just that bill.
 - Receiving an invoice adds exactly its amount, once, and its lateness joins that customer's history. Adding, editing or deleting one changes the total that she's owed by just that invoice's amounts.
 - A move puts that bill on the day asked for, unless it's wages, and changes nothing else in the books. The bill is then counted in full from that day, and not before (move_promises.stet).
-- “Do the same to the later ones” gives the amount to, or deletes, just the bills of that series that are due later or aren't entered yet. It changes no date.
+- “Do the same to the later ones” gives the amount to, or deletes, just the bills of that series that are due later, entered or not. It changes no date. It's refused just when one that isn't entered yet is due by the chosen bill's date.
 
 **The advice**
 

@@ -1,6 +1,7 @@
 // The forms that add a bill and edit one.
 import widgets/toasts
 import ./bills { Bill, Kind }
+import ./books { Overtaken }
 import ./days { clear_date, date_of }
 import ./editor { EntryFields, FormDialog }
 import ./money { figures }
@@ -41,6 +42,13 @@ pub view NewBillForm() {
   </FormDialog>
 }
 
+fn refuse_later_ones(overtaken: Overtaken) {
+  date = clear_date(overtaken.due, state.today)
+  editor.refuse(
+    "That would also change the one due {date}. Untick the box, or start from a bill before then."
+  )
+}
+
 pub view BillForm(bill: Bill) {
   var draft = TypedEntry { name: bill.name, amount: figures(bill.amount), due: date_of(bill.due) }
   var with_later = false
@@ -50,7 +58,9 @@ pub view BillForm(bill: Bill) {
     state.change(books => {
       books.revise_bill(id, entry)
       if is_for_later { books.carry_forward(id) }
-    })
+    }) catch overtaken {
+      return refuse_later_ones(overtaken)
+    }
 
     editor.close()
   }
@@ -59,7 +69,9 @@ pub view BillForm(bill: Bill) {
     state.change(books => {
       if is_for_later { books.end_series(id) }
       books.remove_bill(id)
-    })
+    }) catch overtaken {
+      return refuse_later_ones(overtaken)
+    }
 
     toasts.show("Deleted “{bill.name}”.")
     editor.close()

@@ -111,3 +111,18 @@ test "the later ones don't include earlier bills that aren't listed yet" {
     "Van lease £415 Tue 15 Jun",
   ]
 }
+
+test "a new date that's refused for the later ones isn't saved, and the day before will do" {
+  tab = open_tab("/")
+  tab.click(role(:tab, "Bills"))
+  tab.click("Edit van lease, 15 Mar")
+  fill_entry(tab, "van lease", "5", "2027-05-15")
+  tab.click(css("[type=checkbox]"))
+  expect refusal(tab).starts_with("That would also change the one due Sat 15 May.")
+  expect tab.texts(css(".ledger h2")) == ["£26,170 to pay"] and tab.is_disabled("Undo")
+
+  tab.type("Due date", "2027-05-14")
+  tab.click("Save")
+  expect vans_in_april(tab)[1..]
+    == ["Van lease £5 Fri 14 May", "Van lease £5 Sat 15 May", "Van lease £5 Tue 15 Jun"]
+}

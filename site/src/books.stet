@@ -282,8 +282,34 @@ pub fn Books.remove_bill(edit self, id: Int) {
   @bills.retain(bill => bill.id != id)
 }
 
+// A bill has been re-dated beyond one of its series that isn't entered yet, and is due on this day.
+pub data Overtaken { due: BookDay }
+
+spec fn Books.has_overtaken(self, id: Int) -> Bool {
+  any chosen in @bills {
+    chosen.id == id and any regular in @regulars {
+      regular.pattern.series == chosen.series
+        and regular.next_due() is some(due)
+        and due <= chosen.due
+    }
+  }
+}
+
+// The bills that aren't entered yet can only be changed all together, so they must all be later.
+fn Books.refuse_if_overtaken(self, id: Int) {
+  claim fails == @has_overtaken(id)
+
+  chosen = @bills.first_where(bill => bill.id == id) else return
+  for regular in @regulars {
+    due = regular.next_due() else continue
+    if regular.pattern.series == chosen.series and due <= chosen.due { fail Overtaken { due } }
+  }
+}
+
 // Gives a regular bill's name and amount to all that follow it.
 pub fn Books.carry_forward(edit self, id: Int) {
+  claim fails == (old self).has_overtaken(id)
+  claim if fails { identical(self, old self) }
   claim every chosen in old @bills {
     if chosen.id == id { keeps_those_due_by(old @regulars, @regulars, chosen.due) }
   }
@@ -305,7 +331,7 @@ pub fn Books.carry_forward(edit self, id: Int) {
 
   // The amount reaches every later bill of the series, and no other.
   claim every chosen in old @bills {
-    if chosen.id == id {
+    if succeeds and chosen.id == id {
       (every i, bill in old @bills {
         @bills[i].amount == if bill.follows(chosen) { chosen.amount } else { bill.amount }
       })
@@ -320,6 +346,7 @@ pub fn Books.carry_forward(edit self, id: Int) {
     }
   }
 
+  @refuse_if_overtaken(id)
   model = copy (@bills.first_where(bill => bill.id == id) else return)
   for edit bill in @bills {
     if bill.follows(model) { (bill.name, bill.amount) = (model.name, model.amount) }
@@ -332,23 +359,26 @@ pub fn Books.carry_forward(edit self, id: Int) {
 
 // Makes this bill the last of its series.
 pub fn Books.end_series(edit self, id: Int) {
+  claim fails == (old self).has_overtaken(id)
+  claim if fails { identical(self, old self) }
   claim every chosen in old @bills {
     if chosen.id == id { keeps_those_due_by(old @regulars, @regulars, chosen.due) }
   }
 
   claim every bill in @bills { (old @bills).has(bill) }
-  claim every bill in old @bills {
+  claim fails or every bill in old @bills {
     @bills.has(bill) == not any chosen in old @bills { chosen.id == id and bill.follows(chosen) }
   }
 
   // Every other regular payment goes on.
   claim every regular in @regulars { (old @regulars).has(regular) }
-  claim every regular in old @regulars {
+  claim fails or every regular in old @regulars {
     @regulars.has(regular) == not any chosen in old @bills {
       chosen.id == id and chosen.series == regular.pattern.series
     }
   }
 
+  @refuse_if_overtaken(id)
   last = copy (@bills.first_where(bill => bill.id == id) else return)
   proof ids.fewer_bills_stay_numbered(@bills, @next_id, bill => not bill.follows(last))
   proof ids.fewer_regulars_stay_numbered(

@@ -59,8 +59,8 @@ pub live squeezed: Bill? = if @picked is some(bill)
 pub live calls = clashes.calls(@plan)
 pub live spare_each_day = List.filled_by(days_planned, ahead => @plan.spare(@today + ahead))
 
-// Saves a change, as one step for Undo.
-pub fn change(make_change: pure fn(edit Books)) {
+// Saves a change, as one step for Undo. If it fails, none of it is saved.
+pub fn change<E>(make_change: pure fn(edit Books) fails E) fails E {
   (before, now) = (copy @books, @today)
   cancel_slide()
   @saved.change(newest => {
