@@ -96,6 +96,7 @@ fn do_meanwhile(tab: BrowserTab, step: Meanwhile) {
 }
 
 test "no form that's saved as it was opened takes back another tab's work" {
+  set_time_limit(3m)
   subject = each(Subject.all)
   step = each(Subject.all.map(one => Meanwhile.revise(one)) + [:pay, :receive, :undo])
   (first, second) = (open_tab("/"), open_tab("/"))
