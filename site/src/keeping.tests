@@ -90,3 +90,14 @@ test "a copy isn't opened if two bills share an id, or the next id is no good" {
   expect tab.is_visible("That file isn’t a copy of your books.") and not tab.is_visible("Replace")
   expect headline(tab) == opening_headline
 }
+
+// A test can't kill its browser, so this looks in the one area that outlasts that.
+test "whatever she does is saved where a killed browser can't lose it" {
+  tab = open_tab("/")
+  for presses in ["A day later", "Undo", "Redo", "Load the example, Replace"] {
+    for button in presses.split_text(", ") { tab.click(button) }
+    tab.click("Download a copy")
+    shown = tab.downloads().last() else panic("she has just downloaded it")
+    expect tab.stored(:unsent, "books") == shown.body.utf8_lossy()
+  }
+}
