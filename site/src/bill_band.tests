@@ -32,7 +32,7 @@ test "the page follows a slide, and saves it when it's let go, with nothing else
   before = tab.texts(css(".bill-band .caption"))
   hold_paving_over(tab, 23)
   expect headline(tab) == all_safe_headline
-  expect tab.stored(:local, "books") is none
+  expect tab.stored(:unsent, "books") is none
 
   tab.pointer_up()
   tab.reload()
@@ -94,7 +94,7 @@ test "wages move for neither the pointer nor the keys" {
   wages = "Wages, Fri 5 Mar: Clash"
   tab.drag(wages, "Wages, Fri 19 Mar: Not safe yet")
   tab.press_in(wages, "right")
-  expect tab.is_visible(wages) and tab.stored(:local, "books") is none
+  expect tab.is_visible(wages) and tab.stored(:unsent, "books") is none
 }
 
 test "leaving the chart in the middle of a slide drops it" {

@@ -35,7 +35,7 @@ test "each mistake is explained, and a form that's given up leaves no trace" {
   tab.press("escape")
   tab.click("Add a bill")
   expect tab.value("What it’s for") == "" and tab.count(css("form [role=alert]")) == 0
-  expect tab.stored(:local, "books") is none
+  expect tab.stored(:unsent, "books") is none
 }
 
 test "wages can be raised from a given week on, but their date can't be edited" {

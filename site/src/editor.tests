@@ -19,9 +19,9 @@ test "a form doesn't touch the bill that has taken over its id, after Undo in an
   first.click("Undo")
   add_bill(first, "digger", "900")
 
-  saved = first.stored(:local, "books")
+  saved = first.stored(:unsent, "books")
   second.click(each("Save", "Delete"))
-  expect first.stored(:local, "books") == saved
+  expect first.stored(:unsent, "books") == saved
   expect second.texts(css("form [role=alert]")) == [has_changed]
 }
 
@@ -33,9 +33,9 @@ test "a form doesn't bring back a customer's old history, or an invoice that has
   first.click(role(:tab, "Invoices"))
   first.click("Mark paid: pond repair")
 
-  saved = first.stored(:local, "books")
+  saved = first.stored(:unsent, "books")
   expect refusal(second) == has_changed
-  expect first.stored(:local, "books") == saved
+  expect first.stored(:unsent, "books") == saved
 }
 
 test "a form is still saved if another tab has only changed something else" {

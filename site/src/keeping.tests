@@ -1,4 +1,4 @@
-import test_tabs { css, open_blank_tab, open_tab }
+import test_tabs { TabStorageArea, css, open_blank_tab, open_tab }
 import ./pages { all_safe_headline, fill_entry, headline, opening_headline, paving_day }
 
 with test_tabs
@@ -43,9 +43,9 @@ test "a copy opens in another browser, and any other file is refused" {
 }
 
 test "damaged books aren't passed off as hers" {
-  tab = open_blank_tab()
-  tab.store(:local, "books", "[1")
-  tab.visit("/")
+  tab = open_tab("/")
+  tab.store(each(:local, :unsent), "books", "[1")
+  tab.reload()
   expect tab.is_visible("Your saved books couldn’t be read, so this is the example.")
 }
 
@@ -72,15 +72,16 @@ test "in saved books whose ids are sound, moving one bill leaves the other" {
 }
 
 test "saved books aren't used if two bills share an id, or the next id is no good" {
-  tab = open_blank_tab()
+  tab = open_tab("/")
   text = misnumbered_text()
-  tab.store(:local, "books", text)
-  tab.visit("/")
+  area: TabStorageArea = each(:local, :unsent)
+  tab.store(area, "books", text)
+  tab.reload()
   expect tab.is_visible("Your saved books couldn’t be read, so this is the example.")
 
   // The next save doesn't destroy them.
   tab.click("A day later")
-  expect tab.stored(:local, "books.unread") == text
+  expect tab.stored(area, "books.unread") == text
 }
 
 test "a copy isn't opened if two bills share an id, or the next id is no good" {
@@ -100,4 +101,18 @@ test "whatever she does is saved where a killed browser can't lose it" {
     shown = tab.downloads().last() else panic("she has just downloaded it")
     expect tab.stored(:unsent, "books") == shown.body.utf8_lossy()
   }
+}
+
+test "an earlier release's books are carried on, and kept current for it" {
+  tab = open_blank_tab()
+  tab.store(:local, "books", saved_text(2, 3))
+  tab.visit("/")
+  tab.click("A day later")
+  expect tab.stored(:local, "books") == tab.stored(:unsent, "books")
+
+  // A kill takes back only the save in the older place.
+  tab.store(:local, "books", saved_text(2, 3))
+  tab.reload()
+  expect tab.texts(css(".bill-band .caption"))
+    == ["Paving order £1 Thu 4 Mar, 1 day late", "Gravel £0.90 Wed 3 Mar"]
 }

@@ -1,12 +1,12 @@
 // Helpers for the page tests.
 import json
-import test_tabs { BrowserTab, css, open_blank_tab }
+import test_tabs { BrowserTab, css, open_tab }
 import ./books { Books }
 
 pub fn open_with(books: Books) -> BrowserTab {
-  tab = open_blank_tab()
-  tab.store(:local, "books", json.encode(books))
-  tab.visit("/")
+  tab = open_tab("/")
+  tab.store(:unsent, "books", json.encode(books))
+  tab.reload()
   tab
 }
 

@@ -14,16 +14,24 @@ import ./sliding { Slide }
 
 pub var today = read_today()
 
+// Earlier releases keep the books here, where a killed browser can lose a minute of saves.
+live older_place =
+  storage.slot("books", example_books(@today), from_text: read_books, shows_notice: false)
+
 live saved = storage.slot(
   "books",
-  example_books(@today),
+  @older_place.value,
   from_text: read_books,
+  area: :unsent,
   on.outside_change: forget_own_changes(),
 )
 
 var history = undo.History<Books>.new(max_steps: 200)
 
-pub live is_unreadable = @saved.is_unreadable
+pub live is_unreadable = @saved.found is none
+  and @older_place.found is none
+  and (@saved.is_unreadable or @older_place.is_unreadable)
+
 pub live can_undo = @history.can_undo()
 pub live can_redo = @history.can_redo()
 
@@ -132,6 +140,13 @@ pub fn cancel_slide() { @slide = none }
 fn read_today() -> BookDay {
   date = locale.local_date(Clock.now()) else panic("a browser knows its own time zone")
   date.day_number()
+}
+
+// If a release is rolled back, it mustn't show stale books as today's.
+task keep_the_older_place_current {
+  restart on @saved.found
+
+  if @saved.found is some(newest) and @older_place.found != newest { @older_place.set(newest) }
 }
 
 task follow_the_clock {
