@@ -1,4 +1,4 @@
-import test_tabs { css, open_tab }
+import test_tabs { BoundingBox, css, open_tab }
 
 with test_tabs
 
@@ -26,4 +26,18 @@ test "the sums for the VAT show what the pot pays, and what it doesn't" {
   tab.click("VAT £3,350 Wed 7 Apr")
   expect tab.texts(css(".sums dd")) == ["£3,900", "£11,250", "−£14,345", "−£370", "£435"]
   expect tab.is_visible("The tax pot pays £3,600 of tax by then.")
+}
+
+fn overlap(one: BoundingBox, other: BoundingBox) -> Bool {
+  one.x < other.x + other.width
+    and other.x < one.x + one.width
+    and one.y < other.y + other.height
+    and other.y < one.y + one.height
+}
+
+test "a bill that's reached by the keyboard isn't hidden behind the chosen bill's panel" {
+  tab = open_tab("/")
+  tab.resize(1024, 700)
+  while not tab.is_focused("Day to pay VAT") { tab.press("tab") }
+  expect not overlap(tab.bounding_box("Day to pay VAT"), tab.bounding_box(css(".bill-panel")))
 }
