@@ -56,3 +56,13 @@ test "a busy firm with long names and huge sums still fits, and can be planned" 
   tab.resize(360, 800)
   expect not tab.overflows_horizontally(css("html"))
 }
+
+test "every tooltip is on a button, or says what's also written out" {
+  tab = open_tab("/")
+  for screen in Screen.all {
+    tab.click(role(:tab, screen.label))
+    for closed in tab.texts(css("summary")) { tab.press_in(closed, "enter") }
+    written_out = tab.texts(css("li")).sum(text => tab.count(css("[data-tip=\"{text}\"]")))
+    expect tab.count(css("[data-tip]:not(button)")) == written_out
+  }
+}
