@@ -6,7 +6,7 @@ import ./editor { AddButton }
 import ./invoice_band { InvoiceBand }
 import ./layout { bands, runs, start_of }
 import ./legend { Legend }
-import ./spare_band { SpareBand }
+import ./spare_band { SpareBand, SpareFigures }
 import ./state
 
 pub view Chart() {
@@ -34,6 +34,7 @@ pub view Chart() {
         }
       </Group>
     </div>
+    <SpareFigures/>
     <Legend/>
   </section>
 }

@@ -1,12 +1,15 @@
 // The spending money that's left each day, with every customer at their slowest.
 import ./band { Band, Caption, Stretch }
 import ./days { short_date }
-import ./layout { runs }
+import ./layout { Run, runs }
 import ./money { Pence, pounds }
 import ./state
 
+live steps = runs(state.spare_each_day, state.today)
+
+fn figure(step: Run<Pence>) -> Text { "{pounds(step.value)} from {short_date(step.first)}" }
+
 pub view SpareBand() {
-  live steps = runs(state.spare_each_day, state.today)
   live lowest = @steps.min_by(step => step.value) else panic("there's a step for today")
   live highest = @steps.max_by(step => step.value) else panic("there's a step for today")
 
@@ -30,7 +33,7 @@ pub view SpareBand() {
           class={if step.value < 0 { "below" } else { "above" }}
           first={step.first}
           last={step.last}
-          data-tip="{pounds(step.value)} from {short_date(step.first)}"
+          data-tip={figure(step)}
           style.bottom="{height(min(step.value, 0) - @bottom)}%"
           style.height="{height(step.value.abs())}%"
         />
@@ -38,4 +41,14 @@ pub view SpareBand() {
       <div class="zero" style.bottom="{height(-@bottom)}%"></div>
     </div>
   </Band>
+}
+
+// The bars' figures, for anyone who has no mouse to rest on them.
+pub view SpareFigures() {
+  <details class="figures">
+    <summary>"Left to spend, day by day"</summary>
+    <ul>
+      for step in @steps { <li>{figure(step)}</li> }
+    </ul>
+  </details>
 }

@@ -4,7 +4,7 @@ with test_tabs
 
 test "the money that's left on each day can be read without a mouse" {
   tab = open_tab("/")
-  tab.press_in("Day by day", "enter")
+  tab.press_in("Left to spend, day by day", "enter")
 
   // No bill falls on 11 or 14 March, so no bill's sums give those two.
   expect tab.texts(css(".figures li"))[..6] == [
