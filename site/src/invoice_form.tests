@@ -34,3 +34,13 @@ test "a deleted invoice is no longer counted on" {
   expect headline(tab)
     == "Friday’s wages would leave you £630 short, even if everyone paid on time."
 }
+
+test "an invoice that's stretched into next year doesn't read as if it were due next week" {
+  tab = open_tab("/")
+  tab.click("Add an invoice")
+  tab.type("Customer", "Margaret Ashby")
+  fill_entry(tab, "old gate", "90", "2026-02-15")
+  tab.click("Save")
+  expect tab.texts(css(".invoice-band .caption"))[2]
+    == "Orchard job £4,200 Due 24 Feb, latest 9 Mar 2028"
+}
