@@ -27,3 +27,16 @@ expect sentence("fuel", 50, 8)
   == "Next Tuesday’s fuel is safe, with every customer at their slowest."
 
 expect capitalised("élagage") == "Élagage" and capitalised("") == ""
+
+type Offset = Int where 0 <= it <= 800
+
+// A reader takes a date that has no year for the nearest such day.
+test "two latest days that are a year apart never read the same" (ahead: Offset) {
+  (sooner, later) = (owed("job", 1, 0, ahead), owed("job", 1, 0, ahead + each(365, 366)))
+  expect arrival(sooner, today) != arrival(later, today)
+}
+
+test "nor do two due dates" (ago: Offset) {
+  (later, sooner) = (owed("job", 1, -ago, 9), owed("job", 1, -ago - each(365, 366), 9))
+  expect arrival(sooner, today) != arrival(later, today)
+}
