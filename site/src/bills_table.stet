@@ -51,7 +51,7 @@ view Cell(row: Row, field: Str) {
     "status" if row.day > last_planned(state.today) => "Too far off to say"
     "status" => <StatusLabel status={status_of(verdict(state.plan, bill))}/>
     else => {
-      name = "{bill.name}, {short_date(row.day)}"
+      name = "{bill.name}, {short_date(row.day, state.today)}"
       <RowButtons name={name} form={:bill(bill)}>
         <PaidButton name={name} on.paid={ledger.pay(bill)}/>
       </RowButtons>

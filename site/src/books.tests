@@ -88,7 +88,7 @@ test "wages fill the planned weeks, and keep coming as the days pass" {
 test "a monthly bill on the 31st goes back to the 31st after a short month" {
   var books = Books()
   books.add_bill(:supplier, entry("van", 100, 30), repeats: :monthly)
-  expect books.topped_up(today + 40).bills.map(bill => days.short_date(bill.due))
+  expect books.topped_up(today + 40).bills.map(bill => days.short_date(bill.due, today))
     == ["31 Mar", "30 Apr", "31 May"]
 }
 

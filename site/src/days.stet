@@ -22,15 +22,19 @@ fn format(pattern: Str, day: Day) -> Text { zone.format(pattern, date_of(day).st
 
 pub fn month_name(day: Day) -> Text { format("%b", day) }
 
-// Such as "5 Mar".
-pub fn short_date(day: Day) -> Text { format("%-d %b", day) }
+fn needs_year(day: Day, today: Day) -> Bool { (day - today).abs() > 180 }
+
+// Such as "5 Mar", with the year if the day is so far off that it could be mistaken.
+pub fn short_date(day: Day, today: Day) -> Text {
+  format(if needs_year(day, today) { "%-d %b %Y" } else { "%-d %b" }, day)
+}
 
 // Such as "Fri 5 Mar".
 pub fn weekday_date(day: Day) -> Text { format("%a %-d %b", day) }
 
 // The same, with the year if the day is so far off that it could be mistaken.
 pub fn clear_date(day: Day, today: Day) -> Text {
-  if (day - today).abs() > 180 { format("%a %-d %b %Y", day) } else { weekday_date(day) }
+  if needs_year(day, today) { format("%a %-d %b %Y", day) } else { weekday_date(day) }
 }
 
 // What someone would call a day that's near enough to need no date.

@@ -44,7 +44,7 @@ view Deadline(bill: Bill) {
 
   <div class="deadline" class.flipped={left > 50.0} style.left="{left}%">
     <span>
-      if day == state.today { "Needed now" } else { "Needed by {short_date(day - 1)}" }
+      if day == state.today { "Needed now" } else { "Needed by {short_date(day - 1, state.today)}" }
     </span>
   </div>
 }

@@ -7,7 +7,7 @@ import ./state
 
 live steps = runs(state.spare_each_day, state.today)
 
-fn figure(step: Run<Pence>) -> Text { "{pounds(step.value)} from {short_date(step.first)}" }
+fn figure(step: Run<Pence>) -> Text { "{pounds(step.value)} from {short_date(step.first, state.today)}" }
 
 pub view SpareBand() {
   live lowest = @steps.min_by(step => step.value) else panic("there's a step for today")
@@ -24,7 +24,7 @@ pub view SpareBand() {
       <Caption
         title="Lowest"
         figure={pounds(@lowest.value)}
-        note="On {short_date(@lowest.first)}. Highest {pounds(@highest.value)}"
+        note="On {short_date(@lowest.first, state.today)}. Highest {pounds(@highest.value)}"
       />
     }
     <div class="steps">

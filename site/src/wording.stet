@@ -78,7 +78,7 @@ pub fn timing(bill: Bill, today: Day) -> Text {
 pub fn arrival(expected: Expected, today: Day) -> Text {
   due = expected.invoice.due
   latest = expected.latest else return "{(today - due).with_noun("day", "days")} overdue"
-  "Due {short_date(due)}, latest {short_date(latest)}"
+  "Due {short_date(due, today)}, latest {short_date(latest, today)}"
 }
 
 // Whether she's chasing a debt or only asking for a prompt payment.
