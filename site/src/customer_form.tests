@@ -39,3 +39,22 @@ test "the history that a customer is added with stretches their first invoice" {
   tab.click("Save")
   expect tab.is_visible("Gate £1,500 Due 1 Mar, latest 10 Apr")
 }
+
+test "a number is dialled as it's meant, or else shown for her to dial" {
+  (phone, link): (Text, Text?) = each(
+    ("(+44) 7700 900142", some("tel:+447700900142")),
+    ("+44 (0)7700 900142", some("tel:+447700900142")),
+    ("01632 960123 ext 204", none),
+    ("07700 900142 / 01632 960123", none),
+  )
+  tab = open_tab("/")
+  tab.click(role(:tab, "Customers"))
+  tab.click("Edit Margaret Ashby")
+  tab.type("Phone", phone)
+  tab.click("Save")
+  tab.click(role(:tab, "Plan"))
+
+  button = "Ring Margaret Ashby on {phone}"
+  expect tab.is_visible(phone)
+  expect link == if tab.is_visible(button) { tab.attribute(button, "href") } else { none }
+}
