@@ -20,12 +20,6 @@ pub view CallsPanel() {
   </section>
 }
 
-// The plus is written out here, since one that's filled in would be escaped.
-fn dial(phone: Str) -> Href {
-  digits = phone.replace("(0)", "").bytes.filter(byte => byte.is_digit()).utf8_lossy()
-  if phone.starts_with("+") { "tel:+{digits}" } else { "tel:{digits}" }
-}
-
 view CallCard(call: Call) {
   (expected, amount) = (call.expected, pounds(call.expected.invoice.amount))
 
@@ -35,14 +29,16 @@ view CallCard(call: Call) {
       "Ask for {amount} {deadline(call.bill, state.today)}, to cover {bill_phrase(call.bill, state.today)}."
     </p>
     <small>{standing(expected.invoice, state.today)}</small>
-    if not expected.phone.is_empty() {
+    if Href.tel(expected.phone) is some(link) {
       <a
         class="button"
-        href={dial(expected.phone)}
+        href={link}
         aria-label="Ring {expected.customer} on {expected.phone}"
       >
         <Icon name={icons.phone}/>{expected.phone}
       </a>
+    } else if not expected.phone.is_empty() {
+      <b>{expected.phone}</b>
     } else {
       <AddButton
         label="Add their number"
