@@ -16,3 +16,7 @@ test "a sum reads back as it was written" (amount: Amount, is_negative: Bool) {
   expect parse(figures(pence)) == pence
   expect parse(pounds(pence)) == pence
 }
+
+test "a pound sign or a comma that stands for the point doesn't multiply the sum" {
+  expect parse(each("12£50", "0,500")) is none
+}
