@@ -20,3 +20,20 @@ test "a sum reads back as it was written" (amount: Amount, is_negative: Bool) {
 test "a pound sign or a comma that stands for the point doesn't multiply the sum" {
   expect parse(each("12£50", "0,500")) is none
 }
+
+// Every way in which a sum that isn't negative may be written with its pence.
+fn spellings(pence: Pence) -> List<Text> {
+  (whole, rest) = (pence / 100, (pence % 100).zero_pad(2))
+  ["{whole}.{rest}", "{whole.with_commas()}.{rest}"].flat_map(sum => [sum, "£{sum}", "{sum}£"])
+}
+
+test "with a stray mark in it, a sum is read only if it's still well written" (amount: Amount) {
+  for written in spellings(amount).filter(one => not one.contains("£")) {
+    for at in 0..=written.size {
+      for mark in ["£", ",", "."] {
+        typed = "{written[..at]}{mark}{written[at..]}"
+        expect parse(typed) == if spellings(amount).has(typed) { some(amount) } else { none }
+      }
+    }
+  }
+}
