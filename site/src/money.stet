@@ -22,6 +22,9 @@ pub fn pounds(pence: Pence) -> Text {
 
 // Reads a sum as a person types it, with or without a pound sign and commas.
 pub fn parse(typed: Str) -> Pence? {
+  // "12£50" isn't 1,250.
+  if typed.split_text("£").list().count(has_digit) > 1 { return none }
+
   text = typed.replace("£", "").replace("−", "-")
   is_negative = text.trim().starts_with("-")
   (whole, fraction) = (text.trim().strip_prefix("-") else text.trim()).cut('.')
@@ -33,8 +36,11 @@ pub fn parse(typed: Str) -> Pence? {
   if is_negative { -pence } else { pence }
 }
 
+fn has_digit(text: Str) -> Bool { text.bytes.any(byte => byte.is_digit()) }
+
 // "12,50" may mean twelve and a half pounds, so it mustn't be read as 1,250.
 fn is_grouped_in_threes(digits: Str) -> Bool {
   groups = digits.split(',').list()
+  if groups.size > 1 and (groups[0].size > 3 or digits.starts_with("0")) { return false }
   not groups[0].is_empty() and groups[1..].all(group => group.size == 3)
 }

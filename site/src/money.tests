@@ -3,7 +3,7 @@ expect pounds(125_005) == "£1,250.05"
 expect pounds(-50) == "−£0.50"
 
 expect parse(" £1,250.5 ") == 125_050
-expect parse("-£40") == -4000
+expect parse("-£40") == -4000 and parse("£-40") == -4000
 expect parse("9,999,999.99") == max_pence
 
 test "what isn't plainly a sum is refused" {
