@@ -30,11 +30,7 @@ view CallCard(call: Call) {
     </p>
     <small>{standing(expected.invoice, state.today)}</small>
     if Href.tel(expected.phone) is some(link) {
-      <a
-        class="button"
-        href={link}
-        aria-label="Ring {expected.customer} on {expected.phone}"
-      >
+      <a class="button" href={link} aria-label="Ring {expected.customer} on {expected.phone}">
         <Icon name={icons.phone}/>{expected.phone}
       </a>
     } else if not expected.phone.is_empty() {

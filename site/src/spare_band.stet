@@ -7,7 +7,9 @@ import ./state
 
 live steps = runs(state.spare_each_day, state.today)
 
-fn figure(step: Run<Pence>) -> Text { "{pounds(step.value)} from {short_date(step.first, state.today)}" }
+fn figure(step: Run<Pence>) -> Text {
+  "{pounds(step.value)} from {short_date(step.first, state.today)}"
+}
 
 pub view SpareBand() {
   live lowest = @steps.min_by(step => step.value) else panic("there's a step for today")
