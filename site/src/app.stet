@@ -14,7 +14,7 @@ import ./keeping { ExampleNote, Keeping, UnreadableWarning }
 import ./plan { Plan }
 import ./state
 
-// The books are never thrown away without asking.
+// Starting empty, the example and a copy all go through replace_books, and have to ask first.
 claim before state.replace_books(_) { dialog.confirm returned true }
 
 table Screen | label: Str {

@@ -40,7 +40,7 @@ pub type Books {
   claim every method except [set_cash, pay_bill, receive_invoice] { @cash == old @cash }
   // No bill changes its kind, which would get round both rules, and wages never change their day.
   claim every method { keeps_kinds_and_paydays(old @bills, @bills) }
-  // Nor can wages be moved by dropping them and entering them afresh.
+  // Nor can one edit move wages by dropping them and entering them afresh.
   claim every method except [pay_bill, remove_bill, end_series] {
     loses_no_bill(old @bills, @bills)
   }
@@ -64,7 +64,7 @@ pub type Books {
     remove_invoice,
     receive_invoice,
   ] { @customers == old @customers }
-  // No money is expected sooner as a side effect. An edited invoice gets a new id.
+  // No history or invoice is altered as a side effect. An edited invoice gets a new id.
   claim every method except [revise_customer, remove_customer, receive_invoice] {
     keeps_histories(old @customers, @customers)
   }
@@ -421,10 +421,20 @@ pub fn Books.remove_customer(edit self, id: Int) {
   @customers.retain(customer => customer.id != id)
 }
 
+// Whether the last invoice of a customer with this name is as it was typed.
+spec fn is_owed_by(customers: [Customer], name: Str, entry: Entry) -> Bool {
+  any customer in customers {
+    unicode.name_key(customer.name) == unicode.name_key(name)
+      and customer.invoices.last() is some(added)
+      and added == Invoice { id: added.id, job: entry.name, amount: entry.amount, due: entry.due }
+  }
+}
+
 // A name that isn't in the books makes a new customer.
 pub fn Books.add_invoice(edit self, customer_name: Str, entry: Entry) {
   // It's owed once, by the customer who's named.
   claim owed(@customers) == owed(old @customers) + entry.amount
+  claim is_owed_by(@customers, customer_name, entry)
   claim any customer in @customers {
     (customer.name == customer_name or (old self).customer_named(customer_name)?.id == customer.id)
       and customer.invoices.last() is some(added)
@@ -473,6 +483,9 @@ pub fn Books.revise_invoice(edit self, id: Int, customer_name: Str, entry: Entry
       }
     }
   }
+
+  // It has the new due date, and is stretched by the habits of the customer who's now named.
+  claim if has_invoice(old @customers, id) { is_owed_by(@customers, customer_name, entry) }
 
   if @find_invoice(id) is none { return }
   @remove_invoice(id)

@@ -33,6 +33,13 @@ pub fn verdict(plan: Forecast, bill: Bill) -> Verdict {
     }
   }
 
+  // An invoice that's said to do instead would do by itself.
+  claim if result is :clash(clash) {
+    every one in clash.instead {
+      plan.expected.has(one) and one.is_in_doubt_for(day_paid) and one.invoice.amount >= clash.gap
+    }
+  }
+
   // She's only told that ringing round won't do when it won't, and by how much.
   claim if result is :short(lacking) {
     lacking > 0
