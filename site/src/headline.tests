@@ -40,3 +40,12 @@ test "a page that's left open keeps up with the date" {
   wait(48h)
   expect headline(tab) == "Friday’s wages need the orchard job paid by tomorrow."
 }
+
+test "wages that are just short even with prompt payers don't hide the late money" {
+  var books = Books()
+  books.add_bill(:wages, Entry { name: "wages", amount: 1860_00, due: today + 4 })
+  books.add_invoice("Ann", Entry { name: "orchard job", amount: 1840_00, due: today - 5 })
+  tab = open_with(books)
+  expect headline(tab) == "Friday’s wages would leave you £20 short, even if everyone paid on time."
+  expect tab.is_visible("That counts on £1,840 that may be late, so you could be £1,860 short.")
+}
