@@ -49,3 +49,12 @@ test "wages that are just short even with prompt payers don't hide the late mone
   expect headline(tab) == "Friday’s wages would leave you £20 short, even if everyone paid on time."
   expect tab.is_visible("That counts on £1,840 that may be late, so you could be £1,860 short.")
 }
+
+test "it always says how short the first bill in trouble is with everyone at their slowest" {
+  (spending, owed, due) = (each(-50, 100), each(300, 1759, 1760), each(-40, 3, 4))
+  var books = Books()
+  books.set_cash(Cash { spending: spending * 100 })
+  books.add_bill(:wages, Entry { name: "wages", amount: 1860_00, due: today + 4 })
+  books.add_invoice("Ann", Entry { name: "hedge", amount: owed * 100, due: today + due })
+  expect open_with(books).has_text(css(".headline"), "£{(1860 - spending).with_commas()} short")
+}
