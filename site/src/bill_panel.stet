@@ -7,7 +7,7 @@ import ./ledger { PaidButton }
 import ./money { pounds }
 import ./moving { Choices }
 import ./state
-import ./wording { bill_phrase, capitalised, timing, verdict_sentence }
+import ./wording { bill_phrase, capitalised, short_detail, timing, verdict_sentence }
 
 pub view BillPanel(bill: Bill, choices: Choices) {
   live day = bill.day(state.today)
@@ -45,6 +45,7 @@ pub view BillPanel(bill: Bill, choices: Choices) {
     if @day == state.today {
       <PaidButton name={bill.name} on.paid={ledger.pay(bill)}/>
     }
+    if short_detail(state.plan, bill) is some(detail) { <small class="caution">{detail}</small> }
     if bill.kind == :tax and @day > bill.due {
       <small class="penalty">"Late tax can bring interest and a penalty."</small>
     }

@@ -6,7 +6,7 @@ import ./clashes { verdict }
 import ./days { last_planned, spoken }
 import ./money { pounds }
 import ./state
-import ./wording { clash_detail, verdict_sentence }
+import ./wording { clash_detail, short_detail, verdict_sentence }
 
 pub view Headline() {
   live bills = state.plan.planned_bills()
@@ -53,6 +53,9 @@ view Trouble(bill: Bill) {
         <button class="link" on.click={Window.scroll_to("calls")}>"See whom to ring"</button>
       </p>
     }
-    else => <p>"Ringing round won’t be enough. Move a bill, or find more money."</p>
+    else => {
+      if short_detail(state.plan, bill) is some(detail) { <p>{detail}</p> }
+      <p>"Ringing round won’t be enough. Move a bill, or find more money."</p>
+    }
   }
 }

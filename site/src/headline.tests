@@ -48,6 +48,9 @@ test "wages that are just short even with prompt payers don't hide the late mone
   tab = open_with(books)
   expect headline(tab) == "Friday’s wages would leave you £20 short, even if everyone paid on time."
   expect tab.is_visible("That counts on £1,840 that may be late, so you could be £1,860 short.")
+
+  tab.click("Wages, Fri 5 Mar: Short")
+  expect tab.has_text(css(".bill-panel"), "you could be £1,860 short")
 }
 
 test "it always says how short the first bill in trouble is with everyone at their slowest" {

@@ -66,6 +66,16 @@ pub fn clash_detail(clash: Clash) -> Text {
   "{risk} {capitalised(jobs(clash.instead, "or"))} would do instead."
 }
 
+// A short bill's sentence gives the best case, and this gives the worst, if that's different.
+pub fn short_detail(plan: Forecast, bill: Bill) -> Text? {
+  :short(at_best) = verdict(plan, bill) else return none
+  at_worst = plan.shortfall(bill)
+  if at_worst == at_best { return none }
+
+  late = pounds(at_worst - at_best)
+  "That counts on {late} that may be late, so you could be {pounds(at_worst)} short."
+}
+
 // A bill's day, and how that stands to its due date.
 pub fn timing(bill: Bill, today: Day) -> Text {
   day = bill.day(today)
