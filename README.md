@@ -15,6 +15,17 @@ The page is written in Stet, whose pages are experimental. It has only been trie
     stet prove          # proves the claims
     stet release        # writes the site to site/dist
 
+## Questions for the owner
+
+The spec leaves these open. In the first four, a bill can show as safe when she might not think it so, so settle them before a release.
+
+1. **Should a known bill just beyond the nine weeks hold an order back?** With £4,000, and £3,350 of VAT due the day after the chart ends, £3,450 of paving is Safe today and Risky tomorrow. That's rule 5. The page could warn of such a bill.
+2. **Should a debt that's written off count against its customer?** Deleting or re-dating an invoice that's 60 days overdue forgets that lateness, so their other invoices are expected sooner. That suits a mistake in typing. A “Write off” button could add it to their history.
+3. **Is one payment a habit?** Once a new customer pays a £50 deposit on time, their £5,000 is counted on by its due date, and not 30 days after. The 30 days could stay until they've paid a few times.
+4. **Should paid bills be remembered?** They aren't, so a payday that's struck from a copy by hand looks paid. Raising a series' count of entered bills there skips paydays, and lowering it enters them twice. Nothing on the page does either. A record of what was paid or deleted would let such a copy be refused.
+5. **Should she be told whom to ring for a bill that's Short?** The page says how much of its money may be late, but lists calls only where they'd settle a bill. It could list those that would narrow the gap.
+6. **Should an invoice that's due on a bill's own day be chased?** The page says that no call would be enough, though the money would count if it came that morning and was marked paid. It could ask for it a day early.
+
 ## The rules that it keeps
 
 1. A bill shows as safe only if it and everything before it are covered with every customer at their slowest.
@@ -39,6 +50,8 @@ And in the details:
 - A bill that repeats is entered for the nine weeks, and keeps coming as the days pass. Bills beyond those weeks get no verdict.
 - “The later ones” go by due date, and not by where a bill has been moved. They can't be changed from a bill that's been re-dated beyond one that isn't entered yet.
 - If the money, a bill, an invoice or a customer changes while its form is open, as it may in another tab, that form won't save or delete it. She has to open it again.
+- A phone number gets a button to ring it only if it's one plain number. Anything else is shown as it was typed.
+- The books are saved in Stet's `:unsent` area, which outlasts a killed browser. They're copied to `:local`, where earlier releases keep them, and read from there only if the first has none that can be read.
 - An overdraft is never counted on. Sums are in pounds, up to £9,999,999.99 each, and dates run from 2000 to 2099.
 
 ## What's proved
@@ -63,7 +76,7 @@ Entering the repeating bills keeps these rules too.
 **Particular edits** (books.stet, bills.stet, cash.stet)
 
 - Paying a bill takes exactly its amount, and removes just that bill.
-- Receiving an invoice adds exactly its amount, once, and its lateness joins that customer's history. Adding, editing or deleting one changes the total that she's owed by just that invoice's amounts.
+- Receiving an invoice adds exactly its amount, once, and its lateness joins that customer's history. Adding, editing or deleting one changes the total that she's owed by just that invoice's amounts. One that's added or edited has the due date and the customer that were given.
 - A move puts that bill on the day asked for, unless it's wages, and changes nothing else in the books. The bill is then counted in full from that day, and not before (move_promises.stet).
 - “Do the same to the later ones” gives the amount to, or deletes, just the bills of that series that are due later, entered or not. It changes no date. It's refused just when one that isn't entered yet is due by the chosen bill's date.
 
@@ -72,14 +85,15 @@ Entering the repeating bills keeps these rules too.
 - A day is judged safe for a bill just when the bill is safe there, and no bill in the nine weeks is shorter than it would be without it. So none of them loses its safety either. The bill that's found to be left shorter is the first such, wages first within a day (moving.stet).
 - The first safe day and the least risky day are the ones that the rules above describe (moving.stet). Moving a bill to either leaves no bill in the nine weeks shorter than it was (move_promises.stet).
 - Having less money, to spend or in the pot, never turns a day safe (move_promises.stet).
-- The invoices that a clash names are in the forecast, are due before the bill and aren't counted on yet. They add up to at least what's missing, with none named twice. A bill is called short only if all such invoices wouldn't cover it (clashes.stet).
-- Starting empty, loading the example and opening a copy happen only after a yes (app.stet). This proof rests on the model of a page too.
+- The invoices that a clash names are in the forecast, are due before the bill and aren't counted on yet. They add up to at least what's missing, with none named twice, and one that “would do instead” is enough by itself. A bill is called short only if all such invoices wouldn't cover it (clashes.stet).
+- The function that starts empty, loads the example or opens a copy is called only after a yes (app.stet). This proof rests on the model of a page too.
 
 **Where the proofs stop**
 
-- They don't say that a button makes the right edit, or that a view draws the right answer.
+- They don't say that a button makes the right edit, or that a view draws the right answer. A new button could replace the books through `state.change` without asking.
+- They don't say that a clash names as few invoices as it could, or that the list of calls has them all.
 - Undo, Redo, a copy, the example, starting empty and another tab replace the books whole. The ids are still unique then, but the rules about edits don't apply.
-- Saved books say how many bills of each series have been entered, and that's believed. A payday that's struck from the file by hand looks like one that was paid.
+- Saved books say how many bills of each series have been entered, and that's believed (question 4).
 
 ## What's checked as it runs
 
@@ -91,9 +105,9 @@ Entering the repeating bills keeps these rules too.
 - On generated plans: that the forecast agrees with living through the days one at a time, that each day is rightly striped or not by that reckoning, and that the calls settle every clash if they're answered.
 - On generated bookkeeping: that the books agree with a plain list over months, and read back after each save (months.tests). Also that a repeating bill keeps its id as the days pass.
 - By examples: matching a customer's name, which invoices are drawn and which is asked for first, reading what's typed, and the wording.
-- By page tests: what the page draws and does. They read back its figures and lists, measure the marks and bars in Chromium, and try interrupted slides, mistakes in forms, forms left open, Undo, two tabs, copies and small screens.
+- By page tests: what the page draws and does. They read back its figures and lists, measure the marks and bars in Chromium, and try interrupted slides, mistakes in forms, forms left open, Undo, two tabs, copies, small screens and the keyboard's focus.
 
-Nobody has yet tried it in real sunlight, or with a screen reader.
+The tests check where the books are saved. Killing the browser has only been tried by hand. Nobody has yet tried it in real sunlight, or with a screen reader.
 
 ## Stet's parts
 
