@@ -15,17 +15,6 @@ The page is written in Stet, whose pages are experimental. It has only been trie
     stet prove          # proves the claims
     stet release        # writes the site to site/dist
 
-## Questions for the owner
-
-The spec leaves these open. In the first four, a bill can show as safe when she might not think it so, so settle them before a release.
-
-1. **Should a known bill just beyond the nine weeks hold an order back?** With £4,000, and £3,350 of VAT due the day after the chart ends, £3,450 of paving is Safe today and Risky tomorrow. That's rule 5. The page could warn of such a bill.
-2. **Should a debt that's written off count against its customer?** Deleting or re-dating an invoice that's 60 days overdue forgets that lateness, so their other invoices are expected sooner. That suits a mistake in typing. A “Write off” button could add it to their history.
-3. **Is one payment a habit?** Once a new customer pays a £50 deposit on time, their £5,000 is counted on by its due date, and not 30 days after. The 30 days could stay until they've paid a few times.
-4. **Should paid bills be remembered?** They aren't, so a payday that's struck from a copy by hand looks paid. Raising a series' count of entered bills there skips paydays, and lowering it enters them twice. Nothing on the page does either. A record of what was paid or deleted would let such a copy be refused.
-5. **Should she be told whom to ring for a bill that's Short?** The page says how much of its money may be late, but lists calls only where they'd settle a bill. It could list those that would narrow the gap.
-6. **Should an invoice that's due on a bill's own day be chased?** The page says that no call would be enough, though the money would count if it came that morning and was marked paid. It could ask for it a day early.
-
 ## The rules that it keeps
 
 1. A bill shows as safe only if it and everything before it are covered with every customer at their slowest.
@@ -35,9 +24,14 @@ The spec leaves these open. In the first four, a bill can show as safe when she 
 5. A day is safe for the chosen bill only if the bill is safe there, and leaves no other bill in the nine weeks shorter than it would be without it. That includes a bill that's already short.
 6. Having less money, to spend or in the pot, never turns a day safe.
 7. A move that the page offers never leaves another bill in the nine weeks shorter than it was. She can still slide a bill to any day.
-8. An invoice that's already later than its customer has ever been isn't counted until it's paid, and their other invoices are stretched as far.
-9. A customer with no history is taken to be up to 30 days late.
+8. An invoice that's already later than its customer has ever been isn't counted until it's paid, and their other invoices are stretched as far. That goes by their slowest payment, or by 30 days if they have none.
+9. Until a customer has three payments in their history, their invoices are stretched by at least 30 days, so none is counted on before it's 30 days late.
 10. Tax can be moved. The page warns when that makes it late.
+11. An overdue invoice can be written off, which removes it. That customer's invoices, new ones too, are then stretched by at least as many days as it was overdue that day. The worst write-off counts, until she clears it in their form.
+12. Writing off a debt never changes her money, never has another invoice counted sooner or newly counted, and never turns a bill safe.
+13. A Short bill asks for every unpaid invoice that's due by its day, that day included, and isn't counted on for it. The largest comes first, and the longest due on a tie. The bill stays Short, with the same figures.
+14. If everyone listed pays by the day asked, no bill in the nine weeks is shorter than if every customer had paid on time.
+15. If the Bills list has any whose day is in the 28 days after the chart's last, the headline ends by naming the largest, or the earliest on a tie, and counts the others. That line shows whatever her money is, and changes no verdict, colour or offered day.
 
 And in the details:
 
@@ -45,11 +39,16 @@ And in the details:
 - A day on which the chosen bill is safe but leaves another shorter is striped. The bill is Risky there, and its sentence names the first bill that it leaves shorter, wages first within a day. When it isn't chosen it shows as Safe, by rule 1.
 - If no day is safe, the least risky is the earliest striped day that puts the first uncovered bill off longest. It's offered only if the first uncovered bill then falls later than it does now. Otherwise the page says “No day is safe yet”.
 - Money pays for bills from the day after it's expected. Once it's marked paid, it counts at once, and its lateness is measured to that day.
+- A write-off isn't a payment. It doesn't change how late a customer usually is, count towards their three payments, or change when rule 8 stops counting an invoice. Deleting or re-dating an invoice is for mistakes in typing, and forgets how late it was.
+- The words on a customer's habits mention a write-off, and say when they have fewer than three payments.
+- Calls go in the order of their bills, and an invoice is listed once, for the first bill that asks for it. A call is “to cover” a Clash, and “towards” a Short bill. “No call would be enough” shows only when nobody is listed.
+- If all that the headline's Short bill asks for would cover it, the headline says to ask for what's due that day to come early. It offers “See whom to ring” if its bill asks for any invoice, unless the screen is wide enough to have the calls alongside.
 - Bills that draw on the spending money on one day are covered together or not at all.
 - A bill whose day has passed counts as due today, until it's marked paid.
-- A bill that repeats is entered for the nine weeks, and keeps coming as the days pass. Bills beyond those weeks get no verdict.
+- A bill that repeats is entered for the nine weeks, and keeps coming as the days pass. Bills beyond those weeks get no verdict, and rule 15 doesn't mention those that aren't entered yet.
+- Paid bills aren't remembered, so a series' count of entered bills in a copy is believed. Raising it there by hand skips paydays, and lowering it enters them twice. Nothing on the page does either.
 - “The later ones” go by due date, and not by where a bill has been moved. They can't be changed from a bill that's been re-dated beyond one that isn't entered yet.
-- If the money, a bill, an invoice or a customer changes while its form is open, as it may in another tab, that form won't save or delete it. She has to open it again.
+- If the money, a bill, an invoice or a customer changes while its form is open, as it may in another tab, that form won't save it, delete it or write it off. She has to open it again.
 - A phone number gets a button to ring it only if it's one plain number. Anything else is shown as it was typed.
 - The books are saved in Stet's `:unsent` area, which outlasts a killed browser. They're copied to `:local`, where earlier releases keep them, and read from there only if the first has none that can be read.
 - An overdraft is never counted on. Sums are in pounds, up to £9,999,999.99 each, and dates run from 2000 to 2099.
@@ -93,7 +92,7 @@ Entering the repeating bills keeps these rules too.
 - They don't say that a button makes the right edit, or that a view draws the right answer. A new button could replace the books through `state.change` without asking.
 - They don't say that a clash names as few invoices as it could, or that the list of calls has them all.
 - Undo, Redo, a copy, the example, starting empty and another tab replace the books whole. The ids are still unique then, but the rules about edits don't apply.
-- Saved books say how many bills of each series have been entered, and that's believed (question 4).
+- Saved books say how many bills of each series have been entered, and that's believed.
 
 ## What's checked as it runs
 
