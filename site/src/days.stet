@@ -10,6 +10,9 @@ pub type BookDay = Day where 10_957 <= it <= 47_481
 // Nine whole weeks, which take in any two months.
 pub const days_planned = 63
 
+// For this many days after them, a bill isn't counted but is worth a mention.
+pub const days_just_beyond = 28
+
 pub fn last_planned(today: Day) -> Day {
   claim result == today + 9 * 7 - 1
 

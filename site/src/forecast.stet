@@ -2,7 +2,7 @@
 import ./bills { Bill }
 import ./cash { Cash }
 import ./customers { Expected }
-import ./days { Day, last_planned }
+import ./days { Day, days_just_beyond, last_planned }
 import ./money { Pence }
 import ./shortfalls { missing }
 
@@ -21,6 +21,22 @@ pub fn Forecast.planned_bills(self) -> List<Bill> {
   @bills
     .filter(bill => bill.day(@today) <= last_planned(@today))
     .sorted_by(bill => (bill.day(@today), Int(bill.kind)))
+}
+
+// The bills that are about to come into the planned weeks, largest first, and then by day.
+pub fn Forecast.bills_just_beyond(self) -> List<Bill> {
+  claim is_permutation(result, @bills.filter(bill => 63 <= bill.day(@today) - @today < 63 + 28))
+  claim every i, bill in result {
+    every j in 0..i {
+      result[j].amount > bill.amount
+        or (result[j].amount == bill.amount and result[j].day(@today) <= bill.day(@today))
+    }
+  }
+
+  last = last_planned(@today)
+  @bills
+    .filter(bill => last < bill.day(@today) <= last + days_just_beyond)
+    .sorted_by(bill => (-bill.amount, bill.day(@today)))
 }
 
 pub fn Forecast.largest_order(self) -> Bill? {

@@ -6,7 +6,7 @@ import ./clashes { verdict }
 import ./days { last_planned, spoken }
 import ./money { pounds }
 import ./state
-import ./wording { clash_detail, short_detail, verdict_sentence }
+import ./wording { clash_detail, not_counted_yet, short_detail, verdict_sentence }
 
 pub view Headline() {
   live bills = state.plan.planned_bills()
@@ -40,6 +40,7 @@ pub view Headline() {
         <h2>"Every bill is safe up to {spoken(last_planned(state.today), state.today)}."</h2>
         <p>"With every customer at their slowest, you get no lower than {pounds(least)}."</p>
       }
+      if not_counted_yet(state.plan) is some(line) { <p>{line}</p> }
     </div>
   </section>
 }

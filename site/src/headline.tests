@@ -3,7 +3,7 @@ import ./books { Books, Entry }
 import ./cash { Cash }
 import ./example { example_books }
 import ./fixtures { today }
-import ./pages { all_safe_headline, headline, open_with, opening_headline }
+import ./pages { all_safe_headline, headline, headline_details, open_with, opening_headline }
 
 with test_tabs
 
@@ -13,6 +13,7 @@ test "a first visit opens on the clash" {
 
   // £3,900 in hand, less £3,450 of paving and £1,860 of wages.
   expect tab.is_visible("Otherwise you could be £1,410 short.")
+  expect not tab.has_text(css(".headline"), "Not counted yet")
 }
 
 test "with enough money, it gives the lowest point" {
@@ -60,4 +61,31 @@ test "it always says how short the first bill in trouble is with everyone at the
   books.add_bill(:wages, Entry { name: "wages", amount: 1860_00, due: today + 4 })
   books.add_invoice("Ann", Entry { name: "hedge", amount: owed * 100, due: today + due })
   expect open_with(books).has_text(css(".headline"), "£{(1860 - spending).with_commas()} short")
+}
+
+test "bills just past the chart are mentioned, and change no verdict" {
+  var books = Books()
+  books.set_cash(Cash { spending: 4000_00 })
+  books.add_bill(:supplier, Entry { name: "paving order", amount: 3450_00, due: today + 2 })
+  books.add_bill(:tax, Entry { name: "VAT", amount: 3350_00, due: today + 63 })
+  tab = open_with(books)
+  expect headline(tab) == all_safe_headline and pages.paving_day(tab) == "Wed 3 Mar: Safe"
+  expect headline_details(tab) == [
+    "With every customer at their slowest, you get no lower than £550.",
+    "Not counted yet: the VAT on Monday 3 May, £3,350.",
+  ]
+
+  // These are 30 and 31 May.
+  books.add_bill(:supplier, Entry { name: "skip", amount: 200_00, due: today + 90 })
+  books.add_bill(:supplier, Entry { name: "digger", amount: 9000_00, due: today + 91 })
+  expect headline_details(open_with(books)).last()
+    == "Not counted yet: the VAT on Monday 3 May, £3,350, and 1 more."
+}
+
+test "a bill just past the chart is mentioned whatever her money, even if the chart is empty" {
+  var books = each(Books(), example_books(today))
+  books.set_cash(Cash { spending: each(0, 3900_00, 900_000_00) })
+  books.add_bill(:supplier, Entry { name: "mower", amount: 900_00, due: today + 63 })
+  expect headline_details(open_with(books)).last()
+    == "Not counted yet: the mower on Monday 3 May, £900."
 }

@@ -12,6 +12,9 @@ pub fn open_with(books: Books) -> BrowserTab {
 
 pub fn headline(tab: BrowserTab) -> Text { tab.texts(css(".headline h2")).join("") }
 
+// The smaller lines below it.
+pub fn headline_details(tab: BrowserTab) -> List<Text> { tab.texts(css(".headline p")) }
+
 pub const opening_headline = "Friday’s wages need the orchard job paid by Thursday."
 pub const all_safe_headline = "Every bill is safe up to Sunday 2 May."
 

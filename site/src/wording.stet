@@ -76,6 +76,14 @@ pub fn short_detail(plan: Forecast, bill: Bill) -> Text? {
   "That counts on {late} that may be late, so you could be {pounds(at_worst)} short."
 }
 
+// Names the largest bill that's just past the chart, since no verdict allows for it.
+pub fn not_counted_yet(plan: Forecast) -> Text? {
+  bills = plan.bills_just_beyond()
+  largest = try bills.first()
+  others: Text = if bills.size > 1 { ", and {bills.size - 1} more" } else { "" }
+  "Not counted yet: {bill_phrase(largest, plan.today)}, {pounds(largest.amount)}{others}."
+}
+
 // A bill's day, and how that stands to its due date.
 pub fn timing(bill: Bill, today: Day) -> Text {
   day = bill.day(today)

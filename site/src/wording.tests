@@ -40,3 +40,17 @@ test "nor do two due dates" (ago: Offset) {
   (later, sooner) = (owed("job", 1, -ago, 9), owed("job", 1, -ago - each(365, 366), 9))
   expect arrival(sooner, today) != arrival(later, today)
 }
+
+test "of the largest bills past the chart, the earliest is named, and the chart's last day is not" {
+  plan = plan_of(0, [
+    bill("digger", :supplier, 9000, 62),
+    bill("fuel", :supplier, 60, 63),
+    bill("wages", :wages, 500, 70),
+    bill("VAT", :tax, 500, 64),
+  ])
+  expect not_counted_yet(plan) == "Not counted yet: the VAT on Tuesday 4 May, £500, and 2 more."
+}
+
+test "a bill that has been moved into the chart is counted, whenever it's due" {
+  expect not_counted_yet(plan_of(0, [bill("VAT", :tax, 500, 64).moved(today + 62)])) is none
+}
