@@ -16,7 +16,7 @@ test "a new customer who has to be rung can be given a number and a history" {
   tab.type("Name", "Zed")
   tab.type("Days late", "a fortnight")
   expect refusal(tab) == "Give whole numbers of days, such as 0, 6, 14."
-  tab.type("Days late", "20, 3")
+  tab.type("Days late", "20, 3, 7")
   tab.type("Phone", "+44 7700 900001")
   tab.click("Save")
 

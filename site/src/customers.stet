@@ -2,8 +2,9 @@
 import ./days { BookDay, Day }
 import ./money { Amount }
 
-// How late a customer is taken to be until they've paid something.
+// A customer is taken to be at least this late until they've made enough payments to show a habit.
 pub const assumed_days_late = 30
+pub const payments_for_a_habit = 3
 
 // The books span a century, so no payment can be later than that.
 pub type DaysLate = Int where 0 <= it <= 36_524
@@ -34,14 +35,27 @@ pub fn Customer.slowest_on_record(self) -> Int {
   @history.max() else assumed_days_late
 }
 
-// An invoice that's overdue now is evidence too, so it stretches the customer's other invoices.
-pub fn Customer.slowest(self, today: Day) -> Int {
+// An invoice that's overdue now is evidence too.
+pub fn Customer.slowest_so_far(self, today: Day) -> Int {
   claim result >= @slowest_on_record()
   claim every invoice in @invoices { today - invoice.due <= result }
   claim result == @slowest_on_record() or any invoice in @invoices { result == today - invoice.due }
 
   oldest = @invoices.min_by(invoice => invoice.due) else return @slowest_on_record()
   max(@slowest_on_record(), today - oldest.due)
+}
+
+pub fn Customer.has_a_habit(self) -> Bool { @history.size >= payments_for_a_habit }
+
+// How many days their invoices are stretched by. Only their record says which are counted at all.
+pub fn Customer.slowest(self, today: Day) -> Int {
+  claim result >= @slowest_on_record()
+  claim every invoice in @invoices { today - invoice.due <= result }
+  claim if @history.size < 3 { result >= 30 }
+  claim result == @slowest_so_far(today) or (@history.size < 3 and result == 30)
+
+  assumed = if @has_a_habit() { 0 } else { assumed_days_late }
+  max(@slowest_so_far(today), assumed)
 }
 
 // The middle of their history, or the later of the two in the middle.

@@ -1,5 +1,9 @@
 import test_tabs { BrowserTab, css, open_tab, role }
-import ./pages { all_safe_headline, fill_entry, headline, money_in_hand }
+import ./books { Books, Entry }
+import ./fixtures { today }
+import ./pages {
+  all_safe_headline, fill_entry, headline, invoice_captions, money_in_hand, open_with,
+}
 
 with test_tabs
 
@@ -73,10 +77,40 @@ test "when the two who were rung pay, every bill is safe, and their histories gr
 test "a better history settles the wages, and a deleted customer takes their invoice" {
   tab = open_screen("Customers")
   tab.click("Edit Margaret Ashby")
-  tab.type("Days late", "6, 8")
+  tab.type("Days late", "6, 8, 7")
   tab.click("Save")
   tab.click("Edit Priya Nair")
   tab.click("Delete")
   tab.click("Plan")
   expect tab.is_visible("Wages, Fri 5 Mar: Safe") and tab.count(css(".invoice-band")) == 5
+}
+
+test "a prompt deposit doesn't make a new customer's next invoice look sure" {
+  var books = Books()
+  books.add_bill(:wages, Entry { name: "wages", amount: 1800_00, due: today + 18 })
+  books.add_invoice("Nair", Entry { name: "deposit", amount: 50_00, due: today })
+  books.add_invoice("Nair", Entry { name: "roof garden", amount: 5000_00, due: today + 14 })
+  tab = open_with(books)
+  tab.click("Invoices")
+  tab.click("Mark paid: deposit")
+  tab.click("Customers")
+  expect rows(tab)
+    == ["Nair 0 Always on time. Fewer than 3 payments, so taken to be up to 30 days late. £5,000"]
+  tab.click("Plan")
+  expect invoice_captions(tab) == ["Roof garden £5,000 Due 15 Mar, latest 14 Apr"]
+  expect tab.is_visible("Wages, Fri 19 Mar: Clash")
+
+  for (history, latest, status) in [
+    ("0, 0", "14 Apr", "Clash"),
+    ("0, 45", "29 Apr", "Clash"),
+    ("0, 0, 0", "15 Mar", "Safe"),
+  ] {
+    tab.click("Customers")
+    tab.click("Edit Nair")
+    tab.type("Days late", history)
+    tab.click("Save")
+    tab.click("Plan")
+    expect invoice_captions(tab) == ["Roof garden £5,000 Due 15 Mar, latest {latest}"]
+    expect tab.is_visible("Wages, Fri 19 Mar: {status}")
+  }
 }

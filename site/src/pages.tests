@@ -35,6 +35,8 @@ pub fn days_marked(tab: BrowserTab, selector: Str) -> List<Int> {
   tab.bounding_boxes(css(selector)).map(box => days_across(tab, box.x + box.width / 2.0))
 }
 
+pub fn invoice_captions(tab: BrowserTab) -> List<Text> { tab.texts(css(".invoice-band .caption")) }
+
 pub const paving = "Day to pay paving order"
 
 pub fn paving_day(tab: BrowserTab) -> Text? { tab.attribute(paving, "aria-valuetext") }

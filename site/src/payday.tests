@@ -18,7 +18,7 @@ fn open_week(spending: Int, bills: [(Kind, Entry)], tax_pot: Int = 0) -> Browser
   books.set_cash(Cash { spending: spending * 100, tax_pot: tax_pot * 100 })
   for (kind, bill) in bills { books.add_bill(kind, bill) }
   books.add_bill(:wages, entry("wages", 1860, 4))
-  books.add_customer("Ann", "", [14])
+  books.add_customer("Ann", "", [6, 14, 9])
   books.add_invoice("Ann", entry("orchard job", 4200, -5))
   open_with(books)
 }

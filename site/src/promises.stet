@@ -90,3 +90,13 @@ pub proof fn enough_in_hand_is_safe(plan: Forecast, bill: Bill) {
   require plan.cash.spending >= plan.bills.sum(one => one.amount)
   claim plan.is_safe(bill)
 }
+
+// A prompt deposit doesn't make the rest of a new customer's money look sure.
+pub proof fn one_payment_is_no_habit(books: Books, today: BookDay, one: Expected, day: Int) {
+  require books.is_topped_up(today) and books.forecast(today).expected.has(one)
+  require any customer in books.customers {
+    customer.invoices.has(one.invoice) and customer.history.size < 3
+  }
+
+  claim if one.is_sure_before(day) { day > one.invoice.due + 30 }
+}

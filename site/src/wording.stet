@@ -2,7 +2,7 @@
 import unicode
 import ./bills { Bill }
 import ./clashes { Clash, verdict }
-import ./customers { Customer, Expected, Invoice, assumed_days_late }
+import ./customers { Customer, Expected, Invoice, assumed_days_late, payments_for_a_habit }
 import ./days { Day, clear_date, near_name, short_date, spoken }
 import ./forecast { Forecast }
 import ./money { pounds }
@@ -106,17 +106,42 @@ pub fn standing(invoice: Invoice, today: Day) -> Text {
   "{job} is {(today - invoice.due).with_noun("day", "days")} overdue."
 }
 
-pub const no_habit = "No payments yet, so taken to be up to {assumed_days_late} days late."
+const assumption = "taken to be up to {assumed_days_late} days late"
+pub const no_habit = "No payments yet, so {assumption}."
 
+// How they've paid, and then any reason why their invoices may be stretched further.
 pub fn habit(customer: Customer, today: Day) -> Text {
-  slowest = customer.slowest(today)
+  [how_they_pay(customer, today), too_few_payments(customer, today)]
+    .filter_map(sentence => sentence)
+    .join(" ")
+}
+
+fn how_they_pay(customer: Customer, today: Day) -> Text? {
+  slowest = customer.slowest_so_far(today)
   if slowest > customer.slowest_on_record() {
     return "Now {lateness(slowest)}, and later than ever."
   }
 
-  usual = customer.usual() else return no_habit
+  usual = try customer.usual()
   if slowest == 0 { return "Always on time." }
   "Usually {lateness(usual)}, and {lateness(slowest)} at worst."
+}
+
+fn too_few_payments(customer: Customer, today: Day) -> Text? {
+  if customer.has_a_habit() { return none }
+
+  reason: Text = if customer.history.is_empty() {
+    "No payments yet"
+  } else {
+    "Fewer than {payments_for_a_habit} payments"
+  }
+
+  // "Up to 30 days" would be too hopeful of someone who's known to be slower.
+  if customer.slowest(today) > assumed_days_late {
+    return "{reason}, so the plan allows at least {assumed_days_late} days."
+  }
+
+  "{reason}, so {assumption}."
 }
 
 fn lateness(late: Int) -> Text {

@@ -54,3 +54,19 @@ test "of the largest bills past the chart, the earliest is named, and the chart'
 test "a bill that has been moved into the chart is counted, whenever it's due" {
   expect not_counted_yet(plan_of(0, [bill("VAT", :tax, 500, 64).moved(today + 62)])) is none
 }
+
+fn habit_of(history: List<customers.DaysLate>, overdue: Int = 0) -> Text {
+  invoice = owed("job", 1, -overdue, none).invoice
+  habit(Customer { id: 0, name: "Ann", history, invoices: [invoice] }, today)
+}
+
+test "the thirty days are explained, and aren't passed off as how late someone has been" {
+  expect habit_of([]) == "No payments yet, so taken to be up to 30 days late."
+  expect habit_of([0, 0])
+    == "Always on time. Fewer than 3 payments, so taken to be up to 30 days late."
+  expect habit_of([0], overdue: 1)
+    == "Now 1 day late, and later than ever. Fewer than 3 payments, so taken to be up to 30 days late."
+  expect habit_of([0, 45])
+    == "Usually 45 days late, and 45 days late at worst. Fewer than 3 payments, so the plan allows at least 30 days."
+  expect habit_of([0, 0, 0]) == "Always on time."
+}
