@@ -63,6 +63,8 @@ pub type Books {
     revise_invoice,
     remove_invoice,
     receive_invoice,
+    write_off_invoice,
+    clear_write_off,
   ] { @customers == old @customers }
   // No history or invoice is altered as a side effect. An edited invoice gets a new id.
   claim every method except [revise_customer, remove_customer, receive_invoice] {
@@ -70,6 +72,10 @@ pub type Books {
   }
   claim every method except [remove_customer] {
     alters_no_invoice(old @customers, @customers, old @next_id)
+  }
+  // Nor is a write-off made or forgotten, not even when they pay or their history is edited.
+  claim every method except [write_off_invoice, clear_write_off, remove_customer] {
+    keeps_write_offs(old @customers, @customers)
   }
   // Only these touch the regular payments, and each says how.
   claim every method except [add_bill, carry_forward, end_series] { @regulars == old @regulars }
@@ -102,6 +108,10 @@ spec fn loses_no_bill(before: [Bill], after: [Bill]) -> Bool {
 
 spec fn keeps_histories(before: [Customer], after: [Customer]) -> Bool {
   before.size <= after.size and every i, was in before { after[i].history == was.history }
+}
+
+spec fn keeps_write_offs(before: [Customer], after: [Customer]) -> Bool {
+  before.size <= after.size and every i, was in before { after[i].written_off == was.written_off }
 }
 
 spec fn alters_no_invoice(before: [Customer], after: [Customer], first_new_id: Int) -> Bool {
@@ -520,4 +530,42 @@ pub fn Books.receive_invoice(edit self, id: Int, today: BookDay) {
   invoice = @customers[payer].invoices.remove(at)
   @customers[payer].history.push(max(today - invoice.due, 0))
   @cash.spending += invoice.amount
+}
+
+// Gives up on an overdue invoice. Unlike deleting it, this remembers how late it was.
+pub fn Books.write_off_invoice(edit self, id: Int, today: BookDay) {
+  claim @customers.size == old @customers.size
+
+  // Just that invoice goes, and the worst write-off is the one that's kept.
+  claim every i, was in old @customers {
+    every at, invoice in was.invoices {
+      if invoice.id == id and invoice.due < today {
+        now = @customers[i]
+        now.invoices == was.invoices.without(at)
+          and now.written_off == max(was.written_off else 0, today - invoice.due)
+          and now == Customer { ..was, invoices: now.invoices, written_off: now.written_off }
+      }
+    }
+  }
+
+  claim every i, was in old @customers {
+    @customers[i] == was or any invoice in was.invoices { invoice.id == id and invoice.due < today }
+  }
+
+  (payer, at) = @find_invoice(id) else return
+  if not @customers[payer].invoices[at].is_overdue(today) { return }
+
+  edit customer = @customers[payer]
+  invoice = customer.invoices.remove(at)
+  customer.written_off = max(customer.written_off else 0, today - invoice.due)
+}
+
+pub fn Books.clear_write_off(edit self, id: Int) {
+  claim @customers.size == old @customers.size
+  claim every i, was in old @customers {
+    @customers[i] == if was.id == id { Customer { ..was, written_off: none } } else { was }
+  }
+
+  at = @customers.find_where(customer => customer.id == id) else return
+  @customers[at].written_off = none
 }

@@ -52,6 +52,51 @@ test "a payment is banked once, and its lateness is remembered" {
   expect books.customers == [Customer { id: 4, name: "Ann", history: [3, 7] }]
 }
 
+test "a write-off adds no money and no history, and stretches an invoice that's added later" {
+  var books = small_books()
+  books.revise_customer(4, "Ann", "", [3, 1, 2])
+  books.write_off_invoice(5, today)
+  expect books.cash == small_books().cash
+  expect books.customers == [Customer { id: 4, name: "Ann", history: [3, 1, 2], written_off: 7 }]
+
+  books.add_invoice("Ann", entry("pond", 50, 20))
+  expect books.forecast(today + 23).expected.map(one => (one.usual, one.latest))
+    == [(some(today + 22), some(today + 27))]
+  expect books.forecast(today + 24).expected[0].latest is none
+}
+
+test "the worst write-off counts, in whichever order they're made" {
+  var books = small_books()
+  books.add_invoice("Ann", entry("pond", 50, -60))
+  for id in each([5, 6], [6, 5]) { books.write_off_invoice(id, today) }
+  expect books.customers[0].written_off == 60
+}
+
+test "a write-off isn't a third payment" {
+  var books = small_books()
+  books.revise_customer(4, "Ann", "", [0, 0])
+  books.add_invoice("Ann", entry("pond", 50, 0))
+  books.write_off_invoice(5, today)
+  expect books.forecast(today).expected[0].latest == today + 30
+}
+
+test "an invoice can't be written off until the day after it's due" {
+  var books = small_books()
+  books.write_off_invoice(5, today - 7)
+  expect books == small_books()
+  books.write_off_invoice(5, today - 6)
+  expect books.customers[0].written_off == 1
+}
+
+test "books that were saved before there were write-offs still open" {
+  customer = `{"id":1,"name":"Ann","phone":"","history":[3],"invoices":[]}`
+  saved = `{"cash":{"spending":0,"tax_pot":0},"bills":[],"customers":[`
+    + customer
+    + `],"is_example":false,"regulars":[],"next_id":2}`
+  books = read_books(saved) else panic("they should open")
+  expect books.customers == [Customer { id: 1, name: "Ann", history: [3] }]
+}
+
 test "an invoice can be given to a customer who's new" {
   var books = small_books()
   books.revise_invoice(5, "Bo", entry("pond", 50, 0))

@@ -12,17 +12,21 @@ pub type DaysLate = Int where 0 <= it <= 36_524
 pub data Invoice { key id: Int, job: Text, amount: Amount, due: BookDay }
 
 // `history` says how late each past invoice was paid, and `invoices` are those still unpaid.
+// `written_off` says how overdue the worst debt was that she has given up on.
 pub data Customer {
   key id: Int,
   name: Text,
   phone: Text = "",
   history: List<DaysLate> = [],
   invoices: List<Invoice> = [],
+  written_off: DaysLate? = none,
 }
 
 // An unpaid invoice, with the last day on which it should arrive. That's none once it's later than
 // its customer has ever been, since their habits then say nothing about it.
 pub data Expected { invoice: Invoice, customer: Text, phone: Text, usual: Day?, latest: Day? }
+
+pub fn Invoice.is_overdue(self, today: Day) -> Bool { @due < today }
 
 pub fn Customer.slowest_on_record(self) -> Int {
   claim every late in @history { late <= result }
@@ -52,10 +56,13 @@ pub fn Customer.slowest(self, today: Day) -> Int {
   claim result >= @slowest_on_record()
   claim every invoice in @invoices { today - invoice.due <= result }
   claim if @history.size < 3 { result >= 30 }
-  claim result == @slowest_so_far(today) or (@history.size < 3 and result == 30)
+  claim if @written_off is some(late) { result >= late }
+  claim result == @slowest_so_far(today)
+    or (@history.size < 3 and result == 30)
+    or @written_off == result
 
   assumed = if @has_a_habit() { 0 } else { assumed_days_late }
-  max(@slowest_so_far(today), assumed)
+  max(@slowest_so_far(today), max(assumed, @written_off else 0))
 }
 
 // The middle of their history, or the later of the two in the middle.
