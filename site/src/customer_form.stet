@@ -4,13 +4,15 @@ import ./customers { Customer, parse_history }
 import ./editor { FormDialog }
 import ./state
 import ./typed { Problem, read_name }
+import ./wording { write_off_sentence }
 
 pub view CustomerForm(existing: Customer?) {
   var typed_name = existing?.name else ""
   var typed_phone = existing?.phone else ""
   var typed_history = (existing?.history else []).map(late => "{late}").join(", ")
+  var clears_write_off = false
 
-  fn save(id: Int?) {
+  fn save(id: Int?, is_clearing: Bool) {
     name = read_name(@typed_name, "Give the customer a name.")
     if state.books.customer_named(name) is some(namesake) and namesake.id != id {
       fail Problem { message: "You already have a customer called {name}." }
@@ -20,7 +22,10 @@ pub view CustomerForm(existing: Customer?) {
     history = parse_history(@typed_history)
       else fail Problem { message: "Give whole numbers of days, such as 0, 6, 14." }
     state.change(books => match id {
-      some(known) => books.revise_customer(known, name, phone, history)
+      some(known) => {
+        books.revise_customer(known, name, phone, history)
+        if is_clearing { books.clear_write_off(known) }
+      }
       none => _ = books.add_customer(name, phone, history)
     })
 
@@ -39,7 +44,7 @@ pub view CustomerForm(existing: Customer?) {
   <FormDialog
     title={if existing is none { "New customer" } else { "Edit customer" }}
     can_delete={existing is not none}
-    on.save={save(existing?.id) catch problem { editor.refuse(problem.message) }}
+    on.save={save(existing?.id, @clears_write_off) catch problem { editor.refuse(problem.message) }}
     on.delete={delete()}
   >
     <label>"Name" <input maxlength="60" value={edit @typed_name}/></label>
@@ -56,5 +61,17 @@ pub view CustomerForm(existing: Customer?) {
         "A number for each invoice that they’ve paid, with 0 for on time."
       </small>
     </label>
+    if existing?.written_off is some(late) {
+      <label>
+        <input
+          type="checkbox"
+          aria-label="Clear the write-off"
+          aria-describedby="write-off"
+          checked={edit @clears_write_off}
+        />
+        "Clear the write-off"
+        <small id="write-off">{write_off_sentence(late)}</small>
+      </label>
+    }
   </FormDialog>
 }

@@ -35,7 +35,7 @@ live is_out_of_date = match @current {
   none | some(:new_bill | :invoice(none) | :customer(none)) => false
 }
 
-fn may_go_ahead() -> Bool {
+pub fn may_go_ahead() -> Bool {
   if @is_out_of_date {
     refuse("This has changed since you opened it. Cancel, and open it again.")
   }

@@ -1,5 +1,8 @@
 import test_tabs { BrowserTab, css, open_tab, role }
-import ./pages { fill_entry, money_in_hand, refusal }
+import ./books { Entry }
+import ./example { example_books }
+import ./fixtures { today }
+import ./pages { fill_entry, money_in_hand, open_with, refusal }
 
 with test_tabs
 
@@ -32,6 +35,33 @@ test "a form doesn't bring back a customer's old history, or an invoice that has
   second.click("Edit {name}")
   first.click(role(:tab, "Invoices"))
   first.click("Mark paid: pond repair")
+
+  saved = first.stored(:unsent, "books")
+  expect refusal(second) == has_changed
+  expect first.stored(:unsent, "books") == saved
+}
+
+test "a form doesn't write off an invoice that has since been paid or changed" {
+  (first, second) = (open_tab("/"), open_tab("/"))
+  _ = open_form(second, :invoice)
+  do_meanwhile(first, each(Meanwhile.receive, :revise(:invoice)))
+
+  saved = first.stored(:unsent, "books")
+  second.click("Write off")
+  expect second.texts(css("form [role=alert]")) == [has_changed]
+  expect first.stored(:unsent, "books") == saved
+}
+
+test "a form doesn't clear a write-off that has got worse since it was opened" {
+  var books = example_books(today)
+  books.add_invoice("Tom Varley", Entry { name: "gate", amount: 90_00, due: today - 2 })
+  gate = books.customer_named("Tom Varley")?.invoices.last() else panic("it was just added")
+  books.write_off_invoice(gate.id, today)
+  (first, second) = (open_with(books), open_tab("/"))
+  _ = open_form(second, :customer)
+  second.click("Clear the write-off")
+  _ = open_form(first, :invoice)
+  first.click("Write off")
 
   saved = first.stored(:unsent, "books")
   expect refusal(second) == has_changed

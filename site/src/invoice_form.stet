@@ -40,6 +40,14 @@ pub view InvoiceForm(existing: Expected?) {
     editor.close()
   }
 
+  fn write_off() {
+    invoice = existing?.invoice else return
+    today = state.today
+    state.change(books => books.write_off_invoice(invoice.id, today))
+    toasts.show("Wrote off “{invoice.job}”.")
+    editor.close()
+  }
+
   <FormDialog
     title={if existing is none { "New invoice" } else { "Edit invoice" }}
     can_delete={existing is not none}
@@ -48,7 +56,21 @@ pub view InvoiceForm(existing: Expected?) {
   >
     <CustomerField name={edit @customer}/>
     <EntryFields entry={edit @draft} example="orchard job"/>
+    if existing is some(owed) and owed.invoice.is_overdue(state.today) {
+      <WriteOffButton on.write_off={if editor.may_go_ahead() { write_off() }}/>
+    }
   </FormDialog>
+}
+
+view WriteOffButton(on.write_off) {
+  <div class="stack" style.--gap="0.35rem">
+    <button type="button" aria-describedby="write-off-hint" on.click={on.write_off()}>
+      "Write off"
+    </button>
+    <small id="write-off-hint">
+      "For a debt that won’t be paid. Unlike Delete, it remembers how late they were."
+    </small>
+  </div>
 }
 
 view CustomerField(edit name: Text) {

@@ -111,7 +111,11 @@ pub const no_habit = "No payments yet, so {assumption}."
 
 // How they've paid, and then any reason why their invoices may be stretched further.
 pub fn habit(customer: Customer, today: Day) -> Text {
-  [how_they_pay(customer, today), too_few_payments(customer, today)]
+  [
+    how_they_pay(customer, today),
+    too_few_payments(customer, today),
+    customer.written_off.map(late => write_off_sentence(late)),
+  ]
     .filter_map(sentence => sentence)
     .join(" ")
 }
@@ -142,6 +146,11 @@ fn too_few_payments(customer: Customer, today: Day) -> Text? {
   }
 
   "{reason}, so {assumption}."
+}
+
+pub fn write_off_sentence(late: Int) -> Text {
+  overdue = "{late.with_noun("day", "days")} overdue"
+  "A debt was written off at {overdue}, so the plan allows at least that long."
 }
 
 fn lateness(late: Int) -> Text {

@@ -70,3 +70,8 @@ test "the thirty days are explained, and aren't passed off as how late someone h
     == "Usually 45 days late, and 45 days late at worst. Fewer than 3 payments, so the plan allows at least 30 days."
   expect habit_of([0, 0, 0]) == "Always on time."
 }
+
+test "someone whose only invoice was written off isn't said to be just thirty days late" {
+  expect habit(Customer { id: 0, name: "Ann", written_off: 60 }, today)
+    == "No payments yet, so the plan allows at least 30 days. {write_off_sentence(60)}"
+}
