@@ -26,7 +26,7 @@ view CallCard(call: Call) {
   <article class="call">
     <strong>{expected.customer}</strong>
     <p>
-      "Ask for {amount} {deadline(call.bill, state.today)}, to cover {bill_phrase(call.bill, state.today)}."
+      "Ask for {amount} {deadline(call.bill, state.today)}, {call.purpose.phrase} {bill_phrase(call.bill, state.today)}."
     </p>
     <small>{standing(expected.invoice, state.today)}</small>
     if Href.tel(expected.phone) is some(link) {

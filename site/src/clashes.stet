@@ -87,16 +87,56 @@ fn fewest(gap: Pence, in_doubt: [Expected]) -> List<Expected> {
   largest
 }
 
-// An invoice to chase, and the first bill that needs it.
-pub data Call { expected: Expected, bill: Bill }
+// What a short bill asks for. That takes in what's due on its own day, which could come early.
+pub fn asked_towards(plan: Forecast, bill: Bill) -> List<Expected> {
+  spec day_paid = bill.day(plan.today)
+  claim is_permutation(
+    result,
+    plan.expected.filter(one => one.invoice.due <= day_paid <= (one.latest else day_paid)),
+  )
 
-// The calls that would settle every clash in the planned weeks, most urgent first.
+  // The largest comes first, and the longest due on a tie.
+  claim every i, one in result {
+    every j in 0..i {
+      (earlier, later) = (result[j].invoice, one.invoice)
+      earlier.amount > later.amount or (earlier.amount == later.amount and earlier.due <= later.due)
+    }
+  }
+
+  day = bill.day(plan.today)
+  plan.expected
+    .filter(one => one.invoice.due <= day and not one.is_sure_before(day))
+    .sorted_by(one => (-one.invoice.amount, one.invoice.due))
+}
+
+// Whether a short bill would be covered if all that it asks for came in time.
+pub fn asks_for_enough(plan: Forecast, bill: Bill) -> Bool {
+  total(asked_towards(plan, bill)) >= plan.shortfall(bill)
+}
+
+pub table Purpose | phrase: Str {
+  to_cover        | "to cover"
+  towards         | "towards"
+}
+
+// An invoice to chase, and the first bill that asks for it.
+pub data Call { expected: Expected, bill: Bill, purpose: Purpose }
+
+// The calls that would settle every clash in the planned weeks, and go towards every short bill,
+// most urgent first.
 pub fn calls(plan: Forecast) -> List<Call> {
   var found = List<Call>()
   for bill in plan.planned_bills() {
-    :clash(clash) = verdict(plan, bill) else continue
-    for expected in clash.needed {
-      if not found.any(call => call.expected == expected) { found.push(Call { expected, bill }) }
+    (asked, purpose) = match verdict(plan, bill) {
+      :clash(clash) => (clash.needed, Purpose.to_cover)
+      :short(_) => (asked_towards(plan, bill), Purpose.towards)
+      :safe | :waiting => continue
+    }
+
+    for expected in asked {
+      if not found.any(call => call.expected == expected) {
+        found.push(Call { expected, bill, purpose })
+      }
     }
   }
 

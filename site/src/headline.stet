@@ -2,11 +2,11 @@
 import icons { Icon }
 import page
 import ./bills { Bill }
-import ./clashes { verdict }
+import ./clashes { asked_towards, verdict }
 import ./days { last_planned, spoken }
 import ./money { pounds }
 import ./state
-import ./wording { clash_detail, not_counted_yet, short_detail, verdict_sentence }
+import ./wording { clash_detail, not_counted_yet, short_advice, short_detail, verdict_sentence }
 
 pub view Headline() {
   live bills = state.plan.planned_bills()
@@ -48,15 +48,22 @@ pub view Headline() {
 view Trouble(bill: Bill) {
   <h2>{verdict_sentence(state.plan, bill)}</h2>
   match verdict(state.plan, bill) {
-    :clash(clash) => {
-      <p>
-        <span>{clash_detail(clash)}</span> " "
-        <button class="link" on.click={Window.scroll_to("calls")}>"See whom to ring"</button>
-      </p>
-    }
+    :clash(clash) => <Advice sentence={clash_detail(clash)} has_calls={true}/>
     else => {
       if short_detail(state.plan, bill) is some(detail) { <p>{detail}</p> }
-      <p>"Ringing round won’t be enough. Move a bill, or find more money."</p>
+      <Advice
+        sentence={short_advice(state.plan, bill)}
+        has_calls={not asked_towards(state.plan, bill).is_empty()}
+      />
     }
   }
+}
+
+view Advice(sentence: Str, has_calls: Bool) {
+  <p>
+    <span>{sentence}</span> " "
+    if has_calls {
+      <button class="link" on.click={Window.scroll_to("calls")}>"See whom to ring"</button>
+    }
+  </p>
 }

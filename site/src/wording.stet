@@ -1,7 +1,7 @@
 // The sentences in which the page says what it has found.
 import unicode
 import ./bills { Bill }
-import ./clashes { Clash, verdict }
+import ./clashes { Clash, asks_for_enough, verdict }
 import ./customers { Customer, Expected, Invoice, assumed_days_late, payments_for_a_habit }
 import ./days { Day, clear_date, near_name, short_date, spoken }
 import ./forecast { Forecast }
@@ -74,6 +74,11 @@ pub fn short_detail(plan: Forecast, bill: Bill) -> Text? {
 
   late = pounds(at_worst - at_best)
   "That counts on {late} that may be late, so you could be {pounds(at_worst)} short."
+}
+
+pub fn short_advice(plan: Forecast, bill: Bill) -> Text {
+  if asks_for_enough(plan, bill) { return "Ask for what’s due that day to come early." }
+  "Ringing round won’t be enough. Move a bill, or find more money."
 }
 
 // Names the largest bill that's just past the chart, since no verdict allows for it.
