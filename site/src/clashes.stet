@@ -125,7 +125,7 @@ pub data Call { expected: Expected, bill: Bill, purpose: Purpose }
 // The calls that would settle every clash in the planned weeks, and go towards every short bill,
 // most urgent first.
 pub fn calls(plan: Forecast) -> List<Call> {
-  var found = List<Call>()
+  var found = List<Call>(), listed = Set<Int>()
   for bill in plan.planned_bills() {
     (asked, purpose) = match verdict(plan, bill) {
       :clash(clash) => (clash.needed, Purpose.to_cover)
@@ -134,9 +134,9 @@ pub fn calls(plan: Forecast) -> List<Call> {
     }
 
     for expected in asked {
-      if not found.any(call => call.expected == expected) {
-        found.push(Call { expected, bill, purpose })
-      }
+      if listed.has(expected.invoice.id) { continue }
+      listed.add(expected.invoice.id)
+      found.push(Call { expected, bill, purpose })
     }
   }
 
