@@ -1,6 +1,7 @@
 // Why a bill isn't safe, and whom to ring about it.
 import ./bills { Bill }
 import ./customers { Expected }
+import ./days { Day }
 import ./forecast { Forecast }
 import ./money { Pence }
 
@@ -122,18 +123,71 @@ pub table Purpose | phrase: Str {
 // An invoice to chase, and the first bill that asks for it.
 pub data Call { expected: Expected, bill: Bill, purpose: Purpose }
 
+pub spec fn asked_by(plan: Forecast, bill: Bill) -> List<Expected> {
+  match verdict(plan, bill) {
+    :clash(clash) => clash.needed
+    :short(_) => asked_towards(plan, bill)
+    :safe | :waiting => []
+  }
+}
+
+// Whether one of the calls asks for this invoice in time for a bill on this day.
+spec fn is_chased(listed: [Call], id: Int, day: Int, today: Day) -> Bool {
+  any call in listed {
+    call.expected.invoice.id == id and call.bill.day(today) <= day
+  }
+}
+
+spec fn is_served(listed: [Call], plan: Forecast, bill: Bill) -> Bool {
+  every one in asked_by(plan, bill) {
+    is_chased(listed, one.invoice.id, bill.day(plan.today), plan.today)
+  }
+}
+
 // The calls that would settle every clash in the planned weeks, and go towards every short bill,
 // most urgent first.
 pub fn calls(plan: Forecast) -> List<Call> {
+  // Whatever a bill asks for is listed in time for it, and just once.
+  claim every bill in plan.planned_bills() { is_served(result, plan, bill) }
+  claim result.all_distinct(call => call.expected.invoice.id)
+
+  // Nothing else is, and no call is said to cover a bill that's short.
+  claim every call in result {
+    plan.planned_bills().has(call.bill)
+      and asked_by(plan, call.bill).has(call.expected)
+      and (call.purpose == :towards) == (verdict(plan, call.bill) is :short(_))
+  }
+
   var found = List<Call>(), listed = Set<Int>()
-  for bill in plan.planned_bills() {
+  bills = plan.planned_bills()
+  for at, bill in bills {
+    invariant every call in found { bills[..at].has(call.bill) }
+    invariant every id in listed {
+      any call in found { call.expected.invoice.id == id }
+    }
+
+    invariant every earlier in bills[..at] { is_served(found, plan, earlier) }
+
+    prove every call in found { call.bill.day(plan.today) <= bill.day(plan.today) }
     (asked, purpose) = match verdict(plan, bill) {
       :clash(clash) => (clash.needed, Purpose.to_cover)
       :short(_) => (asked_towards(plan, bill), Purpose.towards)
       :safe | :waiting => continue
     }
 
-    for expected in asked {
+    prove asked == asked_by(plan, bill)
+    for done, expected in asked {
+      invariant every call in found { bills[..at + 1].has(call.bill) }
+      invariant every call in found { call.bill.day(plan.today) <= bill.day(plan.today) }
+      invariant every id in listed {
+        any call in found { call.expected.invoice.id == id }
+      }
+
+      invariant every earlier in bills[..at] { is_served(found, plan, earlier) }
+      invariant every one in asked[..done] {
+        is_chased(found, one.invoice.id, bill.day(plan.today), plan.today)
+      }
+
       if listed.has(expected.invoice.id) { continue }
       listed.add(expected.invoice.id)
       found.push(Call { expected, bill, purpose })

@@ -99,33 +99,11 @@ pub proof fn one_payment_is_no_habit(books: Books, today: BookDay, one: Expected
   }
 
   claim if one.is_sure_before(day) { day > one.invoice.due + 30 }
-}
 
-spec fn after_write_off(books: Books, id: Int, today: BookDay) -> Books {
-  var after = books
-  after.write_off_invoice(id, today)
-  after
-}
-
-// Giving up on a debt never makes things look better.
-pub proof fn a_write_off_never_reassures(books: Books, id: Int, today: BookDay) {
-  require books.is_topped_up(today)
-
-  spec was = books.forecast(today)
-  spec now = after_write_off(books, id, today).forecast(today)
-
-  claim now.cash == was.cash and now.bills == was.bills
-
-  // Whatever is counted on for a day was counted on for that day already.
-  claim every one in now.expected {
-    any same in was.expected {
-      same.invoice == one.invoice and every day: Int {
-        if one.is_sure_before(day) { same.is_sure_before(day) }
-      }
-    }
+  // Nobody else owes it, so it's by their habits that it's stretched.
+  prove every customer in books.customers {
+    if customer.invoices.has(one.invoice) { customer.history.size < 3 }
   }
 
-  claim every bill in now.bills {
-    if now.is_safe(bill) { was.is_safe(bill) }
-  }
+  prove any customer in books.customers { customer.accounts_for(one, today) }
 }

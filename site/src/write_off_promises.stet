@@ -1,0 +1,130 @@
+// What writing off a debt promises the owner.
+import ./books { Books }
+import ./customers { Customer, Expected }
+import ./days { BookDay }
+import ./forecast { Forecast }
+import ./shortfalls { missing }
+
+spec fn after_write_off(books: Books, id: Int, today: BookDay) -> Books {
+  var after = books
+  after.write_off_invoice(id, today)
+  after
+}
+
+// Giving up on a debt never makes things look better.
+pub proof fn a_write_off_never_reassures(books: Books, id: Int, today: BookDay) {
+  spec (before, after) = (books.customers, after_write_off(books, id, today).customers)
+
+  // Both forecasts can be made.
+  require books.is_topped_up(today)
+  require every customer in before { customer.expected(today) returns _ }
+  require every customer in after { customer.expected(today) returns _ }
+
+  spec was = books.forecast(today)
+  spec now = after_write_off(books, id, today).forecast(today)
+
+  claim now.cash == was.cash and now.bills == was.bills
+
+  // Whatever is counted on for a day was counted on for that day already.
+  claim every one in now.expected {
+    any same in was.expected {
+      same.invoice == one.invoice and every day: Int {
+        if one.is_sure_before(day) { same.is_sure_before(day) }
+      }
+    }
+  }
+
+  claim every bill in now.bills {
+    if now.is_safe(bill) { was.is_safe(bill) }
+  }
+
+  a_write_off_makes_nobody_prompter(books, id, today)
+  prove was.expected == before.flat_map(customer => customer.expected(today))
+  prove now.expected == after.flat_map(customer => customer.expected(today))
+  nothing_is_counted_sooner(before, after, today)
+  prove every day: Int { counted(now.expected, day) <= counted(was.expected, day) } by {
+    no_more_is_counted(before, after, today, day)
+  }
+
+  counting_on_less_is_no_safer(was, now)
+}
+
+spec fn counted(expected: [Expected], day: Int) -> Int {
+  expected.sum(one => if one.is_sure_before(day) { one.invoice.amount } else { 0 })
+}
+
+spec fn none_sooner(before: [Expected], after: [Expected]) -> Bool {
+  every one in after {
+    any same in before { same.invoice == one.invoice and same.latest == one.latest }
+  }
+}
+
+spec fn is_no_prompter(was: Customer, now: Customer, today: BookDay) -> Bool {
+  none_sooner(was.expected(today), now.expected(today)) and every day: Int {
+    counted(now.expected(today), day) <= counted(was.expected(today), day)
+  }
+}
+
+spec fn nobody_prompter(before: [Customer], after: [Customer], today: BookDay) -> Bool {
+  after.size == before.size and every i, was in before { is_no_prompter(was, after[i], today) }
+}
+
+// The write-off stretches their other invoices just as far as the debt did.
+proof fn the_debtor_is_no_prompter(was: Customer, now: Customer, at: Int, today: BookDay) {
+  require 0 <= at < was.invoices.size and was.invoices[at].due < today
+  require now.history == was.history and now.invoices == was.invoices.without(at)
+  require now.written_off == max(was.written_off else 0, today - was.invoices[at].due)
+  claim is_no_prompter(was, now, today)
+
+  prove now.slowest_on_record() == was.slowest_on_record()
+  prove now.slowest(today) <= was.slowest(today)
+  prove now.slowest(today) >= was.slowest(today)
+  prove now.expected(today).map(one => (one.invoice, one.latest))
+    == was.expected(today).without(at).map(one => (one.invoice, one.latest))
+}
+
+proof fn a_write_off_makes_nobody_prompter(books: Books, id: Int, today: BookDay) {
+  spec after = after_write_off(books, id, today).customers
+
+  require every customer in books.customers { customer.expected(today) returns _ }
+  require every customer in after { customer.expected(today) returns _ }
+
+  claim nobody_prompter(books.customers, after, today)
+
+  prove every i, was in books.customers {
+    every at, invoice in was.invoices {
+      if invoice.id == id and invoice.due < today { is_no_prompter(was, after[i], today) }
+    }
+  } by {
+    the_debtor_is_no_prompter(was, after[i], at, today)
+  }
+}
+
+proof fn nothing_is_counted_sooner(before: [Customer], after: [Customer], today: BookDay) {
+  require nobody_prompter(before, after, today)
+  claim none_sooner(
+    before.flat_map(customer => customer.expected(today)),
+    after.flat_map(customer => customer.expected(today)),
+  )
+}
+
+proof fn no_more_is_counted(before: [Customer], after: [Customer], today: BookDay, day: Int) {
+  require nobody_prompter(before, after, today)
+  claim counted(after.flat_map(customer => customer.expected(today)), day)
+    <= counted(before.flat_map(customer => customer.expected(today)), day)
+
+  if before.size > 0 { no_more_is_counted(before[1..], after[1..], today, day) }
+}
+
+proof fn counting_on_less_is_no_safer(was: Forecast, now: Forecast) {
+  require now.today == was.today and now.cash == was.cash and now.bills == was.bills
+  require every day: Int { counted(now.expected, day) <= counted(was.expected, day) }
+  claim every bill in now.bills { missing(was, bill) <= missing(now, bill) }
+  claim every bill in now.bills {
+    if now.is_safe(bill) { was.is_safe(bill) }
+  }
+
+  prove every bill in now.bills { missing(was, bill) <= missing(now, bill) } by {
+    prove counted(now.expected, bill.day(now.today)) <= counted(was.expected, bill.day(now.today))
+  }
+}
