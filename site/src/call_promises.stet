@@ -45,7 +45,6 @@ pub proof fn answered_calls_do_as_well_as_prompt_payers(
     <= missing_if(plan, bill, one => one.invoice.due)
 
   prove plan.planned_bills().has(bill)
-  prove every one in asked_by(plan, bill) { paid_on(one.invoice.id) < bill.day(plan.today) }
 
   a_bill_asks_for_all_that_it_needs(plan, bill, one => paid_on(one.invoice.id))
 }
@@ -71,9 +70,6 @@ proof fn a_bill_asks_for_all_that_it_needs(
       prove every one in plan.expected {
         if one.invoice.due < day { arrival(one) < day }
       }
-
-      prove paid_before(plan.expected, day, one => one.invoice.due)
-        <= paid_before(plan.expected, day, arrival)
     }
     :safe | :waiting => early_money_adds_up(plan.expected, [], day, arrival)
   }

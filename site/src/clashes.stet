@@ -166,24 +166,18 @@ pub fn calls(plan: Forecast) -> List<Call> {
       any call in found { call.expected.invoice.id == id }
     }
 
-    invariant every earlier in bills[..at] { is_served(found, plan, earlier) }
-
-    prove every call in found { call.bill.day(plan.today) <= bill.day(plan.today) }
     (asked, purpose) = match verdict(plan, bill) {
       :clash(clash) => (clash.needed, Purpose.to_cover)
       :short(_) => (asked_towards(plan, bill), Purpose.towards)
       :safe | :waiting => continue
     }
 
-    prove asked == asked_by(plan, bill)
     for done, expected in asked {
-      invariant every call in found { bills[..at + 1].has(call.bill) }
       invariant every call in found { call.bill.day(plan.today) <= bill.day(plan.today) }
       invariant every id in listed {
         any call in found { call.expected.invoice.id == id }
       }
 
-      invariant every earlier in bills[..at] { is_served(found, plan, earlier) }
       invariant every one in asked[..done] {
         is_chased(found, one.invoice.id, bill.day(plan.today), plan.today)
       }

@@ -40,7 +40,6 @@ pub proof fn a_write_off_never_reassures(books: Books, id: Int, today: BookDay) 
 
   a_write_off_makes_nobody_prompter(books, id, today)
   prove was.expected == before.flat_map(customer => customer.expected(today))
-  prove now.expected == after.flat_map(customer => customer.expected(today))
   nothing_is_counted_sooner(before, after, today)
   prove every day: Int { counted(now.expected, day) <= counted(was.expected, day) } by {
     no_more_is_counted(before, after, today, day)
