@@ -1,4 +1,5 @@
-import ./fixtures { today }
+import ./fixtures { Few, Sketch, today }
+import ./moving { outlook }
 
 fn entry(name: Str, amount: Amount, ahead: Int) -> Entry {
   Entry { name, amount, due: today + ahead }
@@ -217,4 +218,26 @@ test "every payday is owed that passed while the page was shut" {
 test "a bill keeps its id as the days pass" (sooner: u8, further: u8) {
   (books, later) = (fuller_books(), today + Int(sooner) + Int(further))
   expect books.topped_up(later) == books.topped_up(today + Int(sooner)).topped_up(later)
+}
+
+// The proof is about a bill's own verdict. This adds that a Risky bill doesn't become Safe either.
+test "a write-off never turns a day safe for the chosen bill" (sketch: Sketch, overdue: Few) {
+  var books = Books()
+  books.set_cash(Cash { spending: sketch.spending * 3, tax_pot: sketch.tax_pot })
+  books.add_bill(:supplier, entry("paving", 3, 1))
+  books.add_customer("Ann", "", [0, 3, 1])
+  books.add_invoice("Ann", entry("debt", 5, -1 - overdue))
+  for (kind, amount, day) in sketch.bills { books.add_bill(kind, entry("bill", amount + 1, day)) }
+  for (amount, due, _) in sketch.invoices {
+    books.add_invoice("Ann", entry("job", amount + 1, due - 3))
+  }
+
+  (paving, debt) = (1, 3)
+  before = books.topped_up(today).forecast(today)
+  books.write_off_invoice(debt, today)
+  after = books.topped_up(today).forecast(today)
+  expect after.expected.size == before.expected.size - 1
+  for day in today..today + 20 {
+    expect outlook(after, paving, day) is not :safe or outlook(before, paving, day) is :safe
+  }
 }

@@ -91,3 +91,13 @@ test "it's kept in a copy" {
   phone.click("Replace")
   expect invoice_captions(phone) == [patio("7 May")]
 }
+
+test "on a small phone, an overdue invoice's form can still be saved" {
+  tab = open_with(varleys_books())
+  tab.resize(320, 568)
+  tab.click(pond)
+  expect not tab.overflows_horizontally(css("dialog[open]"))
+  tab.type("Amount in £", "700")
+  tab.click("Save")
+  expect tab.is_visible("Pond £700 60 days overdue")
+}
