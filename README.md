@@ -4,7 +4,7 @@ A cash planner for a landscaper. It lays out the next nine weeks in bands, with 
 
 - **Slide a bill** along its band, with a finger, the mouse or the arrow keys. Green days are safe, and striped days take money that a later bill needs. One button goes to the first safe day.
 - **See whom to ring,** what to ask for and by when, and check the sums behind any bill.
-- **Keep the books** under Bills, Invoices and Customers. Marking an invoice paid adds to its customer's history. Undo takes back a change, until the page is reloaded or another tab saves.
+- **Keep the books** under Bills, Invoices and Customers. Marking an invoice paid adds to its customer's history, and a bad debt can be written off. Undo takes back a change, until the page is reloaded or another tab saves.
 
 It opens on an invented business, and “Start your own” clears that. The books stay in the browser, and you can download a copy.
 
@@ -50,7 +50,7 @@ And in the details:
 - “The later ones” go by due date, and not by where a bill has been moved. They can't be changed from a bill that's been re-dated beyond one that isn't entered yet.
 - If the money, a bill, an invoice or a customer changes while its form is open, as it may in another tab, that form won't save it, delete it or write it off. She has to open it again.
 - A phone number gets a button to ring it only if it's one plain number. Anything else is shown as it was typed.
-- The books are saved in Stet's `:unsent` area, which outlasts a killed browser. They're copied to `:local`, where earlier releases keep them, and read from there only if the first has none that can be read.
+- The books are saved in Stet's `:unsent` area, which outlasts a killed browser. They're copied to `:local`, where earlier releases keep them, and read from there only if the first has none that can be read. An earlier release doesn't know about write-offs, and drops them if it saves.
 - An overdraft is never counted on. Sums are in pounds, up to £9,999,999.99 each, and dates run from 2000 to 2099.
 
 ## What's proved
@@ -61,7 +61,10 @@ These hold for every input on which the functions return. The files are in site/
 
 - If each invoice in the books arrives on any day up to its latest, there's enough for a safe bill and for every bill before it, and wages and suppliers need nothing from the tax pot. If the spending money would pay every bill, they're all safe (promises.stet).
 - The forecast has the books' money, every bill and each invoice just once, and each invoice is stretched by its own customer's habits (books.stet). The list of planned bills leaves out none in the nine weeks (forecast.stet).
-- An invoice's latest day is its due date plus its customer's slowest, which no past payment exceeds. It's left uncounted just when it's later than their record (customers.stet).
+- An invoice's latest day is its due date plus the largest of its customer's slowest payment, most overdue invoice, write-off, and 30 days if they have fewer than three payments. It's left uncounted just when it's later than their slowest payment, or than 30 days if they have none (customers.stet).
+- No invoice from a customer with fewer than three payments is counted on before it's 30 days late (promises.stet).
+- On the day that a debt is written off, her money is the same, no other invoice is counted sooner or newly counted, and no bill becomes safe by rule 1 (write_off_promises.stet).
+- The bills that are found just past the chart are exactly those whose day is in the next 28, largest first and then by day (forecast.stet).
 - A bill that repeats is entered once for each of its days up to the end of the nine weeks, and for no other day. One that's been entered doesn't come again (regulars.stet, books.stet). The page never makes a forecast before they're all entered, and that part rests on Stet's experimental model of a page.
 
 **Every edit of the books,** including one that's added to `Books` later as an `edit self` method (books.stet)
@@ -69,6 +72,7 @@ These hold for every input on which the functions return. The files are in site/
 - No two bills share an id, nor two customers, two invoices or two repeating payments, and the next id isn't in use (ids.stet).
 - The pot changes only when she corrects it or pays a tax bill. The spending money changes only when she corrects it or marks something paid.
 - Wages keep their day, and no bill changes its kind. A bill leaves the books only by being paid or deleted.
+- A customer's write-off changes only when she writes off a debt, clears it or deletes a customer.
 
 Entering the repeating bills keeps these rules too.
 
@@ -76,6 +80,7 @@ Entering the repeating bills keeps these rules too.
 
 - Paying a bill takes exactly its amount, and removes just that bill.
 - Receiving an invoice adds exactly its amount, once, and its lateness joins that customer's history. Adding, editing or deleting one changes the total that she's owed by just that invoice's amounts. One that's added or edited has the due date and the customer that were given.
+- Writing off removes just that invoice, and only if it's overdue. It keeps that customer's worst write-off, and changes no history. Clearing a write-off changes nothing else about any customer.
 - A move puts that bill on the day asked for, unless it's wages, and changes nothing else in the books. The bill is then counted in full from that day, and not before (move_promises.stet).
 - “Do the same to the later ones” gives the amount to, or deletes, just the bills of that series that are due later, entered or not. It changes no date. It's refused just when one that isn't entered yet is due by the chosen bill's date.
 
@@ -85,12 +90,14 @@ Entering the repeating bills keeps these rules too.
 - The first safe day and the least risky day are the ones that the rules above describe (moving.stet). Moving a bill to either leaves no bill in the nine weeks shorter than it was (move_promises.stet).
 - Having less money, to spend or in the pot, never turns a day safe (move_promises.stet).
 - The invoices that a clash names are in the forecast, are due before the bill and aren't counted on yet. They add up to at least what's missing, with none named twice, and one that “would do instead” is enough by itself. A bill is called short only if all such invoices wouldn't cover it (clashes.stet).
+- A Short bill asks for just the invoices that rule 13 gives, in that order. The calls have every invoice that a bill in the nine weeks asks for, once and in time for that bill, and no other. A call is “towards” its bill just when that's Short (clashes.stet).
+- If everyone listed pays by the day asked, and the rest by their latest, no bill in the nine weeks is shorter than if every customer had paid on time (call_promises.stet).
 - The function that starts empty, loads the example or opens a copy is called only after a yes (app.stet). This proof rests on the model of a page too.
 
 **Where the proofs stop**
 
 - They don't say that a button makes the right edit, or that a view draws the right answer. A new button could replace the books through `state.change` without asking.
-- They don't say that a clash names as few invoices as it could, or that the list of calls has them all.
+- They don't say that a clash names as few invoices as it could, or what order the calls are listed in.
 - Undo, Redo, a copy, the example, starting empty and another tab replace the books whole. The ids are still unique then, but the rules about edits don't apply.
 - Saved books say how many bills of each series have been entered, and that's believed.
 
@@ -102,8 +109,8 @@ Entering the repeating bills keeps these rules too.
 ## What's only tested
 
 - On generated plans: that the forecast agrees with living through the days one at a time, that each day is rightly striped or not by that reckoning, and that the calls settle every clash if they're answered.
-- On generated bookkeeping: that the books agree with a plain list over months, and read back after each save (months.tests). Also that a repeating bill keeps its id as the days pass.
-- By examples: matching a customer's name, which invoices are drawn and which is asked for first, reading what's typed, and the wording.
+- On generated bookkeeping: that the books agree with a plain list over months, and read back after each save (months.tests). Also that a repeating bill keeps its id as the days pass, and that a write-off turns no day safe for the chosen bill.
+- By examples: matching a customer's name, which invoices are drawn and which is asked for first, whether what a Short bill asks for would cover it, that older books open, reading what's typed, and the wording.
 - By page tests: what the page draws and does. They read back its figures and lists, measure the marks and bars in Chromium, and try interrupted slides, mistakes in forms, forms left open, Undo, two tabs, copies, small screens and the keyboard's focus.
 
 The tests check where the books are saved. Killing the browser has only been tried by hand. Nobody has yet tried it in real sunlight, or with a screen reader.
