@@ -23,7 +23,14 @@ test "an overdraft that no call could cover is said to be short" {
   // That's £30,000 and the paving's £3,450, less the £4,980 that's due by then.
   expect headline(tab)
     == "Wednesday’s paving order would leave you £28,470 short, even if everyone paid on time."
-  expect tab.is_visible("No call would be enough, since too little falls due in time.")
+  expect tab.texts(css("#calls p")) == [
+    "Ask for £4,200 by tomorrow, towards Wednesday’s paving order.",
+    "Ask for £780 by tomorrow, towards Wednesday’s paving order.",
+    "Ask for £5,600 by Thursday, towards Friday’s wages.",
+    "Ask for £1,450 by next Thursday, towards next Friday’s wages.",
+    "Ask for £6,900 by Thursday 18 March, towards the wages on Friday 19 March.",
+    "Ask for £3,300 by Monday 22 March, towards the plant order on Tuesday 23 March.",
+  ]
 }
 
 test "the form doesn't put back money that another tab has paid out" {
