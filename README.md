@@ -4,7 +4,8 @@ A cash planner for a landscaper. It lays out the next nine weeks in bands, with 
 
 - **Slide a bill** along its band, with a finger, the mouse or the arrow keys. Green days are safe, and striped days take money that a later bill needs. One button goes to the first safe day.
 - **See whom to ring,** what to ask for and by when, and check the sums behind any bill.
-- **Keep the books** under Bills, Invoices and Customers. Marking an invoice paid adds to its customer's history, and a bad debt can be written off. Undo takes back a change, until the page is reloaded or another tab saves.
+- **Record what they said:** a payment of part or all, a promise, or a dispute.
+- **Keep the books** under Bills, Invoices and Customers. Clearing an invoice adds to its customer's history, and a bad debt can be written off. Undo takes back a change, until the page is reloaded or another tab saves.
 
 It opens on an invented business, and “Start your own” clears that. The books stay in the browser, and you can download a copy.
 
@@ -24,24 +25,33 @@ The page is written in Stet, whose pages are experimental. It has only been trie
 5. A day is safe for the chosen bill only if the bill is safe there, and leaves no other bill in the nine weeks shorter than it would be without it. That includes a bill that's already short.
 6. Having less money, to spend or in the pot, never turns a day safe.
 7. A move that the page offers never leaves another bill in the nine weeks shorter than it was. She can still slide a bill to any day.
-8. An invoice that's already later than its customer has ever been isn't counted until it's paid, and their other invoices are stretched as far. That goes by their slowest payment, or by 30 days if they have none.
+8. An invoice that's already later than its customer has ever been isn't counted until it's paid, and their other invoices are stretched as far, unless it's in dispute. That goes by their slowest payment, or by 30 days if they have none.
 9. Until a customer has three payments in their history, their invoices are stretched by at least 30 days, so none is counted on before it's 30 days late.
 10. Tax can be moved. The page warns when that makes it late.
-11. An overdue invoice can be written off, which removes it. That customer's invoices, new ones too, are then stretched by at least as many days as it was overdue that day. The worst write-off counts, until she clears it in their form.
+11. An overdue invoice can be written off, which removes it. That customer's invoices, new ones too, are then stretched by at least as many days as it was overdue that day, unless it was in dispute. The worst write-off counts, until she clears it in their form.
 12. Writing off a debt never changes her money, never has another invoice counted sooner or newly counted, and never turns a bill safe.
 13. A Short bill asks for every unpaid invoice that's due by its day, that day included, and isn't counted on for it. The largest comes first, and the longest due on a tie. The bill stays Short, with the same figures.
 14. If everyone listed pays by the day asked, no bill in the nine weeks is shorter than if every customer had paid on time.
 15. If the Bills list has any whose day is in the 28 days after the chart's last, the headline ends by naming the largest, or the earliest on a tie, and counts the others. That line shows whatever her money is, and changes no verdict, colour or offered day.
+16. A payment adds to her money exactly what it takes off what she's owed. It can't be £0, more than is left, or on a future day. The rest keeps its due date, and every total, verdict and call goes by it. Only Undo takes a payment back.
+17. Only clearing an invoice adds to the history: one entry, measured to the latest of its payments' days. So paying an undisputed invoice in parts, entered in any order, leaves the same money and history as paying it whole on the latest part's day.
+18. “Mark paid” pays the rest, today. “Write off” and “Delete” drop the rest, and leave her money alone. The form's Amount is the whole sum, and must exceed what's been paid.
+19. A promise covers what's left, and a newly set one can't be past. If it's later than the invoice's latest day it becomes that day, for that invoice alone, and otherwise it changes no figure. An uncounted invoice stays uncounted. No bill is safe with a promise that wouldn't be without it.
+20. A promise is *in time* for a bill if its day is before the bill's and hasn't passed, and *too late* if it's on or after the bill's.
+21. A disputed invoice is still owed, but is never counted on. It doesn't stretch that customer's other invoices, and clearing it or writing it off leaves their history and write-off alone.
+22. A Clash may ask for invoices that are due before its day and aren't counted on for it. It keeps to the first of these groups that would cover it, and so does “would do instead”: those promised in time; those, and any counted ones that aren't promised too late; all of them.
+23. A card that's promised in time for its bill moves to the end, under “Promised”. Any other card says if its promise is too late or hasn't come, and if it's in dispute. If all that the headline's Clash asks for is promised in time, the headline says so.
 
 And in the details:
 
 - A bill is as short as the spending money is overdrawn at the end of its day, with every customer at their slowest. Tax that the pot pays in full is never short.
 - A day on which the chosen bill is safe but leaves another shorter is striped. The bill is Risky there, and its sentence names the first bill that it leaves shorter, wages first within a day. When it isn't chosen it shows as Safe, by rule 1.
 - If no day is safe, the least risky is the earliest striped day that puts the first uncovered bill off longest. It's offered only if the first uncovered bill then falls later than it does now. Otherwise the page says “No day is safe yet”.
-- Money pays for bills from the day after it's expected. Once it's marked paid, it counts at once, and its lateness is measured to that day.
+- Money pays for bills from the day after it's expected. Once it's recorded or marked paid, it counts at once.
 - A write-off isn't a payment. It doesn't change how late a customer usually is, count towards their three payments, or change when rule 8 stops counting an invoice. Deleting or re-dating an invoice is for mistakes in typing, and forgets how late it was.
 - The words on a customer's habits mention a write-off, and say when they have fewer than three payments.
-- Calls go in the order of their bills, and an invoice is listed once, for the first bill that asks for it. A call is “to cover” a Clash, and “towards” a Short bill. “No call would be enough” shows only when nobody is listed.
+- Payments, a promise and a dispute stay with an invoice when it's edited, even if it's given to another customer.
+- Apart from rule 23, calls go in the order of their bills, and an invoice is listed once, for the first bill that asks for it. A call is “to cover” a Clash, and “towards” a Short bill. “No call would be enough” shows only when nobody is listed.
 - If all that the headline's Short bill asks for would cover it, the headline says to ask for what's due that day to come early. It offers “See whom to ring” if its bill asks for any invoice, unless the screen is wide enough to have the calls alongside.
 - Bills that draw on the spending money on one day are covered together or not at all.
 - A bill whose day has passed counts as due today, until it's marked paid.
