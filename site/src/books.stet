@@ -5,13 +5,13 @@ import json { Json }
 import unicode
 import ./bills { Bill, Kind, with_move }
 import ./cash { Cash }
-import ./customers { Customer, DaysLate, Invoice }
+import ./customers { Customer, DaysLate, Invoice, Payment }
 import ./days { BookDay, Day, last_planned }
 import ./forecast { Forecast }
 import ./ids {
   bills_are_numbered, customers_are_numbered, invoices_are_numbered, regulars_are_numbered,
 }
-import ./money { Amount }
+import ./money { Amount, Pence }
 import ./regulars {
   Interval, Regular, falls_on, invents_none, keeps_those_due_by, misses_none, soonest,
 }
@@ -35,9 +35,12 @@ pub type Books {
   // A moved pattern would put its whole series on one day.
   claim every regular in @regulars { regular.pattern.moved_to is none }
   // These cover every change, including one that's added later. Money only changes when she
-  // corrects it or marks something paid, and an invoice never goes into the pot or takes from it.
+  // corrects it or says that something was paid, and an invoice never goes into the pot or takes
+  // from it.
   claim every method except [set_cash, pay_bill] { @cash.tax_pot == old @cash.tax_pot }
-  claim every method except [set_cash, pay_bill, receive_invoice] { @cash == old @cash }
+  claim every method except [set_cash, pay_bill, receive_invoice, record_payment] {
+    @cash == old @cash
+  }
   // No bill changes its kind, which would get round both rules, and wages never change their day.
   claim every method { keeps_kinds_and_paydays(old @bills, @bills) }
   // Nor can one edit move wages by dropping them and entering them afresh.
@@ -59,18 +62,20 @@ pub type Books {
     add_customer,
     revise_customer,
     remove_customer,
+    enter_invoice,
     add_invoice,
     revise_invoice,
     remove_invoice,
     receive_invoice,
+    record_payment,
     write_off_invoice,
     clear_write_off,
   ] { @customers == old @customers }
   // No history or invoice is altered as a side effect. An edited invoice gets a new id.
-  claim every method except [revise_customer, remove_customer, receive_invoice] {
+  claim every method except [revise_customer, remove_customer, receive_invoice, record_payment] {
     keeps_histories(old @customers, @customers)
   }
-  claim every method except [remove_customer] {
+  claim every method except [remove_customer, record_payment] {
     alters_no_invoice(old @customers, @customers, old @next_id)
   }
   // Nor is a write-off made or forgotten, not even when they pay or their history is edited.
@@ -132,7 +137,7 @@ spec fn has_invoice(customers: [Customer], id: Int) -> Bool {
   }
 }
 
-// What the owner types for a bill or an invoice.
+// What the owner types for a bill or an invoice. An invoice's amount is its whole sum here.
 pub data Entry { name: Text, amount: Amount, due: BookDay }
 
 pub fn Books.new(is_example: Bool = false) -> Books {
@@ -431,33 +436,53 @@ pub fn Books.remove_customer(edit self, id: Int) {
   @customers.retain(customer => customer.id != id)
 }
 
-// Whether the last invoice of a customer with this name is as it was typed.
-spec fn is_owed_by(customers: [Customer], name: Str, entry: Entry) -> Bool {
+// Whether this is the last invoice of a customer with this name, whatever id it has been given.
+spec fn is_owed_by(customers: [Customer], name: Str, invoice: Invoice) -> Bool {
   any customer in customers {
     unicode.name_key(customer.name) == unicode.name_key(name)
       and customer.invoices.last() is some(added)
-      and added == Invoice { id: added.id, job: entry.name, amount: entry.amount, due: entry.due }
+      and added == Invoice { ..invoice, id: added.id }
   }
 }
 
-// A name that isn't in the books makes a new customer.
+// Gives an invoice a new id, and returns that. A name that isn't in the books makes a new customer.
+fn Books.enter_invoice(edit self, customer_name: Str, draft: Invoice) -> ignorable Int {
+  claim owed(@customers) == owed(old @customers) + draft.amount
+  claim is_owed_by(@customers, customer_name, draft)
+  claim any customer in @customers {
+    (customer.name == customer_name or (old self).customer_named(customer_name)?.id == customer.id)
+      and customer.invoices.last() == Invoice { ..draft, id: result }
+  }
+
+  payer = @customer_named(customer_name)?.id else @add_customer(customer_name, "", [])
+  at = @customers.find_where(customer => customer.id == payer) else panic("they're in the books")
+  id = @new_id()
+  invoice = Invoice { ..draft, id }
+  spec before = @customers
+  spec entered = invoice
+  @customers[at].invoices.push(invoice)
+  proof ids.a_new_invoice_keeps_them_numbered(before, @customers, at, entered, @next_id)
+  id
+}
+
 pub fn Books.add_invoice(edit self, customer_name: Str, entry: Entry) {
+  spec typed = Invoice { id: 0, job: entry.name, amount: entry.amount, due: entry.due }
+
   // It's owed once, by the customer who's named.
   claim owed(@customers) == owed(old @customers) + entry.amount
-  claim is_owed_by(@customers, customer_name, entry)
+  claim is_owed_by(@customers, customer_name, typed)
   claim any customer in @customers {
     (customer.name == customer_name or (old self).customer_named(customer_name)?.id == customer.id)
       and customer.invoices.last() is some(added)
       and added == Invoice { id: added.id, job: entry.name, amount: entry.amount, due: entry.due }
   }
 
-  payer = @customer_named(customer_name)?.id else @add_customer(customer_name, "", [])
-  at = @customers.find_where(customer => customer.id == payer) else panic("they're in the books")
-  invoice = Invoice { id: @new_id(), job: entry.name, amount: entry.amount, due: entry.due }
-  spec before = @customers
-  spec entered = invoice
-  @customers[at].invoices.push(invoice)
-  proof ids.a_new_invoice_keeps_them_numbered(before, @customers, at, entered, @next_id)
+  @enter_invoice(customer_name, Invoice {
+    id: 0,
+    job: entry.name,
+    amount: entry.amount,
+    due: entry.due,
+  })
 }
 
 // Returns the positions of an invoice's customer, and of the invoice among theirs.
@@ -482,29 +507,101 @@ pub fn Books.remove_invoice(edit self, id: Int) {
   @customers[payer].invoices.remove(at)
 }
 
-// The invoice is entered afresh, since it may now be another customer's.
-pub fn Books.revise_invoice(edit self, id: Int, customer_name: Str, entry: Entry) {
+// Why a change to an invoice isn't made.
+pub type Refusal = not_above_paid(paid: Pence) | more_than_left(left: Pence) | future_payment
+
+// The invoice is entered afresh, since it may now be another customer's. Returns its new id.
+pub fn Books.revise_invoice(edit self, id: Int, customer_name: Str, entry: Entry) -> ignorable Int {
   // The old one isn't counted beside the new, and one that has been paid doesn't come back.
   claim has_invoice(old @customers, id) or identical(self, old self)
+  claim if fails {
+    has_invoice(old @customers, id) and identical(self, old self)
+  }
+
   claim every customer in old @customers {
     every invoice in customer.invoices {
       if invoice.id == id {
-        owed(@customers) == owed(old @customers) - invoice.amount + entry.amount
+        fails == (entry.amount <= invoice.paid())
+          and (fails or owed(@customers) == owed(old @customers) - invoice.whole() + entry.amount)
       }
     }
   }
 
-  // It has the new due date, and is stretched by the habits of the customer who's now named.
-  claim if has_invoice(old @customers, id) { is_owed_by(@customers, customer_name, entry) }
+  // It has the new due date, is stretched by the habits of the customer who's now named, and keeps
+  // all that has been recorded of it.
+  claim every customer in old @customers {
+    every invoice in customer.invoices {
+      if succeeds and invoice.id == id {
+        is_owed_by(@customers, customer_name, revised(invoice, entry))
+      }
+    }
+  }
 
-  if @find_invoice(id) is none { return }
+  (payer, at) = @find_invoice(id) else return id
+  draft = revised(@customers[payer].invoices[at], entry)
   @remove_invoice(id)
-  @add_invoice(customer_name, entry)
+  @enter_invoice(customer_name, draft)
 }
 
-// The money can be spent at once, and how late it was joins the customer's history.
-pub fn Books.receive_invoice(edit self, id: Int, today: BookDay) {
+fn revised(invoice: Invoice, entry: Entry) -> Invoice {
+  paid = invoice.paid()
+  if entry.amount <= paid { fail Refusal.not_above_paid(paid) }
+  Invoice { ..invoice, job: entry.name, amount: entry.amount - paid, due: entry.due }
+}
+
+// The money can be spent at once, whichever day it came.
+pub fn Books.record_payment(edit self, id: Int, payment: Payment, today: BookDay) {
   // It's counted once: what she has gained is just what she's no longer owed.
+  claim @cash.spending + owed(@customers) == old @cash.spending + owed(old @customers)
+  claim has_invoice(old @customers, id) or (succeeds and identical(self, old self))
+  claim if fails { identical(self, old self) }
+  claim @customers.size == old @customers.size
+  claim every i, was in old @customers {
+    every at, invoice in was.invoices {
+      if invoice.id == id {
+        fails == (payment.amount > invoice.amount or payment.day > today)
+          and (fails or @cash.spending == old @cash.spending + payment.amount)
+          and (fails or has_paid(was, @customers[i], at, payment))
+      }
+    }
+  }
+
+  claim every i, was in old @customers {
+    @customers[i] == was or any invoice in was.invoices { invoice.id == id }
+  }
+
+  (payer, at) = @find_invoice(id) else return
+  left = @customers[payer].invoices[at].amount
+  if payment.amount > left { fail Refusal.more_than_left(left) }
+  if payment.day > today { fail Refusal.future_payment }
+  @customers[payer].take_payment(at, payment)
+  @cash.spending += payment.amount
+}
+
+// Whether a customer differs by just this payment of one of their invoices.
+spec fn has_paid(was: Customer, now: Customer, at: Int, payment: Payment) -> Bool {
+  invoice = was.invoices[at]
+  if payment.amount == invoice.amount {
+    return now.invoices == was.invoices.without(at)
+      and now.history == was.history + [invoice.days_late(payment.day)]
+      and now == Customer { ..was, invoices: now.invoices, history: now.history }
+  }
+
+  rest = now.invoices[at]
+  rest.amount == invoice.amount - payment.amount
+    and rest.payments == invoice.payments + [payment]
+    and rest == Invoice { ..invoice, amount: rest.amount, payments: rest.payments }
+    and differs_only_at(was, now, at)
+}
+
+spec fn differs_only_at(was: Customer, now: Customer, at: Int) -> Bool {
+  now == Customer { ..was, invoices: now.invoices }
+    and now.invoices.size == was.invoices.size
+    and every other, invoice in was.invoices { other == at or now.invoices[other] == invoice }
+}
+
+// Pays all that's left, today.
+pub fn Books.receive_invoice(edit self, id: Int, today: BookDay) {
   claim @cash.spending + owed(@customers) == old @cash.spending + owed(old @customers)
   claim not has_invoice(@customers, id)
   claim has_invoice(old @customers, id) or identical(self, old self)
@@ -517,7 +614,7 @@ pub fn Books.receive_invoice(edit self, id: Int, today: BookDay) {
   claim every i, customer in old @customers {
     every invoice in customer.invoices {
       if invoice.id == id {
-        @customers[i].history == customer.history + [max(today - invoice.due, 0)]
+        @customers[i].history == customer.history + [invoice.days_late(today)]
       }
     }
   }
@@ -527,9 +624,9 @@ pub fn Books.receive_invoice(edit self, id: Int, today: BookDay) {
   }
 
   (payer, at) = @find_invoice(id) else return
-  invoice = @customers[payer].invoices.remove(at)
-  @customers[payer].history.push(max(today - invoice.due, 0))
-  @cash.spending += invoice.amount
+  rest = Payment { amount: @customers[payer].invoices[at].amount, day: today }
+  @customers[payer].take_payment(at, rest)
+  @cash.spending += rest.amount
 }
 
 // Gives up on an overdue invoice. Unlike deleting it, this remembers how late it was.

@@ -53,6 +53,66 @@ test "a payment is banked once, and its lateness is remembered" {
   expect books.customers == [Customer { id: 4, name: "Ann", history: [3, 7] }]
 }
 
+fn part(amount: Amount, ago: Int) -> Payment { Payment { amount, day: today - ago } }
+
+test "a part payment is hers at once, and leaves the rest owed and the history alone" {
+  var books = small_books()
+  books.record_payment(5, part(899, 2), today)
+  expect books.cash == Cash { spending: 1899, tax_pot: 300 } and books.customers[0].history == [3]
+  expect books.customers[0].invoices
+    == [Invoice { id: 5, job: "orchard", amount: 1, due: today - 7, payments: [part(899, 2)] }]
+}
+
+test "parts make one entry in the history, for the latest of their days" {
+  var books = small_books()
+  (first, second, third) = each((2, 6, 9), (6, 2, 9), (9, 6, 2))
+  for ago in [first, second, third] { books.record_payment(5, part(300, ago), today) }
+  expect books.cash.spending == 1900
+  expect books.customers == [Customer { id: 4, name: "Ann", history: [3, 5] }]
+}
+
+test "a payment that came before it was due counts as on time" {
+  var books = small_books()
+  books.record_payment(5, part(900, 30), today)
+  expect books.customers[0].history == [3, 0]
+}
+
+test "more than is left, a future day, and a whole that's already paid are refused" {
+  var books = small_books()
+  books.record_payment(5, part(300, 0), today)
+  before = copy books
+  expect books.record_payment(5, part(601, 0), today) fails Refusal.more_than_left(600)
+  expect books.record_payment(5, part(600, -1), today) fails Refusal.future_payment
+  expect books.revise_invoice(5, "Bo", entry("pond", 300, 0)) fails Refusal.not_above_paid(300)
+  expect books == before
+}
+
+test "an edited invoice keeps its payments, even if it's now another customer's" {
+  var books = small_books()
+  books.record_payment(5, part(300, 1), today)
+  id = books.revise_invoice(5, "Bo", entry("pond", 301, 0))
+  expect books.customers[1].invoices
+    == [Invoice { id, job: "pond", amount: 1, due: today, payments: [part(300, 1)] }]
+}
+
+test "saved books aren't read if an invoice's whole sum is more than could be typed" {
+  var books = small_books()
+  books.record_payment(5, part(333, 0), today)
+  saved = json.encode(books)
+  expect read_books(saved) == books
+  expect read_books(saved.replace(`"amount":333`, `"amount":999999999`)) is none
+}
+
+test "books that were saved before there were part payments still open" {
+  invoice = `{"id":2,"job":"gate","amount":500,"due":20878}`
+  saved = `{"cash":{"spending":0,"tax_pot":0},"bills":[],"customers":[`
+    + `{"id":1,"name":"Ann","phone":"","history":[3],"invoices":[`
+    + invoice
+    + `]}],"is_example":false,"regulars":[],"next_id":3}`
+  books = read_books(saved) else panic("they should open")
+  expect books.customers[0].invoices == [Invoice { id: 2, job: "gate", amount: 500, due: today }]
+}
+
 test "a write-off adds no money and no history, and stretches an invoice that's added later" {
   var books = small_books()
   books.revise_customer(4, "Ann", "", [3, 1, 2])

@@ -1,6 +1,6 @@
 // Customers, and what their habits say about when an invoice will be paid.
 import ./days { BookDay, Day }
-import ./money { Amount }
+import ./money { Amount, Pence, max_pence }
 
 // A customer is taken to be at least this late until they've made enough payments to show a habit.
 pub const assumed_days_late = 30
@@ -9,7 +9,17 @@ pub const payments_for_a_habit = 3
 // The books span a century, so no payment can be later than that.
 pub type DaysLate = Int where 0 <= it <= 36_524
 
-pub data Invoice { key id: Int, job: Text, amount: Amount, due: BookDay }
+pub data Payment { amount: Amount, day: BookDay }
+
+// `amount` is what's left to pay. That's what every total goes by, and an earlier release that
+// doesn't know about `payments` then can't count the same money both in hand and on its way.
+pub data Invoice {
+  key id: Int,
+  job: Text,
+  amount: Amount,
+  due: BookDay,
+  payments: List<Payment> = [],
+} where amount + payments.sum(payment => payment.amount) <= max_pence
 
 // `history` says how late each past invoice was paid, and `invoices` are those still unpaid.
 // `written_off` says how overdue the worst debt was that she has given up on.
@@ -27,6 +37,36 @@ pub data Customer {
 pub data Expected { invoice: Invoice, customer: Text, phone: Text, usual: Day?, latest: Day? }
 
 pub fn Invoice.is_overdue(self, today: Day) -> Bool { @due < today }
+
+pub fn Invoice.paid(self) -> Pence { @payments.sum(payment => payment.amount) }
+
+pub fn Invoice.whole(self) -> Pence { @amount + @paid() }
+
+// How late it was, if a payment on this day clears it. Payments may be entered in any order.
+pub fn Invoice.days_late(self, day: BookDay) -> DaysLate {
+  claim result >= day - @due and every payment in @payments { result >= payment.day - @due }
+  claim result == 0
+    or result == day - @due
+    or any payment in @payments { result == payment.day - @due }
+
+  latest = @payments.max_by(payment => payment.day) else return max(day - @due, 0)
+  max(max(latest.day, day) - @due, 0)
+}
+
+// Takes a payment off one of their invoices. Only the one that clears it joins their history.
+pub fn Customer.take_payment(edit self, at: Size, payment: Payment) {
+  require at < @invoices.size and payment.amount <= @invoices[at].amount
+
+  if payment.amount < @invoices[at].amount {
+    edit invoice = @invoices[at]
+    invoice.amount -= payment.amount
+    invoice.payments.push(payment)
+    return
+  }
+
+  cleared = @invoices.remove(at)
+  @history.push(cleared.days_late(payment.day))
+}
 
 pub fn Customer.slowest_on_record(self) -> Int {
   claim every late in @history { late <= result }

@@ -2,12 +2,13 @@
 import text_search
 import widgets/combobox
 import widgets/toasts
+import ./books { Refusal }
 import ./customers { Expected }
 import ./days { date_of }
 import ./editor { EntryFields, FormDialog }
-import ./money { figures }
+import ./money { figures, pounds }
 import ./state
-import ./typed { TypedEntry, read_name }
+import ./typed { Problem, TypedEntry, read_name }
 import ./wording { habit, no_habit }
 
 const usual_terms_in_days = 14
@@ -15,7 +16,15 @@ const usual_terms_in_days = 14
 fn first_draft(existing: Expected?) -> TypedEntry {
   invoice = existing?.invoice
     else return TypedEntry { due: date_of(state.today + usual_terms_in_days) }
-  TypedEntry { name: invoice.job, amount: figures(invoice.amount), due: date_of(invoice.due) }
+  TypedEntry { name: invoice.job, amount: figures(invoice.whole()), due: date_of(invoice.due) }
+}
+
+fn explain(refusal: Refusal) -> Text {
+  match refusal {
+    :not_above_paid(paid) => "The amount has to be more than the {pounds(paid)} that’s been paid."
+    :more_than_left(left) => "That payment is more than the {pounds(left)} that’s left."
+    :future_payment => "A payment can’t be dated after today."
+  }
 }
 
 pub view InvoiceForm(existing: Expected?) {
@@ -26,9 +35,11 @@ pub view InvoiceForm(existing: Expected?) {
     name = read_name(@customer, "Say who owes it.")
     entry = @draft.to_entry()
     state.change(books => match id {
-      some(known) => books.revise_invoice(known, name, entry)
+      some(known) => _ = books.revise_invoice(known, name, entry)
       none => books.add_invoice(name, entry)
-    })
+    }) catch refusal {
+      fail Problem { message: explain(refusal) }
+    }
 
     editor.close()
   }
