@@ -41,5 +41,12 @@ view CallCard(call: Call) {
         form={:customer(state.books.customer_named(expected.customer))}
       />
     }
+    <button
+      class="record"
+      aria-label="Record what they said: {expected.invoice.job}"
+      on.click={editor.open(:call(expected))}
+    >
+      "Record what they said"
+    </button>
   </article>
 }

@@ -12,7 +12,13 @@ import ./state
 import ./typed { TypedEntry }
 
 // A form that edits something holds it as it was when the form was opened.
-pub type Form = cash(Cash) | new_bill | bill(Bill) | invoice(Expected?) | customer(Customer?)
+pub type Form =
+  | cash(Cash)
+  | new_bill
+  | bill(Bill)
+  | invoice(Expected?)
+  | call(Expected)  // The invoice's form, opened at what its customer has said.
+  | customer(Customer?)
 
 var current: Form? = none
 var problem: Text? = none
@@ -29,7 +35,7 @@ live is_out_of_date = match @current {
   some(:cash(cash)) => state.books.cash != cash
   some(:bill(bill)) => not state.books.bills.has(bill)
   some(:customer(some(customer))) => not state.books.customers.has(customer)
-  some(:invoice(some(owed))) => not state.books.customers.any(
+  some(:invoice(some(owed)) | :call(owed)) => not state.books.customers.any(
     one => one.name == owed.customer and one.invoices.has(owed.invoice)
   )
   none | some(:new_bill | :invoice(none) | :customer(none)) => false
@@ -51,6 +57,7 @@ pub view Editor() {
     :new_bill => <NewBillForm/>
     :bill(bill) => <BillForm key={bill.id} bill={bill}/>
     :invoice(existing) => <InvoiceForm key={existing?.invoice.id} existing={existing}/>
+    :call(owed) => <InvoiceForm key={owed.invoice.id} existing={owed} is_for_call={true}/>
     :customer(existing) => <CustomerForm key={existing?.id} existing={existing}/>
   }
 }

@@ -78,7 +78,7 @@ test "a form is still saved if another tab has only changed something else" {
     and first.is_visible("Fuel £60 Thu 4 Mar")
 }
 
-// What the books say, leaving out the ids, since an invoice gets a new one whenever it's saved.
+// What the books say, leaving out the ids, since an invoice gets a new one whenever it's edited.
 fn contents(tab: BrowserTab) -> List<Text> {
   var seen = money_in_hand(tab)
   for screen in ["Bills", "Invoices", "Customers"] {

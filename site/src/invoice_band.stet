@@ -5,9 +5,8 @@ import ./customers { Expected }
 import ./days { last_planned, short_date }
 import ./editor
 import ./layout { start_of }
-import ./money { pounds }
 import ./state
-import ./wording { arrival, capitalised }
+import ./wording { amount_owed, arrival, capitalised }
 
 pub view InvoiceBand(expected: Expected) {
   live invoice = expected.invoice
@@ -17,7 +16,7 @@ pub view InvoiceBand(expected: Expected) {
       <button class="plain" on.click={editor.open(:invoice(expected))}>
         <Caption
           title={capitalised(@invoice.job)}
-          figure={pounds(@invoice.amount)}
+          figure={amount_owed(@invoice)}
           note={arrival(expected, state.today)}
         />
       </button>

@@ -2,13 +2,15 @@
 import text_search
 import widgets/combobox
 import widgets/toasts
-import ./books { Refusal }
+import ./books { Entry, Refusal }
 import ./customers { Expected }
 import ./days { date_of }
 import ./editor { EntryFields, FormDialog }
+import ./ledger { announce_payment }
 import ./money { figures, pounds }
+import ./news_fields { NewsFields, first_news }
 import ./state
-import ./typed { Problem, TypedEntry, read_name }
+import ./typed { Problem, TypedEntry, TypedNews, read_name }
 import ./wording { habit, no_habit }
 
 const usual_terms_in_days = 14
@@ -19,6 +21,24 @@ fn first_draft(existing: Expected?) -> TypedEntry {
   TypedEntry { name: invoice.job, amount: figures(invoice.whole()), due: date_of(invoice.due) }
 }
 
+// Saves the whole form as one change, so a payment goes by whatever was corrected along with it.
+fn revise(owed: Expected, customer: Str, entry: Entry, news: TypedNews) {
+  (invoice, payment, today) = (owed.invoice, news.to_payment(), state.today)
+
+  // An edited invoice goes after its customer's others, which news alone shouldn't make it do.
+  is_edited = customer != owed.customer
+    or entry != Entry { name: invoice.job, amount: invoice.whole(), due: invoice.due }
+
+  state.change(books => {
+    id = if is_edited { books.revise_invoice(invoice.id, customer, entry) } else { invoice.id }
+    if payment is some(paid) { books.record_payment(id, paid, today) }
+  }) catch refusal {
+    fail Problem { message: explain(refusal) }
+  }
+
+  if payment is some(paid) { announce_payment(paid.amount, customer) }
+}
+
 fn explain(refusal: Refusal) -> Text {
   match refusal {
     :not_above_paid(paid) => "The amount has to be more than the {pounds(paid)} that’s been paid."
@@ -27,18 +47,17 @@ fn explain(refusal: Refusal) -> Text {
   }
 }
 
-pub view InvoiceForm(existing: Expected?) {
+pub view InvoiceForm(existing: Expected?, is_for_call: Bool = false) {
   var customer = existing?.customer else ""
   var draft = first_draft(existing)
+  var news = existing.map(owed => first_news(owed.invoice)) else TypedNews {}
 
-  fn save(id: Int?) {
+  fn save() {
     name = read_name(@customer, "Say who owes it.")
     entry = @draft.to_entry()
-    state.change(books => match id {
-      some(known) => _ = books.revise_invoice(known, name, entry)
-      none => books.add_invoice(name, entry)
-    }) catch refusal {
-      fail Problem { message: explain(refusal) }
+    match existing {
+      some(owed) => revise(owed, name, entry, @news)
+      none => state.change(books => books.add_invoice(name, entry))
     }
 
     editor.close()
@@ -62,24 +81,40 @@ pub view InvoiceForm(existing: Expected?) {
   <FormDialog
     title={if existing is none { "New invoice" } else { "Edit invoice" }}
     can_delete={existing is not none}
-    on.save={save(existing?.invoice.id) catch problem { editor.refuse(problem.message) }}
+    on.save={save() catch problem { editor.refuse(problem.message) }}
     on.delete={delete()}
   >
     <CustomerField name={edit @customer}/>
     <EntryFields entry={edit @draft} example="orchard job"/>
-    if existing is some(owed) and owed.invoice.is_overdue(state.today) {
-      <WriteOffButton on.write_off={if editor.may_go_ahead() { write_off() }}/>
+    if existing?.invoice is some(invoice) {
+      <NewsFields invoice={invoice} news={edit @news} autofocus={is_for_call}/>
+      if invoice.is_overdue(state.today) {
+        <WriteOffButton
+          has_unsaved_news={@news.is_paying}
+          on.write_off={if editor.may_go_ahead() { write_off() }}
+        />
+      }
     }
   </FormDialog>
 }
 
-view WriteOffButton(on.write_off) {
+// A write-off goes by the saved invoice, so it would lose a payment that's only been typed.
+view WriteOffButton(has_unsaved_news: Bool, on.write_off) {
   <div class="stack" style.--gap="0.35rem">
-    <button type="button" aria-describedby="write-off-hint" on.click={on.write_off()}>
+    <button
+      type="button"
+      aria-describedby="write-off-hint"
+      disabled={has_unsaved_news}
+      on.click={on.write_off()}
+    >
       "Write off"
     </button>
     <small id="write-off-hint">
-      "For a debt that won’t be paid. Unlike Delete, it remembers how late they were."
+      if has_unsaved_news {
+        "Save first, and then write off what’s left."
+      } else {
+        "For a debt that won’t be paid. Unlike Delete, it remembers how late they were."
+      }
     </small>
   </div>
 }

@@ -6,7 +6,7 @@ import ./days { clear_date }
 import ./ledger { Ledger, PaidButton, RowButtons }
 import ./money { pounds }
 import ./state
-import ./wording { capitalised }
+import ./wording { amount_owed, capitalised }
 
 data Row { owed: Expected }
 Row is fields.Fields
@@ -48,7 +48,7 @@ view Cell(expected: Expected, field: Str) {
     "owed.customer" => "{expected.customer}"
     "owed.invoice.due" => "{clear_date(invoice.due, state.today)}"
     "owed.latest" => "{expected.latest.map(day => clear_date(day, state.today)) else "Not counted on"}"
-    "owed.invoice.amount" => "{pounds(invoice.amount)}"
+    "owed.invoice.amount" => "{amount_owed(invoice)}"
     else => {
       <RowButtons name={invoice.job} form={:invoice(expected)}>
         <PaidButton name={invoice.job} on.paid={ledger.receive(expected)}/>

@@ -4,7 +4,7 @@ import widgets/toasts
 import ./bills { Bill }
 import ./customers { Expected }
 import ./editor { AddButton, Form }
-import ./money { pounds }
+import ./money { Pence, pounds }
 import ./state
 
 pub view Ledger(summary: Str, add_label: Str, form: Form, children: view()) {
@@ -41,8 +41,9 @@ pub fn pay(bill: Bill) {
 pub fn receive(expected: Expected) {
   today = state.today
   state.change(books => books.receive_invoice(expected.invoice.id, today))
-  toasts.show(
-    "Added {pounds(expected.invoice.amount)} from {expected.customer} to your money.",
-    kind: :success,
-  )
+  announce_payment(expected.invoice.amount, expected.customer)
+}
+
+pub fn announce_payment(amount: Pence, customer: Str) {
+  toasts.show("Added {pounds(amount)} from {customer} to your money.", kind: :success)
 }

@@ -1,6 +1,6 @@
 // Helpers for the page tests.
 import json
-import test_tabs { BrowserTab, css, open_tab }
+import test_tabs { BrowserTab, css, open_tab, role }
 import ./books { Books }
 
 pub fn open_with(books: Books) -> BrowserTab {
@@ -48,6 +48,18 @@ pub fn fill_entry(tab: BrowserTab, name: Str, amount: Str, due: Str) {
   tab.type("What it’s for", name)
   tab.type("Amount in £", amount)
   tab.type("Due date", due)
+}
+
+pub fn type_payment(tab: BrowserTab, amount: Str, day: Str) {
+  tab.click("Record a payment")
+  tab.type("Amount paid in £", amount)
+  tab.type("Day it came", day)
+}
+
+// Goes to one of the lists, and reads it.
+pub fn rows_of(tab: BrowserTab, screen: Str) -> List<Text> {
+  tab.click(role(:tab, screen))
+  tab.texts(css("tbody tr")).map(row => row.replace(" Mark paid", ""))
 }
 
 // Saves the open form, and returns what it has to say against that.

@@ -9,10 +9,12 @@ test "the calls are listed most urgent first, and go once they aren't needed" {
     "Ask for £4,200 by Thursday, to cover Friday’s wages.",
     "The orchard job is 5 days overdue.",
     "07700 900142",
+    "Record what they said",
     "Brookfield School",
     "Ask for £5,600 by Monday 22 March, to cover the plant order on Tuesday 23 March.",
     "The school courtyard is due Friday.",
     "07700 900588",
+    "Record what they said",
   ]
   expect tab.attribute("Ring Margaret Ashby on 07700 900142", "href") == "tel:07700900142"
 

@@ -3,6 +3,7 @@ import time
 import unicode
 import ./books { Entry }
 import ./cash { Cash }
+import ./customers { Payment }
 import ./days { BookDay }
 import ./money { Amount }
 
@@ -24,6 +25,19 @@ pub fn TypedEntry.to_entry(self) -> Entry {
   due = read_day(@due)
     else fail Problem { message: "Give a due date, in a year from 2000 to 2099." }
   Entry { name, amount, due }
+}
+
+// What she has heard about an invoice, as its form holds it.
+pub data TypedNews { is_paying: Bool = false, amount_paid: Text = "", day_paid: time.Date? = none }
+
+pub fn TypedNews.to_payment(self) -> Payment? {
+  if not @is_paying { return none }
+
+  amount = read_amount(@amount_paid)
+    else fail Problem { message: "Give a payment above zero, such as 1,250 or 99.50." }
+  day = read_day(@day_paid)
+    else fail Problem { message: "Give the day that the payment came, in a year from 2000 to 2099." }
+  Payment { amount, day }
 }
 
 fn read_amount(typed: Str) -> Amount? { Amount.of(try money.parse(typed)) }

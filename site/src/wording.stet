@@ -97,6 +97,12 @@ pub fn timing(bill: Bill, today: Day) -> Text {
   "{date}, {(day - bill.due).abs().with_noun("day", "days")} {if day > bill.due { "late" } else { "early" }}"
 }
 
+// Such as "£4,200", or "£2,700 left of £4,200".
+pub fn amount_owed(invoice: Invoice) -> Text {
+  if invoice.payments.is_empty() { return pounds(invoice.amount) }
+  "{pounds(invoice.amount)} left of {pounds(invoice.whole())}"
+}
+
 // The days between which an invoice should be paid.
 pub fn arrival(expected: Expected, today: Day) -> Text {
   due = expected.invoice.due
