@@ -68,6 +68,7 @@ pub type Books {
     remove_invoice,
     receive_invoice,
     record_payment,
+    set_promise,
     write_off_invoice,
     clear_write_off,
   ] { @customers == old @customers }
@@ -75,7 +76,7 @@ pub type Books {
   claim every method except [revise_customer, remove_customer, receive_invoice, record_payment] {
     keeps_histories(old @customers, @customers)
   }
-  claim every method except [remove_customer, record_payment] {
+  claim every method except [remove_customer, record_payment, set_promise] {
     alters_no_invoice(old @customers, @customers, old @next_id)
   }
   // Nor is a write-off made or forgotten, not even when they pay or their history is edited.
@@ -508,7 +509,7 @@ pub fn Books.remove_invoice(edit self, id: Int) {
 }
 
 // Why a change to an invoice isn't made.
-pub type Refusal = not_above_paid(paid: Pence) | more_than_left(left: Pence) | future_payment
+pub type Refusal = not_above_paid(paid: Pence) | more_than_left(left: Pence) | future_payment | past_promise
 
 // The invoice is entered afresh, since it may now be another customer's. Returns its new id.
 pub fn Books.revise_invoice(edit self, id: Int, customer_name: Str, entry: Entry) -> ignorable Int {
@@ -627,6 +628,34 @@ pub fn Books.receive_invoice(edit self, id: Int, today: BookDay) {
   rest = Payment { amount: @customers[payer].invoices[at].amount, day: today }
   @customers[payer].take_payment(at, rest)
   @cash.spending += rest.amount
+}
+
+// Sets, changes or clears a promise. One whose day has since passed may be left as it is.
+pub fn Books.set_promise(edit self, id: Int, day: BookDay?, today: BookDay) {
+  claim has_invoice(old @customers, id) or (succeeds and identical(self, old self))
+  claim if fails { identical(self, old self) }
+  claim @customers.size == old @customers.size
+  claim every i, was in old @customers {
+    every at, invoice in was.invoices {
+      if invoice.id == id {
+        fails == (day != invoice.promised and (day else today) < today)
+          and differs_only_at(was, @customers[i], at)
+          and (fails or @customers[i].invoices[at] == Invoice { ..invoice, promised: day })
+      }
+    }
+  }
+
+  claim every i, was in old @customers {
+    @customers[i] == was or any invoice in was.invoices { invoice.id == id }
+  }
+
+  (payer, at) = @find_invoice(id) else return
+  edit invoice = @customers[payer].invoices[at]
+  if day is some(promised) and promised < today and day != invoice.promised {
+    fail Refusal.past_promise
+  }
+
+  invoice.promised = day
 }
 
 // Gives up on an overdue invoice. Unlike deleting it, this remembers how late it was.

@@ -13,12 +13,14 @@ pub data Payment { amount: Amount, day: BookDay }
 
 // `amount` is what's left to pay. That's what every total goes by, and an earlier release that
 // doesn't know about `payments` then can't count the same money both in hand and on its way.
+// `promised` is the day by which its customer has said that they'll pay what's left.
 pub data Invoice {
   key id: Int,
   job: Text,
   amount: Amount,
   due: BookDay,
   payments: List<Payment> = [],
+  promised: BookDay? = none,
 } where amount + payments.sum(payment => payment.amount) <= max_pence
 
 // `history` says how late each past invoice was paid, and `invoices` are those still unpaid.
@@ -37,6 +39,9 @@ pub data Customer {
 pub data Expected { invoice: Invoice, customer: Text, phone: Text, usual: Day?, latest: Day? }
 
 pub fn Invoice.is_overdue(self, today: Day) -> Bool { @due < today }
+
+// Its latest day, if it's paid this late. A promise isn't money, so it can only put that day off.
+fn Invoice.allowing(self, days_late: Int) -> Day { max(@due + days_late, @promised else @due) }
 
 pub fn Invoice.paid(self) -> Pence { @payments.sum(payment => payment.amount) }
 
@@ -108,15 +113,20 @@ pub fn Customer.slowest(self, today: Day) -> Int {
 // The middle of their history, or the later of the two in the middle.
 pub fn Customer.usual(self) -> Int? { @history.sorted().get(@history.size / 2) }
 
-// Whether this is one of their invoices, with their name and phone, and the day that their habits
-// give.
+// The day that their habits give an invoice, or the day promised if that's later.
+pub spec fn Customer.latest_for(self, invoice: Invoice, today: Day) -> Int {
+  by_habit = invoice.due + @slowest(today)
+  if invoice.promised is some(day) and day > by_habit { day } else { by_habit }
+}
+
+// Whether this is one of their invoices, with their name and phone, and its latest day.
 pub spec fn Customer.accounts_for(self, one: Expected, today: Day) -> Bool {
   @invoices.has(one.invoice)
     and one.customer == @name
     and one.phone == @phone
     and match one.latest {
       some(latest) => today - one.invoice.due <= @slowest_on_record()
-        and latest == one.invoice.due + @slowest(today)
+        and latest == @latest_for(one.invoice, today)
       none => today - one.invoice.due > @slowest_on_record()
     }
 }
@@ -137,7 +147,7 @@ pub fn Customer.expected(self, today: Day) -> List<Expected> {
   }
 
   claim every expected in result {
-    if expected.latest is some(latest) { latest == expected.invoice.due + @slowest(today) }
+    if expected.latest is some(latest) { latest == @latest_for(expected.invoice, today) }
   }
 
   (on_record, slowest, usual) = (@slowest_on_record(), @slowest(today), @usual())
@@ -146,7 +156,7 @@ pub fn Customer.expected(self, today: Day) -> List<Expected> {
     customer: @name,
     phone: @phone,
     usual: usual.map(late => invoice.due + late),
-    latest: if invoice.due + on_record < today { none } else { invoice.due + slowest },
+    latest: if invoice.due + on_record < today { none } else { invoice.allowing(slowest) },
   })
 }
 

@@ -34,6 +34,14 @@ test "an invoice that's later than ever isn't expected, and stretches the others
   expect latest_days([5, 5, 5], [3, -6]) == [some(9), none]
 }
 
+test "a promise can only put off its own invoice's latest day, and gets none counted" {
+  (promised, latest) = each((-2, 8), (0, 8), (7, 8), (8, 8), (9, 9), (400, 400))
+  var ann = customer([5, 5, 5], [3, 2])
+  ann.invoices[0].promised = today + promised
+  expect ann.expected(today).map(one => one.latest) == [some(today + latest), some(today + 7)]
+  expect ann.expected(today + 9)[0].latest is none
+}
+
 test "money that may arrive on a bill's own day is too late for it" {
   expected = customer([2, 2, 2], [3]).expected(today)[0]
   expect [5, 6].map(ahead => expected.is_sure_before(today + ahead)) == [false, true]

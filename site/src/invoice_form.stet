@@ -23,7 +23,8 @@ fn first_draft(existing: Expected?) -> TypedEntry {
 
 // Saves the whole form as one change, so a payment goes by whatever was corrected along with it.
 fn revise(owed: Expected, customer: Str, entry: Entry, news: TypedNews) {
-  (invoice, payment, today) = (owed.invoice, news.to_payment(), state.today)
+  (invoice, today) = (owed.invoice, state.today)
+  (payment, promised) = (news.to_payment(), news.to_promise())
 
   // An edited invoice goes after its customer's others, which news alone shouldn't make it do.
   is_edited = customer != owed.customer
@@ -31,6 +32,7 @@ fn revise(owed: Expected, customer: Str, entry: Entry, news: TypedNews) {
 
   state.change(books => {
     id = if is_edited { books.revise_invoice(invoice.id, customer, entry) } else { invoice.id }
+    books.set_promise(id, promised, today)
     if payment is some(paid) { books.record_payment(id, paid, today) }
   }) catch refusal {
     fail Problem { message: explain(refusal) }
@@ -44,6 +46,7 @@ fn explain(refusal: Refusal) -> Text {
     :not_above_paid(paid) => "The amount has to be more than the {pounds(paid)} that’s been paid."
     :more_than_left(left) => "That payment is more than the {pounds(left)} that’s left."
     :future_payment => "A payment can’t be dated after today."
+    :past_promise => "A new promise can’t be for a day that has passed."
   }
 }
 

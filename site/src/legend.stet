@@ -15,7 +15,7 @@ pub view Legend() {
       <li><Mark status={status}/><span><b>"{status.label}: "</b>{meaning(status)}</span></li>
     }
     <li><span class="swatch usual"></span>"From the due date to when they usually pay"</li>
-    <li><span class="swatch slowest"></span>"On to the slowest that they’ve been"</li>
+    <li><span class="swatch slowest"></span>"On to the latest that the plan allows"</li>
     <li><span class="swatch safe"></span>"A safe day for the chosen bill"</li>
     <li><span class="swatch squeezes"></span>"A day that would put a later bill at risk"</li>
     <li><span class="swatch unsafe"></span>"A day on which it wouldn’t be safe"</li>

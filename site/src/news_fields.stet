@@ -7,7 +7,7 @@ import ./typed { TypedNews }
 import ./wording { amount_owed }
 
 pub fn first_news(invoice: Invoice) -> TypedNews {
-  TypedNews { amount_paid: figures(invoice.amount), day_paid: date_of(state.today) }
+  TypedNews { amount_paid: figures(invoice.amount), day_paid: date_of(state.today), promised: invoice.promised.map(day => date_of(day)) }
 }
 
 pub view NewsFields(invoice: Invoice, edit news: TypedNews, autofocus: Bool) {
@@ -23,6 +23,18 @@ pub view NewsFields(invoice: Invoice, edit news: TypedNews, autofocus: Bool) {
         <label>"Day it came" <input type="date" value={edit @news.day_paid}/></label>
       </div>
     }
+    <div class="promise">
+      <label>"Promised by" <input type="date" value={edit @news.promised}/></label>
+      // Not every phone's date picker can be emptied.
+      <button
+        type="button"
+        aria-label="Clear the promise"
+        disabled={@news.promised is none}
+        on.click={@news.promised = none}
+      >
+        "Clear"
+      </button>
+    </div>
   </div>
 }
 

@@ -56,6 +56,11 @@ pub fn type_payment(tab: BrowserTab, amount: Str, day: Str) {
   tab.type("Day it came", day)
 }
 
+pub fn save_promise(tab: BrowserTab, day: Str) {
+  tab.type("Promised by", day)
+  tab.click("Save")
+}
+
 // Goes to one of the lists, and reads it.
 pub fn rows_of(tab: BrowserTab, screen: Str) -> List<Text> {
   tab.click(role(:tab, screen))

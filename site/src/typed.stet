@@ -28,7 +28,7 @@ pub fn TypedEntry.to_entry(self) -> Entry {
 }
 
 // What she has heard about an invoice, as its form holds it.
-pub data TypedNews { is_paying: Bool = false, amount_paid: Text = "", day_paid: time.Date? = none }
+pub data TypedNews { is_paying: Bool = false, amount_paid: Text = "", day_paid: time.Date? = none, promised: time.Date? = none }
 
 pub fn TypedNews.to_payment(self) -> Payment? {
   if not @is_paying { return none }
@@ -38,6 +38,14 @@ pub fn TypedNews.to_payment(self) -> Payment? {
   day = read_day(@day_paid)
     else fail Problem { message: "Give the day that the payment came, in a year from 2000 to 2099." }
   Payment { amount, day }
+}
+
+pub fn TypedNews.to_promise(self) -> BookDay? {
+  if @promised is none { return none }
+
+  day = read_day(@promised)
+    else fail Problem { message: "Give the day that they promised, in a year from 2000 to 2099." }
+  day
 }
 
 fn read_amount(typed: Str) -> Amount? { Amount.of(try money.parse(typed)) }

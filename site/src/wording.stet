@@ -103,8 +103,13 @@ pub fn amount_owed(invoice: Invoice) -> Text {
   "{pounds(invoice.amount)} left of {pounds(invoice.whole())}"
 }
 
-// The days between which an invoice should be paid.
+// When an invoice should be paid, and then any promise.
 pub fn arrival(expected: Expected, today: Day) -> Text {
+  promised = expected.invoice.promised else return arrival_days(expected, today)
+  "{arrival_days(expected, today)}. Promised by {short_date(promised, today)}"
+}
+
+fn arrival_days(expected: Expected, today: Day) -> Text {
   due = expected.invoice.due
   latest = expected.latest else return "{(today - due).with_noun("day", "days")} overdue"
   "Due {short_date(due, today)}, latest {short_date(latest, today)}"
