@@ -69,6 +69,7 @@ pub type Books {
     receive_invoice,
     record_payment,
     set_promise,
+    set_dispute,
     write_off_invoice,
     clear_write_off,
   ] { @customers == old @customers }
@@ -76,7 +77,7 @@ pub type Books {
   claim every method except [revise_customer, remove_customer, receive_invoice, record_payment] {
     keeps_histories(old @customers, @customers)
   }
-  claim every method except [remove_customer, record_payment, set_promise] {
+  claim every method except [remove_customer, record_payment, set_promise, set_dispute] {
     alters_no_invoice(old @customers, @customers, old @next_id)
   }
   // Nor is a write-off made or forgotten, not even when they pay or their history is edited.
@@ -509,7 +510,11 @@ pub fn Books.remove_invoice(edit self, id: Int) {
 }
 
 // Why a change to an invoice isn't made.
-pub type Refusal = not_above_paid(paid: Pence) | more_than_left(left: Pence) | future_payment | past_promise
+pub type Refusal =
+  | not_above_paid(paid: Pence)
+  | more_than_left(left: Pence)
+  | future_payment
+  | past_promise
 
 // The invoice is entered afresh, since it may now be another customer's. Returns its new id.
 pub fn Books.revise_invoice(edit self, id: Int, customer_name: Str, entry: Entry) -> ignorable Int {
@@ -584,7 +589,7 @@ spec fn has_paid(was: Customer, now: Customer, at: Int, payment: Payment) -> Boo
   invoice = was.invoices[at]
   if payment.amount == invoice.amount {
     return now.invoices == was.invoices.without(at)
-      and now.history == was.history + [invoice.days_late(payment.day)]
+      and now.history == history_after(was, invoice, payment.day)
       and now == Customer { ..was, invoices: now.invoices, history: now.history }
   }
 
@@ -593,6 +598,10 @@ spec fn has_paid(was: Customer, now: Customer, at: Int, payment: Payment) -> Boo
     and rest.payments == invoice.payments + [payment]
     and rest == Invoice { ..invoice, amount: rest.amount, payments: rest.payments }
     and differs_only_at(was, now, at)
+}
+
+spec fn history_after(was: Customer, cleared: Invoice, day: BookDay) -> [DaysLate] {
+  if cleared.is_disputed { was.history } else { was.history + [cleared.days_late(day)] }
 }
 
 spec fn differs_only_at(was: Customer, now: Customer, at: Int) -> Bool {
@@ -615,7 +624,7 @@ pub fn Books.receive_invoice(edit self, id: Int, today: BookDay) {
   claim every i, customer in old @customers {
     every invoice in customer.invoices {
       if invoice.id == id {
-        @customers[i].history == customer.history + [invoice.days_late(today)]
+        @customers[i].history == history_after(customer, invoice, today)
       }
     }
   }
@@ -658,7 +667,27 @@ pub fn Books.set_promise(edit self, id: Int, day: BookDay?, today: BookDay) {
   invoice.promised = day
 }
 
-// Gives up on an overdue invoice. Unlike deleting it, this remembers how late it was.
+pub fn Books.set_dispute(edit self, id: Int, is_disputed: Bool) {
+  claim @customers.size == old @customers.size
+  claim every i, was in old @customers {
+    every at, invoice in was.invoices {
+      if invoice.id == id {
+        differs_only_at(was, @customers[i], at)
+          and @customers[i].invoices[at] == Invoice { ..invoice, is_disputed }
+      }
+    }
+  }
+
+  claim every i, was in old @customers {
+    @customers[i] == was or any invoice in was.invoices { invoice.id == id }
+  }
+
+  (payer, at) = @find_invoice(id) else return
+  @customers[payer].invoices[at].is_disputed = is_disputed
+}
+
+// Gives up on an overdue invoice. Unlike deleting it, this remembers how late it was, unless it was
+// in dispute.
 pub fn Books.write_off_invoice(edit self, id: Int, today: BookDay) {
   claim @customers.size == old @customers.size
 
@@ -668,7 +697,11 @@ pub fn Books.write_off_invoice(edit self, id: Int, today: BookDay) {
       if invoice.id == id and invoice.due < today {
         now = @customers[i]
         now.invoices == was.invoices.without(at)
-          and now.written_off == max(was.written_off else 0, today - invoice.due)
+          and (if invoice.is_disputed {
+            now.written_off == was.written_off
+          } else {
+            now.written_off == max(was.written_off else 0, today - invoice.due)
+          })
           and now == Customer { ..was, invoices: now.invoices, written_off: now.written_off }
       }
     }
@@ -683,6 +716,7 @@ pub fn Books.write_off_invoice(edit self, id: Int, today: BookDay) {
 
   edit customer = @customers[payer]
   invoice = customer.invoices.remove(at)
+  if invoice.is_disputed { return }
   customer.written_off = max(customer.written_off else 0, today - invoice.due)
 }
 

@@ -21,6 +21,7 @@ pub data Invoice {
   due: BookDay,
   payments: List<Payment> = [],
   promised: BookDay? = none,
+  is_disputed: Bool = false,
 } where amount + payments.sum(payment => payment.amount) <= max_pence
 
 // `history` says how late each past invoice was paid, and `invoices` are those still unpaid.
@@ -35,7 +36,8 @@ pub data Customer {
 }
 
 // An unpaid invoice, with the last day on which it should arrive. That's none once it's later than
-// its customer has ever been, since their habits then say nothing about it.
+// its customer has ever been, or while it's in dispute, since their habits then say nothing
+// about it.
 pub data Expected { invoice: Invoice, customer: Text, phone: Text, usual: Day?, latest: Day? }
 
 pub fn Invoice.is_overdue(self, today: Day) -> Bool { @due < today }
@@ -58,7 +60,8 @@ pub fn Invoice.days_late(self, day: BookDay) -> DaysLate {
   max(max(latest.day, day) - @due, 0)
 }
 
-// Takes a payment off one of their invoices. Only the one that clears it joins their history.
+// Takes a payment off one of their invoices. Only the one that clears it joins their history, and
+// not if it was in dispute.
 pub fn Customer.take_payment(edit self, at: Size, payment: Payment) {
   require at < @invoices.size and payment.amount <= @invoices[at].amount
 
@@ -70,7 +73,7 @@ pub fn Customer.take_payment(edit self, at: Size, payment: Payment) {
   }
 
   cleared = @invoices.remove(at)
-  @history.push(cleared.days_late(payment.day))
+  if not cleared.is_disputed { @history.push(cleared.days_late(payment.day)) }
 }
 
 pub fn Customer.slowest_on_record(self) -> Int {
@@ -84,13 +87,15 @@ pub fn Customer.slowest_on_record(self) -> Int {
   @history.max() else assumed_days_late
 }
 
-// An invoice that's overdue now is evidence too.
+// An invoice that's overdue now is evidence too, unless it's in dispute.
 pub fn Customer.slowest_so_far(self, today: Day) -> Int {
   claim result >= @slowest_on_record()
-  claim every invoice in @invoices { today - invoice.due <= result }
-  claim result == @slowest_on_record() or any invoice in @invoices { result == today - invoice.due }
+  claim every invoice in @invoices { invoice.is_disputed or today - invoice.due <= result }
+  claim result == @slowest_on_record()
+    or any invoice in @invoices { not invoice.is_disputed and result == today - invoice.due }
 
-  oldest = @invoices.min_by(invoice => invoice.due) else return @slowest_on_record()
+  undisputed = @invoices.filter(invoice => not invoice.is_disputed)
+  oldest = undisputed.min_by(invoice => invoice.due) else return @slowest_on_record()
   max(@slowest_on_record(), today - oldest.due)
 }
 
@@ -99,7 +104,7 @@ pub fn Customer.has_a_habit(self) -> Bool { @history.size >= payments_for_a_habi
 // How many days their invoices are stretched by. Only their record says which are counted at all.
 pub fn Customer.slowest(self, today: Day) -> Int {
   claim result >= @slowest_on_record()
-  claim every invoice in @invoices { today - invoice.due <= result }
+  claim every invoice in @invoices { invoice.is_disputed or today - invoice.due <= result }
   claim if @history.size < 3 { result >= 30 }
   claim if @written_off is some(late) { result >= late }
   claim result == @slowest_so_far(today)
@@ -125,9 +130,10 @@ pub spec fn Customer.accounts_for(self, one: Expected, today: Day) -> Bool {
     and one.customer == @name
     and one.phone == @phone
     and match one.latest {
-      some(latest) => today - one.invoice.due <= @slowest_on_record()
+      some(latest) => not one.invoice.is_disputed
+        and today - one.invoice.due <= @slowest_on_record()
         and latest == @latest_for(one.invoice, today)
-      none => today - one.invoice.due > @slowest_on_record()
+      none => one.invoice.is_disputed or today - one.invoice.due > @slowest_on_record()
     }
 }
 
@@ -143,7 +149,8 @@ pub fn Customer.expected(self, today: Day) -> List<Expected> {
   }
 
   claim every expected in result {
-    (expected.latest is none) == (today - expected.invoice.due > @slowest_on_record())
+    (expected.latest is none)
+      == (expected.invoice.is_disputed or today - expected.invoice.due > @slowest_on_record())
   }
 
   claim every expected in result {
@@ -156,7 +163,11 @@ pub fn Customer.expected(self, today: Day) -> List<Expected> {
     customer: @name,
     phone: @phone,
     usual: usual.map(late => invoice.due + late),
-    latest: if invoice.due + on_record < today { none } else { invoice.allowing(slowest) },
+    latest: if invoice.is_disputed or invoice.due + on_record < today {
+      none
+    } else {
+      invoice.allowing(slowest)
+    },
   })
 }
 

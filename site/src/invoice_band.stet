@@ -6,7 +6,7 @@ import ./days { last_planned, short_date }
 import ./editor
 import ./layout { start_of }
 import ./state
-import ./wording { amount_owed, arrival, capitalised }
+import ./wording { amount_owed, arrival, capitalised, disputed_note }
 
 pub view InvoiceBand(expected: Expected) {
   live invoice = expected.invoice
@@ -27,8 +27,10 @@ pub view InvoiceBand(expected: Expected) {
         <Stretch class="bar usual" first={@invoice.due} last={usual}/>
       }
     } else {
-      <Stretch class="bar uncounted" first={state.today} last={last_planned(state.today)}/>
-      <small class="uncounted-note">"Later than ever, so not counted"</small>
+      <Stretch class="bar uncounted" first={@invoice.due} last={last_planned(state.today)}/>
+      <small class="uncounted-note">
+        if @invoice.is_disputed { {disputed_note} } else { "Later than ever, so not counted" }
+      </small>
     }
     if state.calls.first_where(call => call.expected == expected) is some(call) {
       <Deadline bill={call.bill}/>

@@ -33,6 +33,7 @@ fn revise(owed: Expected, customer: Str, entry: Entry, news: TypedNews) {
   state.change(books => {
     id = if is_edited { books.revise_invoice(invoice.id, customer, entry) } else { invoice.id }
     books.set_promise(id, promised, today)
+    books.set_dispute(id, news.is_disputed)
     if payment is some(paid) { books.record_payment(id, paid, today) }
   }) catch refusal {
     fail Problem { message: explain(refusal) }
@@ -93,7 +94,8 @@ pub view InvoiceForm(existing: Expected?, is_for_call: Bool = false) {
       <NewsFields invoice={invoice} news={edit @news} autofocus={is_for_call}/>
       if invoice.is_overdue(state.today) {
         <WriteOffButton
-          has_unsaved_news={@news.is_paying}
+          is_disputed={invoice.is_disputed}
+          has_unsaved_news={@news.is_paying or @news.is_disputed != invoice.is_disputed}
           on.write_off={if editor.may_go_ahead() { write_off() }}
         />
       }
@@ -101,8 +103,8 @@ pub view InvoiceForm(existing: Expected?, is_for_call: Bool = false) {
   </FormDialog>
 }
 
-// A write-off goes by the saved invoice, so it would lose a payment that's only been typed.
-view WriteOffButton(has_unsaved_news: Bool, on.write_off) {
+// A write-off goes by the saved invoice, so it would miss a payment or a dispute that isn't saved.
+view WriteOffButton(is_disputed: Bool, has_unsaved_news: Bool, on.write_off) {
   <div class="stack" style.--gap="0.35rem">
     <button
       type="button"
@@ -115,6 +117,8 @@ view WriteOffButton(has_unsaved_news: Bool, on.write_off) {
     <small id="write-off-hint">
       if has_unsaved_news {
         "Save first, and then write off what’s left."
+      } else if is_disputed {
+        "For a debt that won’t be paid. It’s in dispute, so it won’t count against them."
       } else {
         "For a debt that won’t be paid. Unlike Delete, it remembers how late they were."
       }

@@ -6,7 +6,7 @@ import ./days { clear_date }
 import ./ledger { Ledger, PaidButton, RowButtons }
 import ./money { pounds }
 import ./state
-import ./wording { amount_owed, capitalised }
+import ./wording { amount_owed, capitalised, disputed_note }
 
 data Row { owed: Expected }
 Row is fields.Fields
@@ -47,6 +47,7 @@ view Cell(expected: Expected, field: Str) {
     "owed.invoice.job" => <strong>{capitalised(invoice.job)}</strong>
     "owed.customer" => "{expected.customer}"
     "owed.invoice.due" => "{clear_date(invoice.due, state.today)}"
+    "owed.latest" if invoice.is_disputed => "{disputed_note}"
     "owed.latest" => "{expected.latest.map(day => clear_date(day, state.today)) else "Not counted on"}"
     "owed.invoice.amount" => "{amount_owed(invoice)}"
     else => {

@@ -7,7 +7,12 @@ import ./typed { TypedNews }
 import ./wording { amount_owed }
 
 pub fn first_news(invoice: Invoice) -> TypedNews {
-  TypedNews { amount_paid: figures(invoice.amount), day_paid: date_of(state.today), promised: invoice.promised.map(day => date_of(day)) }
+  TypedNews {
+    amount_paid: figures(invoice.amount),
+    day_paid: date_of(state.today),
+    promised: invoice.promised.map(day => date_of(day)),
+    is_disputed: invoice.is_disputed,
+  }
 }
 
 pub view NewsFields(invoice: Invoice, edit news: TypedNews, autofocus: Bool) {
@@ -35,6 +40,7 @@ pub view NewsFields(invoice: Invoice, edit news: TypedNews, autofocus: Bool) {
         "Clear"
       </button>
     </div>
+    <label class="tick"><input type="checkbox" checked={edit @news.is_disputed}/>"In dispute"</label>
   </div>
 }
 

@@ -40,7 +40,8 @@ pub proof fn nothing_bounces_up_to_a_safe_bill(
 }
 
 // The same promise, all the way from the books. Let each customer pay no later than their slowest,
-// or than a later day that they've promised, or never pay an invoice that's already later than their record.
+// or than a later day that they've promised, or never pay an invoice that's in dispute or already
+// later than their record.
 pub proof fn the_books_can_meet_a_safe_bill(
   books: Books,
   today: BookDay,
@@ -52,7 +53,7 @@ pub proof fn the_books_can_meet_a_safe_bill(
   require books.bills.has(earlier) and earlier.day(today) <= safe.day(today)
   require every customer in books.customers {
     every invoice in customer.invoices {
-      today - invoice.due > customer.slowest_on_record()
+      invoice.is_disputed or today - invoice.due > customer.slowest_on_record()
         or arrival(invoice) <= customer.latest_for(invoice, today)
     }
   }

@@ -28,7 +28,13 @@ pub fn TypedEntry.to_entry(self) -> Entry {
 }
 
 // What she has heard about an invoice, as its form holds it.
-pub data TypedNews { is_paying: Bool = false, amount_paid: Text = "", day_paid: time.Date? = none, promised: time.Date? = none }
+pub data TypedNews {
+  is_paying: Bool = false,
+  amount_paid: Text = "",
+  day_paid: time.Date? = none,
+  promised: time.Date? = none,
+  is_disputed: Bool = false,
+}
 
 pub fn TypedNews.to_payment(self) -> Payment? {
   if not @is_paying { return none }

@@ -111,9 +111,15 @@ pub fn arrival(expected: Expected, today: Day) -> Text {
 
 fn arrival_days(expected: Expected, today: Day) -> Text {
   due = expected.invoice.due
-  latest = expected.latest else return "{(today - due).with_noun("day", "days")} overdue"
-  "Due {short_date(due, today)}, latest {short_date(latest, today)}"
+  if expected.latest is some(latest) {
+    return "Due {short_date(due, today)}, latest {short_date(latest, today)}"
+  }
+
+  if due >= today { return "Due {short_date(due, today)}" }
+  "{(today - due).with_noun("day", "days")} overdue"
 }
+
+pub const disputed_note = "In dispute, so not counted"
 
 // Whether she's chasing a debt or only asking for a prompt payment.
 pub fn standing(invoice: Invoice, today: Day) -> Text {
