@@ -41,6 +41,12 @@ pub fn verdict(plan: Forecast, bill: Bill) -> Verdict {
     }
   }
 
+  // It keeps to those that are promised in time if they'd do, or else to the hopeful if they would.
+  claim if result is :clash(clash) {
+    keeps_to(clash, plan.in_doubt(day_paid), one => one.is_promised_for(day_paid, plan.today))
+      and keeps_to(clash, plan.in_doubt(day_paid), one => is_hopeful(one, day_paid, plan.today))
+  }
+
   // She's only told that ringing round won't do when it won't, and by how much.
   claim if result is :short(lacking) {
     lacking > 0
@@ -54,13 +60,43 @@ pub fn verdict(plan: Forecast, bill: Bill) -> Verdict {
   day = bill.day(plan.today)
   (gap, in_doubt) = (-plan.spare(day), plan.in_doubt(day))
   if total(in_doubt) < gap { return :short(gap - total(in_doubt)) }
-  :clash(close_gap(gap, in_doubt))
+  :clash(close_gap(gap, likeliest(gap, in_doubt, day, plan.today)))
 }
 
 fn total(expected: [Expected]) -> Pence { expected.sum(one => one.invoice.amount) }
 
 // The same sum for claims, where it can't overflow.
 spec fn worth(expected: [Expected]) -> Int { expected.sum(one => one.invoice.amount) }
+
+// Whether a clash names only invoices of this kind, if there are enough of them to cover it.
+spec fn keeps_to(clash: Clash, in_doubt: [Expected], is_of_kind: fn(Expected) -> Bool) -> Bool {
+  if worth(in_doubt.filter(is_of_kind)) >= clash.gap {
+    clash.needed.all(is_of_kind) and clash.instead.all(is_of_kind)
+  }
+}
+
+// Whether it's promised in time for a bill on this day, or is counted and not promised too late.
+fn is_hopeful(one: Expected, day: Day, today: Day) -> Bool {
+  claim result == match one.invoice.promised {
+    some(promised) => promised < day and (promised >= today or one.latest is not none)
+    none => one.latest is not none
+  }
+
+  match one.invoice.promise_for(day, today) {
+    some(:in_time) => true
+    some(:too_late) => false
+    some(:broken) | none => one.latest is not none
+  }
+}
+
+// A bad debt is only asked for if better prospects wouldn't do.
+fn likeliest(gap: Pence, in_doubt: [Expected], day: Day, today: Day) -> List<Expected> {
+  promised = in_doubt.filter(one => one.is_promised_for(day, today))
+  if total(promised) >= gap { return promised }
+
+  hopeful = in_doubt.filter(one => is_hopeful(one, day, today))
+  if total(hopeful) >= gap { hopeful } else { in_doubt }
+}
 
 // If one invoice is enough, it's fairest to ask for the one that has been due longest.
 fn close_gap(gap: Pence, in_doubt: [Expected]) -> Clash {

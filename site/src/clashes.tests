@@ -1,4 +1,4 @@
-import ./fixtures { Sketch, bill, owed, plan_of, today }
+import ./fixtures { Few, Sketch, bill, owed, plan_of, promised_by, today }
 
 fn jobs(expected: [Expected]) -> List<Text> { expected.map(one => one.invoice.job) }
 
@@ -26,6 +26,35 @@ test "otherwise as few are asked for as will do" {
   expect jobs(two.needed) == ["orchard", "pond"]
   :clash(three) = wages_verdict(1300) else panic("it should clash")
   expect jobs(three.needed) == ["orchard", "pond", "hedge"]
+}
+
+// What's needed, and what would do instead, for Friday's wages.
+fn picks(pounds: Int) -> (List<Text>, List<Text>) {
+  plan = plan_of(0, [bill("wages", :wages, pounds, 4)], expected: [
+    owed("bad debt", 5000, -400, none),
+    promised_by(owed("too late", 4000, -9, 9), 4),
+    promised_by(owed("broken", 700, -8, 9), -1),
+    owed("counted", 800, -7, 9),
+    promised_by(owed("uncounted", 200, -6, none), 0),
+    promised_by(owed("promised", 300, -5, 9), 3),
+    promised_by(owed("not yet due", 9000, 4, 9), 3),
+  ])
+  :clash(clash) = verdict(plan, plan.bills[0]) else panic("it should clash")
+  (jobs(clash.needed), jobs(clash.instead))
+}
+
+test "a clash keeps to what's promised in time, if that would cover it" {
+  expect picks(200) == (["uncounted"], ["promised"])
+  expect picks(500) == (["promised", "uncounted"], [])
+}
+
+test "then it takes in what's counted, unless that's promised too late" {
+  expect picks(501) == (["broken"], ["counted"])
+  expect picks(2000) == (["counted", "broken", "promised", "uncounted"], [])
+}
+
+test "only then does it ask for a bad debt, or what's promised too late" {
+  expect picks(2001) == (["bad debt"], ["too late"])
 }
 
 test "an invoice that isn't due before the bill is no help" {
@@ -87,4 +116,14 @@ test "nor is any bill then shorter than if everyone had paid on time" (sketch: S
   var prompt = sketch.plan()
   for edit one in prompt.expected { one.latest = one.invoice.due }
   expect plan.bills.all(one => plan.shortfall(one) <= prompt.shortfall(one))
+}
+
+test "promises don't stop the calls from settling every clash" (sketch: Sketch, days: List<Few?>) {
+  var promised = sketch.plan()
+  for i, day in days[..min(days.size, promised.expected.size)] {
+    promised.expected[i].invoice.promised = day.map(ahead => today + ahead - 1)
+  }
+
+  plan = once_answered(promised)
+  expect plan.bills.all(one => verdict(plan, one) is not :clash(_))
 }

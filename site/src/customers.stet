@@ -45,6 +45,19 @@ pub fn Invoice.is_overdue(self, today: Day) -> Bool { @due < today }
 // Its latest day, if it's paid this late. A promise isn't money, so it can only put that day off.
 fn Invoice.allowing(self, days_late: Int) -> Day { max(@due + days_late, @promised else @due) }
 
+pub type Promise = in_time | too_late | broken
+
+// How its promise stands to a bill on this day, if it has one.
+pub fn Invoice.promise_for(self, day: Day, today: Day) -> Promise? {
+  claim (result is none) == (@promised is none)
+  claim if @promised is some(promised) {
+    (result == :in_time) == (today <= promised < day) and (result == :too_late) == (promised >= day)
+  }
+
+  promised = try @promised
+  if promised >= day { :too_late } else if promised < today { :broken } else { :in_time }
+}
+
 pub fn Invoice.paid(self) -> Pence { @payments.sum(payment => payment.amount) }
 
 pub fn Invoice.whole(self) -> Pence { @amount + @paid() }
@@ -179,6 +192,10 @@ pub fn Expected.is_in_doubt_for(self, day: Day) -> Bool {
   claim result == (@invoice.due < day and day <= (@latest else day))
 
   @invoice.due < day and not @is_sure_before(day)
+}
+
+pub fn Expected.is_promised_for(self, day: Day, today: Day) -> Bool {
+  @invoice.promise_for(day, today) == :in_time
 }
 
 // Reads a history such as "6, 12, 9". A payment that came early counts as on time.

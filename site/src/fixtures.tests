@@ -21,6 +21,11 @@ pub fn owed(job: Str, pounds: Int, due: Int, latest: Int?) -> Expected {
   }
 }
 
+pub fn promised_by(take one: Expected, day: Int) -> Expected {
+  one.invoice.promised = today + day
+  one
+}
+
 // Each bill and invoice gets its position as its id.
 pub fn plan_of(
   spending: Int,

@@ -24,7 +24,9 @@ pub view NewsFields(invoice: Invoice, edit news: TypedNews, autofocus: Bool) {
     </label>
     if @news.is_paying {
       <div class="pair">
-        <label>"Amount paid in £" <input inputmode="decimal" value={edit @news.amount_paid}/></label>
+        <label>
+          "Amount paid in £" <input inputmode="decimal" value={edit @news.amount_paid}/>
+        </label>
         <label>"Day it came" <input type="date" value={edit @news.day_paid}/></label>
       </div>
     }
@@ -40,7 +42,9 @@ pub view NewsFields(invoice: Invoice, edit news: TypedNews, autofocus: Bool) {
         "Clear"
       </button>
     </div>
-    <label class="tick"><input type="checkbox" checked={edit @news.is_disputed}/>"In dispute"</label>
+    <label class="tick">
+      <input type="checkbox" checked={edit @news.is_disputed}/>"In dispute"
+    </label>
   </div>
 }
 

@@ -53,7 +53,8 @@ pub proof fn the_books_can_meet_a_safe_bill(
   require books.bills.has(earlier) and earlier.day(today) <= safe.day(today)
   require every customer in books.customers {
     every invoice in customer.invoices {
-      invoice.is_disputed or today - invoice.due > customer.slowest_on_record()
+      invoice.is_disputed
+        or today - invoice.due > customer.slowest_on_record()
         or arrival(invoice) <= customer.latest_for(invoice, today)
     }
   }

@@ -41,8 +41,10 @@ pub fn TypedNews.to_payment(self) -> Payment? {
 
   amount = read_amount(@amount_paid)
     else fail Problem { message: "Give a payment above zero, such as 1,250 or 99.50." }
-  day = read_day(@day_paid)
-    else fail Problem { message: "Give the day that the payment came, in a year from 2000 to 2099." }
+  day = read_day(@day_paid) else fail Problem {
+    message: "Give the day that the payment came, in a year from 2000 to 2099.",
+  }
+
   Payment { amount, day }
 }
 
