@@ -2,14 +2,19 @@
 import icons { Icon }
 import ./clashes { Call }
 import ./editor { AddButton }
-import ./money { pounds }
 import ./state
-import ./wording { bill_phrase, deadline, standing }
+import ./wording { call_sentences, standing }
 
 pub view CallsPanel() {
+  live first_promised = state.calls.find_where(call => call.is_promised(state.today))
+
   <section class="panel" id="calls">
     <h3>"Whom to ring"</h3>
-    for call in state.calls key call.expected.invoice.id { <CallCard call={call}/> }
+    // It's one list, so that a card keeps the focus when a promise moves it.
+    for at, call in state.calls key call.expected.invoice.id {
+      if at == @first_promised { <h3 class="promised">"Promised"</h3> }
+      <CallCard call={call}/>
+    }
     if state.calls.is_empty() {
       if state.plan.planned_bills().all(bill => state.plan.is_covered(bill)) {
         <p>"Nobody. No bill is waiting on late money."</p>
@@ -21,13 +26,11 @@ pub view CallsPanel() {
 }
 
 view CallCard(call: Call) {
-  (expected, amount) = (call.expected, pounds(call.expected.invoice.amount))
+  expected = call.expected
 
   <article class="call">
     <strong>{expected.customer}</strong>
-    <p>
-      "Ask for {amount} {deadline(call.bill, state.today)}, {call.purpose.phrase} {bill_phrase(call.bill, state.today)}."
-    </p>
+    for sentence in call_sentences(call, state.today) { <p>{sentence}</p> }
     <small>{standing(expected.invoice, state.today)}</small>
     if Href.tel(expected.phone) is some(link) {
       <a class="button" href={link} aria-label="Ring {expected.customer} on {expected.phone}">

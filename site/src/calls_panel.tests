@@ -1,7 +1,10 @@
-import test_tabs { BrowserTab, css }
+import test_tabs { BrowserTab, css, open_tab, wait }
 import ./books { Books, Entry }
 import ./fixtures { today }
-import ./pages { days_marked, headline, headline_details, open_with }
+import ./pages {
+  days_marked, headline, headline_details, invoice_captions, open_with, opening_headline,
+  save_promise,
+}
 
 with test_tabs
 
@@ -87,4 +90,113 @@ test "a short bill whose day has passed asks for what's due today, right away" {
   books.add_bill(:wages, Entry { name: "wages", amount: 1860_00, due: today - 3 })
   books.add_invoice("Ashby", Entry { name: "hedge", amount: 4200_00, due: today })
   expect requests(open_on_phone(books)) == ["Ask for £4,200 right away, towards today’s wages."]
+}
+
+// The headings, and each card's customer and sentences.
+fn cards(tab: BrowserTab) -> List<Text> { tab.texts(css("#calls :is(h3, strong, p)"))[1..] }
+
+const not_in_yet = "That’s been promised, but isn’t in yet."
+const school = "Ask for £5,600 by Monday 22 March, to cover the plant order on Tuesday 23 March."
+
+fn promise_the_orchard() -> BrowserTab {
+  tab = open_tab("/")
+  tab.click("Record what they said: orchard job")
+  save_promise(tab, "2027-03-04")
+  tab
+}
+
+test "a card that's promised in time goes last, and the plan doesn't count on it" {
+  tab = promise_the_orchard()
+  expect invoice_captions(tab)[1]
+    == "Orchard job £4,200 Due 24 Feb, latest 10 Mar. Promised by 4 Mar"
+  expect tab.is_visible("Wages, Fri 5 Mar: Clash")
+    and tab.is_visible("Move to first safe day Wed 24 Mar")
+  expect headline(tab) == opening_headline and headline_details(tab)[0] == not_in_yet
+  expect cards(tab) == [
+    "Brookfield School",
+    school,
+    "Promised",
+    "Margaret Ashby",
+    "£4,200 promised by 4 Mar, in time for Friday’s wages.",
+  ]
+  expect tab.is_focused("Record what they said: orchard job")
+}
+
+test "a promise holds on its own day, and the day after she's to ring again" {
+  tab = promise_the_orchard()
+  wait(72h)
+  expect cards(tab).last() == "£4,200 promised by 4 Mar, in time for tomorrow’s wages."
+  wait(24h)
+  expect not headline_details(tab).has(not_in_yet)
+  expect cards(tab) == [
+    "Margaret Ashby",
+    "Ask for £4,200 right away, to cover today’s wages.",
+    "Promised by 4 Mar, and it hasn’t come.",
+    "Brookfield School",
+    school,
+  ]
+}
+
+fn open_with_a_bad_debt() -> BrowserTab {
+  var books = fridays_wages()
+  books.add_customer("Varley", "", [5, 3, 4])
+  books.add_invoice("Varley", Entry { name: "wall", amount: 2000_00, due: today - 90 })
+  books.add_customer("Ashby", "", [2, 8, 3])
+  books.add_invoice("Ashby", Entry { name: "lawn", amount: 1000_00, due: today - 1 })
+  books.add_invoice("Ashby", Entry { name: "path", amount: 900_00, due: today + 1 })
+  open_with(books)
+}
+
+const wall = "Wall £2,000 90 days overdue"
+
+fn ask(amount: Str) -> Text { "Ask for {amount} by Thursday, to cover Friday’s wages." }
+
+test "a good payer is rung ahead of a bad debt, unless their promise is too late" {
+  tab = open_with_a_bad_debt()
+  expect cards(tab) == ["Ashby", ask("£1,000"), "Ashby", ask("£900")]
+  expect not tab.has_text(css(".headline"), "wall")
+  tab.click("Record what they said: path")
+  save_promise(tab, "2027-03-05")
+  expect cards(tab) == ["Varley", ask("£2,000")] and tab.has_text(css(".headline"), "wall")
+}
+
+test "a bad debt that's promised in time is all that's asked for, and still isn't counted" {
+  tab = open_with_a_bad_debt()
+  tab.click(wall)
+  if each(false, true) { tab.click("In dispute") }
+  save_promise(tab, "2027-03-03")
+  expect cards(tab)
+    == ["Promised", "Varley", "£2,000 promised by 3 Mar, in time for Friday’s wages."]
+  expect tab.count(css(".bar.uncounted")) == 1 and tab.is_visible("Wages, Fri 5 Mar: Clash")
+}
+
+test "the headline doesn't say that it's been promised when only some has" {
+  tab = open_with_a_bad_debt()
+  tab.click("Record what they said: lawn")
+  save_promise(tab, "2027-03-03")
+  expect not headline_details(tab).has(not_in_yet)
+  tab.click("Record what they said: path")
+  save_promise(tab, "2027-03-02")
+  expect headline_details(tab).has(not_in_yet)
+  expect requests(tab) == [
+    "£1,000 promised by 3 Mar, in time for Friday’s wages.",
+    "£900 promised by 2 Mar, in time for Friday’s wages.",
+  ]
+}
+
+test "a short bill asks as before, and its cards say what's been said" {
+  tab = open_with(ashbys_books(4))
+  tab.click("Record what they said: hedge")
+  save_promise(tab, "2027-03-04")
+  tab.click("Record what they said: orchard job")
+  tab.click("In dispute")
+  save_promise(tab, "2027-03-05")
+  expect headline(tab) == just_short and not headline_details(tab).has(not_in_yet)
+  expect requests(tab) == [
+    "Ask for £1,500 by Thursday, towards Friday’s wages.",
+    "Promised by 5 Mar, which is too late.",
+    "In dispute.",
+    "Ask for £340 by Thursday, towards Friday’s wages.",
+    "£4,200 promised by 4 Mar, in time for Friday’s wages.",
+  ]
 }

@@ -159,6 +159,20 @@ pub table Purpose | phrase: Str {
 // An invoice to chase, and the first bill that asks for it.
 pub data Call { expected: Expected, bill: Bill, purpose: Purpose }
 
+pub fn Call.is_promised(self, today: Day) -> Bool {
+  @expected.is_promised_for(@bill.day(today), today)
+}
+
+// Those who have promised in time needn't be rung again yet, so they go last.
+pub fn promised_last(listed: [Call], today: Day) -> List<Call> {
+  claim is_permutation(result, listed)
+  claim every i in 1..result.size {
+    if result[i - 1].is_promised(today) { result[i].is_promised(today) }
+  }
+
+  listed.sorted_by(call => call.is_promised(today))
+}
+
 pub spec fn asked_by(plan: Forecast, bill: Bill) -> List<Expected> {
   match verdict(plan, bill) {
     :clash(clash) => clash.needed

@@ -69,8 +69,10 @@ test "a disputed invoice that isn't due yet isn't counted, and isn't called over
   expect invoice_captions(tab) == [snag, "Patio £3,000 Due 8 Mar"]
   expect tab.texts(css(".uncounted-note")) == [not_counted, not_counted]
   expect tab.is_visible("Wages, Fri 19 Mar: Clash")
-  expect tab.texts(css(".call p"))
-    == ["Ask for £3,000 by Thursday 18 March, to cover the wages on Friday 19 March."]
+  expect tab.texts(css(".call p")) == [
+    "Ask for £3,000 by Thursday 18 March, to cover the wages on Friday 19 March.",
+    "In dispute.",
+  ]
 }
 
 test "a dispute outlasts an edit, a part payment, a reload and a copy" {

@@ -31,6 +31,10 @@ test "a promise that's later than its invoice's latest day becomes that day" {
   expect invoice_captions(tab) == [promised_hedge("19 Mar"), bench]
   expect tab.is_visible("Wages, Fri 19 Mar: Clash")
   expect headline_details(tab)[0].starts_with("Otherwise you could be £1,200 short.")
+  expect tab.texts(css(".call p")) == [
+    "Ask for £1,450 by Thursday 18 March, to cover the wages on Friday 19 March.",
+    "Promised by 19 Mar, which is too late.",
+  ]
   expect tab.is_visible("On to the latest that the plan allows")
 
   tab.click(promised_hedge("19 Mar"))

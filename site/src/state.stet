@@ -64,7 +64,7 @@ pub live squeezed: Bill? = if @picked is some(bill)
   none
 }
 
-pub live calls = clashes.calls(@plan)
+pub live calls = clashes.promised_last(clashes.calls(@plan), @today)
 pub live spare_each_day = List.filled_by(days_planned, ahead => @plan.spare(@today + ahead))
 
 // Saves a change, as one step for Undo. If it fails, none of it is saved.

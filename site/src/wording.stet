@@ -1,7 +1,7 @@
 // The sentences in which the page says what it has found.
 import unicode
 import ./bills { Bill }
-import ./clashes { Clash, asks_for_enough, verdict }
+import ./clashes { Call, Clash, asks_for_enough, verdict }
 import ./customers { Customer, Expected, Invoice, assumed_days_late, payments_for_a_habit }
 import ./days { Day, clear_date, near_name, short_date, spoken }
 import ./forecast { Forecast }
@@ -66,6 +66,11 @@ pub fn clash_detail(clash: Clash) -> Text {
   "{risk} {capitalised(jobs(clash.instead, "or"))} would do instead."
 }
 
+pub fn promised_detail(clash: Clash, bill: Bill, today: Day) -> Text? {
+  if not clash.needed.all(one => one.is_promised_for(bill.day(today), today)) { return none }
+  "That’s been promised, but isn’t in yet."
+}
+
 // A short bill's sentence gives the best case, and this gives the worst, if that's different.
 pub fn short_detail(plan: Forecast, bill: Bill) -> Text? {
   :short(at_best) = verdict(plan, bill) else return none
@@ -120,6 +125,27 @@ fn arrival_days(expected: Expected, today: Day) -> Text {
 }
 
 pub const disputed_note = "In dispute, so not counted"
+
+// What to ask for and what has been said about it, or else that it's been promised in time.
+pub fn call_sentences(call: Call, today: Day) -> List<Text> {
+  invoice = call.expected.invoice
+  (amount, bill) = (pounds(invoice.amount), bill_phrase(call.bill, today))
+  var sentences: List<Text> = [
+    "Ask for {amount} {deadline(call.bill, today)}, {call.purpose.phrase} {bill}.",
+  ]
+  if invoice.promised is some(day)
+      and invoice.promise_for(call.bill.day(today), today) is some(promise) {
+    date = short_date(day, today)
+    match promise {
+      :in_time => return ["{amount} promised by {date}, in time for {bill}."]
+      :too_late => sentences.push("Promised by {date}, which is too late.")
+      :broken => sentences.push("Promised by {date}, and it hasn’t come.")
+    }
+  }
+
+  if invoice.is_disputed { sentences.push("In dispute.") }
+  sentences
+}
 
 // Whether she's chasing a debt or only asking for a prompt payment.
 pub fn standing(invoice: Invoice, today: Day) -> Text {
