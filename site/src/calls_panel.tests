@@ -96,6 +96,9 @@ test "a short bill whose day has passed asks for what's due today, right away" {
 fn cards(tab: BrowserTab) -> List<Text> { tab.texts(css("#calls :is(h3, strong, p)"))[1..] }
 
 const not_in_yet = "That’s been promised, but isn’t in yet."
+
+fn says_promised(tab: BrowserTab) -> Bool { tab.has_text(css(".headline"), not_in_yet) }
+
 const school = "Ask for £5,600 by Monday 22 March, to cover the plant order on Tuesday 23 March."
 
 fn promise_the_orchard() -> BrowserTab {
@@ -111,7 +114,8 @@ test "a card that's promised in time goes last, and the plan doesn't count on it
     == "Orchard job £4,200 Due 24 Feb, latest 10 Mar. Promised by 4 Mar"
   expect tab.is_visible("Wages, Fri 5 Mar: Clash")
     and tab.is_visible("Move to first safe day Wed 24 Mar")
-  expect headline(tab) == opening_headline and headline_details(tab)[0] == not_in_yet
+  expect headline(tab) == opening_headline
+  expect tab.texts(css(".headline p span")) == ["Otherwise you could be £1,410 short. {not_in_yet}"]
   expect cards(tab) == [
     "Brookfield School",
     school,
@@ -127,7 +131,7 @@ test "a promise holds on its own day, and the day after she's to ring again" {
   wait(72h)
   expect cards(tab).last() == "£4,200 promised by 4 Mar, in time for tomorrow’s wages."
   wait(24h)
-  expect not headline_details(tab).has(not_in_yet)
+  expect not says_promised(tab)
   expect cards(tab) == [
     "Margaret Ashby",
     "Ask for £4,200 right away, to cover today’s wages.",
@@ -174,10 +178,10 @@ test "the headline doesn't say that it's been promised when only some has" {
   tab = open_with_a_bad_debt()
   tab.click("Record what they said: lawn")
   save_promise(tab, "2027-03-03")
-  expect not headline_details(tab).has(not_in_yet)
+  expect not says_promised(tab)
   tab.click("Record what they said: path")
   save_promise(tab, "2027-03-02")
-  expect headline_details(tab).has(not_in_yet)
+  expect says_promised(tab)
   expect requests(tab) == [
     "£1,000 promised by 3 Mar, in time for Friday’s wages.",
     "£900 promised by 2 Mar, in time for Friday’s wages.",
@@ -191,7 +195,7 @@ test "a short bill asks as before, and its cards say what's been said" {
   tab.click("Record what they said: orchard job")
   tab.click("In dispute")
   save_promise(tab, "2027-03-05")
-  expect headline(tab) == just_short and not headline_details(tab).has(not_in_yet)
+  expect headline(tab) == just_short and not says_promised(tab)
   expect requests(tab) == [
     "Ask for £1,500 by Thursday, towards Friday’s wages.",
     "Promised by 5 Mar, which is too late.",

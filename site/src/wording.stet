@@ -60,15 +60,17 @@ pub fn verdict_sentence(plan: Forecast, bill: Bill) -> Text {
   }
 }
 
-pub fn clash_detail(clash: Clash) -> Text {
-  risk = "Otherwise you could be {pounds(clash.gap)} short."
-  if clash.instead.is_empty() { return risk }
-  "{risk} {capitalised(jobs(clash.instead, "or"))} would do instead."
-}
+pub fn clash_detail(clash: Clash, bill: Bill, today: Day) -> Text {
+  var detail = "Otherwise you could be {pounds(clash.gap)} short."
+  if not clash.instead.is_empty() {
+    detail += " {capitalised(jobs(clash.instead, "or"))} would do instead."
+  }
 
-pub fn promised_detail(clash: Clash, bill: Bill, today: Day) -> Text? {
-  if not clash.needed.all(one => one.is_promised_for(bill.day(today), today)) { return none }
-  "That’s been promised, but isn’t in yet."
+  if clash.needed.all(one => one.is_promised_for(bill.day(today), today)) {
+    detail += " That’s been promised, but isn’t in yet."
+  }
+
+  detail
 }
 
 // A short bill's sentence gives the best case, and this gives the worst, if that's different.
