@@ -64,12 +64,12 @@ pub view Editor() {
 
 // A stray tap outside doesn't close it, since that would lose what's been typed.
 pub view FormDialog(title: Str, can_delete: Bool = false, on.save, on.delete, children: view()) {
-  <dialog.AlertDialog aria-label={title} on.close={close()}>
+  <dialog.AlertDialog class="form-dialog" aria-label={title} on.close={close()}>
     <form on.submit={if may_go_ahead() { on.save() }}>
       <h2>{title}</h2>
       children()
-      if @problem is some(message) { <p class="alert danger" role="alert">{message}</p> }
       <footer>
+        if @problem is some(message) { <p class="alert danger" role="alert">{message}</p> }
         if can_delete {
           <button type="button" class="ghost delete" on.click={if may_go_ahead() { on.delete() }}>
             <Icon name={icons.trash_2}/>"Delete"

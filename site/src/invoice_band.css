@@ -1,6 +1,9 @@
 /* A band that has a deadline is taller, so that the flag flies clear of the bar. */
 .invoice-band:has(.deadline) { --track-height: 3.9rem; }
 
+/* "£2,700 left of £4,200" is too long to share a line with the job. */
+.part-paid :global(.caption) { grid-template-columns: minmax(0, 1fr); }
+
 .bar { bottom: 0.75rem; height: 1.7rem; border-radius: 0.35rem; }
 .slowest { border: 2px solid var(--owed); background: var(--owed-tint); }
 .usual { background: var(--owed); }

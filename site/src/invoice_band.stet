@@ -11,7 +11,7 @@ import ./wording { amount_owed, arrival, capitalised, disputed_note }
 pub view InvoiceBand(expected: Expected) {
   live invoice = expected.invoice
 
-  <Band class="invoice-band">
+  <Band class="invoice-band" class.part-paid={not @invoice.payments.is_empty()}>
     view label() {
       <button class="plain" on.click={editor.open(:invoice(expected))}>
         <Caption

@@ -1,6 +1,7 @@
 // Recording a payment on the page.
 import test_tabs { BrowserTab, css, open_tab, role }
 import ./books { Books, Entry }
+import ./customers { Payment }
 import ./fixtures { today }
 import ./pages { invoice_captions, money_in_hand, open_with, refusal, rows_of, type_payment }
 
@@ -160,4 +161,35 @@ test "a payment doesn't change which of two like invoices comes first" {
   type_payment(tab, "100", "2027-03-01")
   tab.click("Save")
   expect tab.texts(css(".invoice-band strong")) == ["Gate", "Hedge"]
+}
+
+test "on a small phone, a card opens the form at what they said, with Save and refusals in sight" {
+  tab = open_tab("/")
+  tab.resize(320, 568)
+  tab.click("Record what they said: orchard job")
+  expect tab.is_focused("Record a payment")
+  for target in ["Record a payment", "Promised by", "In dispute"] {
+    box = tab.bounding_box(target)
+    expect box.y > 0.0 and box.y + box.height <= tab.bounding_box(css("form footer")).y
+  }
+
+  type_payment(tab, "0", "2027-03-01")
+  tab.press_in("Amount paid in £", "enter")
+  for box in [tab.bounding_box("Save"), tab.bounding_box(css("form [role=alert]"))] {
+    expect box.y > 0.0 and box.y + box.height <= 568.0
+  }
+
+  expect not tab.overflows_horizontally(css("dialog[open]"))
+}
+
+test "what's left of a huge invoice fits its band and its row" {
+  var books = Books()
+  books.add_invoice("Ashby", Entry { name: "orchard", amount: 9_999_999_99, due: today })
+  books.record_payment(2, Payment { amount: 1, day: today }, today)
+  tab = open_with(books)
+  tab.resize(each(320, 760, 1400), 800)
+  expect tab.bounding_box(css(".invoice-band strong")).height < 30.0
+  expect not tab.overflows_horizontally(css("html"))
+  tab.click("Invoices")
+  expect not tab.overflows_horizontally(css("html"))
 }
