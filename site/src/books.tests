@@ -301,3 +301,28 @@ test "a write-off never turns a day safe for the chosen bill" (sketch: Sketch, o
     expect outlook(after, paving, day) is not :safe or outlook(before, paving, day) is :safe
   }
 }
+
+test "nor does a promise" (sketch: Sketch) {
+  var books = Books()
+  books.set_cash(Cash { spending: sketch.spending * 3, tax_pot: sketch.tax_pot })
+  books.add_bill(:supplier, entry("paving", 3, 1))
+  books.add_customer("Ann", "", [0, 3, 1])
+  for (amount, due, _) in sketch.invoices {
+    books.add_invoice("Ann", entry("job", amount + 1, due - 5))
+  }
+
+  for (kind, amount, day) in sketch.bills { books.add_bill(kind, entry("bill", amount + 1, day)) }
+
+  (paving, first_invoice) = (1, 3)
+  before = books.topped_up(today).forecast(today)
+  for i, (_, _, ahead) in sketch.invoices {
+    if ahead is some(days) { books.set_promise(first_invoice + i, today + days, today) }
+  }
+
+  after = books.topped_up(today).forecast(today)
+  expect after.expected.count(one => one.invoice.promised is not none)
+    == sketch.invoices.count(((_, _, ahead)) => ahead is not none)
+  for day in today..today + 20 {
+    expect outlook(after, paving, day) is not :safe or outlook(before, paving, day) is :safe
+  }
+}

@@ -4,7 +4,8 @@ import json
 import ./bills { Kind }
 import ./books { Books, Entry, read_books }
 import ./cash { Cash }
-import ./days { date_of }
+import ./customers { Payment }
+import ./days { BookDay, date_of }
 import ./fixtures { Few, today }
 import ./regulars { Interval }
 
@@ -14,12 +15,32 @@ type Step =
   | move(which: Few, ahead: Few)
   | pay(which: Few)
   | add_invoice(amount: Few, is_anns: Bool)
-  | receive(which: Few)
+  | hear(which: Few, news: News)
+
+// What can become of an invoice. A promise's day is counted from two days ago, and a payment's back
+// from tomorrow, so that some are refused.
+type News =
+  | receive
+  | part(amount: Few, back: Few)
+  | promise(ahead: Few?)
+  | dispute(Bool)
+  | revise(whole: Few, is_anns: Bool)
+  | write_off
 
 type Steps = List<Step> where it.size <= 20
 
 data Unpaid { name: Text, due: Int, day: Int, kind: Kind }
 data Standing { first: Unpaid, interval: Interval, seen_to: Int }
+
+data Debt {
+  job: Text,
+  payer: Text,
+  whole: Int,
+  due: Int,
+  parts: List<(Int, Int)> = [],
+  promised: Int? = none,
+  is_disputed: Bool = false,
+}
 
 data Model {
   now: Int = today,
@@ -27,7 +48,9 @@ data Model {
   tax_pot: Int = 150,
   bills: List<Unpaid> = [],
   standing: List<Standing> = [],
-  invoices: List<(Text, Int)> = [],
+  invoices: List<Debt> = [],
+  cleared: List<(Text, Int)> = [],
+  written_off: List<(Text, Int)> = [],
 }
 
 const bill_amount = 100
@@ -48,6 +71,81 @@ fn Model.fill_nine_weeks(edit self) {
       if one.falls_on(one.seen_to) {
         @bills.push(Unpaid { ..one.first, due: one.seen_to, day: one.seen_to })
       }
+    }
+  }
+}
+
+fn payer(is_anns: Bool) -> Text {
+  if is_anns { "Ann" } else { "Bo" }
+}
+
+fn Debt.left(self) -> Int { @whole - @parts.sum(((amount, _)) => amount) }
+
+fn days_of(name: Str, records: [(Text, Int)]) -> List<Int> {
+  records.filter(((who, _)) => who == name).map(((_, late)) => late)
+}
+
+fn Model.latest(self, debt: Debt) -> Int? {
+  history = days_of(debt.payer, @cleared)
+  if debt.is_disputed or @now - debt.due > (history.max() else 30) { return none }
+
+  var stretches = history + days_of(debt.payer, @written_off)
+  if history.size < 3 { stretches.push(30) }
+  for other in @invoices {
+    if other.payer == debt.payer and not other.is_disputed { stretches.push(@now - other.due) }
+  }
+
+  by_habit = debt.due + (stretches.max() else never)
+  max(by_habit, debt.promised else by_habit)
+}
+
+fn Model.pay(edit self, at: Int, amount: Int, day: Int) {
+  @spending += amount
+  @invoices[at].parts.push((amount, day))
+  if @invoices[at].left() > 0 { return }
+
+  debt = @invoices.remove(at)
+  last_day = debt.parts.map(((_, came)) => came).max() else never
+  if not debt.is_disputed { @cleared.push((debt.payer, max(last_day - debt.due, 0))) }
+}
+
+// Whatever the books refuse is let go, since the model then has to agree that nothing changed.
+fn hear(edit books: Books, edit model: Model, at: Int, news: News) {
+  (debt, now) = (copy model.invoices[at], model.now)
+  id = books.forecast(now).expected.first_where(one => one.invoice.job == debt.job)?.invoice.id
+    else panic("the two agreed before this step")
+
+  match news {
+    :receive => {
+      books.receive_invoice(id, now)
+      model.pay(at, debt.left(), now)
+    }
+    :part(pence, back) => {
+      (amount, day) = (pence / 2 + 1, now + 1 - back)
+      books.record_payment(id, Payment { amount, day }, now) catch _ {}
+      if amount <= debt.left() and day <= now { model.pay(at, amount, day) }
+    }
+    :promise(ahead) => {
+      day = ahead.map(days => now - 2 + days * days)
+      books.set_promise(id, day.map(one => BookDay(one)), now) catch _ {}
+      if (day else now) >= now { model.invoices[at].promised = day }
+    }
+    :dispute(is_disputed) => {
+      books.set_dispute(id, is_disputed)
+      model.invoices[at].is_disputed = is_disputed
+    }
+    :revise(pence, is_anns) => {
+      entry = Entry { name: debt.job, amount: pence + 1, due: debt.due - pence }
+      _ = books.revise_invoice(id, payer(is_anns), entry) catch _ { id }
+      revised = Debt { ..debt, payer: payer(is_anns), whole: entry.amount, due: entry.due }
+      if revised.left() > 0 { model.invoices[at] = revised }
+    }
+    :write_off => {
+      books.write_off_invoice(id, now)
+      if debt.due >= now { return }
+
+      model.invoices.remove(at)
+      if not debt.is_disputed { model.written_off.push((debt.payer, now - debt.due)) }
     }
   }
 }
@@ -83,23 +181,21 @@ fn take_step(edit books: Books, edit model: Model, step: Step, name: Str) {
       model.spending -= bill_amount - from_pot
     }
     :add_invoice(amount, is_anns) => {
-      books.add_invoice(if is_anns { "Ann" } else { "Bo" }, Entry {
-        name,
-        amount: amount + 1,
+      books.add_invoice(payer(is_anns), Entry { name, amount: amount + 1, due: model.now })
+      model.invoices.push(Debt {
+        job: name,
+        payer: payer(is_anns),
+        whole: amount + 1,
         due: model.now,
       })
-
-      model.invoices.push((name, amount + 1))
     }
-    :receive(which) => if books.forecast(model.now).expected.get(which) is some(one) {
-      books.receive_invoice(one.invoice.id, model.now)
-      model.spending += one.invoice.amount
-      model.invoices.retain(((job, _)) => job != one.invoice.job)
+    :hear(which, news) => if not model.invoices.is_empty() {
+      hear(edit books, edit model, which % model.invoices.size, news)
     }
   }
 }
 
-test "the books agree with a plain list, as months pass and they're saved and read" (steps: Steps) {
+fn keep_both(steps: [Step]) {
   var books = Books(), model = Model {}
   books.set_cash(Cash { tax_pot: model.tax_pot })
   for number, step in steps {
@@ -116,7 +212,35 @@ test "the books agree with a plain list, as months pass and they're saved and re
       == model.bills
         .map(one => "{one.name} {one.kind.name} {one.due} {max(one.day, model.now)} {bill_amount}")
         .sorted()
-    expect plan.expected.map(one => "{one.invoice.job} {one.invoice.amount}").sorted()
-      == model.invoices.map(((job, amount)) => "{job} {amount}").sorted()
+    expect plan.expected
+        .map(
+          one => (
+            one.invoice.job,
+            one.customer,
+            Int(one.invoice.amount),
+            one.invoice.whole(),
+            one.latest else 0,
+          )
+        )
+        .sorted()
+      == model.invoices
+        .map(debt => (debt.job, debt.payer, debt.left(), debt.whole, model.latest(debt) else 0))
+        .sorted()
+    expect books.customers.all(
+      one => one.history.map(late => Int(late)) == days_of(one.name, model.cleared)
+    )
   }
+}
+
+test "the books agree with a plain list, as months pass and they're saved and read" (steps: Steps) {
+  keep_both(steps)
+}
+
+type Heard = List<(Few, Few, News)> where it.size <= 20
+
+// Among all the other steps, few invoices would hear more than one piece of news.
+test "they also agree when a few invoices have a lot of news" (heard: Heard) {
+  var steps = List.filled_by(6, n => Step.add_invoice(9 - n, n < 5))
+  for (days, which, news) in heard { steps += [:wait(days / 3), :hear(which, news)] }
+  keep_both(steps)
 }
