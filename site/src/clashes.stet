@@ -68,6 +68,12 @@ fn total(expected: [Expected]) -> Pence { expected.sum(one => one.invoice.amount
 // The same sum for claims, where it can't overflow.
 spec fn worth(expected: [Expected]) -> Int { expected.sum(one => one.invoice.amount) }
 
+spec fn is_drawn_from(chosen: [Expected], all: [Expected]) -> Bool {
+  every one in chosen {
+    all.has(one) and chosen.count(other => other == one) <= all.count(other => other == one)
+  }
+}
+
 // Whether a clash names only invoices of this kind, if there are enough of them to cover it.
 spec fn keeps_to(clash: Clash, in_doubt: [Expected], is_of_kind: fn(Expected) -> Bool) -> Bool {
   if worth(in_doubt.filter(is_of_kind)) >= clash.gap {
@@ -91,6 +97,16 @@ fn is_hopeful(one: Expected, day: Day, today: Day) -> Bool {
 
 // A bad debt is only asked for if better prospects wouldn't do.
 fn likeliest(gap: Pence, in_doubt: [Expected], day: Day, today: Day) -> List<Expected> {
+  claim if worth(in_doubt) >= gap { worth(result) >= gap }
+  claim is_drawn_from(result, in_doubt)
+  claim if worth(in_doubt.filter(one => one.is_promised_for(day, today))) >= gap {
+    every one in result { one.is_promised_for(day, today) }
+  }
+
+  claim if worth(in_doubt.filter(one => is_hopeful(one, day, today))) >= gap {
+    every one in result { is_hopeful(one, day, today) }
+  }
+
   promised = in_doubt.filter(one => one.is_promised_for(day, today))
   if total(promised) >= gap { return promised }
 
@@ -100,6 +116,9 @@ fn likeliest(gap: Pence, in_doubt: [Expected], day: Day, today: Day) -> List<Exp
 
 // If one invoice is enough, it's fairest to ask for the one that has been due longest.
 fn close_gap(gap: Pence, in_doubt: [Expected]) -> Clash {
+  claim is_drawn_from(result.needed, in_doubt)
+  claim every one in result.instead { in_doubt.has(one) }
+
   enough = in_doubt.filter(one => one.invoice.amount >= gap).sorted_by(one => one.invoice.due)
   if enough.is_empty() {
     return Clash { gap, needed: fewest(gap, in_doubt), instead: [] }

@@ -68,11 +68,16 @@ spec fn nobody_prompter(before: [Customer], after: [Customer], today: BookDay) -
   after.size == before.size and every i, was in before { is_no_prompter(was, after[i], today) }
 }
 
-// The write-off stretches their other invoices just as far as the debt did.
+// The write-off stretches their other invoices just as far as the debt did, if it did at all.
 proof fn the_debtor_is_no_prompter(was: Customer, now: Customer, at: Int, today: BookDay) {
   require 0 <= at < was.invoices.size and was.invoices[at].due < today
   require now.history == was.history and now.invoices == was.invoices.without(at)
-  require now.written_off == max(was.written_off else 0, today - was.invoices[at].due)
+  require if was.invoices[at].is_disputed {
+    now.written_off == was.written_off
+  } else {
+    now.written_off == max(was.written_off else 0, today - was.invoices[at].due)
+  }
+
   claim is_no_prompter(was, now, today)
 
   prove now.slowest_on_record() == was.slowest_on_record()
