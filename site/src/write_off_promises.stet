@@ -48,7 +48,7 @@ pub proof fn a_write_off_never_reassures(books: Books, id: Int, today: BookDay) 
   counting_on_less_is_no_safer(was, now)
 }
 
-spec fn counted(expected: [Expected], day: Int) -> Int {
+pub spec fn counted(expected: [Expected], day: Int) -> Int {
   expected.sum(one => if one.is_sure_before(day) { one.invoice.amount } else { 0 })
 }
 
@@ -58,10 +58,14 @@ spec fn none_sooner(before: [Expected], after: [Expected]) -> Bool {
   }
 }
 
-spec fn is_no_prompter(was: Customer, now: Customer, today: BookDay) -> Bool {
-  none_sooner(was.expected(today), now.expected(today)) and every day: Int {
+pub spec fn counts_on_no_more(was: Customer, now: Customer, today: BookDay) -> Bool {
+  every day: Int {
     counted(now.expected(today), day) <= counted(was.expected(today), day)
   }
+}
+
+spec fn is_no_prompter(was: Customer, now: Customer, today: BookDay) -> Bool {
+  none_sooner(was.expected(today), now.expected(today)) and counts_on_no_more(was, now, today)
 }
 
 spec fn nobody_prompter(before: [Customer], after: [Customer], today: BookDay) -> Bool {
@@ -112,15 +116,16 @@ proof fn nothing_is_counted_sooner(before: [Customer], after: [Customer], today:
   )
 }
 
-proof fn no_more_is_counted(before: [Customer], after: [Customer], today: BookDay, day: Int) {
-  require nobody_prompter(before, after, today)
+pub proof fn no_more_is_counted(before: [Customer], after: [Customer], today: BookDay, day: Int) {
+  require after.size == before.size
+  require every i, was in before { counts_on_no_more(was, after[i], today) }
   claim counted(after.flat_map(customer => customer.expected(today)), day)
     <= counted(before.flat_map(customer => customer.expected(today)), day)
 
   if before.size > 0 { no_more_is_counted(before[1..], after[1..], today, day) }
 }
 
-proof fn counting_on_less_is_no_safer(was: Forecast, now: Forecast) {
+pub proof fn counting_on_less_is_no_safer(was: Forecast, now: Forecast) {
   require now.today == was.today and now.cash == was.cash and now.bills == was.bills
   require every day: Int { counted(now.expected, day) <= counted(was.expected, day) }
   claim every bill in now.bills { missing(was, bill) <= missing(now, bill) }

@@ -1,0 +1,134 @@
+// What recording a payment, a customer's promise or a dispute promises the owner.
+import ./books { Books }
+import ./customers { Customer, Expected, Invoice, Payment }
+import ./days { BookDay }
+import ./write_off_promises {
+  counted, counting_on_less_is_no_safer, counts_on_no_more, no_more_is_counted,
+}
+
+// How she enters the parts makes no difference. They may be any, and in any order.
+pub proof fn parts_are_as_good_as_the_whole(
+  books: Books,
+  payer: Size,
+  at: Size,
+  parts: [Payment],
+  whole: Payment,
+  today: BookDay,
+) {
+  require payer < books.customers.size and at < books.customers[payer].invoices.size
+  require whole.amount == books.customers[payer].invoices[at].amount
+  require whole.amount == parts.sum(part => part.amount)
+  require whole.day <= today and every part in parts { part.day <= whole.day }
+  require any part in parts { part.day == whole.day }
+
+  claim if cleared_by(books, payer, at, parts, whole.day, today) returns in_parts {
+    if cleared_by(books, payer, at, [whole], whole.day, today) returns at_once {
+      in_parts.cash == at_once.cash and in_parts.customers == at_once.customers
+    }
+  }
+}
+
+// Records payments that add up to what's left of an invoice, one after another. `last` is the
+// latest of their days, or else the day of a later one that it has already.
+fn cleared_by(
+  books: Books,
+  payer: Size,
+  at: Size,
+  parts: [Payment],
+  last: BookDay,
+  today: BookDay,
+) -> Books {
+  proved require payer < books.customers.size and at < books.customers[payer].invoices.size
+
+  spec was = books.customers[payer]
+  spec invoice = was.invoices[at]
+
+  proved require invoice.amount == parts.sum(part => part.amount)
+  proved require last <= today and every part in parts { part.day <= last }
+  proved require (any part in parts { part.day == last })
+    or any part in invoice.payments { part.day == last }
+
+  claim result.cash.spending == books.cash.spending + invoice.amount
+  claim result.cash.tax_pot == books.cash.tax_pot
+  claim result.customers.size == books.customers.size
+  claim every i, other in books.customers { i == payer or result.customers[i] == other }
+  claim has_cleared(was, result.customers[payer], at, last)
+
+  var after = copy books
+  after.record_payment(books.customers[payer].invoices[at].id, parts[0], today) catch _ { never }
+  prove every i, other in books.customers { i == payer or after.customers[i] == other }
+  if parts.size > 1 {
+    prove parts[1..].sum(part => part.amount) == invoice.amount - parts[0].amount
+    prove parts[0].amount < invoice.amount
+    prove after.customers[payer].invoices.size == was.invoices.size
+    return cleared_by(after, payer, at, parts[1..], last, today)
+  }
+
+  prove invoice.days_late(parts[0].day) == invoice.days_late(last)
+  after
+}
+
+spec fn has_cleared(was: Customer, now: Customer, at: Int, last: BookDay) -> Bool {
+  invoice = was.invoices[at]
+  now == Customer { ..was, invoices: now.invoices, history: now.history }
+    and now.invoices == was.invoices.without(at)
+    and now.history
+      == if invoice.is_disputed { was.history } else { was.history + [invoice.days_late(last)] }
+}
+
+spec fn without_promise(books: Books, id: Int, today: BookDay) -> Books {
+  var after = books
+  after.set_promise(id, none, today) catch _ {}
+  after
+}
+
+// A promise isn't money, whenever it was made and whatever its day.
+pub proof fn a_promise_never_reassures(books: Books, id: Int, today: BookDay) {
+  spec (promised, plain) = (books.customers, without_promise(books, id, today).customers)
+
+  // Both forecasts can be made.
+  require books.is_topped_up(today)
+  require every customer in promised { customer.expected(today) returns _ }
+  require every customer in plain { customer.expected(today) returns _ }
+
+  spec with_it = books.forecast(today)
+  spec without_it = without_promise(books, id, today).forecast(today)
+
+  claim every bill in with_it.bills {
+    if with_it.is_safe(bill) { without_it.is_safe(bill) }
+  }
+
+  prove every i, customer in promised { counts_on_no_more(plain[i], customer, today) } by {
+    promises_only_put_money_off(plain[i], customer, today)
+  }
+
+  prove every day: Int {
+    counted(with_it.expected, day) <= counted(without_it.expected, day)
+  } by {
+    no_more_is_counted(plain, promised, today, day)
+  }
+
+  counting_on_less_is_no_safer(without_it, with_it)
+}
+
+proof fn promises_only_put_money_off(plain: Customer, promised: Customer, today: BookDay) {
+  require plain.expected(today) returns _ and promised.expected(today) returns _
+  require plain.history == promised.history and plain.written_off == promised.written_off
+  require plain.invoices.size == promised.invoices.size
+  require every at, invoice in promised.invoices {
+    plain.invoices[at] == invoice or plain.invoices[at] == Invoice { ..invoice, promised: none }
+  }
+
+  claim counts_on_no_more(plain, promised, today)
+
+  prove plain.slowest_on_record() == promised.slowest_on_record()
+  prove plain.slowest(today) == promised.slowest(today)
+}
+
+// Not even if it's been promised, or isn't due yet.
+pub proof fn a_disputed_invoice_is_never_counted_on(books: Books, today: BookDay, day: Int) {
+  require books.is_topped_up(today)
+  claim every one in books.forecast(today).expected {
+    not (one.invoice.is_disputed and one.is_sure_before(day))
+  }
+}
