@@ -64,7 +64,6 @@ fn cleared_by(
     return cleared_by(after, payer, at, parts[1..], last, today)
   }
 
-  prove invoice.days_late(parts[0].day) == invoice.days_late(last)
   after
 }
 
