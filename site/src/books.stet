@@ -550,6 +550,11 @@ pub fn Books.revise_invoice(edit self, id: Int, customer_name: Str, entry: Entry
 }
 
 fn revised(invoice: Invoice, entry: Entry) -> Invoice {
+  claim if succeeds {
+    result == Invoice { ..invoice, job: entry.name, amount: result.amount, due: entry.due }
+      and result.amount + invoice.payments.sum(payment => payment.amount) == entry.amount
+  }
+
   paid = invoice.paid()
   if entry.amount <= paid { fail Refusal.not_above_paid(paid) }
   Invoice { ..invoice, job: entry.name, amount: entry.amount - paid, due: entry.due }
