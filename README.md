@@ -16,6 +16,10 @@ The page is written in Stet, whose pages are experimental. It has only been trie
     stet prove          # proves the claims
     stet release        # writes the site to site/dist
 
+## Open questions
+
+- Should an invoice that's both in dispute and promised in time count as promised? For now it does: a Clash takes it in the first group, and its card goes under “Promised” without “In dispute.” Its band and row still say so, and it's never counted.
+
 ## The rules that it keeps
 
 1. A bill shows as safe only if it and everything before it are covered with every customer at their slowest.
@@ -50,6 +54,8 @@ And in the details:
 - Money pays for bills from the day after it's expected. Once it's recorded or marked paid, it counts at once.
 - A write-off isn't a payment. It doesn't change how late a customer usually is, count towards their three payments, or change when rule 8 stops counting an invoice. Deleting or re-dating an invoice is for mistakes in typing, and forgets how late it was.
 - The words on a customer's habits mention a write-off, and say when they have fewer than three payments.
+- “Record a payment” is a box to tick, and Save records it along with the rest of the form, as one step for Undo. So it goes by an amount, due date, customer or dispute that's changed at the same time. If any part is refused, nothing is saved.
+- “Write off” goes by the saved invoice, so it's disabled while there's a payment or a change of dispute that isn't saved.
 - Payments, a promise and a dispute stay with an invoice when it's edited, even if it's given to another customer.
 - Apart from rule 23, calls go in the order of their bills, and an invoice is listed once, for the first bill that asks for it. A call is “to cover” a Clash, and “towards” a Short bill. “No call would be enough” shows only when nobody is listed.
 - If all that the headline's Short bill asks for would cover it, the headline says to ask for what's due that day to come early. It offers “See whom to ring” if its bill asks for any invoice, unless the screen is wide enough to have the calls alongside.
@@ -58,9 +64,9 @@ And in the details:
 - A bill that repeats is entered for the nine weeks, and keeps coming as the days pass. Bills beyond those weeks get no verdict, and rule 15 doesn't mention those that aren't entered yet.
 - Paid bills aren't remembered, so a series' count of entered bills in a copy is believed. Raising it there by hand skips paydays, and lowering it enters them twice. Nothing on the page does either.
 - “The later ones” go by due date, and not by where a bill has been moved. They can't be changed from a bill that's been re-dated beyond one that isn't entered yet.
-- If the money, a bill, an invoice or a customer changes while its form is open, as it may in another tab, that form won't save it, delete it or write it off. She has to open it again.
+- If the money, a bill, an invoice or a customer changes while its form is open, as it may in another tab, that form won't save it, record anything about it, delete it or write it off. She has to open it again.
 - A phone number gets a button to ring it only if it's one plain number. Anything else is shown as it was typed.
-- The books are saved in Stet's `:unsent` area, which outlasts a killed browser. They're copied to `:local`, where earlier releases keep them, and read from there only if the first has none that can be read. An earlier release doesn't know about write-offs, and drops them if it saves.
+- The books are saved in Stet's `:unsent` area, which outlasts a killed browser. They're copied to `:local`, where earlier releases keep them, and read from there only if the first has none that can be read. An earlier release doesn't know about write-offs, payments, promises or disputes, and drops them if it saves. It takes what's left of an invoice for the whole, so it counts no money twice, but it does count on one that's in dispute or promised late.
 - An overdraft is never counted on. Sums are in pounds, up to £9,999,999.99 each, and dates run from 2000 to 2099.
 
 ## What's proved
@@ -71,8 +77,9 @@ These hold for every input on which the functions return. The files are in site/
 
 - If each invoice in the books arrives on any day up to its latest, there's enough for a safe bill and for every bill before it, and wages and suppliers need nothing from the tax pot. If the spending money would pay every bill, they're all safe (promises.stet).
 - The forecast has the books' money, every bill and each invoice just once, and each invoice is stretched by its own customer's habits (books.stet). The list of planned bills leaves out none in the nine weeks (forecast.stet).
-- An invoice's latest day is its due date plus the largest of its customer's slowest payment, most overdue invoice, write-off, and 30 days if they have fewer than three payments. It's left uncounted just when it's later than their slowest payment, or than 30 days if they have none (customers.stet).
+- An invoice's latest day is its due date plus the largest of its customer's slowest payment, most overdue undisputed invoice, write-off, and 30 days if they have fewer than three payments, or else the day promised if that's later. It's left uncounted just when it's in dispute, or later than their slowest payment, or than 30 days if they have none (customers.stet).
 - No invoice from a customer with fewer than three payments is counted on before it's 30 days late (promises.stet).
+- A bill that's safe by rule 1 would still be safe without any one promise, and a disputed invoice is never counted on (news_promises.stet).
 - On the day that a debt is written off, her money is the same, no other invoice is counted sooner or newly counted, and no bill becomes safe by rule 1 (write_off_promises.stet).
 - The bills that are found just past the chart are exactly those whose day is in the next 28, largest first and then by day (forecast.stet).
 - A bill that repeats is entered once for each of its days up to the end of the nine weeks, and for no other day. One that's been entered doesn't come again (regulars.stet, books.stet). The page never makes a forecast before they're all entered, and that part rests on Stet's experimental model of a page.
@@ -80,7 +87,7 @@ These hold for every input on which the functions return. The files are in site/
 **Every edit of the books,** including one that's added to `Books` later as an `edit self` method (books.stet)
 
 - No two bills share an id, nor two customers, two invoices or two repeating payments, and the next id isn't in use (ids.stet).
-- The pot changes only when she corrects it or pays a tax bill. The spending money changes only when she corrects it or marks something paid.
+- The pot changes only when she corrects it or pays a tax bill. The spending money changes only when she corrects it, marks something paid or records a payment.
 - Wages keep their day, and no bill changes its kind. A bill leaves the books only by being paid or deleted.
 - A customer's write-off changes only when she writes off a debt, clears it or deletes a customer.
 
@@ -89,8 +96,11 @@ Entering the repeating bills keeps these rules too.
 **Particular edits** (books.stet, bills.stet, cash.stet)
 
 - Paying a bill takes exactly its amount, and removes just that bill.
-- Receiving an invoice adds exactly its amount, once, and its lateness joins that customer's history. Adding, editing or deleting one changes the total that she's owed by just that invoice's amounts. One that's added or edited has the due date and the customer that were given.
-- Writing off removes just that invoice, and only if it's overdue. It keeps that customer's worst write-off, and changes no history. Clearing a write-off changes nothing else about any customer.
+- A payment adds its amount to her spending money, and takes just that off its invoice. It's refused just when it's more than is left or on a future day. Marking an invoice paid does the same with all that's left. The history changes only when an undisputed invoice is cleared, by one entry for the latest of its payments' days.
+- Paying what's left in any parts, in any order, leaves her money and every customer just as paying it at once on the latest part's day does (news_promises.stet).
+- Adding, editing or deleting an invoice changes the total that she's owed by just that invoice's amounts. One that's added or edited has the due date and the customer that were given. An edit keeps its payments, promise and dispute, and is refused just when the whole wouldn't exceed what's been paid.
+- Setting a promise or a dispute changes nothing else about any customer or invoice. A promise is refused just when it's new and its day has passed.
+- Writing off removes just that invoice, and only if it's overdue. It keeps that customer's worst write-off, or leaves it alone if the invoice was in dispute, and changes no history. Clearing a write-off changes nothing else about any customer.
 - A move puts that bill on the day asked for, unless it's wages, and changes nothing else in the books. The bill is then counted in full from that day, and not before (move_promises.stet).
 - “Do the same to the later ones” gives the amount to, or deletes, just the bills of that series that are due later, entered or not. It changes no date. It's refused just when one that isn't entered yet is due by the chosen bill's date.
 
@@ -100,6 +110,7 @@ Entering the repeating bills keeps these rules too.
 - The first safe day and the least risky day are the ones that the rules above describe (moving.stet). Moving a bill to either leaves no bill in the nine weeks shorter than it was (move_promises.stet).
 - Having less money, to spend or in the pot, never turns a day safe (move_promises.stet).
 - The invoices that a clash names are in the forecast, are due before the bill and aren't counted on yet. They add up to at least what's missing, with none named twice, and one that “would do instead” is enough by itself. A bill is called short only if all such invoices wouldn't cover it (clashes.stet).
+- A clash names only invoices that are promised in time if those would cover it, and only those of rule 22's second group if they would. Putting the promised calls last loses none, and leaves no other after them (clashes.stet).
 - A Short bill asks for just the invoices that rule 13 gives, in that order. The calls have every invoice that a bill in the nine weeks asks for, once and in time for that bill, and no other. A call is “towards” its bill just when that's Short (clashes.stet).
 - If everyone listed pays by the day asked, and the rest by their latest, no bill in the nine weeks is shorter than if every customer had paid on time (call_promises.stet).
 - The function that starts empty, loads the example or opens a copy is called only after a yes (app.stet). This proof rests on the model of a page too.
@@ -107,20 +118,20 @@ Entering the repeating bills keeps these rules too.
 **Where the proofs stop**
 
 - They don't say that a button makes the right edit, or that a view draws the right answer. A new button could replace the books through `state.change` without asking.
-- They don't say that a clash names as few invoices as it could, or what order the calls are listed in.
+- They don't say that a clash names as few invoices as it could, or what order the calls are otherwise listed in.
 - Undo, Redo, a copy, the example, starting empty and another tab replace the books whole. The ids are still unique then, but the rules about edits don't apply.
 - Saved books say how many bills of each series have been entered, and that's believed.
 
 ## What's checked as it runs
 
-- Each time that saved books or a copy are read, their ids, next id, amounts and dates are checked, and that no wages have been moved. Books that fail aren't used or repaired. A copy is refused. For saved books the page says so and shows the example, and its next save keeps their text under `books.unread`.
+- Each time that saved books or a copy are read, their ids, next id, amounts and dates are checked, that no invoice's whole sum is over the limit, and that no wages have been moved. Books that fail aren't used or repaired. A copy is refused. For saved books the page says so and shows the example, and its next save keeps their text under `books.unread`.
 - A sum that overflows, or a date that leaves its range, stops that action and doesn't give a wrong figure.
 
 ## What's only tested
 
 - On generated plans: that the forecast agrees with living through the days one at a time, that each day is rightly striped or not by that reckoning, and that the calls settle every clash if they're answered.
-- On generated bookkeeping: that the books agree with a plain list over months, and read back after each save (months.tests). Also that a repeating bill keeps its id as the days pass, and that a write-off turns no day safe for the chosen bill.
-- By examples: matching a customer's name, which invoices are drawn and which is asked for first, whether what a Short bill asks for would cover it, that older books open, reading what's typed, and the wording.
+- On generated bookkeeping: that the books agree with a plain list over months, with its payments, promises, disputes, histories and latest days, and read back after each save (months.tests). Also that a repeating bill keeps its id as the days pass, and that neither a write-off nor a promise turns a day safe for the chosen bill.
+- By examples: matching a customer's name, which invoices are drawn and which is asked for first, that a clash picks from the whole of its group, whether what a Short bill asks for would cover it, that older books open, reading what's typed, and the wording.
 - By page tests: what the page draws and does. They read back its figures and lists, measure the marks and bars in Chromium, and try interrupted slides, mistakes in forms, forms left open, Undo, two tabs, copies, small screens and the keyboard's focus.
 
 The tests check where the books are saved. Killing the browser has only been tried by hand. Nobody has yet tried it in real sunlight, or with a screen reader.
