@@ -11,8 +11,8 @@ test "a new bill is picked, and counts at once" {
   fill_entry(tab, " topsoil ", "£450.01", "2027-03-04")
   tab.click("Save")
   expect tab.texts(css(".bill-panel h3")) == ["Topsoil, £450.01"]
-  expect headline(tab) == "Thursday’s topsoil needs the pond repair paid by Wednesday."
-  expect tab.is_visible("Otherwise you could be £0.01 short. The orchard job would do instead.")
+  expect headline(tab) == "Thursday’s topsoil needs the orchard job paid by Wednesday."
+  expect tab.is_visible("Otherwise you could be £0.01 short.")
 }
 
 test "each mistake is explained, and a form that's given up leaves no trace" {

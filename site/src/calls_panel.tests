@@ -164,6 +164,15 @@ test "a good payer is rung ahead of a bad debt, unless their promise is too late
   expect cards(tab) == ["Varley", ask("£2,000")] and tab.has_text(css(".headline"), "wall")
 }
 
+test "a good payer would do instead, but a bad debt isn't offered" {
+  tab = open_with_a_bad_debt()
+  tab.click(css(".cash"))
+  tab.type("Money to spend", "960")
+  tab.click("Save")
+  expect headline(tab) == "Friday’s wages need the lawn paid by Thursday."
+  expect tab.is_visible("Otherwise you could be £900 short. The path would do instead.")
+}
+
 test "a bad debt that's promised in time is all that's asked for, and still isn't counted" {
   tab = open_with_a_bad_debt()
   tab.click(wall)
