@@ -5,6 +5,7 @@ A cash planner for a landscaper. It lays out the next nine weeks in bands, with 
 - **Slide a bill** along its band, with a finger, the mouse or the arrow keys. Green days are safe, and striped days take money that a later bill needs. One button goes to the first safe day.
 - **See whom to ring,** what to ask for and by when, and check the sums behind any bill.
 - **Record what they said:** a payment of part or all, a promise, or a dispute.
+- **Put a share of each payment by for tax.** It's set under “Money today”, and the plan allows for it.
 - **Keep the books** under Bills, Invoices and Customers. Clearing an invoice adds to its customer's history, and a bad debt can be written off. Undo takes back a change, until the page is reloaded or another tab saves.
 
 It opens on an invented business, and “Start your own” clears that. The books stay in the browser, and you can download a copy.
@@ -18,7 +19,7 @@ The page is written in Stet, whose pages are experimental. It has only been trie
 
 ## Open questions
 
-- Should an invoice that's both in dispute and promised in time count as promised? For now it does: a Clash takes it in the first group, and its card goes under “Promised” without “In dispute.” Its band and row still say so, and it's never counted.
+- Should the plan allow for the share of payments that haven't come yet? The ticket doesn't say. It does, by rules 27 to 29, since otherwise wages could show as safe on money that's bound for the tax pot, against rules 1 and 2.
 
 ## The rules that it keeps
 
@@ -37,20 +38,27 @@ The page is written in Stet, whose pages are experimental. It has only been trie
 13. A Short bill asks for every unpaid invoice that's due by its day, that day included, and isn't counted on for it. The largest comes first, and the longest due on a tie. The bill stays Short, with the same figures.
 14. If everyone listed pays by the day asked, no bill in the nine weeks is shorter than if every customer had paid on time.
 15. If the Bills list has any whose day is in the 28 days after the chart's last, the headline ends by naming the largest, or the earliest on a tie, and counts the others. That line shows whatever her money is, and changes no verdict, colour or offered day.
-16. A payment adds to her money exactly what it takes off what she's owed. It can't be £0, more than is left, or on a future day. The rest keeps its due date, and every total, verdict and call goes by it. Only Undo takes a payment back.
-17. Only clearing an invoice adds to the history: one entry, measured to the latest of its payments' days. So paying an undisputed invoice in parts, entered in any order, leaves the same money and history as paying it whole on the latest part's day.
+16. A payment adds to her money, to spend and in the pot together, exactly what it takes off what she's owed. It can't be £0, more than is left, or on a future day. The rest keeps its due date, and every total, verdict and call goes by it. Only Undo takes a payment back.
+17. Only clearing an invoice adds to the history: one entry, measured to the latest of its payments' days. So paying an undisputed invoice in parts, entered in any order at one share for tax, leaves the same money and history as paying it whole on the latest part's day.
 18. “Mark paid” pays the rest, today. “Write off” and “Delete” drop the rest, and leave her money alone. The form's Amount is the whole sum, and must exceed what's been paid.
 19. A promise covers what's left, and a newly set one can't be past. If it's later than the invoice's latest day it becomes that day, for that invoice alone, and otherwise it changes no figure. An uncounted invoice stays uncounted. No bill is safe with a promise that wouldn't be without it.
 20. A promise is *in time* for a bill if its day is before the bill's and hasn't passed, and *too late* if it's on or after the bill's.
 21. A disputed invoice is still owed, but is never counted on. It doesn't stretch that customer's other invoices, and clearing it or writing it off leaves their history and write-off alone.
 22. A Clash may ask for invoices that are due before its day and aren't counted on for it. It keeps to the first of these groups that would cover it, and so does “would do instead”: those promised in time; those, and any counted ones that aren't promised too late; all of them.
-23. A card that's promised in time for its bill moves to the end, under “Promised”. Any other card says if its promise is too late or hasn't come, and if it's in dispute. If all that the headline's Clash asks for is promised in time, the headline says so.
+23. A card that's promised in time for its bill moves to the end, under “Promised”, even if it's in dispute. Any other card says if its promise is too late or hasn't come. Every card says if it's in dispute. If all that the headline's Clash asks for is promised in time, the headline says so.
+24. The share for tax is a whole number of percent from 0 to 50, and empty means 0. It's 0 in the example, in empty books and in older books. With a share of 0, it changes no figure or verdict.
+25. That share of a payment goes into the tax pot, to within a penny, and the rest is hers to spend. It goes by the share that's set when she enters the payment, and applies to a disputed invoice too, and when she's overdrawn. The invoice goes down by the whole payment.
+26. Setting the share never moves money that she already has, and no share is taken from a correction.
+27. The plan splits each invoice just as paying it would. Its share can pay tax from the day after it's expected, and never pays anything else. Nor does it make up for spending money that earlier tax has taken.
+28. A call asks for all that's left of an invoice, but only what could go on the bill counts towards covering it.
+29. A bill may be shorter because a share comes too late for earlier tax. If rule 22's calls wouldn't cover it, each earlier tax bill that the pot may not pay asks for the invoices that are due before it and aren't counted on for it. That keeps rule 14. If prompt payers would cover the bill, it's a Clash and asks as a Short bill does.
 
 And in the details:
 
-- A bill is as short as the spending money is overdrawn at the end of its day, with every customer at their slowest. Tax that the pot pays in full is never short.
+- A bill is as short as the spending money is overdrawn at the end of its day, with every customer at their slowest. Tax is never short while the pot has paid all the tax so far in full.
 - A day on which the chosen bill is safe but leaves another shorter is striped. The bill is Risky there, and its sentence names the first bill that it leaves shorter, wages first within a day. When it isn't chosen it shows as Safe, by rule 1.
 - If no day is safe, the least risky is the earliest striped day that puts the first uncovered bill off longest. It's offered only if the first uncovered bill then falls later than it does now. Otherwise the page says “No day is safe yet”.
+- The share is rounded to the nearest penny on an invoice's running total, so its parts put by just what the whole would.
 - Money pays for bills from the day after it's expected. Once it's recorded or marked paid, it counts at once.
 - A write-off isn't a payment. It doesn't change how late a customer usually is, count towards their three payments, or change when rule 8 stops counting an invoice. Deleting or re-dating an invoice is for mistakes in typing, and forgets how late it was.
 - The words on a customer's habits mention a write-off, and say when they have fewer than three payments.
