@@ -152,6 +152,7 @@ fn open_with_a_bad_debt() -> BrowserTab {
 }
 
 const wall = "Wall £2,000 90 days overdue"
+const wall_is_promised = "£2,000 promised by 3 Mar, in time for Friday’s wages."
 
 fn ask(amount: Str) -> Text { "Ask for {amount} by Thursday, to cover Friday’s wages." }
 
@@ -176,11 +177,25 @@ test "a good payer would do instead, but a bad debt isn't offered" {
 test "a bad debt that's promised in time is all that's asked for, and still isn't counted" {
   tab = open_with_a_bad_debt()
   tab.click(wall)
-  if each(false, true) { tab.click("In dispute") }
+  is_disputed = each(false, true)
+  if is_disputed { tab.click("In dispute") }
   save_promise(tab, "2027-03-03")
-  expect cards(tab)
-    == ["Promised", "Varley", "£2,000 promised by 3 Mar, in time for Friday’s wages."]
+  var card: List<Text> = ["Promised", "Varley", wall_is_promised]
+  if is_disputed { card.push("In dispute.") }
+  expect cards(tab) == card
   expect tab.count(css(".bar.uncounted")) == 1 and tab.is_visible("Wages, Fri 5 Mar: Clash")
+}
+
+test "a disputed invoice that's promised in time counts as promised, and its card says both" {
+  var books = fridays_wages()
+  books.add_customer("Varley", "", [5, 3, 4])
+  books.add_invoice("Varley", Entry { name: "wall", amount: 2000_00, due: today - 90 })
+  tab = open_with(books)
+  tab.click(wall)
+  tab.click("In dispute")
+  save_promise(tab, "2027-03-03")
+  expect tab.is_visible("Wages, Fri 5 Mar: Clash")
+  expect cards(tab) == ["Promised", "Varley", wall_is_promised, "In dispute."]
 }
 
 test "the headline doesn't say that it's been promised when only some has" {

@@ -128,7 +128,7 @@ fn arrival_days(expected: Expected, today: Day) -> Text {
 
 pub const disputed_note = "In dispute, so not counted"
 
-// What to ask for and what has been said about it, or else that it's been promised in time.
+// What to ask for, unless it's been promised in time, and then what has been said about it.
 pub fn call_sentences(call: Call, today: Day) -> List<Text> {
   invoice = call.expected.invoice
   (amount, bill) = (pounds(invoice.amount), bill_phrase(call.bill, today))
@@ -139,7 +139,7 @@ pub fn call_sentences(call: Call, today: Day) -> List<Text> {
       and invoice.promise_for(call.bill.day(today), today) is some(promise) {
     date = short_date(day, today)
     match promise {
-      :in_time => return ["{amount} promised by {date}, in time for {bill}."]
+      :in_time => sentences = ["{amount} promised by {date}, in time for {bill}."]
       :too_late => sentences.push("Promised by {date}, which is too late.")
       :broken => sentences.push("Promised by {date}, and it hasn’t come.")
     }
