@@ -1,4 +1,4 @@
-// The money in hand, and the form that corrects it.
+// The money in hand, and the form that corrects it and sets the share for tax.
 import icons { Icon }
 import ./cash { Cash }
 import ./editor { FormDialog }
@@ -17,9 +17,13 @@ pub view CashButton() {
 pub view CashForm(existing: Cash) {
   var spending = figures(existing.spending)
   var tax_pot = figures(existing.tax_pot)
+  var tax_share = "{existing.tax_share}"
 
   fn save() {
-    cash = read_cash(@spending, @tax_pot) catch problem { return editor.refuse(problem.message) }
+    cash = read_cash(@spending, @tax_pot, @tax_share) catch problem {
+      return editor.refuse(problem.message)
+    }
+
     state.change(books => books.set_cash(cash))
     editor.close()
   }
@@ -41,6 +45,18 @@ pub view CashForm(existing: Cash) {
         value={edit @tax_pot}
       />
       <small id="pot-hint">"What you’ve set aside for tax. It never pays anything else."</small>
+    </label>
+    <label>
+      "Share for tax in %"
+      <input
+        aria-label="Share for tax in %"
+        aria-describedby="share-hint"
+        inputmode="numeric"
+        value={edit @tax_share}
+      />
+      <small id="share-hint">
+        "From now on, this much of what customers pay goes into the pot."
+      </small>
     </label>
   </FormDialog>
 }

@@ -1,5 +1,5 @@
-import test_tabs { css, open_tab, role }
-import ./pages { headline, money_in_hand, opening_headline, refusal }
+import test_tabs { BrowserTab, css, open_tab, role }
+import ./pages { headline, money_in_hand, opening_headline, refusal, save_share, share_field }
 
 with test_tabs
 
@@ -49,4 +49,80 @@ test "the form doesn't put back money that another tab has paid out" {
   first.type("Tax pot", "3700")
   first.click("Save")
   expect money_in_hand(second) == ["£450", "£3,700"]
+}
+
+fn saved_share(tab: BrowserTab) -> Text {
+  tab.click(css(".cash"))
+  share = tab.value(share_field)
+  tab.click("Cancel")
+  share
+}
+
+test "the share starts at 0, moves no money, outlasts a reload and can be undone" {
+  tab = open_tab("/")
+  expect saved_share(tab) == "0"
+  save_share(tab, "20")
+  expect money_in_hand(tab) == ["£3,900", "£3,600"]
+  tab.reload()
+  expect saved_share(tab) == "20"
+  save_share(tab, "35")
+  tab.click("Undo")
+  expect saved_share(tab) == "20"
+  for button in ["Start empty", "Replace"] { tab.click(button) }
+  expect tab.value(share_field) == "0"
+}
+
+test "a share that isn't a whole number from 0 to 50 is refused, with all that was typed" {
+  tab = open_tab("/")
+  tab.click(css(".cash"))
+  tab.type("Tax pot", "4000")
+  tab.type(share_field, each("51", "-1", "12.5", "a fifth", "99999999999999999999"))
+  expect refusal(tab) == "Give the share for tax as a whole number from 0 to 50."
+  tab.click("Cancel")
+  expect money_in_hand(tab) == ["£3,900", "£3,600"] and saved_share(tab) == "0"
+}
+
+test "a share of 50 is accepted, and an empty one is 0" {
+  tab = open_tab("/")
+  save_share(tab, "50")
+  expect saved_share(tab) == "50"
+  save_share(tab, each("", " "))
+  expect saved_share(tab) == "0"
+}
+
+test "paying a bill leaves the share alone" {
+  tab = open_tab("/")
+  save_share(tab, "20")
+  tab.click(role(:tab, "Bills"))
+  tab.click("Mark paid: VAT, 7 Apr")
+  expect money_in_hand(tab) == ["£3,900", "£250"] and saved_share(tab) == "20"
+}
+
+test "a copy has the share, an older copy has none, and one with too large a share is refused" {
+  tab = open_tab("/")
+  save_share(tab, "20")
+  tab.click("Download a copy")
+  older = `{"cash":{"spending":500,"tax_pot":100},"bills":[],"customers":[]}`
+  newer = tab.downloads()[0].body.utf8_lossy()
+
+  phone = open_tab("/", browser: "phone")
+  for (name, text, share) in [("newer.json", newer, "20"), ("older.json", older, "0")] {
+    phone.add_file(name, "application/json", text.bytes)
+    phone.type("Open a copy", name)
+    phone.click("Replace")
+    expect saved_share(phone) == share
+  }
+
+  damaged = newer.replace(`"tax_share":20`, `"tax_share":51`)
+  phone.add_file("damaged.json", "application/json", damaged.bytes)
+  phone.type("Open a copy", "damaged.json")
+  expect phone.is_visible("That file isn’t a copy of your books.")
+}
+
+test "the form doesn't put back a share that another tab has changed" {
+  (stale, tab) = (open_tab("/"), open_tab("/"))
+  stale.click(css(".cash"))
+  save_share(tab, "20")
+  expect refusal(stale) == "This has changed since you opened it. Cancel, and open it again."
+  expect saved_share(tab) == "20"
 }

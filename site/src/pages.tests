@@ -74,3 +74,11 @@ pub fn refusal(tab: BrowserTab) -> Text {
 }
 
 pub fn money_in_hand(tab: BrowserTab) -> List<Text> { tab.texts(css(".cash b")) }
+
+pub const share_field = "Share for tax in %"
+
+pub fn save_share(tab: BrowserTab, share: Str) {
+  tab.click(css(".cash"))
+  tab.type(share_field, share)
+  tab.click("Save")
+}

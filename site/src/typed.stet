@@ -2,7 +2,7 @@
 import time
 import unicode
 import ./books { Entry }
-import ./cash { Cash }
+import ./cash { Cash, Share, max_share }
 import ./customers { Payment }
 import ./days { BookDay }
 import ./money { Amount }
@@ -60,10 +60,18 @@ fn read_amount(typed: Str) -> Amount? { Amount.of(try money.parse(typed)) }
 
 fn read_day(date: time.Date?) -> BookDay? { BookDay.of((try date).day_number()) }
 
-pub fn read_cash(typed_spending: Str, typed_tax_pot: Str) -> Cash {
+pub fn read_cash(typed_spending: Str, typed_tax_pot: Str, typed_share: Str) -> Cash {
   (some(spending), some(tax_pot)) = (money.parse(typed_spending), money.parse(typed_tax_pot))
     else fail Problem { message: "Give both amounts, such as 1,250 or 0." }
 
   if tax_pot < 0 { fail Problem { message: "The tax pot can’t be below zero." } }
-  Cash { spending, tax_pot }
+  tax_share = read_share(typed_share)
+    else fail Problem { message: "Give the share for tax as a whole number from 0 to {max_share}." }
+
+  Cash { spending, tax_pot, tax_share }
+}
+
+fn read_share(typed: Str) -> Share? {
+  digits = unicode.trim(typed)
+  if digits.is_empty() { 0 } else { Share.of(try digits.parse_digits(10)) }
 }
