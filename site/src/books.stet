@@ -35,9 +35,13 @@ pub type Books {
   // A moved pattern would put its whole series on one day.
   claim every regular in @regulars { regular.pattern.moved_to is none }
   // These cover every change, including one that's added later. Money only changes when she
-  // corrects it or says that something was paid, and an invoice never goes into the pot or takes
-  // from it.
-  claim every method except [set_cash, pay_bill] { @cash.tax_pot == old @cash.tax_pot }
+  // corrects it or says that something was paid. An invoice never takes from the pot, and only adds
+  // to it if she has set a share.
+  claim every method except [set_cash, pay_bill] {
+    @cash.tax_pot == old @cash.tax_pot
+      or (@cash.tax_share > 0 and @cash.tax_pot > old @cash.tax_pot)
+  }
+  claim every method except [set_cash] { @cash.tax_share == old @cash.tax_share }
   claim every method except [set_cash, pay_bill, receive_invoice, record_payment] {
     @cash == old @cash
   }
@@ -132,6 +136,8 @@ spec fn alters_no_invoice(before: [Customer], after: [Customer], first_new_id: I
 spec fn owed(customers: [Customer]) -> Int {
   customers.sum(customer => customer.invoices.sum(invoice => invoice.amount))
 }
+
+spec fn in_hand(cash: Cash) -> Int { cash.spending + cash.tax_pot }
 
 spec fn has_invoice(customers: [Customer], id: Int) -> Bool {
   any customer in customers {
@@ -560,10 +566,10 @@ fn revised(invoice: Invoice, entry: Entry) -> Invoice {
   Invoice { ..invoice, job: entry.name, amount: entry.amount - paid, due: entry.due }
 }
 
-// The money can be spent at once, whichever day it came.
+// The money is hers at once, and is split by today's share, whichever day it came.
 pub fn Books.record_payment(edit self, id: Int, payment: Payment, today: BookDay) {
   // It's counted once: what she has gained is just what she's no longer owed.
-  claim @cash.spending + owed(@customers) == old @cash.spending + owed(old @customers)
+  claim in_hand(@cash) + owed(@customers) == in_hand(old @cash) + owed(old @customers)
   claim has_invoice(old @customers, id) or (succeeds and identical(self, old self))
   claim if fails { identical(self, old self) }
   claim @customers.size == old @customers.size
@@ -571,7 +577,7 @@ pub fn Books.record_payment(edit self, id: Int, payment: Payment, today: BookDay
     every at, invoice in was.invoices {
       if invoice.id == id {
         fails == (payment.amount > invoice.amount or payment.day > today)
-          and (fails or @cash.spending == old @cash.spending + payment.amount)
+          and (fails or @cash == (old @cash).after_receiving(invoice, payment.amount))
           and (fails or has_paid(was, @customers[i], at, payment))
       }
     }
@@ -585,8 +591,8 @@ pub fn Books.record_payment(edit self, id: Int, payment: Payment, today: BookDay
   left = @customers[payer].invoices[at].amount
   if payment.amount > left { fail Refusal.more_than_left(left) }
   if payment.day > today { fail Refusal.future_payment }
+  @cash = @cash.after_receiving(@customers[payer].invoices[at], payment.amount)
   @customers[payer].take_payment(at, payment)
-  @cash.spending += payment.amount
 }
 
 // Whether a customer differs by just this payment of one of their invoices.
@@ -617,12 +623,14 @@ spec fn differs_only_at(was: Customer, now: Customer, at: Int) -> Bool {
 
 // Pays all that's left, today.
 pub fn Books.receive_invoice(edit self, id: Int, today: BookDay) {
-  claim @cash.spending + owed(@customers) == old @cash.spending + owed(old @customers)
+  claim in_hand(@cash) + owed(@customers) == in_hand(old @cash) + owed(old @customers)
   claim not has_invoice(@customers, id)
   claim has_invoice(old @customers, id) or identical(self, old self)
   claim every customer in old @customers {
     every invoice in customer.invoices {
-      if invoice.id == id { @cash.spending == old @cash.spending + invoice.amount }
+      if invoice.id == id {
+        @cash == (old @cash).after_receiving(invoice, invoice.amount)
+      }
     }
   }
 
@@ -640,8 +648,8 @@ pub fn Books.receive_invoice(edit self, id: Int, today: BookDay) {
 
   (payer, at) = @find_invoice(id) else return
   rest = Payment { amount: @customers[payer].invoices[at].amount, day: today }
+  @cash = @cash.after_receiving(@customers[payer].invoices[at], rest.amount)
   @customers[payer].take_payment(at, rest)
-  @cash.spending += rest.amount
 }
 
 // Sets, changes or clears a promise. One whose day has since passed may be left as it is.

@@ -1,3 +1,4 @@
+import ./cash { Share }
 import ./fixtures { Few, Sketch, today }
 import ./moving { outlook }
 
@@ -69,6 +70,22 @@ test "parts make one entry in the history, for the latest of their days" {
   for ago in [first, second, third] { books.record_payment(5, part(300, ago), today) }
   expect books.cash.spending == 1900
   expect books.customers == [Customer { id: 4, name: "Ann", history: [3, 5] }]
+}
+
+test "parts put by just what the whole would, each to within a penny" (
+  parts: List<Few>,
+  tax_share: Share,
+) {
+  var books = small_books()
+  books.set_cash(Cash { tax_share })
+  for few in parts[..min(parts.size, 80)] {
+    pot = books.cash.tax_pot
+    books.record_payment(5, part(few + 1, 0), today)
+    expect ((books.cash.tax_pot - pot) * 100 - (few + 1) * tax_share).abs() < 100
+  }
+
+  books.receive_invoice(5, today)
+  expect books.cash == Cash { spending: 900 - 9 * tax_share, tax_pot: 9 * tax_share, tax_share }
 }
 
 test "a payment that came before it was due counts as on time" {

@@ -30,6 +30,7 @@ fn revise(owed: Expected, customer: Str, entry: Entry, news: TypedNews) {
   is_edited = customer != owed.customer
     or entry != Entry { name: invoice.job, amount: invoice.whole(), due: invoice.due }
 
+  before = copy state.books.cash
   state.change(books => {
     id = if is_edited { books.revise_invoice(invoice.id, customer, entry) } else { invoice.id }
     books.set_promise(id, promised, today)
@@ -39,7 +40,7 @@ fn revise(owed: Expected, customer: Str, entry: Entry, news: TypedNews) {
     fail Problem { message: explain(refusal) }
   }
 
-  if payment is some(paid) { announce_payment(paid.amount, customer) }
+  if payment is some(paid) { announce_payment(paid.amount, customer, before) }
 }
 
 fn explain(refusal: Refusal) -> Text {

@@ -2,6 +2,7 @@
 import icons { Icon }
 import widgets/toasts
 import ./bills { Bill }
+import ./cash { Cash }
 import ./customers { Expected }
 import ./editor { AddButton, Form }
 import ./money { Pence, pounds }
@@ -39,11 +40,13 @@ pub fn pay(bill: Bill) {
 }
 
 pub fn receive(expected: Expected) {
-  today = state.today
+  (before, today) = (copy state.books.cash, state.today)
   state.change(books => books.receive_invoice(expected.invoice.id, today))
-  announce_payment(expected.invoice.amount, expected.customer)
+  announce_payment(expected.invoice.amount, expected.customer, before)
 }
 
-pub fn announce_payment(amount: Pence, customer: Str) {
-  toasts.show("Added {pounds(amount)} from {customer} to your money.", kind: :success)
+pub fn announce_payment(amount: Pence, customer: Str, before: Cash) {
+  to_pot = state.books.cash.tax_pot - before.tax_pot
+  rest: Text = if to_pot == 0 { "" } else { ", and {pounds(to_pot)} to the tax pot" }
+  toasts.show("Added {pounds(amount - to_pot)} from {customer} to your money{rest}.", kind: :success)
 }

@@ -3,7 +3,7 @@
 import json
 import ./bills { Kind }
 import ./books { Books, Entry, read_books }
-import ./cash { Cash }
+import ./cash { Cash, Share }
 import ./customers { Payment }
 import ./days { BookDay, date_of }
 import ./fixtures { Few, today }
@@ -16,6 +16,7 @@ type Step =
   | pay(which: Few)
   | add_invoice(amount: Few, is_anns: Bool)
   | hear(which: Few, news: News)
+  | set_share(Share)
 
 // What can become of an invoice. A promise's day is counted from two days ago, and a payment's back
 // from tomorrow, so that some are refused.
@@ -46,6 +47,7 @@ data Model {
   now: Int = today,
   spending: Int = 0,
   tax_pot: Int = 150,
+  tax_share: Int = 0,
   bills: List<Unpaid> = [],
   standing: List<Standing> = [],
   invoices: List<Debt> = [],
@@ -99,8 +101,21 @@ fn Model.latest(self, debt: Debt) -> Int? {
   max(by_habit, debt.promised else by_habit)
 }
 
+// How many times the share of an invoice's running total passes a half penny, as this is paid.
+fn Model.put_by(self, debt: Debt, amount: Int) -> Int {
+  var pennies = 0
+  paid = debt.whole - debt.left()
+  for penny in paid..paid + amount {
+    if (penny * @tax_share + 50) % 100 + @tax_share >= 100 { pennies += 1 }
+  }
+
+  pennies
+}
+
 fn Model.pay(edit self, at: Int, amount: Int, day: Int) {
-  @spending += amount
+  to_pot = @put_by(@invoices[at], amount)
+  @tax_pot += to_pot
+  @spending += amount - to_pot
   @invoices[at].parts.push((amount, day))
   if @invoices[at].left() > 0 { return }
 
@@ -192,6 +207,10 @@ fn take_step(edit books: Books, edit model: Model, step: Step, name: Str) {
     :hear(which, news) => if not model.invoices.is_empty() {
       hear(edit books, edit model, which % model.invoices.size, news)
     }
+    :set_share(tax_share) => {
+      books.set_cash(Cash { ..books.cash, tax_share })
+      model.tax_share = tax_share
+    }
   }
 }
 
@@ -205,7 +224,8 @@ fn keep_both(steps: [Step]) {
     books = saved.topped_up(model.now)
 
     plan = books.forecast(model.now)
-    expect plan.cash == Cash { spending: model.spending, tax_pot: model.tax_pot }
+    expect plan.cash
+      == Cash { spending: model.spending, tax_pot: model.tax_pot, tax_share: model.tax_share }
     expect plan.bills
         .map(one => "{one.name} {one.kind.name} {one.due} {one.day(model.now)} {one.amount}")
         .sorted()
@@ -239,8 +259,9 @@ test "the books agree with a plain list, as months pass and they're saved and re
 type Heard = List<(Few, Few, News)> where it.size <= 20
 
 // Among all the other steps, few invoices would hear more than one piece of news.
-test "they also agree when a few invoices have a lot of news" (heard: Heard) {
+test "they also agree when a few invoices have a lot of news" (heard: Heard, share: Share) {
   var steps = List.filled_by(6, n => Step.add_invoice(9 - n, n < 5))
+  steps.push(:set_share(share))
   for (days, which, news) in heard { steps += [:wait(days / 3), :hear(which, news)] }
   keep_both(steps)
 }

@@ -1,5 +1,6 @@
 // What recording a payment, a customer's promise or a dispute promises the owner.
 import ./books { Books }
+import ./cash { pot_part }
 import ./customers { Customer, Expected, Invoice, Payment }
 import ./days { BookDay }
 import ./write_off_promises {
@@ -48,8 +49,10 @@ fn cleared_by(
   proved require (any part in parts { part.day == last })
     or any part in invoice.payments { part.day == last }
 
-  claim result.cash.spending == books.cash.spending + invoice.amount
-  claim result.cash.tax_pot == books.cash.tax_pot
+  spec to_pot = pot_part(invoice, invoice.amount, books.cash.tax_share)
+  claim result.cash.spending == books.cash.spending + invoice.amount - to_pot
+  claim result.cash.tax_pot == books.cash.tax_pot + to_pot
+  claim result.cash.tax_share == books.cash.tax_share
   claim result.customers.size == books.customers.size
   claim every i, other in books.customers { i == payer or result.customers[i] == other }
   claim has_cleared(was, result.customers[payer], at, last)

@@ -1,0 +1,75 @@
+// Putting a share of each payment by for tax, on the page.
+import test_tabs { BrowserTab, css, open_tab }
+import ./books { Books, Entry }
+import ./cash { Cash }
+import ./fixtures { today }
+import ./pages { money_in_hand, open_with, save_share, share_field, type_payment }
+
+with test_tabs
+
+fn pay_part_of_the_orchard(amount: Str) -> BrowserTab {
+  tab = open_tab("/")
+  save_share(tab, "20")
+  tab.click("Record what they said: orchard job")
+  type_payment(tab, amount, "2027-03-01")
+  tab.click("Save")
+  tab
+}
+
+test "a payment is split, comes off its invoice whole, and is taken back by one Undo" {
+  tab = pay_part_of_the_orchard("1500")
+  expect money_in_hand(tab) == ["£5,100", "£3,900"]
+  expect tab.is_visible("Added £1,200 from Margaret Ashby to your money, and £300 to the tax pot.")
+  tab.click("Orchard job £2,700 left of £4,200 Due 24 Feb, latest 10 Mar")
+  expect tab.texts(css(".payments li")) == ["£1,500 paid on Mon 1 Mar"]
+  for button in ["Cancel", "Invoices"] { tab.click(button) }
+  expect tab.is_visible("£20,730 owed to you")
+
+  tab.click("Undo")
+  expect money_in_hand(tab) == ["£3,900", "£3,600"]
+  tab.click(css(".cash"))
+  expect tab.value(share_field) == "20"
+}
+
+test "a new share moves no money, and the rest of the invoice goes by it" {
+  tab = pay_part_of_the_orchard("1500")
+  save_share(tab, "10")
+  expect money_in_hand(tab) == ["£5,100", "£3,900"]
+  for button in ["Invoices", "Mark paid: orchard job"] { tab.click(button) }
+  expect money_in_hand(tab) == ["£7,530", "£4,170"]
+  expect tab.is_visible("Added £2,430 from Margaret Ashby to your money, and £270 to the tax pot.")
+  for button in ["Customers", "Edit Margaret Ashby"] { tab.click(button) }
+  expect tab.value("Days late") == "6, 14, 9, 7, 8, 5"
+}
+
+test "it's taken from a disputed invoice when she's overdrawn, but not from a correction" {
+  var books = Books()
+  books.set_cash(Cash { spending: -500_00, tax_share: 25 })
+  books.add_invoice("Varley", Entry { name: "wall", amount: 1000_00, due: today - 28 })
+  books.set_dispute(2, true)
+  tab = open_with(books)
+  tab.click("Wall £1,000 28 days overdue")
+  type_payment(tab, "400", "2027-02-20")
+  tab.click("Save")
+  expect money_in_hand(tab) == ["−£200", "£100"]
+
+  for button in ["Wall £600 left of £1,000 28 days overdue", "Write off"] { tab.click(button) }
+  expect money_in_hand(tab) == ["−£200", "£100"]
+  tab.click(css(".cash"))
+  tab.type("Money to spend", "800")
+  tab.click("Save")
+  expect money_in_hand(tab) == ["£800", "£100"]
+}
+
+test "with no share, the pot isn't touched or mentioned" {
+  tab = open_tab("/")
+  for button in ["Invoices", "Mark paid: orchard job"] { tab.click(button) }
+  expect money_in_hand(tab) == ["£8,100", "£3,600"]
+  expect tab.is_visible("Added £4,200 from Margaret Ashby to your money.")
+}
+
+test "nor is it if the share comes to less than half a penny" {
+  tab = pay_part_of_the_orchard("0.02")
+  expect money_in_hand(tab) == ["£3,900.02", "£3,600"]
+  expect tab.is_visible("Added £0.02 from Margaret Ashby to your money.")
+}
