@@ -298,9 +298,18 @@ test "a bill keeps its id as the days pass" (sooner: u8, further: u8) {
 }
 
 // The proof is about a bill's own verdict. This adds that a Risky bill doesn't become Safe either.
-test "a write-off never turns a day safe for the chosen bill" (sketch: Sketch, overdue: Few) {
+test "a write-off never turns a day safe for the chosen bill" (
+  sketch: Sketch,
+  overdue: Few,
+  share: Share,
+) {
   var books = Books()
-  books.set_cash(Cash { spending: sketch.spending * 3, tax_pot: sketch.tax_pot })
+  books.set_cash(Cash {
+    spending: sketch.spending * 3,
+    tax_pot: sketch.tax_pot,
+    tax_share: each(0, share),
+  })
+
   books.add_bill(:supplier, entry("paving", 3, 1))
   books.add_customer("Ann", "", [0, 3, 1])
   books.add_invoice("Ann", entry("debt", 5, -1 - overdue))
@@ -319,9 +328,14 @@ test "a write-off never turns a day safe for the chosen bill" (sketch: Sketch, o
   }
 }
 
-test "nor does a promise" (sketch: Sketch) {
+test "nor does a promise" (sketch: Sketch, share: Share) {
   var books = Books()
-  books.set_cash(Cash { spending: sketch.spending * 3, tax_pot: sketch.tax_pot })
+  books.set_cash(Cash {
+    spending: sketch.spending * 3,
+    tax_pot: sketch.tax_pot,
+    tax_share: each(0, share),
+  })
+
   books.add_bill(:supplier, entry("paving", 3, 1))
   books.add_customer("Ann", "", [0, 3, 1])
   for (amount, due, _) in sketch.invoices {

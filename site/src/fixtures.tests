@@ -1,6 +1,6 @@
 // Small forecasts for the tests of the rules. Days are counted from today, and sums are in pounds.
 import ./bills { Bill, Kind }
-import ./cash { Cash }
+import ./cash { Cash, Share }
 import ./customers { Expected, Invoice }
 import ./forecast { Forecast }
 
@@ -32,12 +32,13 @@ pub fn plan_of(
   take bills: List<Bill>,
   take expected: List<Expected> = [],
   tax_pot: Int = 0,
+  tax_share: Share = 0,
 ) -> Forecast {
   for i in 0..bills.size { bills[i].id = i }
   for i in 0..expected.size { expected[i].invoice.id = i }
   Forecast {
     today,
-    cash: Cash { spending: spending * 100, tax_pot: tax_pot * 100 },
+    cash: Cash { spending: spending * 100, tax_pot: tax_pot * 100, tax_share },
     bills,
     expected,
   }
@@ -53,7 +54,7 @@ pub data Sketch {
   invoices: List<(Few, Few, Few?)>,
 }
 
-pub fn Sketch.plan(self) -> Forecast {
+pub fn Sketch.plan(self, tax_share: Share = 0) -> Forecast {
   plan_of(
     @spending * 3 - 2,
     @bills.map(((kind, pounds, day)) => bill("bill", kind, pounds + 1, day - 1)),
@@ -61,5 +62,6 @@ pub fn Sketch.plan(self) -> Forecast {
       owed("job", pounds + 1, due - 3, late.map(days => max(due - 3 + days, 0)))
     }),
     tax_pot: @tax_pot,
+    tax_share: tax_share,
   )
 }

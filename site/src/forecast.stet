@@ -1,10 +1,10 @@
 // Which bills are safe, with every customer at their slowest.
 import ./bills { Bill }
-import ./cash { Cash }
+import ./cash { Cash, pot_part }
 import ./customers { Expected }
 import ./days { Day, days_just_beyond, last_planned }
 import ./money { Pence }
-import ./shortfalls { missing }
+import ./shortfalls { beyond_pot, missing }
 
 pub data Forecast { today: Day, cash: Cash, bills: List<Bill>, expected: List<Expected> }
 
@@ -60,14 +60,56 @@ pub fn Forecast.sure_before(self, day: Day) -> Pence {
   @expected.sum(one => if one.is_sure_before(day) { one.invoice.amount } else { 0 })
 }
 
-// How much of the tax up to the end of this day has to come out of the spending money.
+// What an invoice will put in the pot, once all that's left of it is paid.
+pub fn Forecast.to_pot(self, one: Expected) -> Pence {
+  pot_part(one.invoice, one.invoice.amount, @cash.tax_share)
+}
+
+// How much of what's sure before this day is bound for the pot.
+pub fn Forecast.put_by_before(self, day: Day) -> Pence {
+  if @cash.tax_share == 0 { return 0 }
+  @expected.sum(one => if one.is_sure_before(day) { @to_pot(one) } else { 0 })
+}
+
+// How much of the tax up to the end of this day has to come out of the spending money. A share that
+// comes after a tax bill stays in the pot, so it's the furthest that the pot has fallen behind.
 pub fn Forecast.tax_beyond_pot(self, day: Day) -> Pence {
-  max(@tax_through(day) - @cash.tax_pot, 0)
+  claim result == beyond_pot(self, day)
+
+  if @cash.tax_share == 0 or day < @today { return max(@tax_through(day) - @cash.tax_pot, 0) }
+
+  var behind = -@cash.tax_pot, furthest = 0
+  for change in @pot_changes(day) {
+    behind -= change
+    furthest = max(furthest, behind)
+  }
+
+  furthest
+}
+
+// The shares that each day can use, less its tax, from today until the last.
+fn Forecast.pot_changes(self, last: Day) -> List<Pence> {
+  require last >= @today
+
+  var changes = List.filled(last - @today + 1, 0)
+  for bill in @bills {
+    day = bill.day(@today)
+    if bill.kind == :tax and day <= last { changes[day - @today] -= bill.amount }
+  }
+
+  for one in @expected {
+    if one.latest is some(latest) and latest < last {
+      changes[max(latest + 1 - @today, 0)] += @to_pot(one)
+    }
+  }
+
+  changes
 }
 
 // The spending money that's left after this day's bills, with every customer at their slowest.
 pub fn Forecast.spare(self, day: Day) -> Pence {
-  @cash.spending + @sure_before(day) - @others_through(day) - @tax_beyond_pot(day)
+  to_spend = @cash.spending + @sure_before(day) - @put_by_before(day)
+  to_spend - @others_through(day) - @tax_beyond_pot(day)
 }
 
 // What's due before this day, but may not have arrived.
@@ -75,6 +117,7 @@ pub fn Forecast.in_doubt(self, day: Day) -> List<Expected> {
   @expected.filter(one => one.is_in_doubt_for(day))
 }
 
+// Once the pot has run out, a share that comes early may go on that tax, and not be there for this.
 pub fn Forecast.is_paid_from_pot(self, bill: Bill) -> Bool {
   bill.kind == :tax and @tax_beyond_pot(bill.day(@today)) == 0
 }

@@ -1,3 +1,4 @@
+import ./cash { Share }
 import ./fixtures { Sketch, bill, owed, plan_of, today }
 
 fn safety(plan: Forecast) -> List<Bool> { plan.bills.map(one => plan.is_safe(one)) }
@@ -39,6 +40,28 @@ test "the pot is spent only once, and the rest of the tax takes spending money" 
   expect [2, 3].map(day => plan.spare(today + day)) == [25_000, 5000]
 }
 
+test "wages can't count on the share that's bound for the pot" {
+  (pounds, expected) = (each(800, 801), [owed("orchard", 1000, 0, 3)])
+  plan = plan_of(0, [bill("wages", :wages, pounds, 4)], expected: expected, tax_share: 20)
+  expect safety(plan) == [pounds == 800]
+}
+
+test "tax can, from the day after it's expected" {
+  latest = each(1, 2)
+  bills = [bill("VAT", :tax, 200, 2), bill("wages", :wages, 1000, 4)]
+  plan = plan_of(200, bills, expected: [owed("orchard", 1000, 0, latest)], tax_share: 20)
+
+  // A share that comes too late for the VAT stays in the pot.
+  expect safety(plan) == [true, latest == 1]
+  expect plan.spare(today + 4) == if latest == 1 { 0 } else { -200_00 }
+}
+
+test "a share that's too late for one tax bill pays the next" {
+  bills = [bill("VAT", :tax, 300, 2), bill("PAYE", :tax, 250, 6)]
+  plan = plan_of(300, bills, expected: [owed("orchard", 1000, 0, 3)], tax_share: 20)
+  expect [2, 4, 6].map(day => plan.spare(today + day)) == [0, 800_00, 750_00]
+}
+
 // Lives through the days one at a time, and returns the first on which a payment bounces.
 fn first_bounce(plan: Forecast) -> Day? {
   var cash = copy plan.cash
@@ -49,14 +72,16 @@ fn first_bounce(plan: Forecast) -> Day? {
       cash = copy after
     }
 
-    cash.spending += plan.expected.filter(one => one.latest == day).sum(one => one.invoice.amount)
+    for one in plan.expected.filter(one => one.latest == day) {
+      cash = cash.after_receiving(one.invoice, one.invoice.amount)
+    }
   }
 
   none
 }
 
-test "the forecast agrees with living through the days" (sketch: Sketch) {
-  plan = sketch.plan()
+test "the forecast agrees with living through the days" (sketch: Sketch, share: Share) {
+  plan = sketch.plan(tax_share: each(0, share))
   bounce = first_bounce(plan)
   expect plan.first_trouble() == bounce
   expect safety(plan) == plan.bills.map(one => one.day(today) < (bounce else today + 99))

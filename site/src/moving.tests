@@ -1,4 +1,5 @@
 import ./bills { Kind }
+import ./cash { Share }
 import ./fixtures { Few, Sketch, bill, owed, plan_of, today }
 
 const paving = bill("paving", :supplier, 800, 1)
@@ -44,8 +45,12 @@ test "no day is offered for a bill that can never be covered" {
   expect found.first_safe_day() is none and found.least_risky_day(today + 1) is none
 }
 
-test "on a safe day the bill is safe, and no other loses its safety" (sketch: Sketch, ahead: Few) {
-  var plan = sketch.plan()
+test "on a safe day the bill is safe, and no other loses its safety" (
+  sketch: Sketch,
+  ahead: Few,
+  share: Share,
+) {
+  var plan = sketch.plan(tax_share: each(0, share))
   before = plan.bills.count(one => plan.is_safe(one))
   plan.bills.push(Bill { ..paving, id: -1, amount: 300 })
   moved = after_move(plan, -1, today + ahead)
@@ -53,14 +58,15 @@ test "on a safe day the bill is safe, and no other loses its safety" (sketch: Sk
   if outlook(plan, -1, today + ahead) is :safe { expect after == before + 1 }
 }
 
-// Lives through the days up to a bill's, and returns how far overdrawn that leaves her. Tax that
-// the pot pays is never short.
+// Lives through the days up to a bill's, and returns how far overdrawn that leaves her. Tax is
+// never short until the pot has run out.
 fn lived_shortfall(plan: Forecast, asked: Bill) -> Int {
   var cash = copy plan.cash, has_pot_run_out = false
   for day in today..=asked.day(today) {
-    cash.spending += plan.expected
-      .filter(one => one.latest == day - 1)
-      .sum(one => one.invoice.amount)
+    for one in plan.expected.filter(one => one.latest == day - 1) {
+      cash = cash.after_receiving(one.invoice, one.invoice.amount)
+    }
+
     for one in plan.bills.filter(one => one.day(today) == day) {
       if one.kind == :tax and one.amount > cash.tax_pot { has_pot_run_out = true }
       cash = cash.after_paying(one)
@@ -89,14 +95,16 @@ test "a day is safe just when the bill is, and leaves no other shorter" (
   sketch: Sketch,
   is_tax: Bool,
   pounds: Few,
+  share: Share,
 ) {
-  plan = with_chosen(sketch.plan(), is_tax, pounds, 1)
+  others = sketch.plan(tax_share: each(0, share))
+  plan = with_chosen(others, is_tax, pounds, 1)
   for day in today..today + 10 {
     moved = after_move(plan, chosen, day)
     found = outlook(plan, chosen, day)
     if moved.bills.any(one => one.day(today) <= day and lived_shortfall(moved, one) > 0) {
       expect found is :unsafe
-    } else if left_shorter(sketch.plan(), moved).is_empty() {
+    } else if left_shorter(others, moved).is_empty() {
       expect found is :safe
     } else {
       expect found is :squeezes(_)
@@ -109,8 +117,9 @@ test "no move that's offered leaves another bill shorter than it was" (
   is_tax: Bool,
   pounds: Few,
   ahead: Few,
+  share: Share,
 ) {
-  plan = with_chosen(sketch.plan(), is_tax, pounds, ahead)
+  plan = with_chosen(sketch.plan(tax_share: each(0, share)), is_tax, pounds, ahead)
   found = choices(plan, chosen)
   day = found.first_safe_day() else (found.least_risky_day(plan.first_trouble()) else return)
   expect left_shorter(plan, after_move(plan, chosen, day)) == []

@@ -13,6 +13,9 @@ pub view SumsPanel(bill: Bill) {
     <dl>
       <Line label="To spend today" pence={state.plan.cash.spending}/>
       <Line label="In, even if they’re slow" pence={state.plan.sure_before(@day)}/>
+      if state.plan.cash.tax_share > 0 {
+        <Line label="Share put by for tax" pence={-state.plan.put_by_before(@day)}/>
+      }
       <Line label="Wages and suppliers" pence={-state.plan.others_through(@day)}/>
       <Line label="Tax beyond the pot" pence={-state.plan.tax_beyond_pot(@day)}/>
       <Line label="Left" pence={state.plan.spare(@day)}/>

@@ -3,7 +3,7 @@ import test_tabs { BrowserTab, css, open_tab }
 import ./books { Books, Entry }
 import ./cash { Cash }
 import ./fixtures { today }
-import ./pages { money_in_hand, open_with, save_share, share_field, type_payment }
+import ./pages { headline, money_in_hand, open_with, save_share, share_field, type_payment }
 
 with test_tabs
 
@@ -72,4 +72,35 @@ test "nor is it if the share comes to less than half a penny" {
   tab = pay_part_of_the_orchard("0.02")
   expect money_in_hand(tab) == ["£3,900.02", "£3,600"]
   expect tab.is_visible("Added £0.02 from Margaret Ashby to your money.")
+}
+
+test "wages aren't safe on money that paying would put in the pot" {
+  var books = Books()
+  books.add_bill(:wages, Entry { name: "wages", amount: 1860_00, due: today + 4 })
+  books.add_customer("Okafor", "", [0, 2, 0])
+  books.add_invoice("Okafor", Entry { name: "hedge", amount: 2000_00, due: today })
+  tab = open_with(books)
+  expect tab.is_visible("Wages, Fri 5 Mar: Safe")
+
+  save_share(tab, "20")
+  short = "Friday’s wages would leave you £260 short, even if everyone paid on time."
+  expect headline(tab) == short
+  for button in ["Invoices", "Mark paid: hedge"] { tab.click(button) }
+  tab.click("Plan")
+  expect money_in_hand(tab) == ["£1,600", "£400"] and headline(tab) == short
+}
+
+test "the sums show the share that's put by, and the tax that it pays" {
+  tab = open_tab("/")
+  save_share(tab, "20")
+  tab.click("VAT £3,350 Wed 7 Apr")
+  expect tab.texts(css(".sums dl div")) == [
+    "To spend today £3,900",
+    "In, even if they’re slow £11,250",
+    "Share put by for tax −£2,250",
+    "Wages and suppliers −£14,345",
+    "Tax beyond the pot £0",
+    "Left −£1,445",
+  ]
+  expect tab.is_visible("The tax pot pays £3,970 of tax by then.")
 }
