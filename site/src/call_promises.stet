@@ -66,7 +66,7 @@ proof fn a_bill_asks_for_all_that_it_needs(
 
   match verdict(plan, bill) {
     :clash(clash) => early_money_adds_up(plan.expected, clash.needed, day, arrival)
-    :short(_) => {
+    :short(_) | :late_shares(_) => {
       prove every one in plan.expected {
         if one.invoice.due < day { arrival(one) < day }
       }

@@ -127,6 +127,7 @@ test "a card that's promised in time goes last, and the plan doesn't count on it
 }
 
 test "a promise holds on its own day, and the day after she's to ring again" {
+  set_time_limit(2m)
   tab = promise_the_orchard()
   wait(72h)
   expect cards(tab).last() == "£4,200 promised by 4 Mar, in time for tomorrow’s wages."

@@ -1,9 +1,11 @@
 // Why a bill isn't safe, and whom to ring about it.
 import ./bills { Bill }
+import ./cash { Share, pot_part }
 import ./customers { Expected }
 import ./days { Day }
 import ./forecast { Forecast }
 import ./money { Pence }
+import ./shortfalls { missing }
 
 // The bill's day is `gap` short unless all of `needed` are paid before it. Any one of `instead`
 // would do as well.
@@ -13,17 +15,19 @@ pub type Verdict =
   | safe
   | waiting  // Its own day is covered, but an earlier bill's isn't.
   | clash(Clash)
-  | short(Pence)  // This much is missing even if every invoice is paid on its due date.
+  | late_shares(Pence)  // This much is missing unless shares also come in time for earlier tax.
+  | short(Pence)        // This much is missing even if every invoice is paid on its due date.
 
 pub fn verdict(plan: Forecast, bill: Bill) -> Verdict {
   spec day_paid = bill.day(plan.today)
+  spec needs = need_of(plan, bill)
   claim (result is :safe) == plan.is_safe(bill)
   claim (result is :safe | :waiting) == plan.is_covered(bill)
 
   // Nobody is rung in vain: what a clash asks for is due by then, not yet counted, and enough.
   claim if result is :clash(clash) {
     clash.gap == -plan.spare(day_paid)
-      and worth(clash.needed) >= clash.gap
+      and would_meet(needs, clash.needed)
       and every one in clash.needed { one.is_in_doubt_for(day_paid) }
   }
 
@@ -37,36 +41,82 @@ pub fn verdict(plan: Forecast, bill: Bill) -> Verdict {
   // An invoice that's said to do instead would do by itself.
   claim if result is :clash(clash) {
     every one in clash.instead {
-      plan.expected.has(one) and one.is_in_doubt_for(day_paid) and one.invoice.amount >= clash.gap
+      plan.expected.has(one) and one.is_in_doubt_for(day_paid) and would_meet(needs, [one])
     }
   }
 
   // It keeps to those that are promised in time if they'd do, or else to the hopeful if they would.
   claim if result is :clash(clash) {
-    keeps_to(clash, plan.in_doubt(day_paid), one => one.is_promised_for(day_paid, plan.today))
-      and keeps_to(clash, plan.in_doubt(day_paid), one => is_hopeful(one, day_paid, plan.today))
+    keeps_to(
+      clash,
+      needs,
+      plan.in_doubt(day_paid),
+      one => one.is_promised_for(day_paid, plan.today),
+    )
+      and keeps_to(
+        clash,
+        needs,
+        plan.in_doubt(day_paid),
+        one => is_hopeful(one, day_paid, plan.today),
+      )
   }
 
   // She's only told that ringing round won't do when it won't, and by how much.
-  claim if result is :short(lacking) {
-    lacking > 0
-      and lacking
-        == -plan.spare(day_paid) - worth(plan.expected.filter(one => one.is_in_doubt_for(day_paid)))
+  claim if result is :short(lacking) { lacking > 0 and lacking == missing(plan.on_time(), bill) }
+
+  claim if result is :late_shares(gap) {
+    gap == missing(plan, bill) and missing(plan.on_time(), bill) == 0
   }
+
+  claim if result is :short(_) | :late_shares(_) { not would_meet(needs, plan.in_doubt(day_paid)) }
 
   if plan.is_safe(bill) { return :safe }
   if plan.is_covered(bill) { return :waiting }
 
   day = bill.day(plan.today)
-  (gap, in_doubt) = (-plan.spare(day), plan.in_doubt(day))
-  if total(in_doubt) < gap { return :short(gap - total(in_doubt)) }
-  :clash(close_gap(gap, likeliest(gap, in_doubt, day, plan.today)))
+  (need, in_doubt) = (need_of(plan, bill), plan.in_doubt(day))
+  if need.is_met_by(in_doubt) {
+    return :clash(close_gap(need, likeliest(need, in_doubt, day, plan.today)))
+  }
+
+  lacking = plan.on_time().shortfall(bill)
+  if lacking > 0 { :short(lacking) } else { :late_shares(need.gap) }
 }
 
-fn total(expected: [Expected]) -> Pence { expected.sum(one => one.invoice.amount) }
+// What a bill needs of invoices that are paid just before its day. Their shares can only go on the
+// `tax` that the pot can't pay that day. For a tax bill that's enough, unless the pot ran out
+// before.
+pub data Need { gap: Pence, tax: Pence, is_pot_enough: Bool, share: Share }
 
-// The same sum for claims, where it can't overflow.
-spec fn worth(expected: [Expected]) -> Int { expected.sum(one => one.invoice.amount) }
+pub fn need_of(plan: Forecast, bill: Bill) -> Need {
+  day = bill.day(plan.today)
+  earlier_tax = plan.tax_beyond_pot(day - 1)
+  Need {
+    gap: -plan.spare(day),
+    tax: plan.tax_beyond_pot(day) - earlier_tax,
+    is_pot_enough: bill.kind == :tax and earlier_tax == 0,
+    share: plan.cash.tax_share,
+  }
+}
+
+fn Need.is_met_by(self, paid: [Expected]) -> Bool {
+  claim result == would_meet(self, paid)
+
+  to_pot = paid.sum(one => pot_part(one.invoice, one.invoice.amount, @share))
+  to_spend = paid.sum(one => one.invoice.amount) - to_pot
+  to_spend + min(to_pot, @tax) >= @gap or (@is_pot_enough and to_pot >= @tax)
+}
+
+// The same for claims, where the sums can't overflow.
+pub spec fn would_meet(need: Need, paid: [Expected]) -> Bool {
+  worth = paid.sum(one => one.invoice.amount)
+  shares = paid.sum(one => pot_part(one.invoice, one.invoice.amount, need.share))
+  if shares < need.tax {
+    worth >= need.gap
+  } else {
+    need.is_pot_enough or worth - shares + need.tax >= need.gap
+  }
+}
 
 spec fn is_drawn_from(chosen: [Expected], all: [Expected]) -> Bool {
   every one in chosen {
@@ -75,8 +125,13 @@ spec fn is_drawn_from(chosen: [Expected], all: [Expected]) -> Bool {
 }
 
 // Whether a clash names only invoices of this kind, if there are enough of them to cover it.
-spec fn keeps_to(clash: Clash, in_doubt: [Expected], is_of_kind: fn(Expected) -> Bool) -> Bool {
-  if worth(in_doubt.filter(is_of_kind)) >= clash.gap {
+spec fn keeps_to(
+  clash: Clash,
+  need: Need,
+  in_doubt: [Expected],
+  is_of_kind: fn(Expected) -> Bool,
+) -> Bool {
+  if would_meet(need, in_doubt.filter(is_of_kind)) {
     clash.needed.all(is_of_kind) and clash.instead.all(is_of_kind)
   }
 }
@@ -96,40 +151,40 @@ fn is_hopeful(one: Expected, day: Day, today: Day) -> Bool {
 }
 
 // A bad debt is only asked for if better prospects wouldn't do.
-fn likeliest(gap: Pence, in_doubt: [Expected], day: Day, today: Day) -> List<Expected> {
-  claim if worth(in_doubt) >= gap { worth(result) >= gap }
+fn likeliest(need: Need, in_doubt: [Expected], day: Day, today: Day) -> List<Expected> {
+  claim if would_meet(need, in_doubt) { would_meet(need, result) }
   claim is_drawn_from(result, in_doubt)
-  claim if worth(in_doubt.filter(one => one.is_promised_for(day, today))) >= gap {
+  claim if would_meet(need, in_doubt.filter(one => one.is_promised_for(day, today))) {
     every one in result { one.is_promised_for(day, today) }
   }
 
-  claim if worth(in_doubt.filter(one => is_hopeful(one, day, today))) >= gap {
+  claim if would_meet(need, in_doubt.filter(one => is_hopeful(one, day, today))) {
     every one in result { is_hopeful(one, day, today) }
   }
 
   promised = in_doubt.filter(one => one.is_promised_for(day, today))
-  if total(promised) >= gap { return promised }
+  if need.is_met_by(promised) { return promised }
 
   hopeful = in_doubt.filter(one => is_hopeful(one, day, today))
-  if total(hopeful) >= gap { hopeful } else { in_doubt }
+  if need.is_met_by(hopeful) { hopeful } else { in_doubt }
 }
 
 // If one invoice is enough, it's fairest to ask for the one that has been due longest.
-fn close_gap(gap: Pence, in_doubt: [Expected]) -> Clash {
+fn close_gap(need: Need, in_doubt: [Expected]) -> Clash {
   claim is_drawn_from(result.needed, in_doubt)
   claim every one in result.instead { in_doubt.has(one) }
 
-  enough = in_doubt.filter(one => one.invoice.amount >= gap).sorted_by(one => one.invoice.due)
+  enough = in_doubt.filter(one => need.is_met_by([one])).sorted_by(one => one.invoice.due)
   if enough.is_empty() {
-    return Clash { gap, needed: fewest(gap, in_doubt), instead: [] }
+    return Clash { gap: need.gap, needed: fewest(need, in_doubt), instead: [] }
   }
 
-  Clash { gap, needed: [enough[0]], instead: enough[1..] }
+  Clash { gap: need.gap, needed: [enough[0]], instead: enough[1..] }
 }
 
 // Taking the largest first makes for the fewest calls.
-fn fewest(gap: Pence, in_doubt: [Expected]) -> List<Expected> {
-  claim if worth(in_doubt) >= gap { worth(result) >= gap }
+fn fewest(need: Need, in_doubt: [Expected]) -> List<Expected> {
+  claim if would_meet(need, in_doubt) { would_meet(need, result) }
   claim every one in result { in_doubt.has(one) }
   claim every one in result {
     result.count(other => other == one) <= in_doubt.count(other => other == one)
@@ -137,7 +192,7 @@ fn fewest(gap: Pence, in_doubt: [Expected]) -> List<Expected> {
 
   largest = in_doubt.sorted_by(one => -one.invoice.amount)
   for count in 1..largest.size {
-    if total(largest[..count]) >= gap { return largest[..count] }
+    if need.is_met_by(largest[..count]) { return largest[..count] }
   }
 
   largest
@@ -167,7 +222,8 @@ pub fn asked_towards(plan: Forecast, bill: Bill) -> List<Expected> {
 
 // Whether a short bill would be covered if all that it asks for came in time.
 pub fn asks_for_enough(plan: Forecast, bill: Bill) -> Bool {
-  total(asked_towards(plan, bill)) >= plan.shortfall(bill)
+  on_time = plan.on_time()
+  need_of(on_time, bill).is_met_by(asked_towards(on_time, bill))
 }
 
 pub table Purpose | phrase: Str {
@@ -195,7 +251,7 @@ pub fn promised_last(listed: [Call], today: Day) -> List<Call> {
 pub spec fn asked_by(plan: Forecast, bill: Bill) -> List<Expected> {
   match verdict(plan, bill) {
     :clash(clash) => clash.needed
-    :short(_) => asked_towards(plan, bill)
+    :short(_) | :late_shares(_) => asked_towards(plan, bill)
     :safe | :waiting => []
   }
 }
@@ -224,7 +280,7 @@ pub fn calls(plan: Forecast) -> List<Call> {
   claim every call in result {
     plan.planned_bills().has(call.bill)
       and asked_by(plan, call.bill).has(call.expected)
-      and (call.purpose == :towards) == (verdict(plan, call.bill) is :short(_))
+      and (call.purpose == :towards) == (verdict(plan, call.bill) is :short(_) | :late_shares(_))
   }
 
   var found = List<Call>(), listed = Set<Int>()
@@ -237,7 +293,7 @@ pub fn calls(plan: Forecast) -> List<Call> {
 
     (asked, purpose) = match verdict(plan, bill) {
       :clash(clash) => (clash.needed, Purpose.to_cover)
-      :short(_) => (asked_towards(plan, bill), Purpose.towards)
+      :short(_) | :late_shares(_) => (asked_towards(plan, bill), Purpose.towards)
       :safe | :waiting => continue
     }
 

@@ -1,3 +1,4 @@
+import ./bills { Kind }
 import ./fixtures { Few, Sketch, bill, owed, plan_of, promised_by, today }
 
 fn jobs(expected: [Expected]) -> List<Text> { expected.map(one => one.invoice.job) }
@@ -96,6 +97,50 @@ test "what a short bill asks for may cover it to the last pound" {
   pounds = each(1100, 1101)
   plan = plan_of(100, [bill("wages", :wages, pounds, 4)], expected: expected)
   expect asks_for_enough(plan, plan.bills[0]) == (pounds == 1100)
+}
+
+// What Friday's bill asks for at a share of 20, or none if it isn't a clash.
+fn asked_at_a_fifth(kind: Kind, pounds: Int, spending: Int = 0) -> (List<Text>, List<Text>)? {
+  expected = [owed("orchard", 1000, -2, 9), owed("pond", 500, -1, 9)]
+  plan = plan_of(spending, [bill("bill", kind, pounds, 4)], expected: expected, tax_share: 20)
+  :clash(clash) = verdict(plan, plan.bills[0]) else return none
+  (jobs(clash.needed), jobs(clash.instead))
+}
+
+test "only what's hers to spend goes towards covering wages" {
+  expect asked_at_a_fifth(:wages, 400) == (["orchard"], ["pond"])
+  expect asked_at_a_fifth(:wages, 401) == (["orchard"], [])
+  expect asked_at_a_fifth(:wages, 801) == (["orchard", "pond"], [])
+  expect asked_at_a_fifth(:wages, 1201) is none
+}
+
+test "both parts go towards covering tax, and the share alone does if she's overdrawn" {
+  expect asked_at_a_fifth(:tax, 1000) == (["orchard"], [])
+  expect asked_at_a_fifth(:tax, 1500) == (["orchard", "pond"], [])
+  expect asked_at_a_fifth(:tax, 200, spending: -9000) == (["orchard"], [])
+  expect asked_at_a_fifth(:tax, 301, spending: -9000) is none
+}
+
+test "what's due on a short bill's day has to cover it without its share" {
+  expected = [owed("terrace", 400, 4, 20), owed("orchard", 600, 1, 9)]
+  pounds = each(900, 901)
+  plan = plan_of(100, [bill("wages", :wages, pounds, 4)], expected: expected, tax_share: 20)
+  expect asks_for_enough(plan, plan.bills[0]) == (pounds == 900)
+}
+
+// The orchard's share is £200, and pays the VAT only if it comes before it.
+fn wages_after_vat(pounds: Int) -> Forecast {
+  bills = [bill("VAT", :tax, 300, 2), bill("wages", :wages, pounds, 8)]
+  plan_of(300, bills, expected: [owed("orchard", 1000, 0, 5)], tax_share: 20)
+}
+
+test "a bill isn't called short if prompt payers' shares would leave enough for it" {
+  verdicts = [800, 801, 1000, 1001].map(pounds => {
+    plan = wages_after_vat(pounds)
+    verdict(plan, plan.bills[1])
+  })
+
+  expect verdicts == [:safe, :late_shares(1_00), :late_shares(200_00), :short(1_00)]
 }
 
 fn once_answered(take plan: Forecast) -> Forecast {

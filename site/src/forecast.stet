@@ -117,6 +117,15 @@ pub fn Forecast.in_doubt(self, day: Day) -> List<Expected> {
   @expected.filter(one => one.is_in_doubt_for(day))
 }
 
+// The same plan, if every invoice were paid by its due date.
+pub fn Forecast.on_time(self) -> Forecast {
+  expected = @expected.map(one => {
+    Expected { ..one, latest: min(one.latest else one.invoice.due, one.invoice.due) }
+  })
+
+  Forecast { ..self, expected }
+}
+
 // Once the pot has run out, a share that comes early may go on that tax, and not be there for this.
 pub fn Forecast.is_paid_from_pot(self, bill: Bill) -> Bool {
   bill.kind == :tax and @tax_beyond_pot(bill.day(@today)) == 0

@@ -6,7 +6,7 @@ import ./clashes { asked_towards, verdict }
 import ./days { last_planned, spoken }
 import ./money { pounds }
 import ./state
-import ./wording { clash_detail, not_counted_yet, short_advice, short_detail, verdict_sentence }
+import ./wording { clash_detail, late_shares_detail, not_counted_yet, short_advice, short_detail, verdict_sentence }
 
 pub view Headline() {
   live bills = state.plan.planned_bills()
@@ -49,6 +49,7 @@ view Trouble(bill: Bill) {
   <h2>{verdict_sentence(state.plan, bill)}</h2>
   match verdict(state.plan, bill) {
     :clash(clash) => <Advice sentence={clash_detail(clash, bill, state.today)} has_calls={true}/>
+    :late_shares(gap) => <Advice sentence={late_shares_detail(gap)} has_calls={true}/>
     else => {
       if short_detail(state.plan, bill) is some(detail) { <p>{detail}</p> }
       <Advice

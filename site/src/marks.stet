@@ -14,6 +14,7 @@ pub table status_of(verdict: Verdict) -> Status {
   :safe     => :safe
   :waiting  => :waiting
   :clash(_) => :clash
+  :late_shares(_) => :clash
   :short(_) => :short
 }
 

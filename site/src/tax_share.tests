@@ -3,7 +3,7 @@ import test_tabs { BrowserTab, css, open_tab }
 import ./books { Books, Entry }
 import ./cash { Cash }
 import ./fixtures { today }
-import ./pages { headline, money_in_hand, open_with, save_share, share_field, type_payment }
+import ./pages { headline, money_in_hand, open_with, save_share, says, share_field, type_payment }
 
 with test_tabs
 
@@ -103,4 +103,19 @@ test "the sums show the share that's put by, and the tax that it pays" {
     "Left −£1,445",
   ]
   expect tab.is_visible("The tax pot pays £3,970 of tax by then.")
+}
+
+test "a clash asks for whole invoices, and for enough of them once the share is put by" {
+  tab = open_tab("/")
+  tab.click(css(".cash"))
+  tab.type("Money to spend", "1500")
+  tab.click("Save")
+  tab.click("Wages, Fri 5 Mar: Clash")
+  expect says(tab) == "Friday’s wages need the orchard job paid by Thursday."
+  save_share(tab, "20")
+  expect says(tab) == "Friday’s wages need the orchard job and the pond repair paid by Thursday."
+  expect tab.texts(css("#calls p"))[..2] == [
+    "Ask for £4,200 by tomorrow, to cover Wednesday’s paving order.",
+    "Ask for £780 by Thursday, to cover Friday’s wages.",
+  ]
 }

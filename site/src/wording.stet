@@ -5,7 +5,7 @@ import ./clashes { Call, Clash, asks_for_enough, verdict }
 import ./customers { Customer, Expected, Invoice, assumed_days_late, payments_for_a_habit }
 import ./days { Day, clear_date, near_name, short_date, spoken }
 import ./forecast { Forecast }
-import ./money { pounds }
+import ./money { Pence, pounds }
 
 pub fn capitalised(text: Str) -> Text {
   for first in text.chars { return unicode.upper("{first}") + text["{first}".size..] }
@@ -56,6 +56,9 @@ pub fn verdict_sentence(plan: Forecast, bill: Bill) -> Text {
       need = agreeing(bill, "needs", "need")
       "{subject} {need} {jobs(clash.needed, "and")} paid {deadline(bill, plan.today)}."
     }
+    :late_shares(_) => {
+      "{subject} {agreeing(bill, "needs", "need")} customers to pay in time for the tax before then."
+    }
     :short(gap) => "{subject} would leave you {pounds(gap)} short, even if everyone paid on time."
   }
 }
@@ -71,6 +74,10 @@ pub fn clash_detail(clash: Clash, bill: Bill, today: Day) -> Text {
   }
 
   detail
+}
+
+pub fn late_shares_detail(gap: Pence) -> Text {
+  "A share that comes after a tax bill can’t pay it, so you could be {pounds(gap)} short."
 }
 
 // A short bill's sentence gives the best case, and this gives the worst, if that's different.
