@@ -5,7 +5,7 @@ import ./customers { Expected }
 import ./days { Day }
 import ./forecast { Forecast }
 import ./money { Pence }
-import ./shortfalls { missing }
+import ./shortfalls { beyond_pot, for_tax, missing }
 
 // The bill's day is `gap` short unless all of `needed` are paid before it. Any one of `instead`
 // would do as well.
@@ -226,9 +226,25 @@ pub fn asks_for_enough(plan: Forecast, bill: Bill) -> Bool {
   need_of(on_time, bill).is_met_by(asked_towards(on_time, bill))
 }
 
+// Whether calls for its own day can't cover a bill, and prompt shares would leave more for it.
+pub fn needs_prompt_shares(plan: Forecast, bill: Bill) -> Bool {
+  day = bill.day(plan.today)
+  plan.cash.tax_share > 0
+    and verdict(plan, bill) is :short(_) | :late_shares(_)
+    and plan.on_time().tax_beyond_pot(day) < plan.tax_beyond_pot(day)
+}
+
+// What a tax bill asks for on a later bill's behalf, since a share that comes after it can't pay
+// it.
+fn asked_for_the_pot(plan: Forecast, bill: Bill) -> List<Expected> {
+  if bill.kind != :tax or plan.is_paid_from_pot(bill) { return [] }
+  plan.in_doubt(bill.day(plan.today)).filter(one => plan.to_pot(one) > 0)
+}
+
 pub table Purpose | phrase: Str {
   to_cover        | "to cover"
   towards         | "towards"
+  for_the_pot     | "so that its share can go towards"
 }
 
 // An invoice to chase, and the first bill that asks for it.
@@ -256,6 +272,18 @@ pub spec fn asked_by(plan: Forecast, bill: Bill) -> List<Expected> {
   }
 }
 
+pub spec fn asked_for_later(plan: Forecast, bill: Bill, one: Expected) -> Bool {
+  day = bill.day(plan.today)
+  bill.kind == :tax
+    and beyond_pot(plan, day) > 0
+    and plan.expected.has(one)
+    and one.is_in_doubt_for(day)
+    and for_tax(plan, one) > 0
+    and any later in plan.planned_bills() {
+      later.day(plan.today) > day and needs_prompt_shares(plan, later)
+    }
+}
+
 // Whether one of the calls asks for this invoice in time for a bill on this day.
 spec fn is_chased(listed: [Call], id: Int, day: Int, today: Day) -> Bool {
   any call in listed {
@@ -264,8 +292,10 @@ spec fn is_chased(listed: [Call], id: Int, day: Int, today: Day) -> Bool {
 }
 
 spec fn is_served(listed: [Call], plan: Forecast, bill: Bill) -> Bool {
-  every one in asked_by(plan, bill) {
-    is_chased(listed, one.invoice.id, bill.day(plan.today), plan.today)
+  every one: Expected {
+    if asked_by(plan, bill).has(one) or asked_for_later(plan, bill, one) {
+      is_chased(listed, one.invoice.id, bill.day(plan.today), plan.today)
+    }
   }
 }
 
@@ -278,25 +308,30 @@ pub fn calls(plan: Forecast) -> List<Call> {
 
   // Nothing else is, and no call is said to cover a bill that's short.
   claim every call in result {
-    plan.planned_bills().has(call.bill)
-      and asked_by(plan, call.bill).has(call.expected)
-      and (call.purpose == :towards) == (verdict(plan, call.bill) is :short(_) | :late_shares(_))
+    plan.planned_bills().has(call.bill) and match call.purpose {
+      :for_the_pot => asked_for_later(plan, call.bill, call.expected)
+      else => asked_by(plan, call.bill).has(call.expected)
+        and (call.purpose == :to_cover) == (verdict(plan, call.bill) is :clash(_))
+    }
   }
 
   var found = List<Call>(), listed = Set<Int>()
   bills = plan.planned_bills()
+  last_in_need = bills.last_where(bill => needs_prompt_shares(plan, bill))
   for at, bill in bills {
     invariant every call in found { bills[..at].has(call.bill) }
     invariant every id in listed {
       any call in found { call.expected.invoice.id == id }
     }
 
-    (asked, purpose) = match verdict(plan, bill) {
+    (own, own_purpose) = match verdict(plan, bill) {
       :clash(clash) => (clash.needed, Purpose.to_cover)
       :short(_) | :late_shares(_) => (asked_towards(plan, bill), Purpose.towards)
-      :safe | :waiting => continue
+      :safe | :waiting => (List<Expected>(), Purpose.towards)
     }
 
+    is_ahead = last_in_need is some(later) and bill.day(plan.today) < later.day(plan.today)
+    asked = own + if is_ahead { asked_for_the_pot(plan, bill) } else { [] }
     for done, expected in asked {
       invariant every call in found { call.bill.day(plan.today) <= bill.day(plan.today) }
       invariant every id in listed {
@@ -309,6 +344,7 @@ pub fn calls(plan: Forecast) -> List<Call> {
 
       if listed.has(expected.invoice.id) { continue }
       listed.add(expected.invoice.id)
+      purpose = if done < own.size { own_purpose } else { Purpose.for_the_pot }
       found.push(Call { expected, bill, purpose })
     }
   }

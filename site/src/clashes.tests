@@ -1,4 +1,5 @@
 import ./bills { Kind }
+import ./cash { Share }
 import ./fixtures { Few, Sketch, bill, owed, plan_of, promised_by, today }
 
 fn jobs(expected: [Expected]) -> List<Text> { expected.map(one => one.invoice.job) }
@@ -143,6 +144,12 @@ test "a bill isn't called short if prompt payers' shares would leave enough for 
   expect verdicts == [:safe, :late_shares(1_00), :late_shares(200_00), :short(1_00)]
 }
 
+test "tax asks for a share only if a later bill is the shorter without it" {
+  pounds = each(800, 801, 1001)
+  asked = calls(wages_after_vat(pounds)).map(call => (call.bill.name, call.purpose))
+  if pounds == 800 { expect asked.is_empty() } else { expect asked == [("VAT", :for_the_pot)] }
+}
+
 fn once_answered(take plan: Forecast) -> Forecast {
   for call in calls(plan) {
     plan.expected[call.expected.invoice.id].latest = call.bill.day(today) - 1
@@ -151,14 +158,20 @@ fn once_answered(take plan: Forecast) -> Forecast {
   plan
 }
 
-test "if everyone who's rung pays by the day asked, no clash is left" (sketch: Sketch) {
-  plan = once_answered(sketch.plan())
-  expect plan.bills.all(one => verdict(plan, one) is not :clash(_))
+test "if everyone who's rung pays by the day asked, no clash is left" (
+  sketch: Sketch,
+  share: Share,
+) {
+  plan = once_answered(sketch.plan(tax_share: each(0, share)))
+  expect plan.bills.all(one => verdict(plan, one) is not :clash(_) | :late_shares(_))
 }
 
-test "nor is any bill then shorter than if everyone had paid on time" (sketch: Sketch) {
-  plan = once_answered(sketch.plan())
-  var prompt = sketch.plan()
+test "nor is any bill then shorter than if everyone had paid on time" (
+  sketch: Sketch,
+  share: Share,
+) {
+  var prompt = sketch.plan(tax_share: each(0, share))
+  plan = once_answered(prompt)
   for edit one in prompt.expected { one.latest = one.invoice.due }
   expect plan.bills.all(one => plan.shortfall(one) <= prompt.shortfall(one))
 }

@@ -2,7 +2,7 @@
 import icons { Icon }
 import page
 import ./bills { Bill }
-import ./clashes { asked_towards, verdict }
+import ./clashes { asked_towards, needs_prompt_shares, verdict }
 import ./days { last_planned, spoken }
 import ./money { pounds }
 import ./state
@@ -54,7 +54,7 @@ view Trouble(bill: Bill) {
       if short_detail(state.plan, bill) is some(detail) { <p>{detail}</p> }
       <Advice
         sentence={short_advice(state.plan, bill)}
-        has_calls={not asked_towards(state.plan, bill).is_empty()}
+        has_calls={not asked_towards(state.plan, bill).is_empty() or needs_prompt_shares(state.plan, bill)}
       />
     }
   }

@@ -3,7 +3,9 @@ import test_tabs { BrowserTab, css, open_tab }
 import ./books { Books, Entry }
 import ./cash { Cash }
 import ./fixtures { today }
-import ./pages { headline, money_in_hand, open_with, save_share, says, share_field, type_payment }
+import ./pages {
+  headline, headline_details, money_in_hand, open_with, save_share, says, share_field, type_payment,
+}
 
 with test_tabs
 
@@ -118,4 +120,37 @@ test "a clash asks for whole invoices, and for enough of them once the share is 
     "Ask for £4,200 by tomorrow, to cover Wednesday’s paving order.",
     "Ask for £780 by Thursday, to cover Friday’s wages.",
   ]
+}
+
+// The VAT is safe, but takes £200 more of the spending money if the hedge is paid after it.
+fn open_wages_after_vat(pounds: Int) -> BrowserTab {
+  var books = Books()
+  books.set_cash(Cash { spending: 300_00, tax_share: 20 })
+  books.add_bill(:tax, Entry { name: "VAT", amount: 300_00, due: today + 2 })
+  books.add_bill(:wages, Entry { name: "wages", amount: pounds * 100, due: today + 11 })
+  books.add_customer("Okafor", "", [0, 2, 5])
+  books.add_invoice("Okafor", Entry { name: "hedge", amount: 1000_00, due: today })
+  open_with(books)
+}
+
+const for_the_vat = "Ask for £1,000 by tomorrow, so that its share can go towards Wednesday’s VAT."
+
+test "wages that hang on a share coming before the VAT are a clash, and say whom to ring" {
+  tab = open_wages_after_vat(950)
+  expect tab.is_visible("Wages, Fri 12 Mar: Clash")
+  expect headline(tab)
+    == "Next Friday’s wages need customers to pay in time for the tax before then."
+  expect headline_details(tab)[0]
+    .starts_with("A share that comes after a tax bill can’t pay it, so you could be £150 short.")
+  expect tab.texts(css("#calls p")) == [for_the_vat]
+
+  for button in ["Record what they said: hedge", "Record a payment", "Save"] { tab.click(button) }
+  expect tab.is_visible("Wages, Fri 12 Mar: Safe")
+}
+
+test "if they're short even so, the share is still asked for" {
+  tab = open_wages_after_vat(1100)
+  expect headline(tab)
+    == "Next Friday’s wages would leave you £100 short, even if everyone paid on time."
+  expect tab.count(css(".headline .link")) == 1 and tab.texts(css("#calls p")) == [for_the_vat]
 }
