@@ -230,7 +230,8 @@ pub fn asks_for_enough(plan: Forecast, bill: Bill) -> Bool {
 pub fn needs_prompt_shares(plan: Forecast, bill: Bill) -> Bool {
   day = bill.day(plan.today)
   plan.cash.tax_share > 0
-    and verdict(plan, bill) is :short(_) | :late_shares(_)
+    and not plan.is_covered(bill)
+    and verdict(plan, bill) is not :clash(_)
     and plan.on_time().tax_beyond_pot(day) < plan.tax_beyond_pot(day)
 }
 
