@@ -588,6 +588,10 @@ pub fn Books.record_payment(edit self, id: Int, payment: Payment, today: BookDay
   }
 
   (payer, at) = @find_invoice(id) else return
+  prove every i, was in @customers {
+    every other, invoice in was.invoices { invoice.id != id or (i == payer and other == at) }
+  }
+
   left = @customers[payer].invoices[at].amount
   if payment.amount > left { fail Refusal.more_than_left(left) }
   if payment.day > today { fail Refusal.future_payment }

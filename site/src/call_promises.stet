@@ -1,26 +1,45 @@
 // What the list of calls promises the owner.
 import ./bills { Bill }
-import ./clashes { asked_by, calls, verdict }
+import ./clashes {
+  asked_by, asks_for_share, calls, need_of, needs_prompt_shares, verdict, would_meet,
+}
 import ./customers { Expected }
 import ./forecast { Forecast }
-import ./shortfalls { others_by, tax_by }
+import ./shortfalls {
+  arrived_before, beyond_pot, for_tax, others_by, pot_behind, tax_by, to_spend,
+  with_no_share_the_pot_only_empties,
+}
 
-spec fn paid_before(expected: [Expected], day: Int, arrival: fn(Expected) -> Int) -> Int {
-  expected.sum(one => if arrival(one) < day { one.invoice.amount } else { 0 })
+spec fn paid_before(
+  expected: [Expected],
+  day: Int,
+  arrival: fn(Expected) -> Int,
+  part: fn(Expected) -> Int,
+) -> Int {
+  expected.sum(one => if arrival(one) < day { part(one) } else { 0 })
+}
+
+spec fn pot_behind_if(plan: Forecast, day: Int, arrival: fn(Expected) -> Int) -> Int {
+  tax_by(plan, day)
+    - plan.cash.tax_pot
+    - paid_before(plan.expected, day, arrival, one => for_tax(plan, one))
+}
+
+spec fn beyond_pot_if(plan: Forecast, day: Int, arrival: fn(Expected) -> Int) -> Int {
+  decreases max(day - plan.today + 1, 0)
+  claim result >= 0
+
+  if day < plan.today { return 0 }
+  max(beyond_pot_if(plan, day - 1, arrival), pot_behind_if(plan, day, arrival))
 }
 
 // How far short a bill's day is, if each invoice is paid on the day given.
 spec fn missing_if(plan: Forecast, bill: Bill, arrival: fn(Expected) -> Int) -> Int {
   day = bill.day(plan.today)
-  beyond_pot = max(tax_by(plan, day) - plan.cash.tax_pot, 0)
-  if bill.kind == :tax and beyond_pot == 0 { return 0 }
-  max(
-    others_by(plan, day)
-      + beyond_pot
-      - plan.cash.spending
-      - paid_before(plan.expected, day, arrival),
-    0,
-  )
+  tax = beyond_pot_if(plan, day, arrival)
+  if bill.kind == :tax and tax == 0 { return 0 }
+  paid = paid_before(plan.expected, day, arrival, one => to_spend(plan, one))
+  max(others_by(plan, day) + tax - plan.cash.spending - paid, 0)
 }
 
 // Let everyone who's listed pay by the day asked, and the rest be at their slowest. Then no bill in
@@ -46,7 +65,38 @@ pub proof fn answered_calls_do_as_well_as_prompt_payers(
 
   prove plan.planned_bills().has(bill)
 
+  spec day = bill.day(plan.today)
+  if needs_prompt_shares(plan, bill) {
+    prove every tax in plan.bills {
+      if tax.day(plan.today) < day { gets_its_shares(plan, tax, one => paid_on(one.invoice.id)) }
+    } by {
+      prove plan.planned_bills().has(tax)
+      prove every one in plan.expected {
+        if tax.kind == :tax
+            and beyond_pot(plan, tax.day(plan.today)) > 0
+            and one.is_in_doubt_for(tax.day(plan.today))
+            and for_tax(plan, one) > 0 {
+          asks_for_share(plan, tax, one) and paid_on(one.invoice.id) < tax.day(plan.today)
+        }
+      }
+    }
+  }
+
   a_bill_asks_for_all_that_it_needs(plan, bill, one => paid_on(one.invoice.id))
+}
+
+// Whether every share that's due before a tax bill comes before it, if the pot might not pay it.
+spec fn gets_its_shares(plan: Forecast, tax: Bill, arrival: fn(Expected) -> Int) -> Bool {
+  day = tax.day(plan.today)
+  tax.kind != :tax or beyond_pot(plan, day) == 0 or every one in plan.expected {
+    if one.invoice.due < day and for_tax(plan, one) > 0 { arrival(one) < day }
+  }
+}
+
+spec fn is_never_later(plan: Forecast, arrival: fn(Expected) -> Int) -> Bool {
+  every one in plan.expected {
+    if one.latest is some(latest) { arrival(one) <= latest }
+  }
 }
 
 proof fn a_bill_asks_for_all_that_it_needs(
@@ -56,23 +106,125 @@ proof fn a_bill_asks_for_all_that_it_needs(
 ) {
   spec day = bill.day(plan.today)
 
-  require verdict(plan, bill) returns _
+  require verdict(plan, bill) returns _ and is_never_later(plan, arrival)
   require every one in asked_by(plan, bill) { arrival(one) < day }
-  require every one in plan.expected {
-    if one.is_sure_before(day) { arrival(one) < day }
+  require if needs_prompt_shares(plan, bill) {
+    every tax in plan.bills {
+      tax.day(plan.today) >= day or gets_its_shares(plan, tax, arrival)
+    }
   }
 
   claim missing_if(plan, bill, arrival) <= missing_if(plan, bill, one => one.invoice.due)
 
   match verdict(plan, bill) {
-    :clash(clash) => early_money_adds_up(plan.expected, clash.needed, day, arrival)
+    :clash(clash) => enough_early_money_covers_it(plan, bill, clash.needed, arrival)
     :short(_) | :late_shares(_) => {
       prove every one in plan.expected {
         if one.invoice.due < day { arrival(one) < day }
       }
+
+      prove paid_before(plan.expected, day, arrival, one => to_spend(plan, one))
+        >= paid_before(plan.expected, day, one => one.invoice.due, one => to_spend(plan, one))
+      if needs_prompt_shares(plan, bill) {
+        prompt_shares_pay_as_much_tax(plan, day, arrival)
+      } else {
+        the_slowest_cost_the_most(plan, day, arrival)
+        prompt_payers_do_no_better_than_on_time(plan, day)
+        if plan.cash.tax_share == 0 {
+          with_no_share_the_pot_only_empties(plan, day)
+          with_no_share_the_pot_only_empties(plan.on_time(), day)
+        }
+
+        prove beyond_pot(plan, day) <= beyond_pot(plan.on_time(), day)
+      }
     }
-    :safe | :waiting => early_money_adds_up(plan.expected, [], day, arrival)
+    :safe | :waiting => the_slowest_cost_the_most(plan, day, arrival)
   }
+}
+
+proof fn the_slowest_cost_the_most(plan: Forecast, day: Int, arrival: fn(Expected) -> Int) {
+  require is_never_later(plan, arrival)
+  decreases max(day - plan.today + 1, 0)
+  claim paid_before(plan.expected, day, arrival, one => to_spend(plan, one))
+    >= arrived_before(plan, day)
+  claim beyond_pot_if(plan, day, arrival) <= beyond_pot(plan, day)
+
+  if day >= plan.today {
+    the_slowest_cost_the_most(plan, day - 1, arrival)
+    prove pot_behind_if(plan, day, arrival) <= pot_behind(plan, day)
+  }
+}
+
+proof fn prompt_payers_do_no_better_than_on_time(plan: Forecast, day: Int) {
+  require plan.on_time() returns _
+  decreases max(day - plan.today + 1, 0)
+  claim beyond_pot(plan.on_time(), day) <= beyond_pot_if(plan, day, one => one.invoice.due)
+
+  if day >= plan.today {
+    prompt_payers_do_no_better_than_on_time(plan, day - 1)
+    prove pot_behind(plan.on_time(), day) <= pot_behind_if(plan, day, one => one.invoice.due)
+  }
+}
+
+// The pot only falls further behind on a day with tax, and each of those has asked for its shares.
+proof fn prompt_shares_pay_as_much_tax(plan: Forecast, day: Int, arrival: fn(Expected) -> Int) {
+  require is_never_later(plan, arrival)
+  require every tax in plan.bills {
+    tax.day(plan.today) > day or gets_its_shares(plan, tax, arrival)
+  }
+
+  decreases max(day - plan.today + 1, 0)
+  claim beyond_pot_if(plan, day, arrival) <= beyond_pot_if(plan, day, one => one.invoice.due)
+
+  if day >= plan.today {
+    prompt_shares_pay_as_much_tax(plan, day - 1, arrival)
+    the_slowest_cost_the_most(plan, day, arrival)
+    if beyond_pot(plan, day) > 0 {
+      if plan.bills.first_where(tax => tax.kind == :tax and tax.day(plan.today) == day)
+          is some(tax) {
+        prove gets_its_shares(plan, tax, arrival)
+        prove pot_behind_if(plan, day, arrival) <= pot_behind_if(plan, day, one => one.invoice.due)
+      } else {
+        prove tax_by(plan, day) == tax_by(plan, day - 1)
+        prove pot_behind_if(plan, day, arrival) <= pot_behind_if(plan, day - 1, arrival)
+        prove day > plan.today or pot_behind_if(plan, day - 1, arrival) <= 0
+        prove pot_behind_if(plan, day, arrival) <= beyond_pot_if(plan, day - 1, arrival)
+      }
+    }
+  }
+}
+
+// What a clash takes to be enough really is.
+proof fn enough_early_money_covers_it(
+  plan: Forecast,
+  bill: Bill,
+  early: [Expected],
+  arrival: fn(Expected) -> Int,
+) {
+  spec day = bill.day(plan.today)
+
+  require need_of(plan, bill) returns _ and would_meet(need_of(plan, bill), early)
+  require is_never_later(plan, arrival)
+  require every one in early {
+    arrival(one) < day
+      and not one.is_sure_before(day)
+      and early.count(other => other == one) <= plan.expected.count(other => other == one)
+  }
+
+  claim missing_if(plan, bill, arrival) == 0
+
+  spec shares = early.sum(one => for_tax(plan, one))
+  the_slowest_cost_the_most(plan, day - 1, arrival)
+  early_money_adds_up(plan.expected, early, day, arrival, one => to_spend(plan, one))
+  early_money_adds_up(plan.expected, early, day, arrival, one => for_tax(plan, one))
+  prove pot_behind_if(plan, day, arrival) <= pot_behind(plan, day) - shares
+  prove early.sum(one => to_spend(plan, one)) == early.sum(one => one.invoice.amount) - shares
+  prove arrived_before(plan, day)
+    == plan.expected.sum(one => if one.is_sure_before(day) { to_spend(plan, one) } else { 0 })
+  prove paid_before(plan.expected, day, arrival, one => to_spend(plan, one))
+    >= arrived_before(plan, day) + early.sum(one => one.invoice.amount) - shares
+  prove need_of(plan, bill).gap
+    == others_by(plan, day) + beyond_pot(plan, day) - plan.cash.spending - arrived_before(plan, day)
 }
 
 // Each invoice that wasn't counted on, and comes in time, adds to those that were.
@@ -81,6 +233,7 @@ proof fn early_money_adds_up(
   early: [Expected],
   day: Int,
   arrival: fn(Expected) -> Int,
+  part: fn(Expected) -> Int,
 ) {
   require every one in early {
     arrival(one) < day
@@ -89,18 +242,17 @@ proof fn early_money_adds_up(
   }
 
   require every one in expected {
-    if one.is_sure_before(day) { arrival(one) < day }
+    part(one) >= 0 and if one.is_sure_before(day) { arrival(one) < day }
   }
 
-  claim paid_before(expected, day, arrival)
-    >= expected.sum(one => if one.is_sure_before(day) { one.invoice.amount } else { 0 })
-      + early.sum(one => one.invoice.amount)
+  claim paid_before(expected, day, arrival, part)
+    >= expected.sum(one => if one.is_sure_before(day) { part(one) } else { 0 }) + early.sum(part)
 
   if expected.size > 0 {
     if early.find(expected[0]) is some(at) {
-      early_money_adds_up(expected[1..], early.without(at), day, arrival)
+      early_money_adds_up(expected[1..], early.without(at), day, arrival, part)
     } else {
-      early_money_adds_up(expected[1..], early, day, arrival)
+      early_money_adds_up(expected[1..], early, day, arrival, part)
     }
   }
 }

@@ -45,6 +45,9 @@ pub fn Cash.after_receiving(self, invoice: Invoice, amount: Amount) -> Cash {
   claim result.spending >= @spending and result.tax_pot >= @tax_pot
   claim result.tax_share == @tax_share
 
+  // The plan goes by the same split.
+  claim result.tax_pot == @tax_pot + pot_part(invoice, amount, @tax_share)
+
   to_pot = pot_part(invoice, amount, @tax_share)
   Cash { ..self, spending: @spending + amount - to_pot, tax_pot: @tax_pot + to_pot }
 }

@@ -76,7 +76,10 @@ pub fn verdict(plan: Forecast, bill: Bill) -> Verdict {
   day = bill.day(plan.today)
   (need, in_doubt) = (need_of(plan, bill), plan.in_doubt(day))
   if need.is_met_by(in_doubt) {
-    return :clash(close_gap(need, likeliest(need, in_doubt, day, plan.today)))
+    clash = close_gap(need, likeliest(need, in_doubt, day, plan.today))
+    prove is_drawn_from(in_doubt, plan.expected)
+    prove is_drawn_from(clash.needed, in_doubt)
+    return :clash(clash)
   }
 
   lacking = plan.on_time().shortfall(bill)
@@ -235,13 +238,6 @@ pub fn needs_prompt_shares(plan: Forecast, bill: Bill) -> Bool {
     and plan.on_time().tax_beyond_pot(day) < plan.tax_beyond_pot(day)
 }
 
-// What a tax bill asks for on a later bill's behalf, since a share that comes after it can't pay
-// it.
-fn asked_for_the_pot(plan: Forecast, bill: Bill) -> List<Expected> {
-  if bill.kind != :tax or plan.is_paid_from_pot(bill) { return [] }
-  plan.in_doubt(bill.day(plan.today)).filter(one => plan.to_pot(one) > 0)
-}
-
 pub table Purpose | phrase: Str {
   to_cover        | "to cover"
   towards         | "towards"
@@ -273,16 +269,20 @@ pub spec fn asked_by(plan: Forecast, bill: Bill) -> List<Expected> {
   }
 }
 
-pub spec fn asked_for_later(plan: Forecast, bill: Bill, one: Expected) -> Bool {
+spec fn is_before_a_need(plan: Forecast, bill: Bill) -> Bool {
+  any later in plan.planned_bills() {
+    later.day(plan.today) > bill.day(plan.today) and needs_prompt_shares(plan, later)
+  }
+}
+
+// Whether a tax bill asks for this on a later bill's behalf.
+pub spec fn asks_for_share(plan: Forecast, bill: Bill, one: Expected) -> Bool {
   day = bill.day(plan.today)
   bill.kind == :tax
     and beyond_pot(plan, day) > 0
-    and plan.expected.has(one)
     and one.is_in_doubt_for(day)
     and for_tax(plan, one) > 0
-    and any later in plan.planned_bills() {
-      later.day(plan.today) > day and needs_prompt_shares(plan, later)
-    }
+    and is_before_a_need(plan, bill)
 }
 
 // Whether one of the calls asks for this invoice in time for a bill on this day.
@@ -293,11 +293,43 @@ spec fn is_chased(listed: [Call], id: Int, day: Int, today: Day) -> Bool {
 }
 
 spec fn is_served(listed: [Call], plan: Forecast, bill: Bill) -> Bool {
-  every one: Expected {
-    if asked_by(plan, bill).has(one) or asked_for_later(plan, bill, one) {
-      is_chased(listed, one.invoice.id, bill.day(plan.today), plan.today)
+  day = bill.day(plan.today)
+  (every one in asked_by(plan, bill) { is_chased(listed, one.invoice.id, day, plan.today) })
+    and every one in plan.expected {
+      if asks_for_share(plan, bill, one) { is_chased(listed, one.invoice.id, day, plan.today) }
     }
+}
+
+// Whether its bill does ask for it, and for that purpose.
+spec fn is_called_for(call: Call, plan: Forecast) -> Bool {
+  opaque
+
+  if call.purpose == :for_the_pot {
+    return plan.expected.has(call.expected) and asks_for_share(plan, call.bill, call.expected)
   }
+
+  asked_by(plan, call.bill).has(call.expected)
+    and (call.purpose == :to_cover) == (verdict(plan, call.bill) is :clash(_))
+}
+
+// All that one bill asks for. A share that comes after a tax bill can't pay it, so that asks for
+// the shares that a later bill needs it to have.
+fn calls_for(plan: Forecast, bill: Bill, has_need_after: Bool) -> List<Call> {
+  proved require has_need_after == is_before_a_need(plan, bill)
+  claim is_served(result, plan, bill)
+  claim every call in result { call.bill == bill and is_called_for(call, plan) }
+
+  (asked, purpose) = match verdict(plan, bill) {
+    :clash(clash) => (clash.needed, Purpose.to_cover)
+    :short(_) | :late_shares(_) => (asked_towards(plan, bill), Purpose.towards)
+    :safe | :waiting => (List<Expected>(), Purpose.towards)
+  }
+
+  own = asked.map(expected => Call { expected, bill, purpose })
+  if not has_need_after or bill.kind != :tax or plan.is_paid_from_pot(bill) { return own }
+
+  shares = plan.in_doubt(bill.day(plan.today)).filter(one => plan.to_pot(one) > 0)
+  own + shares.map(expected => Call { expected, bill, purpose: :for_the_pot })
 }
 
 // The calls that would settle every clash in the planned weeks, and go towards every short bill,
@@ -309,44 +341,34 @@ pub fn calls(plan: Forecast) -> List<Call> {
 
   // Nothing else is, and no call is said to cover a bill that's short.
   claim every call in result {
-    plan.planned_bills().has(call.bill) and match call.purpose {
-      :for_the_pot => asked_for_later(plan, call.bill, call.expected)
-      else => asked_by(plan, call.bill).has(call.expected)
-        and (call.purpose == :to_cover) == (verdict(plan, call.bill) is :clash(_))
-    }
+    plan.planned_bills().has(call.bill) and is_called_for(call, plan)
   }
 
   var found = List<Call>(), listed = Set<Int>()
   bills = plan.planned_bills()
   last_in_need = bills.last_where(bill => needs_prompt_shares(plan, bill))
   for at, bill in bills {
-    invariant every call in found { bills[..at].has(call.bill) }
+    invariant every call in found { bills[..at].has(call.bill) and is_called_for(call, plan) }
+    invariant every earlier in bills[..at] { is_served(found, plan, earlier) }
     invariant every id in listed {
       any call in found { call.expected.invoice.id == id }
     }
 
-    (own, own_purpose) = match verdict(plan, bill) {
-      :clash(clash) => (clash.needed, Purpose.to_cover)
-      :short(_) | :late_shares(_) => (asked_towards(plan, bill), Purpose.towards)
-      :safe | :waiting => (List<Expected>(), Purpose.towards)
-    }
-
-    is_ahead = last_in_need is some(later) and bill.day(plan.today) < later.day(plan.today)
-    asked = own + if is_ahead { asked_for_the_pot(plan, bill) } else { [] }
-    for done, expected in asked {
+    has_need_after = last_in_need is some(later) and bill.day(plan.today) < later.day(plan.today)
+    asked = calls_for(plan, bill, has_need_after)
+    for done, wanted in asked {
       invariant every call in found { call.bill.day(plan.today) <= bill.day(plan.today) }
       invariant every id in listed {
         any call in found { call.expected.invoice.id == id }
       }
 
       invariant every one in asked[..done] {
-        is_chased(found, one.invoice.id, bill.day(plan.today), plan.today)
+        is_chased(found, one.expected.invoice.id, bill.day(plan.today), plan.today)
       }
 
-      if listed.has(expected.invoice.id) { continue }
-      listed.add(expected.invoice.id)
-      purpose = if done < own.size { own_purpose } else { Purpose.for_the_pot }
-      found.push(Call { expected, bill, purpose })
+      if listed.has(wanted.expected.invoice.id) { continue }
+      listed.add(wanted.expected.invoice.id)
+      found.push(wanted)
     }
   }
 

@@ -4,7 +4,7 @@ import ./cash { Cash, pot_part }
 import ./customers { Expected }
 import ./days { Day, days_just_beyond, last_planned }
 import ./money { Pence }
-import ./shortfalls { beyond_pot, missing }
+import ./shortfalls { beyond_pot, for_tax, missing, pot_behind }
 
 pub data Forecast { today: Day, cash: Cash, bills: List<Bill>, expected: List<Expected> }
 
@@ -79,7 +79,11 @@ pub fn Forecast.tax_beyond_pot(self, day: Day) -> Pence {
   if @cash.tax_share == 0 or day < @today { return max(@tax_through(day) - @cash.tax_pot, 0) }
 
   var behind = -@cash.tax_pot, furthest = 0
-  for change in @pot_changes(day) {
+  for ahead, change in @pot_changes(day) {
+    invariant behind
+      == if ahead == 0 { -@cash.tax_pot } else { pot_behind(self, @today + ahead - 1) }
+    invariant furthest == beyond_pot(self, @today + ahead - 1)
+
     behind -= change
     furthest = max(furthest, behind)
   }
@@ -90,20 +94,46 @@ pub fn Forecast.tax_beyond_pot(self, day: Day) -> Pence {
 // The shares that each day can use, less its tax, from today until the last.
 fn Forecast.pot_changes(self, last: Day) -> List<Pence> {
   require last >= @today
+  claim result.size == last - @today + 1
+  claim every ahead, change in result {
+    change == shares_on(@expected, self, ahead) - tax_on(@bills, @today, ahead)
+  }
 
   var changes = List.filled(last - @today + 1, 0)
-  for bill in @bills {
+  for done, bill in @bills {
+    invariant every ahead, change in changes { change == -tax_on(@bills[..done], @today, ahead) }
+
     day = bill.day(@today)
     if bill.kind == :tax and day <= last { changes[day - @today] -= bill.amount }
   }
 
-  for one in @expected {
+  for done, one in @expected {
+    invariant every ahead, change in changes {
+      change == shares_on(@expected[..done], self, ahead) - tax_on(@bills, @today, ahead)
+    }
+
     if one.latest is some(latest) and latest < last {
       changes[max(latest + 1 - @today, 0)] += @to_pot(one)
     }
   }
 
   changes
+}
+
+spec fn tax_on(bills: [Bill], today: Day, ahead: Int) -> Int {
+  bills.sum(bill => if bill.kind == :tax and bill.day(today) == today + ahead {
+    bill.amount
+  } else {
+    0
+  })
+}
+
+spec fn shares_on(expected: [Expected], plan: Forecast, ahead: Int) -> Int {
+  expected.sum(one => if one.latest is some(latest) and max(latest + 1 - plan.today, 0) == ahead {
+    for_tax(plan, one)
+  } else {
+    0
+  })
 }
 
 // The spending money that's left after this day's bills, with every customer at their slowest.

@@ -6,7 +6,9 @@ import ./clashes { asked_towards, needs_prompt_shares, verdict }
 import ./days { last_planned, spoken }
 import ./money { pounds }
 import ./state
-import ./wording { clash_detail, late_shares_detail, not_counted_yet, short_advice, short_detail, verdict_sentence }
+import ./wording {
+  clash_detail, late_shares_detail, not_counted_yet, short_advice, short_detail, verdict_sentence,
+}
 
 pub view Headline() {
   live bills = state.plan.planned_bills()
@@ -54,7 +56,9 @@ view Trouble(bill: Bill) {
       if short_detail(state.plan, bill) is some(detail) { <p>{detail}</p> }
       <Advice
         sentence={short_advice(state.plan, bill)}
-        has_calls={not asked_towards(state.plan, bill).is_empty() or needs_prompt_shares(state.plan, bill)}
+        has_calls={
+          not asked_towards(state.plan, bill).is_empty() or needs_prompt_shares(state.plan, bill)
+        }
       />
     }
   }

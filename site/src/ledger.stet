@@ -48,5 +48,8 @@ pub fn receive(expected: Expected) {
 pub fn announce_payment(amount: Pence, customer: Str, before: Cash) {
   to_pot = state.books.cash.tax_pot - before.tax_pot
   rest: Text = if to_pot == 0 { "" } else { ", and {pounds(to_pot)} to the tax pot" }
-  toasts.show("Added {pounds(amount - to_pot)} from {customer} to your money{rest}.", kind: :success)
+  toasts.show(
+    "Added {pounds(amount - to_pot)} from {customer} to your money{rest}.",
+    kind: :success,
+  )
 }

@@ -35,6 +35,7 @@ pub proof fn a_moved_bill_counts_from_its_new_day(
 
 pub proof fn less_money_never_turns_a_day_safe(plan: Forecast, less: Cash, id: Int, day: BookDay) {
   require less.spending <= plan.cash.spending and less.tax_pot <= plan.cash.tax_pot
+  require less.tax_share == plan.cash.tax_share
   require day >= plan.today and outlook(Forecast { ..plan, cash: less }, id, day) is :safe
   claim outlook(plan, id, day) is :safe
 

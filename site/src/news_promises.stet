@@ -1,10 +1,10 @@
 // What recording a payment, a customer's promise or a dispute promises the owner.
 import ./books { Books }
-import ./cash { pot_part }
+import ./cash { Share, pot_part }
 import ./customers { Customer, Expected, Invoice, Payment }
 import ./days { BookDay }
 import ./write_off_promises {
-  counted, counting_on_less_is_no_safer, counts_on_no_more, no_more_is_counted,
+  counting_on_less_is_no_safer, counts_on_no_more, is_no_more, no_more_is_counted,
 }
 
 // How she enters the parts makes no difference. They may be any, and in any order.
@@ -60,14 +60,28 @@ fn cleared_by(
   var after = copy books
   after.record_payment(books.customers[payer].invoices[at].id, parts[0], today) catch _ { never }
   prove every i, other in books.customers { i == payer or after.customers[i] == other }
+  prove after.cash == books.cash.after_receiving(invoice, parts[0].amount)
   if parts.size > 1 {
     prove parts[1..].sum(part => part.amount) == invoice.amount - parts[0].amount
     prove parts[0].amount < invoice.amount
     prove after.customers[payer].invoices.size == was.invoices.size
+    spec rest = after.customers[payer].invoices[at]
+    spec share = books.cash.tax_share
+    prove rest.amount == invoice.amount - parts[0].amount
+      and rest.payments == invoice.payments + [parts[0]]
+    proof shares_add_up(invoice, rest, parts[0], share)
     return cleared_by(after, payer, at, parts[1..], last, today)
   }
 
   after
+}
+
+proof fn shares_add_up(invoice: Invoice, rest: Invoice, part: Payment, share: Share) {
+  require rest.amount == invoice.amount - part.amount and rest.payments == invoice.payments + [part]
+  claim pot_part(invoice, part.amount, share) + pot_part(rest, rest.amount, share)
+    == pot_part(invoice, invoice.amount, share)
+
+  prove rest.paid() == invoice.paid() + part.amount
 }
 
 spec fn has_cleared(was: Customer, now: Customer, at: Int, last: BookDay) -> Bool {
@@ -105,9 +119,9 @@ pub proof fn a_promise_never_reassures(books: Books, id: Int, today: BookDay) {
   }
 
   prove every day: Int {
-    counted(with_it.expected, day) <= counted(without_it.expected, day)
+    is_no_more(with_it.expected, without_it.expected, day, books.cash.tax_share)
   } by {
-    no_more_is_counted(plain, promised, today, day)
+    no_more_is_counted(plain, promised, today, day, books.cash.tax_share)
   }
 
   counting_on_less_is_no_safer(without_it, with_it)

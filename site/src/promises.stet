@@ -2,18 +2,26 @@
 // with the forecast, so that a slip there can't hide by being made twice.
 import ./bills { Bill }
 import ./books { Books }
+import ./cash { Share, pot_part }
 import ./customers { Expected, Invoice }
 import ./days { BookDay }
 import ./forecast { Forecast }
+import ./shortfalls
+
+// What paying the rest of an invoice puts in the pot.
+spec fn put_by(invoice: Invoice, share: Share) -> Int { pot_part(invoice, invoice.amount, share) }
 
 // Let each invoice arrive on any day up to its latest, or whenever it likes if it has none. Then a
-// safe bill doesn't bounce, nor does any before it, and only tax is ever met from the tax pot.
+// safe bill doesn't bounce, nor does any before it, and only tax is ever met from the tax pot. That
+// goes for the tax up to any `tax_day` on the way, which can't use a share that comes after it.
 pub proof fn nothing_bounces_up_to_a_safe_bill(
   plan: Forecast,
   safe: Bill,
   earlier: Bill,
+  tax_day: Int,
   arrival: fn(Expected) -> Int,
 ) {
+  require plan.today <= tax_day <= earlier.day(plan.today)
   require plan.is_safe(safe)
   require plan.bills.has(earlier) and earlier.day(plan.today) <= safe.day(plan.today)
   require every one in plan.expected {
@@ -21,22 +29,27 @@ pub proof fn nothing_bounces_up_to_a_safe_bill(
   }
 
   spec day = earlier.day(plan.today)
-  spec arrived = plan.expected.sum(one => if arrival(one) < day { one.invoice.amount } else { 0 })
+  spec share = plan.cash.tax_share
+  spec arrived = plan.expected.sum(one => if arrival(one) < day {
+    one.invoice.amount - put_by(one.invoice, share)
+  } else {
+    0
+  })
+
+  spec pot = plan.cash.tax_pot
+    + plan.expected.sum(one => if arrival(one) < tax_day { put_by(one.invoice, share) } else { 0 })
   spec tax =
-    plan.bills.sum(b => if b.kind == :tax and b.day(plan.today) <= day { b.amount } else { 0 })
+    plan.bills.sum(b => if b.kind == :tax and b.day(plan.today) <= tax_day { b.amount } else { 0 })
   spec rest =
     plan.bills.sum(b => if b.kind != :tax and b.day(plan.today) <= day { b.amount } else { 0 })
 
-  claim if earlier.kind != :tax or tax > plan.cash.tax_pot {
-    rest <= plan.cash.spending + arrived
-      and rest + tax <= plan.cash.spending + arrived + plan.cash.tax_pot
+  claim if earlier.kind != :tax or tax > pot {
+    rest <= plan.cash.spending + arrived and rest + tax <= plan.cash.spending + arrived + pot
   }
 
-  sum_le(
-    plan.expected,
-    one => if one.is_sure_before(day) { one.invoice.amount } else { 0 },
-    one => if arrival(one) < day { one.invoice.amount } else { 0 },
-  )
+  prove shortfalls.missing(plan, earlier) == 0 by { prove plan.is_covered(earlier) }
+  prove shortfalls.arrived_before(plan, day) <= arrived
+  prove tax - pot <= shortfalls.pot_behind(plan, tax_day)
 }
 
 // The same promise, all the way from the books. Let each customer pay no later than their slowest,
@@ -47,8 +60,10 @@ pub proof fn the_books_can_meet_a_safe_bill(
   today: BookDay,
   safe: Bill,
   earlier: Bill,
+  tax_day: Int,
   arrival: fn(Invoice) -> Int,
 ) {
+  require today <= tax_day <= earlier.day(today)
   require books.is_topped_up(today) and books.forecast(today).is_safe(safe)
   require books.bills.has(earlier) and earlier.day(today) <= safe.day(today)
   require every customer in books.customers {
@@ -60,30 +75,52 @@ pub proof fn the_books_can_meet_a_safe_bill(
   }
 
   spec day = earlier.day(today)
-  spec arrived = books.customers
-    .flat_map(customer => customer.invoices)
-    .sum(invoice => if arrival(invoice) < day { invoice.amount } else { 0 })
-  spec tax = books.bills.sum(b => if b.kind == :tax and b.day(today) <= day { b.amount } else { 0 })
+  spec share = books.cash.tax_share
+  spec invoices = books.customers.flat_map(customer => customer.invoices)
+  spec arrived =
+    invoices.sum(one => if arrival(one) < day { one.amount - put_by(one, share) } else { 0 })
+  spec pot = books.cash.tax_pot
+    + invoices.sum(one => if arrival(one) < tax_day { put_by(one, share) } else { 0 })
+  spec tax =
+    books.bills.sum(b => if b.kind == :tax and b.day(today) <= tax_day { b.amount } else { 0 })
   spec rest =
     books.bills.sum(b => if b.kind != :tax and b.day(today) <= day { b.amount } else { 0 })
 
-  claim if earlier.kind != :tax or tax > books.cash.tax_pot {
-    rest <= books.cash.spending + arrived
-      and rest + tax <= books.cash.spending + arrived + books.cash.tax_pot
+  claim if earlier.kind != :tax or tax > pot {
+    rest <= books.cash.spending + arrived and rest + tax <= books.cash.spending + arrived + pot
   }
+
+  spec expected = books.forecast(today).expected
+  prove expected.map(one => one.invoice) == invoices
+  prove arrived == expected.sum(one => if arrival(one.invoice) < day {
+    one.invoice.amount - put_by(one.invoice, share)
+  } else {
+    0
+  })
+
+  prove pot
+    == books.cash.tax_pot + expected.sum(one => if arrival(one.invoice) < tax_day {
+      put_by(one.invoice, share)
+    } else {
+      0
+    })
 
   nothing_bounces_up_to_a_safe_bill(
     books.forecast(today),
     safe,
     earlier,
+    tax_day,
     one => arrival(one.invoice),
   )
 }
 
-// However much is in the tax pot, it can't make up for spending money that isn't there.
+// However much is in the tax pot, or bound for it, that can't make up for spending money that isn't
+// there.
 pub proof fn the_pot_never_rescues_another_bill(plan: Forecast, bill: Bill) {
   require plan.bills.has(bill) and bill.kind != :tax
-  require bill.amount > plan.cash.spending + plan.expected.sum(one => one.invoice.amount)
+  require bill.amount
+    > plan.cash.spending
+      + plan.expected.sum(one => one.invoice.amount - put_by(one.invoice, plan.cash.tax_share))
   claim not plan.is_safe(bill)
 }
 
@@ -91,6 +128,21 @@ pub proof fn the_pot_never_rescues_another_bill(plan: Forecast, bill: Bill) {
 pub proof fn enough_in_hand_is_safe(plan: Forecast, bill: Bill) {
   require plan.cash.spending >= plan.bills.sum(one => one.amount)
   claim plan.is_safe(bill)
+
+  prove every one: Bill { shortfalls.missing(plan, one) == 0 } by {
+    tax_takes_no_more_than_itself(plan, one.day(plan.today))
+  }
+}
+
+proof fn tax_takes_no_more_than_itself(plan: Forecast, day: Int) {
+  decreases max(day - plan.today + 1, 0)
+  claim shortfalls.beyond_pot(plan, day) <= shortfalls.tax_by(plan, day)
+  claim shortfalls.arrived_before(plan, day) >= 0
+
+  if day >= plan.today {
+    tax_takes_no_more_than_itself(plan, day - 1)
+    prove shortfalls.shares_before(plan, day) >= 0
+  }
 }
 
 // A prompt deposit doesn't make the rest of a new customer's money look sure.

@@ -20,7 +20,9 @@ pub spec fn for_tax(plan: Forecast, one: Expected) -> Int {
   pot_part(one.invoice, one.invoice.amount, plan.cash.tax_share)
 }
 
-pub spec fn to_spend(plan: Forecast, one: Expected) -> Int { one.invoice.amount - for_tax(plan, one) }
+pub spec fn to_spend(plan: Forecast, one: Expected) -> Int {
+  one.invoice.amount - for_tax(plan, one)
+}
 
 spec fn has_come(one: Expected, day: Int) -> Bool { one.latest is some(latest) and latest < day }
 
@@ -46,9 +48,7 @@ pub spec fn beyond_pot(plan: Forecast, day: Int) -> Int {
   if day < plan.today { 0 } else { max(beyond_pot(plan, day - 1), pot_behind(plan, day)) }
 }
 
-spec fn spent_by(plan: Forecast, day: Int) -> Int {
-  others_by(plan, day) + beyond_pot(plan, day)
-}
+spec fn spent_by(plan: Forecast, day: Int) -> Int { others_by(plan, day) + beyond_pot(plan, day) }
 
 // How far short a bill's day is, with every customer at their slowest.
 pub spec fn missing(plan: Forecast, bill: Bill) -> Int {
@@ -74,19 +74,69 @@ pub proof fn a_move_leaves_the_rest(plan: Forecast, id: Int, day: BookDay) {
 
 pub proof fn a_short_bill_leaves_itself_shorter(plan: Forecast, id: Int) {
   claim every bill in plan.bills {
-    if bill.id == id and missing(plan, bill) > 0 {
+    if bill.id == id
+        and (bill.kind != :tax or plan.cash.tax_share == 0)
+        and missing(plan, bill) > 0 {
       missing(plan, bill) > missing(without(plan, id), bill)
     }
   }
+
+  prove every bill in plan.bills {
+    beyond_pot(without(plan, id), bill.day(plan.today)) <= beyond_pot(plan, bill.day(plan.today))
+  } by {
+    fewer_bills_cost_less(plan, id, bill.day(plan.today))
+  }
+
+  prove every bill in plan.bills {
+    if bill.id == id
+        and bill.kind == :tax
+        and plan.cash.tax_share == 0
+        and missing(plan, bill) > 0 {
+      beyond_pot(without(plan, id), bill.day(plan.today)) < beyond_pot(plan, bill.day(plan.today))
+    }
+  } by {
+    with_no_share_the_pot_only_empties(plan, bill.day(plan.today))
+    with_no_share_the_pot_only_empties(without(plan, id), bill.day(plan.today))
+  }
+}
+
+pub proof fn with_no_share_the_pot_only_empties(plan: Forecast, day: Int) {
+  require plan.cash.tax_share == 0
+  claim beyond_pot(plan, day) == max(tax_by(plan, day) - plan.cash.tax_pot, 0)
+}
+
+// If the pot is never further behind in one plan, no more tax takes spending money there.
+pub proof fn a_fuller_pot_costs_less(better: Forecast, worse: Forecast, day: Int) {
+  require better.today == worse.today
+  require every then in worse.today..=day { pot_behind(better, then) <= pot_behind(worse, then) }
+  claim beyond_pot(better, day) <= beyond_pot(worse, day)
 }
 
 pub proof fn fewer_bills_cost_less(plan: Forecast, id: Int, day: Int) {
   claim tax_by(without(plan, id), day) <= tax_by(plan, day)
   claim others_by(without(plan, id), day) <= others_by(plan, day)
+  claim beyond_pot(without(plan, id), day) <= beyond_pot(plan, day)
+
+  a_fuller_pot_costs_less(without(plan, id), plan, day)
+}
+
+// The spending money makes up for whatever is taken from the pot, once that has run out.
+proof fn a_smaller_pot_runs_out_by_as_much(plan: Forecast, less: Cash, day: Int) {
+  require less.tax_pot <= plan.cash.tax_pot and less.tax_share == plan.cash.tax_share
+
+  spec poorer = Forecast { ..plan, cash: less }
+  claim beyond_pot(plan, day)
+    == max(beyond_pot(poorer, day) - (plan.cash.tax_pot - less.tax_pot), 0)
+  claim arrived_before(poorer, day) == arrived_before(plan, day)
+
+  prove every then in plan.today..=day {
+    pot_behind(poorer, then) == pot_behind(plan, then) + plan.cash.tax_pot - less.tax_pot
+  }
 }
 
 pub proof fn less_money_hides_no_harm(plan: Forecast, less: Cash, id: Int) {
   require less.spending <= plan.cash.spending and less.tax_pot <= plan.cash.tax_pot
+  require less.tax_share == plan.cash.tax_share
 
   spec poorer = Forecast { ..plan, cash: less }
   claim every day: Int {
@@ -99,6 +149,15 @@ pub proof fn less_money_hides_no_harm(plan: Forecast, less: Cash, id: Int) {
     if missing(plan, bill) > missing(without(plan, id), bill) {
       missing(poorer, bill) > missing(without(poorer, id), bill)
     }
+  } by {
+    a_smaller_pot_runs_out_by_as_much(plan, less, bill.day(plan.today))
+    a_smaller_pot_runs_out_by_as_much(without(plan, id), less, bill.day(plan.today))
+    fewer_bills_cost_less(plan, id, bill.day(plan.today))
+    fewer_bills_cost_less(poorer, id, bill.day(plan.today))
+  }
+
+  prove every bill in plan.bills { missing(plan, bill) <= missing(poorer, bill) } by {
+    a_smaller_pot_runs_out_by_as_much(plan, less, bill.day(plan.today))
   }
 }
 
@@ -137,9 +196,17 @@ proof fn paying_sooner_costs_more_by_then(plan: Forecast, bill: Bill, day: BookD
   require every other in plan.bills { other.id != bill.id or other == bill }
 
   claim if day < bill.day(plan.today) {
-    tax_by(moved, then) >= tax_by(plan, then) and others_by(moved, then) >= others_by(plan, then)
+    beyond_pot(moved, then) >= beyond_pot(plan, then)
+      and others_by(moved, then) >= others_by(plan, then)
   } else {
-    tax_by(moved, then) <= tax_by(plan, then) and others_by(moved, then) <= others_by(plan, then)
+    beyond_pot(moved, then) <= beyond_pot(plan, then)
+      and others_by(moved, then) <= others_by(plan, then)
+  }
+
+  if day < bill.day(plan.today) {
+    a_fuller_pot_costs_less(plan, moved, then)
+  } else {
+    a_fuller_pot_costs_less(moved, plan, then)
   }
 }
 
@@ -155,5 +222,6 @@ proof fn covered_bills_overdraw_nothing(plan: Forecast, day: Int) {
 
     // Money that had arrived by yesterday is still there.
     prove arrived_before(plan, day - 1) <= arrived_before(plan, day)
+    prove shares_before(plan, day - 1) <= shares_before(plan, day)
   }
 }
