@@ -160,10 +160,7 @@ proof fn prompt_payers_do_no_better_than_on_time(plan: Forecast, day: Int) {
   decreases max(day - plan.today + 1, 0)
   claim beyond_pot(plan.on_time(), day) <= beyond_pot_if(plan, day, one => one.invoice.due)
 
-  if day >= plan.today {
-    prompt_payers_do_no_better_than_on_time(plan, day - 1)
-    prove pot_behind(plan.on_time(), day) <= pot_behind_if(plan, day, one => one.invoice.due)
-  }
+  if day >= plan.today { prompt_payers_do_no_better_than_on_time(plan, day - 1) }
 }
 
 // The pot only falls further behind on a day with tax, and each of those has asked for its shares.

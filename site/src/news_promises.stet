@@ -80,8 +80,6 @@ proof fn shares_add_up(invoice: Invoice, rest: Invoice, part: Payment, share: Sh
   require rest.amount == invoice.amount - part.amount and rest.payments == invoice.payments + [part]
   claim pot_part(invoice, part.amount, share) + pot_part(rest, rest.amount, share)
     == pot_part(invoice, invoice.amount, share)
-
-  prove rest.paid() == invoice.paid() + part.amount
 }
 
 spec fn has_cleared(was: Customer, now: Customer, at: Int, last: BookDay) -> Bool {

@@ -48,7 +48,6 @@ pub proof fn nothing_bounces_up_to_a_safe_bill(
   }
 
   prove shortfalls.missing(plan, earlier) == 0 by { prove plan.is_covered(earlier) }
-  prove shortfalls.arrived_before(plan, day) <= arrived
   prove tax - pot <= shortfalls.pot_behind(plan, tax_day)
 }
 
@@ -91,7 +90,6 @@ pub proof fn the_books_can_meet_a_safe_bill(
   }
 
   spec expected = books.forecast(today).expected
-  prove expected.map(one => one.invoice) == invoices
   prove arrived == expected.sum(one => if arrival(one.invoice) < day {
     one.invoice.amount - put_by(one.invoice, share)
   } else {
@@ -139,10 +137,7 @@ proof fn tax_takes_no_more_than_itself(plan: Forecast, day: Int) {
   claim shortfalls.beyond_pot(plan, day) <= shortfalls.tax_by(plan, day)
   claim shortfalls.arrived_before(plan, day) >= 0
 
-  if day >= plan.today {
-    tax_takes_no_more_than_itself(plan, day - 1)
-    prove shortfalls.shares_before(plan, day) >= 0
-  }
+  if day >= plan.today { tax_takes_no_more_than_itself(plan, day - 1) }
 }
 
 // A prompt deposit doesn't make the rest of a new customer's money look sure.

@@ -96,7 +96,6 @@ pub proof fn a_short_bill_leaves_itself_shorter(plan: Forecast, id: Int) {
     }
   } by {
     with_no_share_the_pot_only_empties(plan, bill.day(plan.today))
-    with_no_share_the_pot_only_empties(without(plan, id), bill.day(plan.today))
   }
 }
 
@@ -116,8 +115,6 @@ pub proof fn fewer_bills_cost_less(plan: Forecast, id: Int, day: Int) {
   claim tax_by(without(plan, id), day) <= tax_by(plan, day)
   claim others_by(without(plan, id), day) <= others_by(plan, day)
   claim beyond_pot(without(plan, id), day) <= beyond_pot(plan, day)
-
-  a_fuller_pot_costs_less(without(plan, id), plan, day)
 }
 
 // The spending money makes up for whatever is taken from the pot, once that has run out.
@@ -128,10 +125,6 @@ proof fn a_smaller_pot_runs_out_by_as_much(plan: Forecast, less: Cash, day: Int)
   claim beyond_pot(plan, day)
     == max(beyond_pot(poorer, day) - (plan.cash.tax_pot - less.tax_pot), 0)
   claim arrived_before(poorer, day) == arrived_before(plan, day)
-
-  prove every then in plan.today..=day {
-    pot_behind(poorer, then) == pot_behind(plan, then) + plan.cash.tax_pot - less.tax_pot
-  }
 }
 
 pub proof fn less_money_hides_no_harm(plan: Forecast, less: Cash, id: Int) {
@@ -152,7 +145,6 @@ pub proof fn less_money_hides_no_harm(plan: Forecast, less: Cash, id: Int) {
   } by {
     a_smaller_pot_runs_out_by_as_much(plan, less, bill.day(plan.today))
     a_smaller_pot_runs_out_by_as_much(without(plan, id), less, bill.day(plan.today))
-    fewer_bills_cost_less(plan, id, bill.day(plan.today))
     fewer_bills_cost_less(poorer, id, bill.day(plan.today))
   }
 

@@ -160,7 +160,6 @@ pub proof fn no_more_is_counted(
 
   if before.size > 0 {
     no_more_is_counted(before[1..], after[1..], today, day, share)
-    prove is_no_more(after[0].expected(today), before[0].expected(today), day, share)
     the_first_is_counted_with_the_rest(before, today, day, share)
     the_first_is_counted_with_the_rest(after, today, day, share)
   }
