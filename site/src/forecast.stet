@@ -149,6 +149,15 @@ pub fn Forecast.in_doubt(self, day: Day) -> List<Expected> {
 
 // The same plan, if every invoice were paid by its due date.
 pub fn Forecast.on_time(self) -> Forecast {
+  // The claims about what's short share this function with the code, so it's pinned down here.
+  claim result.today == @today and result.cash == @cash and result.bills == @bills
+  claim result.expected.size == @expected.size
+  claim every i, one in @expected {
+    result.expected[i].invoice == one.invoice and every day: Int {
+      result.expected[i].is_sure_before(day) == (one.invoice.due < day or one.is_sure_before(day))
+    }
+  }
+
   expected = @expected.map(one => {
     Expected { ..one, latest: min(one.latest else one.invoice.due, one.invoice.due) }
   })

@@ -24,6 +24,16 @@ test "of the bills that are left shorter, the earliest is named, and wages first
   expect first_left_shorter(plan_of(900, bills), 0)?.name == "wages"
 }
 
+// This is README.md's open question about stripes. The wages are shorter when the share is later.
+test "tax harms no later bill if it's paid from a share that's too late for earlier tax" {
+  bills = [bill("PAYE", :tax, 10, 9), bill("VAT", :tax, 100, 5), bill("wages", :wages, 900, 20)]
+  latest = each(3, 7)
+  plan = plan_of(100, bills, expected: [owed("orchard", 500, 0, latest)], tax_share: 20)
+  expect plan.is_safe(plan.bills[0])
+  expect (outlook(plan, 0, today + 9), plan.shortfall(plan.bills[2]))
+    == if latest == 3 { (Outlook.squeezes(today + 20), 410_00) } else { (Outlook.safe, 500_00) }
+}
+
 test "only the planned weeks are looked after" {
   expect outlook(plan_of(900, [paving, bill("van", :supplier, 500, 62)]), 0, today) is :squeezes(_)
   expect outlook(plan_of(900, [paving, bill("van", :supplier, 500, 63)]), 0, today) is :safe
