@@ -20,6 +20,8 @@ The page is written in Stet, whose pages are experimental. It has only been trie
 ## Open questions
 
 - Should the plan allow for the share of payments that haven't come yet? The ticket doesn't say. It does, by rules 27 to 29, since otherwise wages could show as safe on money that's bound for the tax pot, against rules 1 and 2.
+- Should tax that a share would pay in full show as Short, if the pot ran out on earlier tax and she's overdrawn that day? For now it does, or as a Clash. A share that came early would go on the earlier tax, and treating it as covered would break rules 7 and 14.
+- Should a promise be able to take the stripes off a day for a tax bill? It can in one case: it puts a share off past earlier tax, so the share pays the chosen bill, which then takes nothing from a later one. That follows rule 5. By rule 1 the bill was safe already, and the later bill is no less short.
 
 ## The rules that it keeps
 
@@ -41,7 +43,7 @@ The page is written in Stet, whose pages are experimental. It has only been trie
 16. A payment adds to her money, to spend and in the pot together, exactly what it takes off what she's owed. It can't be £0, more than is left, or on a future day. The rest keeps its due date, and every total, verdict and call goes by it. Only Undo takes a payment back.
 17. Only clearing an invoice adds to the history: one entry, measured to the latest of its payments' days. So paying an undisputed invoice in parts, entered in any order at one share for tax, leaves the same money and history as paying it whole on the latest part's day.
 18. “Mark paid” pays the rest, today. “Write off” and “Delete” drop the rest, and leave her money alone. The form's Amount is the whole sum, and must exceed what's been paid.
-19. A promise covers what's left, and a newly set one can't be past. If it's later than the invoice's latest day it becomes that day, for that invoice alone, and otherwise it changes no figure. An uncounted invoice stays uncounted. No bill is safe with a promise that wouldn't be without it.
+19. A promise covers what's left, and a newly set one can't be past. If it's later than the invoice's latest day it becomes that day, for that invoice alone, and otherwise it changes no figure. An uncounted invoice stays uncounted. No bill is safe by rule 1 with a promise that wouldn't be without it.
 20. A promise is *in time* for a bill if its day is before the bill's and hasn't passed, and *too late* if it's on or after the bill's.
 21. A disputed invoice is still owed, but is never counted on. It doesn't stretch that customer's other invoices, and clearing it or writing it off leaves their history and write-off alone.
 22. A Clash may ask for invoices that are due before its day and aren't counted on for it. It keeps to the first of these groups that would cover it, and so does “would do instead”: those promised in time; those, and any counted ones that aren't promised too late; all of them.
@@ -65,7 +67,7 @@ And in the details:
 - “Record a payment” is a box to tick, and Save records it along with the rest of the form, as one step for Undo. So it goes by an amount, due date, customer or dispute that's changed at the same time. If any part is refused, nothing is saved.
 - “Write off” goes by the saved invoice, so it's disabled while there's a payment or a change of dispute that isn't saved.
 - Payments, a promise and a dispute stay with an invoice when it's edited, even if it's given to another customer.
-- Apart from rule 23, calls go in the order of their bills, and an invoice is listed once, for the first bill that asks for it. A call is “to cover” a Clash, and “towards” a Short bill. “No call would be enough” shows only when nobody is listed.
+- Apart from rule 23, calls go in the order of their bills, and an invoice is listed once, for the first bill that asks for it. A call is “to cover” a Clash, and “towards” a Short bill or one that asks as a Short bill does. One for earlier tax is “so that its share can go towards” that. “No call would be enough” shows only when nobody is listed.
 - If all that the headline's Short bill asks for would cover it, the headline says to ask for what's due that day to come early. It offers “See whom to ring” if its bill asks for any invoice, unless the screen is wide enough to have the calls alongside.
 - Bills that draw on the spending money on one day are covered together or not at all.
 - A bill whose day has passed counts as due today, until it's marked paid.
@@ -74,7 +76,7 @@ And in the details:
 - “The later ones” go by due date, and not by where a bill has been moved. They can't be changed from a bill that's been re-dated beyond one that isn't entered yet.
 - If the money, a bill, an invoice or a customer changes while its form is open, as it may in another tab, that form won't save it, record anything about it, delete it or write it off. She has to open it again.
 - A phone number gets a button to ring it only if it's one plain number. Anything else is shown as it was typed.
-- The books are saved in Stet's `:unsent` area, which outlasts a killed browser. They're copied to `:local`, where earlier releases keep them, and read from there only if the first has none that can be read. An earlier release doesn't know about write-offs, payments, promises or disputes, and drops them if it saves. It takes what's left of an invoice for the whole, so it counts no money twice, but it does count on one that's in dispute or promised late.
+- The books are saved in Stet's `:unsent` area, which outlasts a killed browser. They're copied to `:local`, where earlier releases keep them, and read from there only if the first has none that can be read. An earlier release doesn't know about write-offs, payments, promises, disputes or the share for tax, and drops them if it saves. It takes what's left of an invoice for the whole, so it counts no money twice, but it does count on one that's in dispute or promised late.
 - An overdraft is never counted on. Sums are in pounds, up to £9,999,999.99 each, and dates run from 2000 to 2099.
 
 ## What's proved
@@ -83,10 +85,11 @@ These hold for every input on which the functions return. The files are in site/
 
 **What's safe**
 
-- If each invoice in the books arrives on any day up to its latest, there's enough for a safe bill and for every bill before it, and wages and suppliers need nothing from the tax pot. If the spending money would pay every bill, they're all safe (promises.stet).
+- If each invoice in the books arrives on any day up to its latest, there's enough for a safe bill and for every bill before it, and wages and suppliers need nothing from the tax pot. That's with each invoice's share put in the pot, and no tax paid from a share that comes after it. If the spending money would pay every bill, they're all safe (promises.stet).
 - The forecast has the books' money, every bill and each invoice just once, and each invoice is stretched by its own customer's habits (books.stet). The list of planned bills leaves out none in the nine weeks (forecast.stet).
 - An invoice's latest day is its due date plus the largest of its customer's slowest payment, most overdue undisputed invoice, write-off, and 30 days if they have fewer than three payments, or else the day promised if that's later. It's left uncounted just when it's in dispute, or later than their slowest payment, or than 30 days if they have none (customers.stet).
 - No invoice from a customer with fewer than three payments is counted on before it's 30 days late (promises.stet).
+- With a share of 0, a payment is all hers to spend, and what's left each day, each bill's shortfall, what covers a clash and a Short bill's figure all count invoices in full, as they did before there was a share (share_promises.stet).
 - A bill that's safe by rule 1 would still be safe without any one promise, and a disputed invoice is never counted on (news_promises.stet).
 - On the day that a debt is written off, her money is the same, no other invoice is counted sooner or newly counted, and no bill becomes safe by rule 1 (write_off_promises.stet).
 - The bills that are found just past the chart are exactly those whose day is in the next 28, largest first and then by day (forecast.stet).
@@ -95,7 +98,7 @@ These hold for every input on which the functions return. The files are in site/
 **Every edit of the books,** including one that's added to `Books` later as an `edit self` method (books.stet)
 
 - No two bills share an id, nor two customers, two invoices or two repeating payments, and the next id isn't in use (ids.stet).
-- The pot changes only when she corrects it or pays a tax bill. The spending money changes only when she corrects it, marks something paid or records a payment.
+- The pot goes down only when she corrects it or pays a tax bill. It goes up only when she corrects it, or a customer pays while there's a share. The share changes only with a correction. The spending money changes only when she corrects it, marks something paid or records a payment.
 - Wages keep their day, and no bill changes its kind. A bill leaves the books only by being paid or deleted.
 - A customer's write-off changes only when she writes off a debt, clears it or deletes a customer.
 
@@ -104,8 +107,9 @@ Entering the repeating bills keeps these rules too.
 **Particular edits** (books.stet, bills.stet, cash.stet)
 
 - Paying a bill takes exactly its amount, and removes just that bill.
-- A payment adds its amount to her spending money, and takes just that off its invoice. It's refused just when it's more than is left or on a future day. Marking an invoice paid does the same with all that's left. The history changes only when an undisputed invoice is cleared, by one entry for the latest of its payments' days.
-- Paying what's left in any parts, in any order, leaves her money and every customer just as paying it at once on the latest part's day does (news_promises.stet).
+- Setting the share moves no money (share_promises.stet). That the form hands back the two figures as they were is only tested.
+- A payment's two parts add up to its amount, and it takes just that off its invoice. Neither part is negative, and the pot's is less than a penny from the exact share. It's refused just when it's more than is left or on a future day. Marking an invoice paid does the same with all that's left. The history changes only when an undisputed invoice is cleared, by one entry for the latest of its payments' days.
+- Paying what's left in any parts, in any order and at one share, leaves her spending money, her pot and every customer just as paying it at once on the latest part's day does (news_promises.stet).
 - Adding, editing or deleting an invoice changes the total that she's owed by just that invoice's amounts. One that's added or edited has the due date and the customer that were given. An edit keeps its payments, promise and dispute, and is refused just when the whole wouldn't exceed what's been paid.
 - Setting a promise or a dispute changes nothing else about any customer or invoice. A promise is refused just when it's new and its day has passed.
 - Writing off removes just that invoice, and only if it's overdue. It keeps that customer's worst write-off, or leaves it alone if the invoice was in dispute, and changes no history. Clearing a write-off changes nothing else about any customer.
@@ -116,29 +120,29 @@ Entering the repeating bills keeps these rules too.
 
 - A day is judged safe for a bill just when the bill is safe there, and no bill in the nine weeks is shorter than it would be without it. So none of them loses its safety either. The bill that's found to be left shorter is the first such, wages first within a day (moving.stet).
 - The first safe day and the least risky day are the ones that the rules above describe (moving.stet). Moving a bill to either leaves no bill in the nine weeks shorter than it was (move_promises.stet).
-- Having less money, to spend or in the pot, never turns a day safe (move_promises.stet).
-- The invoices that a clash names are in the forecast, are due before the bill and aren't counted on yet. They add up to at least what's missing, with none named twice, and one that “would do instead” is enough by itself. A bill is called short only if all such invoices wouldn't cover it (clashes.stet).
+- Having less money, to spend or in the pot, never turns a day safe at the same share (move_promises.stet).
+- The invoices that a clash names are in the forecast, are due before the bill and aren't counted on yet. Paid before its day, they cover it once their shares are put by, with none named twice, and one that “would do instead” is enough by itself. A bill is called short only if it would be with every invoice paid on time, and by that much (clashes.stet, call_promises.stet). Rule 29's Clash names none, and prompt payers would cover it.
 - A clash names only invoices that are promised in time if those would cover it, and only those of rule 22's second group if they would. Putting the promised calls last loses none, and leaves no other after them (clashes.stet).
-- A Short bill asks for just the invoices that rule 13 gives, in that order. The calls have every invoice that a bill in the nine weeks asks for, once and in time for that bill, and no other. A call is “towards” its bill just when that's Short (clashes.stet).
+- A Short bill asks for just the invoices that rule 13 gives, in that order. The calls have every invoice that a bill in the nine weeks asks for, by rule 29 too, once and in time for that bill, and no other. A call is “to cover” its bill only when that's a Clash that names it (clashes.stet).
 - If everyone listed pays by the day asked, and the rest by their latest, no bill in the nine weeks is shorter than if every customer had paid on time (call_promises.stet).
 - The function that starts empty, loads the example or opens a copy is called only after a yes (app.stet). This proof rests on the model of a page too.
 
 **Where the proofs stop**
 
 - They don't say that a button makes the right edit, or that a view draws the right answer. A new button could replace the books through `state.change` without asking.
-- They don't say that a clash names as few invoices as it could, or what order the calls are otherwise listed in.
+- They don't say that rule 29 makes as few calls as it could, that a clash names as few invoices as it could, or what order the calls are otherwise listed in.
 - Undo, Redo, a copy, the example, starting empty and another tab replace the books whole. The ids are still unique then, but the rules about edits don't apply.
 - Saved books say how many bills of each series have been entered, and that's believed.
 
 ## What's checked as it runs
 
-- Each time that saved books or a copy are read, their ids, next id, amounts and dates are checked, that no invoice's whole sum is over the limit, and that no wages have been moved. Books that fail aren't used or repaired. A copy is refused. For saved books the page says so and shows the example, and its next save keeps their text under `books.unread`.
+- Each time that saved books or a copy are read, their ids, next id, amounts, share and dates are checked, that no invoice's whole sum is over the limit, and that no wages have been moved. Books that fail aren't used or repaired. A copy is refused. For saved books the page says so and shows the example, and its next save keeps their text under `books.unread`.
 - A sum that overflows, or a date that leaves its range, stops that action and doesn't give a wrong figure.
 
 ## What's only tested
 
-- On generated plans: that the forecast agrees with living through the days one at a time, that each day is rightly striped or not by that reckoning, and that the calls settle every clash if they're answered.
-- On generated bookkeeping: that the books agree with a plain list over months, with its payments, promises, disputes, histories and latest days, and read back after each save (months.tests). Also that a repeating bill keeps its id as the days pass, and that neither a write-off nor a promise turns a day safe for the chosen bill.
+- On generated plans, with and without a share: that the forecast agrees with living through the days one at a time, that each day is rightly striped or not by that reckoning, and that the calls settle every clash if they're answered.
+- On generated bookkeeping: that the books agree with a plain list over months, with its payments, shares, promises, disputes, histories and latest days, and read back after each save (months.tests). Also that a repeating bill keeps its id as the days pass, and that neither a write-off nor a promise turns a day safe for a chosen supplier's bill.
 - By examples: matching a customer's name, which invoices are drawn and which is asked for first, that a clash picks from the whole of its group, whether what a Short bill asks for would cover it, that older books open, reading what's typed, and the wording.
 - By page tests: what the page draws and does. They read back its figures and lists, measure the marks and bars in Chromium, and try interrupted slides, mistakes in forms, forms left open, Undo, two tabs, copies, small screens and the keyboard's focus.
 
