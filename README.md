@@ -81,15 +81,17 @@ And in the details:
 
 ## What's proved
 
-These hold for every input on which the functions return. The files are in site/src.
+These hold whenever the code gives an answer, and doesn't stop as it would if a sum overflowed. The files are in site/src.
 
 **What's safe**
 
-- If each invoice in the books arrives on any day up to its latest, there's enough for a safe bill and for every bill before it, and wages and suppliers need nothing from the tax pot. That's with each invoice's share put in the pot, and no tax paid from a share that comes after it. If the spending money would pay every bill, they're all safe (promises.stet).
+- There's enough for a safe bill and for every bill before it, so long as each counted invoice arrives by its latest day. Wages and suppliers need nothing from the pot or from a share that's bound for it, and no tax needs a share that comes after it (promises.stet).
+- If the spending money would pay every bill, they're all safe (promises.stet).
 - The forecast has the books' money, every bill and each invoice just once, and each invoice is stretched by its own customer's habits (books.stet). The list of planned bills leaves out none in the nine weeks (forecast.stet).
-- An invoice's latest day is its due date plus the largest of its customer's slowest payment, most overdue undisputed invoice, write-off, and 30 days if they have fewer than three payments, or else the day promised if that's later. It's left uncounted just when it's in dispute, or later than their slowest payment, or than 30 days if they have none (customers.stet).
+- An invoice is stretched by the longest of these: its customer's slowest payment, their most overdue undisputed invoice, their write-off, and 30 days if they have fewer than three payments. That gives its latest day, unless it's promised for a later one (customers.stet).
+- An invoice is left uncounted just when it's in dispute, or is already later than its customer's slowest payment. With no payments, that's 30 days (customers.stet).
 - No invoice from a customer with fewer than three payments is counted on before it's 30 days late (promises.stet).
-- With a share of 0, a payment is all hers to spend, and what's left each day, each bill's shortfall, what covers a clash and a Short bill's figure all count invoices in full, as they did before there was a share (share_promises.stet).
+- With a share of 0, a payment is all hers to spend. Invoices then count in full towards what's left each day, how short a bill is, and what covers a clash (share_promises.stet).
 - A bill that's safe by rule 1 would still be safe without any one promise, and a disputed invoice is never counted on (news_promises.stet).
 - On the day that a debt is written off, her money is the same, no other invoice is counted sooner or newly counted, and no bill becomes safe by rule 1 (write_off_promises.stet).
 - The bills that are found just past the chart are exactly those whose day is in the next 28, largest first and then by day (forecast.stet).
@@ -121,16 +123,22 @@ Entering the repeating bills keeps these rules too.
 - A day is judged safe for a bill just when the bill is safe there, and no bill in the nine weeks is shorter than it would be without it. So none of them loses its safety either. The bill that's found to be left shorter is the first such, wages first within a day (moving.stet).
 - The first safe day and the least risky day are the ones that the rules above describe (moving.stet). Moving a bill to either leaves no bill in the nine weeks shorter than it was (move_promises.stet).
 - Having less money, to spend or in the pot, never turns a day safe at the same share (move_promises.stet).
-- The invoices that a clash names are in the forecast, are due before the bill and aren't counted on yet. Paid before its day, they cover it once their shares are put by, with none named twice, and one that “would do instead” is enough by itself. A bill is called short only if it would be with every invoice paid on time, and by that much (clashes.stet, call_promises.stet). Rule 29's Clash names none, and prompt payers would cover it.
-- A clash names only invoices that are promised in time if those would cover it, and only those of rule 22's second group if they would. Putting the promised calls last loses none, and leaves no other after them (clashes.stet).
-- A Short bill asks for just the invoices that rule 13 gives, in that order. The calls have every invoice that a bill in the nine weeks asks for, by rule 29 too, once and in time for that bill, and no other. A call is “to cover” its bill only when that's a Clash that names it (clashes.stet).
+- The invoices that a clash names are due before the bill and aren't counted on for it, and none is named twice. If they're paid before its day, they cover it, even with their shares put by. One that “would do instead” is enough by itself (clashes.stet, call_promises.stet).
+- A bill is called Short only if it would be with every invoice paid on time, and by the sum that's given. Rule 29's Clash names no invoice, and would be covered if everyone paid on time (clashes.stet).
+- A clash keeps to the first of rule 22's groups that would cover it if paid on the day before the bill (clashes.stet). With a share, it can pass over a promised invoice that would cover it by coming before earlier tax (REVIEWS.md).
+- The promised calls come last, and putting them there loses no call (clashes.stet).
+- A Short bill asks for just the invoices that rule 13 gives, in that order (clashes.stet).
+- The calls list just the invoices that bills in the nine weeks ask for, each once and in time for its bill. A call is “to cover” its bill only when that's a Clash that names it (clashes.stet). That tax asks for a share only when a later bill needs it, by rule 29, is only tested.
 - If everyone listed pays by the day asked, and the rest by their latest, no bill in the nine weeks is shorter than if every customer had paid on time (call_promises.stet).
 - The function that starts empty, loads the example or opens a copy is called only after a yes (app.stet). This proof rests on the model of a page too.
 
 **Where the proofs stop**
 
 - They don't say that a button makes the right edit, or that a view draws the right answer. A new button could replace the books through `state.change` without asking.
-- They don't say that rule 29 makes as few calls as it could, that a clash names as few invoices as it could, or what order the calls are otherwise listed in.
+- They don't cover saving. If the browser's storage is full or blocked, a change can be lost with no warning (REVIEWS.md).
+- The proofs about promises and write-offs go by rule 1, and not by green and striped days. A promise can turn a striped day green for a tax bill, as the open questions say.
+- With a share, it's proved whether a bill is covered and how short it is. How much is left to spend when she isn't short is only tested.
+- They don't say that she's asked to make as few calls as possible. Nor do they give the calls' order, except that promised ones come last.
 - Undo, Redo, a copy, the example, starting empty and another tab replace the books whole. The ids are still unique then, but the rules about edits don't apply.
 - Saved books say how many bills of each series have been entered, and that's believed.
 
