@@ -83,3 +83,61 @@ test "in a browser that never saves, the warning comes with her first change" {
   tab.click("A day later")
   expect warns(tab)
 }
+
+test "a tab with refused changes keeps them, and doesn't erase what another has since saved" {
+  tab = open_with_a_refused_payment()
+  tab.set_storage_full(false)
+  other = open_tab("/")
+  other.click("A day later")
+  theirs = other.stored(:unsent, "books")
+  expect warns(tab) and money_in_hand(tab)[0] == "£8,100"
+
+  for button in each(["Mark paid: pond repair", "Undo"], ["Undo", "Redo"]) {
+    tab.click(button)
+    expect warns(tab) and not warns(other)
+    expect [tab.stored(:unsent, "books"), tab.stored(:local, "books")] == [theirs, theirs]
+  }
+}
+
+type Step = move | undo | redo | start_empty | load_example | change_in_another_tab | lose_one_place
+
+// Each step is taken with the storage full, or not.
+type Steps = List<(Step, Bool)> where it.size <= 6
+
+fn take_step(tab: BrowserTab, step: Step) {
+  match step {
+    :move => if tab.is_visible("A day later") { tab.click("A day later") }
+    :undo => if tab.is_enabled("Undo") { tab.click("Undo") }
+    :redo => if tab.is_enabled("Redo") { tab.click("Redo") }
+    :start_empty => for button in ["Start empty", "Replace", "Cancel"] { tab.click(button) }
+    :load_example => for button in ["Load the example", "Replace"] { tab.click(button) }
+    :change_in_another_tab => {
+      other = open_tab("/")
+      other.press_in("Load the example", "enter")
+      for button in ["Replace", "A day earlier"] { other.click(button) }
+      other.close()
+    }
+    :lose_one_place => tab.store(:unsent, "books", none)
+  }
+}
+
+fn found_by_a_new_tab() -> Books {
+  visit = open_tab("/")
+  books = downloaded(visit)
+  visit.close()
+  books
+}
+
+test "whatever she does, the books on screen are those that a reload finds, or it warns" (
+  steps: Steps,
+) {
+  set_time_limit(3m)
+  tab = open_tab("/")
+  var was_ever_full = false
+  for (step, is_full) in steps {
+    tab.set_storage_full(is_full)
+    was_ever_full = was_ever_full or is_full
+    take_step(tab, step)
+    if warns(tab) { expect was_ever_full } else { expect downloaded(tab) == found_by_a_new_tab() }
+  }
+}
