@@ -54,6 +54,7 @@ The page is written in Stet, whose pages are experimental. It has only been trie
 27. The plan splits each invoice just as paying it would. Its share can pay tax from the day after it's expected, and never pays anything else. Nor does it make up for spending money that earlier tax has taken.
 28. A call asks for all that's left of an invoice, but only what could go on the bill counts towards covering it.
 29. A bill may be shorter because a share comes too late for earlier tax. If rule 22's calls wouldn't cover it, each earlier tax bill that the pot may not pay asks for the invoices that are due before it and aren't counted on for it. That keeps rule 14. If prompt payers would cover the bill, it's a Clash and asks as a Short bill does.
+30. While the books on screen aren't saved, every screen warns of it, and the footer doesn't say that they're saved. Only the untouched example goes unsaved without a warning. She can go on working, a copy has all her changes, and so does the next save that succeeds.
 
 And in the details:
 
@@ -77,6 +78,7 @@ And in the details:
 - If the money, a bill, an invoice or a customer changes while its form is open, as it may in another tab, that form won't save it, record anything about it, delete it or write it off. She has to open it again.
 - A phone number gets a button to ring it only if it's one plain number. Anything else is shown as it was typed.
 - The books are saved in Stet's `:unsent` area, which outlasts a killed browser. They're copied to `:local`, where earlier releases keep them, and read from there only if the first has none that can be read. An earlier release doesn't know about write-offs, payments, promises, disputes or the share for tax, and drops them if it saves. It takes what's left of an invoice for the whole, so it counts no money twice, but it does count on one that's in dispute or promised late.
+- If another tab saves while this one has refused changes, neither erases the other's work. This one goes on warning, and can't save until she undoes those changes or reloads. To keep them, she downloads a copy first, and opens it afterwards.
 - An overdraft is never counted on. Sums are in pounds, up to £9,999,999.99 each, and dates run from 2000 to 2099.
 
 ## What's proved
@@ -135,7 +137,7 @@ Entering the repeating bills keeps these rules too.
 **Where the proofs stop**
 
 - They don't say that a button makes the right edit, or that a view draws the right answer. A new button could replace the books through `state.change` without asking.
-- They don't cover saving. If the browser's storage is full or blocked, a change can be lost with no warning (REVIEWS.md).
+- They don't cover saving, or the warning that a save was refused. Those are only tested.
 - The proofs about promises and write-offs go by rule 1, and not by green and striped days. A promise can turn a striped day green for a tax bill, as the open questions say.
 - With a share, it's proved whether a bill is covered and how short it is. How much is left to spend when she isn't short is only tested.
 - They don't say that she's asked to make as few calls as possible. Nor do they give the calls' order, except that promised ones come last.

@@ -45,6 +45,10 @@ button svg, .button svg { width: 1.2rem; height: 1.2rem; }
 
 .page { max-width: 88rem; min-height: 100dvh; margin: 0 auto; padding: 0 1.5rem 2rem; background: none; }
 
+/* Whatever else sticks to the top of the screen does so below the warning of unsaved books. */
+.page { --warning-height: 0rem; }
+.page:has(.unsaved) { --warning-height: 3.25rem; }
+
 .masthead { display: flex; flex-wrap: wrap; align-items: center; gap: 0.25rem 1.5rem; padding: 0.75rem 0; }
 .masthead h1 { margin: 0; font-size: 1.4rem; color: var(--safe); }
 .title { line-height: 1.2; }
@@ -70,6 +74,7 @@ button svg, .button svg { width: 1.2rem; height: 1.2rem; }
 
 @media (width < 44rem) {
   .page { padding: 0 0.5rem 1rem; }
+  .page:has(.unsaved) { --warning-height: 4.5rem; }
   .masthead { gap: 0 0.5rem; padding: 0.25rem 0.25rem 0.5rem; }
   .masthead h1 { font-size: 1.2rem; }
   .masthead .cash { order: 1; width: 100%; margin-top: 0.35rem; }

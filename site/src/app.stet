@@ -10,7 +10,7 @@ import ./customers_table { CustomersTable }
 import ./invoices_table { InvoicesTable }
 import ./cash_form { CashButton }
 import ./editor { Editor }
-import ./keeping { ExampleNote, Keeping, UnreadableWarning }
+import ./keeping { ExampleNote, Keeping, UnreadableWarning, UnsavedWarning }
 import ./plan { Plan }
 import ./state
 
@@ -64,6 +64,7 @@ view Page() {
       <UndoButtons/>
     </header>
     <main>
+      <UnsavedWarning/>
       <UnreadableWarning/>
       <tabs.Panel id="screens">
         match @screen {

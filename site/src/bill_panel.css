@@ -27,7 +27,7 @@ p { min-height: 3lh; }
 
 /* The shadow is a margin of paper, which the panels below slip under. */
 @media (width >= 70rem) {
-  .bill-panel { position: sticky; top: 0.5rem; z-index: 1; box-shadow: 0 0 0 0.7rem var(--paper); }
+  .bill-panel { position: sticky; top: calc(var(--warning-height) + 0.5rem); z-index: 1; box-shadow: 0 0 0 0.7rem var(--paper); }
 }
 
 /* With no room beside the chart, the panel stays at the bottom of the screen, under the thumb. */

@@ -11,7 +11,7 @@
 
 .axis {
   position: sticky;
-  top: 0;
+  top: var(--warning-height);
   z-index: 2;
   height: 2.3rem;
   padding-left: 1rem;

@@ -3,3 +3,18 @@
 .keeping button, .open-copy { flex: 1 0 9.5rem; border: 1px solid var(--rule); }
 .link { font: inherit; text-decoration: underline; }
 .alert { margin: 0 0 0.75rem; }
+
+/* She may be far down the page when a save is refused. */
+.unsaved {
+  position: sticky;
+  top: 0;
+  z-index: 3;
+  align-items: center;
+  max-width: none;
+  min-height: var(--warning-height);
+  padding-block: 0.25rem;
+  background: var(--clash);
+  color: white;
+  font-weight: 700;
+  line-height: 1.25;
+}

@@ -27,9 +27,23 @@ pub view UnreadableWarning() {
   }
 }
 
+pub view UnsavedWarning() {
+  if state.is_unsaved {
+    <p class="alert danger unsaved" role="alert">
+      "Your latest changes couldn’t be saved in this browser. Download a copy to keep them."
+    </p>
+  }
+}
+
 pub view Keeping() {
   <footer class="keeping">
-    <small>"Your books are saved in this browser, and sent nowhere."</small>
+    <small>
+      if state.is_unsaved {
+        "Your books are sent nowhere."
+      } else {
+        "Your books are saved in this browser, and sent nowhere."
+      }
+    </small>
     <button on.click={download_copy()}>"Download a copy"</button>
     <uploads.FileButton
       class="open-copy"

@@ -2,7 +2,7 @@
 .advice { display: contents; }
 
 /* Tab scrolls a control clear of the axis and the chosen bill's panel, which stay on the screen. */
-.plan :global(:is(.chart, #calls) :is(a, button, summary, [tabindex])) { scroll-margin-block: 6rem min(20rem, 55vh); }
+.plan :global(:is(.chart, #calls) :is(a, button, summary, [tabindex])) { scroll-margin-block: calc(var(--warning-height) + 6rem) min(20rem, 55vh); }
 
 @media (width >= 70rem) {
   .plan { display: grid; grid-template-columns: minmax(0, 1fr) 20rem; gap: 1rem; }

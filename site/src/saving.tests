@@ -1,4 +1,5 @@
 // What the page says and does when the browser won't save the books.
+import random
 import test_tabs { BrowserTab, css, open_blank_tab, open_tab, role, wait }
 import ./books { Books, read_books }
 import ./pages { money_in_hand, paving_day }
@@ -84,6 +85,15 @@ test "in a browser that never saves, the warning comes with her first change" {
   expect warns(tab)
 }
 
+test "the warning stays in sight down the page, and leaves the chart's dates in sight too" {
+  tab = open_with_a_refused_payment()
+  tab.resize(each(320, 760, 1280), 600)
+  tab.click(role(:tab, "Plan"))
+  tab.focus("Day to pay VAT")
+  (alert, axis) = (tab.bounding_box(role(:alert)), tab.bounding_box(css(".axis")))
+  expect alert.y == 0.0 and (axis.y - alert.height).abs() < 1.0
+}
+
 test "a tab with refused changes keeps them, and doesn't erase what another has since saved" {
   tab = open_with_a_refused_payment()
   tab.set_storage_full(false)
@@ -92,17 +102,21 @@ test "a tab with refused changes keeps them, and doesn't erase what another has 
   theirs = other.stored(:unsent, "books")
   expect warns(tab) and money_in_hand(tab)[0] == "£8,100"
 
-  for button in each(["Mark paid: pond repair", "Undo"], ["Undo", "Redo"]) {
+  for button in ["Mark paid: pond repair", "Undo", "Redo", "Undo"] {
     tab.click(button)
     expect warns(tab) and not warns(other)
     expect [tab.stored(:unsent, "books"), tab.stored(:local, "books")] == [theirs, theirs]
   }
+
+  // With nothing left of its own to lose, it catches up.
+  tab.click("Undo")
+  expect not warns(tab) and money_in_hand(tab)[0] == "£3,900"
+  tab.click(role(:tab, "Plan"))
+  expect paving_day(tab) == "Fri 5 Mar: Clash"
+  expect tab.stored(:unsent, "books") == theirs
 }
 
 type Step = move | undo | redo | start_empty | load_example | change_in_another_tab | lose_one_place
-
-// Each step is taken with the storage full, or not.
-type Steps = List<(Step, Bool)> where it.size <= 6
 
 fn take_step(tab: BrowserTab, step: Step) {
   match step {
@@ -121,23 +135,26 @@ fn take_step(tab: BrowserTab, step: Step) {
   }
 }
 
-fn found_by_a_new_tab() -> Books {
+// Whichever of those steps changes the books, it shows here.
+fn bills_shown(tab: BrowserTab) -> List<Text> { tab.texts(css(".bill-band .caption")) }
+
+fn found_by_a_new_tab() -> List<Text> {
   visit = open_tab("/")
-  books = downloaded(visit)
+  bills = bills_shown(visit)
   visit.close()
-  books
+  bills
 }
 
-test "whatever she does, the books on screen are those that a reload finds, or it warns" (
-  steps: Steps,
-) {
+// Opening a tab is slow, so this draws a few long sessions and not hundreds of short ones.
+test "whatever she does, the books on screen are those that a reload finds, or it warns" {
   set_time_limit(3m)
+  var dice = random.new(each(0..6)), was_ever_full = false
   tab = open_tab("/")
-  var was_ever_full = false
-  for (step, is_full) in steps {
+  for _ in 0..20 {
+    is_full = dice.below(3) == 0
     tab.set_storage_full(is_full)
     was_ever_full = was_ever_full or is_full
-    take_step(tab, step)
-    if warns(tab) { expect was_ever_full } else { expect downloaded(tab) == found_by_a_new_tab() }
+    take_step(tab, Step.all[dice.below(Step.all.size)])
+    if warns(tab) { expect was_ever_full } else { expect bills_shown(tab) == found_by_a_new_tab() }
   }
 }

@@ -23,6 +23,7 @@ live saved = storage.slot(
   @older_place.value,
   from_text: read_books,
   area: :unsent,
+  shows_notice: false,
   on.outside_change: forget_own_changes(),
 )
 
@@ -31,6 +32,9 @@ var history = undo.History<Books>.new(max_steps: 200)
 pub live is_unreadable = @saved.found is none
   and @older_place.found is none
   and (@saved.is_unreadable or @older_place.is_unreadable)
+
+// Whether the books on screen would be lost by a reload. A slot keeps a change that it couldn't save.
+pub live is_unsaved = @saved.has_failed or (@saved.found is none and @older_place.has_failed)
 
 pub live can_undo = @history.can_undo()
 pub live can_redo = @history.can_redo()
@@ -87,14 +91,17 @@ pub fn replace_books(replacement: Books) {
 pub fn undo_change() {
   var restored = copy @books
   cancel_slide()
-  if @history.undo(edit restored) { @saved.set(restored) }
+  if @history.undo(edit restored) { restore(restored) }
 }
 
 pub fn redo_change() {
   var restored = copy @books
   cancel_slide()
-  if @history.redo(edit restored) { @saved.set(restored) }
+  if @history.redo(edit restored) { restore(restored) }
 }
+
+// A tab with unsaved changes doesn't hear of another's save, which `set` would erase.
+fn restore(restored: Books) { @saved.change(newest => newest = copy restored) }
 
 // Once another tab has saved, Undo would erase its work.
 fn forget_own_changes() {
@@ -144,6 +151,7 @@ fn read_today() -> BookDay {
 
 // If a release is rolled back, it mustn't show stale books as today's.
 task keep_the_older_place_current {
+  run while not @saved.has_failed
   restart on @saved.found
 
   if @saved.found is some(newest) and @older_place.found != newest { @older_place.set(newest) }
