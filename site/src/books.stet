@@ -12,6 +12,7 @@ import ./ids {
   bills_are_numbered, customers_are_numbered, invoices_are_numbered, regulars_are_numbered,
 }
 import ./money { Amount, Pence }
+import ./names { is_same_name }
 import ./regulars {
   Interval, Regular, falls_on, invents_none, keeps_those_due_by, misses_none, soonest,
 }
@@ -88,6 +89,8 @@ pub type Books {
   claim every method except [write_off_invoice, clear_write_off, remove_customer] {
     keeps_write_offs(old @customers, @customers)
   }
+  // A second customer of the same name would have none of the first one's bad habits.
+  claim every method { makes_no_namesake(old @customers, @customers) }
   // Only these touch the regular payments, and each says how.
   claim every method except [add_bill, carry_forward, end_series] { @regulars == old @regulars }
 
@@ -123,6 +126,14 @@ spec fn keeps_histories(before: [Customer], after: [Customer]) -> Bool {
 
 spec fn keeps_write_offs(before: [Customer], after: [Customer]) -> Bool {
   before.size <= after.size and every i, was in before { after[i].written_off == was.written_off }
+}
+
+// Older books may have two customers of one name, but nobody comes by a name that another has.
+spec fn makes_no_namesake(before: [Customer], after: [Customer]) -> Bool {
+  every now in after {
+    (any was in before { was.id == now.id and is_same_name(was.name, now.name) })
+      or every other in after { other.id == now.id or not is_same_name(other.name, now.name) }
+  }
 }
 
 spec fn alters_no_invoice(before: [Customer], after: [Customer], first_new_id: Int) -> Bool {
