@@ -55,6 +55,8 @@ The page is written in Stet, whose pages are experimental. It has only been trie
 28. A call asks for all that's left of an invoice, but only what could go on the bill counts towards covering it.
 29. A bill may be shorter because a share comes too late for earlier tax. If rule 22's calls wouldn't cover it, each earlier tax bill that the pot may not pay asks for the invoices that are due before it and aren't counted on for it. That keeps rule 14. If prompt payers would cover the bill, it's a Clash and asks as a Short bill does.
 30. While the books on screen aren't saved, every screen warns of it, and the footer doesn't say that they're saved. Only the untouched example goes unsaved without a warning. She can go on working, a copy has all her changes, and so does the next save that succeeds.
+31. Names that differ only in capitals, in the number or kind of spaces between words, or in straight and curly apostrophes, are one customer's. No edit makes a second customer of one name. Any other difference makes a new customer, with no history: “Pat OBrien” isn't “Pat O'Brien”.
+32. Books that already have two customers of one name keep both, and both can be edited, though neither can be given the other's exact spelling. There an exact spelling wins, and otherwise the first does. An invoice stays with its customer unless she changes the name.
 
 And in the details:
 
@@ -104,6 +106,7 @@ These hold whenever the code gives an answer, and doesn't stop as it would if a 
 - No two bills share an id, nor two customers, two invoices or two repeating payments, and the next id isn't in use (ids.stet).
 - The pot goes down only when she corrects it or pays a tax bill. It goes up only when she corrects it, or a customer pays while there's a share. The share changes only with a correction. The spending money changes only when she corrects it, marks something paid or records a payment.
 - Wages keep their day, and no bill changes its kind. A bill leaves the books only by being paid or deleted.
+- No customer comes by a name that another has. Which spellings count as one name is only tested (names.stet).
 - A customer's write-off changes only when she writes off a debt, clears it or deletes a customer.
 
 Entering the repeating bills keeps these rules too.
@@ -115,6 +118,8 @@ Entering the repeating bills keeps these rules too.
 - A payment's two parts add up to its amount, and it takes just that off its invoice. Neither part is negative, and the pot's is less than a penny from the exact share. It's refused just when it's more than is left or on a future day. Marking an invoice paid does the same with all that's left. The history changes only when an undisputed invoice is cleared, by one entry for the latest of its payments' days.
 - Paying what's left in any parts, in any order and at one share, leaves her spending money, her pot and every customer just as paying it at once on the latest part's day does (news_promises.stet).
 - Adding, editing or deleting an invoice changes the total that she's owed by just that invoice's amounts. One that's added or edited has the due date and the customer that were given. An edit keeps its payments, promise and dispute, and is refused just when the whole wouldn't exceed what's been paid.
+- An edited invoice stays with its customer if their name is spelt as it was. A name finds a customer just when one has it, and one who's spelt that way if there is one. That it's otherwise the first is only tested.
+- Adding a customer is refused just when the name is taken. Editing one is refused only for another's name, and never for the spelling that they already have.
 - Setting a promise or a dispute changes nothing else about any customer or invoice. A promise is refused just when it's new and its day has passed.
 - Writing off removes just that invoice, and only if it's overdue. It keeps that customer's worst write-off, or leaves it alone if the invoice was in dispute, and changes no history. Clearing a write-off changes nothing else about any customer.
 - A move puts that bill on the day asked for, unless it's wages, and changes nothing else in the books. The bill is then counted in full from that day, and not before (move_promises.stet).

@@ -2,7 +2,6 @@
 // part of the page can get round the rules here. A change to something that has gone, as it may
 // have in another tab, does nothing.
 import json { Json }
-import unicode
 import ./bills { Bill, Kind, with_move }
 import ./cash { Cash }
 import ./customers { Customer, DaysLate, Invoice, Payment }
@@ -12,7 +11,7 @@ import ./ids {
   bills_are_numbered, customers_are_numbered, invoices_are_numbered, regulars_are_numbered,
 }
 import ./money { Amount, Pence }
-import ./names { is_same_name }
+import ./names { is_same_name, is_same_spelling }
 import ./regulars {
   Interval, Regular, falls_on, invents_none, keeps_those_due_by, misses_none, soonest,
 }
@@ -424,26 +423,71 @@ pub fn Books.end_series(edit self, id: Int) {
   @regulars.retain(regular => regular.pattern.series != last.series)
 }
 
-// Returns the customer who has this name, however it's capitalised.
-pub fn Books.customer_named(self, name: Str) -> Customer? {
-  @customers.first_where(customer => unicode.name_key(customer.name) == unicode.name_key(name))
+// Returns the customer who has this name. Older books may have several, and then an exact spelling
+// wins, or else the first. `current` is the id of the one whom the name stood for until now.
+pub fn Books.customer_named(self, name: Str, current: Int? = none) -> Customer? {
+  claim (result is none) == every one in @customers { not is_same_name(one.name, name) }
+  claim if result is some(found) { @customers.has(found) and is_same_name(found.name, name) }
+  claim every one in @customers {
+    if is_same_spelling(one.name, name) {
+      result is some(found)
+        and is_same_spelling(found.name, name)
+        and (one.id != current or found.id == one.id)
+    }
+  }
+
+  exact = @customers.filter(one => is_same_spelling(one.name, name))
+  if exact.is_empty() {
+    return @customers.first_where(one => is_same_name(one.name, name))
+  }
+
+  exact.first_where(one => one.id == current) else exact[0]
 }
 
-pub fn Books.add_customer(edit self, name: Str, phone: Str, history: [DaysLate]) -> ignorable Int {
-  claim @customers == old @customers + [Customer { id: result, name, phone, history }]
+// Returns the customer who owes this invoice.
+pub fn Books.customer_owing(self, id: Int) -> Customer? {
+  (payer, _) = try @find_invoice(id)
+  @customers[payer]
+}
 
+// Another customer has that name.
+pub data NameTaken {}
+
+pub fn Books.add_customer(edit self, name: Str, phone: Str, history: [DaysLate]) -> ignorable Int {
+  claim fails == any one in old @customers { is_same_name(one.name, name) }
+  claim if fails {
+    identical(self, old self)
+  } else {
+    @customers == old @customers + [Customer { id: result, name, phone, history }]
+  }
+
+  if @customer_named(name) is not none { fail NameTaken {} }
   id = @new_id()
   @customers.push(Customer { id, name, phone, history })
   id
 }
 
 pub fn Books.revise_customer(edit self, id: Int, name: Str, phone: Str, history: [DaysLate]) {
+  // Only another's name is refused, and never the spelling that they already have.
+  claim if fails {
+    identical(self, old self)
+      and (any other in @customers { other.id != id and is_same_name(other.name, name) })
+      and every was in @customers { was.id != id or not is_same_spelling(was.name, name) }
+  }
+
   claim @customers.size == old @customers.size
-  claim every i, was in old @customers {
+  claim fails or every i, was in old @customers {
     @customers[i] == if was.id == id { Customer { ..was, name, phone, history } } else { was }
   }
 
   at = @customers.find_where(customer => customer.id == id) else return
+  if @customer_named(name, current: id) is some(other) and other.id != id {
+    // One of two namesakes may be respelt, so long as the spelling still tells them apart.
+    if not is_same_name(@customers[at].name, name) or is_same_spelling(other.name, name) {
+      fail NameTaken {}
+    }
+  }
+
   edit customer = @customers[at]
   (customer.name, customer.phone, customer.history) = (name, phone, history)
 }
@@ -458,29 +502,39 @@ pub fn Books.remove_customer(edit self, id: Int) {
 // Whether this is the last invoice of a customer with this name, whatever id it has been given.
 spec fn is_owed_by(customers: [Customer], name: Str, invoice: Invoice) -> Bool {
   any customer in customers {
-    unicode.name_key(customer.name) == unicode.name_key(name)
+    is_same_name(customer.name, name)
       and customer.invoices.last() is some(added)
       and added == Invoice { ..invoice, id: added.id }
   }
 }
 
 // Gives an invoice a new id, and returns that. A name that isn't in the books makes a new customer.
-fn Books.enter_invoice(edit self, customer_name: Str, draft: Invoice) -> ignorable Int {
+fn Books.enter_invoice(
+  edit self,
+  customer_name: Str,
+  draft: Invoice,
+  current: Int? = none,
+) -> ignorable Int {
+  spec named = (old self).customer_named(customer_name, current: current)
   claim owed(@customers) == owed(old @customers) + draft.amount
   claim is_owed_by(@customers, customer_name, draft)
   claim any customer in @customers {
-    (customer.name == customer_name or (old self).customer_named(customer_name)?.id == customer.id)
+    (if named is some(one) { one.id == customer.id } else { customer.name == customer_name })
       and customer.invoices.last() == Invoice { ..draft, id: result }
   }
 
-  payer = @customer_named(customer_name)?.id else @add_customer(customer_name, "", [])
+  payer = @customer_named(customer_name, current: current)?.id
+    else (@add_customer(customer_name, "", []) catch _ { panic("nobody has that name") })
   at = @customers.find_where(customer => customer.id == payer) else panic("they're in the books")
+  prove is_same_name(@customers[at].name, customer_name)
   id = @new_id()
   invoice = Invoice { ..draft, id }
   spec before = @customers
   spec entered = invoice
   @customers[at].invoices.push(invoice)
   proof ids.a_new_invoice_keeps_them_numbered(before, @customers, at, entered, @next_id)
+  prove is_same_name(@customers[at].name, customer_name)
+    and @customers[at].invoices.last() == entered
   id
 }
 
@@ -560,10 +614,20 @@ pub fn Books.revise_invoice(edit self, id: Int, customer_name: Str, entry: Entry
     }
   }
 
+  // It stays with its customer unless their name is changed, even if another has the same.
+  claim every was in old @customers {
+    every invoice in was.invoices {
+      if succeeds and invoice.id == id and is_same_spelling(was.name, customer_name) {
+        any now in @customers { now.id == was.id and now.invoices.last()?.id == result }
+      }
+    }
+  }
+
   (payer, at) = @find_invoice(id) else return id
   draft = revised(@customers[payer].invoices[at], entry)
+  current = @customers[payer].id
   @remove_invoice(id)
-  @enter_invoice(customer_name, draft)
+  @enter_invoice(customer_name, draft, current: current)
 }
 
 fn revised(invoice: Invoice, entry: Entry) -> Invoice {

@@ -41,7 +41,7 @@ view CallCard(call: Call) {
     } else {
       <AddButton
         label="Add their number"
-        form={:customer(state.books.customer_named(expected.customer))}
+        form={:customer(state.books.customer_owing(expected.invoice.id))}
       />
     }
     <button

@@ -14,10 +14,6 @@ pub view CustomerForm(existing: Customer?) {
 
   fn save(id: Int?, is_clearing: Bool) {
     name = read_name(@typed_name, "Give the customer a name.")
-    if state.books.customer_named(name) is some(namesake) and namesake.id != id {
-      fail Problem { message: "You already have a customer called {name}." }
-    }
-
     phone: Text = @typed_phone.trim()
     history = parse_history(@typed_history)
       else fail Problem { message: "Give whole numbers of days, such as 0, 6, 14." }
@@ -27,7 +23,9 @@ pub view CustomerForm(existing: Customer?) {
         if is_clearing { books.clear_write_off(known) }
       }
       none => _ = books.add_customer(name, phone, history)
-    })
+    }) catch _ {
+      fail Problem { message: "You already have a customer called {name}." }
+    }
 
     editor.close()
   }

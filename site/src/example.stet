@@ -10,7 +10,7 @@ pub fn example_books(today: Day) -> Books {
   var books = Books(is_example: true)
   books.set_cash(Cash { spending: 3900_00, tax_pot: 3600_00 })
   add_bills(edit books, friday)
-  add_customers(edit books, friday)
+  add_customers(edit books, friday) catch _ { panic("their names all differ") }
   books.topped_up(today)
 }
 

@@ -8,6 +8,7 @@ import ./days { date_of }
 import ./editor { EntryFields, FormDialog }
 import ./ledger { announce_payment }
 import ./money { figures, pounds }
+import ./names { plain_name }
 import ./news_fields { NewsFields, first_news }
 import ./state
 import ./typed { Problem, TypedEntry, TypedNews, read_name }
@@ -89,7 +90,12 @@ pub view InvoiceForm(existing: Expected?, is_for_call: Bool = false) {
     on.save={save() catch problem { editor.refuse(problem.message) }}
     on.delete={delete()}
   >
-    <CustomerField name={edit @customer}/>
+    <CustomerField
+      name={edit @customer}
+      current={
+        if existing is some(owed) { state.books.customer_owing(owed.invoice.id)?.id } else { none }
+      }
+    />
     <EntryFields entry={edit @draft} example="orchard job"/>
     if existing?.invoice is some(invoice) {
       <NewsFields invoice={invoice} news={edit @news} autofocus={is_for_call}/>
@@ -127,7 +133,7 @@ view WriteOffButton(is_disputed: Bool, has_unsaved_news: Bool, on.write_off) {
   </div>
 }
 
-view CustomerField(edit name: Text) {
+view CustomerField(edit name: Text, current: Int?) {
   live names = state.books.customers.map(customer => customer.name)
 
   <div class="stack" style.--gap="0.35rem">
@@ -137,7 +143,7 @@ view CustomerField(edit name: Text) {
       aria-describedby="habit"
       maxlength="60"
       text={@name}
-      options={@names.filter(one => text_search.contains(one, @name))}
+      options={@names.filter(one => text_search.contains(plain_name(one), plain_name(@name)))}
       no_options=""
       on.input={@name = value}
       on.pick={@name = value}
@@ -145,7 +151,7 @@ view CustomerField(edit name: Text) {
       view row(one) { {one} }
     </combobox.Combobox>
     <small id="habit">
-      if state.books.customer_named(@name.trim()) is some(customer) {
+      if state.books.customer_named(@name, current: current) is some(customer) {
         {habit(customer, state.today)}
       } else if @name.is_blank() {
         "Pick a customer, or type a new name."

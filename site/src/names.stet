@@ -11,3 +11,6 @@ pub fn plain_name(name: Str) -> Text {
 }
 
 pub fn is_same_name(one: Str, other: Str) -> Bool { plain_name(one) == plain_name(other) }
+
+// The forms trim what's typed, but a name in a copy may not have been trimmed.
+pub fn is_same_spelling(one: Str, other: Str) -> Bool { unicode.trim(one) == unicode.trim(other) }

@@ -33,7 +33,8 @@ pub live is_unreadable = @saved.found is none
   and @older_place.found is none
   and (@saved.is_unreadable or @older_place.is_unreadable)
 
-// Whether the books on screen would be lost by a reload. A slot keeps a change that it couldn't save.
+// Whether the books on screen would be lost by a reload. A slot keeps a change that it couldn't
+// save.
 pub live is_unsaved = @saved.has_failed or (@saved.found is none and @older_place.has_failed)
 
 pub live can_undo = @history.can_undo()
