@@ -1,4 +1,5 @@
 // How far Undo reaches, and what makes one step.
+import random
 import test_tabs { BrowserTab, css, open_tab }
 import ./books { Books, Entry }
 import ./cash { Cash }
@@ -56,4 +57,51 @@ test "separate presses are separate steps, and Undo reaches past 300 of them" {
   expect money_in_hand(tab)[0] == "£3,900"
   tab.press("ctrl+z")
   expect money_in_hand(tab)[0] == "£1,234"
+}
+
+const keys = ["left", "right", "up", "down", "pageup", "pagedown", "home", "end"]
+
+// Presses or holds one key, on the bill's marker or on one of the buttons that move it.
+fn use_a_key(tab: BrowserTab, edit dice: random.Rng) {
+  button = ["A day earlier", "A day later"][dice.below(2)]
+  is_on_button = dice.below(8) == 0 and tab.is_enabled(button)
+  tab.focus(if is_on_button { button } else { paving })
+  repeats = if dice.below(4) == 0 { dice.below(4) } else { 0 }
+  hold(tab, if is_on_button { "enter" } else { keys[dice.below(keys.size)] }, repeats)
+}
+
+// The session outlasts the thousand steps that a history keeps unless it's told otherwise.
+test "Undo goes back through every key that moved a bill, one at a time, however many" {
+  set_time_limit(5m)
+  tab = open_with(her_own_books())
+  var dice = random.new(1), days: List<Int> = [days_ahead(tab)]
+  while days.size < 1100 {
+    if dice.below(20) == 0 and days.size > 1 {
+      tab.press_in(paving, "ctrl+z")
+      _ = days.pop()
+      expect days_ahead(tab) == days.last()
+    } else {
+      use_a_key(tab, edit dice)
+      if days_ahead(tab) != days.last() { days.push(days_ahead(tab)) }
+    }
+  }
+
+  for day in reverse days {
+    expect days_ahead(tab) == day
+    tab.press("ctrl+z")
+  }
+
+  expect days_ahead(tab) == 2 and tab.is_disabled("Undo")
+}
+
+test "a key that's still held after Undo, or another tab's save, makes a step of its own" {
+  tab = open_with(her_own_books())
+  tab.press_in(paving, "pageup")
+  tab.key_down("right")
+  if each(true, false) { tab.press("ctrl+z") } else { open_tab("/").press_in(paving, "left") }
+  for _ in 0..3 { tab.key_repeat("right") }
+  tab.key_up("right")
+  expect days_ahead(tab) == 12 and tab.is_disabled("Redo")
+  tab.click("Undo")
+  expect days_ahead(tab) == 9
 }
