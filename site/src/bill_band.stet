@@ -79,7 +79,8 @@ view Slider(bill: Bill) {
   fn press(event: KeyEvent) {
     if event.key == "Escape" { state.cancel_slide() }
     if event.alt or event.ctrl or event.meta { return }
-    state.move_bill(bill.id, day_after_key(event.key, @day, state.today) else return)
+    wanted = day_after_key(event.key, @day, state.today) else return
+    state.move_bill_by_key(bill.id, wanted, event.repeat)
     state.pick(bill.id)
     event.prevent_default()
   }

@@ -27,7 +27,10 @@ live saved = storage.slot(
   on.outside_change: forget_own_changes(),
 )
 
-var history = undo.History<Books>.new(max_steps: 200)
+var history = undo.History<Books>.new(max_steps: Size.largest())
+
+// The bill that the latest step moved by a key, which may still be held down.
+var keyed_id: Int? = none
 
 pub live is_unreadable = @saved.found is none
   and @older_place.found is none
@@ -74,6 +77,13 @@ pub live spare_each_day = List.filled_by(days_planned, ahead => @plan.spare(@tod
 
 // Saves a change, as one step for Undo. If it fails, none of it is saved.
 pub fn change<E>(make_change: pure fn(edit Books) fails E) fails E {
+  before = save(make_change) else return
+  @history.record(before)
+  @keyed_id = none
+}
+
+// Returns the books as they were, if that has changed them.
+fn save<E>(make_change: pure fn(edit Books) fails E) -> Books? fails E {
   (before, now) = (copy @books, @today)
   cancel_slide()
   @saved.change(newest => {
@@ -81,7 +91,7 @@ pub fn change<E>(make_change: pure fn(edit Books) fails E) fails E {
     make_change(edit newest)
   })
 
-  if @books != before { @history.record(before) }
+  if @books != before { before } else { none }
 }
 
 pub fn replace_books(replacement: Books) {
@@ -102,12 +112,16 @@ pub fn redo_change() {
 }
 
 // A tab with unsaved changes doesn't hear of another's save, which `set` would erase.
-fn restore(restored: Books) { @saved.change(newest => newest = copy restored) }
+fn restore(restored: Books) {
+  @saved.change(newest => newest = copy restored)
+  @keyed_id = none
+}
 
 // Once another tab has saved, Undo would erase its work.
 fn forget_own_changes() {
   cancel_slide()
   @history.clear()
+  @keyed_id = none
 }
 
 // Another bill's slide is dropped, since the picked bill's days are judged on the saved books.
@@ -123,6 +137,14 @@ pub fn add_bill(kind: Kind, entry: Entry, repeats: Interval?) {
 }
 
 pub fn move_bill(id: Int, day: BookDay) { change(it => it.move_bill(id, day)) }
+
+// However long a key is held down, its moves are one step for Undo.
+pub fn move_bill_by_key(id: Int, day: BookDay, is_repeat: Bool) {
+  if not is_repeat { @keyed_id = none }
+  before = save(it => it.move_bill(id, day)) else return
+  if @keyed_id != id { @history.record(before) }
+  @keyed_id = id
+}
 
 // A second finger takes over, and the first one's slide is dropped.
 pub fn begin_slide(bill: Bill, pointer: Int, x: F64) {
