@@ -24,7 +24,8 @@ function addTools() {
     boxOfText(node) {
       const range = new Range();
       range.selectNodeContents(node);
-      return range.getClientRects()[0];
+      const line = range.getClientRects()[0];
+      return line && { x: line.x, y: line.y + 2, width: line.width, height: line.height - 4 };
     },
   };
 }
@@ -58,22 +59,83 @@ async function checkTheExample(png) {
   expect(drawn.length === 21 && drawn[0] === 18 && drawn.at(-1) === 38, `the terrace's bar is on days ${drawn}`);
 
   for (const chosen of all("[role=tab][aria-selected=true], .picked small")) {
-    const inside = boxOfText(chosen);
-    expect(isLegible(pixels({ ...inside.toJSON(), y: inside.y + 2, height: inside.height - 4 })), `“${chosen.textContent}” can't be read`);
+    expect(isLegible(pixels(boxOfText(chosen))), `“${chosen.textContent}” can't be read`);
   }
 
   return faults;
 }
 
+// Lists the words that don't stand out from what's behind them.
+async function findIllegible(png) {
+  const pixels = await tools.read(png), faults = [];
+  const texts = document.createTreeWalker(document.body, NodeFilter.SHOW_TEXT);
+  while (texts.nextNode()) {
+    const text = texts.currentNode, box = tools.boxOfText(text), parent = text.parentElement;
+    const isShown = box && parent.checkVisibility() && parent.getBoundingClientRect().width > 1;
+    if (isShown && /\w/.test(text.data) && !tools.isLegible(pixels(box))) faults.push(`“${text.data}” can't be read`);
+  }
+  return faults;
+}
+
+// Hides the shapes of one kind, and lists where each kind first is. A shape is anything wordless.
+function hideShapes(hidden) {
+  const shapes = tools.all("main :not(svg *)").filter(one => one.textContent === "");
+  const kindOf = one => `${one.localName === "svg" ? `the icon in ${kindOf(one.parentElement)}` : one.className} ${one.dataset.status ?? ""}`.trim();
+
+  // A blank shape would seem to show if it covered a Monday's line, so those are hidden too.
+  for (const one of shapes) one.style.opacity = kindOf(one) === hidden || one.matches(".monday") ? 0 : "";
+  const boxes = shapes.map(one => [kindOf(one), one.getBoundingClientRect().toJSON()]);
+  return [...new Map(boxes.filter(([, box]) => box.width >= 1 && box.height >= 1).reverse())];
+}
+
+// The most that any pixel differs between two pictures, as a contrast from 1 to 21.
+async function difference(first, second, { width, height }) {
+  const whole = { x: 0, y: 0, width, height };
+  const [before, after] = [(await tools.read(first))(whole), (await tools.read(second))(whole)];
+  return before.reduce((most, one, i) => Math.max(most, tools.contrast(one, after[i])), 1);
+}
+
 await withPage(async ({ send, run, load }) => {
-  const picture = async () => (await send("Page.captureScreenshot")).data;
-  for (const theme of ["light", "dark"]) {
-    const features = [["forced-colors", "active"], ["prefers-color-scheme", theme], ["prefers-reduced-motion", "reduce"]];
+  const picture = async box => (await send("Page.captureScreenshot", { clip: box && { ...box, scale: 1 } })).data;
+
+  async function open(forcedColors, theme) {
+    const features = [["forced-colors", forcedColors], ["prefers-color-scheme", theme], ["prefers-reduced-motion", "reduce"]];
     await send("Emulation.setEmulatedMedia", { features: features.map(([name, value]) => ({ name, value })) });
     await load();
     await run(addTools);
+  }
+
+  // The kinds of shape whose absence would show by at least this much.
+  async function shapesSeen(contrast) {
+    const seen = [];
+    for (const [kind, box] of await run(hideShapes, null)) {
+      const shown = await picture(box);
+      await run(hideShapes, kind);
+      if (await run(difference, shown, await picture(box), box) >= contrast) seen.push(kind);
+      await run(hideShapes, null);
+    }
+    return seen;
+  }
+
+  await open("none", "light");
+  const ordinary = await shapesSeen(1.05);
+  if (ordinary.length < 20) throw new Error("The chart's shapes weren't found.");
+
+  for (const theme of ["light", "dark"]) {
+    await open("active", theme);
     const faults = await run(checkTheExample, await picture());
-    for (const fault of faults) console.error(`In the ${theme} theme, ${fault}.`);
+    const seen = await shapesSeen(3);
+    for (const kind of ordinary) if (!seen.includes(kind)) faults.push(`“${kind}” has vanished`);
+
+    for (const screen of [0, 1, 2, 3]) {
+      await run(async at => {
+        tools.all("[role=tab]")[at].click();
+        await new Promise(done => setTimeout(done, 500));
+      }, screen);
+      faults.push(...await run(findIllegible, await picture()));
+    }
+
+    for (const fault of new Set(faults)) console.error(`In the ${theme} theme, ${fault}.`);
     if (faults.length > 0) process.exitCode = 1;
   }
 });
