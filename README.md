@@ -58,6 +58,7 @@ The page is written in Stet, whose pages are experimental. It has only been trie
 31. Names that differ only in capitals, in the number or kind of spaces between words, or in straight and curly apostrophes, are one customer's. No edit makes a second customer of one name. Any other difference makes a new customer, with no history: “Pat OBrien” isn't “Pat O'Brien”.
 32. Books that already have two customers of one name keep both, and both can be edited, though neither can be given the other's exact spelling. There an exact spelling wins, and otherwise the first does. An invoice stays with its customer unless she changes the name.
 33. Undo reaches every change, until the page is reloaded or another tab saves. A slide is one step, and so is holding a key down. Separate presses are separate steps.
+34. In a light or dark high-contrast theme, the chart keeps all its marks, bars and days, in the theme's colours. Safe days are solid, striped days are striped, and unsafe days are a thin line.
 
 And in the details:
 

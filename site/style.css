@@ -29,6 +29,28 @@
   --rail-safe: #6dba82;
   --rail-squeezes: repeating-linear-gradient(120deg, #dfa528 0 4px, var(--caution-wash) 4px 9px);
   --rail-unsafe: linear-gradient(var(--clash) 0 0) center / 100% 3px no-repeat;
+
+  --run-out: var(--clash-wash);
+}
+
+/* A high-contrast theme drops backgrounds, unless an element has `forced-color-adjust: none`. The
+   chart's shapes do, and take the theme's own colours from here. */
+@media (forced-colors: active) {
+  :root {
+    --paper: Canvas;
+    --ink: CanvasText;
+    --quiet-ink: CanvasText;
+    --safe: CanvasText;
+    --safe-tint: Highlight;
+    --clash: CanvasText;
+    --owed: color-mix(in srgb, CanvasText 65%, Canvas);
+    --owed-tint: Canvas;
+
+    --rail-safe: Highlight;
+    --rail-squeezes: repeating-linear-gradient(120deg, CanvasText 0 4px, Canvas 4px 9px);
+    --rail-unsafe: linear-gradient(CanvasText 0 0) center / 100% 3px no-repeat Canvas;
+    --run-out: radial-gradient(CanvasText 1px, transparent 1.3px) 0 0 / 7px 7px;
+  }
 }
 
 body { background: var(--paper); color: var(--ink); font-variant-numeric: tabular-nums; }
@@ -79,4 +101,9 @@ button svg, .button svg { width: 1.2rem; height: 1.2rem; }
   .masthead h1 { font-size: 1.2rem; }
   .masthead .cash { order: 1; width: 100%; margin-top: 0.35rem; }
   .masthead [role="tablist"] { order: 2; justify-content: space-around; width: 100%; }
+}
+
+/* What's chosen is drawn on the theme's highlight, where the usual ink can't be read. */
+@media (forced-colors: active) {
+  .masthead [role="tab"][aria-selected="true"], [aria-pressed="true"] small { color: HighlightText; }
 }

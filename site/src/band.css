@@ -8,7 +8,7 @@
 .band-label > :global(button) { height: 100%; min-width: 0; padding: 0; border-radius: 0; outline-offset: -3px; }
 
 .track { position: relative; min-height: var(--track-height, 3.2rem); margin: 0 var(--track-inset); }
-.stretch { position: absolute; }
+.stretch { position: absolute; forced-color-adjust: none; }
 
 .caption {
   display: grid;

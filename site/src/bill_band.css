@@ -46,3 +46,9 @@
 @media (width < 50rem) {
   .marker { --mark-size: 1.7rem; }
 }
+
+@media (forced-colors: active) {
+  .marker { border: 0; }
+  .chosen :global(.mark) { box-shadow: 0 0 0 2px Canvas, 0 0 0 4.5px CanvasText; }
+  .slider.chosen > :global(svg) { background: Canvas; }
+}

@@ -31,7 +31,7 @@
 .plot { position: relative; display: flex; flex-direction: column; }
 .backdrop { z-index: -1; }
 .monday { position: absolute; height: 100%; border-left: 1px solid #e9e7dc; }
-.short-days { height: 100%; background: var(--clash-wash); }
+.short-days { height: 100%; background: var(--run-out); }
 
 ul { margin: 0; padding: 0; list-style: none; }
 .nothing { padding: 1rem; border-top: 1px solid var(--rule); }
@@ -54,4 +54,8 @@ h3 { margin: 0; font-size: 1.1rem; }
   .tick { padding: 0.2rem 0 0 0.2rem; font-size: 0.75rem; line-height: 1.2; }
   .tick b { display: block; font-size: 0.85rem; }
   header { padding-left: 0.75rem; }
+}
+
+@media (forced-colors: active) {
+  .axis { border-bottom: 1px solid; background: Canvas; }
 }

@@ -27,3 +27,8 @@
 }
 
 .deadline.flipped span { right: 0; left: auto; border-radius: 0.3rem 0 0 0.3rem; }
+
+@media (forced-colors: active) {
+  .deadline { outline-color: Canvas; forced-color-adjust: none; }
+  .deadline span { color: Canvas; }
+}

@@ -18,3 +18,7 @@
   font-weight: 700;
   line-height: 1.25;
 }
+
+@media (forced-colors: active) {
+  .unsaved { border-width: 3px; padding-block: 0; background: Canvas; }
+}
