@@ -1,0 +1,63 @@
+// A promise that covers a bill by bringing a share in time for the tax before it, on the page.
+import test_tabs { BrowserTab, css }
+import ./books { Books, Entry }
+import ./cash { Cash }
+import ./fixtures { today }
+import ./pages { headline, open_with }
+
+with test_tabs
+
+// The hedge has id 4, and the wall 6.
+fn open_with_the_hedge(promised_in: Int, has_wall: Bool) -> BrowserTab {
+  var books = Books()
+  books.set_cash(Cash { spending: 300_00, tax_share: 20 })
+  books.add_bill(:tax, Entry { name: "VAT", amount: 300_00, due: today + 2 })
+  books.add_bill(:wages, Entry { name: "wages", amount: 950_00, due: today + 11 })
+  books.add_invoice("Okafor", Entry { name: "hedge", amount: 1000_00, due: today })
+  books.set_promise(4, today + promised_in, today)
+  if has_wall {
+    books.add_customer("Varley", "", [5, 3, 4])
+    books.add_invoice("Varley", Entry { name: "wall", amount: 2000_00, due: today - 90 })
+    books.set_dispute(6, true)
+  }
+
+  tab = open_with(books)
+  expect tab.attribute("Day to pay VAT", "aria-valuetext") == "Wed 3 Mar: Safe"
+  expect tab.is_visible("Wages, Fri 12 Mar: Clash")
+  tab
+}
+
+fn advice(tab: BrowserTab) -> List<Text> { tab.texts(css(".headline p span")) }
+
+fn cards(tab: BrowserTab) -> List<Text> { tab.texts(css("#calls :is(h3, strong, p)"))[1..] }
+
+const need_shares = "Next Friday’s wages need customers to pay in time for the tax before then."
+
+const could_be_short =
+  "A share that comes after a tax bill can’t pay it, so you could be £950 short."
+
+test "nobody else is rung if a promise would cover the wages by paying the VAT" {
+  tab = open_with_the_hedge(1, each(true, false))
+  expect headline(tab) == need_shares
+  expect advice(tab) == ["{could_be_short} That’s been promised, but isn’t in yet."]
+  expect cards(tab)
+    == ["Promised", "Okafor", "£1,000 promised by 2 Mar, in time for Wednesday’s VAT."]
+}
+
+test "if it's promised too late for the VAT, the wall is still asked for" {
+  tab = open_with_the_hedge(2, true)
+  expect headline(tab) == "Next Friday’s wages need the wall paid by next Thursday."
+  expect advice(tab) == ["Otherwise you could be £950 short."]
+  expect cards(tab)
+    == ["Varley", "Ask for £2,000 by next Thursday, to cover next Friday’s wages.", "In dispute."]
+}
+
+test "and with no wall, its card says that it's too late" {
+  tab = open_with_the_hedge(2, false)
+  expect headline(tab) == need_shares and advice(tab) == [could_be_short]
+  expect cards(tab) == [
+    "Okafor",
+    "Ask for £1,000 by tomorrow, so that its share can go towards Wednesday’s VAT.",
+    "Promised by 3 Mar, which is too late.",
+  ]
+}
