@@ -1,7 +1,7 @@
 // What the list of calls promises the owner.
 import ./bills { Bill }
 import ./clashes {
-  asked_by, asks_for_share, calls, need_of, needs_prompt_shares, verdict, would_meet,
+  Call, asked_by, asks_for_share, calls, need_of, needs_prompt_shares, verdict, would_meet,
 }
 import ./customers { Expected }
 import ./forecast { Forecast }
@@ -250,6 +250,35 @@ proof fn early_money_adds_up(
       early_money_adds_up(expected[1..], early.without(at), day, arrival, part)
     } else {
       early_money_adds_up(expected[1..], early, day, arrival, part)
+    }
+  }
+}
+
+// When an invoice comes, if what's promised in time for a bill on this day comes on its promised day,
+// or its due date if that's later, and the rest are at their slowest.
+spec fn as_promised(one: Expected, day: Int, today: Int) -> Int {
+  slowest = one.latest else day
+  if one.invoice.promised is some(promised) and today <= promised < day {
+    return min(max(promised, one.invoice.due), slowest)
+  }
+
+  slowest
+}
+
+spec fn promises_would_cover(plan: Forecast, bill: Bill) -> Bool {
+  missing_if(plan, bill, one => as_promised(one, bill.day(plan.today), plan.today)) == 0
+}
+
+// Whoever is listed without a promise in time is there for a bill that the promises wouldn't cover.
+// That's the call's own bill, or a later one if the call is for a share.
+pub proof fn nobody_is_chased_for_what_has_been_promised(plan: Forecast, call: Call) {
+  require calls(plan).has(call) and not call.is_promised(plan.today)
+
+  claim any bill in plan.planned_bills() {
+    not promises_would_cover(plan, bill) and if call.purpose == :for_the_pot {
+      bill.day(plan.today) > call.bill.day(plan.today)
+    } else {
+      bill == call.bill
     }
   }
 }

@@ -185,3 +185,50 @@ test "promises don't stop the calls from settling every clash" (sketch: Sketch, 
   plan = once_answered(promised)
   expect plan.bills.all(one => verdict(plan, one) is not :clash(_))
 }
+
+// Tax and then one more bill, for which a promise and its share are often just enough.
+data Promising {
+  spending: Few,
+  tax: List<(Few, Few)>,
+  last: (Kind, Few),
+  invoices: List<(Few, Few, Few?, Few?)>,
+} where tax.size <= 3 and invoices.size <= 4
+
+fn Promising.plan(self, tax_share: Share, more: Int) -> Forecast {
+  taxes = @tax.map(((pounds, day)) => bill("VAT", :tax, pounds + 1, day))
+  expected = @invoices.map(((pounds, due, late, promise)) => {
+    latest = late.map(days => max(max(due - 3 + days * 2, (promise else 0) - 1), 0))
+    one = owed("job", pounds * 2 + 2, due - 3, latest)
+    if promise is some(day) { promised_by(one, day - 1) } else { one }
+  })
+
+  last = bill("last", @last.0, @last.1 + 1 + more, 9)
+  plan_of(@spending, taxes + [last], expected: expected, tax_share: tax_share)
+}
+
+// Whether a bill would be covered, if those who have promised in time for it kept their word.
+fn would_promises_do(take plan: Forecast, needy: Bill) -> Bool {
+  for edit one in plan.expected {
+    day = one.invoice.promised else continue
+    if today <= day < needy.day(today) { one.latest = max(day, one.invoice.due) }
+  }
+
+  plan.is_covered(needy)
+}
+
+test "nobody else is listed for a bill that kept promises would cover, and the calls still do" (
+  drawn: Promising,
+) {
+  for share in [0, 20, 50] {
+    for more in 0..30 {
+      plan = drawn.plan(share, more)
+      uncovered = plan.bills.filter(one => not would_promises_do(plan, one))
+      for call in calls(plan).filter(call => not call.is_promised(today)) {
+        expect uncovered.any(one => one.day(today) >= call.bill.day(today))
+      }
+
+      answered = once_answered(plan)
+      expect plan.bills.all(one => answered.shortfall(one) <= plan.on_time().shortfall(one))
+    }
+  }
+}
