@@ -46,14 +46,14 @@ The page is written in Stet, whose pages are experimental. It has only been trie
 19. A promise covers what's left, and a newly set one can't be past. If it's later than the invoice's latest day it becomes that day, for that invoice alone, and otherwise it changes no figure. An uncounted invoice stays uncounted. No bill is safe by rule 1 with a promise that wouldn't be without it.
 20. A promise is *in time* for a bill if its day is before the bill's and hasn't passed, and *too late* if it's on or after the bill's.
 21. A disputed invoice is still owed, but is never counted on. It doesn't stretch that customer's other invoices, and clearing it or writing it off leaves their history and write-off alone.
-22. A Clash may ask for invoices that are due before its day and aren't counted on for it. It keeps to the first of these groups that would cover it, and so does “would do instead”: those promised in time; those, and any counted ones that aren't promised too late; all of them.
-23. A card that's promised in time for its bill moves to the end, under “Promised”, even if it's in dispute. Any other card says if its promise is too late or hasn't come. Every card says if it's in dispute. If all that the headline's Clash asks for is promised in time, the headline says so.
+22. What's promised in time is judged as if each came on its promised day, or its due date if that's later. If that would cover a Clash, nobody else is listed on its behalf. Otherwise it may ask for invoices that are due before its day and aren't counted on for it. It keeps to the first of these groups that would cover it if paid the day before, and so does “would do instead”: those promised in time, and any counted ones that aren't promised too late; all of them.
+23. A card that's promised in time for its bill moves to the end, under “Promised”, even if it's in dispute. Any other card says if its promise is too late or hasn't come. Every card says if it's in dispute. If what's promised in time would cover the headline's Clash, the headline says that it's been promised.
 24. The share for tax is a whole number of percent from 0 to 50, and empty means 0. It's 0 in the example, in empty books and in older books. With a share of 0, it changes no figure or verdict.
 25. That share of a payment goes into the tax pot, to within a penny, and the rest is hers to spend. It goes by the share that's set when she enters the payment, and applies to a disputed invoice too, and when she's overdrawn. The invoice goes down by the whole payment.
 26. Setting the share never moves money that she already has, and no share is taken from a correction.
 27. The plan splits each invoice just as paying it would. Its share can pay tax from the day after it's expected, and never pays anything else. Nor does it make up for spending money that earlier tax has taken.
 28. A call asks for all that's left of an invoice, but only what could go on the bill counts towards covering it.
-29. A bill may be shorter because a share comes too late for earlier tax. If rule 22's calls wouldn't cover it, each earlier tax bill that the pot may not pay asks for the invoices that are due before it and aren't counted on for it. That keeps rule 14. If prompt payers would cover the bill, it's a Clash and asks as a Short bill does.
+29. A bill may be shorter because a share comes too late for earlier tax. If rule 22's calls wouldn't cover it, each earlier tax bill that the pot may not pay asks for the invoices that are due before it and aren't counted on for it. That keeps rule 14. If prompt payers would cover the bill, it's a Clash and asks as a Short bill does. If the promises would, but only through their shares, it's such a Clash too, and it and the tax ask only for what's promised in time for them.
 30. While the books on screen aren't saved, every screen warns of it, and the footer doesn't say that they're saved. Only the untouched example goes unsaved without a warning. She can go on working, a copy has all her changes, and so does the next save that succeeds.
 31. Names that differ only in capitals, in the number or kind of spaces between words, or in straight and curly apostrophes, are one customer's. No edit makes a second customer of one name. Any other difference makes a new customer, with no history: “Pat OBrien” isn't “Pat O'Brien”.
 32. Books that already have two customers of one name keep both, and both can be edited, though neither can be given the other's exact spelling. There an exact spelling wins, and otherwise the first does. An invoice stays with its customer unless she changes the name.
@@ -134,7 +134,8 @@ Entering the repeating bills keeps these rules too.
 - Having less money, to spend or in the pot, never turns a day safe at the same share (move_promises.stet).
 - The invoices that a clash names are due before the bill and aren't counted on for it, and none is named twice. If they're paid before its day, they cover it, even with their shares put by. One that “would do instead” is enough by itself (clashes.stet, call_promises.stet).
 - A bill is called Short only if it would be with every invoice paid on time, and by the sum that's given. Rule 29's Clash names no invoice, and would be covered if everyone paid on time (clashes.stet).
-- A clash keeps to the first of rule 22's groups that would cover it if paid on the day before the bill (clashes.stet). With a share, it can pass over a promised invoice that would cover it by coming before earlier tax (REVIEWS.md).
+- A clash that names invoices keeps to those promised in time, or else to the first of rule 22's groups, if they'd cover it when paid on the day before the bill (clashes.stet).
+- A bill that isn't covered is found to have been promised its money just when the promises would cover it, by rule 22. Anyone who's listed without a promise in time is there for a bill that they wouldn't cover, or for tax before one (call_promises.stet). That the headline then says so is only tested.
 - The promised calls come last, and putting them there loses no call (clashes.stet).
 - A Short bill asks for just the invoices that rule 13 gives, in that order (clashes.stet).
 - The calls list just the invoices that bills in the nine weeks ask for, each once and in time for its bill. A call is “to cover” its bill only when that's a Clash that names it (clashes.stet). That tax asks for a share only when a later bill needs it, by rule 29, is only tested.

@@ -15,8 +15,9 @@ pub type Verdict =
   | safe
   | waiting  // Its own day is covered, but an earlier bill's isn't.
   | clash(Clash)
-  | late_shares(Pence)  // This much is missing unless shares also come in time for earlier tax.
-  | short(Pence)        // This much is missing even if every invoice is paid on its due date.
+  | late_shares(Pence)      // This much is missing unless shares also come in time for earlier tax.
+  | promised_shares(Pence)  // The same, but it's enough that promises are kept.
+  | short(Pence)            // This much is missing even if every invoice is paid on its due date.
 
 pub fn verdict(plan: Forecast, bill: Bill) -> Verdict {
   spec day_paid = bill.day(plan.today)
@@ -64,7 +65,8 @@ pub fn verdict(plan: Forecast, bill: Bill) -> Verdict {
   // She's only told that ringing round won't do when it won't, and by how much.
   claim if result is :short(lacking) { lacking > 0 and lacking == missing(plan.on_time(), bill) }
 
-  claim if result is :late_shares(gap) {
+  claim (result is :promised_shares(_)) == rests_on_promised_shares(plan, bill)
+  claim if result is :late_shares(gap) | :promised_shares(gap) {
     gap == missing(plan, bill) and missing(plan.on_time(), bill) == 0
   }
 
@@ -75,6 +77,11 @@ pub fn verdict(plan: Forecast, bill: Bill) -> Verdict {
 
   day = bill.day(plan.today)
   (need, in_doubt) = (need_of(plan, bill), plan.in_doubt(day))
+  if rests_on_promised_shares(plan, bill) {
+    proof shortfalls.promises_do_no_better_than_on_time(plan, bill)
+    return :promised_shares(need.gap)
+  }
+
   if need.is_met_by(in_doubt) {
     clash = close_gap(need, likeliest(need, in_doubt, day, plan.today))
     prove is_drawn_from(in_doubt, plan.expected)
@@ -84,6 +91,21 @@ pub fn verdict(plan: Forecast, bill: Bill) -> Verdict {
 
   lacking = plan.on_time().shortfall(bill)
   if lacking > 0 { :short(lacking) } else { :late_shares(need.gap) }
+}
+
+// What's promised in time for a bill, and isn't counted on for it.
+pub fn promised_towards(plan: Forecast, bill: Bill) -> List<Expected> {
+  day = bill.day(plan.today)
+  plan.in_doubt(day).filter(one => one.is_promised_for(day, plan.today))
+}
+
+// Whether kept promises would cover a bill, but only since their shares would pay earlier tax.
+pub fn rests_on_promised_shares(plan: Forecast, bill: Bill) -> Bool {
+  day = bill.day(plan.today)
+  plan.expected.any(one => one.is_promised_for(day, plan.today) and plan.to_pot(one) > 0)
+    and not plan.is_covered(bill)
+    and plan.with_promises_kept(day).is_covered(bill)
+    and not need_of(plan, bill).is_met_by(promised_towards(plan, bill))
 }
 
 // What a bill needs of invoices that are paid just before its day. Their shares can only go on the
@@ -234,7 +256,7 @@ pub fn needs_prompt_shares(plan: Forecast, bill: Bill) -> Bool {
   day = bill.day(plan.today)
   plan.cash.tax_share > 0
     and not plan.is_covered(bill)
-    and verdict(plan, bill) is not :clash(_)
+    and verdict(plan, bill) is not :clash(_) | :promised_shares(_)
     and plan.on_time().tax_beyond_pot(day) < plan.tax_beyond_pot(day)
 }
 
@@ -264,14 +286,21 @@ pub fn promised_last(listed: [Call], today: Day) -> List<Call> {
 pub spec fn asked_by(plan: Forecast, bill: Bill) -> List<Expected> {
   match verdict(plan, bill) {
     :clash(clash) => clash.needed
+    :promised_shares(_) => promised_towards(plan, bill)
     :short(_) | :late_shares(_) => asked_towards(plan, bill)
     :safe | :waiting => []
   }
 }
 
-spec fn is_before_a_need(plan: Forecast, bill: Bill) -> Bool {
+pub spec fn is_before_a_need(plan: Forecast, bill: Bill) -> Bool {
   any later in plan.planned_bills() {
     later.day(plan.today) > bill.day(plan.today) and needs_prompt_shares(plan, later)
+  }
+}
+
+spec fn is_before_a_promise(plan: Forecast, bill: Bill) -> Bool {
+  any later in plan.planned_bills() {
+    later.day(plan.today) > bill.day(plan.today) and rests_on_promised_shares(plan, later)
   }
 }
 
@@ -282,7 +311,11 @@ pub spec fn asks_for_share(plan: Forecast, bill: Bill, one: Expected) -> Bool {
     and beyond_pot(plan, day) > 0
     and one.is_in_doubt_for(day)
     and for_tax(plan, one) > 0
-    and is_before_a_need(plan, bill)
+    and any later in plan.planned_bills() {
+      later.day(plan.today) > day
+        and (needs_prompt_shares(plan, later)
+          or (rests_on_promised_shares(plan, later) and one.is_promised_for(day, plan.today)))
+    }
 }
 
 // Whether one of the calls asks for this invoice in time for a bill on this day.
@@ -301,7 +334,7 @@ spec fn is_served(listed: [Call], plan: Forecast, bill: Bill) -> Bool {
 }
 
 // Whether its bill does ask for it, and for that purpose.
-spec fn is_called_for(call: Call, plan: Forecast) -> Bool {
+pub spec fn is_called_for(call: Call, plan: Forecast) -> Bool {
   opaque
 
   if call.purpose == :for_the_pot {
@@ -314,21 +347,34 @@ spec fn is_called_for(call: Call, plan: Forecast) -> Bool {
 
 // All that one bill asks for. A share that comes after a tax bill can't pay it, so that asks for
 // the shares that a later bill needs it to have.
-fn calls_for(plan: Forecast, bill: Bill, has_need_after: Bool) -> List<Call> {
+fn calls_for(
+  plan: Forecast,
+  bill: Bill,
+  has_need_after: Bool,
+  has_promise_after: Bool,
+) -> List<Call> {
   proved require has_need_after == is_before_a_need(plan, bill)
+  proved require has_promise_after == is_before_a_promise(plan, bill)
   claim is_served(result, plan, bill)
   claim every call in result { call.bill == bill and is_called_for(call, plan) }
 
   (asked, purpose) = match verdict(plan, bill) {
     :clash(clash) => (clash.needed, Purpose.to_cover)
+    :promised_shares(_) => (promised_towards(plan, bill), Purpose.towards)
     :short(_) | :late_shares(_) => (asked_towards(plan, bill), Purpose.towards)
     :safe | :waiting => (List<Expected>(), Purpose.towards)
   }
 
   own = asked.map(expected => Call { expected, bill, purpose })
-  if not has_need_after or bill.kind != :tax or plan.is_paid_from_pot(bill) { return own }
+  if not (has_need_after or has_promise_after) or bill.kind != :tax or plan.is_paid_from_pot(bill) {
+    return own
+  }
 
-  shares = plan.in_doubt(bill.day(plan.today)).filter(one => plan.to_pot(one) > 0)
+  day = bill.day(plan.today)
+  shares = plan.in_doubt(day).filter(one => {
+    plan.to_pot(one) > 0 and (has_need_after or one.is_promised_for(day, plan.today))
+  })
+
   own + shares.map(expected => Call { expected, bill, purpose: :for_the_pot })
 }
 
@@ -347,6 +393,7 @@ pub fn calls(plan: Forecast) -> List<Call> {
   var found = List<Call>(), listed = Set<Int>()
   bills = plan.planned_bills()
   last_in_need = bills.last_where(bill => needs_prompt_shares(plan, bill))
+  last_promised = bills.last_where(bill => rests_on_promised_shares(plan, bill))
   for at, bill in bills {
     invariant every call in found { bills[..at].has(call.bill) and is_called_for(call, plan) }
     invariant every earlier in bills[..at] { is_served(found, plan, earlier) }
@@ -354,8 +401,10 @@ pub fn calls(plan: Forecast) -> List<Call> {
       any call in found { call.expected.invoice.id == id }
     }
 
-    has_need_after = last_in_need is some(later) and bill.day(plan.today) < later.day(plan.today)
-    asked = calls_for(plan, bill, has_need_after)
+    day = bill.day(plan.today)
+    has_need_after = last_in_need is some(later) and day < later.day(plan.today)
+    has_promise_after = last_promised is some(later) and day < later.day(plan.today)
+    asked = calls_for(plan, bill, has_need_after, has_promise_after)
     for done, wanted in asked {
       invariant every call in found { call.bill.day(plan.today) <= bill.day(plan.today) }
       invariant every id in listed {

@@ -165,6 +165,34 @@ pub fn Forecast.on_time(self) -> Forecast {
   Forecast { ..self, expected }
 }
 
+// The same plan, if what's promised in time for a bill on this day came on its promised day, or on
+// its due date if that's later.
+pub fn Forecast.with_promises_kept(self, day: Day) -> Forecast {
+  claim result.today == @today and result.cash == @cash and result.bills == @bills
+  claim result.expected.size == @expected.size
+  claim every i, one in @expected {
+    result.expected[i].invoice == one.invoice and every then: Int {
+      result.expected[i].is_sure_before(then)
+        == (one.is_sure_before(then)
+          or (one.invoice.promised is some(promised)
+            and @today <= promised < day
+            and promised < then
+            and one.invoice.due < then))
+    }
+  }
+
+  expected = @expected.map(one => {
+    if one.invoice.promised is some(promised) and one.is_promised_for(day, @today) {
+      comes = max(promised, one.invoice.due)
+      Expected { ..one, latest: min(one.latest else comes, comes) }
+    } else {
+      one
+    }
+  })
+
+  Forecast { ..self, expected }
+}
+
 // Once the pot has run out, a share that comes early may go on that tax, and not be there for this.
 pub fn Forecast.is_paid_from_pot(self, bill: Bill) -> Bool {
   bill.kind == :tax and @tax_beyond_pot(bill.day(@today)) == 0

@@ -7,7 +7,8 @@ import ./days { last_planned, spoken }
 import ./money { pounds }
 import ./state
 import ./wording {
-  clash_detail, late_shares_detail, not_counted_yet, short_advice, short_detail, verdict_sentence,
+  clash_detail, late_shares_detail, not_counted_yet, promised_shares_detail, short_advice,
+  short_detail, verdict_sentence,
 }
 
 pub view Headline() {
@@ -52,6 +53,7 @@ view Trouble(bill: Bill) {
   match verdict(state.plan, bill) {
     :clash(clash) => <Advice sentence={clash_detail(clash, bill, state.today)} has_calls={true}/>
     :late_shares(gap) => <Advice sentence={late_shares_detail(gap)} has_calls={true}/>
+    :promised_shares(gap) => <Advice sentence={promised_shares_detail(gap)} has_calls={true}/>
     else => {
       if short_detail(state.plan, bill) is some(detail) { <p>{detail}</p> }
       <Advice

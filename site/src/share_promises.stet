@@ -50,7 +50,7 @@ pub proof fn with_no_share_invoices_count_in_full(plan: Forecast, bill: Bill, pa
     :safe | :waiting => missing(plan, bill) == 0
     :clash(clash) => clash.gap == gap and worth(clash.needed) >= gap
     :short(lacking) => lacking == gap - in_doubt
-    :late_shares(_) => false
+    :late_shares(_) | :promised_shares(_) => false
   }
 
   claim every one in plan.expected { not asks_for_share(plan, bill, one) }

@@ -111,6 +111,18 @@ pub proof fn a_fuller_pot_costs_less(better: Forecast, worse: Forecast, day: Int
   claim beyond_pot(better, day) <= beyond_pot(worse, day)
 }
 
+// A promise is never taken to come before its due date, so a bill that it would cover isn't Short.
+pub proof fn promises_do_no_better_than_on_time(plan: Forecast, bill: Bill) {
+  spec day = bill.day(plan.today)
+  spec prompt = plan.on_time()
+  spec kept = plan.with_promises_kept(day)
+  claim missing(prompt, bill) <= missing(kept, bill)
+
+  prove every then in plan.today..=day { pot_behind(prompt, then) <= pot_behind(kept, then) }
+  a_fuller_pot_costs_less(prompt, kept, day)
+  prove arrived_before(prompt, day) >= arrived_before(kept, day)
+}
+
 pub proof fn fewer_bills_cost_less(plan: Forecast, id: Int, day: Int) {
   claim tax_by(without(plan, id), day) <= tax_by(plan, day)
   claim others_by(without(plan, id), day) <= others_by(plan, day)

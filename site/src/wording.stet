@@ -56,12 +56,14 @@ pub fn verdict_sentence(plan: Forecast, bill: Bill) -> Text {
       need = agreeing(bill, "needs", "need")
       "{subject} {need} {jobs(clash.needed, "and")} paid {deadline(bill, plan.today)}."
     }
-    :late_shares(_) => {
+    :late_shares(_) | :promised_shares(_) => {
       "{subject} {agreeing(bill, "needs", "need")} customers to pay in time for the tax before then."
     }
     :short(gap) => "{subject} would leave you {pounds(gap)} short, even if everyone paid on time."
   }
 }
+
+const not_in_yet = "That’s been promised, but isn’t in yet."
 
 pub fn clash_detail(clash: Clash, bill: Bill, today: Day) -> Text {
   var detail = "Otherwise you could be {pounds(clash.gap)} short."
@@ -70,7 +72,7 @@ pub fn clash_detail(clash: Clash, bill: Bill, today: Day) -> Text {
   }
 
   if clash.needed.all(one => one.is_promised_for(bill.day(today), today)) {
-    detail += " That’s been promised, but isn’t in yet."
+    detail += " {not_in_yet}"
   }
 
   detail
@@ -79,6 +81,8 @@ pub fn clash_detail(clash: Clash, bill: Bill, today: Day) -> Text {
 pub fn late_shares_detail(gap: Pence) -> Text {
   "A share that comes after a tax bill can’t pay it, so you could be {pounds(gap)} short."
 }
+
+pub fn promised_shares_detail(gap: Pence) -> Text { "{late_shares_detail(gap)} {not_in_yet}" }
 
 // A short bill's sentence gives the best case, and this gives the worst, if that's different.
 pub fn short_detail(plan: Forecast, bill: Bill) -> Text? {
