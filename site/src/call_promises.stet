@@ -1,8 +1,8 @@
 // What the list of calls promises the owner.
 import ./bills { Bill }
 import ./clashes {
-  Call, asked_by, asks_for_share, calls, is_before_a_need, is_called_for, need_of,
-  needs_prompt_shares, promised_towards, rests_on_promised_shares, verdict, would_meet,
+  Call, asked_by, asks_for_share, calls, is_called_for, need_of, needs_prompt_shares,
+  promised_towards, rests_on_promised_shares, verdict, would_meet,
 }
 import ./customers { Expected }
 import ./days { Day }
@@ -73,7 +73,6 @@ pub proof fn answered_calls_do_as_well_as_prompt_payers(
     }
   } by {
     if tax.day(plan.today) < bill.day(plan.today) {
-      prove plan.planned_bills().has(tax)
       tax_asks_on_behalf_of(plan, tax, bill, paid_on)
     }
   }
@@ -262,6 +261,8 @@ proof fn prompt_shares_pay_as_much_tax(
 
   if day >= plan.today {
     prompt_shares_pay_as_much_tax(plan, day - 1, arrival, hoped)
+
+    // While the pot pays all the tax with everyone at their slowest, no share has to be asked for.
     the_slowest_cost_the_most(plan, day, arrival)
     if beyond_pot(plan, day) > 0 {
       if plan.bills.first_where(tax => tax.kind == :tax and tax.day(plan.today) == day)
@@ -271,8 +272,6 @@ proof fn prompt_shares_pay_as_much_tax(
       } else {
         prove tax_by(plan, day) == tax_by(plan, day - 1)
         prove pot_behind_if(plan, day, arrival) <= pot_behind_if(plan, day - 1, arrival)
-        prove day > plan.today or pot_behind_if(plan, day - 1, arrival) <= 0
-        prove pot_behind_if(plan, day, arrival) <= beyond_pot_if(plan, day - 1, arrival)
       }
     }
   }
@@ -390,7 +389,6 @@ pub proof fn nobody_is_chased_for_what_has_been_promised(plan: Forecast, call: C
   prove plan.planned_bills().has(call.bill) and is_called_for(call, plan)
 
   if call.purpose == :for_the_pot {
-    prove is_before_a_need(plan, call.bill) by { unfold is_called_for(call, plan) }
     prove every later in plan.planned_bills() {
       if needs_prompt_shares(plan, later) returns true { not promises_would_cover(plan, later) }
     } by {
@@ -399,12 +397,12 @@ pub proof fn nobody_is_chased_for_what_has_been_promised(plan: Forecast, call: C
       }
     }
   } else {
-    prove asked_by(plan, call.bill).has(call.expected) by { unfold is_called_for(call, plan) }
+    prove asked_by(plan, call.bill).has(call.expected)
     it_says_promised_just_when_that_would_do(plan, call.bill)
-    prove not is_called_promised(plan, call.bill)
   }
 }
 
+// Whether the headline would say that its money has been promised.
 spec fn is_called_promised(plan: Forecast, bill: Bill) -> Bool {
   match verdict(plan, bill) {
     :clash(clash) => every one in clash.needed {
@@ -429,12 +427,6 @@ pub proof fn it_says_promised_just_when_that_would_do(plan: Forecast, bill: Bill
       clash.needed,
       one => as_promised(one, bill.day(plan.today), plan.today),
     )
-    prove promises_would_cover(plan, bill)
-  }
-
-  if verdict(plan, bill) is :promised_shares(_) {
-    prove missing(plan.with_promises_kept(day), bill) == 0
-    prove promises_would_cover(plan, bill)
   }
 
   if every one in plan.expected {
@@ -445,9 +437,7 @@ pub proof fn it_says_promised_just_when_that_would_do(plan: Forecast, bill: Bill
 
   if promises_would_cover(plan, bill) and not rests_on_promised_shares(plan, bill) {
     prove would_meet(need_of(plan, bill), promised_towards(plan, bill))
-    early_money_is_part_of_it(plan, bill)
-    prove verdict(plan, bill) is :clash(_)
-    prove is_called_promised(plan, bill)
+    more_invoices_do_no_worse(plan, bill)
   }
 }
 
@@ -466,11 +456,6 @@ proof fn the_kept_plan_is_as_promised(plan: Forecast, bill: Bill) {
     day,
     one => as_promised(one, bill.day(plan.today), plan.today),
   )
-  prove beyond_pot(kept, day)
-    == beyond_pot_if(plan, day, one => as_promised(one, bill.day(plan.today), plan.today))
-  prove kept.today == plan.today
-    and kept.cash == plan.cash
-    and others_by(kept, day) == others_by(plan, day)
   prove arrived_before(kept, day) == paid_before(
     plan.expected,
     day,
@@ -510,7 +495,6 @@ proof fn without_a_share_the_day_before_will_do(plan: Forecast, bill: Bill) {
     would_meet(need_of(plan, bill), promised_towards(plan, bill))
   }
 
-  prove every then in plan.today..=day { pot_behind(plan, then) <= pot_behind(kept, then) }
   shortfalls.a_fuller_pot_costs_less(plan, kept, day)
   prove promised_towards(plan, bill).sum(one => for_tax(plan, one)) == 0
   the_gap_adds_up(plan, bill)
@@ -537,19 +521,20 @@ proof fn without_a_share_the_day_before_will_do(plan: Forecast, bill: Bill) {
   prove others_by(kept, day) == others_by(plan, day)
 }
 
-proof fn early_money_is_part_of_it(plan: Forecast, bill: Bill) {
+// If the promised invoices would meet a need, so would all that are in doubt.
+proof fn more_invoices_do_no_worse(plan: Forecast, bill: Bill) {
   spec all = plan.in_doubt(bill.day(plan.today))
-  spec some_of = promised_towards(plan, bill)
+  spec promised = promised_towards(plan, bill)
 
   require need_of(plan, bill) returns _
 
-  claim if would_meet(need_of(plan, bill), some_of) { would_meet(need_of(plan, bill), all) }
+  claim if would_meet(need_of(plan, bill), promised) { would_meet(need_of(plan, bill), all) }
 
-  prove some_of.sum(one => one.invoice.amount) <= all.sum(one => one.invoice.amount)
-  prove some_of.sum(one => for_tax(plan, one)) <= all.sum(one => for_tax(plan, one))
-  prove some_of.sum(one => to_spend(plan, one)) <= all.sum(one => to_spend(plan, one))
-  prove some_of.sum(one => to_spend(plan, one))
-    == some_of.sum(one => one.invoice.amount) - some_of.sum(one => for_tax(plan, one))
+  prove promised.sum(one => one.invoice.amount) <= all.sum(one => one.invoice.amount)
+  prove promised.sum(one => for_tax(plan, one)) <= all.sum(one => for_tax(plan, one))
+  prove promised.sum(one => to_spend(plan, one)) <= all.sum(one => to_spend(plan, one))
+  prove promised.sum(one => to_spend(plan, one))
+    == promised.sum(one => one.invoice.amount) - promised.sum(one => for_tax(plan, one))
   prove all.sum(one => to_spend(plan, one))
     == all.sum(one => one.invoice.amount) - all.sum(one => for_tax(plan, one))
 }

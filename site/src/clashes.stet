@@ -292,7 +292,7 @@ pub spec fn asked_by(plan: Forecast, bill: Bill) -> List<Expected> {
   }
 }
 
-pub spec fn is_before_a_need(plan: Forecast, bill: Bill) -> Bool {
+spec fn is_before_a_need(plan: Forecast, bill: Bill) -> Bool {
   any later in plan.planned_bills() {
     later.day(plan.today) > bill.day(plan.today) and needs_prompt_shares(plan, later)
   }

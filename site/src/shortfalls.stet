@@ -119,7 +119,6 @@ pub proof fn promises_do_no_better_than_on_time(plan: Forecast, bill: Bill) {
   claim missing(prompt, bill) <= missing(kept, bill)
 
   prove every then in plan.today..=day { pot_behind(prompt, then) <= pot_behind(kept, then) }
-  a_fuller_pot_costs_less(prompt, kept, day)
   prove arrived_before(prompt, day) >= arrived_before(kept, day)
 }
 
