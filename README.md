@@ -13,15 +13,9 @@ It opens on an invented business, and “Start your own” clears that. The book
 The page is written in Stet, whose pages are experimental. It has only been tried in Chromium.
 
     stet run --watch    # serves the page, and needs Node 22.15 or later
-    stet test           # runs the tests
+    stet test           # runs the tests, and with --scripts those in test/ too
     stet prove          # proves the claims
     stet release        # writes the site to site/dist
-
-## Open questions
-
-- Should the plan allow for the share of payments that haven't come yet? The ticket doesn't say. It does, by rules 27 to 29, since otherwise wages could show as safe on money that's bound for the tax pot, against rules 1 and 2.
-- Should tax that a share would pay in full show as Short, if the pot ran out on earlier tax and she's overdrawn that day? For now it does, or as a Clash. A share that came early would go on the earlier tax, and treating it as covered would break rules 7 and 14.
-- Should a promise be able to take the stripes off a day for a tax bill? It can in one case: it puts a share off past earlier tax, so the share pays the chosen bill, which then takes nothing from a later one. That follows rule 5. By rule 1 the bill was safe already, and the later bill is no less short.
 
 ## The rules that it keeps
 
@@ -85,6 +79,29 @@ And in the details:
 - If another tab saves while this one has refused changes, neither erases the other's work. This one goes on warning, and can't save until she undoes those changes or reloads. To keep them, she downloads a copy first, and opens it afterwards.
 - An overdraft is never counted on. Sums are in pounds, up to £9,999,999.99 each, and dates run from 2000 to 2099.
 
+## Its limits
+
+**Tax and its share**
+
+- The plan allows for the share of payments that haven't come yet, by rules 27 to 29. Otherwise wages could show as safe on money that's bound for the pot.
+- Tax that a share would pay in full still shows as Short or a Clash, if the pot ran out on earlier tax and she's overdrawn that day. A share that came early would go on the earlier tax.
+- A promise can take the stripes off a day for a tax bill, and so turn it from Risky to Safe. That's when it puts a share off past earlier tax, so that the share pays the chosen bill. The later bill is no less short.
+- Rule 29's Clash gives its whole shortfall in the sentence about shares, even if part of that is just an invoice being late. It names no job, though the cards do.
+
+**What the page leaves unsaid**
+
+- A promise to pay early counts only from the due date. If that's after a bill's day, the bill gets no card for it, and the page may say “No call would be enough”. If it's on a Short bill's day, the card is under “Promised”, but the headline still says to ask.
+- “Not counted yet” leaves out a repeating bill that's just past the chart, since it isn't entered yet.
+- The Bills list doesn't show which series are still going. A bill of one that has ended still says “repeats”. Deleting all of a series' entered bills, without the later ones, leaves nothing to edit until the next one turns up.
+- A Clash names invoices by their jobs alone, so two that are called “mowing” read alike, and it names them all. Twenty or thirty can fill most of a small phone's screen.
+
+**The books**
+
+- A misspelt name makes a new customer, unless rule 31 covers the difference. The only sign is the form's “No payments yet”, and two customers can't be merged.
+- Saved books that can't be read are kept under `books.unread`, but the page can't download them, and its warning goes with her next change.
+- A copy's count of entered paydays is believed, and going back to an earlier release loses the share for tax and more, with no warning. The details above cover both. A tab that's left open on an earlier release may fail to save without saying so.
+- There's no limit on their size, but large books are slow. A move takes under a second with 250 bills and 100 invoices, and 5 to 9 seconds with 600 and 300.
+
 ## What's proved
 
 These hold whenever the code gives an answer, and doesn't stop as it would if a sum overflowed. The files are in site/src.
@@ -146,7 +163,7 @@ Entering the repeating bills keeps these rules too.
 
 - They don't say that a button makes the right edit, or that a view draws the right answer. A new button could replace the books through `state.change` without asking.
 - They don't cover saving, or the warning that a save was refused. Those are only tested.
-- The proofs about promises and write-offs go by rule 1, and not by green and striped days. A promise can turn a striped day green for a tax bill, as the open questions say.
+- The proofs about promises and write-offs go by rule 1, and not by green and striped days. A promise can turn a striped day green for a tax bill, as the limits above say.
 - With a share, it's proved whether a bill is covered and how short it is. How much is left to spend when she isn't short is only tested.
 - They don't say that she's asked to make as few calls as possible. Nor do they give the calls' order, except that promised ones come last.
 - Undo, Redo, a copy, the example, starting empty and another tab replace the books whole. The ids are still unique then, but the rules about edits don't apply.
@@ -161,8 +178,11 @@ Entering the repeating bills keeps these rules too.
 
 - On generated plans, with and without a share: that the forecast agrees with living through the days one at a time, that each day is rightly striped or not by that reckoning, and that the calls settle every clash if they're answered.
 - On generated bookkeeping: that the books agree with a plain list over months, with its payments, shares, promises, disputes, histories and latest days, and read back after each save (months.tests). Also that a repeating bill keeps its id as the days pass, and that neither a write-off nor a promise turns a day safe for a chosen supplier's bill.
-- By examples: matching a customer's name, which invoices are drawn and which is asked for first, that a clash picks from the whole of its group, whether what a Short bill asks for would cover it, that older books open, reading what's typed, and the wording.
-- By page tests: what the page draws and does. They read back its figures and lists, measure the marks and bars in Chromium, and try interrupted slides, mistakes in forms, forms left open, Undo, two tabs, copies, small screens and the keyboard's focus.
+- On generated plans with tax and promises: that nobody else is listed for a bill that the promises would cover. On generated names: that each is one customer's, however it's typed.
+- On drawn sessions in the page: that the books on screen are those that a reload finds, or else it warns, and that Undo goes back through 1,100 presses and held keys, one at a time.
+- By a script that reads Chromium's pixels in a light and a dark high-contrast theme: that every kind of shape on the example's Plan shows, and that the words on each screen stand out (test/high_contrast.mjs). It emulates those themes, and they haven't been tried on Windows.
+- By examples: which invoices are drawn and which is asked for first, that a clash picks from the whole of its group, whether what a Short bill asks for would cover it, that older books open, reading what's typed, and the wording.
+- By page tests: what the page draws and does. They read back its figures and lists, measure the marks and bars in Chromium, and try interrupted slides, mistakes in forms, forms left open, Undo, two tabs, full storage, look-alike customers, copies, small screens and the keyboard's focus.
 
 The tests check where the books are saved. Killing the browser has only been tried by hand. Nobody has yet tried it in real sunlight, or with a screen reader.
 
