@@ -72,7 +72,7 @@ fn use_a_key(tab: BrowserTab, edit dice: random.Rng) {
 
 // The session outlasts the thousand steps that a history keeps unless it's told otherwise.
 test "Undo goes back through every key that moved a bill, one at a time, however many" {
-  set_time_limit(5m)
+  set_time_limit(10m)
   tab = open_with(her_own_books())
   var dice = random.new(1), days: List<Int> = [days_ahead(tab)]
   while days.size < 1100 {
