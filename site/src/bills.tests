@@ -1,4 +1,5 @@
-const today = 20_878
+import ./fixtures { today }
+
 const wages = Bill { id: 1, name: "wages", kind: :wages, amount: 500, due: today + 4 }
 const paving = Bill { id: 2, name: "paving", kind: :supplier, amount: 900, due: today + 2 }
 

@@ -2,8 +2,8 @@ import test_tabs { BrowserTab, css, open_tab, wait }
 import ./books { Books, Entry }
 import ./fixtures { today }
 import ./pages {
-  days_marked, headline, headline_details, invoice_captions, open_with, opening_headline,
-  save_promise,
+  cards, days_marked, headline, headline_details, invoice_captions, not_in_yet, open_with,
+  opening_headline, save_promise,
 }
 
 with test_tabs
@@ -91,11 +91,6 @@ test "a short bill whose day has passed asks for what's due today, right away" {
   books.add_invoice("Ashby", Entry { name: "hedge", amount: 4200_00, due: today })
   expect requests(open_on_phone(books)) == ["Ask for £4,200 right away, towards today’s wages."]
 }
-
-// The headings, and each card's customer and sentences.
-fn cards(tab: BrowserTab) -> List<Text> { tab.texts(css("#calls :is(h3, strong, p)"))[1..] }
-
-const not_in_yet = "That’s been promised, but isn’t in yet."
 
 fn says_promised(tab: BrowserTab) -> Bool { tab.has_text(css(".headline"), not_in_yet) }
 

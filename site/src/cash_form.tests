@@ -1,5 +1,8 @@
 import test_tabs { BrowserTab, css, open_tab, role }
-import ./pages { headline, money_in_hand, opening_headline, refusal, save_share, share_field }
+import ./pages {
+  choose_copy, download_copy, has_changed, headline, money_in_hand, not_a_copy, open_copy,
+  opening_headline, refusal, save_share, share_field,
+}
 
 with test_tabs
 
@@ -42,7 +45,7 @@ test "the form doesn't put back money that another tab has paid out" {
   first.type("Tax pot", "3700")
   said = refusal(first)
   expect money_in_hand(second) == ["£450", "£3,600"]
-  expect said == "This has changed since you opened it. Cancel, and open it again."
+  expect said == has_changed
 
   first.click("Cancel")
   first.click(css(".cash"))
@@ -101,28 +104,23 @@ test "paying a bill leaves the share alone" {
 test "a copy has the share, an older copy has none, and one with too large a share is refused" {
   tab = open_tab("/")
   save_share(tab, "20")
-  tab.click("Download a copy")
   older = `{"cash":{"spending":500,"tax_pot":100},"bills":[],"customers":[]}`
-  newer = tab.downloads()[0].body.utf8_lossy()
+  newer = download_copy(tab)
 
   phone = open_tab("/", browser: "phone")
-  for (name, text, share) in [("newer.json", newer, "20"), ("older.json", older, "0")] {
-    phone.add_file(name, "application/json", text.bytes)
-    phone.type("Open a copy", name)
-    phone.click("Replace")
+  for (text, share) in [(newer, "20"), (older, "0")] {
+    open_copy(phone, text)
     expect saved_share(phone) == share
   }
 
-  damaged = newer.replace(`"tax_share":20`, `"tax_share":51`)
-  phone.add_file("damaged.json", "application/json", damaged.bytes)
-  phone.type("Open a copy", "damaged.json")
-  expect phone.is_visible("That file isn’t a copy of your books.")
+  choose_copy(phone, newer.replace(`"tax_share":20`, `"tax_share":51`))
+  expect phone.is_visible(not_a_copy)
 }
 
 test "the form doesn't put back a share that another tab has changed" {
   (stale, tab) = (open_tab("/"), open_tab("/"))
   stale.click(css(".cash"))
   save_share(tab, "20")
-  expect refusal(stale) == "This has changed since you opened it. Cancel, and open it again."
+  expect refusal(stale) == has_changed
   expect saved_share(tab) == "20"
 }

@@ -1,4 +1,4 @@
-const today = 20_878
+import ./fixtures { today }
 
 fn customer(history: List<DaysLate>, due_in: [Int]) -> Customer {
   invoices = due_in.map(ahead => Invoice { id: ahead, job: "job", amount: 1, due: today + ahead })

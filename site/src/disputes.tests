@@ -2,7 +2,10 @@
 import test_tabs { BrowserTab, css, open_tab }
 import ./books { Books, Entry }
 import ./fixtures { today }
-import ./pages { invoice_captions, money_in_hand, open_with, refusal, rows_of, type_payment }
+import ./pages {
+  copied_to_phone, has_changed, invoice_captions, money_in_hand, open_with, refusal, rows_of,
+  type_payment,
+}
 
 with test_tabs
 
@@ -82,11 +85,7 @@ test "a dispute outlasts an edit, a part payment, a reload and a copy" {
   type_payment(tab, "5", "2027-03-01")
   tab.click("Save")
   tab.reload()
-  tab.click("Download a copy")
-  phone = open_tab("/", browser: "phone")
-  phone.add_file("books.json", "application/json", tab.downloads()[0].body)
-  phone.type("Open a copy", "books.json")
-  phone.click("Replace")
+  phone = copied_to_phone(tab)
   expect invoice_captions(phone) == ["Snag £40 left of £45 60 days overdue", patio("13 Mar")]
   expect phone.is_visible(not_counted)
 }
@@ -103,6 +102,6 @@ test "a form that has been open since before a dispute changed doesn't change it
   (tab, stale) = (dispute_the_snag(), open_tab("/"))
   stale.click(snag)
   toggle_dispute(tab, snag)
-  expect refusal(stale) == "This has changed since you opened it. Cancel, and open it again."
+  expect refusal(stale) == has_changed
   expect invoice_captions(tab) == [snag, patio("7 May")]
 }

@@ -2,11 +2,9 @@ import test_tabs { BrowserTab, css, open_tab, role }
 import ./books { Entry }
 import ./example { example_books }
 import ./fixtures { today }
-import ./pages { fill_entry, money_in_hand, open_with, refusal }
+import ./pages { fill_entry, has_changed, money_in_hand, open_with, refusal }
 
 with test_tabs
-
-const has_changed = "This has changed since you opened it. Cancel, and open it again."
 
 fn add_bill(tab: BrowserTab, name: Str, amount: Str) {
   tab.click("Add a bill")

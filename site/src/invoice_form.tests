@@ -1,9 +1,7 @@
 import test_tabs { css, open_tab, role }
-import ./pages { fill_entry, headline, refusal }
+import ./pages { fill_entry, headline, orchard, refusal }
 
 with test_tabs
-
-const orchard = "Orchard job £4,200 Due 24 Feb, latest 10 Mar"
 
 test "an invoice is stretched by the habits of the customer who's picked" {
   tab = open_tab("/")

@@ -1,5 +1,7 @@
 import test_tabs { TabStorageArea, css, open_blank_tab, open_tab }
-import ./pages { all_safe_headline, fill_entry, headline, opening_headline, paving_day }
+import ./pages {
+  all_safe_headline, choose_copy, fill_entry, headline, not_a_copy, opening_headline, paving_day,
+}
 
 with test_tabs
 
@@ -29,16 +31,13 @@ test "she can leave the example and set up her own wages" {
 test "a copy opens in another browser, and any other file is refused" {
   tab = open_tab("/")
   tab.click("Move to first safe day Wed 24 Mar")
-  tab.click("Download a copy")
+  text = pages.download_copy(tab)
 
   phone = open_tab("/", browser: "phone")
-  phone.add_file("other.json", "application/json", `{"name":"x"}`.bytes)
-  phone.type("Open a copy", "other.json")
-  expect phone.is_visible("That file isn’t a copy of your books.")
+  choose_copy(phone, `{"name":"x"}`)
+  expect phone.is_visible(not_a_copy)
 
-  phone.add_file("books.json", "application/json", tab.downloads()[0].body)
-  phone.type("Open a copy", "books.json")
-  phone.click("Replace")
+  pages.open_copy(phone, text)
   expect headline(phone) == all_safe_headline
 }
 
@@ -86,9 +85,8 @@ test "saved books aren't used if two bills share an id, or the next id is no goo
 
 test "a copy isn't opened if two bills share an id, or the next id is no good" {
   tab = open_tab("/")
-  tab.add_file("books.json", "application/json", misnumbered_text().bytes)
-  tab.type("Open a copy", "books.json")
-  expect tab.is_visible("That file isn’t a copy of your books.") and not tab.is_visible("Replace")
+  choose_copy(tab, misnumbered_text())
+  expect tab.is_visible(not_a_copy) and not tab.is_visible("Replace")
   expect headline(tab) == opening_headline
 }
 
@@ -97,9 +95,8 @@ test "whatever she does is saved where a killed browser can't lose it" {
   tab = open_tab("/")
   for presses in ["A day later", "Undo", "Redo", "Load the example, Replace"] {
     for button in presses.split_text(", ") { tab.click(button) }
-    tab.click("Download a copy")
-    shown = tab.downloads().last() else panic("she has just downloaded it")
-    expect tab.stored(:unsent, "books") == shown.body.utf8_lossy()
+    shown = pages.download_copy(tab)
+    expect tab.stored(:unsent, "books") == shown
   }
 }
 

@@ -2,7 +2,7 @@ import test_tabs { BrowserTab, css, open_tab, role }
 import ./books { Books, Entry }
 import ./fixtures { today }
 import ./pages {
-  all_safe_headline, fill_entry, headline, invoice_captions, money_in_hand, open_with,
+  all_safe_headline, fill_entry, headline, invoice_captions, money_in_hand, open_with, rows_of,
 }
 
 with test_tabs
@@ -13,14 +13,10 @@ fn open_screen(name: Str) -> BrowserTab {
   tab
 }
 
-fn rows(tab: BrowserTab) -> List<Text> {
-  tab.texts(css("tbody tr")).map(row => row.replace(" Mark paid", ""))
-}
-
 test "the bills are listed by day, and one beyond the chart gets no verdict" {
   tab = open_screen("Bills")
   expect tab.is_visible("£26,170 to pay")
-  expect rows(tab)[..3] == [
+  expect rows_of(tab, "Bills")[..3] == [
     "Paving order Supplier Wed 3 Mar £3,450 Safe",
     "Wages Wages, repeats Fri 5 Mar £1,860 Clash",
     "Wages Wages, repeats Fri 12 Mar £1,860 Not safe yet",
@@ -29,7 +25,7 @@ test "the bills are listed by day, and one beyond the chart gets no verdict" {
   tab.click("Add a bill")
   fill_entry(tab, "mower", "900", "2028-01-10")
   tab.click("Save")
-  expect rows(tab).last() == "Mower Supplier Mon 10 Jan 2028 £900 Too far off to say"
+  expect rows_of(tab, "Bills").last() == "Mower Supplier Mon 10 Jan 2028 £900 Too far off to say"
 }
 
 test "paying wages leaves the pot alone, and paying tax empties it first" {
@@ -52,7 +48,7 @@ test "the button is thumb-sized, and a double click on it settles only one bill"
 test "when the two who were rung pay, every bill is safe, and their histories grow" {
   tab = open_screen("Invoices")
   expect tab.is_visible("£22,230 owed to you")
-  expect rows(tab)[..2] == [
+  expect rows_of(tab, "Invoices")[..2] == [
     "Pond repair Tom Varley Mon 8 Feb Not counted on £780",
     "Orchard job Margaret Ashby Wed 24 Feb Wed 10 Mar £4,200",
   ]
@@ -63,8 +59,7 @@ test "when the two who were rung pay, every bill is safe, and their histories gr
   tab.click("Plan")
   expect headline(tab) == all_safe_headline
 
-  tab.click("Customers")
-  expect rows(tab) == [
+  expect rows_of(tab, "Customers") == [
     "The Swan Hotel 9, 20, 13, 11 Usually 13 days late, and 20 days late at worst. £6,900",
     "Priya Nair None yet No payments yet, so taken to be up to 30 days late. £3,300",
     "Canon Okafor 0, 2, 0, 5 Usually 2 days late, and 5 days late at worst. £1,450",
@@ -93,8 +88,7 @@ test "a prompt deposit doesn't make a new customer's next invoice look sure" {
   tab = open_with(books)
   tab.click("Invoices")
   tab.click("Mark paid: deposit")
-  tab.click("Customers")
-  expect rows(tab)
+  expect rows_of(tab, "Customers")
     == ["Nair 0 Always on time. Fewer than 3 payments, so taken to be up to 30 days late. £5,000"]
   tab.click("Plan")
   expect invoice_captions(tab) == ["Roof garden £5,000 Due 15 Mar, latest 14 Apr"]

@@ -3,23 +3,23 @@ import test_tabs { BrowserTab, css, open_tab, role }
 import ./books { Books, Entry }
 import ./customers { Payment }
 import ./fixtures { today }
-import ./pages { invoice_captions, money_in_hand, open_with, refusal, rows_of, type_payment }
+import ./pages {
+  has_changed, invoice_captions, money_in_hand, open_with, orchard, pay_part_of_the_orchard,
+  refusal, rows_of, type_payment,
+}
 
 with test_tabs
 
-const orchard = "Orchard job £4,200 Due 24 Feb, latest 10 Mar"
 const part_paid = "Orchard job £2,700 left of £4,200 Due 24 Feb, latest 10 Mar"
 
-fn pay_part_of_the_orchard() -> BrowserTab {
+fn open_part_paid() -> BrowserTab {
   tab = open_tab("/")
-  tab.click("Record what they said: orchard job")
-  type_payment(tab, "1500", "2027-03-01")
-  tab.click("Save")
+  pay_part_of_the_orchard(tab, "1500")
   tab
 }
 
 test "a part payment is hers at once, and the rest is what everything goes by" {
-  tab = pay_part_of_the_orchard()
+  tab = open_part_paid()
   expect money_in_hand(tab) == ["£5,400", "£3,600"] and invoice_captions(tab)[1] == part_paid
   expect tab.is_visible("Added £1,500 from Margaret Ashby to your money.")
   expect tab.is_visible("Wages, Fri 5 Mar: Safe")
@@ -31,7 +31,7 @@ test "a part payment is hers at once, and the rest is what everything goes by" {
 }
 
 test "the form lists the payments, and starts the next at what's left and today" {
-  tab = pay_part_of_the_orchard()
+  tab = open_part_paid()
   tab.click(part_paid)
   type_payment(tab, "200", "2027-02-26")
   tab.click("Save")
@@ -49,7 +49,7 @@ test "a payment that can't be right is refused, and so is all that was typed wit
     ("100", "2027-03-02", "A payment can’t be dated after today."),
     ("100", "", "Give the day that the payment came, in a year from 2000 to 2099."),
   )
-  tab = pay_part_of_the_orchard()
+  tab = open_part_paid()
   saved = tab.stored(:unsent, "books")
   tab.click(part_paid)
   tab.type("What it’s for", "apple trees")
@@ -58,14 +58,14 @@ test "a payment that can't be right is refused, and so is all that was typed wit
 }
 
 test "the whole sum has to exceed what's been paid" {
-  tab = pay_part_of_the_orchard()
+  tab = open_part_paid()
   tab.click(part_paid)
   tab.type("Amount in £", "1,500")
   expect refusal(tab) == "The amount has to be more than the £1,500 that’s been paid."
 }
 
 test "writing off or deleting drops the rest, and leaves her money alone" {
-  tab = pay_part_of_the_orchard()
+  tab = open_part_paid()
   tab.click(part_paid)
   tab.click(each("Write off", "Delete"))
   tab.click("Invoices")
@@ -84,7 +84,7 @@ test "Write off waits while there's a payment that it would lose" {
 }
 
 test "Undo takes a payment back" {
-  tab = pay_part_of_the_orchard()
+  tab = open_part_paid()
   tab.click("Undo")
   expect money_in_hand(tab) == ["£3,900", "£3,600"] and invoice_captions(tab)[1] == orchard
 }
@@ -92,9 +92,9 @@ test "Undo takes a payment back" {
 test "a form that has been open since before a payment doesn't record another" {
   stale = open_tab("/")
   stale.click(orchard)
-  _ = pay_part_of_the_orchard()
+  _ = open_part_paid()
   type_payment(stale, "1500", "2027-03-01")
-  expect refusal(stale) == "This has changed since you opened it. Cancel, and open it again."
+  expect refusal(stale) == has_changed
   expect money_in_hand(stale) == ["£5,400", "£3,600"]
 }
 

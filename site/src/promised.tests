@@ -3,7 +3,8 @@ import test_tabs { BrowserTab, css, open_tab, wait }
 import ./books { Books, Entry }
 import ./fixtures { today }
 import ./pages {
-  headline_details, invoice_captions, money_in_hand, open_with, refusal, save_promise, type_payment,
+  copied_to_phone, has_changed, headline_details, invoice_captions, money_in_hand, open_with,
+  pay_part_of_the_orchard, refusal, save_promise, type_payment,
 }
 
 with test_tabs
@@ -87,20 +88,14 @@ test "half now and the rest by Thursday is one save, and one Undo" {
 
 test "a payment and a promise outlast an edit, a reload and a copy" {
   tab = open_tab("/")
-  tab.click("Record what they said: orchard job")
-  type_payment(tab, "1500", "2027-03-01")
-  tab.click("Save")
+  pay_part_of_the_orchard(tab, "1500")
   tab.click(invoice_captions(tab)[1])
   save_promise(tab, "2027-03-12")
   tab.click(invoice_captions(tab)[1])
   tab.type("Amount in £", "4,500")
   tab.click("Save")
   tab.reload()
-  tab.click("Download a copy")
-  phone = open_tab("/", browser: "phone")
-  phone.add_file("books.json", "application/json", tab.downloads()[0].body)
-  phone.type("Open a copy", "books.json")
-  phone.click("Replace")
+  phone = copied_to_phone(tab)
 
   for one in [tab, phone] {
     expect money_in_hand(one) == ["£5,400", "£3,600"]
@@ -115,6 +110,6 @@ test "a form that has been open since before a promise doesn't clear it, or chan
   save_promise(tab, "2027-03-04")
   saved = tab.stored(:unsent, "books")
   if each(true, false) { stale.type("Promised by", "2027-03-09") }
-  expect refusal(stale) == "This has changed since you opened it. Cancel, and open it again."
+  expect refusal(stale) == has_changed
   expect tab.stored(:unsent, "books") == saved
 }

@@ -3,7 +3,7 @@ import test_tabs { BrowserTab, css }
 import ./books { Books, Entry }
 import ./cash { Cash }
 import ./fixtures { today }
-import ./pages { headline, open_with }
+import ./pages { cards, headline, not_in_yet, open_with }
 
 with test_tabs
 
@@ -29,8 +29,6 @@ fn open_with_the_hedge(promised_in: Int, has_wall: Bool) -> BrowserTab {
 
 fn advice(tab: BrowserTab) -> List<Text> { tab.texts(css(".headline p span")) }
 
-fn cards(tab: BrowserTab) -> List<Text> { tab.texts(css("#calls :is(h3, strong, p)"))[1..] }
-
 const need_shares = "Next Friday’s wages need customers to pay in time for the tax before then."
 
 const could_be_short =
@@ -39,7 +37,7 @@ const could_be_short =
 test "nobody else is rung if a promise would cover the wages by paying the VAT" {
   tab = open_with_the_hedge(1, each(true, false))
   expect headline(tab) == need_shares
-  expect advice(tab) == ["{could_be_short} That’s been promised, but isn’t in yet."]
+  expect advice(tab) == ["{could_be_short} {not_in_yet}"]
   expect cards(tab)
     == ["Promised", "Okafor", "£1,000 promised by 2 Mar, in time for Wednesday’s VAT."]
 }

@@ -1,8 +1,8 @@
 // What the page says and does when the browser won't save the books.
 import random
 import test_tabs { BrowserTab, css, open_blank_tab, open_tab, role, wait }
-import ./books { Books, read_books }
-import ./pages { money_in_hand, paving_day }
+import ./books { read_books }
+import ./pages { download_copy, money_in_hand, open_copy, paving_day }
 
 with test_tabs
 
@@ -14,12 +14,6 @@ fn warns(tab: BrowserTab) -> Bool {
   is_warning = tab.texts(role(:alert)).has(warning)
   expect tab.has_text(css(".keeping"), "Your books are saved") == not is_warning
   is_warning
-}
-
-fn downloaded(tab: BrowserTab) -> Books {
-  tab.click("Download a copy")
-  file = tab.downloads().last() else panic("she has just downloaded it")
-  read_books(file.text()) else panic("a copy can be read")
 }
 
 fn mark_paid(tab: BrowserTab, job: Str) {
@@ -45,7 +39,7 @@ test "a refused save is warned of on every screen, and a copy has the change" {
   }
 
   wait(1m)
-  expect warns(tab) and downloaded(tab).cash.spending == 8100_00
+  expect warns(tab) and read_books(download_copy(tab))?.cash.spending == 8100_00
 }
 
 test "the next save that succeeds ends the warning, and includes the refused change" {
@@ -62,17 +56,10 @@ test "the next save that succeeds ends the warning, and includes the refused cha
 
 test "a refused Undo is warned of, and so is a copy that's opened and not saved" {
   tab = open_tab("/")
-  tab.click("Download a copy")
+  earlier = download_copy(tab)
   tab.click("A day later")
   tab.set_storage_full(true)
-  if each(true, false) {
-    tab.click("Undo")
-  } else {
-    tab.add_file("books.json", "application/json", tab.downloads()[0].body)
-    tab.type("Open a copy", "books.json")
-    tab.click("Replace")
-  }
-
+  if each(true, false) { tab.click("Undo") } else { open_copy(tab, earlier) }
   expect paving_day(tab) == "Wed 3 Mar: Risky" and warns(tab)
 }
 

@@ -4,22 +4,21 @@ import ./books { Books, Entry }
 import ./cash { Cash }
 import ./fixtures { today }
 import ./pages {
-  headline, headline_details, money_in_hand, open_with, save_share, says, share_field, type_payment,
+  headline, headline_details, money_in_hand, open_with, pay_part_of_the_orchard, save_share, says,
+  share_field, type_payment,
 }
 
 with test_tabs
 
-fn pay_part_of_the_orchard(amount: Str) -> BrowserTab {
+fn open_part_paid_at_a_fifth(amount: Str) -> BrowserTab {
   tab = open_tab("/")
   save_share(tab, "20")
-  tab.click("Record what they said: orchard job")
-  type_payment(tab, amount, "2027-03-01")
-  tab.click("Save")
+  pay_part_of_the_orchard(tab, amount)
   tab
 }
 
 test "a payment is split, comes off its invoice whole, and is taken back by one Undo" {
-  tab = pay_part_of_the_orchard("1500")
+  tab = open_part_paid_at_a_fifth("1500")
   expect money_in_hand(tab) == ["£5,100", "£3,900"]
   expect tab.is_visible("Added £1,200 from Margaret Ashby to your money, and £300 to the tax pot.")
   tab.click("Orchard job £2,700 left of £4,200 Due 24 Feb, latest 10 Mar")
@@ -34,7 +33,7 @@ test "a payment is split, comes off its invoice whole, and is taken back by one 
 }
 
 test "a new share moves no money, and the rest of the invoice goes by it" {
-  tab = pay_part_of_the_orchard("1500")
+  tab = open_part_paid_at_a_fifth("1500")
   save_share(tab, "10")
   expect money_in_hand(tab) == ["£5,100", "£3,900"]
   for button in ["Invoices", "Mark paid: orchard job"] { tab.click(button) }
@@ -71,7 +70,7 @@ test "with no share, the pot isn't touched or mentioned" {
 }
 
 test "nor is it if the share comes to less than half a penny" {
-  tab = pay_part_of_the_orchard("0.02")
+  tab = open_part_paid_at_a_fifth("0.02")
   expect money_in_hand(tab) == ["£3,900.02", "£3,600"]
   expect tab.is_visible("Added £0.02 from Margaret Ashby to your money.")
 }

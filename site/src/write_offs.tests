@@ -1,8 +1,8 @@
 // Writing off a bad debt on the page, and what then becomes of its customer's other invoices.
-import test_tabs { BrowserTab, css, open_tab, wait }
+import test_tabs { BrowserTab, css, wait }
 import ./books { Books, Entry }
 import ./fixtures { today }
-import ./pages { invoice_captions, money_in_hand, open_with }
+import ./pages { copied_to_phone, invoice_captions, money_in_hand, open_with }
 
 with test_tabs
 
@@ -84,11 +84,7 @@ test "it outlasts a reload until it's cleared, and never has an invoice counted 
 
 test "it's kept in a copy" {
   tab = write_off_the_pond(varleys_books())
-  tab.click("Download a copy")
-  phone = open_tab("/", browser: "phone")
-  phone.add_file("books.json", "application/json", tab.downloads()[0].body)
-  phone.type("Open a copy", "books.json")
-  phone.click("Replace")
+  phone = copied_to_phone(tab)
   expect invoice_captions(phone) == [patio("7 May")]
 }
 
