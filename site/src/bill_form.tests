@@ -1,7 +1,7 @@
 import test_tabs { BrowserTab, css, open_tab, role, wait }
-import ./books { Books, Entry }
-import ./fixtures { today }
+import ./books { Books }
 import ./pages { fill_entry, headline, open_with, refusal }
+import ./sample_books { entry }
 
 with test_tabs
 
@@ -74,8 +74,8 @@ test "a moved bill keeps its move and its due date when its amount is edited" {
 
 test "a form that's open overnight still edits its own bill, when a new payday is entered" {
   var books = Books()
-  books.add_bill(:wages, Entry { name: "wages", amount: 1000_00, due: today + 7 }, repeats: :weekly)
-  books.add_bill(:supplier, Entry { name: "van", amount: 50_00, due: today + 3 }, repeats: :monthly)
+  books.add_bill(:wages, entry("wages", 1000_00, 7), repeats: :weekly)
+  books.add_bill(:supplier, entry("van", 50_00, 3), repeats: :monthly)
   tab = open_with(books)
   tab.click(role(:tab, "Bills"))
   tab.click("Edit van, 4 Apr")

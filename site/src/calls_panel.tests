@@ -1,25 +1,25 @@
 import test_tabs { BrowserTab, css, open_tab, wait }
-import ./books { Books, Entry }
-import ./fixtures { today }
+import ./books { Books }
 import ./pages {
   cards, days_marked, headline, headline_details, invoice_captions, not_in_yet, open_with,
   opening_headline, save_promise,
 }
+import ./sample_books { entry }
 
 with test_tabs
 
 fn fridays_wages() -> Books {
   var books = Books()
-  books.add_bill(:wages, Entry { name: "wages", amount: 1860_00, due: today + 4 })
+  books.add_bill(:wages, entry("wages", 1860_00, 4))
   books
 }
 
 fn ashbys_books(hedge_due_in: Int) -> Books {
   var books = fridays_wages()
   books.add_customer("Ashby", "", [6, 14, 9])
-  books.add_invoice("Ashby", Entry { name: "gate", amount: 340_00, due: today - 7 })
-  books.add_invoice("Ashby", Entry { name: "orchard job", amount: 1500_00, due: today - 5 })
-  books.add_invoice("Ashby", Entry { name: "hedge", amount: 4200_00, due: today + hedge_due_in })
+  books.add_invoice("Ashby", entry("gate", 340_00, -7))
+  books.add_invoice("Ashby", entry("orchard job", 1500_00, -5))
+  books.add_invoice("Ashby", entry("hedge", 4200_00, hedge_due_in))
   books
 }
 
@@ -61,7 +61,7 @@ test "an invoice that's due on a short bill's own day is asked for early" {
 
 test "an invoice that an earlier clash needs isn't listed again for a short bill" {
   var books = ashbys_books(5)
-  books.add_bill(:supplier, Entry { name: "skip", amount: 500_00, due: today + 3 })
+  books.add_bill(:supplier, entry("skip", 500_00, 3))
   tab = open_on_phone(books)
   expect requests(tab) == [
     "Ask for £1,500 by Wednesday, to cover Thursday’s skip.",
@@ -73,13 +73,13 @@ test "an invoice that an earlier clash needs isn't listed again for a short bill
 
 test "with nobody to ask, it says so, and the headline offers no calls" {
   var books = fridays_wages()
-  books.add_invoice("Ashby", Entry { name: "hedge", amount: 4200_00, due: today + 5 })
+  books.add_invoice("Ashby", entry("hedge", 4200_00, 5))
   tab = open_on_phone(books)
   expect headline_details(tab) == [not_enough]
   expect requests(tab) == ["No call would be enough, since too little falls due in time."]
 
   // A later bill's call isn't the headline's to offer.
-  books.add_bill(:supplier, Entry { name: "skip", amount: 500_00, due: today + 6 })
+  books.add_bill(:supplier, entry("skip", 500_00, 6))
   later = open_on_phone(books)
   expect headline_details(later) == [not_enough]
   expect requests(later) == ["Ask for £4,200 by Saturday, to cover Sunday’s skip."]
@@ -87,8 +87,8 @@ test "with nobody to ask, it says so, and the headline offers no calls" {
 
 test "a short bill whose day has passed asks for what's due today, right away" {
   var books = Books()
-  books.add_bill(:wages, Entry { name: "wages", amount: 1860_00, due: today - 3 })
-  books.add_invoice("Ashby", Entry { name: "hedge", amount: 4200_00, due: today })
+  books.add_bill(:wages, entry("wages", 1860_00, -3))
+  books.add_invoice("Ashby", entry("hedge", 4200_00, 0))
   expect requests(open_on_phone(books)) == ["Ask for £4,200 right away, towards today’s wages."]
 }
 
@@ -140,10 +140,10 @@ test "a promise holds on its own day, and the day after she's to ring again" {
 fn open_with_a_bad_debt() -> BrowserTab {
   var books = fridays_wages()
   books.add_customer("Varley", "", [5, 3, 4])
-  books.add_invoice("Varley", Entry { name: "wall", amount: 2000_00, due: today - 90 })
+  books.add_invoice("Varley", entry("wall", 2000_00, -90))
   books.add_customer("Ashby", "", [2, 8, 3])
-  books.add_invoice("Ashby", Entry { name: "lawn", amount: 1000_00, due: today - 1 })
-  books.add_invoice("Ashby", Entry { name: "path", amount: 900_00, due: today + 1 })
+  books.add_invoice("Ashby", entry("lawn", 1000_00, -1))
+  books.add_invoice("Ashby", entry("path", 900_00, 1))
   open_with(books)
 }
 
@@ -185,7 +185,7 @@ test "a bad debt that's promised in time is all that's asked for, and still isn'
 test "a disputed invoice that's promised in time counts as promised, and its card says both" {
   var books = fridays_wages()
   books.add_customer("Varley", "", [5, 3, 4])
-  books.add_invoice("Varley", Entry { name: "wall", amount: 2000_00, due: today - 90 })
+  books.add_invoice("Varley", entry("wall", 2000_00, -90))
   tab = open_with(books)
   tab.click(wall)
   tab.click("In dispute")

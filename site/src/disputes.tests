@@ -1,19 +1,16 @@
 // A disputed invoice on the page, and what then becomes of its customer's others.
 import test_tabs { BrowserTab, css, open_tab }
-import ./books { Books, Entry }
-import ./fixtures { today }
 import ./pages {
   copied_to_phone, has_changed, invoice_captions, money_in_hand, open_with, refusal, rows_of,
   type_payment,
 }
+import ./sample_books { patio, varleys_books }
 
 with test_tabs
 
 const snag = "Snag £40 60 days overdue"
 const not_counted = "In dispute, so not counted"
 const his_own_habit = "Varley 5, 3, 4 Usually 4 days late, and 5 days late at worst."
-
-fn patio(latest: Str) -> Text { "Patio £3,000 Due 8 Mar, latest {latest}" }
 
 fn toggle_dispute(tab: BrowserTab, caption: Str) {
   tab.click(caption)
@@ -22,12 +19,7 @@ fn toggle_dispute(tab: BrowserTab, caption: Str) {
 }
 
 fn dispute_the_snag() -> BrowserTab {
-  var books = Books()
-  books.add_bill(:wages, Entry { name: "wages", amount: 1800_00, due: today + 18 })
-  books.add_customer("Varley", "", [5, 3, 4])
-  books.add_invoice("Varley", Entry { name: "snag", amount: 40_00, due: today - 60 })
-  books.add_invoice("Varley", Entry { name: "patio", amount: 3000_00, due: today + 7 })
-  tab = open_with(books)
+  tab = open_with(varleys_books("snag", 40_00))
   expect invoice_captions(tab) == [snag, patio("7 May")]
   toggle_dispute(tab, snag)
   tab

@@ -1,8 +1,8 @@
 import test_tabs { BrowserTab, css, open_tab, role }
-import ./books { Entry }
 import ./example { example_books }
 import ./fixtures { today }
 import ./pages { fill_entry, has_changed, money_in_hand, open_with, refusal }
+import ./sample_books { entry, invoice_id }
 
 with test_tabs
 
@@ -52,9 +52,8 @@ test "a form doesn't write off an invoice that has since been paid or changed" {
 
 test "a form doesn't clear a write-off that has got worse since it was opened" {
   var books = example_books(today)
-  books.add_invoice("Tom Varley", Entry { name: "gate", amount: 90_00, due: today - 2 })
-  gate = books.customer_named("Tom Varley")?.invoices.last() else panic("it was just added")
-  books.write_off_invoice(gate.id, today)
+  books.add_invoice("Tom Varley", entry("gate", 90_00, -2))
+  books.write_off_invoice(invoice_id(books, "gate"), today)
   (first, second) = (open_with(books), open_tab("/"))
   _ = open_form(second, :customer)
   second.click("Clear the write-off")

@@ -1,9 +1,10 @@
 import test_tabs { css, open_tab, wait }
-import ./books { Books, Entry }
+import ./books { Books }
 import ./cash { Cash }
 import ./example { example_books }
 import ./fixtures { today }
 import ./pages { all_safe_headline, headline, headline_details, open_with, opening_headline }
+import ./sample_books { entry }
 
 with test_tabs
 
@@ -26,8 +27,8 @@ test "with enough money, it gives the lowest point" {
 
 test "the lowest point may be today, before any bill" {
   var books = Books()
-  books.add_invoice("Ann", Entry { name: "hedge", amount: 900_00, due: today })
-  books.add_bill(:supplier, Entry { name: "fuel", amount: 50_00, due: today + 40 })
+  books.add_invoice("Ann", entry("hedge", 900_00, 0))
+  books.add_bill(:supplier, entry("fuel", 50_00, 40))
   expect open_with(books)
     .is_visible("With every customer at their slowest, you get no lower than £0.")
 }
@@ -44,8 +45,8 @@ test "a page that's left open keeps up with the date" {
 
 test "wages that are just short even with prompt payers don't hide the late money" {
   var books = Books()
-  books.add_bill(:wages, Entry { name: "wages", amount: 1860_00, due: today + 4 })
-  books.add_invoice("Ann", Entry { name: "orchard job", amount: 1840_00, due: today - 5 })
+  books.add_bill(:wages, entry("wages", 1860_00, 4))
+  books.add_invoice("Ann", entry("orchard job", 1840_00, -5))
   tab = open_with(books)
   expect headline(tab) == "Friday’s wages would leave you £20 short, even if everyone paid on time."
   expect tab.is_visible("That counts on £1,840 that may be late, so you could be £1,860 short.")
@@ -58,16 +59,16 @@ test "it always says how short the first bill in trouble is with everyone at the
   (spending, owed, due) = (each(-50, 100), each(300, 1759, 1760), each(-40, 3, 4))
   var books = Books()
   books.set_cash(Cash { spending: spending * 100 })
-  books.add_bill(:wages, Entry { name: "wages", amount: 1860_00, due: today + 4 })
-  books.add_invoice("Ann", Entry { name: "hedge", amount: owed * 100, due: today + due })
+  books.add_bill(:wages, entry("wages", 1860_00, 4))
+  books.add_invoice("Ann", entry("hedge", owed * 100, due))
   expect open_with(books).has_text(css(".headline"), "£{(1860 - spending).with_commas()} short")
 }
 
 test "bills just past the chart are mentioned, and change no verdict" {
   var books = Books()
   books.set_cash(Cash { spending: 4000_00 })
-  books.add_bill(:supplier, Entry { name: "paving order", amount: 3450_00, due: today + 2 })
-  books.add_bill(:tax, Entry { name: "VAT", amount: 3350_00, due: today + 63 })
+  books.add_bill(:supplier, entry("paving order", 3450_00, 2))
+  books.add_bill(:tax, entry("VAT", 3350_00, 63))
   tab = open_with(books)
   expect headline(tab) == all_safe_headline and pages.paving_day(tab) == "Wed 3 Mar: Safe"
   expect headline_details(tab) == [
@@ -76,8 +77,8 @@ test "bills just past the chart are mentioned, and change no verdict" {
   ]
 
   // These are 30 and 31 May.
-  books.add_bill(:supplier, Entry { name: "skip", amount: 200_00, due: today + 90 })
-  books.add_bill(:supplier, Entry { name: "digger", amount: 9000_00, due: today + 91 })
+  books.add_bill(:supplier, entry("skip", 200_00, 90))
+  books.add_bill(:supplier, entry("digger", 9000_00, 91))
   expect headline_details(open_with(books)).last()
     == "Not counted yet: the VAT on Monday 3 May, £3,350, and 1 more."
 }
@@ -85,7 +86,7 @@ test "bills just past the chart are mentioned, and change no verdict" {
 test "a bill just past the chart is mentioned whatever her money, even if the chart is empty" {
   var books = each(Books(), example_books(today))
   books.set_cash(Cash { spending: each(0, 3900_00, 900_000_00) })
-  books.add_bill(:supplier, Entry { name: "mower", amount: 900_00, due: today + 63 })
+  books.add_bill(:supplier, entry("mower", 900_00, 63))
   expect headline_details(open_with(books)).last()
     == "Not counted yet: the mower on Monday 3 May, £900."
 }

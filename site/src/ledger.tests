@@ -1,9 +1,9 @@
 import test_tabs { BrowserTab, css, open_tab, role }
-import ./books { Books, Entry }
-import ./fixtures { today }
+import ./books { Books }
 import ./pages {
   all_safe_headline, fill_entry, headline, invoice_captions, money_in_hand, open_with, rows_of,
 }
+import ./sample_books { entry }
 
 with test_tabs
 
@@ -82,9 +82,9 @@ test "a better history settles the wages, and a deleted customer takes their inv
 
 test "a prompt deposit doesn't make a new customer's next invoice look sure" {
   var books = Books()
-  books.add_bill(:wages, Entry { name: "wages", amount: 1800_00, due: today + 18 })
-  books.add_invoice("Nair", Entry { name: "deposit", amount: 50_00, due: today })
-  books.add_invoice("Nair", Entry { name: "roof garden", amount: 5000_00, due: today + 14 })
+  books.add_bill(:wages, entry("wages", 1800_00, 18))
+  books.add_invoice("Nair", entry("deposit", 50_00, 0))
+  books.add_invoice("Nair", entry("roof garden", 5000_00, 14))
   tab = open_with(books)
   tab.click("Invoices")
   tab.click("Mark paid: deposit")

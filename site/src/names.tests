@@ -1,5 +1,6 @@
-import ./books { Books, Entry }
-import ./fixtures { Few, today }
+import ./books { Books }
+import ./fixtures { Few }
+import ./sample_books { entry }
 
 // A name is made of these, and each can be typed in several ways.
 type Piece = a | e | accented_e | apostrophe | hyphen | gap
@@ -34,7 +35,7 @@ test "she has one customer for each name, however often it's typed and in whatev
   var books = Books()
   for name in names {
     for spelling in [name_of(name), name_of(name, shift: shift)] {
-      books.add_invoice(spelling, Entry { name: "wall", amount: 1, due: today })
+      books.add_invoice(spelling, entry("wall", 1, 0))
     }
   }
 

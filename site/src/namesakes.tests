@@ -1,9 +1,9 @@
 // Customers whose names look alike, on the page.
 import json
 import test_tabs { BrowserTab, css, role }
-import ./books { Books, Entry, read_books }
-import ./fixtures { today }
+import ./books { Books, read_books }
 import ./pages { all_safe_headline, fill_entry, headline, open_with, refusal, save_promise }
+import ./sample_books { entry }
 
 with test_tabs
 
@@ -15,7 +15,7 @@ const clash = "The wages on Friday 9 April need the wall paid by Thursday 8 Apri
 
 fn pats_books() -> Books {
   var books = Books()
-  books.add_bill(:wages, Entry { name: "wages", amount: 1860_00, due: today + 39 })
+  books.add_bill(:wages, entry("wages", 1860_00, 39))
   books.add_customer(pat, "", [55, 60, 58])
   books
 }
@@ -67,7 +67,7 @@ test "a customer can't be added or renamed as a second Pat" {
 // As an earlier release could save them, with a second Pat who owes for the wall.
 fn open_with_two(second: Str, wall_due_in: Int = 0) -> BrowserTab {
   var books = pats_books()
-  books.add_invoice("Second", Entry { name: "wall", amount: 2000_00, due: today + wall_due_in })
+  books.add_invoice("Second", entry("wall", 2000_00, wall_due_in))
   open_with(read_books(json.encode(books).replace("Second", second)) else panic("they still open"))
 }
 

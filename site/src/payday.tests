@@ -3,27 +3,23 @@ import test_tabs { BrowserTab, css, open_tab }
 import ./bills { Kind }
 import ./books { Books, Entry }
 import ./cash { Cash }
-import ./fixtures { today }
 import ./pages { days_covered, open_with, paving_day, says }
+import ./sample_books { entry }
 
 with test_tabs
-
-fn entry(name: Str, pounds: Int, day: Int) -> Entry {
-  Entry { name, amount: pounds * 100, due: today + day }
-}
 
 // Friday's wages are £1,860, and Ann's £4,200 can be counted on from Thursday 11 March.
 fn open_week(spending: Int, bills: [(Kind, Entry)], tax_pot: Int = 0) -> BrowserTab {
   var books = Books()
   books.set_cash(Cash { spending: spending * 100, tax_pot: tax_pot * 100 })
   for (kind, bill) in bills { books.add_bill(kind, bill) }
-  books.add_bill(:wages, entry("wages", 1860, 4))
+  books.add_bill(:wages, entry("wages", 1860_00, 4))
   books.add_customer("Ann", "", [6, 14, 9])
-  books.add_invoice("Ann", entry("orchard job", 4200, -5))
+  books.add_invoice("Ann", entry("orchard job", 4200_00, -5))
   open_with(books)
 }
 
-fn paving_on(day: Int) -> (Kind, Entry) { (:supplier, entry("paving order", 1700, day)) }
+fn paving_on(day: Int) -> (Kind, Entry) { (:supplier, entry("paving order", 1700_00, day)) }
 
 fn puts_at_risk(bill: Str) -> Text { "The money is there, but spending it puts {bill} at risk." }
 
@@ -57,7 +53,7 @@ test "paving that comes after short wages isn't offered a move to before them" {
   expect paving_day(tab) == "Mon 1 Mar: Risky"
 }
 
-const digger = (Kind.supplier, entry("digger", 5000, 60))
+const digger = (Kind.supplier, entry("digger", 5000_00, 60))
 
 test "a far-off bill that's short anyway leaves the paving only a least risky day" {
   tab = open_week(1860, [paving_on(1), digger])
@@ -85,7 +81,7 @@ test "the offer follows a slide, and choosing another bill drops the slide" {
   expect paving_day(tab) == "Tue 2 Mar: Safe"
 }
 
-const vat = (Kind.tax, entry("VAT", 900, 1))
+const vat = (Kind.tax, entry("VAT", 900_00, 1))
 
 fn vat_day(tab: BrowserTab) -> Text? { tab.attribute("Day to pay VAT", "aria-valuetext") }
 
@@ -106,7 +102,7 @@ test "tax that takes a pound from the wages is risky, but only while it's chosen
 }
 
 test "tax that empties the pot names the later tax, and not the wages that are short anyway" {
-  tab = open_week(1800, [vat, (:tax, entry("PAYE", 4500, 21))], tax_pot: 900)
+  tab = open_week(1800, [vat, (:tax, entry("PAYE", 4500_00, 21))], tax_pot: 900)
   tab.click("VAT £900 Tue 2 Mar")
   expect vat_day(tab) == "Tue 2 Mar: Risky"
   expect says(tab) == puts_at_risk("the PAYE on Monday 22 March")

@@ -1,12 +1,13 @@
 // Recording a payment on the page.
 import test_tabs { BrowserTab, css, open_tab, role }
-import ./books { Books, Entry }
+import ./books { Books }
 import ./customers { Payment }
 import ./fixtures { today }
 import ./pages {
   has_changed, invoice_captions, money_in_hand, open_with, orchard, pay_part_of_the_orchard,
   refusal, rows_of, type_payment,
 }
+import ./sample_books { entry, invoice_id }
 
 with test_tabs
 
@@ -104,10 +105,10 @@ fn hedge(latest: Str) -> Text { "Hedge £3,000 Due 8 Mar, latest {latest}" }
 
 fn pay_part_of_the_gate() -> BrowserTab {
   var books = Books()
-  books.add_bill(:wages, Entry { name: "wages", amount: 1800_00, due: today + 23 })
+  books.add_bill(:wages, entry("wages", 1800_00, 23))
   books.add_customer("Ashby", "", [6, 14, 9])
-  books.add_invoice("Ashby", Entry { name: "gate", amount: 1000_00, due: today - 20 })
-  books.add_invoice("Ashby", Entry { name: "hedge", amount: 3000_00, due: today + 7 })
+  books.add_invoice("Ashby", entry("gate", 1000_00, -20))
+  books.add_invoice("Ashby", entry("hedge", 3000_00, 7))
   tab = open_with(books)
   tab.click("Gate £1,000 20 days overdue")
   type_payment(tab, "600", "2027-02-19")
@@ -152,9 +153,7 @@ test "a payment goes by a due date that's corrected along with it" {
 
 test "a payment doesn't change which of two like invoices comes first" {
   var books = Books()
-  for name in ["gate", "hedge"] {
-    books.add_invoice("Ashby", Entry { name, amount: 500_00, due: today })
-  }
+  for name in ["gate", "hedge"] { books.add_invoice("Ashby", entry(name, 500_00, 0)) }
 
   tab = open_with(books)
   tab.click("Gate £500 Due 1 Mar, latest 31 Mar")
@@ -184,8 +183,8 @@ test "on a small phone, a card opens the form at what they said, with Save and r
 
 test "what's left of a huge invoice fits its band and its row" {
   var books = Books()
-  books.add_invoice("Ashby", Entry { name: "orchard", amount: 9_999_999_99, due: today })
-  books.record_payment(2, Payment { amount: 1, day: today }, today)
+  books.add_invoice("Ashby", entry("orchard", 9_999_999_99, 0))
+  books.record_payment(invoice_id(books, "orchard"), Payment { amount: 1, day: today }, today)
   tab = open_with(books)
   tab.resize(each(320, 760, 1400), 800)
   expect tab.bounding_box(css(".invoice-band strong")).height < 30.0

@@ -1,11 +1,12 @@
 // Recording a customer's promise on the page.
 import test_tabs { BrowserTab, css, open_tab, wait }
-import ./books { Books, Entry }
+import ./books { Books }
 import ./fixtures { today }
 import ./pages {
   copied_to_phone, has_changed, headline_details, invoice_captions, money_in_hand, open_with,
   pay_part_of_the_orchard, refusal, save_promise, type_payment,
 }
+import ./sample_books { entry }
 
 with test_tabs
 
@@ -16,10 +17,10 @@ fn promised_hedge(day: Str) -> Text { "Hedge £1,450 Due 8 Mar, latest {day}. Pr
 
 fn open_okafors_hedge() -> BrowserTab {
   var books = Books()
-  books.add_bill(:wages, Entry { name: "wages", amount: 1400_00, due: today + 18 })
+  books.add_bill(:wages, entry("wages", 1400_00, 18))
   books.add_customer("Okafor", "", [0, 2, 0, 5])
-  books.add_invoice("Okafor", Entry { name: "hedge", amount: 1450_00, due: today + 7 })
-  books.add_invoice("Okafor", Entry { name: "bench", amount: 200_00, due: today + 7 })
+  books.add_invoice("Okafor", entry("hedge", 1450_00, 7))
+  books.add_invoice("Okafor", entry("bench", 200_00, 7))
   tab = open_with(books)
   expect tab.is_visible("Wages, Fri 19 Mar: Safe")
   tab.click(hedge)

@@ -1,24 +1,19 @@
 // A promise that covers a bill by bringing a share in time for the tax before it, on the page.
 import test_tabs { BrowserTab, css }
-import ./books { Books, Entry }
-import ./cash { Cash }
+import ./books
 import ./fixtures { today }
 import ./pages { cards, headline, not_in_yet, open_with }
+import ./sample_books { entry, invoice_id, vat_before_wages }
 
 with test_tabs
 
-// The hedge has id 4, and the wall 6.
 fn open_with_the_hedge(promised_in: Int, has_wall: Bool) -> BrowserTab {
-  var books = Books()
-  books.set_cash(Cash { spending: 300_00, tax_share: 20 })
-  books.add_bill(:tax, Entry { name: "VAT", amount: 300_00, due: today + 2 })
-  books.add_bill(:wages, Entry { name: "wages", amount: 950_00, due: today + 11 })
-  books.add_invoice("Okafor", Entry { name: "hedge", amount: 1000_00, due: today })
-  books.set_promise(4, today + promised_in, today)
+  var books = vat_before_wages(950_00, [])
+  books.set_promise(invoice_id(books, "hedge"), today + promised_in, today)
   if has_wall {
     books.add_customer("Varley", "", [5, 3, 4])
-    books.add_invoice("Varley", Entry { name: "wall", amount: 2000_00, due: today - 90 })
-    books.set_dispute(6, true)
+    books.add_invoice("Varley", entry("wall", 2000_00, -90))
+    books.set_dispute(invoice_id(books, "wall"), true)
   }
 
   tab = open_with(books)

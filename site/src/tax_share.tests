@@ -1,12 +1,13 @@
 // Putting a share of each payment by for tax, on the page.
 import test_tabs { BrowserTab, css, open_tab }
-import ./books { Books, Entry }
+import ./books { Books }
 import ./cash { Cash }
 import ./fixtures { today }
 import ./pages {
   headline, headline_details, money_in_hand, open_with, pay_part_of_the_orchard, save_share, says,
   share_field, type_payment,
 }
+import ./sample_books { entry, invoice_id, vat_before_wages }
 
 with test_tabs
 
@@ -46,8 +47,8 @@ test "a new share moves no money, and the rest of the invoice goes by it" {
 test "it's taken from a disputed invoice when she's overdrawn, but not from a correction" {
   var books = Books()
   books.set_cash(Cash { spending: -500_00, tax_share: 25 })
-  books.add_invoice("Varley", Entry { name: "wall", amount: 1000_00, due: today - 28 })
-  books.set_dispute(2, true)
+  books.add_invoice("Varley", entry("wall", 1000_00, -28))
+  books.set_dispute(invoice_id(books, "wall"), true)
   tab = open_with(books)
   tab.click("Wall £1,000 28 days overdue")
   type_payment(tab, "400", "2027-02-20")
@@ -77,9 +78,9 @@ test "nor is it if the share comes to less than half a penny" {
 
 test "wages aren't safe on money that paying would put in the pot" {
   var books = Books()
-  books.add_bill(:wages, Entry { name: "wages", amount: 1860_00, due: today + 4 })
+  books.add_bill(:wages, entry("wages", 1860_00, 4))
   books.add_customer("Okafor", "", [0, 2, 0])
-  books.add_invoice("Okafor", Entry { name: "hedge", amount: 2000_00, due: today })
+  books.add_invoice("Okafor", entry("hedge", 2000_00, 0))
   tab = open_with(books)
   expect tab.is_visible("Wages, Fri 5 Mar: Safe")
 
@@ -121,21 +122,10 @@ test "a clash asks for whole invoices, and for enough of them once the share is 
   ]
 }
 
-// The VAT is safe, but takes £200 more of the spending money if the hedge is paid after it.
-fn open_wages_after_vat(pounds: Int) -> BrowserTab {
-  var books = Books()
-  books.set_cash(Cash { spending: 300_00, tax_share: 20 })
-  books.add_bill(:tax, Entry { name: "VAT", amount: 300_00, due: today + 2 })
-  books.add_bill(:wages, Entry { name: "wages", amount: pounds * 100, due: today + 11 })
-  books.add_customer("Okafor", "", [0, 2, 5])
-  books.add_invoice("Okafor", Entry { name: "hedge", amount: 1000_00, due: today })
-  open_with(books)
-}
-
 const for_the_vat = "Ask for £1,000 by tomorrow, so that its share can go towards Wednesday’s VAT."
 
 test "wages that hang on a share coming before the VAT are a clash, and say whom to ring" {
-  tab = open_wages_after_vat(950)
+  tab = open_with(vat_before_wages(950_00, [0, 2, 5]))
   expect tab.is_visible("Wages, Fri 12 Mar: Clash")
   expect headline(tab)
     == "Next Friday’s wages need customers to pay in time for the tax before then."
@@ -148,7 +138,7 @@ test "wages that hang on a share coming before the VAT are a clash, and say whom
 }
 
 test "if they're short even so, the share is still asked for" {
-  tab = open_wages_after_vat(1100)
+  tab = open_with(vat_before_wages(1100_00, [0, 2, 5]))
   expect headline(tab)
     == "Next Friday’s wages would leave you £100 short, even if everyone paid on time."
   expect tab.count(css(".headline .link")) == 1 and tab.texts(css("#calls p")) == [for_the_vat]

@@ -1,17 +1,17 @@
 // How far Undo reaches, and what makes one step.
 import random
-import test_tabs { BrowserTab, css, open_tab }
-import ./books { Books, Entry }
+import test_tabs { BrowserTab, open_tab }
+import ./books { Books }
 import ./cash { Cash }
-import ./fixtures { today }
 import ./pages { money_in_hand, open_with, paving, paving_day }
+import ./sample_books { entry }
 
 with test_tabs
 
 fn her_own_books() -> Books {
   var books = Books()
   books.set_cash(Cash { spending: 1234_00 })
-  books.add_bill(:supplier, Entry { name: "paving order", amount: 100_00, due: today + 2 })
+  books.add_bill(:supplier, entry("paving order", 100_00, 2))
   books
 }
 

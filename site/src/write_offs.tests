@@ -1,24 +1,15 @@
 // Writing off a bad debt on the page, and what then becomes of its customer's other invoices.
 import test_tabs { BrowserTab, css, wait }
-import ./books { Books, Entry }
-import ./fixtures { today }
+import ./books { Books }
 import ./pages { copied_to_phone, invoice_captions, money_in_hand, open_with }
+import ./sample_books { entry, patio, varleys_books }
 
 with test_tabs
 
-fn varleys_books() -> Books {
-  var books = Books()
-  books.add_bill(:wages, Entry { name: "wages", amount: 1800_00, due: today + 18 })
-  books.add_customer("Varley", "", [5, 3, 4])
-  books.add_invoice("Varley", Entry { name: "pond", amount: 780_00, due: today - 60 })
-  books.add_invoice("Varley", Entry { name: "patio", amount: 3000_00, due: today + 7 })
-  books
-}
+fn with_the_pond() -> Books { varleys_books("pond", 780_00) }
 
 const pond = "Pond £780 60 days overdue"
 const mention = "A debt was written off at 60 days overdue, so the plan allows at least that long."
-
-fn patio(latest: Str) -> Text { "Patio £3,000 Due 8 Mar, latest {latest}" }
 
 fn write_off_the_pond(books: Books) -> BrowserTab {
   tab = open_with(books)
@@ -28,7 +19,7 @@ fn write_off_the_pond(books: Books) -> BrowserTab {
 }
 
 test "a write-off removes the debt, and doesn't make its customer look prompt" {
-  tab = write_off_the_pond(varleys_books())
+  tab = write_off_the_pond(with_the_pond())
   expect money_in_hand(tab) == ["£0", "£0"]
   expect invoice_captions(tab) == [patio("7 May")] and tab.is_visible("Wages, Fri 19 Mar: Clash")
   tab.click("Invoices")
@@ -38,7 +29,7 @@ test "a write-off removes the debt, and doesn't make its customer look prompt" {
 }
 
 test "Undo takes it back, and deleting the debt still forgets it" {
-  tab = write_off_the_pond(varleys_books())
+  tab = write_off_the_pond(with_the_pond())
   tab.click("Undo")
   tab.click(pond)
   tab.click("Delete")
@@ -46,15 +37,15 @@ test "Undo takes it back, and deleting the debt still forgets it" {
 }
 
 test "only an overdue invoice can be written off" {
-  var books = varleys_books()
-  books.add_invoice("Varley", Entry { name: "gate", amount: 90_00, due: today })
+  var books = with_the_pond()
+  books.add_invoice("Varley", entry("gate", 90_00, 0))
   tab = open_with(books)
   tab.click(each(patio("7 May"), "Gate £90 Due 1 Mar, latest 30 Apr", "Add an invoice"))
   expect tab.is_visible("Save") and not tab.is_visible("Write off")
 }
 
 test "it goes by the saved invoice and the day of the press, and not by what's typed" {
-  tab = open_with(varleys_books())
+  tab = open_with(with_the_pond())
   tab.click(pond)
   tab.type("Due date", "2027-02-27")
   wait(24h)
@@ -64,8 +55,8 @@ test "it goes by the saved invoice and the day of the press, and not by what's t
 }
 
 test "it outlasts a reload until it's cleared, and never has an invoice counted again" {
-  var books = varleys_books()
-  books.add_invoice("Varley", Entry { name: "fence", amount: 2000_00, due: today - 20 })
+  var books = with_the_pond()
+  books.add_invoice("Varley", entry("fence", 2000_00, -20))
   fence: Text = "Fence £2,000 20 days overdue"
   tab = write_off_the_pond(books)
   tab.reload()
@@ -83,13 +74,13 @@ test "it outlasts a reload until it's cleared, and never has an invoice counted 
 }
 
 test "it's kept in a copy" {
-  tab = write_off_the_pond(varleys_books())
+  tab = write_off_the_pond(with_the_pond())
   phone = copied_to_phone(tab)
   expect invoice_captions(phone) == [patio("7 May")]
 }
 
 test "on a small phone, an overdue invoice's form can still be saved" {
-  tab = open_with(varleys_books())
+  tab = open_with(with_the_pond())
   tab.resize(320, 568)
   tab.click(pond)
   expect not tab.overflows_horizontally(css("dialog[open]"))
