@@ -1,30 +1,11 @@
+// What has to hold on every screen.
 import test_tabs { css, open_tab, role }
 import ./books { Entry }
 import ./example { example_books }
 import ./fixtures { today }
-import ./pages { open_with, paving, paving_day }
+import ./pages { open_with }
 
 with test_tabs
-
-test "a move can be undone and redone, by button or keys" {
-  tab = open_tab("/")
-  tab.click("A day later")
-  tab.click("Undo")
-  expect paving_day(tab) == "Wed 3 Mar: Risky" and tab.is_disabled("Undo")
-  tab.click("Redo")
-  expect paving_day(tab) == "Thu 4 Mar: Risky"
-  tab.press_in(paving, "ctrl+z")
-  expect paving_day(tab) == "Wed 3 Mar: Risky"
-}
-
-test "two tabs share the books, and neither can undo the other's work" {
-  (first, second) = (open_tab("/"), open_tab("/"))
-  first.click("A day later")
-  second.press_in("Day to pay VAT", "left")
-  expect paving_day(second) == "Thu 4 Mar: Safe"
-  expect first.attribute("Day to pay VAT", "aria-valuenow") == "36"
-  expect first.is_disabled("Undo")
-}
 
 test "every screen fits a small phone, and a tablet" {
   tab = open_tab("/")

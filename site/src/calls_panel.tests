@@ -8,6 +8,27 @@ import ./sample_books { entry }
 
 with test_tabs
 
+test "the calls are listed most urgent first, and go once they aren't needed" {
+  tab = open_tab("/")
+  expect tab.texts(css(".call > *")) == [
+    "Margaret Ashby",
+    "Ask for £4,200 by Thursday, to cover Friday’s wages.",
+    "The orchard job is 5 days overdue.",
+    "07700 900142",
+    "Record what they said",
+    "Brookfield School",
+    "Ask for £5,600 by Monday 22 March, to cover the plant order on Tuesday 23 March.",
+    "The school courtyard is due Friday.",
+    "07700 900588",
+    "Record what they said",
+  ]
+  expect tab.attribute("Ring Margaret Ashby on 07700 900142", "href") == "tel:07700900142"
+
+  tab.click("Move to first safe day Wed 24 Mar")
+  expect tab.count(css(".call")) == 0
+    and tab.is_visible("Nobody. No bill is waiting on late money.")
+}
+
 fn fridays_wages() -> Books {
   var books = Books()
   books.add_bill(:wages, entry("wages", 1860_00, 4))

@@ -1,4 +1,5 @@
 // Helpers for the tests that build books. Sums are in pence, as the books have them.
+import json
 import ./books { Books, Entry }
 import ./cash { Cash }
 import ./customers { DaysLate }
@@ -42,4 +43,18 @@ pub fn vat_before_wages(wages: Amount, okafors_history: [DaysLate]) -> Books {
   books.add_customer("Okafor", "", okafors_history)
   books.add_invoice("Okafor", entry("hedge", 1000_00, 0))
   books
+}
+
+// Two suppliers' bills, as an earlier release saved them. The paving has id 1.
+pub fn saved_text(gravel_id: Int, next_id: Int) -> Text {
+  paving = `{"id":1,"name":"paving order","kind":"supplier","amount":100,"due":20880}`
+  gravel =
+    json.fill(`{"id":?,"name":"gravel","kind":"supplier","amount":90,"due":20880}`, gravel_id)
+  json.fill(`{"cash":{"spending":500},"bills":["both"],"customers":[],"next_id":?}`, next_id)
+    .replace(`"both"`, "{paving},{gravel}")
+}
+
+// Two bills share an id, or the next id is in use, or it would overflow.
+pub fn misnumbered_text() -> Text {
+  each(saved_text(1, 3), saved_text(2, 2), saved_text(2, Int.max_value()))
 }

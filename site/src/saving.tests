@@ -1,10 +1,70 @@
-// What the page says and does when the browser won't save the books.
+// Where the browser keeps the books, and what the page does when they can't be read or saved.
 import random
-import test_tabs { BrowserTab, css, open_blank_tab, open_tab, role, wait }
+import test_tabs { BrowserTab, TabStorageArea, css, open_blank_tab, open_tab, role, wait }
 import ./books { read_books }
 import ./pages { download_copy, money_in_hand, open_copy, paving_day }
+import ./sample_books { misnumbered_text, saved_text }
 
 with test_tabs
+
+// Where they're kept.
+
+// A test can't kill its browser, so this looks in the one area that outlasts that.
+test "whatever she does is saved where a killed browser can't lose it" {
+  tab = open_tab("/")
+  for presses in ["A day later", "Undo", "Redo", "Load the example, Replace"] {
+    for button in presses.split_text(", ") { tab.click(button) }
+    shown = download_copy(tab)
+    expect tab.stored(:unsent, "books") == shown
+  }
+}
+
+test "an earlier release's books are carried on, and kept current for it" {
+  tab = open_blank_tab()
+  tab.store(:local, "books", saved_text(2, 3))
+  tab.visit("/")
+  tab.click("A day later")
+  expect tab.stored(:local, "books") == tab.stored(:unsent, "books")
+
+  // A kill takes back only the save in the older place.
+  tab.store(:local, "books", saved_text(2, 3))
+  tab.reload()
+  expect tab.texts(css(".bill-band .caption"))
+    == ["Paving order £1 Thu 4 Mar, 1 day late", "Gravel £0.90 Wed 3 Mar"]
+}
+
+// Books that can't be read.
+
+test "damaged books aren't passed off as hers" {
+  tab = open_tab("/")
+  tab.store(each(:local, :unsent), "books", "[1")
+  tab.reload()
+  expect tab.is_visible("Your saved books couldn’t be read, so this is the example.")
+}
+
+test "in saved books whose ids are sound, moving one bill leaves the other" {
+  tab = open_blank_tab()
+  tab.store(:local, "books", saved_text(2, 3))
+  tab.visit("/")
+  tab.press_in("Day to pay gravel", "right")
+  expect tab.attribute("Day to pay gravel", "aria-valuetext") == "Thu 4 Mar: Safe"
+  expect paving_day(tab) == "Wed 3 Mar: Safe"
+}
+
+test "saved books aren't used if two bills share an id, or the next id is no good" {
+  tab = open_tab("/")
+  text = misnumbered_text()
+  area: TabStorageArea = each(:local, :unsent)
+  tab.store(area, "books", text)
+  tab.reload()
+  expect tab.is_visible("Your saved books couldn’t be read, so this is the example.")
+
+  // The next save doesn't destroy them.
+  tab.click("A day later")
+  expect tab.stored(area, "books.unread") == text
+}
+
+// Saves that the browser refuses.
 
 const warning =
   "Your latest changes couldn’t be saved in this browser. Download a copy to keep them."

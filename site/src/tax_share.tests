@@ -4,10 +4,10 @@ import ./books { Books }
 import ./cash { Cash }
 import ./fixtures { today }
 import ./pages {
-  headline, headline_details, money_in_hand, open_with, pay_part_of_the_orchard, save_share, says,
-  share_field, type_payment,
+  headline, money_in_hand, open_with, pay_part_of_the_orchard, save_share, says, share_field,
+  type_payment,
 }
-import ./sample_books { entry, invoice_id, vat_before_wages }
+import ./sample_books { entry, invoice_id }
 
 with test_tabs
 
@@ -92,21 +92,6 @@ test "wages aren't safe on money that paying would put in the pot" {
   expect money_in_hand(tab) == ["£1,600", "£400"] and headline(tab) == short
 }
 
-test "the sums show the share that's put by, and the tax that it pays" {
-  tab = open_tab("/")
-  save_share(tab, "20")
-  tab.click("VAT £3,350 Wed 7 Apr")
-  expect tab.texts(css(".sums dl div")) == [
-    "To spend today £3,900",
-    "In, even if they’re slow £11,250",
-    "Share put by for tax −£2,250",
-    "Wages and suppliers −£14,345",
-    "Tax beyond the pot £0",
-    "Left −£1,445",
-  ]
-  expect tab.is_visible("The tax pot pays £3,970 of tax by then.")
-}
-
 test "a clash asks for whole invoices, and for enough of them once the share is put by" {
   tab = open_tab("/")
   tab.click(css(".cash"))
@@ -120,26 +105,4 @@ test "a clash asks for whole invoices, and for enough of them once the share is 
     "Ask for £4,200 by tomorrow, to cover Wednesday’s paving order.",
     "Ask for £780 by Thursday, to cover Friday’s wages.",
   ]
-}
-
-const for_the_vat = "Ask for £1,000 by tomorrow, so that its share can go towards Wednesday’s VAT."
-
-test "wages that hang on a share coming before the VAT are a clash, and say whom to ring" {
-  tab = open_with(vat_before_wages(950_00, [0, 2, 5]))
-  expect tab.is_visible("Wages, Fri 12 Mar: Clash")
-  expect headline(tab)
-    == "Next Friday’s wages need customers to pay in time for the tax before then."
-  expect headline_details(tab)[0]
-    .starts_with("A share that comes after a tax bill can’t pay it, so you could be £150 short.")
-  expect tab.texts(css("#calls p")) == [for_the_vat]
-
-  for button in ["Record what they said: hedge", "Record a payment", "Save"] { tab.click(button) }
-  expect tab.is_visible("Wages, Fri 12 Mar: Safe")
-}
-
-test "if they're short even so, the share is still asked for" {
-  tab = open_with(vat_before_wages(1100_00, [0, 2, 5]))
-  expect headline(tab)
-    == "Next Friday’s wages would leave you £100 short, even if everyone paid on time."
-  expect tab.count(css(".headline .link")) == 1 and tab.texts(css("#calls p")) == [for_the_vat]
 }

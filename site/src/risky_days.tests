@@ -1,4 +1,4 @@
-// What the page says of the chosen bill when the wages are only just covered, or not quite.
+// When the chosen bill is Risky, since it takes a later bill's money, and which day it's offered.
 import test_tabs { BrowserTab, css, open_tab }
 import ./bills { Kind }
 import ./books { Books, Entry }

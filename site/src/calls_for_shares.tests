@@ -1,11 +1,34 @@
-// A promise that covers a bill by bringing a share in time for the tax before it, on the page.
+// Whom the page says to ring when a bill needs shares to come in time for the tax before it.
 import test_tabs { BrowserTab, css }
 import ./books
 import ./fixtures { today }
-import ./pages { cards, headline, not_in_yet, open_with }
+import ./pages { cards, headline, headline_details, not_in_yet, open_with }
 import ./sample_books { entry, invoice_id, vat_before_wages }
 
 with test_tabs
+
+const need_shares = "Next Friday’s wages need customers to pay in time for the tax before then."
+
+const for_the_vat = "Ask for £1,000 by tomorrow, so that its share can go towards Wednesday’s VAT."
+
+test "wages that hang on a share coming before the VAT are a clash, and say whom to ring" {
+  tab = open_with(vat_before_wages(950_00, [0, 2, 5]))
+  expect tab.is_visible("Wages, Fri 12 Mar: Clash")
+  expect headline(tab) == need_shares
+  expect headline_details(tab)[0]
+    .starts_with("A share that comes after a tax bill can’t pay it, so you could be £150 short.")
+  expect tab.texts(css("#calls p")) == [for_the_vat]
+
+  for button in ["Record what they said: hedge", "Record a payment", "Save"] { tab.click(button) }
+  expect tab.is_visible("Wages, Fri 12 Mar: Safe")
+}
+
+test "if they're short even so, the share is still asked for" {
+  tab = open_with(vat_before_wages(1100_00, [0, 2, 5]))
+  expect headline(tab)
+    == "Next Friday’s wages would leave you £100 short, even if everyone paid on time."
+  expect tab.count(css(".headline .link")) == 1 and tab.texts(css("#calls p")) == [for_the_vat]
+}
 
 fn open_with_the_hedge(promised_in: Int, has_wall: Bool) -> BrowserTab {
   var books = vat_before_wages(950_00, [])
@@ -23,8 +46,6 @@ fn open_with_the_hedge(promised_in: Int, has_wall: Bool) -> BrowserTab {
 }
 
 fn advice(tab: BrowserTab) -> List<Text> { tab.texts(css(".headline p span")) }
-
-const need_shares = "Next Friday’s wages need customers to pay in time for the tax before then."
 
 const could_be_short =
   "A share that comes after a tax bill can’t pay it, so you could be £950 short."
@@ -48,9 +69,5 @@ test "if it's promised too late for the VAT, the wall is still asked for" {
 test "and with no wall, its card says that it's too late" {
   tab = open_with_the_hedge(2, false)
   expect headline(tab) == need_shares and advice(tab) == [could_be_short]
-  expect cards(tab) == [
-    "Okafor",
-    "Ask for £1,000 by tomorrow, so that its share can go towards Wednesday’s VAT.",
-    "Promised by 3 Mar, which is too late.",
-  ]
+  expect cards(tab) == ["Okafor", for_the_vat, "Promised by 3 Mar, which is too late."]
 }
