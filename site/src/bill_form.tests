@@ -126,3 +126,11 @@ test "a new date that's refused for the later ones isn't saved, and the day befo
   expect vans_in_april(tab)[1..]
     == ["Van lease £5 Fri 14 May", "Van lease £5 Sat 15 May", "Van lease £5 Tue 15 Jun"]
 }
+
+test "a bill that's moved earlier says so, in its panel and in its form" {
+  tab = open_tab("/")
+  for button in ["VAT £3,350 Wed 7 Apr", "A day earlier"] { tab.click(button) }
+  expect tab.texts(css(".bill-panel header small")) == ["Tue 6 Apr, 1 day early"]
+  tab.click("Edit this bill")
+  expect tab.is_visible("You’ve moved this to Tue 6 Apr. A new due date undoes that.")
+}

@@ -1,6 +1,6 @@
 // Whom the page says to ring when a bill needs shares to come in time for the tax before it.
 import test_tabs { BrowserTab, css }
-import ./books
+import ./books { Books }
 import ./fixtures { today }
 import ./pages { cards, headline, headline_details, not_in_yet, open_with }
 import ./sample_books { entry, invoice_id, vat_before_wages }
@@ -50,12 +50,17 @@ fn advice(tab: BrowserTab) -> List<Text> { tab.texts(css(".headline p span")) }
 const could_be_short =
   "A share that comes after a tax bill can’t pay it, so you could be £950 short."
 
+const okafors_promise: List<Text> = [
+  "Promised",
+  "Okafor",
+  "£1,000 promised by 2 Mar, in time for Wednesday’s VAT.",
+]
+
 test "nobody else is rung if a promise would cover the wages by paying the VAT" {
   tab = open_with_the_hedge(1, each(true, false))
   expect headline(tab) == need_shares
   expect advice(tab) == ["{could_be_short} {not_in_yet}"]
-  expect cards(tab)
-    == ["Promised", "Okafor", "£1,000 promised by 2 Mar, in time for Wednesday’s VAT."]
+  expect cards(tab) == okafors_promise
 }
 
 test "if it's promised too late for the VAT, the wall is still asked for" {
@@ -70,4 +75,33 @@ test "and with no wall, its card says that it's too late" {
   tab = open_with_the_hedge(2, false)
   expect headline(tab) == need_shares and advice(tab) == [could_be_short]
   expect cards(tab) == ["Okafor", for_the_vat, "Promised by 3 Mar, which is too late."]
+}
+
+// The promised hedge would cover the wages to the pound. Ashby's gate isn't promised.
+fn with_the_gate() -> Books {
+  var books = vat_before_wages(1350_00, [])
+  books.set_promise(invoice_id(books, "hedge"), today + 1, today)
+  books.add_customer("Ashby", "", [0, 2, 5])
+  books.add_invoice("Ashby", entry("gate", 500_00, 0))
+  books
+}
+
+test "the VAT asks only for the promised share, if that's all that the wages need" {
+  tab = open_with(with_the_gate())
+  expect tab.attribute("Day to pay VAT", "aria-valuetext") == "Wed 3 Mar: Safe"
+  expect tab.is_visible("Wages, Fri 12 Mar: Clash")
+  expect headline(tab) == need_shares and advice(tab) == ["{could_be_short} {not_in_yet}"]
+  expect cards(tab) == okafors_promise
+}
+
+test "it asks for every share if a later bill needs that, and the headline is the same" {
+  (pence, status) = each((150_00, "Clash"), (151_00, "Short"))
+  var books = with_the_gate()
+  books.add_bill(:supplier, entry("turf", pence, 18))
+  tab = open_with(books)
+  expect tab.attribute("Day to pay turf", "aria-valuetext") == "Fri 19 Mar: {status}"
+  expect headline(tab) == need_shares and advice(tab) == ["{could_be_short} {not_in_yet}"]
+  expect cards(tab)[..2]
+    == ["Ashby", "Ask for £500 by tomorrow, so that its share can go towards Wednesday’s VAT."]
+  expect cards(tab)[2..] == okafors_promise
 }

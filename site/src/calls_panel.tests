@@ -113,6 +113,19 @@ test "a short bill whose day has passed asks for what's due today, right away" {
   expect requests(open_on_phone(books)) == ["Ask for £4,200 right away, towards today’s wages."]
 }
 
+test "money for today's bill is needed now, and for tomorrow's it's needed today" {
+  (ahead, request, deadline) = each(
+    (0, "Ask for £600 right away, to cover today’s grass.", "Needed now"),
+    (1, "Ask for £600 today, to cover tomorrow’s grass.", "Needed by 1 Mar"),
+  )
+  var books = Books()
+  books.add_bill(:supplier, entry("grass", 500_00, ahead))
+  books.add_customer("Okafor", "", [0, 2, 5])
+  books.add_invoice("Okafor", entry("The Old Rectory", 600_00, -2))
+  tab = open_with(books)
+  expect requests(tab) == [request] and tab.texts(css(".deadline")) == [deadline]
+}
+
 fn says_promised(tab: BrowserTab) -> Bool { tab.has_text(css(".headline"), not_in_yet) }
 
 const school = "Ask for £5,600 by Monday 22 March, to cover the plant order on Tuesday 23 March."

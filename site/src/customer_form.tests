@@ -1,5 +1,5 @@
 import test_tabs { open_tab, role }
-import ./pages { fill_entry, refusal }
+import ./pages { fill_entry, headline, refusal }
 
 with test_tabs
 
@@ -57,4 +57,17 @@ test "a number is dialled as it's meant, or else shown for her to dial" {
   button = "Ring Margaret Ashby on {phone}"
   expect tab.is_visible(phone)
   expect link == if tab.is_visible(button) { tab.attribute(button, "href") } else { none }
+}
+
+test "deleting a customer says how many invoices went too, and the plan does without them" {
+  tab = open_tab("/")
+  for button in ["Customers", "Edit Margaret Ashby", "Delete"] { tab.click(button) }
+  expect tab.is_visible("Deleted Margaret Ashby, with 1 unpaid invoice.")
+  tab.click("Invoices")
+  expect tab.is_visible("£18,030 owed to you")
+  tab.click("Plan")
+  expect headline(tab)
+    == "Friday’s wages would leave you £630 short, even if everyone paid on time."
+  tab.click("Close")
+  expect tab.is_visible("Choose a bill to see how it stands, or slide one along its band.")
 }

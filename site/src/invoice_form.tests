@@ -1,5 +1,5 @@
 import test_tabs { css, open_tab, role }
-import ./pages { fill_entry, headline, orchard, refusal }
+import ./pages { fill_entry, headline, money_in_hand, orchard, refusal, rows_of, type_payment }
 
 with test_tabs
 
@@ -41,4 +41,34 @@ test "an invoice that's stretched into next year doesn't read as if it were due 
   tab.click("Save")
   expect tab.texts(css(".invoice-band .caption"))[2]
     == "Orchard job £4,200 Due 24 Feb, latest 9 Mar 2028"
+}
+
+test "of several mistakes, the promise's is given first, then the amount's, then the day's" {
+  tab = open_tab("/")
+  tab.click(orchard)
+  tab.type("Promised by", "2027-02-28")
+  type_payment(tab, "5,000", "2027-03-02")
+  expect refusal(tab) == "A new promise can’t be for a day that has passed."
+  tab.click("Clear the promise")
+  expect refusal(tab) == "That payment is more than the £4,200 that’s left."
+  tab.type("Amount paid in £", "500")
+  expect refusal(tab) == "A payment can’t be dated after today."
+  expect money_in_hand(tab)[0] == "£3,900"
+}
+
+test "a payment goes to a new customer who's named along with it, and one Undo takes both back" {
+  tab = open_tab("/")
+  tab.click(orchard)
+  tab.type("Customer", "Ashby Estates")
+  for button in ["Record a payment", "Save"] { tab.click(button) }
+  margaret = "Margaret Ashby 6, 14, 9, 7, 8 Usually 8 days late, and 14 days late at worst."
+  expect money_in_hand(tab)[0] == "£8,100"
+  expect rows_of(tab, "Customers").filter(row => row.contains("Ashby")) == [
+    "{margaret} £0",
+    "Ashby Estates 5 Usually 5 days late, and 5 days late at worst. Fewer than 3 payments, so taken to be up to 30 days late. £0",
+  ]
+
+  tab.click("Undo")
+  expect money_in_hand(tab)[0] == "£3,900"
+  expect rows_of(tab, "Customers").filter(row => row.contains("Ashby")) == ["{margaret} £4,200"]
 }

@@ -1,7 +1,6 @@
 // Recording a customer's promise on the page.
 import test_tabs { BrowserTab, css, open_tab, wait }
 import ./books { Books }
-import ./fixtures { today }
 import ./pages {
   copied_to_phone, has_changed, headline_details, invoice_captions, money_in_hand, open_with,
   pay_part_of_the_orchard, refusal, save_promise, type_payment,

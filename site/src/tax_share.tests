@@ -2,7 +2,6 @@
 import test_tabs { BrowserTab, css, open_tab }
 import ./books { Books }
 import ./cash { Cash }
-import ./fixtures { today }
 import ./pages {
   headline, money_in_hand, open_with, pay_part_of_the_orchard, save_share, says, share_field,
   type_payment,

@@ -1,6 +1,6 @@
 // Undo and Redo: how far they reach, and what makes one step.
 import random
-import test_tabs { BrowserTab, open_tab }
+import test_tabs { BrowserTab, css, open_tab }
 import ./books { Books }
 import ./cash { Cash }
 import ./pages { money_in_hand, open_with, paving, paving_day }
@@ -50,6 +50,17 @@ fn hold(tab: BrowserTab, key: Str, repeats: Int) {
 
 fn days_ahead(tab: BrowserTab) -> Int {
   tab.attribute(paving, "aria-valuenow")?.to_int() else panic("a slider has a value")
+}
+
+test "a held key is one step, and a button after it is another" {
+  tab = open_tab("/")
+  tab.focus(paving)
+  hold(tab, "right", 3)
+  tab.click("A day later")
+  for (button, day) in [("Undo", "Sun 7 Mar"), ("Undo", "Wed 3 Mar"), ("Redo", "Sun 7 Mar")] {
+    tab.click(button)
+    expect tab.texts(css(".bill-panel header small"))[0].starts_with(day)
+  }
 }
 
 test "each sweep of the chart with a held key is one step" {
