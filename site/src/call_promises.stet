@@ -7,9 +7,10 @@ import ./clashes {
 import ./customers { Expected }
 import ./days { Day }
 import ./forecast { Forecast }
-import ./shortfalls {
-  arrived_before, beyond_pot, for_tax, missing, others_by, pot_behind, tax_by, to_spend,
-  with_no_share_the_pot_only_empties,
+import ./lemmas/pot { a_fuller_pot_costs_less, with_no_share_the_pot_only_empties }
+import ./reference_sums {
+  arrived_before, beyond_pot, for_tax, missing, others_by, pot_behind, shares_before, tax_by,
+  to_spend,
 }
 
 spec fn paid_before(
@@ -318,8 +319,8 @@ proof fn the_gap_adds_up(plan: Forecast, bill: Bill) {
     == others_by(plan, day) + beyond_pot(plan, day) - plan.cash.spending - arrived_before(plan, day)
 
   prove plan.others_through(day) == others_by(plan, day)
-  prove plan.put_by_before(day) == shortfalls.shares_before(plan, day)
-  prove plan.sure_before(day) == arrived_before(plan, day) + shortfalls.shares_before(plan, day)
+  prove plan.put_by_before(day) == shares_before(plan, day)
+  prove plan.sure_before(day) == arrived_before(plan, day) + shares_before(plan, day)
 }
 
 // Each invoice that wasn't counted on, and comes in time, adds to those that were.
@@ -495,7 +496,7 @@ proof fn without_a_share_the_day_before_will_do(plan: Forecast, bill: Bill) {
     would_meet(need_of(plan, bill), promised_towards(plan, bill))
   }
 
-  shortfalls.a_fuller_pot_costs_less(plan, kept, day)
+  a_fuller_pot_costs_less(plan, kept, day)
   prove promised_towards(plan, bill).sum(one => for_tax(plan, one)) == 0
   the_gap_adds_up(plan, bill)
   spec worth = plan.expected.sum(

@@ -4,8 +4,9 @@ import ./cash { Share, pot_part }
 import ./customers { Expected }
 import ./days { Day }
 import ./forecast { Forecast }
+import ./lemmas/kept_promises { promises_do_no_better_than_on_time }
 import ./money { Pence }
-import ./shortfalls { beyond_pot, for_tax, missing }
+import ./reference_sums { beyond_pot, for_tax, missing }
 
 // The bill's day is `gap` short unless all of `needed` are paid before it. Any one of `instead`
 // would do as well.
@@ -78,7 +79,7 @@ pub fn verdict(plan: Forecast, bill: Bill) -> Verdict {
   day = bill.day(plan.today)
   (need, in_doubt) = (need_of(plan, bill), plan.in_doubt(day))
   if rests_on_promised_shares(plan, bill) {
-    proof shortfalls.promises_do_no_better_than_on_time(plan, bill)
+    proof promises_do_no_better_than_on_time(plan, bill)
     return :promised_shares(need.gap)
   }
 

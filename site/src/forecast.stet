@@ -4,7 +4,7 @@ import ./cash { Cash, pot_part }
 import ./customers { Expected }
 import ./days { Day, days_just_beyond, last_planned }
 import ./money { Pence }
-import ./shortfalls { beyond_pot, for_tax, missing, pot_behind }
+import ./reference_sums { beyond_pot, for_tax, missing, pot_behind }
 
 pub data Forecast { today: Day, cash: Cash, bills: List<Bill>, expected: List<Expected> }
 

@@ -2,9 +2,8 @@
 import ./bills { Bill, with_move }
 import ./days { BookDay, Day, days_planned, last_planned }
 import ./forecast { Forecast }
-import ./shortfalls {
-  a_move_leaves_the_rest, a_short_bill_leaves_itself_shorter, missing, none_short_by, none_shorter,
-}
+import ./lemmas/moves { a_move_leaves_the_rest, a_short_bill_leaves_itself_shorter }
+import ./reference_sums { missing, none_short_by, none_shorter }
 
 pub type Outlook =
   | safe

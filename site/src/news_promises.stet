@@ -1,9 +1,9 @@
 // What recording a payment, a customer's promise or a dispute promises the owner.
 import ./books { Books }
 import ./cash { Share, pot_part }
-import ./customers { Customer, Expected, Invoice, Payment }
+import ./customers { Customer, Invoice, Payment }
 import ./days { BookDay }
-import ./write_off_promises {
+import ./lemmas/counting_on_less {
   counting_on_less_is_no_safer, counts_on_no_more, is_no_more, no_more_is_counted,
 }
 

@@ -6,7 +6,8 @@ import ./cash { Share, pot_part }
 import ./customers { Expected, Invoice }
 import ./days { BookDay }
 import ./forecast { Forecast }
-import ./shortfalls
+import ./lemmas/pot { tax_takes_no_more_than_itself }
+import ./reference_sums { missing, pot_behind }
 
 // What paying the rest of an invoice puts in the pot.
 spec fn put_by(invoice: Invoice, share: Share) -> Int { pot_part(invoice, invoice.amount, share) }
@@ -47,8 +48,8 @@ pub proof fn nothing_bounces_up_to_a_safe_bill(
     rest <= plan.cash.spending + arrived and rest + tax <= plan.cash.spending + arrived + pot
   }
 
-  prove shortfalls.missing(plan, earlier) == 0 by { prove plan.is_covered(earlier) }
-  prove tax - pot <= shortfalls.pot_behind(plan, tax_day)
+  prove missing(plan, earlier) == 0 by { prove plan.is_covered(earlier) }
+  prove tax - pot <= pot_behind(plan, tax_day)
 }
 
 // The same promise, all the way from the books. Let each customer pay no later than their slowest,
@@ -127,17 +128,9 @@ pub proof fn enough_in_hand_is_safe(plan: Forecast, bill: Bill) {
   require plan.cash.spending >= plan.bills.sum(one => one.amount)
   claim plan.is_safe(bill)
 
-  prove every one: Bill { shortfalls.missing(plan, one) == 0 } by {
+  prove every one: Bill { missing(plan, one) == 0 } by {
     tax_takes_no_more_than_itself(plan, one.day(plan.today))
   }
-}
-
-proof fn tax_takes_no_more_than_itself(plan: Forecast, day: Int) {
-  decreases max(day - plan.today + 1, 0)
-  claim shortfalls.beyond_pot(plan, day) <= shortfalls.tax_by(plan, day)
-  claim shortfalls.arrived_before(plan, day) >= 0
-
-  if day >= plan.today { tax_takes_no_more_than_itself(plan, day - 1) }
 }
 
 // A prompt deposit doesn't make the rest of a new customer's money look sure.

@@ -5,8 +5,9 @@ import ./cash { Cash, Share }
 import ./clashes { asks_for_share, need_of, verdict, would_meet }
 import ./customers { Expected, Invoice }
 import ./forecast { Forecast }
+import ./lemmas/pot { with_no_share_the_pot_only_empties }
 import ./money { Amount }
-import ./shortfalls { missing, others_by, tax_by, with_no_share_the_pot_only_empties }
+import ./reference_sums { arrived_before, missing, others_by, tax_by }
 
 spec fn with_share(books: Books, tax_share: Share) -> Books {
   var after = books
@@ -58,6 +59,6 @@ pub proof fn with_no_share_invoices_count_in_full(plan: Forecast, bill: Bill, pa
   with_no_share_the_pot_only_empties(plan, day)
   if not plan.is_covered(bill) and not (verdict(plan, bill) is :clash(_)) {
     with_no_share_the_pot_only_empties(plan.on_time(), day)
-    prove shortfalls.arrived_before(plan.on_time(), day) == sure + in_doubt
+    prove arrived_before(plan.on_time(), day) == sure + in_doubt
   }
 }

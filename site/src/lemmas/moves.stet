@@ -1,72 +1,14 @@
-// What the claims about moving a bill mean by "short", and the facts that their proofs share. The
-// sums are written afresh, so that a slip in the forecast's can't hide by being made twice.
-import ./bills { Bill }
-import ./cash { Cash, pot_part }
-import ./customers { Expected }
-import ./days { BookDay, days_planned }
-import ./forecast { Forecast }
-import ./moving { after_move, without }
-
-pub spec fn tax_by(plan: Forecast, day: Int) -> Int {
-  plan.bills.sum(b => if b.kind == :tax and b.day(plan.today) <= day { b.amount } else { 0 })
+// Lemmas on what moving a bill, or having less money, does to the other bills.
+import ../bills { Bill }
+import ../cash { Cash }
+import ../days { BookDay }
+import ../forecast { Forecast }
+import ../moving { after_move, without }
+import ../reference_sums {
+  arrived_before, beyond_pot, missing, none_short_by, none_shorter, others_by, shares_before,
+  spent_by, tax_by,
 }
-
-pub spec fn others_by(plan: Forecast, day: Int) -> Int {
-  plan.bills.sum(b => if b.kind != :tax and b.day(plan.today) <= day { b.amount } else { 0 })
-}
-
-// The two parts of an invoice, which are those that marking it paid would make.
-pub spec fn for_tax(plan: Forecast, one: Expected) -> Int {
-  pot_part(one.invoice, one.invoice.amount, plan.cash.tax_share)
-}
-
-pub spec fn to_spend(plan: Forecast, one: Expected) -> Int {
-  one.invoice.amount - for_tax(plan, one)
-}
-
-spec fn has_come(one: Expected, day: Int) -> Bool { one.latest is some(latest) and latest < day }
-
-pub spec fn arrived_before(plan: Forecast, day: Int) -> Int {
-  plan.expected.sum(one => if has_come(one, day) { to_spend(plan, one) } else { 0 })
-}
-
-pub spec fn shares_before(plan: Forecast, day: Int) -> Int {
-  plan.expected.sum(one => if has_come(one, day) { for_tax(plan, one) } else { 0 })
-}
-
-// How far the tax up to a day exceeds all that has gone into the pot.
-pub spec fn pot_behind(plan: Forecast, day: Int) -> Int {
-  tax_by(plan, day) - plan.cash.tax_pot - shares_before(plan, day)
-}
-
-// The tax that the spending money has had to pay. No later share gives that back.
-pub spec fn beyond_pot(plan: Forecast, day: Int) -> Int {
-  decreases max(day - plan.today + 1, 0)
-  claim result >= 0 and every then in plan.today..=day { result >= pot_behind(plan, then) }
-  claim result == 0 or any then in plan.today..=day { result == pot_behind(plan, then) }
-
-  if day < plan.today { 0 } else { max(beyond_pot(plan, day - 1), pot_behind(plan, day)) }
-}
-
-spec fn spent_by(plan: Forecast, day: Int) -> Int { others_by(plan, day) + beyond_pot(plan, day) }
-
-// How far short a bill's day is, with every customer at their slowest.
-pub spec fn missing(plan: Forecast, bill: Bill) -> Int {
-  day = bill.day(plan.today)
-  if bill.kind == :tax and beyond_pot(plan, day) == 0 { return 0 }
-  max(spent_by(plan, day) - plan.cash.spending - arrived_before(plan, day), 0)
-}
-
-pub spec fn none_short_by(plan: Forecast, day: Int) -> Bool {
-  every bill in plan.bills { bill.day(plan.today) > day or missing(plan, bill) == 0 }
-}
-
-// Whether no bill in the planned weeks is shorter than it would be in the other plan.
-pub spec fn none_shorter(plan: Forecast, other: Forecast) -> Bool {
-  every bill in plan.bills {
-    bill.day(plan.today) >= plan.today + days_planned or missing(plan, bill) <= missing(other, bill)
-  }
-}
+import ./pot { a_fuller_pot_costs_less, with_no_share_the_pot_only_empties }
 
 pub proof fn a_move_leaves_the_rest(plan: Forecast, id: Int, day: BookDay) {
   claim identical(without(after_move(plan, id, day), id), without(plan, id))
@@ -97,29 +39,6 @@ pub proof fn a_short_bill_leaves_itself_shorter(plan: Forecast, id: Int) {
   } by {
     with_no_share_the_pot_only_empties(plan, bill.day(plan.today))
   }
-}
-
-pub proof fn with_no_share_the_pot_only_empties(plan: Forecast, day: Int) {
-  require plan.cash.tax_share == 0
-  claim beyond_pot(plan, day) == max(tax_by(plan, day) - plan.cash.tax_pot, 0)
-}
-
-// If the pot is never further behind in one plan, no more tax takes spending money there.
-pub proof fn a_fuller_pot_costs_less(better: Forecast, worse: Forecast, day: Int) {
-  require better.today == worse.today
-  require every then in worse.today..=day { pot_behind(better, then) <= pot_behind(worse, then) }
-  claim beyond_pot(better, day) <= beyond_pot(worse, day)
-}
-
-// A promise is never taken to come before its due date, so a bill that it would cover isn't Short.
-pub proof fn promises_do_no_better_than_on_time(plan: Forecast, bill: Bill) {
-  spec day = bill.day(plan.today)
-  spec prompt = plan.on_time()
-  spec kept = plan.with_promises_kept(day)
-  claim missing(prompt, bill) <= missing(kept, bill)
-
-  prove every then in plan.today..=day { pot_behind(prompt, then) <= pot_behind(kept, then) }
-  prove arrived_before(prompt, day) >= arrived_before(kept, day)
 }
 
 pub proof fn fewer_bills_cost_less(plan: Forecast, id: Int, day: Int) {
