@@ -1,15 +1,15 @@
-// What the advice about moving a bill promises the owner.
-import ./bills { Bill }
-import ./books { Books }
-import ./cash { Cash }
-import ./days { BookDay }
-import ./forecast { Forecast }
-import ./lemmas/moves {
+// Theorems on moving a bill, and on the days that the page offers for it.
+import ../bills { Bill }
+import ../books { Books }
+import ../cash { Cash }
+import ../days { BookDay }
+import ../forecast { Forecast }
+import ../lemmas/moves {
   a_move_leaves_the_rest, fewer_bills_cost_less, less_money_hides_no_harm,
   putting_trouble_off_harms_none,
 }
-import ./moving { after_move, choices, outlook, without }
-import ./reference_sums { missing, none_shorter, others_by, tax_by }
+import ../moving { after_move, choices, outlook, without }
+import ../reference_sums { missing, none_shorter, others_by, tax_by }
 
 // A moved bill is in the sums from the day that it was moved to, in full, and not before.
 pub proof fn a_moved_bill_counts_from_its_new_day(

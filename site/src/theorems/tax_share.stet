@@ -1,19 +1,13 @@
-// What the share for tax promises the owner.
-import ./bills { Bill }
-import ./books { Books }
-import ./cash { Cash, Share }
-import ./clashes { asks_for_share, need_of, verdict, would_meet }
-import ./customers { Expected, Invoice }
-import ./forecast { Forecast }
-import ./lemmas/pot { with_no_share_the_pot_only_empties }
-import ./money { Amount }
-import ./reference_sums { arrived_before, missing, others_by, tax_by }
-
-spec fn with_share(books: Books, tax_share: Share) -> Books {
-  var after = books
-  after.set_cash(Cash { ..books.cash, tax_share })
-  after
-}
+// Theorems on the share of each payment that is put by for tax.
+import ../bills { Bill }
+import ../books { Books }
+import ../cash { Cash, Share }
+import ../clashes { asks_for_share, need_of, verdict, would_meet }
+import ../customers { Expected, Invoice }
+import ../forecast { Forecast }
+import ../lemmas/pot { with_no_share_the_pot_only_empties }
+import ../money { Amount }
+import ../reference_sums { arrived_before, missing, others_by, tax_by }
 
 pub proof fn a_new_share_moves_no_money(books: Books, share: Share) {
   spec after = with_share(books, share)
@@ -27,8 +21,6 @@ pub proof fn with_no_share_a_payment_is_all_hers(cash: Cash, invoice: Invoice, a
     after.spending == cash.spending + amount and after.tax_pot == cash.tax_pot
   }
 }
-
-spec fn worth(expected: [Expected]) -> Int { expected.sum(one => one.invoice.amount) }
 
 // These are the sums that the page did before there was a share.
 pub proof fn with_no_share_invoices_count_in_full(plan: Forecast, bill: Bill, paid: [Expected]) {
@@ -62,3 +54,13 @@ pub proof fn with_no_share_invoices_count_in_full(plan: Forecast, bill: Bill, pa
     prove arrived_before(plan.on_time(), day) == sure + in_doubt
   }
 }
+
+// What the words above mean.
+
+spec fn with_share(books: Books, tax_share: Share) -> Books {
+  var after = books
+  after.set_cash(Cash { ..books.cash, tax_share })
+  after
+}
+
+spec fn worth(expected: [Expected]) -> Int { expected.sum(one => one.invoice.amount) }

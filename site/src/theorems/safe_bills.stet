@@ -1,16 +1,13 @@
-// What "safe" promises the owner, in her terms. The sums here are written afresh and not shared
-// with the forecast, so that a slip there can't hide by being made twice.
-import ./bills { Bill }
-import ./books { Books }
-import ./cash { Share, pot_part }
-import ./customers { Expected, Invoice }
-import ./days { BookDay }
-import ./forecast { Forecast }
-import ./lemmas/pot { tax_takes_no_more_than_itself }
-import ./reference_sums { missing, pot_behind }
-
-// What paying the rest of an invoice puts in the pot.
-spec fn put_by(invoice: Invoice, share: Share) -> Int { pot_part(invoice, invoice.amount, share) }
+// Theorems on what it means to the owner that a bill is Safe. The sums here are written afresh and
+// not shared with the forecast, so that a slip there can't hide by being made twice.
+import ../bills { Bill }
+import ../books { Books }
+import ../cash { Share, pot_part }
+import ../customers { Expected, Invoice }
+import ../days { BookDay }
+import ../forecast { Forecast }
+import ../lemmas/pot { tax_takes_no_more_than_itself }
+import ../reference_sums { missing, pot_behind }
 
 // Let each invoice arrive on any day up to its latest, or whenever it likes if it has none. Then a
 // safe bill doesn't bounce, nor does any before it, and only tax is ever met from the tax pot. That
@@ -52,7 +49,7 @@ pub proof fn nothing_bounces_up_to_a_safe_bill(
   prove tax - pot <= pot_behind(plan, tax_day)
 }
 
-// The same promise, all the way from the books. Let each customer pay no later than their slowest,
+// The same, all the way from the books. Let each customer pay no later than their slowest,
 // or than a later day that they've promised, or never pay an invoice that's in dispute or already
 // later than their record.
 pub proof fn the_books_can_meet_a_safe_bill(
@@ -133,19 +130,7 @@ pub proof fn enough_in_hand_is_safe(plan: Forecast, bill: Bill) {
   }
 }
 
-// A prompt deposit doesn't make the rest of a new customer's money look sure.
-pub proof fn one_payment_is_no_habit(books: Books, today: BookDay, one: Expected, day: Int) {
-  require books.is_topped_up(today) and books.forecast(today).expected.has(one)
-  require any customer in books.customers {
-    customer.invoices.has(one.invoice) and customer.history.size < 3
-  }
+// What the words above mean.
 
-  claim if one.is_sure_before(day) { day > one.invoice.due + 30 }
-
-  // Nobody else owes it, so it's by their habits that it's stretched.
-  prove every customer in books.customers {
-    if customer.invoices.has(one.invoice) { customer.history.size < 3 }
-  }
-
-  prove any customer in books.customers { customer.accounts_for(one, today) }
-}
+// What paying the rest of an invoice puts in the pot.
+spec fn put_by(invoice: Invoice, share: Share) -> Int { pot_part(invoice, invoice.amount, share) }

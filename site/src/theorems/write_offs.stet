@@ -1,15 +1,9 @@
-// What writing off a debt promises the owner.
-import ./books { Books }
-import ./customers { Customer, Expected }
-import ./days { BookDay }
-import ./lemmas/counting_on_less {
+// The theorem on writing off a debt.
+import ../books { Books }
+import ../customers { Customer, Expected }
+import ../days { BookDay }
+import ../lemmas/counting_on_less {
   counting_on_less_is_no_safer, counts_on_no_more, is_no_more, no_more_is_counted,
-}
-
-spec fn after_write_off(books: Books, id: Int, today: BookDay) -> Books {
-  var after = books
-  after.write_off_invoice(id, today)
-  after
 }
 
 // Giving up on a debt never makes things look better.
@@ -51,18 +45,31 @@ pub proof fn a_write_off_never_reassures(books: Books, id: Int, today: BookDay) 
   counting_on_less_is_no_safer(was, now)
 }
 
-spec fn none_sooner(before: [Expected], after: [Expected]) -> Bool {
-  every one in after {
-    any same in before { same.invoice == one.invoice and same.latest == one.latest }
+// What the words above mean.
+
+spec fn after_write_off(books: Books, id: Int, today: BookDay) -> Books {
+  var after = books
+  after.write_off_invoice(id, today)
+  after
+}
+
+// Lemmas that only this theorem needs.
+
+proof fn a_write_off_makes_nobody_prompter(books: Books, id: Int, today: BookDay) {
+  spec after = after_write_off(books, id, today).customers
+
+  require every customer in books.customers { customer.expected(today) returns _ }
+  require every customer in after { customer.expected(today) returns _ }
+
+  claim nobody_prompter(books.customers, after, today)
+
+  prove every i, was in books.customers {
+    every at, invoice in was.invoices {
+      if invoice.id == id and invoice.due < today { is_no_prompter(was, after[i], today) }
+    }
+  } by {
+    the_debtor_is_no_prompter(was, after[i], at, today)
   }
-}
-
-spec fn is_no_prompter(was: Customer, now: Customer, today: BookDay) -> Bool {
-  none_sooner(was.expected(today), now.expected(today)) and counts_on_no_more(was, now, today)
-}
-
-spec fn nobody_prompter(before: [Customer], after: [Customer], today: BookDay) -> Bool {
-  after.size == before.size and every i, was in before { is_no_prompter(was, after[i], today) }
 }
 
 // The write-off stretches their other invoices just as far as the debt did, if it did at all.
@@ -86,27 +93,24 @@ proof fn the_debtor_is_no_prompter(was: Customer, now: Customer, at: Int, today:
   prove counts_on_no_more(was, now, today)
 }
 
-proof fn a_write_off_makes_nobody_prompter(books: Books, id: Int, today: BookDay) {
-  spec after = after_write_off(books, id, today).customers
-
-  require every customer in books.customers { customer.expected(today) returns _ }
-  require every customer in after { customer.expected(today) returns _ }
-
-  claim nobody_prompter(books.customers, after, today)
-
-  prove every i, was in books.customers {
-    every at, invoice in was.invoices {
-      if invoice.id == id and invoice.due < today { is_no_prompter(was, after[i], today) }
-    }
-  } by {
-    the_debtor_is_no_prompter(was, after[i], at, today)
-  }
-}
-
 proof fn nothing_is_counted_sooner(before: [Customer], after: [Customer], today: BookDay) {
   require nobody_prompter(before, after, today)
   claim none_sooner(
     before.flat_map(customer => customer.expected(today)),
     after.flat_map(customer => customer.expected(today)),
   )
+}
+
+spec fn nobody_prompter(before: [Customer], after: [Customer], today: BookDay) -> Bool {
+  after.size == before.size and every i, was in before { is_no_prompter(was, after[i], today) }
+}
+
+spec fn is_no_prompter(was: Customer, now: Customer, today: BookDay) -> Bool {
+  none_sooner(was.expected(today), now.expected(today)) and counts_on_no_more(was, now, today)
+}
+
+spec fn none_sooner(before: [Expected], after: [Expected]) -> Bool {
+  every one in after {
+    any same in before { same.invoice == one.invoice and same.latest == one.latest }
+  }
 }

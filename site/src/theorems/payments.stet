@@ -1,11 +1,8 @@
-// What recording a payment, a customer's promise or a dispute promises the owner.
-import ./books { Books }
-import ./cash { Share, pot_part }
-import ./customers { Customer, Invoice, Payment }
-import ./days { BookDay }
-import ./lemmas/counting_on_less {
-  counting_on_less_is_no_safer, counts_on_no_more, is_no_more, no_more_is_counted,
-}
+// The theorem on paying an invoice in parts.
+import ../books { Books }
+import ../cash { Share, pot_part }
+import ../customers { Customer, Invoice, Payment }
+import ../days { BookDay }
 
 // How she enters the parts makes no difference. They may be any, and in any order.
 pub proof fn parts_are_as_good_as_the_whole(
@@ -28,6 +25,8 @@ pub proof fn parts_are_as_good_as_the_whole(
     }
   }
 }
+
+// What the words above mean.
 
 // Records payments that add up to what's left of an invoice, one after another. `last` is the
 // latest of their days, or else the day of a later one that it has already.
@@ -76,12 +75,6 @@ fn cleared_by(
   after
 }
 
-proof fn shares_add_up(invoice: Invoice, rest: Invoice, part: Payment, share: Share) {
-  require rest.amount == invoice.amount - part.amount and rest.payments == invoice.payments + [part]
-  claim pot_part(invoice, part.amount, share) + pot_part(rest, rest.amount, share)
-    == pot_part(invoice, invoice.amount, share)
-}
-
 spec fn has_cleared(was: Customer, now: Customer, at: Int, last: BookDay) -> Bool {
   invoice = was.invoices[at]
   now == Customer { ..was, invoices: now.invoices, history: now.history }
@@ -90,59 +83,10 @@ spec fn has_cleared(was: Customer, now: Customer, at: Int, last: BookDay) -> Boo
       == if invoice.is_disputed { was.history } else { was.history + [invoice.days_late(last)] }
 }
 
-spec fn without_promise(books: Books, id: Int, today: BookDay) -> Books {
-  var after = books
-  after.set_promise(id, none, today) catch _ {}
-  after
-}
+// A lemma that only this theorem needs.
 
-// A promise isn't money, whenever it was made and whatever its day.
-pub proof fn a_promise_never_reassures(books: Books, id: Int, today: BookDay) {
-  spec (promised, plain) = (books.customers, without_promise(books, id, today).customers)
-
-  // Both forecasts can be made.
-  require books.is_topped_up(today)
-  require every customer in promised { customer.expected(today) returns _ }
-  require every customer in plain { customer.expected(today) returns _ }
-
-  spec with_it = books.forecast(today)
-  spec without_it = without_promise(books, id, today).forecast(today)
-
-  claim every bill in with_it.bills {
-    if with_it.is_safe(bill) { without_it.is_safe(bill) }
-  }
-
-  prove every i, customer in promised { counts_on_no_more(plain[i], customer, today) } by {
-    promises_only_put_money_off(plain[i], customer, today)
-  }
-
-  prove every day: Int {
-    is_no_more(with_it.expected, without_it.expected, day, books.cash.tax_share)
-  } by {
-    no_more_is_counted(plain, promised, today, day, books.cash.tax_share)
-  }
-
-  counting_on_less_is_no_safer(without_it, with_it)
-}
-
-proof fn promises_only_put_money_off(plain: Customer, promised: Customer, today: BookDay) {
-  require plain.expected(today) returns _ and promised.expected(today) returns _
-  require plain.history == promised.history and plain.written_off == promised.written_off
-  require plain.invoices.size == promised.invoices.size
-  require every at, invoice in promised.invoices {
-    plain.invoices[at] == invoice or plain.invoices[at] == Invoice { ..invoice, promised: none }
-  }
-
-  claim counts_on_no_more(plain, promised, today)
-
-  prove plain.slowest_on_record() == promised.slowest_on_record()
-  prove plain.slowest(today) == promised.slowest(today)
-}
-
-// Not even if it's been promised, or isn't due yet.
-pub proof fn a_disputed_invoice_is_never_counted_on(books: Books, today: BookDay, day: Int) {
-  require books.is_topped_up(today)
-  claim every one in books.forecast(today).expected {
-    not (one.invoice.is_disputed and one.is_sure_before(day))
-  }
+proof fn shares_add_up(invoice: Invoice, rest: Invoice, part: Payment, share: Share) {
+  require rest.amount == invoice.amount - part.amount and rest.payments == invoice.payments + [part]
+  claim pot_part(invoice, part.amount, share) + pot_part(rest, rest.amount, share)
+    == pot_part(invoice, invoice.amount, share)
 }
