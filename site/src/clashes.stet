@@ -4,7 +4,7 @@ import ./cash { Share, pot_part }
 import ./customers { Expected }
 import ./days { Day }
 import ./forecast { Forecast }
-import ./lemmas/promises { promises_do_no_better_than_on_time }
+import ./lemmas/sums { promises_do_no_better_than_on_time }
 import ./money { Pence }
 import ./reference_sums { beyond_pot, for_tax, missing }
 

@@ -5,7 +5,7 @@ import ../customers { Customer, Expected, Invoice }
 import ../days { BookDay }
 import ../forecast { Forecast }
 import ../reference_sums { arrived_before, missing, shares_before }
-import ./pot { a_fuller_pot_costs_less }
+import ./sums { a_fuller_pot_costs_less }
 
 spec fn counted(expected: [Expected], day: Int, share: Share, is_for_tax: Bool) -> Int {
   expected.sum(one => if one.is_sure_before(day) {

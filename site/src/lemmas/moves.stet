@@ -8,7 +8,7 @@ import ../reference_sums {
   arrived_before, beyond_pot, missing, none_short_by, none_shorter, others_by, shares_before,
   spent_by, tax_by,
 }
-import ./pot { a_fuller_pot_costs_less, with_no_share_the_pot_only_empties }
+import ./sums { a_fuller_pot_costs_less, with_no_share_the_pot_only_empties }
 
 pub proof fn a_move_leaves_the_rest(plan: Forecast, id: Int, day: BookDay) {
   claim identical(without(after_move(plan, id, day), id), without(plan, id))

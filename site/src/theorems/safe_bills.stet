@@ -6,7 +6,7 @@ import ../cash { Share, pot_part }
 import ../customers { Expected, Invoice }
 import ../days { BookDay }
 import ../forecast { Forecast }
-import ../lemmas/pot { tax_takes_no_more_than_itself }
+import ../lemmas/sums { tax_takes_no_more_than_itself }
 import ../reference_sums { missing, pot_behind }
 
 // Let each invoice arrive on any day up to its latest, or whenever it likes if it has none. Then a

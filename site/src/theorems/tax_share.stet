@@ -5,7 +5,7 @@ import ../cash { Cash, Share }
 import ../clashes { asks_for_share, need_of, verdict, would_meet }
 import ../customers { Expected, Invoice }
 import ../forecast { Forecast }
-import ../lemmas/pot { with_no_share_the_pot_only_empties }
+import ../lemmas/sums { with_no_share_the_pot_only_empties }
 import ../money { Amount }
 import ../reference_sums { arrived_before, missing, others_by, tax_by }
 

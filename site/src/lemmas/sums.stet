@@ -1,6 +1,7 @@
-// Lemmas on how much tax the pot leaves for the spending money to pay.
+// Basic facts about the reference sums, most of them on how much tax the pot leaves unpaid.
+import ../bills { Bill }
 import ../forecast { Forecast }
-import ../reference_sums { arrived_before, beyond_pot, pot_behind, tax_by }
+import ../reference_sums { arrived_before, beyond_pot, missing, pot_behind, tax_by }
 
 pub proof fn with_no_share_the_pot_only_empties(plan: Forecast, day: Int) {
   require plan.cash.tax_share == 0
@@ -20,4 +21,15 @@ pub proof fn tax_takes_no_more_than_itself(plan: Forecast, day: Int) {
   claim arrived_before(plan, day) >= 0
 
   if day >= plan.today { tax_takes_no_more_than_itself(plan, day - 1) }
+}
+
+// A promise is never taken to come before its due date, so a bill that it would cover isn't Short.
+pub proof fn promises_do_no_better_than_on_time(plan: Forecast, bill: Bill) {
+  spec day = bill.day(plan.today)
+  spec prompt = plan.on_time()
+  spec kept = plan.with_promises_kept(day)
+  claim missing(prompt, bill) <= missing(kept, bill)
+
+  prove every then in plan.today..=day { pot_behind(prompt, then) <= pot_behind(kept, then) }
+  prove arrived_before(prompt, day) >= arrived_before(kept, day)
 }
