@@ -3,7 +3,6 @@ import icons { Icon }
 import page
 import ./band { Band, Caption, Stretch }
 import ./bills { Bill }
-import ./clashes { verdict }
 import ./days { days_planned, last_planned, weekday_date }
 import ./layout { middle_of, runs }
 import ./marks { Mark, Status, status_of }
@@ -11,6 +10,7 @@ import ./money { pounds }
 import ./moving { Choices, Outlook }
 import ./sliding { day_after_key }
 import ./state
+import ./verdicts { verdict }
 import ./wording { capitalised, timing }
 
 pub view BillBand(bills: [Bill]) {

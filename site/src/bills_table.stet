@@ -2,12 +2,12 @@
 import fields
 import extra/data_table { column }
 import ./bills { Bill }
-import ./clashes { verdict }
 import ./days { Day, last_planned, short_date }
 import ./ledger { Ledger, PaidButton, RowButtons }
 import ./marks { StatusLabel, status_of }
 import ./money { pounds }
 import ./state
+import ./verdicts { verdict }
 import ./wording { capitalised, timing }
 
 data Row { bill: Bill, day: Day }

@@ -1,6 +1,6 @@
 // Whom to ring, and what to ask for.
 import icons { Icon }
-import ./clashes { Call }
+import ./calls { Call }
 import ./editor { AddButton }
 import ./state
 import ./wording { call_sentences, standing }

@@ -1,4 +1,4 @@
-import ./clashes { calls }
+import ./calls { calls }
 import ./fixtures { today }
 import ./moving { choices }
 import ./sample_books { bill_id }

@@ -65,3 +65,11 @@ pub fn Sketch.plan(self, tax_share: Share = 0) -> Forecast {
     tax_share: tax_share,
   )
 }
+
+pub fn jobs(expected: [Expected]) -> List<Text> { expected.map(one => one.invoice.job) }
+
+// The orchard's share is £200, and pays the VAT only if it comes before it.
+pub fn wages_after_vat(pounds: Int) -> Forecast {
+  bills = [bill("VAT", :tax, 300, 2), bill("wages", :wages, pounds, 8)]
+  plan_of(300, bills, expected: [owed("orchard", 1000, 0, 5)], tax_share: 20)
+}

@@ -2,10 +2,11 @@
 import icons { Icon }
 import page
 import ./bills { Bill }
-import ./clashes { asked_towards, needs_prompt_shares, verdict }
+import ./calls { asked_towards, needs_prompt_shares }
 import ./days { last_planned, spoken }
 import ./money { pounds }
 import ./state
+import ./verdicts { verdict }
 import ./wording {
   clash_detail, late_shares_detail, not_counted_yet, promised_shares_detail, short_advice,
   short_detail, verdict_sentence,

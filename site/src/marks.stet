@@ -1,6 +1,6 @@
 // How each verdict looks. They differ in shape as well as colour, since glare washes colour out.
 import icons { Icon }
-import ./clashes { Verdict }
+import ./verdicts { Verdict }
 
 pub table Status | label: Str {
   safe           | "Safe"

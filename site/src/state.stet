@@ -5,7 +5,7 @@ import storage
 import extra/undo
 import ./bills { Bill, Kind }
 import ./books { Books, Entry, read_books }
-import ./clashes
+import ./calls
 import ./days { BookDay, days_planned }
 import ./example { example_books }
 import ./moving { after_move, first_left_shorter }
@@ -72,7 +72,7 @@ pub live squeezed: Bill? = if @picked is some(bill)
   none
 }
 
-pub live calls = clashes.promised_last(clashes.calls(@plan), @today)
+pub live calls = calls.promised_last(calls.calls(@plan), @today)
 pub live spare_each_day = List.filled_by(days_planned, ahead => @plan.spare(@today + ahead))
 
 // Saves a change, as one step for Undo. If it fails, none of it is saved.

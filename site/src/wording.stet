@@ -1,11 +1,12 @@
 // The sentences in which the page says what it has found.
 import unicode
 import ./bills { Bill }
-import ./clashes { Call, Clash, asks_for_enough, verdict }
+import ./calls { Call, asks_for_enough }
 import ./customers { Customer, Expected, Invoice, assumed_days_late, payments_for_a_habit }
 import ./days { Day, clear_date, near_name, short_date, spoken }
 import ./forecast { Forecast }
 import ./money { Pence, pounds }
+import ./verdicts { Clash, verdict }
 
 pub fn capitalised(text: Str) -> Text {
   for first in text.chars { return unicode.upper("{first}") + text["{first}".size..] }

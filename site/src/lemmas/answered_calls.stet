@@ -1,11 +1,10 @@
 // Lemmas for the theorem on calls: what a bill asks for does as much for it as prompt payers would.
 import ../bills { Bill }
-import ../clashes {
-  asked_by, asks_for_share, calls, needs_prompt_shares, rests_on_promised_shares, verdict,
-}
+import ../calls { asked_by, asks_for_share, calls, needs_prompt_shares }
 import ../customers { Expected }
 import ../forecast { Forecast }
 import ../reference_sums { beyond_pot, for_tax, tax_by, to_spend }
+import ../verdicts { rests_on_promised_shares, verdict }
 import ../what_if_sums {
   as_promised, beyond_pot_if, is_never_later, missing_if, paid_before, pot_behind_if,
 }

@@ -1,8 +1,8 @@
 // Lemmas on what a bill gains from invoices that come sooner than they're counted on.
 import ../bills { Bill }
-import ../clashes { need_of, would_meet }
 import ../customers { Expected }
 import ../forecast { Forecast }
+import ../picking { need_of, would_meet }
 import ../reference_sums {
   arrived_before, beyond_pot, for_tax, others_by, pot_behind, shares_before, to_spend,
 }

@@ -1,12 +1,13 @@
 // Lemmas on what a customer's promise does to the plan, and what would come of keeping it.
 import ../bills { Bill }
-import ../clashes { need_of, promised_towards, would_meet }
 import ../customers { Customer, Expected, Invoice }
 import ../days { BookDay, Day }
 import ../forecast { Forecast }
+import ../picking { need_of, would_meet }
 import ../reference_sums {
   arrived_before, beyond_pot, for_tax, missing, others_by, pot_behind, to_spend,
 }
+import ../verdicts { promised_towards }
 import ../what_if_sums { as_promised, beyond_pot_if, missing_if, paid_before, pot_behind_if }
 import ./counting_on_less { counts_on_no_more }
 import ./early_money { the_gap_adds_up }

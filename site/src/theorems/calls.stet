@@ -1,8 +1,9 @@
 // The theorem on whom to ring. Two more, on those who have promised, are in promises.stet.
 import ../bills { Bill }
-import ../clashes { calls, verdict }
+import ../calls { calls }
 import ../forecast { Forecast }
 import ../lemmas/answered_calls { a_bill_asks_for_all_that_it_needs, serves, tax_asks_on_behalf_of }
+import ../verdicts { verdict }
 import ../what_if_sums { missing_if }
 
 // Let everyone who's listed pay by the day asked, and the rest be at their slowest. Then no bill in

@@ -1,10 +1,7 @@
 // Theorems on a customer's promise to pay by a given day.
 import ../bills { Bill }
 import ../books { Books }
-import ../clashes {
-  Call, asked_by, calls, is_called_for, need_of, needs_prompt_shares, promised_towards,
-  rests_on_promised_shares, verdict, would_meet,
-}
+import ../calls { Call, asked_by, calls, is_called_for, needs_prompt_shares }
 import ../days { BookDay }
 import ../forecast { Forecast }
 import ../lemmas/counting_on_less {
@@ -15,7 +12,9 @@ import ../lemmas/promises {
   more_invoices_do_no_worse, promises_only_put_money_off, the_kept_plan_is_as_promised,
   without_a_share_the_day_before_will_do,
 }
+import ../picking { need_of, would_meet }
 import ../reference_sums { for_tax, missing }
+import ../verdicts { promised_towards, rests_on_promised_shares, verdict }
 import ../what_if_sums { as_promised, missing_if }
 
 // A promise isn't money, whenever it was made and whatever its day.

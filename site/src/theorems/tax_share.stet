@@ -1,13 +1,15 @@
 // Theorems on the share of each payment that is put by for tax.
 import ../bills { Bill }
 import ../books { Books }
+import ../calls { asks_for_share }
 import ../cash { Cash, Share }
-import ../clashes { asks_for_share, need_of, verdict, would_meet }
 import ../customers { Expected, Invoice }
 import ../forecast { Forecast }
 import ../lemmas/sums { with_no_share_the_pot_only_empties }
 import ../money { Amount }
+import ../picking { need_of, would_meet }
 import ../reference_sums { arrived_before, missing, others_by, tax_by }
+import ../verdicts { verdict }
 
 pub proof fn a_new_share_moves_no_money(books: Books, share: Share) {
   spec after = with_share(books, share)
