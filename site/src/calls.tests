@@ -59,7 +59,7 @@ test "if everyone who's rung pays by the day asked, no clash is left" (
   share: Share,
 ) {
   plan = once_answered(sketch.plan(tax_share: each(0, share)))
-  expect plan.bills.all(one => verdict(plan, one) is not :clash(_) | :late_shares(_))
+  expect plan.bills.all(one => verdict(plan, one) is not :clash(_, _))
 }
 
 test "nor is any bill then shorter than if everyone had paid on time" (
@@ -79,7 +79,7 @@ test "promises don't stop the calls from settling every clash" (sketch: Sketch, 
   }
 
   plan = once_answered(promised)
-  expect plan.bills.all(one => verdict(plan, one) is not :clash(_))
+  expect plan.bills.all(one => verdict(plan, one) is not :clash(_, _))
 }
 
 // Tax and then one more bill, for which a promise and its share are often just enough.

@@ -2,15 +2,12 @@
 import icons { Icon }
 import page
 import ./bills { Bill }
-import ./calls { asked_towards, needs_prompt_shares }
+import ./calls { request }
 import ./days { last_planned, spoken }
 import ./money { pounds }
 import ./state
 import ./verdicts { verdict }
-import ./wording {
-  clash_detail, late_shares_detail, not_counted_yet, promised_shares_detail, short_advice,
-  short_detail, verdict_sentence,
-}
+import ./wording { clash_detail, not_counted_yet, short_advice, short_detail, verdict_sentence }
 
 pub view Headline() {
   live bills = state.plan.planned_bills()
@@ -52,25 +49,21 @@ pub view Headline() {
 view Trouble(bill: Bill) {
   <h2>{verdict_sentence(state.plan, bill)}</h2>
   match verdict(state.plan, bill) {
-    :clash(clash) => <Advice sentence={clash_detail(clash, bill, state.today)} has_calls={true}/>
-    :late_shares(gap) => <Advice sentence={late_shares_detail(gap)} has_calls={true}/>
-    :promised_shares(gap) => <Advice sentence={promised_shares_detail(gap)} has_calls={true}/>
-    else => {
-      if short_detail(state.plan, bill) is some(detail) { <p>{detail}</p> }
-      <Advice
-        sentence={short_advice(state.plan, bill)}
-        has_calls={
-          not asked_towards(state.plan, bill).is_empty() or needs_prompt_shares(state.plan, bill)
-        }
-      />
+    :clash(gap, remedy) => {
+      <Advice sentence={clash_detail(gap, remedy, bill, state.today)} bill={bill}/>
     }
+    :short(_) => {
+      if short_detail(state.plan, bill) is some(detail) { <p>{detail}</p> }
+      <Advice sentence={short_advice(state.plan, bill)} bill={bill}/>
+    }
+    :safe | :waiting => {}  // These are covered, so they're never the trouble.
   }
 }
 
-view Advice(sentence: Str, has_calls: Bool) {
+view Advice(sentence: Str, bill: Bill) {
   <p>
     <span>{sentence}</span> " "
-    if has_calls {
+    if not request(state.plan, bill).is_empty() {
       <button class="link" on.click={Window.scroll_to("calls")}>"See whom to ring"</button>
     }
   </p>

@@ -11,12 +11,10 @@ pub table Status | label: Str {
 }
 
 pub table status_of(verdict: Verdict) -> Status {
-  :safe               => :safe
-  :waiting            => :waiting
-  :clash(_)           => :clash
-  :late_shares(_)     => :clash
-  :promised_shares(_) => :clash
-  :short(_)           => :short
+  :safe        => :safe
+  :waiting     => :waiting
+  :clash(_, _) => :clash
+  :short(_)    => :short
 }
 
 pub view Mark(status: Status) {

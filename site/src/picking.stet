@@ -5,7 +5,9 @@ import ./customers { Expected }
 import ./days { Day }
 import ./forecast { Forecast }
 import ./money { Pence }
-import ./verdicts { Clash }
+
+// All of `needed` would cover the bill together. Any one of `instead` would do as well.
+pub data Pick { needed: List<Expected>, instead: List<Expected> }
 
 // What a bill needs of invoices that are paid just before its day. Their shares can only go on the
 // `tax` that the pot can't pay that day. For a tax bill that's enough, unless the pot ran out
@@ -65,16 +67,13 @@ pub fn is_hopeful(one: Expected, day: Day, today: Day) -> Bool {
 }
 
 // If one invoice is enough, it's fairest to ask for the one that has been due longest.
-pub fn close_gap(need: Need, in_doubt: [Expected]) -> Clash {
+pub fn close_gap(need: Need, in_doubt: [Expected]) -> Pick {
   claim is_drawn_from(result.needed, in_doubt)
-  claim every one in result.instead { in_doubt.has(one) }
+  claim every one in result.instead { in_doubt.has(one) and would_meet(need, [one]) }
 
   enough = in_doubt.filter(one => need.is_met_by([one])).sorted_by(one => one.invoice.due)
-  if enough.is_empty() {
-    return Clash { gap: need.gap, needed: fewest(need, in_doubt), instead: [] }
-  }
-
-  Clash { gap: need.gap, needed: [enough[0]], instead: enough[1..] }
+  if enough.is_empty() { return Pick { needed: fewest(need, in_doubt), instead: [] } }
+  Pick { needed: [enough[0]], instead: enough[1..] }
 }
 
 // Taking the largest first makes for the fewest calls.
@@ -109,5 +108,17 @@ pub spec fn would_meet(need: Need, paid: [Expected]) -> Bool {
 pub spec fn is_drawn_from(chosen: [Expected], all: [Expected]) -> Bool {
   every one in chosen {
     all.has(one) and chosen.count(other => other == one) <= all.count(other => other == one)
+  }
+}
+
+// Whether a pick names only invoices of this kind, if there are enough of them to meet the need.
+pub spec fn keeps_to(
+  pick: Pick,
+  need: Need,
+  in_doubt: [Expected],
+  is_of_kind: fn(Expected) -> Bool,
+) -> Bool {
+  if would_meet(need, in_doubt.filter(is_of_kind)) {
+    pick.needed.all(is_of_kind) and pick.instead.all(is_of_kind)
   }
 }

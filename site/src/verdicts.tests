@@ -31,21 +31,22 @@ test "a bill isn't called short if prompt payers' shares would leave enough for 
     verdict(plan, plan.bills[1])
   })
 
-  expect verdicts == [:safe, :late_shares(1_00), :late_shares(200_00), :short(1_00)]
+  expect verdicts
+    == [:safe, :clash(1_00, :shares(:everyone)), :clash(200_00, :shares(:everyone)), :short(1_00)]
 }
 
 // Which invoices a clash names.
 
 test "of the invoices that are enough alone, the longest due is asked for" {
-  :clash(clash) = wages_verdict(500) else panic("it should clash")
-  expect clash.gap == 40_000
-  expect jobs(clash.needed) == ["pond"] and jobs(clash.instead) == ["orchard"]
+  :clash(gap, :invoices(pick)) = wages_verdict(500) else panic("it should clash")
+  expect gap == 40_000
+  expect jobs(pick.needed) == ["pond"] and jobs(pick.instead) == ["orchard"]
 }
 
 test "otherwise as few are asked for as will do" {
-  :clash(two) = wages_verdict(1100) else panic("it should clash")
+  :clash(_, :invoices(two)) = wages_verdict(1100) else panic("it should clash")
   expect jobs(two.needed) == ["orchard", "pond"]
-  :clash(three) = wages_verdict(1300) else panic("it should clash")
+  :clash(_, :invoices(three)) = wages_verdict(1300) else panic("it should clash")
   expect jobs(three.needed) == ["orchard", "pond", "hedge"]
 }
 
@@ -60,8 +61,8 @@ fn picks(pounds: Int) -> (List<Text>, List<Text>) {
     promised_by(owed("promised", 300, -5, 9), 3),
     promised_by(owed("not yet due", 9000, 4, 9), 3),
   ])
-  :clash(clash) = verdict(plan, plan.bills[0]) else panic("it should clash")
-  (jobs(clash.needed), jobs(clash.instead))
+  :clash(_, :invoices(pick)) = verdict(plan, plan.bills[0]) else panic("it should clash")
+  (jobs(pick.needed), jobs(pick.instead))
 }
 
 test "a clash keeps to what's promised in time, if that would cover it" {
@@ -82,8 +83,8 @@ test "only then does it ask for a bad debt, or what's promised too late" {
 fn asked_at_a_fifth(kind: Kind, pounds: Int, spending: Int = 0) -> (List<Text>, List<Text>)? {
   expected = [owed("orchard", 1000, -2, 9), owed("pond", 500, -1, 9)]
   plan = plan_of(spending, [bill("bill", kind, pounds, 4)], expected: expected, tax_share: 20)
-  :clash(clash) = verdict(plan, plan.bills[0]) else return none
-  (jobs(clash.needed), jobs(clash.instead))
+  :clash(_, :invoices(pick)) = verdict(plan, plan.bills[0]) else return none
+  (jobs(pick.needed), jobs(pick.instead))
 }
 
 test "only what's hers to spend goes towards covering wages" {

@@ -6,7 +6,7 @@ import ./customers { Customer, Expected, Invoice, assumed_days_late, payments_fo
 import ./days { Day, clear_date, near_name, short_date, spoken }
 import ./forecast { Forecast }
 import ./money { Pence, pounds }
-import ./verdicts { Clash, verdict }
+import ./verdicts { Remedy, verdict }
 
 pub fn capitalised(text: Str) -> Text {
   for first in text.chars { return unicode.upper("{first}") + text["{first}".size..] }
@@ -53,37 +53,34 @@ pub fn verdict_sentence(plan: Forecast, bill: Bill) -> Text {
       until = "{bill_phrase(cause, plan.today)} {agreeing(cause, "is", "are")} covered"
       "{subject} can’t be safe until {until}."
     }
-    :clash(clash) => {
+    :clash(_, :invoices(pick)) => {
       need = agreeing(bill, "needs", "need")
-      "{subject} {need} {jobs(clash.needed, "and")} paid {deadline(bill, plan.today)}."
+      "{subject} {need} {jobs(pick.needed, "and")} paid {deadline(bill, plan.today)}."
     }
-    :late_shares(_) | :promised_shares(_) => {
+    :clash(_, :shares(_)) => {
       "{subject} {agreeing(bill, "needs", "need")} customers to pay in time for the tax before then."
     }
     :short(gap) => "{subject} would leave you {pounds(gap)} short, even if everyone paid on time."
   }
 }
 
-const not_in_yet = "That’s been promised, but isn’t in yet."
-
-pub fn clash_detail(clash: Clash, bill: Bill, today: Day) -> Text {
-  var detail = "Otherwise you could be {pounds(clash.gap)} short."
-  if not clash.instead.is_empty() {
-    detail += " {capitalised(jobs(clash.instead, "or"))} would do instead."
+pub fn clash_detail(gap: Pence, remedy: Remedy, bill: Bill, today: Day) -> Text {
+  could_be_short = "you could be {pounds(gap)} short"
+  var detail: Text = match remedy {
+    :invoices(_) => "Otherwise {could_be_short}."
+    :shares(_) => "A share that comes after a tax bill can’t pay it, so {could_be_short}."
   }
 
-  if clash.needed.all(one => one.is_promised_for(bill.day(today), today)) {
-    detail += " {not_in_yet}"
+  if remedy is :invoices(pick) and not pick.instead.is_empty() {
+    detail += " {capitalised(jobs(pick.instead, "or"))} would do instead."
+  }
+
+  if remedy.is_promised(bill.day(today), today) {
+    detail += " That’s been promised, but isn’t in yet."
   }
 
   detail
 }
-
-pub fn late_shares_detail(gap: Pence) -> Text {
-  "A share that comes after a tax bill can’t pay it, so you could be {pounds(gap)} short."
-}
-
-pub fn promised_shares_detail(gap: Pence) -> Text { "{late_shares_detail(gap)} {not_in_yet}" }
 
 // A short bill's sentence gives the best case, and this gives the worst, if that's different.
 pub fn short_detail(plan: Forecast, bill: Bill) -> Text? {

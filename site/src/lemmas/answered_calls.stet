@@ -1,10 +1,10 @@
 // Lemmas for the theorem on calls: what a bill asks for does as much for it as prompt payers would.
 import ../bills { Bill }
-import ../calls { asked_by, asks_for_share, calls, needs_prompt_shares }
+import ../calls { asked_by, asks_for_share, calls, shares_needed_by }
 import ../customers { Expected }
 import ../forecast { Forecast }
 import ../reference_sums { beyond_pot, for_tax, tax_by, to_spend }
-import ../verdicts { rests_on_promised_shares, verdict }
+import ../verdicts { Payers, verdict }
 import ../what_if_sums {
   as_promised, beyond_pot_if, is_never_later, missing_if, paid_before, pot_behind_if,
 }
@@ -12,19 +12,24 @@ import ./early_money { enough_early_money_covers_it, the_slowest_cost_the_most }
 import ./promises { the_kept_plan_is_as_promised }
 import ./sums { with_no_share_the_pot_only_empties }
 
+// When an invoice comes, if these payers do as a bill on this day needs them to.
+spec fn hoped_for(one: Expected, payers: Payers, day: Int, today: Int) -> Int {
+  match payers {
+    :promised => as_promised(one, day, today)
+    :everyone => one.invoice.due
+  }
+}
+
 // Whether an earlier tax bill gets the shares that a later bill needs it to have.
 pub spec fn serves(plan: Forecast, tax: Bill, later: Bill, arrival: fn(Expected) -> Int) -> Bool {
-  (if needs_prompt_shares(plan, later) {
-    gets_its_shares(plan, tax, arrival, one => one.invoice.due)
-  })
-    and if rests_on_promised_shares(plan, later) {
-      gets_its_shares(
-        plan,
-        tax,
-        arrival,
-        one => as_promised(one, later.day(plan.today), plan.today),
-      )
-    }
+  if shares_needed_by(plan, later) is some(payers) {
+    gets_its_shares(
+      plan,
+      tax,
+      arrival,
+      one => hoped_for(one, payers, later.day(plan.today), plan.today),
+    )
+  }
 }
 
 pub proof fn tax_asks_on_behalf_of(
@@ -49,25 +54,21 @@ pub proof fn tax_asks_on_behalf_of(
     if asks_for_share(plan, tax, one) { paid_on(one.invoice.id) < day }
   }
 
-  if needs_prompt_shares(plan, later) {
-    prove gets_its_shares(plan, tax, one => paid_on(one.invoice.id), one => one.invoice.due)
-  }
-
-  if rests_on_promised_shares(plan, later) {
+  if shares_needed_by(plan, later) is some(payers) {
     prove every one in plan.expected {
       if tax.kind == :tax
           and beyond_pot(plan, day) > 0
           and one.is_in_doubt_for(day)
-          and one.is_promised_for(day, plan.today)
+          and payers.include(one, day, plan.today)
           and for_tax(plan, one) > 0 {
         paid_on(one.invoice.id) < day
       }
     }
 
     prove every one in plan.expected {
-      if as_promised(one, later.day(plan.today), plan.today) < day {
+      if hoped_for(one, payers, later.day(plan.today), plan.today) < day {
         one.is_sure_before(day)
-          or (one.is_in_doubt_for(day) and one.is_promised_for(day, plan.today))
+          or (one.is_in_doubt_for(day) and payers.include(one, day, plan.today))
       }
     }
 
@@ -75,7 +76,7 @@ pub proof fn tax_asks_on_behalf_of(
       plan,
       tax,
       one => paid_on(one.invoice.id),
-      one => as_promised(one, later.day(plan.today), plan.today),
+      one => hoped_for(one, payers, later.day(plan.today), plan.today),
     )
   }
 }
@@ -110,8 +111,8 @@ pub proof fn a_bill_asks_for_all_that_it_needs(
   claim missing_if(plan, bill, arrival) <= missing_if(plan, bill, one => one.invoice.due)
 
   match verdict(plan, bill) {
-    :clash(clash) => enough_early_money_covers_it(plan, bill, clash.needed, arrival)
-    :promised_shares(_) => {
+    :clash(_, :invoices(pick)) => enough_early_money_covers_it(plan, bill, pick.needed, arrival)
+    :clash(_, :shares(:promised)) => {
       the_kept_plan_is_as_promised(plan, bill)
       prove every one in plan.expected {
         if as_promised(one, day, plan.today) < day { arrival(one) < day }
@@ -130,14 +131,14 @@ pub proof fn a_bill_asks_for_all_that_it_needs(
         one => as_promised(one, bill.day(plan.today), plan.today),
       )
     }
-    :short(_) | :late_shares(_) => {
+    :clash(_, :shares(:everyone)) | :short(_) => {
       prove every one in plan.expected {
         if one.invoice.due < day { arrival(one) < day }
       }
 
       prove paid_before(plan.expected, day, arrival, one => to_spend(plan, one))
         >= paid_before(plan.expected, day, one => one.invoice.due, one => to_spend(plan, one))
-      if needs_prompt_shares(plan, bill) {
+      if shares_needed_by(plan, bill) is not none {
         prompt_shares_pay_as_much_tax(plan, day, arrival, one => one.invoice.due)
       } else {
         the_slowest_cost_the_most(plan, day, arrival)

@@ -1,7 +1,7 @@
 // Theorems on a customer's promise to pay by a given day.
 import ../bills { Bill }
 import ../books { Books }
-import ../calls { Call, asked_by, calls, is_called_for, needs_prompt_shares }
+import ../calls { Call, asked_by, calls, is_called_for, shares_needed_by }
 import ../days { BookDay }
 import ../forecast { Forecast }
 import ../lemmas/counting_on_less {
@@ -14,7 +14,7 @@ import ../lemmas/promises {
 }
 import ../picking { need_of, would_meet }
 import ../reference_sums { for_tax, missing }
-import ../verdicts { promised_towards, rests_on_promised_shares, verdict }
+import ../verdicts { promised_towards, verdict }
 import ../what_if_sums { as_promised, missing_if }
 
 // A promise isn't money, whenever it was made and whatever its day.
@@ -50,11 +50,7 @@ pub proof fn a_promise_never_reassures(books: Books, id: Int, today: BookDay) {
 // That's the call's own bill, or a later one if the call is for a share.
 pub proof fn nobody_is_chased_for_what_has_been_promised(plan: Forecast, call: Call) {
   require calls(plan).has(call) and not call.is_promised(plan.today)
-  require every bill in plan.planned_bills() {
-    verdict(plan, bill) returns _
-      and needs_prompt_shares(plan, bill) returns _
-      and rests_on_promised_shares(plan, bill) returns _
-  }
+  require every bill in plan.planned_bills() { verdict(plan, bill) returns _ }
 
   claim any bill in plan.planned_bills() {
     not promises_would_cover(plan, bill)
@@ -69,9 +65,9 @@ pub proof fn nobody_is_chased_for_what_has_been_promised(plan: Forecast, call: C
 
   if call.purpose == :for_the_pot {
     prove every later in plan.planned_bills() {
-      if needs_prompt_shares(plan, later) returns true { not promises_would_cover(plan, later) }
+      if shares_needed_by(plan, later) == :everyone { not promises_would_cover(plan, later) }
     } by {
-      if needs_prompt_shares(plan, later) returns true {
+      if shares_needed_by(plan, later) == :everyone {
         it_says_promised_just_when_that_would_do(plan, later)
       }
     }
@@ -88,11 +84,11 @@ pub proof fn it_says_promised_just_when_that_would_do(plan: Forecast, bill: Bill
 
   spec day = bill.day(plan.today)
   the_kept_plan_is_as_promised(plan, bill)
-  if verdict(plan, bill) is :clash(clash) and is_called_promised(plan, bill) {
+  if verdict(plan, bill) is :clash(_, :invoices(pick)) and is_called_promised(plan, bill) {
     enough_early_money_covers_it(
       plan,
       bill,
-      clash.needed,
+      pick.needed,
       one => as_promised(one, bill.day(plan.today), plan.today),
     )
   }
@@ -103,7 +99,7 @@ pub proof fn it_says_promised_just_when_that_would_do(plan: Forecast, bill: Bill
     without_a_share_the_day_before_will_do(plan, bill)
   }
 
-  if promises_would_cover(plan, bill) and not rests_on_promised_shares(plan, bill) {
+  if promises_would_cover(plan, bill) and verdict(plan, bill) is not :clash(_, :shares(:promised)) {
     prove would_meet(need_of(plan, bill), promised_towards(plan, bill))
     more_invoices_do_no_worse(plan, bill)
   }
@@ -124,10 +120,10 @@ spec fn promises_would_cover(plan: Forecast, bill: Bill) -> Bool {
 // Whether the headline would say that its money has been promised.
 spec fn is_called_promised(plan: Forecast, bill: Bill) -> Bool {
   match verdict(plan, bill) {
-    :clash(clash) => every one in clash.needed {
+    :clash(_, :invoices(pick)) => every one in pick.needed {
       one.is_promised_for(bill.day(plan.today), plan.today)
     }
-    :promised_shares(_) => true
-    :safe | :waiting | :late_shares(_) | :short(_) => false
+    :clash(_, :shares(:promised)) => true
+    :safe | :waiting | :clash(_, :shares(:everyone)) | :short(_) => false
   }
 }

@@ -43,15 +43,15 @@ pub proof fn with_no_share_invoices_count_in_full(plan: Forecast, bill: Bill, pa
 
   claim match verdict(plan, bill) {
     :safe | :waiting => missing(plan, bill) == 0
-    :clash(clash) => clash.gap == gap and worth(clash.needed) >= gap
+    :clash(missed, :invoices(pick)) => missed == gap and worth(pick.needed) >= gap
     :short(lacking) => lacking == gap - in_doubt
-    :late_shares(_) | :promised_shares(_) => false
+    :clash(_, :shares(_)) => false
   }
 
   claim every one in plan.expected { not asks_for_share(plan, bill, one) }
 
   with_no_share_the_pot_only_empties(plan, day)
-  if not plan.is_covered(bill) and not (verdict(plan, bill) is :clash(_)) {
+  if not plan.is_covered(bill) and verdict(plan, bill) is not :clash(_, :invoices(_)) {
     with_no_share_the_pot_only_empties(plan.on_time(), day)
     prove arrived_before(plan.on_time(), day) == sure + in_doubt
   }
