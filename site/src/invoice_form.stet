@@ -92,7 +92,7 @@ pub view InvoiceForm(existing: Expected?, is_for_call: Bool = false) {
   >
     <CustomerField
       name={edit @customer}
-      current={
+      owed_by={
         if existing is some(owed) { state.books.customer_owing(owed.invoice.id)?.id } else { none }
       }
     />
@@ -133,7 +133,7 @@ view WriteOffButton(is_disputed: Bool, has_unsaved_news: Bool, on.write_off) {
   </div>
 }
 
-view CustomerField(edit name: Text, current: Int?) {
+view CustomerField(edit name: Text, owed_by: Int?) {
   live names = state.books.customers.map(customer => customer.name)
 
   <div class="stack" style.--gap="0.35rem">
@@ -151,7 +151,7 @@ view CustomerField(edit name: Text, current: Int?) {
       view row(one) { {one} }
     </combobox.Combobox>
     <small id="habit">
-      if state.books.customer_named(@name, current: current) is some(customer) {
+      if state.books.customer_named(@name, owed_by: owed_by) is some(customer) {
         {habit(customer, state.today)}
       } else if @name.is_blank() {
         "Pick a customer, or type a new name."

@@ -38,10 +38,6 @@ pub fn Books.move_bill(edit self, id: Int, day: BookDay) {
 
 // A new due date takes the place of any move. Wages keep their day here too.
 pub fn Books.revise_bill(edit self, id: Int, entry: Entry) {
-  claim every i, bill in old @bills {
-    if bill.kind == :wages { @bills[i].kind == :wages and @bills[i].due == bill.due }
-  }
-
   claim @bills.size == old @bills.size
   claim every i, bill in old @bills {
     renamed = Bill { ..bill, name: entry.name, amount: entry.amount }

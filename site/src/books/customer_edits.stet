@@ -29,12 +29,7 @@ pub fn Books.revise_customer(edit self, id: Int, name: Str, phone: Str, history:
   }
 
   at = @customers.find_where(customer => customer.id == id) else return
-  if @customer_named(name, current: id) is some(other) and other.id != id {
-    // One of two namesakes may be respelt, so long as the spelling still tells them apart.
-    if not is_same_name(@customers[at].name, name) or is_same_spelling(other.name, name) {
-      fail NameTaken {}
-    }
-  }
+  if not @may_rename(@customers[at].name, name) { fail NameTaken {} }
 
   edit customer = @customers[at]
   (customer.name, customer.phone, customer.history) = (name, phone, history)
@@ -59,16 +54,28 @@ pub fn Books.clear_write_off(edit self, id: Int) {
 
 // Lookups and helpers.
 
+fn Books.may_rename(self, from: Str, to: Str) -> Bool {
+  if is_same_spelling(from, to) { return true }
+
+  // One of two namesakes may be respelt, so long as the spelling still tells them apart.
+  if is_same_name(from, to) {
+    return not @customers.any(one => is_same_spelling(one.name, to))
+  }
+
+  @customer_named(to) is none
+}
+
 // Returns the customer who has this name. Older books may have several, and then an exact spelling
-// wins, or else the first. `current` is the id of the one whom the name stood for until now.
-pub fn Books.customer_named(self, name: Str, current: Int? = none) -> Customer? {
+// wins, or else the first. If the name is on an invoice that's being edited, `owed_by` is the id
+// of its customer, who keeps it even if another is spelt just the same.
+pub fn Books.customer_named(self, name: Str, owed_by: Int? = none) -> Customer? {
   claim (result is none) == every one in @customers { not is_same_name(one.name, name) }
   claim if result is some(found) { @customers.has(found) and is_same_name(found.name, name) }
   claim every one in @customers {
     if is_same_spelling(one.name, name) {
       result is some(found)
         and is_same_spelling(found.name, name)
-        and (one.id != current or found.id == one.id)
+        and (one.id != owed_by or found.id == one.id)
     }
   }
 
@@ -77,5 +84,5 @@ pub fn Books.customer_named(self, name: Str, current: Int? = none) -> Customer? 
     return @customers.first_where(one => is_same_name(one.name, name))
   }
 
-  exact.first_where(one => one.id == current) else exact[0]
+  exact.first_where(one => one.id == owed_by) else exact[0]
 }

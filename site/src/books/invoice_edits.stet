@@ -1,24 +1,22 @@
 // Adding, editing and deleting an invoice.
 part of books
 
-pub fn Books.add_invoice(edit self, customer_name: Str, entry: Entry) {
-  spec typed = Invoice { id: 0, job: entry.name, amount: entry.amount, due: entry.due }
+// Stands in for a new invoice's id, until `enter_invoice` gives it one.
+const unnumbered = 0
 
-  // It's owed once, by the customer who's named.
+pub fn Books.add_invoice(edit self, customer_name: Str, entry: Entry) {
+  spec named = (old self).customer_named(customer_name)
+
+  // It's owed once, by the customer whom the name finds, or else by a new one.
   claim owed(@customers) == owed(old @customers) + entry.amount
-  claim is_owed_by(@customers, customer_name, typed)
   claim any customer in @customers {
-    (customer.name == customer_name or (old self).customer_named(customer_name)?.id == customer.id)
+    is_named(customer, customer_name, named)
       and customer.invoices.last() is some(added)
       and added == Invoice { id: added.id, job: entry.name, amount: entry.amount, due: entry.due }
   }
 
-  @enter_invoice(customer_name, Invoice {
-    id: 0,
-    job: entry.name,
-    amount: entry.amount,
-    due: entry.due,
-  })
+  draft = Invoice { id: unnumbered, job: entry.name, amount: entry.amount, due: entry.due }
+  @enter_invoice(customer_name, draft)
 }
 
 // The invoice is entered afresh, since it may now be another customer's. Returns its new id.
@@ -59,9 +57,9 @@ pub fn Books.revise_invoice(edit self, id: Int, customer_name: Str, entry: Entry
 
   (payer, at) = @find_invoice(id) else return id
   draft = revised(@customers[payer].invoices[at], entry)
-  current = @customers[payer].id
+  owed_by = @customers[payer].id
   @remove_invoice(id)
-  @enter_invoice(customer_name, draft, current: current)
+  @enter_invoice(customer_name, draft, owed_by: owed_by)
 }
 
 pub fn Books.remove_invoice(edit self, id: Int) {
@@ -84,17 +82,16 @@ fn Books.enter_invoice(
   edit self,
   customer_name: Str,
   draft: Invoice,
-  current: Int? = none,
+  owed_by: Int? = none,
 ) -> ignorable Int {
-  spec named = (old self).customer_named(customer_name, current: current)
+  spec named = (old self).customer_named(customer_name, owed_by: owed_by)
   claim owed(@customers) == owed(old @customers) + draft.amount
-  claim is_owed_by(@customers, customer_name, draft)
   claim any customer in @customers {
-    (if named is some(one) { one.id == customer.id } else { customer.name == customer_name })
+    is_named(customer, customer_name, named)
       and customer.invoices.last() == Invoice { ..draft, id: result }
   }
 
-  payer = @customer_named(customer_name, current: current)?.id
+  payer = @customer_named(customer_name, owed_by: owed_by)?.id
     else (@add_customer(customer_name, "", []) catch _ { panic("nobody has that name") })
   at = @customers.find_where(customer => customer.id == payer) else panic("they're in the books")
   prove is_same_name(@customers[at].name, customer_name)
@@ -145,6 +142,12 @@ spec fn has_invoice(customers: [Customer], id: Int) -> Bool {
   any customer in customers {
     any invoice in customer.invoices { invoice.id == id }
   }
+}
+
+// Whether this is the customer whom a name has found, or a new one of that name if it found nobody.
+spec fn is_named(customer: Customer, name: Str, found: Customer?) -> Bool {
+  is_same_name(customer.name, name)
+    and if found is some(one) { customer.id == one.id } else { customer.name == name }
 }
 
 // Whether this is the last invoice of a customer with this name, whatever id it has been given.

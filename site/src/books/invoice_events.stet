@@ -7,7 +7,7 @@ pub fn Books.record_payment(edit self, id: Int, payment: Payment, today: BookDay
   claim in_hand(@cash) + owed(@customers) == in_hand(old @cash) + owed(old @customers)
   claim has_invoice(old @customers, id) or (succeeds and identical(self, old self))
   claim if fails { identical(self, old self) }
-  claim @customers.size == old @customers.size
+  claim changes_only_who_owes(old @customers, @customers, id)
   claim every i, was in old @customers {
     every at, invoice in was.invoices {
       if invoice.id == id {
@@ -16,10 +16,6 @@ pub fn Books.record_payment(edit self, id: Int, payment: Payment, today: BookDay
           and (fails or has_paid(was, @customers[i], at, payment))
       }
     }
-  }
-
-  claim every i, was in old @customers {
-    @customers[i] == was or any invoice in was.invoices { invoice.id == id }
   }
 
   (payer, at) = @find_invoice(id) else return
@@ -39,6 +35,7 @@ pub fn Books.receive_invoice(edit self, id: Int, today: BookDay) {
   claim in_hand(@cash) + owed(@customers) == in_hand(old @cash) + owed(old @customers)
   claim not has_invoice(@customers, id)
   claim has_invoice(old @customers, id) or identical(self, old self)
+  claim changes_only_who_owes(old @customers, @customers, id)
   claim every customer in old @customers {
     every invoice in customer.invoices {
       if invoice.id == id {
@@ -55,21 +52,16 @@ pub fn Books.receive_invoice(edit self, id: Int, today: BookDay) {
     }
   }
 
-  claim every i, customer in old @customers {
-    @customers[i] == customer or any invoice in customer.invoices { invoice.id == id }
-  }
-
   (payer, at) = @find_invoice(id) else return
   rest = Payment { amount: @customers[payer].invoices[at].amount, day: today }
-  @cash = @cash.after_receiving(@customers[payer].invoices[at], rest.amount)
-  @customers[payer].take_payment(at, rest)
+  @record_payment(id, rest, today) catch _ { never }
 }
 
 // Sets, changes or clears a promise. One whose day has since passed may be left as it is.
 pub fn Books.set_promise(edit self, id: Int, day: BookDay?, today: BookDay) {
   claim has_invoice(old @customers, id) or (succeeds and identical(self, old self))
   claim if fails { identical(self, old self) }
-  claim @customers.size == old @customers.size
+  claim changes_only_who_owes(old @customers, @customers, id)
   claim every i, was in old @customers {
     every at, invoice in was.invoices {
       if invoice.id == id {
@@ -78,10 +70,6 @@ pub fn Books.set_promise(edit self, id: Int, day: BookDay?, today: BookDay) {
           and (fails or @customers[i].invoices[at] == Invoice { ..invoice, promised: day })
       }
     }
-  }
-
-  claim every i, was in old @customers {
-    @customers[i] == was or any invoice in was.invoices { invoice.id == id }
   }
 
   (payer, at) = @find_invoice(id) else return
@@ -94,7 +82,7 @@ pub fn Books.set_promise(edit self, id: Int, day: BookDay?, today: BookDay) {
 }
 
 pub fn Books.set_dispute(edit self, id: Int, is_disputed: Bool) {
-  claim @customers.size == old @customers.size
+  claim changes_only_who_owes(old @customers, @customers, id)
   claim every i, was in old @customers {
     every at, invoice in was.invoices {
       if invoice.id == id {
@@ -104,10 +92,6 @@ pub fn Books.set_dispute(edit self, id: Int, is_disputed: Bool) {
     }
   }
 
-  claim every i, was in old @customers {
-    @customers[i] == was or any invoice in was.invoices { invoice.id == id }
-  }
-
   (payer, at) = @find_invoice(id) else return
   @customers[payer].invoices[at].is_disputed = is_disputed
 }
@@ -115,7 +99,8 @@ pub fn Books.set_dispute(edit self, id: Int, is_disputed: Bool) {
 // Gives up on an overdue invoice. Unlike deleting it, this remembers how late it was, unless it was
 // in dispute.
 pub fn Books.write_off_invoice(edit self, id: Int, today: BookDay) {
-  claim @customers.size == old @customers.size
+  claim changes_only_who_owes(old @customers, @customers, id)
+  claim @customers == old @customers or is_overdue_in(old @customers, id, today)
 
   // Just that invoice goes, and the worst write-off is the one that's kept.
   claim every i, was in old @customers {
@@ -133,10 +118,6 @@ pub fn Books.write_off_invoice(edit self, id: Int, today: BookDay) {
     }
   }
 
-  claim every i, was in old @customers {
-    @customers[i] == was or any invoice in was.invoices { invoice.id == id and invoice.due < today }
-  }
-
   (payer, at) = @find_invoice(id) else return
   if not @customers[payer].invoices[at].is_overdue(today) { return }
 
@@ -147,6 +128,19 @@ pub fn Books.write_off_invoice(edit self, id: Int, today: BookDay) {
 }
 
 // What the claims above mean.
+
+// Whether every customer is as they were, apart from the one who owed this invoice.
+spec fn changes_only_who_owes(before: [Customer], after: [Customer], id: Int) -> Bool {
+  after.size == before.size and every i, was in before {
+    after[i] == was or any invoice in was.invoices { invoice.id == id }
+  }
+}
+
+spec fn is_overdue_in(customers: [Customer], id: Int, today: BookDay) -> Bool {
+  any customer in customers {
+    any invoice in customer.invoices { invoice.id == id and invoice.due < today }
+  }
+}
 
 spec fn in_hand(cash: Cash) -> Int { cash.spending + cash.tax_pot }
 
