@@ -1,13 +1,12 @@
 // The forms that add a bill and edit one.
 import widgets/toasts
 import ./bills { Bill, Kind }
-import ./books { Overtaken }
 import ./days { clear_date, date_of }
-import ./editor { EntryFields, FormDialog }
+import ./editor { EntryFields, FormDialog, submit }
 import ./money { figures }
 import ./regulars { Interval }
 import ./state
-import ./typed { TypedEntry }
+import ./typed { Problem, TypedEntry }
 
 pub view NewBillForm() {
   var draft = TypedEntry { due: date_of(state.today) }
@@ -15,16 +14,15 @@ pub view NewBillForm() {
   var repeats: Interval? = none
 
   fn save() {
-    entry = @draft.to_entry() catch problem { return editor.refuse(problem.message) }
+    entry = @draft.to_entry()
     if @repeats is not none and entry.due < state.today {
-      return editor.refuse("For a bill that repeats, give the next date that it’s due.")
+      fail Problem { message: "For a bill that repeats, give the next date that it’s due." }
     }
 
     state.add_bill(@kind, entry, @repeats)
-    editor.close()
   }
 
-  <FormDialog title="New bill" on.save={save()}>
+  <FormDialog title="New bill" on.save={submit(() => save())}>
     <EntryFields entry={edit @draft} example="paving order"/>
     <label>
       "Kind"
@@ -42,46 +40,32 @@ pub view NewBillForm() {
   </FormDialog>
 }
 
-fn refuse_later_ones(overtaken: Overtaken) {
-  date = clear_date(overtaken.due, state.today)
-  editor.refuse(
-    "That would also change the one due {date}. Untick the box, or start from a bill before then."
-  )
-}
-
 pub view BillForm(bill: Bill) {
   var draft = TypedEntry { name: bill.name, amount: figures(bill.amount), due: date_of(bill.due) }
   var with_later = false
 
   fn save(id: Int, is_for_later: Bool) {
-    entry = @draft.to_entry() catch problem { return editor.refuse(problem.message) }
+    entry = @draft.to_entry()
     state.change(books => {
       books.revise_bill(id, entry)
       if is_for_later { books.carry_forward(id) }
-    }) catch overtaken {
-      return refuse_later_ones(overtaken)
-    }
-
-    editor.close()
+    })
   }
 
   fn delete(id: Int, is_for_later: Bool) {
     state.change(books => {
       if is_for_later { books.end_series(id) }
       books.remove_bill(id)
-    }) catch overtaken {
-      return refuse_later_ones(overtaken)
-    }
+    })
 
     toasts.show("Deleted “{bill.name}”.")
-    editor.close()
   }
 
   <FormDialog
     title="Edit bill"
     can_delete={true}
-    on.save={save(bill.id, @with_later)}
-    on.delete={delete(bill.id, @with_later)}
+    on.save={submit(() => save(bill.id, @with_later))}
+    on.delete={submit(() => delete(bill.id, @with_later))}
   >
     <EntryFields entry={edit @draft} example="paving order" is_date_fixed={not bill.can_move()}/>
     if not bill.can_move() {

@@ -101,18 +101,14 @@ pub Books is Json
 // What the owner types for a bill or an invoice. An invoice's amount is its whole sum here.
 pub data Entry { name: Text, amount: Amount, due: BookDay }
 
-// Why a change to an invoice isn't made.
+// Why a change isn't made.
 pub type Refusal =
+  | name_taken(name: Text)
+  | overtaken(due: BookDay)  // A bill's series has one that's due no later, and isn't entered yet.
   | not_above_paid(paid: Pence)
   | more_than_left(left: Pence)
   | future_payment
   | past_promise
-
-// A bill has been re-dated beyond one of its series that isn't entered yet, and is due on this day.
-pub data Overtaken { due: BookDay }
-
-// Another customer has that name.
-pub data NameTaken {}
 
 pub fn Books.new(is_example: Bool = false) -> Books {
   Books { cash: Cash {}, bills: [], customers: [], is_example }

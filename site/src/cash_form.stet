@@ -1,7 +1,7 @@
 // The money in hand, and the form that corrects it and sets the share for tax.
 import icons { Icon }
 import ./cash { Cash }
-import ./editor { FormDialog }
+import ./editor { FormDialog, submit }
 import ./money { figures, pounds }
 import ./state
 import ./typed { read_cash }
@@ -20,15 +20,11 @@ pub view CashForm(existing: Cash) {
   var tax_share = "{existing.tax_share}"
 
   fn save() {
-    cash = read_cash(@spending, @tax_pot, @tax_share) catch problem {
-      return editor.refuse(problem.message)
-    }
-
+    cash = read_cash(@spending, @tax_pot, @tax_share)
     state.change(books => books.set_cash(cash))
-    editor.close()
   }
 
-  <FormDialog title="Money today" on.save={save()}>
+  <FormDialog title="Money today" on.save={submit(() => save())}>
     <label>
       "Money to spend"
       <input aria-label="Money to spend" aria-describedby="spending-hint" value={edit @spending}/>

@@ -1,7 +1,7 @@
 // The form for a customer, and how late they've paid.
 import widgets/toasts
 import ./customers { Customer, parse_history }
-import ./editor { FormDialog }
+import ./editor { FormDialog, submit }
 import ./state
 import ./typed { Problem, read_name }
 import ./wording { write_off_sentence }
@@ -23,11 +23,7 @@ pub view CustomerForm(existing: Customer?) {
         if is_clearing { books.clear_write_off(known) }
       }
       none => _ = books.add_customer(name, phone, history)
-    }) catch _ {
-      fail Problem { message: "You already have a customer called {name}." }
-    }
-
-    editor.close()
+    })
   }
 
   fn delete() {
@@ -36,14 +32,13 @@ pub view CustomerForm(existing: Customer?) {
     toasts.show(
       "Deleted {customer.name}, with {customer.invoices.size.with_noun("unpaid invoice", "unpaid invoices")}."
     )
-    editor.close()
   }
 
   <FormDialog
     title={if existing is none { "New customer" } else { "Edit customer" }}
     can_delete={existing is not none}
-    on.save={save(existing?.id, @clears_write_off) catch problem { editor.refuse(problem.message) }}
-    on.delete={delete()}
+    on.save={submit(() => save(existing?.id, @clears_write_off))}
+    on.delete={submit(() => delete())}
   >
     <label>"Name" <input maxlength="60" value={edit @typed_name}/></label>
     <label>"Phone" <input type="tel" maxlength="30" value={edit @typed_phone}/></label>

@@ -1,15 +1,17 @@
-// Which form is open, and the parts that the forms share.
+// Which form is open, how a form is saved or refused, and the parts that the forms share.
 import icons { Icon }
 import widgets/dialog
 import ./bill_form { BillForm, NewBillForm }
 import ./bills { Bill }
+import ./books { Refusal }
 import ./cash { Cash }
 import ./cash_form { CashForm }
 import ./customer_form { CustomerForm }
 import ./customers { Customer, Expected }
 import ./invoice_form { InvoiceForm }
 import ./state
-import ./typed { TypedEntry }
+import ./typed { Problem, TypedEntry }
+import ./wording { refusal_sentence }
 
 // A form that edits something holds it as it was when the form was opened.
 pub type Form =
@@ -25,9 +27,7 @@ var problem: Text? = none
 
 pub fn open(form: Form) { (@current, @problem) = (form, none) }
 
-pub fn close() { @current = none }
-
-pub fn refuse(message: Str) { @problem = message }
+fn close() { @current = none }
 
 // Another tab may have changed what the form was opened on. After Undo there, or a copy, its id
 // may even be something else's.
@@ -41,12 +41,24 @@ live is_out_of_date = match @current {
   none | some(:new_bill | :invoice(none) | :customer(none)) => false
 }
 
-pub fn may_go_ahead() -> Bool {
+// Every button that changes the books from a form goes through here. The form closes if `work`
+// succeeds. To refuse, `work` fails, and the form stays open and says why.
+pub fn submit(work: fn() fails Problem | Refusal) {
   if @is_out_of_date {
-    refuse("This has changed since you opened it. Cancel, and open it again.")
+    @problem = "This has changed since you opened it. Cancel, and open it again."
+    return
   }
 
-  not @is_out_of_date
+  work() catch failure {
+    @problem = match failure {
+      Problem(typed) => typed.message
+      Refusal(refusal) => refusal_sentence(refusal, state.today)
+    }
+
+    return
+  }
+
+  close()
 }
 
 pub view Editor() {
@@ -65,13 +77,13 @@ pub view Editor() {
 // A stray tap outside doesn't close it, since that would lose what's been typed.
 pub view FormDialog(title: Str, can_delete: Bool = false, on.save, on.delete, children: view()) {
   <dialog.AlertDialog class="form-dialog" aria-label={title} on.close={close()}>
-    <form on.submit={if may_go_ahead() { on.save() }}>
+    <form on.submit={on.save()}>
       <h2>{title}</h2>
       children()
       <footer>
         if @problem is some(message) { <p class="alert danger" role="alert">{message}</p> }
         if can_delete {
-          <button type="button" class="ghost delete" on.click={if may_go_ahead() { on.delete() }}>
+          <button type="button" class="ghost delete" on.click={on.delete()}>
             <Icon name={icons.trash_2}/>"Delete"
           </button>
         }

@@ -2,16 +2,16 @@
 import text_search
 import widgets/combobox
 import widgets/toasts
-import ./books { Entry, Refusal }
+import ./books { Entry }
 import ./customers { Expected }
 import ./days { date_of }
-import ./editor { EntryFields, FormDialog }
+import ./editor { EntryFields, FormDialog, submit }
 import ./ledger { announce_payment }
-import ./money { figures, pounds }
+import ./money { figures }
 import ./names { plain_name }
 import ./news_fields { NewsFields, first_news }
 import ./state
-import ./typed { Problem, TypedEntry, TypedNews, read_name }
+import ./typed { TypedEntry, TypedNews, read_name }
 import ./wording { habit, no_habit }
 
 const usual_terms_in_days = 14
@@ -37,20 +37,9 @@ fn revise(owed: Expected, customer: Str, entry: Entry, news: TypedNews) {
     books.set_promise(id, promised, today)
     books.set_dispute(id, news.is_disputed)
     if payment is some(paid) { books.record_payment(id, paid, today) }
-  }) catch refusal {
-    fail Problem { message: explain(refusal) }
-  }
+  })
 
   if payment is some(paid) { announce_payment(paid.amount, customer, before) }
-}
-
-fn explain(refusal: Refusal) -> Text {
-  match refusal {
-    :not_above_paid(paid) => "The amount has to be more than the {pounds(paid)} that’s been paid."
-    :more_than_left(left) => "That payment is more than the {pounds(left)} that’s left."
-    :future_payment => "A payment can’t be dated after today."
-    :past_promise => "A new promise can’t be for a day that has passed."
-  }
 }
 
 pub view InvoiceForm(existing: Expected?, is_for_call: Bool = false) {
@@ -65,15 +54,12 @@ pub view InvoiceForm(existing: Expected?, is_for_call: Bool = false) {
       some(owed) => revise(owed, name, entry, @news)
       none => state.change(books => books.add_invoice(name, entry))
     }
-
-    editor.close()
   }
 
   fn delete() {
     invoice = existing?.invoice else return
     state.change(books => books.remove_invoice(invoice.id))
     toasts.show("Deleted “{invoice.job}”.")
-    editor.close()
   }
 
   fn write_off() {
@@ -81,14 +67,13 @@ pub view InvoiceForm(existing: Expected?, is_for_call: Bool = false) {
     today = state.today
     state.change(books => books.write_off_invoice(invoice.id, today))
     toasts.show("Wrote off “{invoice.job}”.")
-    editor.close()
   }
 
   <FormDialog
     title={if existing is none { "New invoice" } else { "Edit invoice" }}
     can_delete={existing is not none}
-    on.save={save() catch problem { editor.refuse(problem.message) }}
-    on.delete={delete()}
+    on.save={submit(() => save())}
+    on.delete={submit(() => delete())}
   >
     <CustomerField
       name={edit @customer}
@@ -103,7 +88,7 @@ pub view InvoiceForm(existing: Expected?, is_for_call: Bool = false) {
         <WriteOffButton
           is_disputed={invoice.is_disputed}
           has_unsaved_news={@news.is_paying or @news.is_disputed != invoice.is_disputed}
-          on.write_off={if editor.may_go_ahead() { write_off() }}
+          on.write_off={submit(() => write_off())}
         />
       }
     }

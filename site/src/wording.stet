@@ -1,6 +1,7 @@
 // The sentences in which the page says what it has found.
 import unicode
 import ./bills { Bill }
+import ./books { Refusal }
 import ./calls { Call, asks_for_enough }
 import ./customers { Customer, Expected, Invoice, assumed_days_late, payments_for_a_habit }
 import ./days { Day, clear_date, near_name, short_date, spoken }
@@ -214,4 +215,18 @@ pub fn write_off_sentence(late: Int) -> Text {
 
 fn lateness(late: Int) -> Text {
   if late == 0 { "on time" } else { "{late.with_noun("day", "days")} late" }
+}
+
+pub fn refusal_sentence(refusal: Refusal, today: Day) -> Text {
+  match refusal {
+    :name_taken(name) => "You already have a customer called {name}."
+    :overtaken(due) => {
+      date = clear_date(due, today)
+      "That would also change the one due {date}. Untick the box, or start from a bill before then."
+    }
+    :not_above_paid(paid) => "The amount has to be more than the {pounds(paid)} that’s been paid."
+    :more_than_left(left) => "That payment is more than the {pounds(left)} that’s left."
+    :future_payment => "A payment can’t be dated after today."
+    :past_promise => "A new promise can’t be for a day that has passed."
+  }
 }

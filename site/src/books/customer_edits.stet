@@ -9,7 +9,7 @@ pub fn Books.add_customer(edit self, name: Str, phone: Str, history: [DaysLate])
     @customers == old @customers + [Customer { id: result, name, phone, history }]
   }
 
-  if @customer_named(name) is not none { fail NameTaken {} }
+  if @customer_named(name) is not none { fail Refusal.name_taken(name) }
   id = @new_id()
   @customers.push(Customer { id, name, phone, history })
   id
@@ -29,7 +29,7 @@ pub fn Books.revise_customer(edit self, id: Int, name: Str, phone: Str, history:
   }
 
   at = @customers.find_where(customer => customer.id == id) else return
-  if not @may_rename(@customers[at].name, name) { fail NameTaken {} }
+  if not @may_rename(@customers[at].name, name) { fail Refusal.name_taken(name) }
 
   edit customer = @customers[at]
   (customer.name, customer.phone, customer.history) = (name, phone, history)

@@ -126,7 +126,7 @@ fn Books.refuse_if_overtaken(self, id: Int) {
   chosen = @bills.first_where(bill => bill.id == id) else return
   for regular in @regulars {
     due = regular.next_due() else continue
-    if regular.pattern.series == chosen.series and due <= chosen.due { fail Overtaken { due } }
+    if regular.pattern.series == chosen.series and due <= chosen.due { fail Refusal.overtaken(due) }
   }
 }
 
