@@ -3,9 +3,9 @@ import icons { Icon }
 import ./bills { Bill }
 import ./days { Day, last_planned, weekday_date }
 import ./editor
-import ./ledger { PaidButton }
 import ./money { pounds }
 import ./moving { Choices }
+import ./paying { PaidButton }
 import ./state
 import ./wording { bill_phrase, capitalised, short_detail, timing, verdict_sentence }
 
@@ -43,7 +43,7 @@ pub view BillPanel(bill: Bill, choices: Choices) {
       <div class="remark"><Icon name={icons.lock}/>"Wages can’t be moved"</div>
     }
     if @day == state.today {
-      <PaidButton name={bill.name} on.paid={ledger.pay(bill)}/>
+      <PaidButton name={bill.name} on.paid={paying.pay(bill)}/>
     }
     if short_detail(state.plan, bill) is some(detail) { <small class="caution">{detail}</small> }
     if bill.kind == :tax and @day > bill.due {

@@ -3,9 +3,10 @@ import fields
 import extra/data_table { column }
 import ./bills { Bill }
 import ./days { Day, last_planned, short_date }
-import ./ledger { Ledger, PaidButton, RowButtons }
+import ./ledger { Ledger, RowButtons }
 import ./marks { StatusLabel, status_of }
 import ./money { pounds }
+import ./paying { PaidButton }
 import ./state
 import ./verdicts { verdict }
 import ./wording { capitalised, timing }
@@ -53,7 +54,7 @@ view Cell(row: Row, field: Str) {
     else => {
       name = "{bill.name}, {short_date(row.day, state.today)}"
       <RowButtons name={name} form={:bill(bill)}>
-        <PaidButton name={name} on.paid={ledger.pay(bill)}/>
+        <PaidButton name={name} on.paid={paying.pay(bill)}/>
       </RowButtons>
     }
   }

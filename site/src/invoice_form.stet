@@ -6,10 +6,10 @@ import ./books { Entry }
 import ./customers { Expected }
 import ./days { date_of }
 import ./editor { EntryFields, FormDialog, submit }
-import ./ledger { announce_payment }
 import ./money { figures }
 import ./names { plain_name }
 import ./news_fields { NewsFields, first_news }
+import ./paying { announce_payment }
 import ./state
 import ./typed { TypedEntry, TypedNews, read_name }
 import ./wording { habit, no_habit }

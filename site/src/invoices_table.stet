@@ -3,8 +3,9 @@ import fields
 import extra/data_table { column }
 import ./customers { Expected }
 import ./days { clear_date }
-import ./ledger { Ledger, PaidButton, RowButtons }
+import ./ledger { Ledger, RowButtons }
 import ./money { pounds }
+import ./paying { PaidButton }
 import ./state
 import ./wording { amount_owed, capitalised, disputed_note }
 
@@ -52,7 +53,7 @@ view Cell(expected: Expected, field: Str) {
     "owed.invoice.amount" => "{amount_owed(invoice)}"
     else => {
       <RowButtons name={invoice.job} form={:invoice(expected)}>
-        <PaidButton name={invoice.job} on.paid={ledger.receive(expected)}/>
+        <PaidButton name={invoice.job} on.paid={paying.receive(expected)}/>
       </RowButtons>
     }
   }
