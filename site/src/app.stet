@@ -7,6 +7,7 @@ import widgets/toasts
 import widgets/tooltips
 import ./bills_table { BillsTable }
 import ./customers_table { CustomersTable }
+import ./history { Direction }
 import ./invoices_table { InvoicesTable }
 import ./cash_form { CashButton }
 import ./editor { Editor }
@@ -24,11 +25,9 @@ table Screen | label: Str {
   customers  | "Customers"
 }
 
-type Shortcut = undo | redo
-
 const commands = [
-  Command { id: Shortcut.undo, label: "Undo", keys: "mod+z" },
-  Command { id: Shortcut.redo, label: "Redo", keys: "mod+shift+z" },
+  Command { id: Direction.undo, label: "Undo", keys: "mod+z" },
+  Command { id: Direction.redo, label: "Redo", keys: "mod+shift+z" },
 ]
 
 view Page() {
@@ -42,10 +41,7 @@ view Page() {
   }
 
   fn press(event: KeyEvent) {
-    match @listener.press(event, commands) else return {
-      :undo => state.undo_change()
-      :redo => state.redo_change()
-    }
+    if @listener.press(event, commands) is some(direction) { state.retrace(direction) }
   }
 
   <div class="page light" on.keydown={press(event)}>
@@ -90,7 +86,7 @@ view UndoButtons() {
       aria-label="Undo"
       data-tip="Undo"
       disabled={not state.can_undo}
-      on.click={state.undo_change()}
+      on.click={state.retrace(:undo)}
     >
       <Icon name={icons.undo_2}/>
     </button>
@@ -99,7 +95,7 @@ view UndoButtons() {
       aria-label="Redo"
       data-tip="Redo"
       disabled={not state.can_redo}
-      on.click={state.redo_change()}
+      on.click={state.retrace(:redo)}
     >
       <Icon name={icons.redo_2}/>
     </button>
