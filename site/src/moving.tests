@@ -24,7 +24,7 @@ test "of the bills that are left shorter, the earliest is named, and wages first
   expect first_left_shorter(plan_of(900, bills), 0)?.name == "wages"
 }
 
-// This is README.md's open question about stripes. The wages are shorter when the share is later.
+// README.md gives this as a limit. The wages are shorter when the share is later.
 test "tax harms no later bill if it's paid from a share that's too late for earlier tax" {
   bills = [bill("PAYE", :tax, 10, 9), bill("VAT", :tax, 100, 5), bill("wages", :wages, 900, 20)]
   latest = each(3, 7)
