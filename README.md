@@ -134,7 +134,7 @@ That has two odd results.
 These hold for every input, whenever the code gives an answer. A sum that overflows, or a date that leaves its range, stops that action and doesn't give a wrong figure. `stet prove --list-claims` prints each claim in full.
 
 - **Safe means safe.** There's enough for a Safe bill and every bill before it, so long as each invoice that's counted on arrives by its latest day. Only tax needs the pot or a share, and never a share that comes after it.
-- **The page doesn't cry wolf.** If the spending money would pay every bill, they're all Safe. A bill is called Short only if it would be with every invoice paid on time, and by the sum that's given. With a share of 0, every invoice counts in full.
+- **The page doesn't cry wolf.** If the spending money would pay every bill, they're all Safe. A bill is called Short only if it would be with every invoice paid on time, and by the sum that's given. With a share of 0, none of an invoice is held back for tax.
 - **The plan leaves nothing out.** It has the books' money, and every bill and invoice just once. Each invoice is stretched, or not counted on, just as the rules say. A repeating bill is entered once for each of its days, before any plan is made. The bills that are found just past the chart are exactly those of the next 28 days, in the right order.
 - **Neither a promise nor a write-off makes a bill Safe.** A write-off also leaves her money alone, and has no other invoice counted on sooner or newly, on the day that it's made. These proofs aren't about green and striped days.
 - **The days that it offers are right.** The green days, the first safe day, the least risky day and the bill that a Risky one leaves shorter are those that the rules describe. An offered move leaves no bill in the nine weeks shorter, and having less money never turns a day safe at the same share.
