@@ -102,9 +102,6 @@ pub fn calls(plan: Forecast) -> List<Call> {
   for at, bill in bills {
     invariant every call in found { bills[..at].has(call.bill) and is_called_for(call, plan) }
     invariant every earlier in bills[..at] { is_served(found, plan, earlier) }
-    invariant every id in listed {
-      any call in found { call.expected.invoice.id == id }
-    }
 
     asked = calls_for(plan, requests[at], requests)
     for done, wanted in asked {

@@ -50,11 +50,8 @@ pub proof fn tax_asks_on_behalf_of(
 
   claim serves(plan, tax, later, one => paid_on(one.invoice.id))
 
-  prove every one in plan.expected {
-    if asks_for_share(plan, tax, one) { paid_on(one.invoice.id) < day }
-  }
-
   if shares_needed_by(plan, later) is some(payers) {
+    // The tax has asked for each of their shares that's in doubt, so those come before it.
     prove every one in plan.expected {
       if tax.kind == :tax
           and beyond_pot(plan, day) > 0
@@ -64,20 +61,6 @@ pub proof fn tax_asks_on_behalf_of(
         paid_on(one.invoice.id) < day
       }
     }
-
-    prove every one in plan.expected {
-      if hoped_for(one, payers, later.day(plan.today), plan.today) < day {
-        one.is_sure_before(day)
-          or (one.is_in_doubt_for(day) and payers.include(one, day, plan.today))
-      }
-    }
-
-    prove gets_its_shares(
-      plan,
-      tax,
-      one => paid_on(one.invoice.id),
-      one => hoped_for(one, payers, later.day(plan.today), plan.today),
-    )
   }
 }
 

@@ -61,7 +61,6 @@ pub proof fn the_gap_adds_up(plan: Forecast, bill: Bill) {
   claim need_of(plan, bill).gap
     == others_by(plan, day) + beyond_pot(plan, day) - plan.cash.spending - arrived_before(plan, day)
 
-  prove plan.others_through(day) == others_by(plan, day)
   prove plan.put_by_before(day) == shares_before(plan, day)
   prove plan.sure_before(day) == arrived_before(plan, day) + shares_before(plan, day)
 }

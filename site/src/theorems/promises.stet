@@ -12,9 +12,8 @@ import ../lemmas/promises {
   more_invoices_do_no_worse, promises_only_put_money_off, the_kept_plan_is_as_promised,
   without_a_share_the_day_before_will_do,
 }
-import ../picking { need_of, would_meet }
 import ../reference_sums { for_tax, missing }
-import ../verdicts { promised_towards, verdict }
+import ../verdicts { verdict }
 import ../what_if_sums { as_promised, missing_if }
 
 // A promise isn't money, whenever it was made and whatever its day.
@@ -100,7 +99,6 @@ pub proof fn it_says_promised_just_when_that_would_do(plan: Forecast, bill: Bill
   }
 
   if promises_would_cover(plan, bill) and verdict(plan, bill) is not :clash(_, :shares(:promised)) {
-    prove would_meet(need_of(plan, bill), promised_towards(plan, bill))
     more_invoices_do_no_worse(plan, bill)
   }
 }
